@@ -1,0 +1,39 @@
+fn segment(x1: F64, y1: F64, x2: F64, y2: F64) -> Segment {
+  Segment { from: point(x1, y1), to: point(x2, y2) }
+}
+
+test "the gap between segments that cross, touch, run alongside or share a line" {
+  floor = segment(0.0, 0.0, 10.0, 0.0)
+  expect floor.gap(segment(5.0, -1.0, 5.0, 1.0)) == 0.0
+  expect floor.gap(segment(5.0, 0.0, 5.0, 1.0)) == 0.0
+  expect floor.gap(segment(2.0, 3.0, 20.0, 3.0)) == 3.0
+  expect floor.gap(segment(2.0, 0.0, 4.0, 0.0)) == 0.0
+  expect floor.gap(segment(14.0, 0.0, 20.0, 0.0)) == 4.0
+  expect floor.gap(segment(13.0, 4.0, 13.0, 4.0)) == 5.0
+}
+
+type Small = Int where -9 <= it <= 9
+
+test "the gap is the least distance from any point of one segment to the other" (at: [Small; 8]) {
+  first = segment(F64(at[0]), F64(at[1]), F64(at[2]), F64(at[3]))
+  second = segment(F64(at[4]), F64(at[5]), F64(at[6]), F64(at[7]))
+  var least = F64.infinity()
+  for i in 0..=50 {
+    for j in 0..=50 {
+      least = min(least, distance(first.at(F64(i) / 50.0), second.at(F64(j) / 50.0)))
+    }
+  }
+
+  // Samples are at most 0.51 apart.
+  expect least - 0.51 <= first.gap(second) <= least + 1e-9
+}
+
+test "an L encloses its arms, and not its notch" {
+  corners = [(0.0, 0.0), (4.0, 0.0), (4.0, 2.0), (2.0, 2.0), (2.0, 4.0), (0.0, 4.0)]
+  shape = corners.map(((x, y)) => point(x, y))
+  expect encloses(sides(shape), point(3.0, 1.0)) and encloses(sides(shape), point(1.0, 2.0))
+  expect not encloses(sides(shape), point(3.0, 3.0))
+  expect not encloses(sides(shape), point(-1.0, 2.0))
+  expect signed_area(shape) == 12.0
+  expect Area.around(shape).middle() == point(2.0, 2.0)
+}
