@@ -1,0 +1,156 @@
+// Where the piano is, and the pushes and pivots that carry it somewhere else.
+//
+// A move's amounts are whole tenths of a centimetre or a degree. So the numbers that the helpers
+// read, the ones that are animated and the ones that are checked against the walls are the same.
+import ./geometry { Point, direction, point }
+import ./piano { Handle, Piano }
+
+pub const full_turn = 3600
+
+pub fn from_tenths(tenths: Int) -> F64 { F64(tenths) / 10.0 }
+
+pub fn to_tenths(amount: F64) -> Int {
+  (amount * 10.0).round().to_int() else panic("a plan's numbers are finite and limited")
+}
+
+pub fn radians(tenths: Int) -> F64 { from_tenths(tenths).to_radians() }
+
+// Tenths of a degree, anticlockwise.
+pub type Heading = Int where 0 <= it < full_turn
+
+pub fn heading_of(tenths: Int) -> Heading { tenths.floor_mod(full_turn) }
+
+// The smaller of the two turns that lead from one heading to another.
+pub fn turn_between(from: Heading, to: Heading) -> Int {
+  claim result.abs() <= full_turn / 2
+  claim heading_of(from + result) == to
+
+  turn = heading_of(to - from)
+  if turn > full_turn / 2 { turn - full_turn } else { turn }
+}
+
+pub data Pose { middle: Point, heading: Heading }
+
+// Where on the floor a point of the piano is.
+pub fn Pose.place(self, on_piano: Point) -> Point {
+  @middle + on_piano.rotate(direction(radians(@heading)))
+}
+
+pub fn Pose.outline(self, piano: Piano) -> List<Point> {
+  facing = direction(radians(@heading))
+  piano.outline.map(corner => @middle + corner.rotate(facing))
+}
+
+pub data Push { east: Int, north: Int }
+
+// The push that comes closest to this displacement.
+pub fn Push.nearest(shift: Point) -> Push {
+  Push { east: to_tenths(shift.x), north: to_tenths(shift.y) }
+}
+
+pub fn Push.shift(self) -> Point { point(from_tenths(@east), from_tenths(@north)) }
+
+// The handle stays still, and a positive turn is anticlockwise.
+pub data Pivot { handle: Handle, turn: Int }
+
+pub type Move = push(Push) | pivot(Pivot)
+
+pub fn Move.is_empty(self) -> Bool {
+  match self {
+    :push(push) => push.east == 0 and push.north == 0
+    :pivot(pivot) => pivot.turn == 0
+  }
+}
+
+// How far the fastest point of the piano travels.
+pub fn Move.travel(self, piano: Piano) -> F64 {
+  match self {
+    :push(push) => push.shift().length()
+    :pivot(pivot) => piano.reach(pivot.handle.at) * radians(pivot.turn).abs()
+  }
+}
+
+pub fn Pose.after(self, move: Move) -> Pose {
+  match move {
+    :push(push) => Pose { ..self, middle: @middle + push.shift() }
+    :pivot(pivot) => {
+      held = @place(pivot.handle.at)
+      heading = heading_of(@heading + pivot.turn)
+      Pose { middle: held - pivot.handle.at.rotate(direction(radians(heading))), heading }
+    }
+  }
+}
+
+pub fn Pose.after_all(self, moves: [Move]) -> Pose {
+  var pose = self
+  for move in moves { pose = pose.after(move) }
+  pose
+}
+
+// The piano's outline when a fraction of the move has been made.
+pub fn Pose.outline_during(self, piano: Piano, move: Move, fraction: F64) -> List<Point> {
+  match move {
+    :push(push) => @outline(piano).map(corner => corner + push.shift() * fraction)
+    :pivot(pivot) => {
+      held = @place(pivot.handle.at)
+      turned = direction(radians(pivot.turn) * fraction)
+      @outline(piano).map(corner => held + (corner - held).rotate(turned))
+    }
+  }
+}
+
+// The latest push and the latest turn, which decide whether the next move is a reversal.
+pub data Momentum { push: Push = Push { east: 0, north: 0 }, turn: Int = 0 }
+
+// A reversal pushes against the previous push, or turns against the previous pivot.
+pub fn Momentum.is_reversed_by(self, move: Move) -> Bool {
+  match move {
+    :push(push) => push.east * @push.east + push.north * @push.north < 0
+    :pivot(pivot) => pivot.turn.sign() * @turn.sign() < 0
+  }
+}
+
+pub fn Momentum.after(self, move: Move) -> Momentum {
+  match move {
+    :push(push) => Momentum { ..self, push }
+    :pivot(pivot) => Momentum { ..self, turn: pivot.turn }
+  }
+}
+
+pub fn count_reversals(moves: [Move]) -> Int {
+  var momentum = Momentum {}, count = 0
+  for move in moves {
+    if momentum.is_reversed_by(move) { count += 1 }
+    momentum = momentum.after(move)
+  }
+
+  count
+}
+
+// The one move that covers the same ground as these two, if there is one.
+fn join(first: Move, second: Move) -> Move? {
+  match (first, second) {
+    (:push(a), :push(b)) if a.east * b.north == a.north * b.east =>
+      :push(Push { east: a.east + b.east, north: a.north + b.north })
+    (:pivot(a), :pivot(b)) if a.handle == b.handle => :pivot(Pivot { ..a, turn: a.turn + b.turn })
+    else => none
+  }
+}
+
+// Drops empty moves, and joins pushes along one line and pivots around one point.
+pub fn tidy(moves: [Move]) -> List<Move> {
+  claim every move in result { not move.is_empty() }
+
+  var tidied = List<Move>()
+  for move in moves {
+    var next = move
+    if tidied.last() is some(last) and join(last, move) is some(both) {
+      next = both
+      _ = tidied.pop()
+    }
+
+    if not next.is_empty() { tidied.push(next) }
+  }
+
+  tidied
+}
