@@ -1,0 +1,66 @@
+// Straight pieces of wall, and the doorways that are cut out of them.
+import ./geometry { Point, Segment, distance, encloses, sides }
+
+// A doorway counts as lying along a wall if it's no farther than this from it, in centimetres.
+const doorway_tolerance = 1.0
+
+// A rectangle that's centred on `spine`, or just that line if it has no thickness. `line` is where
+// the plan describes it.
+pub data Wall { spine: Segment, thickness: F64, line: Int }
+
+pub data Doorway { opening: Segment, name: Text, line: Int }
+
+// The wall runs on past both ends by half its thickness, so that walls meet in square corners.
+pub fn Wall.between(from: Point, to: Point, thickness: F64, line: Int) -> Wall {
+  overhang = (to - from).normalize_or_zero() * (thickness / 2.0)
+  Wall { spine: Segment { from: from - overhang, to: to + overhang }, thickness, line }
+}
+
+pub fn Wall.corners(self) -> List<Point> {
+  aside = @spine.span().normalize_or_zero().perpendicular() * (@thickness / 2.0)
+  [@spine.from - aside, @spine.to - aside, @spine.to + aside, @spine.from + aside]
+}
+
+// The segments that the piano could bump into.
+pub fn Wall.faces(self) -> List<Segment> {
+  if @thickness == 0.0 { [@spine] } else { sides(@corners()) }
+}
+
+// The gap between this wall and a polygon. It's 0 if they overlap, even if one is inside the other.
+pub fn Wall.gap(self, boundary: [Segment]) -> F64 {
+  faces = @faces()
+  if encloses(boundary, @spine.from) { return 0.0 }
+  if @thickness > 0.0 and boundary.any(side => encloses(faces, side.from)) { return 0.0 }
+
+  var least = F64.infinity()
+  for face in faces {
+    for side in boundary { least = min(least, face.gap(side)) }
+  }
+
+  least
+}
+
+// What's left of this wall around an opening, or none if the opening isn't in this wall.
+pub fn Wall.cut(self, opening: Segment) -> List<Wall>? {
+  along = @spine.span().normalize_or_zero()
+  ends = [opening.from - @spine.from, opening.to - @spine.from]
+  if ends.any(end => along.cross(end).abs() > @thickness / 2.0 + doorway_tolerance) { return none }
+
+  // An opening that runs across a thick wall fits inside it too, but isn't a way through it.
+  if along.dot(opening.span()).abs() <= along.cross(opening.span()).abs() { return none }
+
+  length = distance(@spine.from, @spine.to)
+  opens = min(along.dot(ends[0]), along.dot(ends[1]))
+  closes = max(along.dot(ends[0]), along.dot(ends[1]))
+  if closes <= 0.0 or opens >= length { return none }
+
+  var pieces = List<Wall>()
+  for (from, to) in [(0.0, opens), (closes, length)] {
+    if to - from > 1e-6 {
+      spine = Segment { from: @spine.from + along * from, to: @spine.from + along * to }
+      pieces.push(Wall { ..self, spine })
+    }
+  }
+
+  pieces
+}
