@@ -1,0 +1,160 @@
+// A floor plan, and how it's read from text. README.md describes the format.
+import ./geometry { Area, Point, Segment, point }
+import ./moves { Pose, from_tenths, heading_of, to_tenths }
+import ./piano { Piano }
+import ./walls { Doorway, Wall }
+
+// Ten kilometres. Up to here, rounding is far smaller than the tolerance that gaps are judged with.
+const largest_number = 1_000_000.0
+
+pub data Plan {
+  walls: List<Wall>,  // The doorways are already cut out of these.
+  doorways: List<Doorway>,
+  piano: Piano,
+  start: Pose,
+  end: Pose,
+}
+
+pub fn Plan.faces(self) -> List<Segment> { @walls.flat_map(wall => wall.faces()) }
+
+// Where the piano's middle may go. If it could go farther, it would walk round the outside of a
+// hall that's drawn with open ends.
+pub fn Plan.area(self) -> Area {
+  var points: List<Point> = [@start.middle, @end.middle]
+  for wall in @walls { points.append(wall.corners()) }
+  for doorway in @doorways { points.append([doorway.opening.from, doorway.opening.to]) }
+  Area.around(points).padded(0.1)  // A rounded push can miss the end by up to this.
+}
+
+pub data Mistake { line: Int?, message: Text }
+
+pub Mistake is Shown {
+  fn text(self) -> Text {
+    if @line is some(line) { "line {line}: {@message}" } else { @message }
+  }
+}
+
+// A mistake in whichever line is being read.
+data BadLine { message: Text }
+
+// What the lines so far have said.
+type Draft {
+  walls: List<Wall> = [],
+  doorways: List<Doorway> = [],
+  piano: Piano? = none,
+  start: Pose? = none,
+  end: Pose? = none,
+}
+
+pub fn parse(text: Str) -> Plan {
+  var draft = Draft {}
+  for index, line in text.trim_prefix("\u{feff}").lines() {
+    (content, _) = line.cut('#')
+    draft.add_line(content.words().list(), index + 1) catch bad {
+      fail Mistake { line: index + 1, message: bad.message }
+    }
+  }
+
+  Plan {
+    walls: cut_doorways(draft.walls, draft.doorways),
+    doorways: draft.doorways,
+    piano: draft.piano else fail missing("piano"),
+    start: draft.start else fail missing("start"),
+    end: draft.end else fail missing("end"),
+  }
+}
+
+fn missing(keyword: Str) -> Mistake {
+  Mistake { line: none, message: "the plan has no `{keyword}` line" }
+}
+
+fn Draft.add_line(edit self, words: [Str], line: Int) {
+  keyword = words.first() else return
+  rest = words[1..]
+  match keyword {
+    "wall" => @walls.append(parse_walls(rest, line))
+    "door" => @doorways.push(parse_doorway(rest, line))
+    "piano" if @piano is none => @piano = parse_piano(rest)
+    "start" if @start is none => @start = parse_pose(keyword, rest)
+    "end" if @end is none => @end = parse_pose(keyword, rest)
+    "piano" | "start" | "end" => fail BadLine { message: "this is the second `{keyword}` line" }
+    else => fail BadLine { message: "expected wall, door, piano, start or end, not `{keyword}`" }
+  }
+}
+
+fn parse_number(word: Str) -> F64 {
+  number = word.to_float() else fail BadLine { message: "`{word}` isn't a number" }
+  if not (number.abs() <= largest_number) {
+    fail BadLine { message: "`{word}` isn't between -1000000 and 1000000" }
+  }
+
+  number
+}
+
+fn parse_point(word: Str) -> Point {
+  if word.cut(',') is (x, some(y)) and not x.is_empty() and not y.is_empty() {
+    return point(parse_number(x), parse_number(y))
+  }
+
+  fail BadLine { message: "expected a point such as 120,45 with no space in it, not `{word}`" }
+}
+
+fn parse_walls(words: [Str], line: Int) -> List<Wall> {
+  has_thickness = words.size >= 2 and words[words.size - 2] == "thick"
+  thickness = if has_thickness { parse_number(words[words.size - 1]) } else { 0.0 }
+  if thickness < 0.0 {
+    fail BadLine { message: "a wall's thickness can't be negative" }
+  }
+
+  var points = words[..words.size - (if has_thickness { 2 } else { 0 })].map(parse_point)
+  points.dedup()
+  if points.size < 2 {
+    fail BadLine { message: "a wall needs at least two different points" }
+  }
+
+  List.filled_by(points.size - 1, i => Wall.between(points[i], points[i + 1], thickness, line))
+}
+
+fn parse_doorway(words: [Str], line: Int) -> Doorway {
+  [from, to, ..] = words else fail BadLine { message: "expected `door X,Y X,Y`, and then any name" }
+  opening = Segment { from: parse_point(from), to: parse_point(to) }
+  Doorway { opening, name: words[2..].join(" "), line }
+}
+
+fn parse_piano(words: [Str]) -> Piano {
+  if words is [length_word, "by", depth_word] {
+    (length, depth) = (parse_number(length_word), parse_number(depth_word))
+    if min(length, depth) <= 0.0 {
+      fail BadLine { message: "the piano's sizes must be above 0" }
+    }
+
+    return Piano.rectangle(length, depth) catch problem {
+      fail BadLine { message: problem.message }
+    }
+  }
+
+  corners = words.map(parse_point)
+  Piano(corners) catch problem { fail BadLine { message: problem.message } }
+}
+
+// Poses are rounded to tenths, as moves are, so that some list of moves joins them exactly.
+fn parse_pose(keyword: Str, words: [Str]) -> Pose {
+  [place, angle] = words else fail BadLine { message: "expected `{keyword} X,Y ANGLE`" }
+  Pose {
+    middle: parse_point(place).map(number => from_tenths(to_tenths(number))),
+    heading: heading_of(to_tenths(parse_number(angle))),
+  }
+}
+
+fn cut_doorways(whole: [Wall], doorways: [Doorway]) -> List<Wall> {
+  var walls = copy whole
+  for doorway in doorways {
+    if whole.all(wall => wall.cut(doorway.opening) is none) {
+      fail Mistake { line: doorway.line, message: "this door doesn't lie along any wall" }
+    }
+
+    walls = walls.flat_map(wall => wall.cut(doorway.opening) else [wall])
+  }
+
+  walls
+}

@@ -1,0 +1,64 @@
+const rest = "piano 150 by 60\nstart 100,50 0\nend 350,250 90\n"
+
+fn mistake_in(text: Str) -> Text {
+  _ = parse(text) catch mistake { return mistake.text() }
+  "none"
+}
+
+test "reads walls, doors, comments and poses, in any order" {
+  plan = parse("""
+    door 400,100 400,180 the study door  # It may come before its wall.
+    wall 0,0 400,0 400,300 thick 10
+
+    piano 0,0 150,0 150,60 0,60
+    start 100.04,50 -90
+    end 350,250 22.5
+    """)
+  expect plan.walls.size == 3 and plan.faces().size == 12
+  expect plan.doorways[0].name == "the study door"
+  expect plan.piano.outline[0] == point(-75.0, -30.0)
+  expect plan.start == Pose { middle: point(100.0, 50.0), heading: 2700 }
+  expect plan.end.heading == 225
+  expect plan.area().has(point(405.0, 305.0)) and not plan.area().has(point(406.0, 0.0))
+}
+
+test "a file from Windows reads the same" {
+  expect parse("\u{feff}" + rest.replace("\n", "\r\n")).end == parse(rest).end
+}
+
+table Slip  | line: Str               | message: Str {
+  keyword   | "window 0,0 1,1"        | "expected wall, door, piano, start or end, not `window`"
+  one_point | "wall 0,0 0,0"          | "a wall needs at least two different points"
+  spaced    | "wall 0, 0 9,9"         | "expected a point such as 120,45 with no space in it, not `0,`"
+  letters   | "wall 0,0 9,ten"        | "`ten` isn't a number"
+  huge      | "wall 0,0 9,1e9"        | "`1e9` isn't between -1000000 and 1000000"
+  negative  | "wall 0,0 9,9 thick -1" | "a wall's thickness can't be negative"
+  half_door | "door 0,0"              | "expected `door X,Y X,Y`, and then any name"
+  lost_door | "door 0,0 80,0"         | "this door doesn't lie along any wall"
+  flat      | "piano 150 by 0"        | "the piano's sizes must be above 0"
+  bow_tie   | "piano 0,0 5,5 5,0 0,5" | "the piano's outline crosses or touches itself"
+  no_angle  | "start 1,1"             | "expected `start X,Y ANGLE`"
+}
+
+test "each mistake is reported with its line" {
+  slip = each(Slip.all)
+  text = if slip is :lost_door { "\n{slip.line}\n{rest}" } else { "\n{slip.line}\n" }
+  expect mistake_in(text) == "line 2: {slip.message}"
+}
+
+test "the piano, the start and the end are each given once" {
+  expect mistake_in("") == "the plan has no `piano` line"
+  expect mistake_in("piano 1 by 1\nstart 0,0 0") == "the plan has no `end` line"
+  expect mistake_in(rest + "end 0,0 0") == "line 4: this is the second `end` line"
+}
+
+test "numbers that aren't finite are refused" {
+  expect mistake_in("start 0,0 {each("nan", "inf", "1e999")}").starts_with("line 1: ")
+}
+
+test "a damaged plan is read or refused, and never panics" (position: u8, new_byte: u8?) {
+  var bytes = copy ("wall 0,0 400,0 400,300 thick 10\ndoor 400,100 400,180 x\n" + rest).bytes
+  index = Int(position) % bytes.size
+  if new_byte is some(byte) { bytes[index] = byte } else { bytes.truncate(index) }
+  _ = mistake_in(bytes.utf8_lossy())
+}
