@@ -1,0 +1,151 @@
+// How close the piano comes to a wall during a whole move, in closed form and with no sampling.
+//
+// Two polygons that don't overlap are nearest at a corner of one of them. So it's enough to follow
+// each of the piano's corners past the wall, and each of the wall's ends past the piano's sides.
+// Each of those paths is a line or an arc.
+import math { tau }
+import ./geometry { Point, Segment, direction, distance, sides }
+import ./moves { Move, Pose, radians }
+import ./piano { Piano }
+
+// Gaps that differ by less than this many centimetres differ only by rounding.
+pub const tolerance = 1e-6
+
+pub fn keeps_margin(gap: F64, margin: F64) -> Bool { gap >= margin - tolerance }
+
+// The least gap, and the fraction of the move that has been made when it occurs.
+pub data Approach { gap: F64, fraction: F64 }
+
+fn Approach.consider(edit self, gap: F64, fraction: F64) {
+  if gap < @gap { self = Approach { gap, fraction } }
+}
+
+data Spin { center: Point, radians: F64, turned: Point }
+
+type Motion = slide(Point) | spin(Spin)
+
+// How the floor seems to move, to someone who's riding on the piano.
+fn Motion.inverse(self) -> Motion {
+  match self {
+    :slide(shift) => :slide(-shift)
+    :spin(spin) => :spin(Spin { ..spin, radians: -spin.radians, turned: direction(-spin.radians) })
+  }
+}
+
+fn Approach.follow(edit self, from: Point, motion: Motion, obstacle: Segment) {
+  match motion {
+    :slide(shift) => @follow_line(Segment { from, to: from + shift }, obstacle)
+    :spin(spin) => @follow_arc(from, spin, obstacle)
+  }
+}
+
+fn Approach.follow_line(edit self, path: Segment, obstacle: Segment) {
+  if path.crossing(obstacle) is some(fraction) { @consider(0.0, fraction) }
+  for fraction in [
+    0.0,
+    path.nearest_fraction(obstacle.from),
+    path.nearest_fraction(obstacle.to),
+    1.0,
+  ] {
+    @consider(obstacle.distance(path.at(fraction)), fraction)
+  }
+}
+
+// An arc is nearest to a segment at one of its own ends, where it faces an end of the segment,
+// where it runs parallel to the segment, or where it crosses it.
+fn Approach.follow_arc(edit self, from: Point, spin: Spin, obstacle: Segment) {
+  arm = from - spin.center
+  radius = arm.length()
+  @consider(obstacle.distance(from), 0.0)
+  @consider(obstacle.distance(spin.center + arm.rotate(spin.turned)), 1.0)
+
+  along = obstacle.span().normalize_or_zero()
+  normal = along.perpendicular()
+  height = (obstacle.from - spin.center).dot(normal)
+  half_chord = max(radius * radius - height * height, 0.0).sqrt()
+  bearings = [
+    obstacle.from - spin.center,
+    obstacle.to - spin.center,
+    normal,
+    -normal,
+    normal * height + along * half_chord,
+    normal * height - along * half_chord,
+  ]
+
+  for bearing in bearings {
+    toward = bearing.normalize() else continue
+    gap = obstacle.distance(spin.center + toward * radius)
+    if gap >= @gap { continue }
+    angle = (arm.cross(toward).atan2(arm.dot(toward)) * spin.radians.sign()).floor_mod(tau)
+    if angle < spin.radians.abs() { @consider(gap, angle / spin.radians.abs()) }
+  }
+}
+
+// One move from one pose, ready to be measured against many walls.
+pub type Sweep {
+  sides: List<Segment>,
+  motion: Motion,
+  inverse: Motion,
+  // The whole move stays within `reach` of `core`.
+  core: Segment,
+  reach: F64,
+}
+
+pub fn Sweep.new(piano: Piano, from: Pose, move: Move) -> Sweep {
+  (motion, core, reach) = match move {
+    :push(push) => {
+      path = Segment { from: from.middle, to: from.middle + push.shift() }
+      (Motion.slide(push.shift()), path, piano.radius())
+    }
+    :pivot(pivot) => {
+      center = from.place(pivot.handle.at)
+      spin = Spin { center, radians: radians(pivot.turn), turned: direction(radians(pivot.turn)) }
+      (Motion.spin(spin), Segment { from: center, to: center }, piano.reach(pivot.handle.at))
+    }
+  }
+
+  Sweep { sides: sides(from.outline(piano)), motion, inverse: motion.inverse(), core, reach }
+}
+
+// The closest approach to a face, or none if it stays at least `limit` away. The piano mustn't
+// overlap the face as the move begins.
+pub fn Sweep.approach(self, face: Segment, limit: F64) -> Approach? {
+  if @core.gap(face) - @reach >= limit { return none }
+
+  var closest = Approach { gap: limit, fraction: 0.0 }
+  for side in @sides {
+    closest.follow(side.from, @motion, face)
+    closest.follow(face.from, @inverse, side)
+    closest.follow(face.to, @inverse, side)
+  }
+
+  if closest.gap < limit { closest } else { none }
+}
+
+pub fn Sweep.clears(self, faces: [Segment], margin: F64) -> Bool {
+  faces.all(face => @approach(face, margin - tolerance) is none)
+}
+
+// The tightest moment of a move, with the two points that are nearest to each other then.
+pub data Squeeze { gap: F64, fraction: F64, on_piano: Point, on_wall: Point }
+
+// This is none only if there are no walls.
+pub fn tightest(piano: Piano, faces: [Segment], from: Pose, move: Move) -> Squeeze? {
+  sweep = Sweep(piano, from, move)
+  var closest = Approach { gap: F64.infinity(), fraction: 0.0 }, closest_face: Segment? = none
+  for face in faces {
+    if sweep.approach(face, closest.gap) is some(closer) {
+      (closest, closest_face) = (closer, face)
+    }
+  }
+
+  face = try closest_face
+  var pairs = List<(Point, Point)>()
+  for side in sides(from.outline_during(piano, move, closest.fraction)) {
+    pairs.push((side.from, face.nearest(side.from)))
+    for end in [face.from, face.to] { pairs.push((side.nearest(end), end)) }
+  }
+
+  (on_piano, on_wall) = pairs.min_by(((a, b)) => distance(a, b)) else panic("a piano has sides")
+  Squeeze { gap: closest.gap, fraction: closest.fraction, on_piano, on_wall }
+}

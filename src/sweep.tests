@@ -1,0 +1,61 @@
+import random
+import ./geometry { point }
+import ./moves { Pivot, Push }
+import ./piano { middle }
+import ./walls { Wall }
+
+const origin = Pose { middle: point(0.0, 0.0), heading: 0 }
+
+fn face(x1: F64, y1: F64, x2: F64, y2: F64) -> Segment {
+  Segment { from: point(x1, y1), to: point(x2, y2) }
+}
+
+test "a push can't jump over a wall, though both of its ends are clear" {
+  leap: Move = :push(Push { east: 10_000, north: 0 })
+  sweep = Sweep(Piano.rectangle(80.0, 60.0), origin, leap)
+  expect not sweep.clears([face(500.0, -100.0, 500.0, 100.0)], 0.5)
+  expect not sweep.clears([face(500.0, -1.0, 500.0, 1.0)], 0.5)
+  expect sweep.clears([face(500.0, 30.5, 500.0, 100.0)], 0.5)
+  expect not sweep.clears([face(500.0, 30.4, 500.0, 100.0)], 0.5)
+}
+
+test "a pivot is tightest part of the way round, as a corner swings past" {
+  quarter_turn: Move = :pivot(Pivot { handle: middle, turn: 900 })
+  wall = face(-100.0, 53.0, 100.0, 53.0)
+  squeeze = tightest(Piano.rectangle(80.0, 60.0), [wall], origin, quarter_turn) else panic("a wall")
+  expect squeeze.gap.is_near(3.0, 1e-9)
+  expect (squeeze.fraction * 90.0).is_near(53.1301, 1e-4)
+  expect distance(squeeze.on_piano, point(0.0, 50.0)) < 1e-6
+  expect distance(squeeze.on_wall, point(0.0, 53.0)) < 1e-6
+}
+
+fn anywhere(edit rng: random.Rng) -> Point {
+  point(F64(rng.between(-30, 30) * 5), F64(rng.between(-30, 30) * 5))
+}
+
+test "the closed form agrees with measuring many frames" (seed: u32) {
+  var rng = random.new(seed)
+  corners = [(0.0, 0.0), (90.0, 0.0), (90.0, 30.0), (30.0, 30.0), (30.0, 70.0), (0.0, 70.0)]
+  sofa = Piano(corners.map(((x, y)) => point(x, y)))
+  from = Pose { middle: point(0.0, 0.0), heading: rng.below(24) * 150 }
+  handle = sofa.handles[rng.below(sofa.handles.size)]
+  move: Move = if rng.chance(0.4) {
+    :push(Push.nearest(anywhere(edit rng)))
+  } else {
+    :pivot(Pivot { handle, turn: rng.between(-40, 40) * 100 })
+  }
+
+  wall = Wall.between(anywhere(edit rng), anywhere(edit rng), 0.0, 1)
+  if wall.gap(sides(from.outline(sofa))) == 0.0 { return }
+
+  frames = 400
+  var least = F64.infinity()
+  for frame in 0..=frames {
+    least = min(least, wall.gap(sides(from.outline_during(sofa, move, F64(frame) / F64(frames)))))
+  }
+
+  squeeze = tightest(sofa, wall.faces(), from, move) else panic("there's a wall")
+  expect least - move.travel(sofa) / F64(2 * frames) - 1e-9 <= squeeze.gap <= least + 1e-9
+  at_that_moment = wall.gap(sides(from.outline_during(sofa, move, squeeze.fraction)))
+  expect at_that_moment.is_near(squeeze.gap, 1e-6)
+}
