@@ -1,0 +1,69 @@
+// The last check of a route, before anyone is told to follow it.
+//
+// It doesn't rely on sweep.stet's closed form, which the search trusts, so a slip there can't get
+// through. If the piano stands some distance from every wall, then it's safe until its fastest
+// point has travelled that far. So the audit measures, moves on by that much, and measures again.
+import ./geometry { distance, sides }
+import ./moves { Move, Pose }
+import ./plan { Plan }
+
+// In one tick, no point of the piano travels more than 0.01 cm.
+const ticks_per_cm = 100.0
+
+// A push is rounded to 0.1 cm each way, so the last one can miss the end by 0.071 cm.
+const arrival_tolerance = 0.1
+
+// A move, and all that's needed to measure the room at any tick of it.
+data Passage { plan: read Plan, from: Pose, move: Move, ticks: Size }
+
+// For how many ticks from this one the piano is sure to touch nothing. It's 0 if it touches now.
+fn Passage.room_at(self, tick: Int) -> Size {
+  fraction = F64(tick) / F64(@ticks)
+  boundary = sides(@from.outline_during(@plan.piano, @move, fraction))
+  var gap = F64.infinity()
+  for wall in @plan.walls { gap = min(gap, wall.gap(boundary)) }
+
+  // Stop a tick short, so that the time between two ticks is covered too.
+  (gap * ticks_per_cm - 1.0).floor().to_int_clamped(0, @ticks)
+}
+
+fn Passage.is_clear(self) -> Bool {
+  // No part of the move is skipped: each tick is within the room that was measured at an earlier
+  // one.
+  claim if result {
+    every tick in 0..=@ticks {
+      any measured in 0..=tick { tick - measured < @room_at(measured) }
+    }
+  }
+
+  var next = 0
+  while next <= @ticks {
+    invariant every tick in 0..next {
+      any measured in 0..=tick { tick - measured < @room_at(measured) }
+    }
+
+    room = @room_at(next)
+    if room == 0 { return false }
+    next += room
+  }
+
+  true
+}
+
+// Whether the piano touches no wall at any instant, as it makes these moves from the plan's start.
+pub fn is_clear(plan: Plan, moves: [Move]) -> Bool {
+  var from = plan.start
+  for move in moves {
+    travel = (move.travel(plan.piano) * ticks_per_cm).to_int() else panic("a move is finite")
+    if not (Passage { plan, from, move, ticks: travel + 1 }).is_clear() { return false }
+    from = from.after(move)
+  }
+
+  true
+}
+
+// Whether these moves take the piano from the plan's start to within a millimetre of its end.
+pub fn arrives(plan: Plan, moves: [Move]) -> Bool {
+  last = plan.start.after_all(moves)
+  last.heading == plan.end.heading and distance(last.middle, plan.end.middle) <= arrival_tolerance
+}
