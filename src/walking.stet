@@ -1,0 +1,70 @@
+// How far it is to walk from anywhere in the plan to the piano's end, with nothing to carry.
+//
+// This steers the search, and decides which dead end came closest. A straight line would choose a
+// spot that's just the other side of a wall from the end.
+import ./geometry { Point, point }
+import ./plan { Plan }
+
+// Squares are this many centimetres wide, unless the plan needs too many of them.
+const finest_square = 4.0
+const most_squares = 250_000.0
+
+pub type WalkingMap { origin: Point, square: F64, columns: Int, rows: Int, to_go: List<F64> }
+
+pub fn WalkingMap.new(plan: Plan) -> WalkingMap {
+  area = plan.area()
+  extent = area.extent()
+  square = max(finest_square, (extent.x * extent.y / most_squares).sqrt())
+  columns = whole(extent.x / square) + 1
+  rows = whole(extent.y / square) + 1
+  to_go = List.filled(columns * rows, F64.infinity())
+  var map = WalkingMap { origin: area.low, square, columns, rows, to_go }
+
+  var is_wall = List.filled(columns * rows, false)
+  for face in plan.faces() {
+    samples = whole(2.0 * face.span().length() / square) + 1
+    for i in 0..=samples { is_wall[map.index_of(face.at(F64(i) / F64(samples)))] = true }
+  }
+
+  map.spread_from(map.index_of(plan.end.middle), is_wall)
+  map
+}
+
+// The place has to be in the plan's area.
+pub fn WalkingMap.distance_from(self, place: Point) -> F64 { @to_go[@index_of(place)] }
+
+fn whole(number: F64) -> Int {
+  number.floor().to_int() else panic("a plan's numbers are limited")
+}
+
+fn WalkingMap.index_of(self, place: Point) -> Int {
+  offset = (place - @origin) / @square
+  whole(offset.y) * @columns + whole(offset.x)
+}
+
+// Dijkstra's algorithm. Going through a wall costs more than any way round, but is allowed, so that
+// an end that's walled in still has a nearest side.
+fn WalkingMap.spread_from(edit self, end: Int, is_wall: [Bool]) {
+  through_wall = 2.0 * @square * F64(@to_go.size)
+  var frontier = Heap<(F64, Int)>()
+  @to_go[end] = 0.0
+  frontier.push((0.0, end), (a, b) => a.0 < b.0)
+  while frontier.pop((a, b) => a.0 < b.0) is some((so_far, index)) {
+    if so_far > @to_go[index] { continue }
+    (row, column) = (index / @columns, index % @columns)
+    for next_row in max(row - 1, 0)..min(row + 2, @rows) {
+      for next_column in max(column - 1, 0)..min(column + 2, @columns) {
+        next = next_row * @columns + next_column
+        squeezes_between =
+          is_wall[row * @columns + next_column] and is_wall[next_row * @columns + column]
+        stride = point(F64(next_column - column), F64(next_row - row)).length() * @square
+        total =
+          so_far + stride + (if is_wall[next] or squeezes_between { through_wall } else { 0.0 })
+        if total < @to_go[next] {
+          @to_go[next] = total
+          frontier.push((total, next), (a, b) => a.0 < b.0)
+        }
+      }
+    }
+  }
+}

@@ -1,0 +1,20 @@
+import ./plan { parse }
+
+fn map_of(lines: Str) -> WalkingMap {
+  WalkingMap(parse("{lines}\npiano 9 by 9\nstart 0,0 0\nend 300,20 0") catch _ {
+    panic("it's valid")
+  })
+}
+
+test "the walk goes round by the doorway, even past a slanting wall" {
+  walk = map_of("wall 100,0 300,200\ndoor 240,140 280,180")
+  expect walk.distance_from(point(300.0, 20.0)) == 0.0
+  expect 200.0 < walk.distance_from(point(150.0, 100.0)) < 280.0
+  expect walk.distance_from(point(200.0, 150.0)) < walk.distance_from(point(110.0, 30.0))
+}
+
+test "an end that's walled in still has a nearest side" {
+  walk = map_of("wall 200,0 200,200")
+  expect walk.distance_from(point(180.0, 20.0)) < walk.distance_from(point(100.0, 20.0))
+  expect walk.distance_from(point(100.0, 20.0)).is_finite()
+}
