@@ -1,0 +1,30 @@
+// Plans that the tests of several modules share.
+import ./plan { Plan, parse }
+
+pub fn plan_of(text: Str) -> Plan {
+  parse(text) catch mistake { panic("{mistake.text()}") }
+}
+
+// A hall that runs east and then turns north, with a piano that's 150 by 60. A rectangle that size
+// gets round if the hall is wider than about 95.5.
+pub fn corner_text(width: Int) -> Text {
+  """
+    wall 0,0 300,0 300,300
+    wall 0,{width} {300 - width},{width} {300 - width},300
+    piano 150 by 60
+    start 90,{width / 2} 0
+    end {300 - width / 2},220 90
+    """
+}
+
+// Two rooms side by side, with these lines for the doors in the wall between them, at x = 200.
+pub fn two_rooms_text(doors: Str) -> Text {
+  """
+    wall 0,0 400,0 400,300 0,300 0,0
+    wall 200,0 200,300
+    {doors}
+    piano 100 by 50
+    start 100,60 0
+    end 300,60 0
+    """
+}

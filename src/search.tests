@@ -1,0 +1,49 @@
+import ./audit
+import ./moves { count_reversals }
+import ./samples { corner_text, plan_of, two_rooms_text }
+
+fn attempt(
+  plan: Plan,
+  grid: Grid = Grid { step: 100, turn: 150 },
+  limit: Int = 1_000_000,
+) -> Attempt {
+  found = search(plan, WalkingMap(plan), grid, 0.5, limit)
+  expect audit.is_clear(plan, found.moves)
+  expect audit.arrives(plan, found.moves) == (found.ending is :arrived)
+  found
+}
+
+test "gets round a corner, without backing up" {
+  found = attempt(plan_of(corner_text(120)), Grid { step: 50, turn: 50 })
+  expect found.ending == :arrived and count_reversals(found.moves) == 0
+}
+
+test "reaches an end whose place and angle are off the grid" {
+  expect attempt(plan_of("piano 100 by 50\nstart 0,0 7.3\nend 123.4,56.7 201.9")).ending == :arrived
+}
+
+test "doesn't go round the outside of a hall with open ends" {
+  expect attempt(plan_of(corner_text(80))).ending == :tried_everything
+}
+
+test "prefers a roomy door to a tight one that's a little nearer" {
+  plan = plan_of(two_rooms_text("door 200,34 200,86\ndoor 200,90 200,190"))
+  found = attempt(plan)
+  var pose = plan.start
+  for move in found.moves {
+    pose = pose.after(move)
+    if pose.middle.x == 200.0 { expect pose.middle.y > 90.0 }
+  }
+}
+
+test "the closest approach is at the door, and not through the wall from the end" {
+  plan = plan_of(two_rooms_text("door 200,220 200,260"))
+  found = attempt(plan)
+  expect found.ending == :tried_everything
+  expect plan.start.after_all(found.moves).middle.y > 200.0
+}
+
+test "stops at its limit, and says so" {
+  found = attempt(plan_of(corner_text(120)), limit: 5)
+  expect found.ending == :hit_limit and found.positions == 5
+}
