@@ -1,0 +1,82 @@
+// From a plan to a checked route: tries finer and finer grids, and audits what it finds.
+import ./audit
+import ./geometry { sides }
+import ./moves { Move, Pose, from_tenths, full_turn, tidy }
+import ./plan { Mistake, Plan }
+import ./search { Attempt, Grid, search }
+import ./sweep { keeps_margin }
+import ./walking { WalkingMap }
+
+pub data Settings {
+  margin: F64,  // The least gap to leave, in centimetres.
+  grid: Grid?,  // If it's none, the grids are chosen to suit the plan.
+  limit: Int,   // The most positions to try on each grid.
+}
+
+pub data Route {
+  // If it hasn't arrived, these lead to the closest approach.
+  moves: List<Move>,
+  has_arrived: Bool,
+  attempts: List<Attempt>,
+}
+
+const usual_grids = [
+  Grid { step: 50, turn: 50 },
+  Grid { step: 20, turn: 20 },
+  Grid { step: 10, turn: 10 },
+]
+
+const coarser_grids = [Grid { step: 100, turn: 100 }, Grid { step: 200, turn: 150 }]
+
+// In a large plan, the usual first grid might use up the limit in the open, so coarser ones go
+// first.
+fn grids_for(plan: Plan, settings: Settings) -> List<Grid> {
+  if settings.grid is some(chosen) { return [chosen] }
+
+  extent = plan.area().extent()
+  var grids: List<Grid> = copy usual_grids[..]
+  for coarser in coarser_grids {
+    first = grids[0]
+    positions = extent.x * extent.y / from_tenths(first.step).powi(2) * F64(full_turn / first.turn)
+    if positions > F64(settings.limit) { grids.insert(0, coarser) }
+  }
+
+  grids
+}
+
+fn check_standing(plan: Plan, pose: Pose, which: Str, margin: F64) {
+  boundary = sides(pose.outline(plan.piano))
+  wall = plan.walls.min_by(wall => wall.gap(boundary)) else return
+  gap = wall.gap(boundary)
+  if keeps_margin(gap, margin) { return }
+
+  problem: Text = if gap == 0.0 { "touches or overlaps" } else { "is too close to" }
+  fail Mistake {
+    line: wall.line,
+    message: "at its {which}, the piano {problem} this wall. It needs a gap of {margin} cm (--margin)",
+  }
+}
+
+pub fn find_route(plan: Plan, settings: Settings) -> Route {
+  claim if succeeds { audit.is_clear(plan, result.moves) }
+  claim if succeeds and result.has_arrived { audit.arrives(plan, result.moves) }
+
+  check_standing(plan, plan.start, "start", settings.margin)
+  check_standing(plan, plan.end, "end", settings.margin)
+
+  walk = WalkingMap(plan)
+  var attempts = List<Attempt>()
+  for grid in grids_for(plan, settings) {
+    attempt = search(plan, walk, grid, settings.margin, settings.limit)
+    attempts.push(attempt)
+    if attempt.ending is :arrived { break }
+  }
+
+  best = attempts.min_by(attempt => (attempt.ending is not :arrived, attempt.shortfall))
+    else panic("there's always a grid")
+  has_arrived = best.ending is :arrived
+  moves = tidy(best.moves)
+  if not audit.is_clear(plan, moves) { panic("the route that was found touches a wall") }
+  if has_arrived and not audit.arrives(plan, moves) { panic("the route misses the end") }
+  Route { moves, has_arrived, attempts }
+}

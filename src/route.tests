@@ -1,0 +1,42 @@
+import ./samples { corner_text, plan_of, two_rooms_text }
+
+const usual = Settings { margin: 0.5, grid: none, limit: 1_000_000 }
+
+test "moves on to a finer grid when a door needs it, and stops there" {
+  // The piano's middle has to pass within half a centimetre of y = 62.
+  route = find_route(plan_of(two_rooms_text("door 200,36 200,88")), usual)
+  expect route.has_arrived
+  expect route.attempts.map(attempt => attempt.grid.step) == [50, 20]
+}
+
+test "a large plan starts on a coarse grid, and a chosen grid is the only one" {
+  barn = plan_of("piano 150 by 60\nstart 0,0 0\nend 5000,5000 0")
+  expect grids_for(barn, usual).map(grid => grid.step) == [200, 100, 50, 20, 10]
+  expect grids_for(barn, Settings { ..usual, grid: Grid { step: 7, turn: 9 } }).size == 1
+}
+
+test "a piano that's already there needs no moves" {
+  route = find_route(plan_of("piano 150 by 60\nstart 5,5 10\nend 5,5 370"), usual)
+  expect route.has_arrived and route.moves.is_empty()
+}
+
+test "a start or an end in a wall, or within the margin of one, is the plan's mistake" {
+  expect find_route(plan_of(corner_text(60)), usual) fails Mistake {
+    line: 1,
+    message: "at its start, the piano touches or overlaps this wall. It needs a gap of 0.5 cm (--margin)",
+  }
+
+  expect find_route(plan_of(corner_text(120) + "\nwall 270.2,200 270.2,250"), usual) fails Mistake {
+    line: 6,
+    message: "at its end, the piano is too close to this wall. It needs a gap of 0.5 cm (--margin)",
+  }
+
+  post_under_the_piano = corner_text(120) + "\nwall 90,60 91,60"
+  expect find_route(plan_of(post_under_the_piano), usual) fails Mistake { line: 6, .. }
+}
+
+test "a gap of exactly the margin is enough" {
+  plan =
+    plan_of("wall 0,0 500,0\nwall 0,61 500,61\npiano 150 by 60\nstart 80,30.5 0\nend 400,30.5 0")
+  expect find_route(plan, usual).moves.size == 1
+}
