@@ -1,0 +1,136 @@
+// What the helpers read: a verdict, the numbered instructions and the tightest moment.
+import ./geometry { Point, distance }
+import ./moves { Pivot, Push, count_reversals, from_tenths, turn_between }
+import ./piano { Landmark, letter }
+import ./plan { Plan }
+import ./route { Route }
+import ./search { Attempt, Grid }
+import ./steps { Step, TightestMoment, gap_text, tightest_moment }
+
+fn amount(tenths: Int) -> Text { "{from_tenths(tenths.abs())}" }
+
+fn push_text(push: Push) -> Text {
+  across = "{amount(push.east)} cm {if push.east > 0 { "east" } else { "west" }}"
+  along = "{amount(push.north)} cm {if push.north > 0 { "north" } else { "south" }}"
+  if push.north == 0 { return "Push it {across}" }
+  if push.east == 0 { return "Push it {along}" }
+  if push.east.abs() >= push.north.abs() {
+    return "Push it {across} and {along}, in one straight line"
+  }
+
+  "Push it {along} and {across}, in one straight line"
+}
+
+fn landmark_text(landmark: Landmark) -> Text {
+  match landmark {
+    :middle => "its middle"
+    :corner(corner) => "corner {letter(corner)}"
+    :side(first, second) => "the middle of side {letter(first)}{letter(second)}"
+  }
+}
+
+fn pivot_text(pivot: Pivot) -> Text {
+  way = if pivot.turn > 0 { "anticlockwise" } else { "clockwise" }
+  "Pivot it {amount(pivot.turn)}° {way} around {landmark_text(pivot.handle.landmark)}"
+}
+
+// The animation shows this same sentence while it makes the move.
+pub fn instruction(step: Step) -> Text {
+  action = match step.move {
+    :push(push) => push_text(push)
+    :pivot(pivot) => pivot_text(pivot)
+  }
+
+  if step.doorways.is_empty() { return "{step.number}. {action}." }
+  "{step.number}. {action}, through {step.doorways.join(" and ")}."
+}
+
+fn place_text(place: Point) -> Text {
+  // Adding 0 turns -0 into 0.
+  "{place.x.round_to(1) + 0.0},{place.y.round_to(1) + 0.0}"
+}
+
+pub fn grid_text(grid: Grid) -> Text { "{amount(grid.step)} cm and {amount(grid.turn)}°" }
+
+pub fn verdict(route: Route) -> Text {
+  if route.has_arrived {
+    moves = route.moves.size.with_noun("move", "moves")
+    reversals = count_reversals(route.moves).with_noun("reversal", "reversals")
+    return "The piano goes through in {moves}, with {reversals}."
+  }
+
+  finest = route.attempts.last() else panic("there's always a grid")
+  "No route was found, on a grid as fine as {grid_text(finest.grid)}."
+}
+
+pub const caveat =
+  "There may still be a way: a finer grid, or tipping the piano up, could find one."
+
+pub fn closest_approach_text(plan: Plan, route: Route) -> Text {
+  last = plan.start.after_all(route.moves)
+  away = distance(last.middle, plan.end.middle).round_to(1)
+  turn = amount(turn_between(last.heading, plan.end.heading))
+  "Closest approach: {place_text(last.middle)} at {amount(last.heading)}°, "
+    + "which is {away} cm and {turn}° from the end."
+}
+
+pub fn tightest_text(moment: TightestMoment) -> Text {
+  when = if moment.step is some(step) { "in move {step.number}" } else { "where it stands" }
+  "Tightest moment: {gap_text(moment.squeeze.gap)} from the wall at "
+    + "{place_text(moment.squeeze.on_wall)}, {when}."
+}
+
+fn attempt_text(attempt: Attempt) -> Text {
+  count = attempt.positions.with_commas()
+  outcome = if attempt.ending is :hit_limit {
+    "stopped at the limit of {count} positions (--limit)"
+  } else {
+    "tried every position that it could reach ({count})"
+  }
+
+  "  Grid of {grid_text(attempt.grid)}: {outcome}"
+}
+
+fn failure_lines(plan: Plan, route: Route, margin: F64) -> List<Text> {
+  area = plan.area()
+  corners = "{place_text(area.low.map(F64.round))} and {place_text(area.high.map(F64.round))}"
+  var lines: List<Text> = [caveat, ""]
+  lines.push(
+    "The search kept {margin} cm from the walls, with the piano's middle between {corners}."
+  )
+  lines.append(route.attempts.map(attempt_text))
+  lines.append(["", closest_approach_text(plan, route)])
+  if not route.moves.is_empty() { lines.push("The moves below only take it that far.") }
+  lines
+}
+
+// Says where the lettered corners are, so that the helpers can mark them before they begin.
+fn corner_lines(plan: Plan) -> List<Text> {
+  corners = plan.piano.handles.filter_map(handle => {
+    :corner(corner) = handle.landmark else return none
+    "{letter(corner)} at {place_text(plan.start.place(handle.at))}"
+  })
+
+  var lines: List<Text> = ["North is up in the picture, and turns are as seen from above."]
+  if not corners.is_empty() { lines.push("Mark its corners first: {corners.join("; ")}.") }
+  lines
+}
+
+fn step_line(step: Step) -> Text {
+  squeeze = step.squeeze else return instruction(step)
+  "{instruction(step)} Nearest wall: {gap_text(squeeze.gap)}."
+}
+
+pub fn report(plan: Plan, route: Route, steps: [Step], margin: F64) -> Text {
+  var lines: List<Text> = [verdict(route)]
+  if not route.has_arrived { lines.append(failure_lines(plan, route, margin)) }
+  if tightest_moment(plan, steps) is some(moment) { lines.push(tightest_text(moment)) }
+  if not steps.is_empty() {
+    lines.push("")
+    lines.append(corner_lines(plan))
+    lines.push("")
+    lines.append(steps.map(step_line))
+  }
+
+  lines.join("\n") + "\n"
+}

@@ -1,0 +1,65 @@
+import ./moves { Move }
+import ./samples { plan_of, two_rooms_text }
+import ./search { Ending }
+import ./steps { steps_of }
+
+fn push(east: Int, north: Int) -> Move { :push(Push { east, north }) }
+
+fn attempt(step: Int, ending: Ending) -> Attempt {
+  Attempt { grid: Grid { step, turn: step }, ending, positions: 1234, moves: [], shortfall: 0.0 }
+}
+
+test "the report of a route that goes through" {
+  plan = plan_of(two_rooms_text("door 200,30.04 200,100 the study door"))
+  handles = plan.piano.handles
+  moves: List<Move> = [
+    push(2000, 0),
+    push(-5, 1000),
+    :pivot(Pivot { handle: handles[2], turn: -225 }),
+    :pivot(Pivot { handle: handles[5], turn: 900 }),
+  ]
+
+  route = Route { moves, has_arrived: true, attempts: [attempt(50, :arrived)] }
+  expect report(plan, route, steps_of(plan, moves), 0.5) == """
+    The piano goes through in 4 moves, with 2 reversals.
+    Tightest moment: 4.9 cm from the wall at 200,30, in move 1.
+
+    North is up in the picture, and turns are as seen from above.
+    Mark its corners first: A at 50,85; B at 150,85; C at 150,35; D at 50,35.
+
+    1. Push it 200 cm east, through the study door. Nearest wall: 4.9 cm.
+    2. Push it 100 cm north and 0.5 cm west, in one straight line. Nearest wall: 35 cm.
+    3. Pivot it 22.5° clockwise around corner B. Nearest wall: 37.9 cm.
+    4. Pivot it 90° anticlockwise around the middle of side AB. Nearest wall: 25.9 cm.
+
+    """
+}
+
+test "the report of a failed search gives its grids and the closest approach" {
+  plan = plan_of(two_rooms_text(""))
+  moves: List<Move> = [push(495, 0)]
+  attempts: List<Attempt> = [attempt(50, :tried_everything), attempt(25, :hit_limit)]
+  route = Route { moves, has_arrived: false, attempts }
+  expect report(plan, route, steps_of(plan, moves), 0.5).starts_with("""
+    No route was found, on a grid as fine as 2.5 cm and 2.5°.
+    There may still be a way: a finer grid, or tipping the piano up, could find one.
+
+    The search kept 0.5 cm from the walls, with the piano's middle between 0,0 and 400,300.
+      Grid of 5 cm and 5°: tried every position that it could reach (1,234)
+      Grid of 2.5 cm and 2.5°: stopped at the limit of 1,234 positions (--limit)
+
+    Closest approach: 149.5,60 at 0°, which is 150.5 cm and 0° from the end.
+    The moves below only take it that far.
+    Tightest moment: 0.5 cm from the wall at 200,
+    """)
+}
+
+test "a piano that stays where it is has no instructions" {
+  plan = plan_of("wall 0,0 10,0\npiano 100 by 50\nstart 60,28 0\nend 60,28 0")
+  route = Route { moves: [], has_arrived: true, attempts: [] }
+  expect report(plan, route, [], 0.5) == """
+    The piano goes through in 0 moves, with 0 reversals.
+    Tightest moment: 3 cm from the wall at 10,0, where it stands.
+
+    """
+}

@@ -1,0 +1,60 @@
+// The numbered steps of a route. The instructions and the animation are both made from this list.
+import ./geometry { Segment }
+import ./moves { Move, Pose, Push }
+import ./plan { Plan }
+import ./sweep { Squeeze, tightest, tolerance }
+
+pub data Step {
+  number: Int,
+  from: Pose,
+  move: Move,
+  squeeze: Squeeze?,     // This is none if there are no walls.
+  doorways: List<Text>,  // The names of those that the piano's middle passes through, in order.
+}
+
+pub fn steps_of(plan: Plan, moves: [Move]) -> List<Step> {
+  // Each move is one step, and the steps are numbered in order from 1.
+  claim result.size == moves.size
+  claim every i, step in result { step.number == i + 1 and identical(step.move, moves[i]) }
+
+  faces = plan.faces()
+  var steps = List<Step>(), from = plan.start
+  for i, move in moves {
+    squeeze = tightest(plan.piano, faces, from, move)
+    steps.push(Step { number: i + 1, from, move, squeeze, doorways: doorways_on(plan, from, move) })
+    from = from.after(move)
+  }
+
+  steps
+}
+
+fn doorways_on(plan: Plan, from: Pose, move: Move) -> List<Text> {
+  :push(push) = move else return []
+  path = Segment { from: from.middle, to: from.middle + push.shift() }
+  var passed = List<(F64, Text)>()
+  for doorway in plan.doorways {
+    if path.crossing(doorway.opening) is some(fraction) {
+      passed.push((fraction, if doorway.name.is_empty() { "the doorway" } else { doorway.name }))
+    }
+  }
+
+  passed.sorted_by(((fraction, _)) => fraction).map(((_, name)) => name)
+}
+
+// `step` is none if the piano never moves.
+pub data TightestMoment { step: Step?, squeeze: Squeeze }
+
+// The tightest moment of the whole route. It's none if there are no walls.
+pub fn tightest_moment(plan: Plan, steps: [Step]) -> TightestMoment? {
+  if steps.is_empty() {
+    standing: Move = :push(Push { east: 0, north: 0 })
+    squeeze = try tightest(plan.piano, plan.faces(), plan.start, standing)
+    return TightestMoment { step: none, squeeze }
+  }
+
+  moments = steps.filter_map(step => TightestMoment { step, squeeze: try step.squeeze })
+  moments.min_by(moment => moment.squeeze.gap)
+}
+
+// A gap is rounded down, so that it never promises more room than there is.
+pub fn gap_text(gap: F64) -> Text { "{((gap + tolerance) * 10.0).floor() / 10.0} cm" }
