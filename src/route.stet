@@ -1,9 +1,11 @@
-// From a plan to a checked route: tries finer and finer grids, and audits what it finds.
+// From a plan to a checked route: tries finer and finer grids, then smooths and audits what it
+// finds.
 import ./audit
 import ./geometry { sides }
-import ./moves { Move, Pose, from_tenths, full_turn, tidy }
+import ./moves { Move, Pose, from_tenths, full_turn }
 import ./plan { Mistake, Plan }
 import ./search { Attempt, Grid, search }
+import ./smoothing { smooth }
 import ./sweep { keeps_margin }
 import ./walking { WalkingMap }
 
@@ -75,7 +77,7 @@ pub fn find_route(plan: Plan, settings: Settings) -> Route {
   best = attempts.min_by(attempt => (attempt.ending is not :arrived, attempt.shortfall))
     else panic("there's always a grid")
   has_arrived = best.ending is :arrived
-  moves = tidy(best.moves)
+  moves = smooth(plan, best.moves, settings.margin)
   if not audit.is_clear(plan, moves) { panic("the route that was found touches a wall") }
   if has_arrived and not audit.arrives(plan, moves) { panic("the route misses the end") }
   Route { moves, has_arrived, attempts }
