@@ -4,6 +4,7 @@ import ./moves { Move, tidy }
 import ./piano { middle }
 import ./plan { Plan }
 import ./shortcuts { shortcut }
+import ./tweaks { tweak }
 
 // Smoothing stops once a round saves less effort than this.
 const worthwhile_saving = 5.0
@@ -21,6 +22,7 @@ pub fn smooth(plan: Plan, rough: [Move], margin: F64) -> List<Move> {
     shorter = shortcut(judge, plan.start, moves, goal, plan.piano.handles)
       else shortcut(judge, plan.start, moves, goal, [middle])
     if shorter is some(found) and judge.effort(start, found) < effort_before { moves = found }
+    moves = tweak(judge, plan.start, moves, goal)
 
     if not (effort_before - judge.effort(start, moves) >= worthwhile_saving) { return moves }
   }
