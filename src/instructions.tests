@@ -21,7 +21,7 @@ test "the report of a route that goes through" {
 
   route = Route { moves, has_arrived: true, attempts: [attempt(50, :arrived)] }
   expect report(plan, route, steps_of(plan, moves), 0.5) == """
-    The piano goes through in 4 moves, with 2 reversals.
+    The piano goes through in 4 moves, with 1 reversal.
     Tightest moment: 4.9 cm from the wall at 200,30, in move 1.
 
     North is up in the picture, and turns are as seen from above.

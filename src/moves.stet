@@ -102,10 +102,14 @@ pub fn Pose.outline_during(self, piano: Piano, move: Move, fraction: F64) -> Lis
 // The latest push and the latest turn, which decide whether the next move is a reversal.
 pub data Momentum { push: Push = Push { east: 0, north: 0 }, turn: Int = 0 }
 
-// A reversal pushes against the previous push, or turns against the previous pivot.
+// A reversal pushes more than 120° away from the previous push, or turns against the previous
+// pivot. Going round a square corner is often a little over 90°, and isn't backing up.
 pub fn Momentum.is_reversed_by(self, move: Move) -> Bool {
   match move {
-    :push(push) => push.east * @push.east + push.north * @push.north < 0
+    :push(push) => {
+      (now, before) = (push.shift(), @push.shift())
+      now.dot(before) < -0.5 * now.length() * before.length()
+    }
     :pivot(pivot) => pivot.turn.sign() * @turn.sign() < 0
   }
 }

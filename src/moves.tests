@@ -23,6 +23,7 @@ test "turns take the shorter way round" {
 
 test "backing up and turning back are reversals, and a right-angled change of course isn't" {
   expect count_reversals([push(5, 0), spin(50), push(0, 5), spin(50), push(-5, 0)]) == 0
+  expect count_reversals([push(2177, -78), push(-66, 2172)]) == 0
   expect count_reversals([push(5, 0), spin(50), push(-5, 1), spin(-50)]) == 2
 }
 
