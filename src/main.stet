@@ -1,4 +1,4 @@
-// piano PLAN
+// piano PLAN SVG
 //
 // Exits with 0 if a route was found, 1 if none was, 2 for a mistake in the command line or the
 // plan, and 3 if output was lost.
@@ -6,6 +6,7 @@ import cli
 import io
 import system
 import ./instructions
+import ./picture { picture }
 import ./plan
 import ./route { Settings, find_route }
 import ./search { Grid }
@@ -16,9 +17,11 @@ type Length = Tenths where 0.1 <= it <= 1000, "must be from 0.1 to 1000"
 type Turn = Tenths where 0.1 <= it <= 90, "must be from 0.1 to 90"
 type Limit = Int where it >= 1, "must be at least 1"
 
-// Finds the pushes and pivots that get a piano through a floor plan, and prints them.
+// Finds the pushes and pivots that get a piano through a floor plan. It prints them as
+// numbered instructions, and saves an animation of them in the file SVG.
 data Options {
   plan: cli.File,
+  svg: cli.File,
   margin: Length = 0.5,      // keep at least this far from every wall
   grid: Length?,             // search only a grid with this step, in place of 5, 2 and then 1 cm
   turn: Turn?,               // search only a grid with this turn, in place of 5, 2 and then 1°
@@ -26,7 +29,11 @@ data Options {
 }
 
 Options is cli.Cli {
-  plan as "PLAN", margin as "--margin CM", grid as "--grid CM", turn as "--turn DEGREES"
+  plan as "PLAN",
+  svg as "SVG",
+  margin as "--margin CM",
+  grid as "--grid CM",
+  turn as "--turn DEGREES"
 }
 
 fn settings_of(options: Options) -> Settings {
@@ -45,10 +52,22 @@ type Failure = bad_input(Text) | lost_output(Text)
 // Returns whether the piano gets through.
 fn run(options: Options) -> Bool {
   text = io.read_text(options.plan.path()) catch e { fail Failure.bad_input("{e}") }
+  is_the_plan = io.is_same_file(options.plan.path(), options.svg.path()) catch e {
+    fail Failure.lost_output("{e}")
+  }
+
+  if is_the_plan {
+    fail Failure.bad_input("the picture would overwrite the plan")
+  }
+
   settings = settings_of(options)
   floor = plan.parse(text) catch mistake { fail Failure.bad_input("{mistake}") }
   route = find_route(floor, settings) catch mistake { fail Failure.bad_input("{mistake}") }
   steps = steps_of(floor, route.moves)
+
+  io.save(options.svg.path(), picture(floor, route, steps)) catch e {
+    fail Failure.lost_output("the picture wasn't saved: {e}")
+  }
 
   io.write_stdout(instructions.report(floor, route, steps, settings.margin)) catch e {
     fail Failure.lost_output("the instructions are incomplete: {e}")

@@ -87,16 +87,19 @@ pub fn Pose.after_all(self, moves: [Move]) -> Pose {
   pose
 }
 
-// The piano's outline when a fraction of the move has been made.
-pub fn Pose.outline_during(self, piano: Piano, move: Move, fraction: F64) -> List<Point> {
+// Where a point of the piano is when a fraction of the move has been made.
+pub fn Pose.place_during(self, on_piano: Point, move: Move, fraction: F64) -> Point {
   match move {
-    :push(push) => @outline(piano).map(corner => corner + push.shift() * fraction)
+    :push(push) => @place(on_piano) + push.shift() * fraction
     :pivot(pivot) => {
       held = @place(pivot.handle.at)
-      turned = direction(radians(pivot.turn) * fraction)
-      @outline(piano).map(corner => held + (corner - held).rotate(turned))
+      held + (@place(on_piano) - held).rotate(direction(radians(pivot.turn) * fraction))
     }
   }
+}
+
+pub fn Pose.outline_during(self, piano: Piano, move: Move, fraction: F64) -> List<Point> {
+  piano.outline.map(corner => @place_during(corner, move, fraction))
 }
 
 // The latest push and the latest turn, which decide whether the next move is a reversal.

@@ -19,13 +19,14 @@ expect_text() {
   grep -qF -- "$2" "$1" || { echo "expected '$2' in $1, but got: $(cat "$1")"; exit 1; }
 }
 
-expect_exit 0 "$PROGRAM" "$examples/hall.plan"
+expect_exit 0 "$PROGRAM" "$examples/hall.plan" route.svg
 expect_text out 'The piano goes through'
 
-expect_exit 1 "$PROGRAM" "$examples/stuck.plan"
+expect_exit 1 "$PROGRAM" "$examples/stuck.plan" route.svg
 expect_text out 'on a grid as fine as 1 cm and 1°'
+expect_text route.svg 'closest approach'
 
-expect_exit 2 "$PROGRAM" missing
+expect_exit 2 "$PROGRAM" missing route.svg
 expect_text err 'no such file or folder'
 
 expect_exit 0 "$PROGRAM" --help

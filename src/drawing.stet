@@ -1,0 +1,202 @@
+// The still parts of the overhead picture: the plan, the route across it and what's marked on it.
+//
+// Shapes are written in the plan's own centimetres, inside one group that scales them to pixels.
+import markup
+import ./geometry { Area, Point, Segment, point }
+import ./moves { Pose }
+import ./piano { Piano, letter }
+import ./plan { Plan }
+import ./steps { Step, TightestMoment, gap_text }
+
+pub const page_width = 900.0
+const tallest_floor = 620.0
+const floor_padding = 80.0
+
+pub const ink = "#26221f"
+pub const route_blue = "#2b6cb0"
+pub const tight_red = "#d1342c"
+const end_green = "#2f855a"
+const closest_orange = "#c46a00"
+pub const brass = "#e9c46a"
+const floor_cream = "#faf5ea"
+
+// Where the floor is on the page. `scale` is in pixels for each centimetre.
+pub data View { area: Area, scale: F64, top: F64 }
+
+// A view that shows every wall, and everywhere that the piano goes.
+pub fn View.new(plan: Plan, steps: [Step], top: F64) -> View {
+  var points: List<Point> = [plan.area().low, plan.area().high]
+  for pose in [plan.start, plan.end] { points.append(pose.outline(plan.piano)) }
+  for step in steps {
+    for eighth in 1..=8 {
+      points.append(step.from.outline_during(plan.piano, step.move, F64(eighth) / 8.0))
+    }
+  }
+
+  area = Area.around(points)
+  scale = min((page_width - 2.0 * floor_padding) / area.extent().x, tallest_floor / area.extent().y)
+  View { area, scale, top }
+}
+
+pub fn View.bottom(self) -> F64 { @top + 2.0 * floor_padding + @area.extent().y * @scale }
+
+fn View.on_page(self, place: Point) -> Point {
+  offset = (place - @area.middle()) * @scale
+  point(page_width / 2.0 + offset.x, (@top + @bottom()) / 2.0 - offset.y)
+}
+
+pub fn number(value: F64) -> Text { "{value.round_to(4) + 0.0}" }
+
+// A length on the floor that looks this many pixels long.
+pub fn View.pixels(self, count: F64) -> Text { number(count / @scale) }
+
+pub fn View.on_floor(self, shapes: [Html]) -> Html {
+  origin = @on_page(point(0.0, 0.0))
+  matrix = "matrix({@scale} 0 0 {-@scale} {number(origin.x)} {number(origin.y)})"
+  "<g transform='{matrix}' stroke-linejoin='round'>{shapes}</g>\n"
+}
+
+fn points_text(points: [Point]) -> Text {
+  points.map(each => "{number(each.x)},{number(each.y)}").join(" ")
+}
+
+// Upright lettering that's centred on a place on the floor, with a halo that keeps it legible.
+fn View.label(self, place: Point, text: Str, color: Str, halo: Str = floor_cream) -> Html {
+  upright = "translate({points_text([place])}) scale({1.0 / @scale} {-1.0 / @scale})"
+  """
+    <text transform='{upright}' y='4.5' text-anchor='middle' font-size='13' font-weight='bold'
+      fill='{color}' stroke='{halo}' stroke-width='4' paint-order='stroke'>{text}</text>
+    """
+}
+
+pub fn View.dot(self, place: Point, radius: F64, fill: Str, ring: Str) -> Html {
+  """
+    <circle cx='{number(place.x)}' cy='{number(place.y)}' r='{@pixels(radius)}' fill='{fill}'
+      stroke='{ring}' stroke-width='{@pixels(2.0)}'/>
+    """
+}
+
+fn View.ghost(self, outline: [Point], color: Str) -> Html {
+  """
+    <polygon points='{points_text(outline)}' fill='{color}' fill-opacity='0.1' stroke='{color}'
+      stroke-width='{@pixels(1.5)}' stroke-dasharray='{@pixels(6.0)} {@pixels(4.0)}'/>
+    """
+}
+
+fn View.dotted_line(self, points: [Point], color: Str) -> Html {
+  """
+    <polyline points='{points_text(points)}' fill='none' stroke='{color}' stroke-linecap='round'
+      stroke-width='{@pixels(2.0)}' stroke-dasharray='{@pixels(1.0)} {@pixels(5.0)}'/>
+    """
+}
+
+// The direction from a lettered corner into the piano, halfway between its two sides.
+fn inward_from(piano: Piano, corner: Point) -> Point {
+  var inward = point(0.0, 0.0)
+  for side in piano.sides {
+    if side.from == corner { inward += side.span().normalize_or_zero() }
+    if side.to == corner { inward -= side.span().normalize_or_zero() }
+  }
+
+  inward.normalize_or_zero()
+}
+
+pub fn View.piano(self, piano: Piano, pose: Pose) -> Html {
+  var marks: List<Html> = [@dot(pose.middle, 2.0, brass, "none")]
+  for handle in piano.handles {
+    :corner(corner) = handle.landmark else continue
+    inset = inward_from(piano, handle.at) * min(16.0 / @scale, handle.at.length() / 2.0)
+    marks.push(@label(pose.place(handle.at + inset), "{letter(corner)}", brass, "none"))
+  }
+
+  "<polygon class='piano' points='{points_text(pose.outline(piano))}' fill='{ink}'/>{marks}\n"
+}
+
+pub fn View.floor_plan(self, plan: Plan) -> List<Html> {
+  var shapes = List<Html>()
+  for doorway in plan.doorways {
+    shapes.push(@dotted_line([doorway.opening.from, doorway.opening.to], "#a08a68"))
+  }
+
+  for wall in plan.walls {
+    width = @pixels(if wall.thickness * @scale < 2.0 { 2.5 } else { 0.5 })
+    shapes.push("""
+      <polygon class='wall' points='{points_text(wall.corners())}' fill='#7a6a58' stroke='#7a6a58'
+        stroke-width='{width}'/>
+      """)
+  }
+
+  for (pose, color) in [(plan.start, route_blue), (plan.end, end_green)] {
+    shapes.push(@ghost(pose.outline(plan.piano), color))
+  }
+
+  shapes
+}
+
+// The path of the piano's middle, with each move's number at its halfway point.
+pub fn View.trail(self, plan: Plan, steps: [Step]) -> List<Html> {
+  var lines = List<Html>(), numbers = List<Html>()
+  for step in steps {
+    pieces = if step.move is :push(_) { 2 } else { 24 }
+    path = List.filled_by(pieces + 1, i => {
+      step.from.place_during(point(0.0, 0.0), step.move, F64(i) / F64(pieces))
+    })
+
+    lines.push(@dotted_line(path, route_blue))
+    numbers.push(@label(path[pieces / 2], "{step.number}", route_blue))
+  }
+
+  numbers.push(@name_above(plan.start, "start", route_blue))
+  numbers.push(@name_above(plan.end, "end", end_green))
+  lines + numbers
+}
+
+fn View.name_above(self, pose: Pose, text: Str, color: Str) -> Html {
+  @label(pose.middle + point(0.0, 14.0 / @scale), text, color)
+}
+
+pub fn View.closest_approach(self, piano: Piano, pose: Pose) -> List<Html> {
+  [
+    @ghost(pose.outline(piano), closest_orange),
+    @label(pose.middle - point(0.0, 20.0 / @scale), "closest approach", closest_orange),
+  ]
+}
+
+pub fn View.tightest_outline(self, piano: Piano, moment: TightestMoment) -> List<Html> {
+  step = moment.step else return []
+  [@ghost(step.from.outline_during(piano, step.move, moment.squeeze.fraction), tight_red)]
+}
+
+// A ring around the narrowest gap, with its size on a tag on the wall's side of it.
+pub fn View.tightest_mark(self, moment: TightestMoment) -> List<Html> {
+  gap = Segment { from: moment.squeeze.on_piano, to: moment.squeeze.on_wall }
+  tag = gap.to + gap.span().normalize_or_zero().times(point(48.0, 30.0)) / @scale
+  half_tag = point(20.0 / @scale, 0.0)
+  ring = @dot(gap.at(0.5), 13.0, "none", tight_red)
+  [
+    "<g id='tightest'>{ring}</g>",
+    @red_line(gap, 3.0),
+    @red_line(Segment { from: tag - half_tag, to: tag + half_tag }, 22.0),
+    @label(tag, gap_text(moment.squeeze.gap), "white", "none"),
+  ]
+}
+
+fn View.red_line(self, line: Segment, width: F64) -> Html {
+  """
+    <polyline points='{points_text([line.from, line.to])}' stroke='{tight_red}'
+      stroke-width='{@pixels(width)}' stroke-linecap='round'/>
+    """
+}
+
+// The floor's background, a north arrow and a scale bar. These are in the page's pixels.
+pub fn View.backdrop(self) -> Html {
+  bar = F64(10).pow((300.0 / @scale).log10().floor())
+  bar_text = if bar >= 100.0 { "{number(bar / 100.0)} m" } else { "{number(bar)} cm" }
+  y = @bottom() - 14.0
+  """
+    <rect y='{number(@top)}' width='{page_width}' height='{number(@bottom() - @top)}' fill='{floor_cream}'/>
+    <text x='{page_width - 14.0}' y='{number(@top + 22.0)}' text-anchor='end' font-size='14'>↑ N</text>
+    <rect x='24' y='{number(y)}' width='{number(bar * @scale)}' height='3'/>
+    <text x='{number(30.0 + bar * @scale)}' y='{number(y + 6.0)}' font-size='12'>{bar_text}</text>
+    """
+}

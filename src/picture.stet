@@ -1,0 +1,57 @@
+// Lays out the whole SVG file.
+import markup
+import ./drawing { View, ink, number, page_width, tight_red }
+import ./instructions { caveat, closest_approach_text, tightest_text, verdict }
+import ./plan { Plan }
+import ./route { Route }
+import ./steps { Step, tightest_moment }
+
+const line_height = 22.0
+
+// The lines below the title, each with its color.
+fn summary(plan: Plan, route: Route, steps: [Step]) -> List<(Text, Str)> {
+  var lines = List<(Text, Str)>()
+  if not route.has_arrived {
+    lines.push((caveat, ink))
+    lines.push((closest_approach_text(plan, route), ink))
+  }
+
+  if tightest_moment(plan, steps) is some(moment) { lines.push((tightest_text(moment), tight_red)) }
+  lines
+}
+
+pub fn picture(plan: Plan, route: Route, steps: [Step]) -> Text {
+  title = verdict(route)
+  var header: List<Html> = [
+    "<text x='24' y='38' font-size='22' font-weight='bold'>{title}</text>\n",
+  ]
+  var y = 42.0
+  for (line, color) in summary(plan, route, steps) {
+    y += line_height
+    header.push("<text x='24' y='{y}' font-size='15' fill='{color}'>{line}</text>\n")
+  }
+
+  view = View(plan, steps, y + 16.0)
+  var below = view.floor_plan(plan), above = List<Html>()
+  if tightest_moment(plan, steps) is some(moment) {
+    below.append(view.tightest_outline(plan.piano, moment))
+    above.append(view.tightest_mark(moment))
+  }
+
+  if not route.has_arrived {
+    below.append(view.closest_approach(plan.piano, plan.start.after_all(route.moves)))
+  }
+
+  below.append(view.trail(plan, steps))
+  height = number(view.bottom())
+  svg: Html = """
+    <svg xmlns='http://www.w3.org/2000/svg' viewBox='0 0 {page_width} {height}'
+      font-family='Helvetica, Arial, sans-serif' fill='{ink}'>
+    <rect width='{page_width}' height='{height}' fill='white'/>
+    {header}{view.backdrop()}
+    {view.on_floor(below)}{view.on_floor([view.piano(plan.piano, plan.start)])}{view.on_floor(above)}
+    </svg>
+
+    """
+  svg.xml()
+}
