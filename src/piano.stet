@@ -5,7 +5,7 @@ import ./geometry { Area, Point, Segment, point, sides, signed_area }
 const max_lettered_corners = 8
 
 // A gentler bend than this is part of a curve, and nobody could find it as a corner.
-const least_corner_degrees = 30.0
+const least_corner_degrees = 40.0
 
 pub type Corner = Int where 0 <= it < max_lettered_corners
 

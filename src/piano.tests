@@ -23,8 +23,8 @@ test "an inward corner isn't lettered, and nor is a curve" {
 }
 
 test "at most eight corners are lettered" {
-  tabletop = Piano(List.filled_by(10, i => direction(F64(i * 36).to_radians()) * 40.0))
-  expect tabletop.handles.count(handle => handle.landmark is :corner(_)) == 8
+  star = Piano(List.filled_by(20, i => direction(F64(i * 18).to_radians()) * F64(40 + i % 2 * 20)))
+  expect star.handles.count(handle => handle.landmark is :corner(_)) == 8
 }
 
 test "an outline that isn't a simple shape is refused" {
