@@ -1,5 +1,6 @@
 // Lays out the whole SVG file.
 import markup
+import ./animation { Animation }
 import ./drawing { View, ink, number, page_width, tight_red }
 import ./instructions { caveat, closest_approach_text, tightest_text, verdict }
 import ./plan { Plan }
@@ -32,25 +33,31 @@ pub fn picture(plan: Plan, route: Route, steps: [Step]) -> Text {
   }
 
   view = View(plan, steps, y + 16.0)
+  animation = Animation(view, plan.piano, steps)
+  last = plan.start.after_all(route.moves)
   var below = view.floor_plan(plan), above = List<Html>()
   if tightest_moment(plan, steps) is some(moment) {
     below.append(view.tightest_outline(plan.piano, moment))
-    above.append(view.tightest_mark(moment))
+    above.append([animation.tightest_flash(moment), view.on_floor(view.tightest_mark(moment))])
   }
 
-  if not route.has_arrived {
-    below.append(view.closest_approach(plan.piano, plan.start.after_all(route.moves)))
-  }
-
+  if not route.has_arrived { below.append(view.closest_approach(plan.piano, last)) }
   below.append(view.trail(plan, steps))
-  height = number(view.bottom())
+
+  last_words = if route.has_arrived {
+    "It's through."
+  } else {
+    "This is as close as the search came."
+  }
+
+  height = number(animation.bottom())
   svg: Html = """
     <svg xmlns='http://www.w3.org/2000/svg' viewBox='0 0 {page_width} {height}'
       font-family='Helvetica, Arial, sans-serif' fill='{ink}'>
     <rect width='{page_width}' height='{height}' fill='white'/>
     {header}{view.backdrop()}
-    {view.on_floor(below)}{view.on_floor([view.piano(plan.piano, plan.start)])}{view.on_floor(above)}
-    </svg>
+    {view.on_floor(below)}{animation.stills(plan.start, last, last_words)}{animation.moves()}
+    {animation.time_bar()}{above}</svg>
 
     """
   svg.xml()

@@ -1,0 +1,125 @@
+// The moving parts of the picture: the piano, the instruction that it's following, and a time bar.
+import markup
+import unicode/wrapping
+import ./drawing { View, brass, ink, number, page_width, route_blue, tight_red }
+import ./instructions { instruction }
+import ./moves { Pose, from_tenths }
+import ./piano { Piano }
+import ./smil { Loop }
+import ./steps { Step, TightestMoment }
+import ./timeline { Clip, clips_of, closing_hold, last_move_ends, opening_hold }
+
+const side_margin = 24.0
+const caption_line_height = 26.0
+const caption_characters = 88.0
+
+pub type Animation { view: View, piano: read Piano, clips: List<Clip>, playback: Loop }
+
+pub fn Animation.new(view: View, piano: Piano, steps: [Step]) -> Animation {
+  clips = clips_of(piano, steps)
+  Animation { view, piano, playback: Loop { length: last_move_ends(clips) + closing_hold }, clips }
+}
+
+fn caption_lines(text: Str) -> List<Text> {
+  wrapping.at_spaces(text, caption_characters, line => F64(line.char_count()))
+}
+
+// Where the page ends, below the longest caption.
+pub fn Animation.bottom(self) -> F64 {
+  var most_lines = 1
+  for clip in @clips {
+    most_lines = max(most_lines, caption_lines(instruction(clip.step)).size)
+  }
+
+  @view.bottom() + 60.0 + caption_line_height * F64(most_lines)
+}
+
+fn Animation.caption(self, text: Str) -> Html {
+  var lines = List<Html>()
+  for i, line in caption_lines(text) {
+    y = number(@view.bottom() + 64.0 + caption_line_height * F64(i))
+    lines.push("<text class='caption' x='{side_margin}' y='{y}' font-size='19'>{line}</text>")
+  }
+
+  Html.join(lines)
+}
+
+// One group holds a move and its instruction, so the two always appear together.
+fn Animation.scene(self, clip: Clip) -> Html {
+  step = clip.step
+  var shapes: List<Html> = [@view.piano(@piano, step.from)]
+  match step.move {
+    :push(push) =>
+      shapes.push(@playback.slide(push.shift().x, push.shift().y, clip.begins, clip.ends))
+    :pivot(pivot) => {
+      held = step.from.place(pivot.handle.at)
+      shapes.push(@view.dot(held, 5.0, brass, ink))
+      shapes.push(@playback.spin(from_tenths(pivot.turn), held.x, held.y, clip.begins, clip.ends))
+    }
+  }
+
+  moving: Html = "<g>{shapes}</g>"
+  """
+    <g id='move-{step.number}' visibility='hidden'>{@playback.visible(clip.shown, clip.ends)}
+    {@view.on_floor([moving])}{@caption(instruction(step))}</g>
+
+    """
+}
+
+pub fn Animation.moves(self) -> List<Html> {
+  // There's one animated move for each clip, and no other.
+  claim result.size == @clips.size
+
+  @clips.map(clip => @scene(clip))
+}
+
+// The piano before its first move and after its last. A viewer that can't animate shows the first.
+pub fn Animation.stills(self, first: Pose, last: Pose, last_words: Str) -> Html {
+  """
+    <g id='before'>{@playback.visible(0, opening_hold)}
+    {@view.on_floor([@view.piano(@piano, first)])}{@caption("At the start.")}</g>
+    <g id='after' visibility='hidden'>{@playback.visible(last_move_ends(@clips), @playback.length)}
+    {@view.on_floor([@view.piano(@piano, last)])}{@caption(last_words)}</g>
+
+    """
+}
+
+fn Animation.x_of(self, time: Int) -> F64 {
+  side_margin + (page_width - 2.0 * side_margin) * F64(time) / F64(@playback.length)
+}
+
+// A block for each move, and a line that runs along them.
+pub fn Animation.time_bar(self) -> List<Html> {
+  y = @view.bottom() + 16.0
+  var parts = List<Html>()
+  for clip in @clips {
+    (left, right) = (@x_of(clip.begins), @x_of(clip.ends))
+    parts.push(
+      "<rect x='{number(left)}' y='{number(y)}' width='{number(right - left)}' height='18' rx='3' fill='#d9e5f3'/>"
+    )
+    if right - left >= 14.0 {
+      parts.push("""
+        <text x='{number((left + right) / 2.0)}' y='{number(y + 13.5)}' text-anchor='middle'
+          font-size='12' fill='{route_blue}'>{clip.step.number}</text>
+        """)
+    }
+  }
+
+  run = @playback.slide(page_width - 2.0 * side_margin, 0.0, 0, @playback.length)
+  parts.push("<rect x='{side_margin}' y='{number(y - 3.0)}' width='2' height='24'>{run}</rect>\n")
+  parts
+}
+
+// A flash at the narrowest gap as the piano passes it, and a pointer to that time on the bar.
+pub fn Animation.tightest_flash(self, moment: TightestMoment) -> Html {
+  step = moment.step else return ""
+  time = @clips[step.number - 1].time_at(moment.squeeze.fraction)
+  glow =
+    @view.dot(moment.squeeze.on_piano.mix(moment.squeeze.on_wall, 0.5), 26.0, tight_red, "none")
+  pointer = "M{number(@x_of(time))} {number(@view.bottom() + 15.0)}l-6 -10h12z"
+  """
+    <g id='flash' opacity='0'>{@playback.flash(time, 450)}{@view.on_floor([glow])}</g>
+    <path d='{pointer}' fill='{tight_red}'/>
+
+    """
+}
