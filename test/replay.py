@@ -1,0 +1,193 @@
+#!/usr/bin/env python3
+"""Follows the built program's printed instructions, as a helper would, on example and random plans.
+
+It shares no code with the program. It checks that the piano keeps the margin and arrives, that the
+gaps are as stated, and that the SVG animates those same moves. Points are complex numbers.
+"""
+import cmath
+import math
+import os
+import random
+import re
+import subprocess
+import sys
+import xml.etree.ElementTree as ElementTree
+from pathlib import Path
+
+MARGIN = 0.5
+FRAME = 0.5  # No point moves more than this many centimetres between measurements.
+SVG = "{http://www.w3.org/2000/svg}"
+COMPASS = {"east": 1, "north": 1j, "west": -1, "south": -1j}
+
+
+def point(word):
+    return complex(*map(float, word.split(",")))
+
+
+def turned(degrees):
+    return cmath.rect(1, math.radians(degrees))
+
+
+def sides(polygon):
+    return list(zip(polygon, polygon[1:] + polygon[:1]))
+
+
+def to_segment(p, a, b):
+    along = 0 if a == b else min(1, max(0, ((p - a) / (b - a)).real))
+    return abs(a + (b - a) * along - p)
+
+
+def gap(outline, walls):
+    """The least distance from a corner to a side. Frames are too close for one to slip across."""
+    middle = sum(outline) / len(outline)
+    radius = max(abs(p - middle) for p in outline)
+    least = math.inf
+    for a, b in walls:
+        if to_segment(middle, a, b) - radius < least:
+            for p, q in sides(outline):
+                least = min(least, to_segment(p, a, b), to_segment(a, p, q), to_segment(b, p, q))
+    return least
+
+
+def read_plan(text):
+    """Returns the walls' faces, and the piano's outline at the start and at the end."""
+    lines = [words for line in text.splitlines() if (words := line.split("#")[0].split())]
+    given = lambda keyword: [words[1:] for words in lines if words[0] == keyword]
+    faces = []
+    for words in given("wall"):
+        half = float(words[-1]) / 2 if "thick" in words else 0
+        points = [point(word) for word in words if "," in word]
+        for a, b in zip(points, points[1:]):
+            along = (b - a) / abs(b - a)
+            spans = [(-half, abs(b - a) + half)]
+            for door in given("door"):
+                ends = [(point(word) - a) / along for word in door[:2]]
+                if all(abs(end.imag) < 0.01 for end in ends):
+                    opens, closes = sorted(end.real for end in ends)
+                    spans = [part for low, high in spans
+                             for part in [(low, min(high, opens)), (max(low, closes), high)]]
+            for low, high in spans:
+                if high - low > 0.001:
+                    box = [(low, -half), (high, -half), (high, half), (low, half)]
+                    faces += sides([a + complex(*corner) * along for corner in box])
+
+    [words] = given("piano")
+    if "by" in words:
+        words = [f"0,{words[2]}", f"{words[0]},{words[2]}", f"{words[0]},0", "0,0"]
+    shape = [point(word) for word in words]
+    xs, ys = [p.real for p in shape], [p.imag for p in shape]
+    middle = complex(min(xs) + max(xs), min(ys) + max(ys)) / 2
+    placed = lambda at, angle: [point(at) + (p - middle) * turned(float(angle)) for p in shape]
+    return faces, placed(*given("start")[0]), placed(*given("end")[0]), point(given("start")[0][0])
+
+
+def same(first, second, within=0.001):
+    return len(first) == len(second) and all(abs(a - b) <= within for a, b in zip(first, second))
+
+
+def drawn_piano(group):
+    [polygon] = [each for each in group.iter(SVG + "polygon") if each.get("class") == "piano"]
+    return [point(word) for word in polygon.get("points").split()]
+
+
+def numbers(element, name):
+    return [[float(word) for word in part.split()] for part in element.get(name).split(";")]
+
+
+def check(text, expected_code=None):
+    Path("plan").write_text(text)
+    run = subprocess.run([os.environ["PROGRAM"], "plan", "route.svg", "--limit", "200000"],
+                         capture_output=True, text=True)
+    assert run.returncode in (0, 1) and expected_code in (None, run.returncode), run.stderr
+    report = run.stdout
+    walls, outline, end, middle = read_plan(text)
+    groups = {g.get("id"): g for g in ElementTree.parse("route.svg").iter(SVG + "g") if g.get("id")}
+    steps = re.findall(r"^((\d+)\. .*) Nearest wall: ([\d.]+) cm\.$", report, re.M)
+    assert [f"move-{n}" for _, n, _ in steps] == [name for name in groups if "move" in name]
+    assert [int(n) for _, n, _ in steps] == list(range(1, len(steps) + 1))
+    corners = {letter: min(range(len(outline)), key=lambda i: abs(outline[i] - point(at)))
+               for letter, at in re.findall(r"([A-H]) at ([-\d.]+,[-\d.]*\d)", report)}
+    stated, tightest_move = re.search(r"Tightest moment: ([\d.]+) cm.*?(?:move (\d+)|stands)", report).groups()
+    assert same(drawn_piano(groups["before"]), outline)
+    hidden_at = numbers(groups["before"].find(SVG + "animate"), "keyTimes")[2]
+
+    for sentence, number, nearest in steps:
+        group = groups[f"move-{number}"]
+        assert " ".join(t.text for t in group if t.get("class") == "caption") == sentence
+        assert same(drawn_piano(group), outline)
+        [motion] = group.iter(SVG + "animateTransform")
+        _, shown, hidden, _ = numbers(group.find(SVG + "animate"), "keyTimes")
+        _, begins, ends, _ = numbers(motion, "keyTimes")
+        assert hidden_at == shown < begins < ends == hidden
+        hidden_at = hidden
+
+        if pivot := re.search(r"Pivot it ([\d.]+)° (\w+) around .*?(middle|[A-H]+)\.$", sentence):
+            degrees = float(pivot[1]) * {"anticlockwise": 1, "clockwise": -1}[pivot[2]]
+            held = [middle] if pivot[3] == "middle" else [outline[corners[c]] for c in pivot[3]]
+            center = sum(held) / len(held)
+            moved = lambda p, t: center + (p - center) * turned(degrees * t)
+            travel = max(abs(p - center) for p in outline) * math.radians(abs(degrees))
+            kind, rest, done = "rotate", [0, center.real, center.imag], [degrees, center.real, center.imag]
+        else:
+            shift = sum(float(cm) * COMPASS[way] for cm, way in re.findall(r"([\d.]+) cm (\w+)", sentence))
+            moved = lambda p, t: p + shift * t
+            travel = abs(shift)
+            kind, rest, done = "translate", [0, 0], [shift.real, shift.imag]
+
+        assert motion.get("type") == kind
+        assert same(sum(numbers(motion, "values"), []), rest + rest + done + done)
+        frames = math.ceil(travel / FRAME)
+        least = min(gap([moved(p, i / frames) for p in outline], walls) for i in range(frames + 1))
+        assert least >= MARGIN - 1e-5, f"move {number} comes within {least}"
+        assert least - FRAME / 2 - 0.1 <= float(nearest) <= least + 1e-5, f"move {number}: {least}"
+        assert float(stated) <= float(nearest)
+
+        if number == tightest_move:
+            [flash] = numbers(groups["flash"].find(SVG + "animate"), "keyTimes")[2]
+            then = [moved(p, (flash - begins[0]) / (ends[0] - begins[0])) for p in outline]
+            slack = 0.1 + travel / 900  # The flash is timed to a millisecond.
+            assert nearest == stated and abs(gap(then, walls) - float(stated)) <= slack
+            ring = groups["tightest"][0]
+            spot = complex(float(ring.get("cx")), float(ring.get("cy")))
+            for boundary in (walls, sides(then)):
+                assert abs(min(to_segment(spot, *side) for side in boundary) - float(stated) / 2) <= slack
+
+        outline, middle = [moved(p, 1) for p in outline], moved(middle, 1)
+
+    assert same(drawn_piano(groups["after"]), outline)
+    if run.returncode == 0:
+        assert same(outline, end, within=0.1)
+    else:
+        assert abs(point(re.search(r"Closest approach: (\S+) at", report)[1]) - middle) <= 0.1
+        assert re.search(r"grid as fine as [\d.]+ cm and [\d.]+°", report) and "impossible" not in report
+    return run.returncode
+
+
+def random_plan(rng):
+    """Two rooms and a hall between them, at any angle, with doors that may be too narrow."""
+    tilt = rng.choice([0, 0, rng.randrange(3600) / 10])
+    at = lambda x, y: "{0.real:.4f},{0.imag:.4f}".format(complex(x, y) * turned(tilt))
+    pose = lambda x: "{0.real:.1f},{0.imag:.1f} {1}".format(complex(x, 200) * turned(tilt), rng.randrange(360))
+    hall, thick = rng.randrange(85, 150), rng.choice([0, 10])
+    lines = [f"wall {at(0, 0)} {at(520 + hall, 0)} {at(520 + hall, 400)} {at(0, 400)} {at(0, 0)} thick {thick}"]
+    for x in (260, 260 + hall):
+        y = rng.randrange(20, 260)
+        lines += [f"wall {at(x, 0)} {at(x, 400)} thick {thick}", f"door {at(x, y)} {at(x, y + rng.uniform(55, 120))}"]
+    shape = rng.choice(["150 by 60", "180 by 45", "0,0 130,0 130,45 45,45 45,100 0,100", "0,0 140,10 30,70"])
+    return "\n".join(lines + [f"piano {shape}", f"start {pose(130)}", f"end {pose(390 + hall)}"])
+
+
+examples = Path(__file__).parent.parent / "examples"
+for name, code in [("hall", 0), ("grand", 0), ("stuck", 1)]:
+    check((examples / f"{name}.plan").read_text(), code)
+
+codes = []
+for seed in range(int(sys.argv[1]) if len(sys.argv) > 1 else 10):
+    plan = random_plan(random.Random(seed))
+    try:
+        codes.append(check(plan))
+    except AssertionError:
+        print(f"seed {seed} failed:\n{plan}")
+        raise
+assert 0 in codes and 1 in codes, "the random plans should include both outcomes"
+print(f"{codes.count(0)} of {len(codes)} random plans went through")
