@@ -85,7 +85,7 @@ fn attempt_text(attempt: Attempt) -> Text {
   outcome = if attempt.ending is :hit_limit {
     "stopped at the limit of {count} positions (--limit)"
   } else {
-    "tried every position that it could reach ({count})"
+    "ran out of places to go, after {count} positions"
   }
 
   "  Grid of {grid_text(attempt.grid)}: {outcome}"

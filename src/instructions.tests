@@ -38,14 +38,14 @@ test "the report of a route that goes through" {
 test "the report of a failed search gives its grids and the closest approach" {
   plan = plan_of(two_rooms_text(""))
   moves: List<Move> = [push(495, 0)]
-  attempts: List<Attempt> = [attempt(50, :tried_everything), attempt(25, :hit_limit)]
+  attempts: List<Attempt> = [attempt(50, :ran_out), attempt(25, :hit_limit)]
   route = Route { moves, has_arrived: false, attempts }
   expect report(plan, route, steps_of(plan, moves), 0.5).starts_with("""
     No route was found, on a grid as fine as 2.5 cm and 2.5°.
     There may still be a way: a finer grid, or tipping the piano up, could find one.
 
     The search kept 0.5 cm from the walls, with the piano's middle between 0,0 and 400,300.
-      Grid of 5 cm and 5°: tried every position that it could reach (1,234)
+      Grid of 5 cm and 5°: ran out of places to go, after 1,234 positions
       Grid of 2.5 cm and 2.5°: stopped at the limit of 1,234 positions (--limit)
 
     Closest approach: 149.5,60 at 0°, which is 150.5 cm and 0° from the end.

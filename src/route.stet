@@ -30,7 +30,7 @@ const usual_grids = [
 
 const coarser_grids = [Grid { step: 100, turn: 100 }, Grid { step: 200, turn: 150 }]
 
-// In a large plan, the usual first grid might use up the limit in the open, so coarser ones go
+// In a large plan with many rooms, the usual first grid might use up the limit, so coarser ones go
 // first.
 fn grids_for(plan: Plan, settings: Settings) -> List<Grid> {
   if settings.grid is some(chosen) { return [chosen] }

@@ -2,6 +2,10 @@
 //
 // The grid's positions are counted from the start, and its angles include the start's and the
 // end's. Each step is a real move, which is only taken if it keeps the margin all the way.
+//
+// The whole grid is used near walls and near the end. In the open, the search strides over it on
+// every second, fourth or eighth line, and so on. Otherwise a large room would use up the limit
+// before the piano had tried the door.
 import ./geometry { Area, Point, direction, distance }
 import ./moves {
   Heading, Momentum, Move, Pivot, Pose, Push, from_tenths, full_turn, heading_of, radians,
@@ -26,10 +30,13 @@ const crowding_cost = 3.0
 // Overrating the distance to go finds a route much sooner, and smoothing makes up the difference.
 const haste = 1.5
 
+// Strides stop growing at this gap, unless the plan is so large that it needs longer ones.
+const open_floor_gap = 80.0
+
 // In tenths of a centimetre and of a degree.
 pub data Grid { step: Int, turn: Int } where step >= 1, 1 <= turn <= full_turn / 4
 
-pub type Ending = arrived | tried_everything | hit_limit
+pub type Ending = arrived | ran_out | hit_limit
 
 pub data Attempt {
   grid: Grid,
@@ -41,6 +48,7 @@ pub data Attempt {
 }
 
 // Tenths of a centimetre from the start, and a position in the list of headings.
+// The start is all zeros.
 data Cell { east: i32, north: i32, heading: u16 }
 
 // The cheapest known way to a cell.
@@ -75,7 +83,7 @@ type Search {
 // The start has to keep the margin. The search gives up once it has reached `limit` positions.
 pub fn search(plan: Plan, walk: WalkingMap, grid: Grid, margin: F64, limit: Int) -> Attempt {
   var state = Search(plan, walk, grid, margin)
-  var closest = 0, least_shortfall = F64.infinity(), positions = 0, ending = Ending.tried_everything
+  var closest = 0, least_shortfall = F64.infinity(), positions = 0, ending = Ending.ran_out
   while state.frontier.pop(is_more_promising) is some(Candidate { node, .. }) {
     if state.nodes[node].is_settled { continue }
     if positions >= limit {
@@ -103,11 +111,12 @@ pub fn search(plan: Plan, walk: WalkingMap, grid: Grid, margin: F64, limit: Int)
 fn Search.new(plan: Plan, walk: WalkingMap, grid: Grid, margin: F64) -> Search {
   var headings: List<Heading> = [plan.start.heading, plan.end.heading]
   for heading in 0..full_turn by grid.turn { headings.push(heading) }
-  headings.sort()
+  headings.sort_by(heading => heading_of(heading - plan.start.heading))
   headings.dedup()
 
-  // The longest move is the last push, which is up to two steps.
-  horizon = margin + max(comfortable_gap, 2.0 * from_tenths(grid.step) + 1.0)
+  // No move is longer than the gap that it starts with, or than the last push, of up to two steps.
+  open_floor = max(open_floor_gap, plan.area().extent().length() / 100.0)
+  horizon = margin + max(open_floor, 2.0 * from_tenths(grid.step) + 1.0)
   var state = Search {
     plan,
     walk,
@@ -120,8 +129,7 @@ fn Search.new(plan: Plan, walk: WalkingMap, grid: Grid, margin: F64) -> Search {
     near: Surroundings(plan, horizon),
   }
 
-  first_heading = state.headings.find(plan.start.heading) else panic("it was added above")
-  start = state.node_at(Cell { east: 0, north: 0, heading: u16(first_heading) })
+  start = state.node_at(Cell { east: 0, north: 0, heading: 0 })
   state.nodes[start].cost = 0.0
   state.frontier.push(Candidate { estimate: 0.0, node: start }, is_more_promising)
   state
@@ -166,19 +174,48 @@ fn Search.move_between(self, from: Cell, to: Cell) -> Move {
   })
 }
 
+// The most steps of this length that fit in half the room. It's a power of two, and at least 1.
+fn steps_per_stride(room: F64, step: F64) -> Int {
+  var steps = 1
+  while F64(steps * 2) * step <= room / 2.0 { steps *= 2 }
+  steps
+}
+
+// The nearest multiples of `stride` on either side of `at`.
+fn multiple_below(at: Int, stride: Int) -> Int { (at - 1).floor_div(stride) * stride }
+
+fn multiple_above(at: Int, stride: Int) -> Int { (at.floor_div(stride) + 1) * stride }
+
+// A piano that's between strides first turns to join them, and then slides to join them. If it
+// could do anything else, it would fill in the lines that the strides leave out.
 fn Search.expand(edit self, node: Int) {
   cell = @nodes[node].cell
-  step = i32(@grid.step)
-  for east in [-step, 0, step] {
-    for north in [-step, 0, step] {
-      next = Cell { ..cell, east: cell.east + east, north: cell.north + north }
-      if next != cell and @area.has(@pose(next).middle) { @try_step(node, next) }
+  room = min(@nodes[node].gap - @margin, distance(@pose(cell).middle, @plan.end.middle))
+  steps = steps_per_stride(room, from_tenths(@grid.step))
+  stride = steps * @grid.step
+  most_turns = min(steps, max(@headings.size / 8, 1))
+  turn_stride = min(steps_per_stride(room, @radius * radians(@grid.turn)), most_turns)
+  is_turn_in_stride = Int(cell.heading) % turn_stride == 0
+  is_place_in_stride = Int(cell.east) % stride == 0 and Int(cell.north) % stride == 0
+
+  if is_turn_in_stride {
+    for east in multiple_below(cell.east, stride)..=multiple_above(cell.east, stride) by stride {
+      for north in multiple_below(cell.north, stride)..=multiple_above(
+        cell.north, stride,
+      ) by stride {
+        next = Cell { ..cell, east: i32(east), north: i32(north) }
+        if next != cell and @area.has(@pose(next).middle) { @try_step(node, next) }
+      }
     }
   }
 
-  for change in [-1, 1] {
-    heading = (Int(cell.heading) + change).floor_mod(@headings.size)
-    @try_step(node, Cell { ..cell, heading: u16(heading) })
+  if is_place_in_stride or not is_turn_in_stride {
+    below =
+      multiple_below(if cell.heading == 0 { @headings.size } else { cell.heading }, turn_stride)
+    above = multiple_above(cell.heading, turn_stride)
+    for heading in [below, if above < @headings.size { above } else { 0 }] {
+      @try_step(node, Cell { ..cell, heading: u16(heading) })
+    }
   }
 }
 

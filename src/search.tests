@@ -23,7 +23,7 @@ test "reaches an end whose place and angle are off the grid" {
 }
 
 test "doesn't go round the outside of a hall with open ends" {
-  expect attempt(plan_of(corner_text(80))).ending == :tried_everything
+  expect attempt(plan_of(corner_text(80))).ending == :ran_out
 }
 
 test "prefers a roomy door to a tight one that's a little nearer" {
@@ -39,11 +39,16 @@ test "prefers a roomy door to a tight one that's a little nearer" {
 test "the closest approach is at the door, and not through the wall from the end" {
   plan = plan_of(two_rooms_text("door 200,220 200,260"))
   found = attempt(plan)
-  expect found.ending == :tried_everything
+  expect found.ending == :ran_out
   expect plan.start.after_all(found.moves).middle.y > 200.0
 }
 
 test "stops at its limit, and says so" {
   found = attempt(plan_of(corner_text(120)), limit: 5)
   expect found.ending == :hit_limit and found.positions == 5
+}
+
+test "strides across open floor, however fine the grid is" {
+  barn = plan_of("piano 150 by 60\nstart 0,0 0\nend 50000,30000 90")
+  expect attempt(barn, Grid { step: 7, turn: 9 }, 20_000).ending == :arrived
 }

@@ -26,6 +26,17 @@ expect_exit 1 "$PROGRAM" "$examples/stuck.plan" route.svg
 expect_text out 'on a grid as fine as 1 cm and 1°'
 expect_text route.svg 'closest approach'
 
+# A door with 2.5 cm to spare needs a fine grid, which this large room mustn't use up.
+cat > snug.plan <<'END'
+wall 0,0 1200,0 1200,800 0,800 0,0
+wall 700,0 700,800 thick 15
+door 700,300 700,362.5
+piano 150 by 60
+start 200,200 40
+end 1000,500 90
+END
+expect_exit 0 "$PROGRAM" snug.plan route.svg
+
 expect_exit 2 "$PROGRAM" missing route.svg
 expect_text err 'no such file or folder'
 
