@@ -4,7 +4,7 @@
 // each of the piano's corners past the wall, and each of the wall's ends past the piano's sides.
 // Each of those paths is a line or an arc.
 import math { tau }
-import ./geometry { Point, Segment, direction, distance, sides }
+import ./geometry { Area, Point, Segment, direction, distance, sides }
 import ./moves { Move, Pose, radians }
 import ./piano { Piano }
 
@@ -86,9 +86,10 @@ pub type Sweep {
   sides: List<Segment>,
   motion: Motion,
   inverse: Motion,
-  // The whole move stays within `reach` of `core`.
+  // The whole move stays within `reach` of `core`, and so inside `bounds`.
   core: Segment,
   reach: F64,
+  bounds: Area,
 }
 
 pub fn Sweep.new(piano: Piano, from: Pose, move: Move) -> Sweep {
@@ -104,12 +105,26 @@ pub fn Sweep.new(piano: Piano, from: Pose, move: Move) -> Sweep {
     }
   }
 
-  Sweep { sides: sides(from.outline(piano)), motion, inverse: motion.inverse(), core, reach }
+  bounds = Area.around([core.from, core.to]).padded(reach)
+  Sweep {
+    sides: sides(from.outline(piano)),
+    motion,
+    inverse: motion.inverse(),
+    core,
+    reach,
+    bounds,
+  }
 }
 
 // The closest approach to a face, or none if it stays at least `limit` away. The piano mustn't
 // overlap the face as the move begins.
-pub fn Sweep.approach(self, face: Segment, limit: F64) -> Approach? {
+pub inline fn Sweep.approach(self, face: Segment, limit: F64) -> Approach? {
+  // In a large plan nearly every face is far away, so this test is most of the work.
+  apart = (face.from.min(face.to) - @bounds.high).max(@bounds.low - face.from.max(face.to))
+  if apart.x >= limit or apart.y >= limit { none } else { @measure(face, limit) }
+}
+
+fn Sweep.measure(self, face: Segment, limit: F64) -> Approach? {
   if @core.gap(face) - @reach >= limit { return none }
 
   var closest = Approach { gap: limit, fraction: 0.0 }
