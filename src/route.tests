@@ -1,4 +1,5 @@
 import ./samples { corner_text, plan_of, two_rooms_text }
+import ./steps { steps_of }
 
 const usual = Settings { margin: 0.5, grid: none, limit: 1_000_000 }
 
@@ -39,4 +40,32 @@ test "a gap of exactly the margin is enough" {
   plan =
     plan_of("wall 0,0 500,0\nwall 0,61 500,61\npiano 150 by 60\nstart 80,30.5 0\nend 400,30.5 0")
   expect find_route(plan, usual).moves.size == 1
+}
+
+type Spot = Int where 0 <= it <= 12
+type MarginTenths = Int where 1 <= it <= 50
+
+// Walls on a 10 cm lattice often end up exactly in line with the piano, or exactly at the margin.
+test "among any few walls, a route keeps the margin, or else the plan is refused" (
+  walls: [[Spot; 4]; 2],
+  end: [Spot; 3],
+  margin_tenths: MarginTenths,
+) {
+  var text = "piano 30 by 10\nstart 0,-10 0\nend {end[0] * 10},{end[1] * 10} {end[2] * 30}"
+  for [x1, y1, x2, y2] in walls {
+    if (x1, y1) != (x2, y2) { text.add("\nwall {x1 * 10},{y1 * 10} {x2 * 10},{y2 * 10}") }
+  }
+
+  plan = plan_of(text)
+  margin = from_tenths(margin_tenths)
+  settings = Settings { margin, grid: Grid { step: 100, turn: 300 }, limit: 5000 }
+  route = find_route(plan, settings) catch _ {
+    ends = [plan.start, plan.end].map(pose => sides(pose.outline(plan.piano)))
+    expect ends.any(boundary => plan.walls.any(wall => wall.gap(boundary) < margin))
+    return
+  }
+
+  for step in steps_of(plan, route.moves) {
+    if step.squeeze is some(squeeze) { expect squeeze.gap >= margin - 2e-6 }
+  }
 }
