@@ -11,3 +11,18 @@
 4. The moment that's marked really is the tightest, and I'm never promised more room than there is.
 5. If no route is found, I see the closest approach and the grid's size, and I'm never told that the move is impossible.
 6. A mistake in my plan is pointed out, and my plan is never overwritten.
+
+## Other rules
+- Only the overhead view counts. Height, stairs and tipping the piano on end aren't modelled.
+- The start and the end are rounded to 0.1 cm and 0.1°, and so is every move. A plan's numbers lie between -1,000,000 and 1,000,000, so that rounding stays far below the margin.
+- A start or an end that's within the margin of a wall is a mistake in the plan, and gets no picture.
+- An end that's turned by 180° is a different end, even for a rectangle, since the keyboard faces one way.
+- A door has to lie along a wall, within 1 cm of it, and cuts every wall that it lies along.
+- A pivot is around the piano's middle, a lettered corner, or the middle of a straight side between two of those. Up to eight outward corners of 40° or more are lettered, the sharpest first.
+- A reversal is a push more than 120° away from the previous push, or a pivot against the previous pivot.
+- Gaps are rounded down to 0.1 cm. More than 20 cm beyond the margin counts as no roomier.
+- An instruction names a doorway only if it's a push that carries the piano's middle across it.
+- A grid's size is its step near walls and near the end. In the open, the search takes longer strides.
+- The first grid that finds a route is the last one tried. A large plan tries 20 cm and 15°, or 10 cm and 10°, before the usual grids.
+- The closest approach is the position with the shortest walk left from the piano's middle to the end, going through doorways and not walls. The distance that's printed is a straight line. The moves that lead there are printed and animated like any others.
+- An existing SVG file is replaced, unless it's the plan.
