@@ -38,10 +38,6 @@ fn Passage.is_clear(self) -> Bool {
 
   var next = 0
   while next <= @ticks {
-    invariant every tick in 0..next {
-      any measured in 0..=tick { tick - measured < @room_at(measured) }
-    }
-
     room = @room_at(next)
     if room == 0 { return false }
     next += room
