@@ -4,8 +4,10 @@
 // through. If the piano stands some distance from every wall, then it's safe until its fastest
 // point has travelled that far. So the audit measures, moves on by that much, and measures again.
 import ./geometry { distance, sides }
-import ./moves { Move, Pose }
+import ./moves { Move, Pose, reached }
+import ./piano { Piano }
 import ./plan { Plan }
+import ./walls { Wall }
 
 // In one tick, no point of the piano travels more than 0.01 cm.
 const ticks_per_cm = 100.0
@@ -13,15 +15,21 @@ const ticks_per_cm = 100.0
 // A push is rounded to 0.1 cm each way, so the last one can miss the end by 0.071 cm.
 const arrival_tolerance = 0.1
 
-// A move, and all that's needed to measure the room at any tick of it.
-data Passage { plan: read Plan, from: Pose, move: Move, ticks: Size }
+// One move past one wall. Walls are taken singly, so that a distant one is hardly measured at all.
+data Passage { piano: read Piano, from: Pose, move: Move, wall: read Wall, ticks: Size }
 
-// For how many ticks from this one the piano is sure to touch nothing. It's 0 if it touches now.
+fn Passage.new(piano: Piano, from: Pose, move: Move, wall: Wall) -> Passage {
+  // There are enough ticks for the fastest point to travel at most 0.01 cm in each.
+  claim F64(result.ticks) >= move.travel(piano) * ticks_per_cm
+
+  travel = (move.travel(piano) * ticks_per_cm).to_int() else panic("a move is finite")
+  Passage { piano, from, move, wall, ticks: travel + 1 }
+}
+
+// For how many ticks from this one the piano is sure not to touch the wall. It's 0 if it does now.
 fn Passage.room_at(self, tick: Int) -> Size {
   fraction = F64(tick) / F64(@ticks)
-  boundary = sides(@from.outline_during(@plan.piano, @move, fraction))
-  var gap = F64.infinity()
-  for wall in @plan.walls { gap = min(gap, wall.gap(boundary)) }
+  gap = @wall.gap(sides(@from.outline_during(@piano, @move, fraction)))
 
   // Stop a tick short, so that the time between two ticks is covered too.
   (gap * ticks_per_cm - 1.0).floor().to_int_clamped(0, @ticks)
@@ -36,6 +44,11 @@ fn Passage.is_clear(self) -> Bool {
     }
   }
 
+  // A move is refused only if there's a tick with no room.
+  claim if not result {
+    any tick in 0..=@ticks { @room_at(tick) == 0 }
+  }
+
   var next = 0
   while next <= @ticks {
     room = @room_at(next)
@@ -48,10 +61,21 @@ fn Passage.is_clear(self) -> Bool {
 
 // Whether the piano touches no wall at any instant, as it makes these moves from the plan's start.
 pub fn is_clear(plan: Plan, moves: [Move]) -> Bool {
+  // Every move is checked against every wall, from where the moves before it left the piano.
+  claim result == every i, move in moves {
+    every wall in plan.walls {
+      Passage(plan.piano, reached(plan.start, moves, i), move, wall).is_clear()
+    }
+  }
+
   var from = plan.start
-  for move in moves {
-    travel = (move.travel(plan.piano) * ticks_per_cm).to_int() else panic("a move is finite")
-    if not (Passage { plan, from, move, ticks: travel + 1 }).is_clear() { return false }
+  for i, move in moves {
+    invariant identical(from, reached(plan.start, moves, i))
+
+    for wall in plan.walls {
+      if not Passage(plan.piano, from, move, wall).is_clear() { return false }
+    }
+
     from = from.after(move)
   }
 

@@ -81,9 +81,25 @@ pub fn Pose.after(self, move: Move) -> Pose {
   }
 }
 
+// Where the first `count` moves leave the piano, if each begins where the one before it ended.
+pub spec fn reached(start: Pose, moves: [Move], count: Int) -> Pose {
+  if 0 < count <= moves.size {
+    reached(start, moves, count - 1).after(moves[count - 1])
+  } else {
+    start
+  }
+}
+
 pub fn Pose.after_all(self, moves: [Move]) -> Pose {
+  claim identical(result, reached(self, moves, moves.size))
+
   var pose = self
-  for move in moves { pose = pose.after(move) }
+  for i, move in moves {
+    invariant identical(pose, reached(self, moves, i))
+
+    pose = pose.after(move)
+  }
+
   pose
 }
 

@@ -17,6 +17,35 @@ test "a pivot keeps its corner still, and a positive turn is anticlockwise" {
   expect distance(origin.outline_during(upright, swing, 1.0)[1], point(-75.0, 180.0)) < 1e-9
 }
 
+type Amount = Int where -4000 <= it <= 4000
+type HandleIndex = Int where 0 <= it < 9
+
+// The audit relies on both of these, and no proof covers them.
+test "a move runs from its pose to the next one, and no corner outruns its travel" (
+  heading: Heading,
+  handle: HandleIndex?,
+  first: Amount,
+  second: Amount,
+) {
+  upright = Piano.rectangle(150.0, 60.0)
+  from = Pose { middle: point(30.0, -70.0), heading }
+  move: Move = if handle is some(index) {
+    :pivot(Pivot { handle: upright.handles[index], turn: first })
+  } else {
+    push(first, second)
+  }
+
+  frames = 50
+  for i, corner in upright.outline {
+    path = List.filled_by(frames + 1, at => from.place_during(corner, move, F64(at) / F64(frames)))
+    expect distance(path[0], from.outline(upright)[i]) < 1e-9
+    expect distance(path[frames], from.after(move).outline(upright)[i]) < 1e-9
+    for at in 0..frames {
+      expect distance(path[at], path[at + 1]) <= move.travel(upright) / F64(frames) + 1e-9
+    }
+  }
+}
+
 test "turns take the shorter way round" {
   expect turn_between(3500, 100) == 200 and turn_between(100, 3500) == -200
 }
