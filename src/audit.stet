@@ -1,19 +1,32 @@
 // The last check of a route, before anyone is told to follow it.
 //
 // It doesn't rely on sweep.stet's closed form, which the search trusts, so a slip there can't get
-// through. If the piano stands some distance from every wall, then it's safe until its fastest
+// through. If the piano stands some distance beyond the margin, then it's safe until its fastest
 // point has travelled that far. So the audit measures, moves on by that much, and measures again.
 import ./geometry { distance, sides }
-import ./moves { Move, Pose, reached }
+import ./moves { Move, Pose, reached, to_tenths }
 import ./piano { Piano }
 import ./plan { Plan }
 import ./walls { Wall }
 
-// In one tick, no point of the piano travels more than 0.01 cm.
+// In one tick, no point of the piano travels more than 0.01 cm. Gaps are counted in ticks too.
 const ticks_per_cm = 100.0
+
+// Between two measurements, the gap might be this many ticks short of the margin. With no slack,
+// the audit could never move on along a wall that's exactly the margin away.
+const slack = 5
+
+// The search may fall short of the margin by sweep.stet's tolerance, and this method rounds
+// differently, so it allows twice as much.
+const rounding = 2e-6
 
 // A push is rounded to 0.1 cm each way, so the last one can miss the end by 0.071 cm.
 const arrival_tolerance = 0.1
+
+// The least gap to leave, in ticks. It's more than the slack, so keeping it means touching nothing.
+type Margin = Int where it > slack
+
+fn margin_in_ticks(margin: F64) -> Margin { to_tenths(margin) * 10 }
 
 // One move past one wall. Walls are taken singly, so that a distant one is hardly measured at all.
 data Passage { piano: read Piano, from: Pose, move: Move, wall: read Wall, ticks: Size }
@@ -26,54 +39,69 @@ fn Passage.new(piano: Piano, from: Pose, move: Move, wall: Wall) -> Passage {
   Passage { piano, from, move, wall, ticks: travel + 1 }
 }
 
-// For how many ticks from this one the piano is sure not to touch the wall. It's 0 if it does now.
-fn Passage.room_at(self, tick: Int) -> Size {
+// The gap between the piano and the wall at this tick, rounded down.
+fn Passage.gap_at(self, tick: Int) -> u32 {
   fraction = F64(tick) / F64(@ticks)
   gap = @wall.gap(sides(@from.outline_during(@piano, @move, fraction)))
-
-  // Stop a tick short, so that the time between two ticks is covered too.
-  (gap * ticks_per_cm - 1.0).floor().to_int_clamped(0, @ticks)
+  u32(((gap + rounding) * ticks_per_cm).to_int_clamped(0, u32.max_value()))
 }
 
-fn Passage.is_clear(self) -> Bool {
-  // No part of the move is skipped: each tick is within the room that was measured at an earlier
-  // one.
+// The least that the gap can be until the end of `tick`, given what it was at an earlier one.
+spec fn Passage.worst_gap(self, measured: Int, tick: Int) -> Int {
+  @gap_at(measured) - (tick + 1 - measured)
+}
+
+fn Passage.is_clear(self, margin: Margin) -> Bool {
+  // No part of the move is skipped. For each tick, there's a measurement that kept the whole
+  // margin, and that was too recent for the piano to have used up more than the slack since.
   claim if result {
     every tick in 0..=@ticks {
-      any measured in 0..=tick { tick - measured < @room_at(measured) }
+      any measured in 0..=tick {
+        @gap_at(measured) >= margin and @worst_gap(measured, tick) >= margin - slack
+      }
     }
   }
 
-  // A move is refused only if there's a tick with no room.
+  // Whatever the margin is, the piano never has time to reach the wall.
+  claim if result {
+    every tick in 0..=@ticks {
+      any measured in 0..=tick { @worst_gap(measured, tick) > 0 }
+    }
+  }
+
+  // A move is refused only if it's found within the margin.
   claim if not result {
-    any tick in 0..=@ticks { @room_at(tick) == 0 }
+    any tick in 0..=@ticks { @gap_at(tick) < margin }
   }
 
   var next = 0
   while next <= @ticks {
-    room = @room_at(next)
-    if room == 0 { return false }
-    next += room
+    gap = @gap_at(next)
+    if gap < margin { return false }
+    next += gap - margin + slack
   }
 
   true
 }
 
-// Whether the piano touches no wall at any instant, as it makes these moves from the plan's start.
-pub fn is_clear(plan: Plan, moves: [Move]) -> Bool {
+// Whether the piano keeps the margin from every wall, as it makes these moves from the plan's
+// start. The margin is in centimetres, and is at least 0.1.
+pub fn is_clear(plan: Plan, moves: [Move], margin: F64) -> Bool {
   // Every move is checked against every wall, from where the moves before it left the piano.
   claim result == every i, move in moves {
     every wall in plan.walls {
-      Passage(plan.piano, reached(plan.start, moves, i), move, wall).is_clear()
+      Passage(plan.piano, reached(plan.start, moves, i), move, wall)
+        .is_clear(margin_in_ticks(margin))
     }
   }
 
+  least = margin_in_ticks(margin)
   var from = plan.start
   for i, move in moves {
     invariant identical(from, reached(plan.start, moves, i))
 
     for wall in plan.walls {
-      if not Passage(plan.piano, from, move, wall).is_clear() { return false }
+      if not Passage(plan.piano, from, move, wall).is_clear(least) { return false }
     }
 
     from = from.after(move)

@@ -9,21 +9,41 @@ fn plan_with(wall: Str) -> Plan {
 fn push(east: Int, north: Int) -> Move { :push(Push { east, north }) }
 
 test "a push through a thin wall or over a small post is caught" {
-  expect not is_clear(plan_with("500,-100 500,100"), [push(10_000, 0)])
-  expect not is_clear(plan_with("500,0 500,0.1"), [push(10_000, 0)])
-  expect not is_clear(plan_with("500,30 500,100"), [push(10_000, 0)])
-  expect is_clear(plan_with("500,30.1 500,100"), [push(10_000, 0)])
+  expect not is_clear(plan_with("500,-100 500,100"), [push(10_000, 0)], 0.1)
+  expect not is_clear(plan_with("500,0 500,0.1"), [push(10_000, 0)], 0.1)
+  expect not is_clear(plan_with("500,30 500,100"), [push(10_000, 0)], 0.1)
+  expect is_clear(plan_with("500,30.1 500,100"), [push(10_000, 0)], 0.1)
 }
 
 test "a corner that grazes a wall in the middle of a pivot is caught" {
   quarter_turn: Move = :pivot(Pivot { handle: middle, turn: 900 })
-  expect not is_clear(plan_with("-100,49.99 100,49.99"), [quarter_turn])
-  expect is_clear(plan_with("-100,50.1 100,50.1"), [quarter_turn])
+  expect not is_clear(plan_with("-100,49.99 100,49.99"), [quarter_turn], 0.1)
+  expect is_clear(plan_with("-100,50.1 100,50.1"), [quarter_turn], 0.1)
 }
 
 test "each move is checked from where the last one ended" {
-  expect is_clear(plan_with("500,100 500,300"), [push(10_000, 0), push(0, 2000)])
-  expect not is_clear(plan_with("500,100 500,300"), [push(0, 2000), push(10_000, 0)])
+  expect is_clear(plan_with("500,100 500,300"), [push(10_000, 0), push(0, 2000)], 0.1)
+  expect not is_clear(plan_with("500,100 500,300"), [push(0, 2000), push(10_000, 0)], 0.1)
+}
+
+test "a push may keep exactly the margin, alongside a wall or at its end, but no less" {
+  margin = each(0.1, 0.5, 7.3, 40.0)
+  kind = each(0, 1)
+  for (gap, expected) in [(margin, true), (margin - 0.0001, false)] {
+    wall = ["300,{30.0 + gap} 700,{30.0 + gap}", "500,{30.0 + gap} 500,100"][kind]
+    expect is_clear(plan_with(wall), [push(10_000, 0)], margin) == expected
+  }
+}
+
+test "a corner that swings into the margin is caught, though both ends of the pivot keep it" {
+  quarter_turn: Move = :pivot(Pivot { handle: middle, turn: 900 })
+  expect is_clear(plan_with("-100,55 100,55"), [quarter_turn], 5.0)
+  expect not is_clear(plan_with("-100,54.999 100,54.999"), [quarter_turn], 5.0)
+}
+
+test "a move that stops in the margin is caught" {
+  expect is_clear(plan_with("500,-100 500,100"), [push(4550, 0)], 5.0)
+  expect not is_clear(plan_with("500,-100 500,100"), [push(4551, 0)], 5.0)
 }
 
 test "a route arrives only at the end's place and angle" {

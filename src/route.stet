@@ -60,7 +60,7 @@ fn check_standing(plan: Plan, pose: Pose, which: Str, margin: F64) {
 }
 
 pub fn find_route(plan: Plan, settings: Settings) -> Route {
-  claim if succeeds { audit.is_clear(plan, result.moves) }
+  claim if succeeds { audit.is_clear(plan, result.moves, settings.margin) }
   claim if succeeds and result.has_arrived { audit.arrives(plan, result.moves) }
 
   check_standing(plan, plan.start, "start", settings.margin)
@@ -78,7 +78,7 @@ pub fn find_route(plan: Plan, settings: Settings) -> Route {
     else panic("there's always a grid")
   has_arrived = best.ending is :arrived
   moves = smooth(plan, best.moves, settings.margin)
-  if not audit.is_clear(plan, moves) { panic("the route that was found touches a wall") }
+  if not audit.is_clear(plan, moves, settings.margin) { panic("the route breaks the margin") }
   if has_arrived and not audit.arrives(plan, moves) { panic("the route misses the end") }
   Route { moves, has_arrived, attempts }
 }

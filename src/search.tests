@@ -8,7 +8,7 @@ fn attempt(
   limit: Int = 1_000_000,
 ) -> Attempt {
   found = search(plan, WalkingMap(plan), grid, 0.5, limit)
-  expect audit.is_clear(plan, found.moves)
+  expect audit.is_clear(plan, found.moves, 0.5)
   expect audit.arrives(plan, found.moves) == (found.ending is :arrived)
   found
 }

@@ -8,7 +8,7 @@ import ./walking { WalkingMap }
 fn smoothed(plan: Plan) -> List<Move> {
   rough = search(plan, WalkingMap(plan), Grid { step: 50, turn: 50 }, 0.5, 1_000_000)
   moves = smooth(plan, rough.moves, 0.5)
-  expect audit.is_clear(plan, moves) and audit.arrives(plan, moves)
+  expect audit.is_clear(plan, moves, 0.5) and audit.arrives(plan, moves)
   expect least_gap(plan, moves) >= 0.5 - 1e-6
   moves
 }

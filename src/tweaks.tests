@@ -7,7 +7,7 @@ fn push(east: Int, north: Int) -> Move { :push(Push { east: east * 10, north: no
 
 fn tweaked(plan: Plan, moves: [Move]) -> List<Move> {
   better = tweak(Judge(plan, 0.5), plan.start, moves, plan.end)
-  expect audit.is_clear(plan, better) and audit.arrives(plan, better)
+  expect audit.is_clear(plan, better, 0.5) and audit.arrives(plan, better)
   better
 }
 

@@ -14,7 +14,7 @@ import sys
 import xml.etree.ElementTree as ElementTree
 from pathlib import Path
 
-MARGIN = 0.5
+USUAL_MARGIN = 0.5
 FRAME = 0.5  # No point moves more than this many centimetres between measurements.
 SVG = "{http://www.w3.org/2000/svg}"
 COMPASS = {"east": 1, "north": 1j, "west": -1, "south": -1j}
@@ -94,9 +94,11 @@ def numbers(element, name):
     return [[float(word) for word in part.split()] for part in element.get(name).split(";")]
 
 
-def check(text, expected_code=None):
+def check(text, expected_code=None, margin=None):
     Path("plan").write_text(text)
-    run = subprocess.run([os.environ["PROGRAM"], "plan", "route.svg", "--limit", "200000"],
+    options = ["--limit", "200000"] + (["--margin", str(margin)] if margin else [])
+    margin = margin or USUAL_MARGIN
+    run = subprocess.run([os.environ["PROGRAM"], "plan", "route.svg", *options],
                          capture_output=True, text=True)
     assert run.returncode in (0, 1) and expected_code in (None, run.returncode), run.stderr
     report = run.stdout
@@ -138,9 +140,9 @@ def check(text, expected_code=None):
         assert same(sum(numbers(motion, "values"), []), rest + rest + done + done)
         frames = math.ceil(travel / FRAME)
         least = min(gap([moved(p, i / frames) for p in outline], walls) for i in range(frames + 1))
-        assert least >= MARGIN - 1e-5, f"move {number} comes within {least}"
+        assert least >= margin - 1e-5, f"move {number} comes within {least}"
         assert least - FRAME / 2 - 0.1 <= float(nearest) <= least + 1e-5, f"move {number}: {least}"
-        assert float(stated) <= float(nearest)
+        assert margin <= float(stated) <= float(nearest)
 
         if number == tightest_move:
             [flash] = numbers(groups["flash"].find(SVG + "animate"), "keyTimes")[2]
@@ -160,6 +162,7 @@ def check(text, expected_code=None):
     else:
         assert abs(point(re.search(r"Closest approach: (\S+) at", report)[1]) - middle) <= 0.1
         assert re.search(r"grid as fine as [\d.]+ cm and [\d.]+°", report) and "impossible" not in report
+        assert f"The search kept {margin:g} cm from the walls" in report
     return run.returncode
 
 
@@ -181,13 +184,22 @@ examples = Path(__file__).parent.parent / "examples"
 for name, code in [("hall", 0), ("grand", 0), ("stuck", 1)]:
     check((examples / f"{name}.plan").read_text(), code)
 
+# The usual routes come closer than these margins. Only the second plan has room for a wider one.
+check((examples / "hall.plan").read_text(), 1, margin=2.5)
+check("""wall 0,0 700,0 700,500 0,500 0,0
+wall 350,0 350,300
+piano 150 by 60
+start 150,100 0
+end 550,100 0""", 0, margin=45)
+
 codes = []
 for seed in range(int(sys.argv[1]) if len(sys.argv) > 1 else 10):
     plan = random_plan(random.Random(seed))
-    try:
-        codes.append(check(plan))
-    except AssertionError:
-        print(f"seed {seed} failed:\n{plan}")
-        raise
+    for margin in [None] if seed % 2 else [None, [0.1, 1.7, 4, 9.5][seed // 2 % 4]]:
+        try:
+            codes.append(check(plan, margin=margin))
+        except AssertionError:
+            print(f"seed {seed} failed, with margin {margin}:\n{plan}")
+            raise
 assert 0 in codes and 1 in codes, "the random plans should include both outcomes"
-print(f"{codes.count(0)} of {len(codes)} random plans went through")
+print(f"{codes.count(0)} of {len(codes)} runs on random plans went through")
