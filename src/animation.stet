@@ -2,6 +2,7 @@
 import markup
 import unicode/wrapping
 import ./drawing { View, brass, ink, number, page_width, route_blue, tight_red }
+import ./geometry { point }
 import ./instructions { instruction }
 import ./moves { Pose, from_tenths }
 import ./piano { Piano }
@@ -16,6 +17,10 @@ const caption_characters = 88.0
 pub type Animation { view: View, piano: read Piano, clips: List<Clip>, playback: Loop }
 
 pub fn Animation.new(view: View, piano: Piano, steps: [Step]) -> Animation {
+  // It shows the steps that it's given, and no others.
+  claim result.clips.size == steps.size
+  claim every i, clip in result.clips { identical(clip.step, steps[i]) }
+
   clips = clips_of(piano, steps)
   Animation { view, piano, playback: Loop { length: last_move_ends(clips) + closing_hold }, clips }
 }
@@ -46,6 +51,24 @@ fn Animation.caption(self, text: Str) -> Html {
 
 // One group holds a move and its instruction, so the two always appear together.
 fn Animation.scene(self, clip: Clip) -> Html {
+  // The piano is drawn where the step begins, and makes one motion, by the step's own amounts.
+  claim View.piano.calls.size == 1 and Loop.slide.calls.size + Loop.spin.calls.size == 1
+  claim before View.piano(_, _, pose) { identical(pose, clip.step.from) }
+  claim before Loop.slide(_, east, north, _, _) {
+    clip.step.move is :push(push)
+      and identical((east, north), (from_tenths(push.east), from_tenths(push.north)))
+  }
+
+  claim before Loop.spin(_, degrees, x, y, _, _) {
+    clip.step.move is :pivot(pivot)
+      and identical(degrees, from_tenths(pivot.turn))
+      and identical(point(x, y), clip.step.from.place(pivot.handle.at))
+  }
+
+  // Its caption is that same step's instruction.
+  claim Animation.caption.calls.size == 1
+  claim before Animation.caption(_, text) { text == instruction(clip.step) }
+
   step = clip.step
   var shapes: List<Html> = [@view.piano(@piano, step.from)]
   match step.move {
@@ -67,8 +90,9 @@ fn Animation.scene(self, clip: Clip) -> Html {
 }
 
 pub fn Animation.moves(self) -> List<Html> {
-  // There's one animated move for each clip, and no other.
+  // There's one animated move for each clip, in order, and no other.
   claim result.size == @clips.size
+  claim every i, clip in @clips { identical(result[i], @scene(clip)) }
 
   @clips.map(clip => @scene(clip))
 }

@@ -1,6 +1,6 @@
 // The numbered steps of a route. The instructions and the animation are both made from this list.
 import ./geometry { Segment }
-import ./moves { Move, Pose, Push }
+import ./moves { Move, Pose, Push, reached }
 import ./plan { Plan }
 import ./sweep { Squeeze, tightest, tolerance }
 
@@ -17,9 +17,25 @@ pub fn steps_of(plan: Plan, moves: [Move]) -> List<Step> {
   claim result.size == moves.size
   claim every i, step in result { step.number == i + 1 and identical(step.move, moves[i]) }
 
+  // They join up: the first begins at the plan's start, and each other where the one before ended.
+  claim every i, step in result {
+    identical(
+      step.from,
+      if i == 0 { plan.start } else { result[i - 1].from.after(result[i - 1].move) },
+    )
+  }
+
+  // So they begin where the audit checked them from, and the last ends where it found the piano.
+  claim every i, step in result { identical(step.from, reached(plan.start, moves, i)) }
+  claim if result.last() is some(last) {
+    identical(last.from.after(last.move), plan.start.after_all(moves))
+  }
+
   faces = plan.faces()
   var steps = List<Step>(), from = plan.start
   for i, move in moves {
+    invariant identical(from, reached(plan.start, moves, i))
+
     squeeze = tightest(plan.piano, faces, from, move)
     steps.push(Step { number: i + 1, from, move, squeeze, doorways: doorways_on(plan, from, move) })
     from = from.after(move)
