@@ -15,7 +15,16 @@ pub data Plan {
   end: Pose,
 }
 
-pub fn Plan.faces(self) -> List<Segment> { @walls.flat_map(wall => wall.faces()) }
+pub fn Plan.faces(self) -> List<Segment> {
+  // No wall is left out.
+  claim every wall in @walls {
+    every face in wall.faces() {
+      any listed in result { identical(listed, face) }
+    }
+  }
+
+  @walls.flat_map(wall => wall.faces())
+}
 
 // Where the piano's middle may go. If it could go farther, it would walk round the outside of a
 // hall that's drawn with open ends.

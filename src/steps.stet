@@ -31,6 +31,11 @@ pub fn steps_of(plan: Plan, moves: [Move]) -> List<Step> {
     identical(last.from.after(last.move), plan.start.after_all(moves))
   }
 
+  // Each step's gap is measured for its own move, from its own place, against all of the walls.
+  claim every step in result {
+    identical(step.squeeze, tightest(plan.piano, plan.faces(), step.from, step.move))
+  }
+
   faces = plan.faces()
   var steps = List<Step>(), from = plan.start
   for i, move in moves {
@@ -62,6 +67,20 @@ pub data TightestMoment { step: Step?, squeeze: Squeeze }
 
 // The tightest moment of the whole route. It's none if there are no walls.
 pub fn tightest_moment(plan: Plan, steps: [Step]) -> TightestMoment? {
+  // No step has a smaller gap, and there's a moment to mark if any step has a gap at all.
+  claim every step in steps {
+    if step.squeeze is some(squeeze) {
+      result is some(moment) and not (squeeze.gap < moment.squeeze.gap)
+    }
+  }
+
+  // It's the squeeze of the very step that it names.
+  claim if result is some(moment) and not steps.is_empty() {
+    any step in steps {
+      identical(moment.step, some(step)) and identical(step.squeeze, some(moment.squeeze))
+    }
+  }
+
   if steps.is_empty() {
     standing: Move = :push(Push { east: 0, north: 0 })
     squeeze = try tightest(plan.piano, plan.faces(), plan.start, standing)
@@ -72,5 +91,28 @@ pub fn tightest_moment(plan: Plan, steps: [Step]) -> TightestMoment? {
   moments.min_by(moment => moment.squeeze.gap)
 }
 
-// A gap is rounded down, so that it never promises more room than there is.
-pub fn gap_text(gap: F64) -> Text { "{((gap + tolerance) * 10.0).floor() / 10.0} cm" }
+// No two places in a plan are nearly this many centimetres apart.
+spec fn is_possible(gap: F64) -> Bool { 0.0 <= gap <= 1e8 }
+
+// A gap is rounded down, so that it never promises more room than there is. The tolerance keeps a
+// gap of 25 that was worked out as 24.9999999 from losing a whole tenth.
+fn tenths_below(gap: F64) -> Int {
+  claim if is_possible(gap) {
+    result >= 0 and gap - 0.1 < F64(result) / 10.0 <= gap + 0.000002
+  }
+
+  ((gap + tolerance) * 10.0).floor().to_int() else panic("a gap is finite")
+}
+
+// How a person reads a length that's this many tenths of a centimetre.
+spec fn spelled(tenths: Int) -> [u8] {
+  fraction: [u8] = if tenths % 10 == 0 { [] } else { ".".bytes + signed_decimal(tenths % 10) }
+  signed_decimal(tenths / 10) + fraction + " cm".bytes
+}
+
+pub fn gap_text(gap: F64) -> Text {
+  claim result.bytes == spelled(tenths_below(gap))
+
+  tenths = tenths_below(gap)
+  if tenths % 10 == 0 { "{tenths / 10} cm" } else { "{tenths / 10}.{tenths % 10} cm" }
+}
