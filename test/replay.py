@@ -2,7 +2,8 @@
 """Follows the built program's printed instructions, as a helper would, on example and random plans.
 
 It shares no code with the program. It checks that the piano keeps the margin and arrives, that the
-gaps are as stated, and that the SVG animates those same moves. Points are complex numbers.
+gaps are as stated, and that the SVG shows the same plan, the right way up, and animates those same
+moves. Points are complex numbers.
 """
 import cmath
 import math
@@ -85,13 +86,59 @@ def same(first, second, within=0.001):
     return len(first) == len(second) and all(abs(a - b) <= within for a, b in zip(first, second))
 
 
+def corners_of(polygon):
+    return [point(word) for word in polygon.get("points").split()]
+
+
+def words_in(element):
+    return [text.text for text in element.iter(SVG + "text")]
+
+
 def drawn_piano(group):
     [polygon] = [each for each in group.iter(SVG + "polygon") if each.get("class") == "piano"]
-    return [point(word) for word in polygon.get("points").split()]
+    return corners_of(polygon)
 
 
 def numbers(element, name):
     return [[float(word) for word in part.split()] for part in element.get(name).split(";")]
+
+
+def page_maps(element, outer=lambda p: p):
+    """Yields each element, with the function that takes its points to the page, where y runs down."""
+    to_page = outer
+    for kind, values in re.findall(r"(\w+)\((.*?)\)", element.get("transform", "")):
+        n = [float(word) for word in re.split("[ ,]", values)]
+        a, b, c, d, e, f = {"matrix": n, "translate": [1, 0, 0, 1, *n], "scale": [n[0], 0, 0, n[1], 0, 0]}[kind]
+        to_page = lambda p, rest=to_page, x=complex(a, b), y=complex(c, d), shift=complex(e, f): (
+            rest(p.real * x + p.imag * y + shift))
+    yield element, to_page
+    for child in element:
+        yield from page_maps(child, to_page)
+
+
+def check_floor(svg, walls, outlines):
+    """Checks that the picture has just the plan's walls, and these dashed outlines, with north up."""
+    maps = dict(page_maps(svg))
+    polygons = list(svg.iter(SVG + "polygon"))
+    drawn = [face for each in polygons if each.get("class") == "wall" for face in sides(corners_of(each))]
+    assert len(drawn) == len(walls) and all(any(same(face, wall) for face in drawn) for wall in walls)
+    dashed = [corners_of(each) for each in polygons if each.get("stroke-dasharray")]
+    assert len(dashed) == len(outlines)
+    assert all(any(same(each, outline, within) for each in dashed) for outline, within in outlines)
+
+    # Every shape is at one scale and origin, with east to the right and north up the page.
+    origin = maps[polygons[0]](0)
+    scale = (maps[polygons[0]](1) - origin).real
+    assert scale > 0
+    for shape in polygons + list(svg.iter(SVG + "polyline")) + list(svg.iter(SVG + "circle")):
+        assert same([maps[shape](p) for p in (0, 100, 100j)], [origin, origin + 100 * scale, origin - 100j * scale])
+    _, _, width, height = map(float, svg.get("viewBox").split())
+    for polygon in polygons:
+        assert all(0 < p.real < width and 0 < p.imag < height for p in map(maps[polygon], corners_of(polygon)))
+
+    for text in svg.iter(SVG + "text"):
+        assert same([maps[text](p) - maps[text](0) for p in (1, 1j)], [1, 1j]), f"{text.text} isn't upright"
+    assert "↑ N" in words_in(svg)
 
 
 def check(text, expected_code=None, margin=None):
@@ -103,7 +150,9 @@ def check(text, expected_code=None, margin=None):
     assert run.returncode in (0, 1) and expected_code in (None, run.returncode), run.stderr
     report = run.stdout
     walls, outline, end, middle = read_plan(text)
-    groups = {g.get("id"): g for g in ElementTree.parse("route.svg").iter(SVG + "g") if g.get("id")}
+    svg = ElementTree.parse("route.svg").getroot()
+    groups = {g.get("id"): g for g in svg.iter(SVG + "g") if g.get("id")}
+    dashed = [(outline, 0.001), (end, 0.001)]
     steps = re.findall(r"^((\d+)\. .*) Nearest wall: ([\d.]+) cm\.$", report, re.M)
     assert [f"move-{n}" for _, n, _ in steps] == [name for name in groups if "move" in name]
     assert [int(n) for _, n, _ in steps] == list(range(1, len(steps) + 1))
@@ -116,8 +165,10 @@ def check(text, expected_code=None, margin=None):
     for sentence, number, nearest in steps:
         group = groups[f"move-{number}"]
         assert " ".join(t.text for t in group if t.get("class") == "caption") == sentence
-        assert same(drawn_piano(group), outline)
         [motion] = group.iter(SVG + "animateTransform")
+        [moving] = [g for g in group.iter(SVG + "g") if motion in list(g)]
+        assert moving.get("transform") is None  # The motion would replace it.
+        assert same(drawn_piano(moving), outline)
         _, shown, hidden, _ = numbers(group.find(SVG + "animate"), "keyTimes")
         _, begins, ends, _ = numbers(motion, "keyTimes")
         assert hidden_at == shown < begins < ends == hidden
@@ -153,6 +204,10 @@ def check(text, expected_code=None, margin=None):
             spot = complex(float(ring.get("cx")), float(ring.get("cy")))
             for boundary in (walls, sides(then)):
                 assert abs(min(to_segment(spot, *side) for side in boundary) - float(stated) / 2) <= slack
+            on_wall = point(re.search(r"from the wall at (\S+),", report)[1])
+            assert min(to_segment(on_wall, *face) for face in walls) <= 0.1
+            assert abs(abs(on_wall - spot) - float(stated) / 2) <= 0.15
+            dashed.append((then, slack))
 
         outline, middle = [moved(p, 1) for p in outline], moved(middle, 1)
 
@@ -163,6 +218,12 @@ def check(text, expected_code=None, margin=None):
         assert abs(point(re.search(r"Closest approach: (\S+) at", report)[1]) - middle) <= 0.1
         assert re.search(r"grid as fine as [\d.]+ cm and [\d.]+°", report) and "impossible" not in report
         assert f"The search kept {margin:g} cm from the walls" in report
+        dashed.append((outline, 0.001))
+
+    check_floor(svg, walls, dashed)
+    headlines = re.findall(r"^(?:The piano goes|No route|There may|Closest approach|Tightest moment).*", report, re.M)
+    assert words_in(svg)[:len(headlines)] == headlines and f"{stated} cm" in words_in(svg)
+    assert ("It's through." in words_in(groups["after"])) == (run.returncode == 0)
     return run.returncode
 
 
