@@ -2,7 +2,7 @@
 //
 // Shapes are written in the plan's own centimetres, inside one group that scales them to pixels.
 import markup
-import ./geometry { Area, Point, Segment, point }
+import ./geometry { Area, Point, Segment, distance, point }
 import ./moves { Pose }
 import ./piano { Piano, letter }
 import ./plan { Plan }
@@ -101,12 +101,25 @@ fn inward_from(piano: Piano, corner: Point) -> Point {
   inward.normalize_or_zero()
 }
 
+// Where on the piano a corner's letter goes. It stays well short of halfway to any other lettered
+// corner, or else a slim piano in a large plan would seem to have its letters swapped.
+fn View.letter_place(self, piano: Piano, corner: Point) -> Point {
+  var inset = min(16.0 / @scale, corner.length() / 2.0)
+  for other in piano.handles {
+    if other.landmark is :corner(_) and other.at != corner {
+      inset = min(inset, 0.4 * distance(corner, other.at))
+    }
+  }
+
+  corner + inward_from(piano, corner) * inset
+}
+
 pub fn View.piano(self, piano: Piano, pose: Pose) -> Html {
   var marks: List<Html> = [@dot(pose.middle, 2.0, brass, "none")]
   for handle in piano.handles {
     :corner(corner) = handle.landmark else continue
-    inset = inward_from(piano, handle.at) * min(16.0 / @scale, handle.at.length() / 2.0)
-    marks.push(@label(pose.place(handle.at + inset), "{letter(corner)}", brass, "none"))
+    place = pose.place(@letter_place(piano, handle.at))
+    marks.push(@label(place, "{letter(corner)}", brass, "none"))
   }
 
   "<polygon class='piano' points='{points_text(pose.outline(piano))}' fill='{ink}'/>{marks}\n"

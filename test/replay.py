@@ -141,6 +141,16 @@ def check_floor(svg, walls, outlines):
     assert "↑ N" in words_in(svg)
 
 
+def check_letters(group, outline, corners):
+    """Checks that the piano carries the printed letters, each nearer its own corner than any other's."""
+    drawn = {text.text: point(re.match(r"translate\((.*?)\)", text.get("transform"))[1])
+             for text in group.iter(SVG + "text") if text.get("class") != "caption"}
+    assert list(drawn) == list(corners)
+    for letter, at in drawn.items():
+        nearest = min(corners, key=lambda other: abs(outline[corners[other]] - at))
+        assert nearest == letter, f"{letter} is drawn at corner {nearest}"
+
+
 def check(text, expected_code=None, margin=None):
     Path("plan").write_text(text)
     options = ["--limit", "200000"] + (["--margin", str(margin)] if margin else [])
@@ -160,6 +170,8 @@ def check(text, expected_code=None, margin=None):
                for letter, at in re.findall(r"([A-H]) at ([-\d.]+,[-\d.]*\d)", report)}
     stated, tightest_move = re.search(r"Tightest moment: ([\d.]+) cm.*?(?:move (\d+)|stands)", report).groups()
     assert same(drawn_piano(groups["before"]), outline)
+    if steps:
+        check_letters(groups["before"], outline, corners)
     hidden_at = numbers(groups["before"].find(SVG + "animate"), "keyTimes")[2]
 
     for sentence, number, nearest in steps:
@@ -169,6 +181,7 @@ def check(text, expected_code=None, margin=None):
         [moving] = [g for g in group.iter(SVG + "g") if motion in list(g)]
         assert moving.get("transform") is None  # The motion would replace it.
         assert same(drawn_piano(moving), outline)
+        check_letters(moving, outline, corners)
         _, shown, hidden, _ = numbers(group.find(SVG + "animate"), "keyTimes")
         _, begins, ends, _ = numbers(motion, "keyTimes")
         assert hidden_at == shown < begins < ends == hidden
@@ -212,6 +225,8 @@ def check(text, expected_code=None, margin=None):
         outline, middle = [moved(p, 1) for p in outline], moved(middle, 1)
 
     assert same(drawn_piano(groups["after"]), outline)
+    if steps:
+        check_letters(groups["after"], outline, corners)
     if run.returncode == 0:
         assert same(outline, end, within=0.1)
     else:
@@ -252,6 +267,9 @@ wall 350,0 350,300
 piano 150 by 60
 start 150,100 0
 end 550,100 0""", 0, margin=45)
+
+# In a large plan, a slim piano is only a few letters deep.
+check("wall 0,0 1400,0 1400,1400\npiano 180 by 45\nstart 150,100 0\nend 500,300 90", 0)
 
 codes = []
 for seed in range(int(sys.argv[1]) if len(sys.argv) > 1 else 10):
