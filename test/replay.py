@@ -12,7 +12,9 @@ import random
 import re
 import subprocess
 import sys
+import tempfile
 import xml.etree.ElementTree as ElementTree
+from concurrent.futures import ThreadPoolExecutor
 from pathlib import Path
 
 USUAL_MARGIN = 0.5
@@ -151,16 +153,17 @@ def check_letters(group, outline, corners):
         assert nearest == letter, f"{letter} is drawn at corner {nearest}"
 
 
-def check(text, expected_code=None, margin=None):
-    Path("plan").write_text(text)
+def check(text, expected_code, margin):
+    folder = Path(tempfile.mkdtemp(dir="."))
+    (folder / "plan").write_text(text)
     options = ["--limit", "200000"] + (["--margin", str(margin)] if margin else [])
     margin = margin or USUAL_MARGIN
     run = subprocess.run([os.environ["PROGRAM"], "plan", "route.svg", *options],
-                         capture_output=True, text=True)
+                         cwd=folder, capture_output=True, text=True)
     assert run.returncode in (0, 1) and expected_code in (None, run.returncode), run.stderr
     report = run.stdout
     walls, outline, end, middle = read_plan(text)
-    svg = ElementTree.parse("route.svg").getroot()
+    svg = ElementTree.parse(folder / "route.svg").getroot()
     groups = {g.get("id"): g for g in svg.iter(SVG + "g") if g.get("id")}
     dashed = [(outline, 0.001), (end, 0.001)]
     steps = re.findall(r"^((\d+)\. .*) Nearest wall: ([\d.]+) cm\.$", report, re.M)
@@ -256,29 +259,34 @@ def random_plan(rng):
     return "\n".join(lines + [f"piano {shape}", f"start {pose(130)}", f"end {pose(390 + hall)}"])
 
 
-examples = Path(__file__).parent.parent / "examples"
-for name, code in [("hall", 0), ("grand", 0), ("stuck", 1)]:
-    check((examples / f"{name}.plan").read_text(), code)
+def check_or_show(case):
+    try:
+        return check(*case)
+    except AssertionError:
+        print(f"this plan failed, with margin {case[2]}:\n{case[0]}")
+        raise
 
-# The usual routes come closer than these margins. Only the second plan has room for a wider one.
-check((examples / "hall.plan").read_text(), 1, margin=2.5)
-check("""wall 0,0 700,0 700,500 0,500 0,0
-wall 350,0 350,300
-piano 150 by 60
-start 150,100 0
-end 550,100 0""", 0, margin=45)
 
-# In a large plan, a slim piano is only a few letters deep.
-check("wall 0,0 1400,0 1400,1400\npiano 180 by 45\nstart 150,100 0\nend 500,300 90", 0)
+def example(name):
+    return (Path(__file__).parent.parent / "examples" / f"{name}.plan").read_text()
 
-codes = []
-for seed in range(int(sys.argv[1]) if len(sys.argv) > 1 else 10):
-    plan = random_plan(random.Random(seed))
-    for margin in [None] if seed % 2 else [None, [0.1, 1.7, 4, 9.5][seed // 2 % 4]]:
-        try:
-            codes.append(check(plan, margin=margin))
-        except AssertionError:
-            print(f"seed {seed} failed, with margin {margin}:\n{plan}")
-            raise
+
+# Each case is a plan, the exit code if it's known, and the margin if it's not the usual one.
+chosen = [
+    (example("hall"), 0, None),
+    (example("grand"), 0, None),
+    (example("stuck"), 1, None),
+    # The usual routes come closer than these margins. Only the second plan has room for a wider one.
+    (example("hall"), 1, 2.5),
+    ("wall 0,0 700,0 700,500 0,500 0,0\nwall 350,0 350,300\npiano 150 by 60\nstart 150,100 0\nend 550,100 0", 0, 45),
+    # In a large plan, a slim piano is only a few letters deep.
+    ("wall 0,0 1400,0 1400,1400\npiano 180 by 45\nstart 150,100 0\nend 500,300 90", 0, None),
+]
+plans = [random_plan(random.Random(seed)) for seed in range(int(sys.argv[1]) if len(sys.argv) > 1 else 10)]
+drawn = [(plan, None, None) for plan in plans]
+drawn += [(plan, None, [0.1, 1.7, 4, 9.5][i % 4]) for i, plan in enumerate(plans[::2])]
+
+with ThreadPoolExecutor(4) as pool:
+    codes = list(pool.map(check_or_show, chosen + drawn))[len(chosen):]
 assert 0 in codes and 1 in codes, "the random plans should include both outcomes"
 print(f"{codes.count(0)} of {len(codes)} runs on random plans went through")
