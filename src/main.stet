@@ -12,6 +12,10 @@ import ./route { Settings, find_route }
 import ./search { Grid }
 import ./steps { steps_of }
 
+// Apart from --help and errors, only `run` writes anything, and its claims say what it may write.
+claim never uses files except [run]
+claim never uses Stdout except [run, cli.read, cli.report]
+
 type Tenths = Decimal(1)
 type Length = Tenths where 0.1 <= it <= 1000, "must be from 0.1 to 1000"
 type Turn = Tenths where 0.1 <= it <= 90, "must be from 0.1 to 90"
@@ -51,6 +55,42 @@ type Failure = bad_input(Text) | lost_output(Text)
 
 // Returns whether the piano gets through.
 fn run(options: Options) -> Bool {
+  // The only file that's changed is the SVG, and only once it's known not to be the plan.
+  claim never uses files except [files.read, io.save]
+  claim before io.save(path, _, _) {
+    path == options.svg.path() and io.is_same_file(options.plan.path(), path) returned false
+  }
+
+  // The route is for the plan in the user's file, and for the margin that they asked for.
+  claim before find_route(floor, settings) {
+    identical(settings.margin, F64(options.margin.units) / 10.0)
+      and any io.read_text(path, _) returned text {
+        path == options.plan.path() and plan.parse(text) returned floor
+      }
+  }
+
+  // The picture and the instructions are both made from the steps of the route that was audited.
+  claim before picture(floor, route, steps) {
+    find_route(floor, _) returned route and steps_of(floor, route.moves) returned steps
+  }
+
+  claim before instructions.report(floor, route, steps, _) { picture(floor, route, steps) called }
+
+  // Those are what's saved and printed, and the answer is that route's.
+  claim before io.save(_, bytes, _) {
+    any picture(_, _, _) returned svg { bytes == svg.bytes }
+  }
+
+  claim before io.write_stdout(bytes) {
+    any instructions.report(_, _, _, _) returned text { bytes == text.bytes }
+  }
+
+  claim if succeeds {
+    io.save returned _
+      and io.write_stdout returned _
+      and any find_route(_, _) returned route { result == route.has_arrived }
+  }
+
   text = io.read_text(options.plan.path()) catch e { fail Failure.bad_input("{e}") }
   is_the_plan = io.is_same_file(options.plan.path(), options.svg.path()) catch e {
     fail Failure.lost_output("{e}")

@@ -46,13 +46,20 @@ fn grids_for(plan: Plan, settings: Settings) -> List<Grid> {
   grids
 }
 
-fn check_standing(plan: Plan, pose: Pose, which: Str, margin: F64) {
-  boundary = sides(pose.outline(plan.piano))
-  wall = plan.walls.min_by(wall => wall.gap(boundary)) else return
-  gap = wall.gap(boundary)
-  if keeps_margin(gap, margin) { return }
+// Whether the piano, standing still, is within the margin of any wall.
+spec fn is_cramped(plan: Plan, pose: Pose, margin: F64) -> Bool {
+  any wall in plan.walls {
+    not keeps_margin(wall.gap(sides(pose.outline(plan.piano))), margin)
+  }
+}
 
-  problem: Text = if gap == 0.0 { "touches or overlaps" } else { "is too close to" }
+fn check_standing(plan: Plan, pose: Pose, which: Str, margin: F64) {
+  claim fails == is_cramped(plan, pose, margin)
+
+  boundary = sides(pose.outline(plan.piano))
+  too_close = plan.walls.filter(wall => not keeps_margin(wall.gap(boundary), margin))
+  wall = too_close.min_by(wall => wall.gap(boundary)) else return
+  problem: Text = if wall.gap(boundary) == 0.0 { "touches or overlaps" } else { "is too close to" }
   fail Mistake {
     line: wall.line,
     message: "at its {which}, the piano {problem} this wall. It needs a gap of {margin} cm (--margin)",
@@ -62,6 +69,18 @@ fn check_standing(plan: Plan, pose: Pose, which: Str, margin: F64) {
 pub fn find_route(plan: Plan, settings: Settings) -> Route {
   claim if succeeds { audit.is_clear(plan, result.moves, settings.margin) }
   claim if succeeds and result.has_arrived { audit.arrives(plan, result.moves) }
+
+  // A plan is refused just when its start or its end is too close to a wall. That also covers a
+  // route with no moves, in which the audit has nothing to check.
+  claim fails
+    == (is_cramped(plan, plan.start, settings.margin)
+      or is_cramped(plan, plan.end, settings.margin))
+
+  // There's always a grid to report, and the route has arrived just when one of them got through.
+  claim if succeeds {
+    result.attempts.size > 0
+      and result.has_arrived == result.attempts.any(attempt => attempt.ending is :arrived)
+  }
 
   check_standing(plan, plan.start, "start", settings.margin)
   check_standing(plan, plan.end, "end", settings.margin)

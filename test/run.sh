@@ -37,6 +37,17 @@ end 1000,500 90
 END
 expect_exit 0 "$PROGRAM" snug.plan route.svg
 
+# The plan isn't overwritten under another name.
+cp "$examples/hall.plan" mine.plan
+ln -s mine.plan symbolic.svg
+ln mine.plan hard.svg
+for name in symbolic.svg hard.svg; do
+  expect_exit 2 "$PROGRAM" mine.plan "$name"
+  expect_exit 2 "$PROGRAM" "$name" mine.plan
+  expect_text err 'the picture would overwrite the plan'
+done
+cmp mine.plan "$examples/hall.plan"
+
 expect_exit 2 "$PROGRAM" missing route.svg
 expect_text err 'no such file or folder'
 
