@@ -112,6 +112,10 @@ pub fn is_clear(plan: Plan, moves: [Move], margin: F64) -> Bool {
 
 // Whether these moves take the piano from the plan's start to within a millimetre of its end.
 pub fn arrives(plan: Plan, moves: [Move]) -> Bool {
+  spec stop = reached(plan.start, moves, moves.size)
+  claim result
+    == (stop.heading == plan.end.heading and distance(stop.middle, plan.end.middle) <= 0.1)
+
   last = plan.start.after_all(moves)
   last.heading == plan.end.heading and distance(last.middle, plan.end.middle) <= arrival_tolerance
 }

@@ -53,6 +53,12 @@ fn place_text(place: Point) -> Text {
 pub fn grid_text(grid: Grid) -> Text { "{amount(grid.step)} cm and {amount(grid.turn)}°" }
 
 pub fn verdict(route: Route) -> Text {
+  // It says that the piano goes through just when it does. Otherwise it gives the last grid's size.
+  claim result.starts_with("The piano goes through") == route.has_arrived
+  claim if not route.has_arrived and route.attempts.last() is some(last) {
+    result == "No route was found, on a grid as fine as {grid_text(last.grid)}."
+  }
+
   if route.has_arrived {
     moves = route.moves.size.with_noun("move", "moves")
     reversals = count_reversals(route.moves).with_noun("reversal", "reversals")

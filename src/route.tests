@@ -10,6 +10,18 @@ test "moves on to a finer grid when a door needs it, and stops there" {
   expect route.attempts.map(attempt => attempt.grid.step) == [50, 20]
 }
 
+test "a failed search leads to the closest approach of any grid, even if a later one gave up" {
+  // The first grid is too coarse to get far, and the last reaches its limit too soon.
+  plan = plan_of(corner_text(80))
+  route = find_route(plan, Settings { ..usual, limit: 500 })
+  walk = WalkingMap(plan)
+  left =
+    route.attempts.map(attempt => walk.distance_from(plan.start.after_all(attempt.moves).middle))
+  least = left.min() else panic("there's always a grid")
+  expect not route.has_arrived and least < left[left.size - 1] and least < left[0]
+  expect walk.distance_from(plan.start.after_all(route.moves).middle) == least
+}
+
 test "a large plan starts on a coarse grid, and a chosen grid is the only one" {
   barn = plan_of("piano 150 by 60\nstart 0,0 0\nend 5000,5000 0")
   expect grids_for(barn, usual).map(grid => grid.step) == [200, 100, 50, 20, 10]
