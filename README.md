@@ -51,18 +51,36 @@ It exits with 0 if it found a route, 1 if it didn't, 2 for a mistake in the plan
 and 3 if it couldn't write its output. A few rooms take about a second, and a maze of 144 about 25.
 
 ## How sure is it?
-**Checked on every run.** Before anything is written, a second method checks that the piano touches no
-wall at any instant, and that a route that's said to go through ends within 1 mm of the end, at its
-exact angle. If either check fails, the program stops and gives no route.
+**Checked on every run.** Before anything is written, a second method checks the route. It measures the
+gap to each wall, and needs the whole margin every time. It measures so often that the piano can't
+touch a wall in between, or get more than 0.05 cm into the margin. It also checks that a route that's
+said to go through ends within 1 mm of the end, at its exact angle. If either check fails, the program
+stops and gives no route. The search itself isn't proved.
 
-**Proved.**
-- No route is returned without passing those checks.
-- The wall check skips no part of a move: each tick of it is within the room that was measured at or
-  before that tick. Dividing the moves into ticks of 0.1 mm, and measuring the room, are only tested.
-- Each move becomes one numbered step, in order, and each step gets one slot in the animation, with
-  no gaps or overlaps. The words and the SVG that are written for a step are only tested.
+**Proved,** with where each proof stops. Measurements are allowed 0.000002 cm for rounding.
+- The picture and the instructions are made only from a route that passed those checks, for the plan
+  that was read and the margin that you gave. Reading the plan's text is only tested.
+- The wall check covers every move, from where the one before it ended, against every wall. It skips no
+  part of a move, and refuses one only if it measures a gap below the margin. This relies on geometry
+  that's only tested: where a move puts the piano, how far its fastest point goes, and measuring a gap
+  and the margin in steps of 0.1 mm.
+- A plan that has been read is refused just when its start or its end is measured within the margin of
+  a wall.
+- Each move becomes one numbered step, in order. The steps join up, from the plan's start to the place
+  that was checked against its end.
+- Each step gets one slot in the animation, with no gaps or overlaps. There the piano is drawn where the
+  step begins, is given one motion by the step's own amounts, and has that step's instruction as its
+  caption. The instruction's words, the printed list of them and the SVG's text are only tested.
+- Each step's gap is measured against all of the walls, and the tightest moment is that of a step with
+  the least. A gap is written rounded down to 0.1 cm, so it's never more than the measured one, up to
+  1,000 km. The measuring, where the gaps and the mark are shown, and the tightest moment of a piano
+  that never moves are only tested.
+- The first line says that the piano goes through just when a search reached the end. Otherwise it says
+  that no route was found, and gives the last grid's size.
+- The only file that's written is the SVG, and only after the system has said that it isn't the plan.
 
-**Only tested.** That the whole margin is kept, that the gaps and the tightest moment are as stated,
-that the words and the animation agree, what a failed search says, that the plan is read correctly and
-never overwritten, and that routes are found at all. test/replay.py follows the printed instructions
-and the SVG with code of its own. A route isn't always the shortest or the roomiest there is.
+**Only tested.** That the last 0.05 cm of the margin is kept between measurements, that the words and the
+animation agree, that the picture has the plan's walls and the printed letters with north up, the closest
+approach and the rest of what a failed search says, the messages about mistakes, the exit codes, and that
+routes are found at all. test/replay.py follows the printed instructions and the SVG with code of its
+own, at several margins. A route isn't always the shortest or the roomiest there is.
