@@ -53,11 +53,11 @@ spec fn Passage.worst_gap(self, measured: Int, tick: Int) -> Int {
 
 fn Passage.is_clear(self, margin: Margin) -> Bool {
   // No part of the move is skipped. For each tick, there's a measurement that kept the whole
-  // margin, and that was too recent for the piano to have used up more than the slack since.
+  // margin, and that was too recent for the piano to have used up more than 0.05 cm of it since.
   claim if result {
     every tick in 0..=@ticks {
       any measured in 0..=tick {
-        @gap_at(measured) >= margin and @worst_gap(measured, tick) >= margin - slack
+        @gap_at(measured) >= margin and @worst_gap(measured, tick) >= margin - 5
       }
     }
   }
