@@ -48,6 +48,11 @@ test "a start or an end in a wall, or within the margin of one, is the plan's mi
   expect find_route(plan_of(post_under_the_piano), usual) fails Mistake { line: 6, .. }
 }
 
+test "a wardrobe that stands against the door is in the way" {
+  plan = plan_of(two_rooms_text("door 200,10 200,110\nwall 220,20 220,200 thick 40  # a wardrobe"))
+  expect not find_route(plan, Settings { ..usual, grid: Grid { step: 100, turn: 300 } }).has_arrived
+}
+
 test "a gap of exactly the margin is enough" {
   plan =
     plan_of("wall 0,0 500,0\nwall 0,61 500,61\npiano 150 by 60\nstart 80,30.5 0\nend 400,30.5 0")
