@@ -1,3 +1,5 @@
+import ./geometry { direction }
+
 const rest = "piano 150 by 60\nstart 100,50 0\nend 350,250 90\n"
 
 fn mistake_in(text: Str) -> Text {
@@ -61,4 +63,38 @@ test "a damaged plan is read or refused, and never panics" (position: u8, new_by
   index = Int(position) % bytes.size
   if new_byte is some(byte) { bytes[index] = byte } else { bytes.truncate(index) }
   _ = mistake_in(bytes.utf8_lossy())
+}
+
+type Thickness = Int where 0 <= it <= 30
+type Depth = Int where 4 <= it <= 90
+type Offset = Int where -60 <= it <= 60
+type Degrees = Int where 0 <= it < 360
+
+// Two points of a plan that has been turned about its origin.
+fn turned(degrees: Int, x1: Int, x2: Int, y: F64) -> Text {
+  points = [x1, x2].map(x => point(F64(x), y).rotate(direction(F64(degrees).to_radians())))
+  points.map(each => "{each.x},{each.y}").join(" ")
+}
+
+fn walls_of_line(plan: Plan, line: Int) -> List<Wall> {
+  plan.walls.filter(wall => wall.line == line)
+}
+
+test "a door opens the wall that it's in, however often that's drawn, and nothing beside it" (
+  thickness: Thickness,
+  depth: Depth,
+  offset: Offset,
+  is_north: Bool,
+  degrees: Degrees,
+) {
+  flush = F64(thickness + depth) / (if is_north { 2.0 } else { -2.0 })
+  walls = """
+    wall {turned(degrees, 100 + offset, 180 + offset, flush)} thick {depth}  # furniture
+    wall {turned(degrees, 0, 300, 0.0)} thick {thickness}
+    wall {turned(degrees, 400, 50, 0.0)} thick {thickness}  # again, for the next room
+    {rest}
+    """
+  plan = parse("{walls}door {turned(degrees, 100, 180, 0.0)}")
+  expect walls_of_line(plan, 1) == walls_of_line(parse(walls), 1)
+  expect walls_of_line(plan, 2).size == 2 and walls_of_line(plan, 3).size == 2
 }
