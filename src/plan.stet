@@ -155,14 +155,31 @@ fn parse_pose(keyword: Str, words: [Str]) -> Pose {
   }
 }
 
+// The wall that a door is in. Others may lie along the door too, as furniture that stands against
+// it does, and cutting those would open a way that isn't there.
+fn wall_of(doorway: Doorway, walls: [Wall]) -> Wall {
+  opening = doorway.opening
+  alongside = walls.filter(wall => wall.cut(opening) is not none)
+  nearest = alongside.min_by(wall => wall.offset_from(opening).length())
+    else fail Mistake { line: doorway.line, message: "this door doesn't lie along any wall" }
+  if nearest.is_centred_on(opening) { return nearest }
+
+  rival = alongside.first_where(wall => not wall.is_one_with(nearest, opening)) else return nearest
+  fail Mistake {
+    line: doorway.line,
+    message: "this door could be in the wall of line {nearest.line} or of line {rival.line}. "
+      + "Put it on the centre line of the wall that it opens",
+  }
+}
+
 fn cut_doorways(whole: [Wall], doorways: [Doorway]) -> List<Wall> {
   var walls = copy whole
   for doorway in doorways {
-    if whole.all(wall => wall.cut(doorway.opening) is none) {
-      fail Mistake { line: doorway.line, message: "this door doesn't lie along any wall" }
-    }
-
-    walls = walls.flat_map(wall => wall.cut(doorway.opening) else [wall])
+    opened = wall_of(doorway, whole)
+    walls = walls.flat_map(wall => {
+      if not wall.is_one_with(opened, doorway.opening) { return [wall] }
+      wall.cut(doorway.opening) else [wall]
+    })
   }
 
   walls

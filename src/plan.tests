@@ -98,3 +98,18 @@ test "a door opens the wall that it's in, however often that's drawn, and nothin
   expect walls_of_line(plan, 1) == walls_of_line(parse(walls), 1)
   expect walls_of_line(plan, 2).size == 2 and walls_of_line(plan, 3).size == 2
 }
+
+test "a door may be on a wall's face, unless it's on something else's too" {
+  wall = "wall 0,0 300,0 thick 10\ndoor 100,5 180,5\n{rest}"
+  expect parse(wall).walls.size == 2
+  expect parse(wall + "wall 400,0 50,0 thick 10").walls.size == 4
+  expect mistake_in(wall + "wall 120,9 160,9 thick 8  # a radiator")
+    == "line 2: this door could be in the wall of line 6 or of line 1. "
+      + "Put it on the centre line of the wall that it opens"
+}
+
+test "a door opens all of a thick wall that curves through it" {
+  plan = parse("wall 0,-14 100,0 130,4 150,4 180,0 280,-14 thick 30\ndoor 100,0 180,0\n{rest}")
+  way_through = Segment { from: point(140.0, -50.0), to: point(140.0, 50.0) }
+  expect plan.faces().all(face => face.gap(way_through) > 35.0)
+}

@@ -40,6 +40,22 @@ pub fn Wall.gap(self, boundary: [Segment]) -> F64 {
   least
 }
 
+// The way from the middle of an opening to the line that this wall is centred on.
+pub fn Wall.offset_from(self, opening: Segment) -> Point {
+  across = @spine.span().normalize_or_zero().perpendicular()
+  across * across.dot(@spine.from - opening.at(0.5))
+}
+
+pub fn Wall.is_centred_on(self, opening: Segment) -> Bool {
+  @offset_from(opening).length() <= doorway_tolerance
+}
+
+// Whether these are one wall at an opening. It may bend there, or be drawn once for each room.
+pub fn Wall.is_one_with(self, other: Wall, opening: Segment) -> Bool {
+  @line == other.line
+    or distance(@offset_from(opening), other.offset_from(opening)) <= doorway_tolerance
+}
+
 // What's left of this wall around an opening, or none if the opening isn't in this wall.
 pub fn Wall.cut(self, opening: Segment) -> List<Wall>? {
   along = @spine.span().normalize_or_zero()
