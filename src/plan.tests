@@ -113,3 +113,8 @@ test "a door opens all of a thick wall that curves through it" {
   way_through = Segment { from: point(140.0, -50.0), to: point(140.0, 50.0) }
   expect plan.faces().all(face => face.gap(way_through) > 35.0)
 }
+
+test "a door with a digit too many is a mistake, and doesn't take the rest of its wall" {
+  expect mistake_in("wall 200,0 200,300\ndoor 200,70 200,1100\n{rest}")
+    == "line 2: one end of this door isn't on any wall"
+}
