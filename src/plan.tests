@@ -118,3 +118,29 @@ test "a door with a digit too many is a mistake, and doesn't take the rest of it
   expect mistake_in("wall 200,0 200,300\ndoor 200,70 200,1100\n{rest}")
     == "line 2: one end of this door isn't on any wall"
 }
+
+type Along = Int where -100 <= it <= 500
+
+// One wall, drawn in two parts, with a gap between them that a door may bridge.
+const parts = [(0, 150), (250, 400)]
+
+// How far a place is beyond the nearer part. It's negative inside one.
+fn beyond_parts(at: Int, overhang: Int) -> Int {
+  parts.map(((begins, ends)) => max(begins - at, at - ends) - overhang).min() else panic("two")
+}
+
+test "a door is accepted if both of its ends are on walls, and refused if one is over 1 cm off" (
+  from: Along,
+  to: Along,
+  overhang: Thickness,
+  degrees: Degrees,
+) {
+  var text = "door {turned(degrees, from, to, 0.0)}\n{rest}"
+  for (begins, ends) in parts {
+    text.add("wall {turned(degrees, begins, ends, 0.0)} thick {2 * overhang}\n")
+  }
+
+  worst = max(beyond_parts(from, overhang), beyond_parts(to, overhang))
+  if worst < 0 and from != to { expect mistake_in(text) == "none" }
+  if worst > 1 { expect mistake_in(text).starts_with("line 1: ") }
+}
