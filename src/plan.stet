@@ -162,6 +162,10 @@ fn wall_of(doorway: Doorway, walls: [Wall]) -> Wall {
   alongside = walls.filter(wall => wall.cut(opening) is not none)
   nearest = alongside.min_by(wall => wall.offset_from(opening).length())
     else fail Mistake { line: doorway.line, message: "this door doesn't lie along any wall" }
+  if not [opening.from, opening.to].all(end => walls.any(wall => wall.holds(end))) {
+    fail Mistake { line: doorway.line, message: "one end of this door isn't on any wall" }
+  }
+
   if nearest.is_centred_on(opening) { return nearest }
 
   rival = alongside.first_where(wall => not wall.is_one_with(nearest, opening)) else return nearest

@@ -40,6 +40,11 @@ pub fn Wall.gap(self, boundary: [Segment]) -> F64 {
   least
 }
 
+// Whether a doorway's end is in this wall, or near enough.
+pub fn Wall.holds(self, end: Point) -> Bool {
+  @gap([Segment { from: end, to: end }]) <= doorway_tolerance
+}
+
 // The way from the middle of an opening to the line that this wall is centred on.
 pub fn Wall.offset_from(self, opening: Segment) -> Point {
   across = @spine.span().normalize_or_zero().perpendicular()
