@@ -144,3 +144,7 @@ test "a door is accepted if both of its ends are on walls, and refused if one is
   if worst < 0 and from != to { expect mistake_in(text) == "none" }
   if worst > 1 { expect mistake_in(text).starts_with("line 1: ") }
 }
+
+test "a wall isn't lost after a comment that ends with a lone carriage return" {
+  expect parse("{rest}# the sofa\rwall 250,0 250,300\n").walls.size == 1
+}
