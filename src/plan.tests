@@ -148,3 +148,24 @@ test "a door is accepted if both of its ends are on walls, and refused if one is
 test "a wall isn't lost after a comment that ends with a lone carriage return" {
   expect parse("{rest}# the sofa\rwall 250,0 250,300\n").walls.size == 1
 }
+
+// Unicode's list of what forces a new line.
+table Break           | text: Str {
+  line_feed           | "\n"
+  windows             | "\r\n"
+  carriage_return     | "\r"
+  vertical_tab        | "\u{b}"
+  form_feed           | "\u{c}"
+  next_line           | "\u{85}"
+  line_separator      | "\u{2028}"
+  paragraph_separator | "\u{2029}"
+}
+
+test "a plan reads the same, with the same line numbers, however its lines end" (ends: [Break; 4]) {
+  lines = ["# the hall", "wall 0,0 300,0", "door 100,0 180,0 the door", "wall 0,9 9,9  # a post"]
+  var text = ""
+  for i, line in lines { text.add(line + ends[i].text) }
+
+  (mixed, plain) = (parse(text + rest), parse(lines.join("\n") + "\n" + rest))
+  expect mixed.walls == plain.walls and mixed.doorways == plain.doorways
+}
