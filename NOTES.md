@@ -15,6 +15,7 @@
 ## Other rules
 - Only the overhead view counts. Height, stairs and tipping the piano on end aren't modelled.
 - The start and the end are rounded to 0.1 cm and 0.1°, and so is every move. A plan's numbers lie between -1,000,000 and 1,000,000, so that rounding stays far below the margin.
+- Any of Unicode's line breaks ends a line of the plan, including a lone CR.
 - A start or an end that's within the margin of a wall is a mistake in the plan, and gets no picture.
 - An end that's turned by 180° is a different end, even for a rectangle, since the keyboard faces one way.
 - A door has to lie along a wall, within 1 cm of it, with each end within 1 cm of some wall. It opens the wall whose centre line is nearest, even if that's drawn more than once, and nothing that stands beside it. If it lies along two walls and is on the centre line of neither, that's a mistake. Walls that stand back to back need a door each.

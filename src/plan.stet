@@ -57,7 +57,7 @@ type Draft {
 
 pub fn parse(text: Str) -> Plan {
   var draft = Draft {}
-  for index, line in text.trim_prefix("\u{feff}").lines() {
+  for index, line in lines_of(text) {
     (content, _) = line.cut('#')
     draft.add_line(content.words().list(), index + 1) catch bad {
       fail Mistake { line: index + 1, message: bad.message }
@@ -71,6 +71,17 @@ pub fn parse(text: Str) -> Plan {
     start: draft.start else fail missing("start"),
     end: draft.end else fail missing("end"),
   }
+}
+
+// Whatever an editor may show as a new line ends one. Otherwise a comment or a door's name would
+// swallow the wall after it.
+fn lines_of(text: Str) -> List<Text> {
+  var plain = text.replace("\r\n", "\n")
+  for line_break in ["\r", "\u{b}", "\u{c}", "\u{85}", "\u{2028}", "\u{2029}"] {
+    plain = plain.replace(line_break, "\n")
+  }
+
+  plain.lines().map(line => copy line)
 }
 
 fn missing(keyword: Str) -> Mistake {
