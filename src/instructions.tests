@@ -63,3 +63,11 @@ test "a piano that stays where it is has no instructions" {
 
     """
 }
+
+test "a doorway's name can't erase an instruction, or turn its numbers round" {
+  name = "a{each("\u{1b}[2K", "\u{8}", "\u{0}", "\u{9b}", "\u{202e}")}b"
+  plan = plan_of(two_rooms_text("door 200,10 200,110 {name}"))
+  line = step_line(steps_of(plan, [push(2000, 0)])[0])
+  expect line.starts_with("1. Push it 200 cm east, through a")
+  expect not line.char_list().any(char => char.is_unsafe_to_print())
+}
