@@ -1,4 +1,5 @@
 // A floor plan, and how it's read from text. README.md describes the format.
+import printf
 import ./geometry { Area, Point, Segment, point }
 import ./moves { Pose, from_tenths, heading_of, to_tenths }
 import ./piano { Piano }
@@ -138,7 +139,7 @@ fn parse_walls(words: [Str], line: Int) -> List<Wall> {
 fn parse_doorway(words: [Str], line: Int) -> Doorway {
   [from, to, ..] = words else fail BadLine { message: "expected `door X,Y X,Y`, and then any name" }
   opening = Segment { from: parse_point(from), to: parse_point(to) }
-  Doorway { opening, name: words[2..].join(" "), line }
+  Doorway { opening, name: printf.replace_control_chars(words[2..].join(" ")), line }
 }
 
 fn parse_piano(words: [Str]) -> Piano {
