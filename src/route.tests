@@ -53,6 +53,16 @@ test "a wardrobe that stands against the door is in the way" {
   expect not find_route(plan, Settings { ..usual, grid: Grid { step: 100, turn: 300 } }).has_arrived
 }
 
+test "a distant wall that's in line with a side of the piano doesn't touch it" {
+  plan = plan_of("""
+    piano -168.2,-162.4 168.2,162.4 168.2,-162.4
+    wall 37366.5,36078 101224.5,97734
+    start 0,0 0
+    end 0,-100 0
+    """)
+  expect find_route(plan, usual).moves.size == 1
+}
+
 test "a gap of exactly the margin is enough" {
   plan =
     plan_of("wall 0,0 500,0\nwall 0,61 500,61\npiano 150 by 60\nstart 80,30.5 0\nend 400,30.5 0")
