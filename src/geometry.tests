@@ -1,3 +1,5 @@
+import random
+
 fn segment(x1: F64, y1: F64, x2: F64, y2: F64) -> Segment {
   Segment { from: point(x1, y1), to: point(x2, y2) }
 }
@@ -26,6 +28,25 @@ test "the gap is the least distance from any point of one segment to the other" 
 
   // Samples are at most 0.51 apart.
   expect least - 0.51 <= first.gap(second) <= least + 1e-9
+}
+
+// Tenths aren't exact, so these points are only nearly in line. They reach the largest plan's edge.
+test "at any scale, pieces of one line are as far apart as their ends, and a crossing is seen" (
+  seed: u32,
+) {
+  var rng = random.new(seed)
+  for _ in 0..200 {
+    (east, north) = (rng.between(1, 30), rng.between(-30, 30))
+    scale = Int(10).pow(rng.between(1, 5))
+    var steps = List.filled_by(4, _ => rng.between(-3 * scale, 3 * scale))
+    steps.sort()
+    [a, b, c, d] = steps.map(step => point(F64(step * east) / 10.0, F64(step * north) / 10.0))
+      else panic("there are four")
+    expect Segment { from: a, to: b }.gap(Segment { from: c, to: d }).is_near(distance(b, c), 1e-7)
+
+    aside = point(F64(-north), F64(east))
+    expect Segment { from: a, to: d }.gap(Segment { from: b - aside, to: b + aside }) < 1e-7
+  }
 }
 
 test "an L encloses its arms, and not its notch" {
