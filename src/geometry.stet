@@ -31,17 +31,22 @@ pub fn Segment.distance_squared(self, target: Point) -> F64 {
 
 pub fn Segment.distance(self, target: Point) -> F64 { @distance_squared(target).sqrt() }
 
-// How far along this segment `other` crosses it. Segments that only touch don't cross.
-pub fn Segment.crossing(self, other: Segment) -> F64? {
-  // Rounding can put points of one straight line on either side of it, so ignore such slivers.
-  sliver = 1e-9
+// How far along this segment it passes from one side of the line through `other` to the other side.
+fn Segment.passes_line(self, other: Segment) -> F64? {
   before = other.span().cross(@from - other.from)
   after = other.span().cross(@to - other.from)
-  if min(before, after) > -sliver or max(before, after) < sliver { return none }
-  left = @span().cross(other.from - @from)
-  right = @span().cross(other.to - @from)
-  if min(left, right) > -sliver or max(left, right) < sliver { return none }
+
+  // Rounding can put a point of the line on either side of it, so ignore slivers of about 1e-8 cm.
+  // The products above grow with the length of `other`, so the allowance has to as well.
+  sliver = 1e-8 * (other.span().x.abs() + other.span().y.abs())
+  if min(before, after) >= -sliver or max(before, after) <= sliver { return none }
   before / (before - after)
+}
+
+// How far along this segment `other` crosses it. Segments that only touch don't cross.
+pub fn Segment.crossing(self, other: Segment) -> F64? {
+  fraction = try @passes_line(other)
+  if other.passes_line(self) is none { none } else { fraction }
 }
 
 pub fn Segment.gap(self, other: Segment) -> F64 {
