@@ -169,3 +169,8 @@ test "a plan reads the same, with the same line numbers, however its lines end" 
   (mixed, plain) = (parse(text + rest), parse(lines.join("\n") + "\n" + rest))
   expect mixed.walls == plain.walls and mixed.doorways == plain.doorways
 }
+
+test "a wall that's too short to have a direction is a mistake, and doesn't lose its thickness" {
+  expect mistake_in("wall 0,0 1e-200,0 thick 100\n{rest}")
+    == "line 1: a wall needs at least two different points"
+}
