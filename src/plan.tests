@@ -174,3 +174,14 @@ test "a wall that's too short to have a direction is a mistake, and doesn't lose
   expect mistake_in("wall 0,0 1e-200,0 thick 100\n{rest}")
     == "line 1: a wall needs at least two different points"
 }
+
+type Exponent = Int where -330 <= it <= 5
+
+test "however short a wall is, it has its whole thickness or is refused" (exponent: Exponent) {
+  plan = parse("wall 0,0 1e{exponent},0 thick 100\n{rest}") catch _ {
+    expect exponent < -4
+    return
+  }
+
+  expect plan.walls.any(wall => wall.holds(point(-50.0, 50.0)) and wall.holds(point(50.0, -50.0)))
+}
