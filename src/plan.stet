@@ -1,9 +1,9 @@
 // A floor plan, and how it's read from text. README.md describes the format.
 import printf
-import ./geometry { Area, Point, Segment, point }
+import ./geometry { Area, Point, Segment, distance, point }
 import ./moves { Pose, from_tenths, heading_of, to_tenths }
 import ./piano { Piano }
-import ./walls { Doorway, Wall }
+import ./walls { Doorway, Wall, shortest_wall }
 
 // Ten kilometres. Up to here, rounding is far smaller than the tolerance that gaps are judged with.
 const largest_number = 1_000_000.0
@@ -127,8 +127,13 @@ fn parse_walls(words: [Str], line: Int) -> List<Wall> {
     fail BadLine { message: "a wall's thickness can't be negative" }
   }
 
-  var points = words[..words.size - (if has_thickness { 2 } else { 0 })].map(parse_point)
-  points.dedup()
+  var points = List<Point>()
+  for word in words[..words.size - (if has_thickness { 2 } else { 0 })] {
+    next = parse_point(word)
+    is_repeated = points.last() is some(last) and distance(last, next) <= shortest_wall
+    if not is_repeated { points.push(next) }
+  }
+
   if points.size < 2 {
     fail BadLine { message: "a wall needs at least two different points" }
   }

@@ -4,6 +4,9 @@ import ./geometry { Point, Segment, distance, encloses, sides }
 // A doorway counts as lying along a wall if it's no farther than this from it, in centimetres.
 const doorway_tolerance = 1.0
 
+// A piece that's no longer than this is only rounding, and has no direction to be thick across.
+pub const shortest_wall = 1e-6
+
 // A rectangle that's centred on `spine`, or just that line if it has no thickness. `line` is where
 // the plan describes it.
 pub data Wall { spine: Segment, thickness: F64, line: Int }
@@ -77,7 +80,7 @@ pub fn Wall.cut(self, opening: Segment) -> List<Wall>? {
 
   var pieces = List<Wall>()
   for (from, to) in [(0.0, opens), (closes, length)] {
-    if to - from > 1e-6 {
+    if to - from > shortest_wall {
       spine = Segment { from: @spine.from + along * from, to: @spine.from + along * to }
       pieces.push(Wall { ..self, spine })
     }
