@@ -26,14 +26,25 @@ const arrival_tolerance = 0.1
 // The least gap to leave, in ticks. It's more than the slack, so keeping it means touching nothing.
 type Margin = Int where it > slack
 
-fn margin_in_ticks(margin: F64) -> Margin { to_tenths(margin) * 10 }
+fn margin_in_ticks(margin: F64) -> Margin {
+  // It's the nearest whole millimetre, which is exact for any margin that the command line allows.
+  claim if 0.1 <= margin <= 1000.0 {
+    result % 10 == 0 and margin * 100.0 - 5.01 <= F64(result) <= margin * 100.0 + 5.01
+  }
+
+  to_tenths(margin) * 10
+}
 
 // One move past one wall. Walls are taken singly, so that a distant one is hardly measured at all.
 data Passage { piano: read Piano, from: Pose, move: Move, wall: read Wall, ticks: Size }
 
 fn Passage.new(piano: Piano, from: Pose, move: Move, wall: Wall) -> Passage {
+  // It's the very move and wall that were given.
+  claim identical(result.piano, piano) and identical(result.wall, wall)
+  claim identical(result.from, from) and identical(result.move, move)
+
   // There are enough ticks for the fastest point to travel at most 0.01 cm in each.
-  claim F64(result.ticks) >= move.travel(piano) * ticks_per_cm
+  claim F64(result.ticks) >= move.travel(piano) * 100.0
 
   travel = (move.travel(piano) * ticks_per_cm).to_int() else panic("a move is finite")
   Passage { piano, from, move, wall, ticks: travel + 1 }
@@ -41,6 +52,12 @@ fn Passage.new(piano: Piano, from: Pose, move: Move, wall: Wall) -> Passage {
 
 // The gap between the piano and the wall at this tick, rounded down.
 fn Passage.gap_at(self, tick: Int) -> u32 {
+  // It's what was measured, with no more than 0.000002 cm allowed for rounding.
+  spec measured = @wall.gap(sides(@from.outline_during(@piano, @move, F64(tick) / F64(@ticks))))
+  claim if 0.0 <= measured <= 1e7 {
+    measured * 100.0 - 1.0 <= F64(result) <= (measured + 0.000002) * 100.0
+  }
+
   fraction = F64(tick) / F64(@ticks)
   gap = @wall.gap(sides(@from.outline_during(@piano, @move, fraction)))
   u32(((gap + rounding) * ticks_per_cm).to_int_clamped(0, u32.max_value()))

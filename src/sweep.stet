@@ -11,7 +11,13 @@ import ./piano { Piano }
 // Gaps that differ by less than this many centimetres differ only by rounding.
 pub const tolerance = 1e-6
 
-pub fn keeps_margin(gap: F64, margin: F64) -> Bool { gap >= margin - tolerance }
+pub fn keeps_margin(gap: F64, margin: F64) -> Bool {
+  // The whole margin is enough, and only rounding is forgiven.
+  claim if 0.1 <= margin <= 1000.0 and gap >= margin { result }
+  claim if 0.1 <= margin <= 1000.0 and result { gap >= margin - 0.000002 }
+
+  gap >= margin - tolerance
+}
 
 // The least gap, and the fraction of the move that has been made when it occurs.
 pub data Approach { gap: F64, fraction: F64 }
