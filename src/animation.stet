@@ -21,6 +21,10 @@ pub fn Animation.new(view: View, piano: Piano, steps: [Step]) -> Animation {
   claim result.clips.size == steps.size
   claim every i, clip in result.clips { identical(clip.step, steps[i]) }
 
+  // They keep their slots, and the loop doesn't start again until the last has ended.
+  claim identical(result.clips, clips_of(piano, steps))
+  claim if result.clips.last() is some(last) { last.ends < result.playback.length }
+
   clips = clips_of(piano, steps)
   Animation { view, piano, playback: Loop { length: last_move_ends(clips) + closing_hold }, clips }
 }
@@ -64,6 +68,12 @@ fn Animation.scene(self, clip: Clip) -> Html {
       and identical(degrees, from_tenths(pivot.turn))
       and identical(point(x, y), clip.step.from.place(pivot.handle.at))
   }
+
+  // It's on screen for just its own slot, and makes its whole motion there.
+  claim Loop.visible.calls.size == 1
+  claim before Loop.visible(_, from, until) { from == clip.shown and until == clip.ends }
+  claim before Loop.slide(_, _, _, begins, ends) { begins == clip.begins and ends == clip.ends }
+  claim before Loop.spin(_, _, _, _, begins, ends) { begins == clip.begins and ends == clip.ends }
 
   // Its caption is that same step's instruction.
   claim Animation.caption.calls.size == 1

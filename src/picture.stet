@@ -22,6 +22,10 @@ fn summary(plan: Plan, route: Route, steps: [Step]) -> List<(Text, Str)> {
 }
 
 pub fn picture(plan: Plan, route: Route, steps: [Step]) -> Text {
+  // What's animated is the plan's piano, making all of the steps.
+  claim Animation.moves.calls.size == 1
+  claim before Animation.moves(shown) { Animation.new(_, plan.piano, steps) returned shown }
+
   title = verdict(route)
   var header: List<Html> = [
     "<text x='24' y='38' font-size='22' font-weight='bold'>{title}</text>\n",
