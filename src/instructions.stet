@@ -128,6 +128,8 @@ fn step_line(step: Step) -> Text {
 }
 
 pub fn report(plan: Plan, route: Route, steps: [Step], margin: F64) -> Text {
+  claim result.starts_with(verdict(route))
+
   var lines: List<Text> = [verdict(route)]
   if not route.has_arrived { lines.append(failure_lines(plan, route, margin)) }
   if tightest_moment(plan, steps) is some(moment) { lines.push(tightest_text(moment)) }

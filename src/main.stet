@@ -121,6 +121,10 @@ fn report_error(exit_code: u8, message: Str) -> u8 {
 }
 
 fn main() -> u8 {
+  // Once there's an answer, the exit code is that answer.
+  claim if run returned true { result == 0 }
+  claim if run returned false { result == 1 }
+
   options = cli.read<Options>("piano") catch e { return cli.report(e) }
   has_arrived = run(options) catch failure {
     return match failure {
