@@ -48,6 +48,20 @@ test "a start or an end in a wall, or within the margin of one, is the plan's mi
   expect find_route(plan_of(post_under_the_piano), usual) fails Mistake { line: 6, .. }
 }
 
+test "a piano that's right against a wall is said to touch it, whichever way rounding goes" {
+  (start, wall) = each(
+    ("0,0 90", "30,-50 30,-40"),
+    ("0.1,0.7 0", "75.1,-5 75.1,5"),
+    ("0,0 180", "-9,30 9,30"),
+    ("0,0 270", "30,40 30,50"),
+  )
+  plan = plan_of("wall {wall}\npiano 150 by 60\nstart {start}\nend -300,0 0")
+  expect find_route(plan, usual) fails Mistake {
+    line: 1,
+    message: "at its start, the piano touches or overlaps this wall. It needs a gap of 0.5 cm (--margin)",
+  }
+}
+
 test "a wardrobe that stands against the door is in the way" {
   plan = plan_of(two_rooms_text("door 200,10 200,110\nwall 220,20 220,200 thick 40  # a wardrobe"))
   expect not find_route(plan, Settings { ..usual, grid: Grid { step: 100, turn: 300 } }).has_arrived
