@@ -6,7 +6,7 @@ import ./moves { Move, Pose, from_tenths, full_turn }
 import ./plan { Mistake, Plan }
 import ./search { Attempt, Grid, search }
 import ./smoothing { smooth }
-import ./sweep { keeps_margin }
+import ./sweep { keeps_margin, tolerance }
 import ./walking { WalkingMap }
 
 pub data Settings {
@@ -59,7 +59,12 @@ fn check_standing(plan: Plan, pose: Pose, which: Str, margin: F64) {
   boundary = sides(pose.outline(plan.piano))
   too_close = plan.walls.filter(wall => not keeps_margin(wall.gap(boundary), margin))
   wall = too_close.min_by(wall => wall.gap(boundary)) else return
-  problem: Text = if wall.gap(boundary) == 0.0 { "touches or overlaps" } else { "is too close to" }
+  problem: Text = if wall.gap(boundary) < tolerance {
+    "touches or overlaps"
+  } else {
+    "is too close to"
+  }
+
   fail Mistake {
     line: wall.line,
     message: "at its {which}, the piano {problem} this wall. It needs a gap of {margin} cm (--margin)",
