@@ -2,7 +2,11 @@
 
 ## Open questions
 - A piano is often parked closer to a wall than it ever comes on the way. Is that its "tightest moment"? Here it is, since it's the true minimum. Each instruction also gives its own gap, so the squeeze at the corner isn't hidden.
-- May the piano go round the outside of a plan whose walls aren't closed? Here it may not, since that would answer "yes" for a hall that's merely drawn with open ends. Each move has to leave its middle in the rectangle around the walls, the start and the end.
+- May the piano go round the outside of a plan whose walls aren't closed? That would answer "yes" for a hall that's merely drawn with open ends, so each move has to leave its middle in the rectangle around the walls, the start and the end. That doesn't always stop it. A piano that starts and ends outside an L-shaped hall cuts across the corner, and an L-shaped sofa, whose middle isn't on it, can hook round the free end of a wall. The alternative is to refuse a plan that isn't closed.
+- Is the space between two rooms that were each drawn from the inside solid wall? Here it's open, so a piano can get through a doorway by swinging a corner into it, unless the doorway's sides are drawn as README.md asks. The alternative is to join two doors that face each other, which means guessing how far apart they may be.
+- Should the instructions say where the piano's middle is? Here only the picture's dot shows it. On a grand or an L-shaped sofa it isn't where a helper would guess, and may not be on the piano at all. The alternatives are to print it with the corners, or to pivot only around points that can be marked.
+- May the picture replace a file that isn't an SVG? Here it replaces anything but the plan that's being read, so `piano *.plan` with two plans destroys the second. The alternative is to refuse to replace anything but an SVG.
+- Is it all right to round the start and the end? Here the route is for the rounded ones, so a start that's given more finely can have a millimetre or two less room than is printed. The alternative is to refuse finer numbers.
 
 ## Rules that must always hold
 1. The piano never touches a wall, at any instant of any move, even between frames, and it keeps the margin that I asked for.
@@ -24,6 +28,5 @@
 - Gaps are rounded down to 0.1 cm, after allowing 0.000001 cm for rounding. More than 20 cm beyond the margin counts as no roomier.
 - An instruction names a doorway only if it's a push that carries the piano's middle across it. Control characters and direction marks in its name are shown as U+FFFD.
 - A grid's size is its step near walls and near the end. In the open, the search takes longer strides.
-- The first grid that finds a route is the last one tried. A large plan tries 20 cm and 15°, or 10 cm and 10°, before the usual grids.
-- The closest approach is the position with the shortest walk left from the piano's middle to the end, going through doorways and not walls. The distance that's printed is a straight line. The moves that lead there are printed and animated like any others.
-- An existing SVG file is replaced, unless it's the plan.
+- The first grid that finds a route is the last one tried. A large plan tries 20 cm and 15°, or 10 cm and 10°, before the usual grids, and a route that's found there may have more moves and reversals.
+- The closest approach is the position with the shortest walk left from the piano's middle to the end, going through doorways and not walls. The walk is measured in squares of 4 cm, or more in a large plan, and a tenth of the turning that's left is added to it. The distance that's printed is a straight line. The moves that lead there are printed and animated like any others.

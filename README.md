@@ -35,10 +35,16 @@ anticlockwise. Lines may come in any order, and `#` begins a comment. This is ex
 | Line | Meaning |
 |-|-|
 | `wall X,Y X,Y … [thick T]` | Straight walls from point to point. If you measured the inside of a room, leave out `thick`. A thick wall is centred on its line, and runs on past each point by half its thickness. Draw other furniture, and open door leaves, as walls too. |
-| `door X,Y X,Y [NAME]` | An opening between these two points, cut out of the wall that they lie on. |
+| `door X,Y X,Y [NAME]` | An opening between these two points, cut out of the wall that they lie on. Put them on its centre line. Furniture that stands against the door stays whole. |
 | `piano LENGTH by DEPTH` | A rectangle, whose length runs east at an angle of 0. |
 | `piano X,Y X,Y X,Y …` | Any outline that doesn't cross itself, as it lies at an angle of 0. |
 | `start X,Y ANGLE`, `end X,Y ANGLE` | Where the piano's middle is, and how far it's turned. Its middle is that of the rectangle around its outline. |
+
+The piano only avoids what you draw, so:
+- **Close the sides of a doorway.** If you drew the insides of two rooms, the wall between them is two
+  lines with nothing in between. Give each a `door`, and join them with a short `wall` on either side
+  of the opening. Otherwise a corner of the piano may swing into what's really solid wall.
+- **Close the ends of a hall.** Otherwise the route may go round the outside of it.
 
 ## Options
 | Option | Meaning |
@@ -59,28 +65,30 @@ stops and gives no route. The search itself isn't proved.
 
 **Proved,** with where each proof stops. Measurements are allowed 0.000002 cm for rounding.
 - The picture and the instructions are made only from a route that passed those checks, for the plan
-  that was read and the margin that you gave. Reading the plan's text is only tested.
+  that was read and the margin that you gave. Reading the plan's text is only tested, and that includes
+  cutting its doors, and rounding its start and end to 0.1 cm and 0.1°.
 - The wall check covers every move, from where the one before it ended, against every wall. It skips no
   part of a move, and refuses one only if it measures a gap below the margin. This relies on geometry
-  that's only tested: where a move puts the piano, how far its fastest point goes, and measuring a gap
-  and the margin in steps of 0.1 mm.
+  that's only tested: where a move puts the piano, how far its fastest point goes, and measuring a gap.
 - A plan that has been read is refused just when its start or its end is measured within the margin of
   a wall.
 - Each move becomes one numbered step, in order. The steps join up, from the plan's start to the place
   that was checked against its end.
 - Each step gets one slot in the animation, with no gaps or overlaps. There the piano is drawn where the
-  step begins, is given one motion by the step's own amounts, and has that step's instruction as its
-  caption. The instruction's words, the printed list of them and the SVG's text are only tested.
+  step begins, is given one motion within the slot by the step's own amounts, and has that step's
+  instruction as its caption. The instruction's words, the printed list of them and the SVG's text,
+  including that those parts all end up in it, are only tested.
 - Each step's gap is measured against all of the walls, and the tightest moment is that of a step with
   the least. A gap is written rounded down to 0.1 cm, so it's never more than the measured one, up to
   1,000 km. The measuring, where the gaps and the mark are shown, and the tightest moment of a piano
   that never moves are only tested.
 - The first line says that the piano goes through just when a search reached the end. Otherwise it says
-  that no route was found, and gives the last grid's size.
+  that no route was found, and gives the last grid's size. Once the output is written, the exit code is
+  0 or 1 to match.
 - The only file that's written is the SVG, and only after the system has said that it isn't the plan.
 
 **Only tested.** That the last 0.05 cm of the margin is kept between measurements, that the words and the
 animation agree, that the picture has the plan's walls and the printed letters with north up, the closest
-approach and the rest of what a failed search says, the messages about mistakes, the exit codes, and that
-routes are found at all. test/replay.py follows the printed instructions and the SVG with code of its
-own, at several margins. A route isn't always the shortest or the roomiest there is.
+approach and the rest of what a failed search says, the messages about mistakes, exit codes 2 and 3, and
+that routes are found at all. test/replay.py follows the printed instructions and the SVG with code of
+its own, at several margins. A route isn't always the shortest or the roomiest there is.
