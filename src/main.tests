@@ -64,3 +64,42 @@ test "the plan is never overwritten, and a picture that can't be saved exits wit
     expect run_command("plan absent/out.svg").exit_code == 3
   })
 }
+
+test "the piano isn't sent through the wall between rooms that were measured from the inside"
+    with scenarios {
+  text = """
+    wall 0,0 400,0 400,110 0,110 0,0
+    wall 100,130 350,130 350,330 100,330 100,130
+    door 200,110 285,110
+    door 200,130 285,130
+    piano 150 by 60
+    start 90,40 0
+    end 240,240 90
+    """
+  with_plan(text, () => { expect run_command("plan out.svg").exit_code == 1 })
+}
+
+// The piano starts between two doors that are this far apart, across where their sides would be.
+fn corridor_text(width: Int) -> Text {
+  """
+    wall 0,0 600,0 600,{width} 0,{width} 0,0
+    door 250,0 340,0
+    door 250,{width} 340,{width}
+    piano 100 by 40
+    start 250,30 0
+    end 500,30 0
+    """
+}
+
+test "a start in the wall between two doors is a mistake, on the first door's line" with scenarios {
+  with_plan(corridor_text(60), () => {
+    expect run_command("plan out.svg") == CommandResult {
+      exit_code: 2,
+      stderr: "piano: line 2: at its start, the piano touches or overlaps this wall. "
+        + "It needs a gap of 0.5 cm (--margin)\n",
+    }
+
+    write_file("plan", corridor_text(61))
+    expect run_command("plan out.svg").exit_code == 0
+  })
+}
