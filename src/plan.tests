@@ -1,4 +1,6 @@
+import ./audit
 import ./geometry { direction }
+import ./moves { Push }
 
 const rest = "piano 150 by 60\nstart 100,50 0\nend 350,250 90\n"
 
@@ -184,4 +186,34 @@ test "however short a wall is, it has its whole thickness or is refused" (expone
   }
 
   expect plan.walls.any(wall => wall.holds(point(-50.0, 50.0)) and wall.holds(point(50.0, -50.0)))
+}
+
+type WallDepth = Int where 2 <= it <= 60
+type Stagger = Int where -30 <= it <= 30
+
+// Each door is 80 cm wide, give or take, and the second may be written from either end.
+test "between rooms that are drawn from the inside, a piano can pass the doors but not leave them" (
+  depth: WallDepth,
+  staggers: [Stagger; 2],
+  is_reversed: Bool,
+  degrees: Degrees,
+) {
+  on_floor = direction(F64(degrees).to_radians())
+  start = point(140.0, F64(depth) / 2.0).rotate(on_floor)
+  (west, east) = (100 + staggers[0], 180 + staggers[1])
+  (from, to) = if is_reversed { (east, west) } else { (west, east) }
+  plan = parse("""
+    wall {turned(degrees, 0, 300, 0.0)}
+    wall {turned(degrees, 0, 300, F64(depth))}
+    door {turned(degrees, 100, 180, 0.0)}
+    door {turned(degrees, from, to, F64(depth))}
+    piano 0.5 by 0.5
+    start {start.x},{start.y} 0
+    end 0,0 0
+    """)
+  for (x, y) in [(0.0, 100.0), (0.0, -100.0), (100.0, 0.0), (-100.0, 0.0)] {
+    is_along_the_wall = y == 0.0
+    push = Push.nearest(point(x, y).rotate(on_floor))
+    expect audit.is_clear(plan, [:push(push)], 0.1) != is_along_the_wall
+  }
 }

@@ -6,6 +6,7 @@ gaps are as stated, and that the SVG shows the same plan, the right way up, and 
 moves. Points are complex numbers.
 """
 import cmath
+import itertools
 import math
 import os
 import random
@@ -52,6 +53,14 @@ def gap(outline, walls):
     return least
 
 
+def sees(door, other):
+    """Whether, from a door, the other is parallel, straight ahead, and a wall's depth away."""
+    a, b = door
+    c, d = sorted(((end - a) / (b - a) * abs(b - a) for end in other), key=lambda end: end.real)
+    return (abs(math.degrees(cmath.phase(d - c))) <= 5 and c.real < abs(b - a) and d.real > 0
+            and 1 < abs((c + d).imag / 2) <= 60)
+
+
 def read_plan(text):
     """Returns the walls' faces, and the piano's outline at the start and at the end."""
     lines = [words for line in text.splitlines() if (words := line.split("#")[0].split())]
@@ -73,6 +82,13 @@ def read_plan(text):
                 if high - low > 0.001:
                     box = [(low, -half), (high, -half), (high, half), (low, half)]
                     faces += sides([a + complex(*corner) * along for corner in box])
+
+    doors = [[point(word) for word in door[:2]] for door in given("door")]
+    for first, second in itertools.combinations(doors, 2):
+        if sees(first, second) and sees(second, first):
+            joins = [list(zip(first, ends)) for ends in (second, second[::-1])]
+            for a, b in min(joins, key=lambda join: sum(abs(a - b) for a, b in join)):
+                faces += sides([a, b, b, a])
 
     [words] = given("piano")
     if "by" in words:
@@ -259,6 +275,21 @@ def random_plan(rng):
     return "\n".join(lines + [f"piano {shape}", f"start {pose(130)}", f"end {pose(390 + hall)}"])
 
 
+def rooms_from_inside(rng):
+    """A narrow hall and a room, at any angle, with only a door each to show the wall between them."""
+    tilt = rng.choice([0, rng.randrange(3600) / 10])
+    at = lambda x, y: "{0.real:.4f},{0.imag:.4f}".format(complex(x, y) * turned(tilt))
+    pose = lambda x, y: "{0.real:.1f},{0.imag:.1f} {1}".format(complex(x, y) * turned(tilt), tilt)
+    hall, width = rng.randrange(100, 150), rng.randrange(80, 110)
+    far = hall + rng.randrange(5, 60)
+    lines = []
+    for low, high, y in [(0, hall, hall), (far, far + 250, far)]:
+        ends = [at(x + rng.randrange(-4, 5), y) for x in (200, 200 + width)]
+        rng.shuffle(ends)
+        lines += [f"wall {at(0, low)} {at(450, low)} {at(450, high)} {at(0, high)} {at(0, low)}", "door " + " ".join(ends)]
+    return "\n".join(lines + ["piano 150 by 60", f"start {pose(90, 45)}", f"end {pose(240, far + 150)}"])
+
+
 def check_or_show(case):
     try:
         return check(*case)
@@ -282,7 +313,8 @@ chosen = [
     # In a large plan, a slim piano is only a few letters deep.
     ("wall 0,0 1400,0 1400,1400\npiano 180 by 45\nstart 150,100 0\nend 500,300 90", 0, None),
 ]
-plans = [random_plan(random.Random(seed)) for seed in range(int(sys.argv[1]) if len(sys.argv) > 1 else 10)]
+seeds = range(int(sys.argv[1]) if len(sys.argv) > 1 else 10)
+plans = [draw(random.Random(seed)) for draw in (random_plan, rooms_from_inside) for seed in seeds]
 drawn = [(plan, None, None) for plan in plans]
 drawn += [(plan, None, [0.1, 1.7, 4, 9.5][i % 4]) for i, plan in enumerate(plans[::2])]
 
