@@ -40,10 +40,15 @@ anticlockwise. Lines may come in any order, and `#` begins a comment. This is ex
 | `piano X,Y X,Y X,Y …` | Any outline that doesn't cross itself, as it lies at an angle of 0. |
 | `start X,Y ANGLE`, `end X,Y ANGLE` | Where the piano's middle is, and how far it's turned. Its middle is that of the rectangle around its outline. |
 
-The piano only avoids what you draw, so:
-- **Close the sides of a doorway.** If you drew the insides of two rooms, the wall between them is two
-  lines with nothing in between. Give each a `door`, and join them with a short `wall` on either side
-  of the opening. Otherwise a corner of the piano may swing into what's really solid wall.
+If you drew the insides of two rooms, give each a `door`. Two doors are one doorway if they face each
+other: they're parallel to within 5°, they overlap when seen straight on, and the middle of each is more
+than 1 cm and at most 60 cm from the other's line. Their matching ends are then joined by walls of no
+thickness, which count as any wall does. A mistake about one of those gives the first door's line.
+
+Otherwise the piano only avoids what you draw, so:
+- **Close the sides of a doorway that's more than 60 cm deep,** or whose doors don't face each other.
+  Join the doors with a short `wall` on either side of the opening. Otherwise a corner of the piano may
+  swing into what's really solid wall.
 - **Close the ends of a hall.** Otherwise the route may go round the outside of it.
 
 ## Options

@@ -103,3 +103,20 @@ test "a start in the wall between two doors is a mistake, on the first door's li
     expect run_command("plan out.svg").exit_code == 0
   })
 }
+
+test "a plan may draw a doorway's sides itself" with scenarios {
+  text = """
+    wall 0,0 400,0 400,200 0,200 0,0
+    wall 0,230 400,230 400,430 0,430 0,230
+    door 150,200 250,200
+    door 150,230 250,230
+    piano 150 by 60
+    start 200,100 90
+    end 200,330 90
+    """
+  with_plan(text, () => {
+    joined = run_command("plan out.svg")
+    write_file("plan", "{text}\nwall 150,200 150,230\nwall 250,200 250,230")
+    expect joined.exit_code == 0 and run_command("plan out.svg") == joined
+  })
+}

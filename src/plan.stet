@@ -1,5 +1,6 @@
 // A floor plan, and how it's read from text. README.md describes the format.
 import printf
+import ./doorways { sides_of }
 import ./geometry { Area, Point, Segment, distance, point }
 import ./moves { Pose, from_tenths, heading_of, to_tenths }
 import ./piano { Piano }
@@ -9,7 +10,7 @@ import ./walls { Doorway, Wall, shortest_wall }
 const largest_number = 1_000_000.0
 
 pub data Plan {
-  walls: List<Wall>,  // The doorways are already cut out of these.
+  walls: List<Wall>,  // The doorways are already cut out of these, and their sides added.
   doorways: List<Doorway>,
   piano: Piano,
   start: Pose,
@@ -66,7 +67,7 @@ pub fn parse(text: Str) -> Plan {
   }
 
   Plan {
-    walls: cut_doorways(draft.walls, draft.doorways),
+    walls: cut_doorways(draft.walls, draft.doorways) + sides_of(draft.doorways),
     doorways: draft.doorways,
     piano: draft.piano else fail missing("piano"),
     start: draft.start else fail missing("start"),
