@@ -1,6 +1,6 @@
 // Doors that face each other, as they do when two rooms are each drawn from the inside.
 import ./geometry { Segment, distance }
-import ./walls { Doorway, Wall, shortest_wall }
+import ./walls { Door, Wall, shortest_wall }
 
 // Doors face each other across a wall whose depth is between these, in centimetres.
 const least_depth = 1.0
@@ -34,7 +34,7 @@ fn face_each_other(first: Segment, second: Segment) -> Bool {
 }
 
 // Joins each end of one door to the matching end of the other, whichever way they're written.
-fn sides_between(first: Doorway, second: Doorway) -> List<Wall> {
+fn sides_between(first: Door, second: Door) -> List<Wall> {
   (near, far) = (first.opening, second.opening)
   (from, to) = if near.span().dot(far.span()) > 0.0 {
     (far.from, far.to)
@@ -48,7 +48,7 @@ fn sides_between(first: Doorway, second: Doorway) -> List<Wall> {
 }
 
 // The walls that keep the piano out of the solid wall on either side of doors that face each other.
-pub fn sides_of(doors: [Doorway]) -> List<Wall> {
+pub fn sides_of(doors: [Door]) -> List<Wall> {
   var walls = List<Wall>()
   for i, first in doors {
     for second in doors[i + 1..] {

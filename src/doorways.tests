@@ -48,8 +48,8 @@ test "whether doors face each other doesn't depend on where they are, or how the
   }
 }
 
-fn doors_of(openings: [Segment]) -> List<Doorway> {
-  List.filled_by(openings.size, i => Doorway { opening: openings[i], name: "", line: i + 1 })
+fn doors_of(openings: [Segment]) -> List<Door> {
+  List.filled_by(openings.size, i => Door { opening: openings[i], name: "", line: i + 1 })
 }
 
 test "sides join the matching ends, have no thickness, and carry the first door's line" {

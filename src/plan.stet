@@ -4,14 +4,14 @@ import ./doorways { sides_of }
 import ./geometry { Area, Point, Segment, distance, point }
 import ./moves { Pose, from_tenths, heading_of, to_tenths }
 import ./piano { Piano }
-import ./walls { Doorway, Wall, shortest_wall }
+import ./walls { Door, Wall, shortest_wall }
 
 // Ten kilometres. Up to here, rounding is far smaller than the tolerance that gaps are judged with.
 const largest_number = 1_000_000.0
 
 pub data Plan {
   walls: List<Wall>,  // The doorways are already cut out of these, and their sides added.
-  doorways: List<Doorway>,
+  doorways: List<Door>,
   piano: Piano,
   start: Pose,
   end: Pose,
@@ -51,7 +51,7 @@ data BadLine { message: Text }
 // What the lines so far have said.
 type Draft {
   walls: List<Wall> = [],
-  doorways: List<Doorway> = [],
+  doors: List<Door> = [],
   piano: Piano? = none,
   start: Pose? = none,
   end: Pose? = none,
@@ -67,8 +67,8 @@ pub fn parse(text: Str) -> Plan {
   }
 
   Plan {
-    walls: cut_doorways(draft.walls, draft.doorways) + sides_of(draft.doorways),
-    doorways: draft.doorways,
+    walls: cut_doors(draft.walls, draft.doors) + sides_of(draft.doors),
+    doorways: draft.doors,
     piano: draft.piano else fail missing("piano"),
     start: draft.start else fail missing("start"),
     end: draft.end else fail missing("end"),
@@ -95,7 +95,7 @@ fn Draft.add_line(edit self, words: [Str], line: Int) {
   rest = words[1..]
   match keyword {
     "wall" => @walls.append(parse_walls(rest, line))
-    "door" => @doorways.push(parse_doorway(rest, line))
+    "door" => @doors.push(parse_door(rest, line))
     "piano" if @piano is none => @piano = parse_piano(rest)
     "start" if @start is none => @start = parse_pose(keyword, rest)
     "end" if @end is none => @end = parse_pose(keyword, rest)
@@ -142,10 +142,10 @@ fn parse_walls(words: [Str], line: Int) -> List<Wall> {
   List.filled_by(points.size - 1, i => Wall.between(points[i], points[i + 1], thickness, line))
 }
 
-fn parse_doorway(words: [Str], line: Int) -> Doorway {
+fn parse_door(words: [Str], line: Int) -> Door {
   [from, to, ..] = words else fail BadLine { message: "expected `door X,Y X,Y`, and then any name" }
   opening = Segment { from: parse_point(from), to: parse_point(to) }
-  Doorway { opening, name: printf.replace_control_chars(words[2..].join(" ")), line }
+  Door { opening, name: printf.replace_control_chars(words[2..].join(" ")), line }
 }
 
 fn parse_piano(words: [Str]) -> Piano {
@@ -175,32 +175,32 @@ fn parse_pose(keyword: Str, words: [Str]) -> Pose {
 
 // The wall that a door is in. Others may lie along the door too, as furniture that stands against
 // it does, and cutting those would open a way that isn't there.
-fn wall_of(doorway: Doorway, walls: [Wall]) -> Wall {
-  opening = doorway.opening
+fn wall_of(door: Door, walls: [Wall]) -> Wall {
+  opening = door.opening
   alongside = walls.filter(wall => wall.cut(opening) is not none)
   nearest = alongside.min_by(wall => wall.offset_from(opening).length())
-    else fail Mistake { line: doorway.line, message: "this door doesn't lie along any wall" }
+    else fail Mistake { line: door.line, message: "this door doesn't lie along any wall" }
   if not [opening.from, opening.to].all(end => walls.any(wall => wall.holds(end))) {
-    fail Mistake { line: doorway.line, message: "one end of this door isn't on any wall" }
+    fail Mistake { line: door.line, message: "one end of this door isn't on any wall" }
   }
 
   if nearest.is_centred_on(opening) { return nearest }
 
   rival = alongside.first_where(wall => not wall.is_one_with(nearest, opening)) else return nearest
   fail Mistake {
-    line: doorway.line,
+    line: door.line,
     message: "this door could be in the wall of line {nearest.line} or of line {rival.line}. "
       + "Put it on the centre line of the wall that it opens",
   }
 }
 
-fn cut_doorways(whole: [Wall], doorways: [Doorway]) -> List<Wall> {
+fn cut_doors(whole: [Wall], doors: [Door]) -> List<Wall> {
   var walls = copy whole
-  for doorway in doorways {
-    opened = wall_of(doorway, whole)
+  for door in doors {
+    opened = wall_of(door, whole)
     walls = walls.flat_map(wall => {
-      if not wall.is_one_with(opened, doorway.opening) { return [wall] }
-      wall.cut(doorway.opening) else [wall]
+      if not wall.is_one_with(opened, door.opening) { return [wall] }
+      wall.cut(door.opening) else [wall]
     })
   }
 
