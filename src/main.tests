@@ -120,3 +120,29 @@ test "a plan may draw a doorway's sides itself" with scenarios {
     expect joined.exit_code == 0 and run_command("plan out.svg") == joined
   })
 }
+
+test "a push through two doors that face each other names their doorway once" with scenarios {
+  text = """
+    wall 0,0 400,0 400,200 0,200 0,0
+    wall 0,230 400,230 400,430 0,430 0,230
+    door 150,200 250,200
+    door 245,230 150,230 the study door
+    piano 150 by 60
+    start 200,100 90
+    end 200,330 90
+    """
+  with_plan(text, () => {
+    expect run_command("plan out.svg") == CommandResult {
+      stdout: """
+        The piano goes through in 1 move, with 0 reversals.
+        Tightest moment: 15 cm from the wall at 245,230, in move 1.
+
+        North is up in the picture, and turns are as seen from above.
+        Mark its corners first: A at 170,25; B at 170,175; C at 230,175; D at 230,25.
+
+        1. Push it 230 cm north, through the study door. Nearest wall: 15 cm.
+
+        """,
+    }
+  })
+}
