@@ -71,3 +71,43 @@ test "among several walls, no frame of a route is tighter than the marked moment
     }
   }
 }
+
+type Spacing = Int where 2 <= it <= 90
+type Position = Int where 0 <= it <= 4
+type Rank = Int where 0 <= it <= 9
+
+// A door across a corridor that runs north. The plan lists the doors in order of rank.
+data Gate { beyond_last: Spacing, is_named: Bool, rank: Rank }
+
+test "a push names each doorway that it enters once, in order, by the plan's first name for it" (
+  gates: [Gate; 4],
+  from: Position,
+  to: Position,
+) {
+  // Doors within 60 cm of the one before are in its doorway.
+  var places = List<Int>(), doorway_of = List<Int>()
+  for i, gate in gates {
+    places.push((places.last() else 0) + gate.beyond_last)
+    doorway_of.push(if i > 0 and gate.beyond_last <= 60 { doorway_of[i - 1] } else { i })
+  }
+
+  // Each position is just short of that door, or else beyond them all.
+  positions = places.map(y => y - 1) + [places[3] + 1]
+  listed = List.filled_by(4, i => i).sorted_by(i => gates[i].rank)
+  var text = "piano 1 by 1\nstart 50,{positions[from]} 0\nend 0,0 0"
+  for i in listed {
+    name: Text = if gates[i].is_named { "door {i}" } else { "" }
+    text.add("\nwall -50,{places[i]} 150,{places[i]}\ndoor 0,{places[i]} 100,{places[i]} {name}")
+  }
+
+  var entered = copy doorway_of[min(from, to)..max(from, to)]
+  entered.dedup()
+  if to < from { entered.reverse() }
+  names: List<Text> = entered.map(doorway => {
+    named = listed.first_where(i => doorway_of[i] == doorway and gates[i].is_named)
+    if named is some(i) { "door {i}" } else { "the doorway" }
+  })
+
+  steps = steps_of(plan_of(text), [push(0, 10 * (positions[to] - positions[from]))])
+  expect steps[0].doorways == names
+}
