@@ -28,7 +28,7 @@
 - A pivot is around the piano's middle, a lettered corner, or the middle of a straight side between two of those. Up to eight outward corners of 40° or more are lettered, the sharpest first.
 - A reversal is a push more than 120° away from the previous push, or a pivot against the previous pivot.
 - Gaps are rounded down to 0.1 cm, after allowing 0.000001 cm for rounding. More than 20 cm beyond the margin counts as no roomier.
-- An instruction names a doorway only if it's a push that carries the piano's middle across it. Control characters and direction marks in its name are shown as U+FFFD.
+- An instruction names a doorway only if it's a push that carries the piano's middle across one of its doors. Three or more doors are one doorway if each faces the next. Control characters and direction marks in its name are shown as U+FFFD.
 - A grid's size is its step near walls and near the end. In the open, the search takes longer strides.
 - The first grid that finds a route is the last one tried. A large plan tries 20 cm and 15°, or 10 cm and 10°, before the usual grids, and a route that's found there may have more moves and reversals.
 - The closest approach is the position with the shortest walk left from the piano's middle to the end, going through doorways and not walls. The walk is measured in squares of 4 cm, or more in a large plan, and a tenth of the turning that's left is added to it. The distance that's printed is a straight line. The moves that lead there are printed and animated like any others.

@@ -43,7 +43,8 @@ anticlockwise. Lines may come in any order, and `#` begins a comment. This is ex
 If you drew the insides of two rooms, give each a `door`. Two doors are one doorway if they face each
 other: they're parallel to within 5°, they overlap when seen straight on, and the middle of each is more
 than 1 cm and at most 60 cm from the other's line. Their matching ends are then joined by walls of no
-thickness, which count as any wall does. A mistake about one of those gives the first door's line.
+thickness, which count as any wall does. A mistake about one of those gives the first door's line. A push
+that crosses either door or both names the doorway once, by the first name that the plan gives it.
 
 Otherwise the piano only avoids what you draw, so:
 - **Close the sides of a doorway that's more than 60 cm deep,** or whose doors don't face each other.

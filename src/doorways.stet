@@ -1,4 +1,5 @@
-// Doors that face each other, as they do when two rooms are each drawn from the inside.
+// Makes one doorway of doors that face each other, as when rooms are each drawn from the inside.
+import graph
 import ./geometry { Segment, distance }
 import ./walls { Door, Wall, shortest_wall }
 
@@ -47,16 +48,43 @@ fn sides_between(first: Door, second: Door) -> List<Wall> {
     .map(((a, b)) => Wall.between(a, b, 0.0, first.line))
 }
 
-// The walls that keep the piano out of the solid wall on either side of doors that face each other.
-pub fn sides_of(doors: [Door]) -> List<Wall> {
-  var walls = List<Wall>()
+// The positions of every two doors that face each other, with the earlier one first.
+fn facing_pairs(doors: [Door]) -> List<(Size, Size)> {
+  var pairs = List<(Size, Size)>()
   for i, first in doors {
-    for second in doors[i + 1..] {
-      if face_each_other(first.opening, second.opening) {
-        walls.append(sides_between(first, second))
-      }
+    for j in i + 1..doors.size {
+      if face_each_other(first.opening, doors[j].opening) { pairs.push((i, j)) }
     }
   }
 
-  walls
+  pairs
+}
+
+// The walls that keep the piano out of the solid wall on either side of doors that face each other.
+pub fn sides_of(doors: [Door]) -> List<Wall> {
+  facing_pairs(doors).flat_map(((i, j)) => sides_between(doors[i], doors[j]))
+}
+
+// A door, with any that face it, any that face those, and so on. They're in the plan's order.
+pub data Doorway { doors: List<Door> }
+
+pub fn doorways_of(doors: [Door]) -> List<Doorway> {
+  var joined = graph.UnionFind()
+  for (i, j) in facing_pairs(doors) { _ = joined.union(i, j) }
+
+  var by_root = Map<Size, Doorway>()
+  for i, door in doors {
+    by_root.get_or_insert(joined.find(i), Doorway { doors: [] }).doors.push(door)
+  }
+
+  by_root.values()
+}
+
+pub fn Doorway.name(self) -> Text {
+  @doors.first_where(door => not door.name.is_empty())?.name else "the doorway"
+}
+
+// How far along a path it first crosses one of the doors.
+pub fn Doorway.crossing(self, path: Segment) -> F64? {
+  @doors.filter_map(door => path.crossing(door.opening)).min()
 }

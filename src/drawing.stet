@@ -127,8 +127,8 @@ pub fn View.piano(self, piano: Piano, pose: Pose) -> Html {
 
 pub fn View.floor_plan(self, plan: Plan) -> List<Html> {
   var shapes = List<Html>()
-  for doorway in plan.doorways {
-    shapes.push(@dotted_line([doorway.opening.from, doorway.opening.to], "#a08a68"))
+  for door in plan.doors() {
+    shapes.push(@dotted_line([door.opening.from, door.opening.to], "#a08a68"))
   }
 
   for wall in plan.walls {

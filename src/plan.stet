@@ -1,6 +1,6 @@
 // A floor plan, and how it's read from text. README.md describes the format.
 import printf
-import ./doorways { sides_of }
+import ./doorways { Doorway, doorways_of, sides_of }
 import ./geometry { Area, Point, Segment, distance, point }
 import ./moves { Pose, from_tenths, heading_of, to_tenths }
 import ./piano { Piano }
@@ -11,7 +11,7 @@ const largest_number = 1_000_000.0
 
 pub data Plan {
   walls: List<Wall>,  // The doorways are already cut out of these, and their sides added.
-  doorways: List<Door>,
+  doorways: List<Doorway>,
   piano: Piano,
   start: Pose,
   end: Pose,
@@ -28,12 +28,14 @@ pub fn Plan.faces(self) -> List<Segment> {
   @walls.flat_map(wall => wall.faces())
 }
 
+pub fn Plan.doors(self) -> List<Door> { @doorways.flat_map(doorway => doorway.doors) }
+
 // Where the piano's middle may go. If it could go farther, it would walk round the outside of a
 // hall that's drawn with open ends.
 pub fn Plan.area(self) -> Area {
   var points: List<Point> = [@start.middle, @end.middle]
   for wall in @walls { points.append(wall.corners()) }
-  for doorway in @doorways { points.append([doorway.opening.from, doorway.opening.to]) }
+  for door in @doors() { points.append([door.opening.from, door.opening.to]) }
   Area.around(points).padded(0.1)  // A rounded push can miss the end by up to this.
 }
 
@@ -68,7 +70,7 @@ pub fn parse(text: Str) -> Plan {
 
   Plan {
     walls: cut_doors(draft.walls, draft.doors) + sides_of(draft.doors),
-    doorways: draft.doors,
+    doorways: doorways_of(draft.doors),
     piano: draft.piano else fail missing("piano"),
     start: draft.start else fail missing("start"),
     end: draft.end else fail missing("end"),

@@ -19,7 +19,7 @@ test "reads walls, doors, comments and poses, in any order" {
     end 350,250 22.5
     """)
   expect plan.walls.size == 3 and plan.faces().size == 12
-  expect plan.doorways[0].name == "the study door"
+  expect plan.doorways[0].name() == "the study door"
   expect plan.piano.outline[0] == point(-75.0, -30.0)
   expect plan.start == Pose { middle: point(100.0, 50.0), heading: 2700 }
   expect plan.end.heading == 225

@@ -54,9 +54,7 @@ fn doorways_on(plan: Plan, from: Pose, move: Move) -> List<Text> {
   path = Segment { from: from.middle, to: from.middle + push.shift() }
   var passed = List<(F64, Text)>()
   for doorway in plan.doorways {
-    if path.crossing(doorway.opening) is some(fraction) {
-      passed.push((fraction, if doorway.name.is_empty() { "the doorway" } else { doorway.name }))
-    }
+    if doorway.crossing(path) is some(fraction) { passed.push((fraction, doorway.name())) }
   }
 
   passed.sorted_by(((fraction, _)) => fraction).map(((_, name)) => name)
