@@ -146,3 +146,14 @@ test "a push through two doors that face each other names their doorway once" wi
     }
   })
 }
+
+test "a piano on the pavement turns to face the front door" with scenarios {
+  text = """
+    wall 0,0 500,0 500,400 0,400 0,0
+    door 200,0 270,0 the front door
+    piano 150 by 60
+    start 100,-40 0
+    end 400,300 90
+    """
+  with_plan(text, () => { expect run_command("plan out.svg").exit_code == 0 })
+}
