@@ -1,3 +1,4 @@
+import ./geometry { direction, point }
 import ./samples { corner_text, plan_of, two_rooms_text }
 import ./steps { steps_of }
 
@@ -109,4 +110,31 @@ test "among any few walls, a route keeps the margin, or else the plan is refused
   for step in steps_of(plan, route.moves) {
     if step.squeeze is some(squeeze) { expect squeeze.gap >= margin - 2e-6 }
   }
+}
+
+type Quarter = Int where 0 <= it <= 3
+type Length = Int where 90 <= it <= 200
+type Clearance = Int where 1 <= it <= 40
+
+// It stands along the house, and only fits through the door end first.
+test "on any side of a house, a piano has the room outside to turn and go in, or to come out" (
+  quarter: Quarter,
+  length: Length,
+  clearance: Clearance,
+  is_leaving: Bool,
+) {
+  facing = direction(F64(quarter * 90).to_radians())
+  (outside, inside) =
+    (point(-100.0, F64(-225 - clearance)).rotate(facing), "0,0 {quarter * 90 + 90}")
+  doorposts = [point(-40.0, -200.0), point(40.0, -200.0)].map(post => post.rotate(facing))
+  parked = "{outside.x},{outside.y} {quarter * 90}"
+  plan = plan_of("""
+    wall -200,-200 200,-200 200,200 -200,200 -200,-200
+    door {doorposts.map(post => "{post.x},{post.y}").join(" ")}
+    piano {length} by 50
+    start {if is_leaving { inside } else { parked }}
+    end {if is_leaving { parked } else { inside }}
+    """)
+  route = find_route(plan, Settings { ..usual, grid: Grid { step: 100, turn: 150 } })
+  expect route.has_arrived
 }
