@@ -2,7 +2,6 @@
 
 ## Open questions
 - A piano is often parked closer to a wall than it ever comes on the way. Is that its "tightest moment"? Here it is, since it's the true minimum. Each instruction also gives its own gap, so the squeeze at the corner isn't hidden.
-- May the piano go round the outside of a plan whose walls aren't closed? That would answer "yes" for a hall that's merely drawn with open ends, so each move has to leave its middle in the rectangle around the walls, the start and the end. That doesn't always stop it. A piano that starts and ends outside an L-shaped hall cuts across the corner, and an L-shaped sofa, whose middle isn't on it, can hook round the free end of a wall. The alternative is to refuse a plan that isn't closed.
 - What should happen when one wide door faces two narrow ones, side by side? Here each pair gets its two sides, so a side of one runs across the other and can shut it. That never gives a false "yes", and writing the wide door as two avoids it. The alternative is to join only the outer ends, and the narrow doors to each other.
 - Should the instructions say where the piano's middle is? Here only the picture's dot shows it. On a grand or an L-shaped sofa it isn't where a helper would guess, and may not be on the piano at all. The alternatives are to print it with the corners, or to pivot only around points that can be marked.
 - May the picture replace a file that isn't an SVG? Here it replaces anything but the plan that's being read, so `piano *.plan` with two plans destroys the second. The alternative is to refuse to replace anything but an SVG.
@@ -25,6 +24,8 @@
 - An end that's turned by 180° is a different end, even for a rectangle, since the keyboard faces one way.
 - A door has to lie along a wall, within 1 cm of it, with each end within 1 cm of some wall. It opens the wall whose centre line is nearest, even if that's drawn more than once, and nothing that stands beside it. If it lies along two walls and is on the centre line of neither, that's a mistake. Walls that stand back to back need a door each.
 - Two doors that aren't quite parallel overlap if they do when seen straight on from either. Doors that only meet end to end don't. Every two doors that face each other get sides, even across a real passage, or where the plan draws its own.
+- Each move has to leave the piano's middle in the rectangle that README.md describes. A start or an end that's exactly on a side isn't beyond it. With no walls, it's the rectangle around the start and the end. A failed search gives it to the nearest centimetre.
+- A plan whose walls aren't closed is accepted, and that rectangle doesn't always stop the piano going round the outside. A piano that starts and ends outside an L-shaped hall cuts across the corner, and an L-shaped sofa, whose middle isn't on it, can hook round the free end of a wall.
 - A pivot is around the piano's middle, a lettered corner, or the middle of a straight side between two of those. Up to eight outward corners of 40° or more are lettered, the sharpest first.
 - A reversal is a push more than 120° away from the previous push, or a pivot against the previous pivot.
 - Gaps are rounded down to 0.1 cm, after allowing 0.000001 cm for rounding. More than 20 cm beyond the margin counts as no roomier.

@@ -51,6 +51,9 @@ Otherwise the piano only avoids what you draw, so:
   Join the doors with a short `wall` on either side of the opening. Otherwise a corner of the piano may
   swing into what's really solid wall.
 - **Close the ends of a hall.** Otherwise the route may go round the outside of it.
+- **Draw a yard's edge if the piano has to go round the house.** The piano's middle stays in the
+  rectangle around the walls and doors. If its start or its end is beyond a side of that, it may go out
+  on that side alone, past the start or the end by the longest distance across the piano.
 
 ## Options
 | Option | Meaning |

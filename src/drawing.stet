@@ -25,7 +25,7 @@ pub data View { area: Area, scale: F64, top: F64 }
 
 // A view that shows every wall, and everywhere that the piano goes.
 pub fn View.new(plan: Plan, steps: [Step], top: F64) -> View {
-  var points: List<Point> = [plan.area().low, plan.area().high]
+  var points: List<Point> = [plan.bounds().low, plan.bounds().high]
   for pose in [plan.start, plan.end] { points.append(pose.outline(plan.piano)) }
   for step in steps {
     for eighth in 1..=8 {

@@ -17,3 +17,8 @@ test "at any scale, a letter is on the piano, and nearest to its own corner" (
     expect corners.min_by(other => distance(other, place)) == corner
   }
 }
+
+test "the view leaves out room to turn that the route doesn't use" {
+  plan = plan_of("wall 0,0 500,0 500,400\npiano 150 by 60\nstart 100,-40 0\nend 300,-40 0")
+  expect View(plan, [], 0.0).area.low.y == -70.0
+}

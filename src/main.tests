@@ -157,3 +157,19 @@ test "a piano on the pavement turns to face the front door" with scenarios {
     """
   with_plan(text, () => { expect run_command("plan out.svg").exit_code == 0 })
 }
+
+test "room to turn outside an open hall doesn't lead round it, and a failed search states that room"
+    with scenarios {
+  text = """
+    wall 0,0 400,0 400,380
+    wall 0,90 310,90 310,380
+    piano 150 by 60
+    start -40,45 0
+    end 355,280 90
+    """
+  with_plan(text, () => {
+    result = run_command("--grid 5 plan out.svg")
+    expect result.exit_code == 1
+    expect result.stdout.contains("with the piano's middle between -202,0 and 400,380.\n")
+  })
+}

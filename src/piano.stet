@@ -60,6 +60,11 @@ pub fn Piano.reach(self, from: Point) -> F64 {
 
 pub fn Piano.radius(self) -> F64 { @reach(middle.at) }
 
+// The longest distance across the piano.
+pub fn Piano.diameter(self) -> F64 {
+  @outline.map(corner => @reach(corner)).max() else panic("a piano has corners")
+}
+
 fn touches_itself(boundary: [Segment]) -> Bool {
   touching = 1e-7
   for i, side in boundary {

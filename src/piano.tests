@@ -12,6 +12,11 @@ test "a rectangle has a middle, four corners and four sides to pivot around" {
   expect Piano.rectangle(80.0, 60.0).radius() == 50.0
 }
 
+test "the longest distance across a piano needn't pass through its middle" {
+  expect Piano.rectangle(80.0, 60.0).diameter() == 100.0
+  expect Piano(outline_of([(0, 0), (80, 0), (40, 30)])).diameter() == 80.0
+}
+
 test "an inward corner isn't lettered, and nor is a curve" {
   sofa = Piano(outline_of([(0, 0), (4, 0), (4, 2), (2, 2), (2, 4), (0, 4), (0, 0)]))
   expect sofa.outline.size == 6

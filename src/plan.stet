@@ -4,6 +4,7 @@ import ./doorways { Doorway, doorways_of, sides_of }
 import ./geometry { Area, Point, Segment, distance, point }
 import ./moves { Pose, from_tenths, heading_of, to_tenths }
 import ./piano { Piano }
+import ./sweep { tolerance }
 import ./walls { Door, Wall, shortest_wall }
 
 // Ten kilometres. Up to here, rounding is far smaller than the tolerance that gaps are judged with.
@@ -30,13 +31,36 @@ pub fn Plan.faces(self) -> List<Segment> {
 
 pub fn Plan.doors(self) -> List<Door> { @doorways.flat_map(doorway => doorway.doors) }
 
-// Where the piano's middle may go. If it could go farther, it would walk round the outside of a
-// hall that's drawn with open ends.
-pub fn Plan.area(self) -> Area {
-  var points: List<Point> = [@start.middle, @end.middle]
-  for wall in @walls { points.append(wall.corners()) }
-  for door in @doors() { points.append([door.opening.from, door.opening.to]) }
+// The corners of the walls, and the ends of the doors.
+fn Plan.drawn_points(self) -> List<Point> {
+  @walls.flat_map(wall => wall.corners())
+    + @doors().flat_map(door => [door.opening.from, door.opening.to])
+}
+
+// The rectangle around the walls, the doors, and the piano's middle at its start and its end.
+pub fn Plan.bounds(self) -> Area {
+  points = [@start.middle, @end.middle] + @drawn_points()
   Area.around(points).padded(0.1)  // A rounded push can miss the end by up to this.
+}
+
+// Where the piano's middle may go. A start or an end that's outside the walls gets room to turn, on
+// its own side alone. If it could go farther, it would walk round the outside of a hall that's
+// drawn with open ends.
+pub fn Plan.area(self) -> Area {
+  var area = @bounds()
+  points = @drawn_points()
+  if points.is_empty() { return area }
+
+  house = Area.around(points).padded(tolerance)
+  room = @piano.diameter()
+  for middle in [@start.middle, @end.middle] {
+    if middle.x < house.low.x { area.low.x = min(area.low.x, middle.x - room) }
+    if middle.y < house.low.y { area.low.y = min(area.low.y, middle.y - room) }
+    if middle.x > house.high.x { area.high.x = max(area.high.x, middle.x + room) }
+    if middle.y > house.high.y { area.high.y = max(area.high.y, middle.y + room) }
+  }
+
+  area
 }
 
 pub data Mistake { line: Int?, message: Text }

@@ -217,3 +217,37 @@ test "between rooms that are drawn from the inside, a piano can pass the doors b
     expect audit.is_clear(plan, [:push(push)], 0.1) != is_along_the_wall
   }
 }
+
+// The piano is 100 cm from corner to corner. The area's sides are west, south, east and north.
+fn area_of(walls: Str, start: Str, end: Str) -> List<F64> {
+  area = parse("{walls}\npiano 80 by 60\nstart {start} 0\nend {end} 0").area()
+  [area.low.x, area.low.y, area.high.x, area.high.y].map(side => side.round_to(3))
+}
+
+table Journey    | start: Str | end: Str  | area: List<F64> {
+  indoors        | "50,50"    | "300,200" | [-0.1, -0.1, 400.1, 300.1]
+  on_the_sides   | "0,300"    | "400,0"   | [-0.1, -0.1, 400.1, 300.1]
+  from_the_west  | "-0.1,50"  | "300,200" | [-100.1, -0.1, 400.1, 300.1]
+  from_the_south | "50,-40"   | "300,200" | [-0.1, -140.0, 400.1, 300.1]
+  from_a_corner  | "450,320"  | "300,200" | [-0.1, -0.1, 550.0, 420.0]
+  both_south     | "50,-40"   | "300,-70" | [-0.1, -170.0, 400.1, 300.1]
+  opposite_sides | "50,-40"   | "300,340" | [-0.1, -140.0, 400.1, 440.0]
+}
+
+test "the piano may go farther out only on the sides that its start or its end is beyond" {
+  journey = each(Journey.all)
+  (start, end) = each((journey.start, journey.end), (journey.end, journey.start))
+  expect area_of("wall 0,0 400,0 400,300 0,300 0,0", start, end) == journey.area
+}
+
+test "a door counts towards the rectangle, and a plan with no walls gets no more room" {
+  expect area_of("wall 0,0 400,0 400,300\ndoor 0,0 90,0", "50,50", "50,90")
+    == [-0.1, -0.1, 400.1, 300.1]
+  expect area_of("", "50,50", "300,200") == [49.9, 49.9, 300.1, 200.1]
+}
+
+test "rounding doesn't put a start in the mouth of a hall beyond it" {
+  // These walls begin at 0.4 - 0.1, which is a hair over 0.3.
+  hall = "wall 0.4,0 400,0 thick 0.2\nwall 0.4,90 400,90 thick 0.2"
+  expect area_of(hall, "0.3,45", "300,45")[0] == 0.2
+}

@@ -310,6 +310,8 @@ chosen = [
     # The usual routes come closer than these margins. Only the second plan has room for a wider one.
     (example("hall"), 1, 2.5),
     ("wall 0,0 700,0 700,500 0,500 0,0\nwall 350,0 350,300\npiano 150 by 60\nstart 150,100 0\nend 550,100 0", 0, 45),
+    # It has to back away from the house to turn.
+    ("wall 0,0 500,0 500,400 0,400 0,0\ndoor 200,0 270,0\npiano 150 by 60\nstart 100,-40 0\nend 400,300 90", 0, None),
     # In a large plan, a slim piano is only a few letters deep.
     ("wall 0,0 1400,0 1400,1400\npiano 180 by 45\nstart 150,100 0\nend 500,300 90", 0, None),
 ]
