@@ -173,3 +173,22 @@ test "room to turn outside an open hall doesn't lead round it, and a failed sear
     expect result.stdout.contains("with the piano's middle between -202,0 and 400,380.\n")
   })
 }
+
+const sofa_text = """
+  wall 0,0 600,0 600,600 0,600 0,0
+  piano 0,0 160,0 160,60 60,60 60,130 0,130
+  start 250,300 0
+  end 250,300 90
+  """
+
+test "`piano *.plan` leaves the second plan alone" with scenarios {
+  with_plan(two_rooms_text("door 200,10 200,110"), () => {
+    write_file("b.plan", sofa_text)
+    expect run_command("plan b.plan") == CommandResult {
+      exit_code: 2,
+      stderr: "piano: the picture would overwrite b.plan, whose name doesn't end in .svg\n",
+    }
+
+    expect read_file("b.plan") == sofa_text
+  })
+}
