@@ -61,6 +61,13 @@ fn run(options: Options) -> Bool {
     path == options.svg.path() and io.is_same_file(options.plan.path(), path) returned false
   }
 
+  // An ordinary file is only replaced if its own name, and not just a link's, ends in .svg.
+  claim before io.save(path, _, _) {
+    last io.stat(path) returned found
+      and (found?.kind != :file
+        or (last io.real_path(path) returned name and name.lower_ascii().ends_with(".svg")))
+  }
+
   // The route is for the plan in the user's file, and for the margin that they asked for.
   claim before find_route(floor, settings) {
     identical(settings.margin, F64(options.margin.units) / 10.0)

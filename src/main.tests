@@ -1,4 +1,5 @@
 // These tests run the real main on a simulated machine.
+import sim
 import server/scenarios { CommandResult, read_file, run_command, write_file }
 import ./samples { corner_text, two_rooms_text }
 
@@ -190,5 +191,60 @@ test "`piano *.plan` leaves the second plan alone" with scenarios {
     }
 
     expect read_file("b.plan") == sofa_text
+  })
+}
+
+table Output | path: Str        | is_svg: Bool {
+  lower      | "out.svg"        | true
+  capitals   | "OUT.SVG"        | true
+  mixed      | "b.plan.Svg"     | true
+  hidden     | ".svg"           | true
+  bare       | "svg"            | false
+  no_dot     | "outsvg"         | false
+  backup     | "out.svg.bak"    | false
+  compressed | "out.svgz"       | false
+  in_folder  | "all.svg/b.plan" | false
+}
+
+test "a new file may have any name, but only one that's named as an SVG is replaced"
+    with scenarios {
+  output = each(Output.all)
+  with_plan(sofa_text, () => {
+    write_file("all.svg/other", "")
+    expect run_command("plan {output.path}").exit_code == 0
+    picture = read_file(output.path)
+
+    before = each("", "precious", picture else "")
+    write_file(output.path, before)
+    result = run_command("plan {output.path}")
+    if output.is_svg {
+      expect result.exit_code == 0 and read_file(output.path) == picture
+    } else {
+      expect result.exit_code == 2 and result.stdout == "" and result.stderr.contains(output.path)
+      expect read_file(output.path) == before
+    }
+  })
+}
+
+test "a file that someone else makes during the run isn't replaced either" with scenarios {
+  with_plan(sofa_text, () => {
+    operation = each(1..=40)
+    (result, made) = sim.pause_at_file_operation(
+      operation,
+      1m,
+      () => run_command("plan notes"),
+      _ => {
+        is_free = read_file("notes") is none
+        if is_free { write_file("notes", "precious") }
+        is_free
+      },
+    )
+
+    if operation == 40 { expect made is none }  // So no operation was left out.
+    if made == true {
+      expect result.exit_code == 2 and read_file("notes") == "precious"
+    } else {
+      expect result.exit_code == 0
+    }
   })
 }

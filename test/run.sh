@@ -48,6 +48,23 @@ for name in symbolic.svg hard.svg; do
 done
 cmp mine.plan "$examples/hall.plan"
 
+# It's the name of the file that a link leads to that counts. A device isn't an ordinary file.
+echo precious > other.plan
+ln -s other.plan disguised.svg
+expect_exit 2 "$PROGRAM" mine.plan disguised.svg
+expect_text err other.plan
+expect_text other.plan precious
+echo stale > first.svg
+ln -s first.svg latest
+ln -s second dangling
+for name in latest dangling /dev/null; do
+  expect_exit 0 "$PROGRAM" mine.plan "$name"
+done
+expect_text first.svg '<svg'
+expect_text second '<svg'
+mkdir folder
+expect_exit 3 "$PROGRAM" mine.plan folder
+
 expect_exit 2 "$PROGRAM" missing route.svg
 expect_text err 'no such file or folder'
 
