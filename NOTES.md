@@ -4,7 +4,6 @@
 - A piano is often parked closer to a wall than it ever comes on the way. Is that its "tightest moment"? Here it is, since it's the true minimum. Each instruction also gives its own gap, so the squeeze at the corner isn't hidden.
 - What should happen when one wide door faces two narrow ones, side by side? Here each pair gets its two sides, so a side of one runs across the other and can shut it. That never gives a false "yes", and writing the wide door as two avoids it. The alternative is to join only the outer ends, and the narrow doors to each other.
 - Should the instructions say where the piano's middle is? Here only the picture's dot shows it. On a grand or an L-shaped sofa it isn't where a helper would guess, and may not be on the piano at all. The alternatives are to print it with the corners, or to pivot only around points that can be marked.
-- May the picture replace a file that isn't an SVG? Here it replaces anything but the plan that's being read, so `piano *.plan` with two plans destroys the second. The alternative is to refuse to replace anything but an SVG.
 - Is it all right to round the start and the end? Here the route is for the rounded ones, so a start that's given more finely can have a millimetre or two less room than is printed. The alternative is to refuse finer numbers.
 
 ## Rules that must always hold
@@ -15,6 +14,7 @@
 5. If no route is found, I see the closest approach and the grid's size, and I'm never told that the move is impossible.
 6. A mistake in my plan is pointed out, and my plan is never overwritten.
 7. The piano never enters the wall between two doors that face each other.
+8. No existing file is replaced unless it's named as an SVG.
 
 ## Other rules
 - Only the overhead view counts. Height, stairs and tipping the piano on end aren't modelled.
@@ -33,3 +33,4 @@
 - A grid's size is its step near walls and near the end. In the open, the search takes longer strides.
 - The first grid that finds a route is the last one tried. A large plan tries 20 cm and 15°, or 10 cm and 10°, before the usual grids, and a route that's found there may have more moves and reversals.
 - The closest approach is the position with the shortest walk left from the piano's middle to the end, going through doorways and not walls. The walk is measured in squares of 4 cm, or more in a large plan, and a tenth of the turning that's left is added to it. The distance that's printed is a straight line. The moves that lead there are printed and animated like any others.
+- If the picture's name is a link, it's the name of the file that it leads to that has to end in `.svg`. That goes for /dev/stdout too, if it has been sent to a file. A device, such as /dev/null, may have any name.

@@ -62,6 +62,10 @@ Otherwise the piano only avoids what you draw, so:
 | `--grid CM`, `--turn DEGREES` | Search only this grid. If you give one, the other is 5. By default it tries 5 cm and 5°, then 2 and 2, and then 1 and 1. |
 | `--limit N` | Give up on a grid after this many positions. It's 3,000,000 by default, which takes some 10 seconds and 400 MB. |
 
+A new picture may have any name. An ordinary file that's already there is replaced only if its name ends
+in `.svg`, in capitals or not, and never if it's the plan. Otherwise that's a mistake, and nothing is
+written.
+
 It exits with 0 if it found a route, 1 if it didn't, 2 for a mistake in the plan or the command line,
 and 3 if it couldn't write its output. A few rooms take about a second, and a maze of 144 about 25.
 
@@ -94,7 +98,10 @@ stops and gives no route. The search itself isn't proved.
 - The first line says that the piano goes through just when a search reached the end. Otherwise it says
   that no route was found, and gives the last grid's size. Once the output is written, the exit code is
   0 or 1 to match.
-- The only file that's written is the SVG, and only after the system has said that it isn't the plan.
+- The only file that's written is the SVG, and only after the system has said that it isn't the plan. It
+  goes under a free name, or else the system's last word was that what's there is no ordinary file, or has
+  a name that ends in `.svg`, with links followed. That's also checked before the search. Another program
+  could still change what's there between that last look and the save.
 
 **Only tested.** That the last 0.05 cm of the margin is kept between measurements, that the words and the
 animation agree, that the picture has the plan's walls and the printed letters with north up, the closest

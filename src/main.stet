@@ -53,11 +53,35 @@ fn settings_of(options: Options) -> Settings {
 
 type Failure = bad_input(Text) | lost_output(Text)
 
+// Fails if saving here would replace an ordinary file that isn't named as an SVG. A save follows
+// links, so it's the name at the end of them that counts.
+fn check_replaceable(path: Path) {
+  if io.stat(path)?.kind != :file { return }
+  real_name = io.real_path(path)
+  if real_name.lower_ascii().ends_with(".svg") { return }
+
+  given = path.display()
+  name = if real_name.ends_with(given) { given } else { "{given} ({real_name})" }
+  fail Failure.bad_input("the picture would overwrite {name}, whose name doesn't end in .svg")
+}
+
+// A search can take minutes, so a file may have appeared here since it began.
+fn save_picture(path: Path, svg: Str) {
+  io.save_new(path, svg) catch io.Error { reason: :exists, .. } {
+    check_replaceable(path)
+    io.save(path, svg)
+  }
+}
+
 // Returns whether the piano gets through.
 fn run(options: Options) -> Bool {
   // The only file that's changed is the SVG, and only once it's known not to be the plan.
-  claim never uses files except [files.read, io.save]
+  claim never uses files except [files.read, io.save, io.save_new]
   claim before io.save(path, _, _) {
+    path == options.svg.path() and io.is_same_file(options.plan.path(), path) returned false
+  }
+
+  claim before io.save_new(path, _, _) {
     path == options.svg.path() and io.is_same_file(options.plan.path(), path) returned false
   }
 
@@ -67,6 +91,9 @@ fn run(options: Options) -> Bool {
       and (found?.kind != :file
         or (last io.real_path(path) returned name and name.lower_ascii().ends_with(".svg")))
   }
+
+  // A file that's in the way is pointed out before any search.
+  claim before find_route(_, _) { check_replaceable(options.svg.path()) returned _ }
 
   // The route is for the plan in the user's file, and for the margin that they asked for.
   claim before find_route(floor, settings) {
@@ -88,12 +115,16 @@ fn run(options: Options) -> Bool {
     any picture(_, _, _) returned svg { bytes == svg.bytes }
   }
 
+  claim before io.save_new(_, bytes, _) {
+    any picture(_, _, _) returned svg { bytes == svg.bytes }
+  }
+
   claim before io.write_stdout(bytes) {
     any instructions.report(_, _, _, _) returned text { bytes == text.bytes }
   }
 
   claim if succeeds {
-    io.save returned _
+    (io.save returned _ or io.save_new returned _)
       and io.write_stdout returned _
       and any find_route(_, _) returned route { result == route.has_arrived }
   }
@@ -107,12 +138,14 @@ fn run(options: Options) -> Bool {
     fail Failure.bad_input("the picture would overwrite the plan")
   }
 
+  check_replaceable(options.svg.path()) catch io.Error(e) { fail Failure.lost_output("{e}") }
+
   settings = settings_of(options)
   floor = plan.parse(text) catch mistake { fail Failure.bad_input("{mistake}") }
   route = find_route(floor, settings) catch mistake { fail Failure.bad_input("{mistake}") }
   steps = steps_of(floor, route.moves)
 
-  io.save(options.svg.path(), picture(floor, route, steps)) catch e {
+  save_picture(options.svg.path(), picture(floor, route, steps)) catch io.Error(e) {
     fail Failure.lost_output("the picture wasn't saved: {e}")
   }
 
