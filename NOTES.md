@@ -3,7 +3,6 @@
 ## Open questions
 - A piano is often parked closer to a wall than it ever comes on the way. Is that its "tightest moment"? Here it is, since it's the true minimum. Each instruction also gives its own gap, so the squeeze at the corner isn't hidden.
 - What should happen when one wide door faces two narrow ones, side by side? Here each pair gets its two sides, so a side of one runs across the other and can shut it. That never gives a false "yes", and writing the wide door as two avoids it. The alternative is to join only the outer ends, and the narrow doors to each other.
-- Should the instructions say where the piano's middle is? Here only the picture's dot shows it. On a grand or an L-shaped sofa it isn't where a helper would guess, and may not be on the piano at all. The alternatives are to print it with the corners, or to pivot only around points that can be marked.
 - Is it all right to round the start and the end? Here the route is for the rounded ones, so a start that's given more finely can have a millimetre or two less room than is printed. The alternative is to refuse finer numbers.
 
 ## Rules that must always hold
@@ -27,6 +26,7 @@
 - Each move has to leave the piano's middle in the rectangle that README.md describes. A start or an end that's exactly on a side isn't beyond it. With no walls, it's the rectangle around the start and the end. A failed search gives it to the nearest centimetre.
 - A plan whose walls aren't closed is accepted, and that rectangle doesn't always stop the piano going round the outside. A piano that starts and ends outside an L-shaped hall cuts across the corner, and an L-shaped sofa, whose middle isn't on it, can hook round the free end of a wall.
 - A pivot is around the piano's middle, a lettered corner, or the middle of a straight side between two of those. Up to eight outward corners of 40° or more are lettered, the sharpest first.
+- If any instruction pivots around the middle of the whole piano, `Its middle is at X,Y.` says where that is at the start. It follows the line that marks the corners, or the one about north if no corner is lettered.
 - A reversal is a push more than 120° away from the previous push, or a pivot against the previous pivot.
 - Gaps are rounded down to 0.1 cm, after allowing 0.000001 cm for rounding. More than 20 cm beyond the margin counts as no roomier.
 - An instruction names a doorway only if it's a push that carries the piano's middle across one of its doors. Three or more doors are one doorway if each faces the next. Control characters and direction marks in its name are shown as U+FFFD.

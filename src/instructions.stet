@@ -122,6 +122,12 @@ fn corner_lines(plan: Plan) -> List<Text> {
   lines
 }
 
+// On a grand or an L-shaped sofa, the middle isn't where a helper would guess.
+fn middle_line(plan: Plan, steps: [Step]) -> Text? {
+  is_needed = steps.any(step => step.move is :pivot(pivot) and pivot.handle.landmark is :middle)
+  if is_needed { "Its middle is at {place_text(plan.start.middle)}." } else { none }
+}
+
 fn step_line(step: Step) -> Text {
   squeeze = step.squeeze else return instruction(step)
   "{instruction(step)} Nearest wall: {gap_text(squeeze.gap)}."
@@ -136,6 +142,7 @@ pub fn report(plan: Plan, route: Route, steps: [Step], margin: F64) -> Text {
   if not steps.is_empty() {
     lines.push("")
     lines.append(corner_lines(plan))
+    if middle_line(plan, steps) is some(line) { lines.push(line) }
     lines.push("")
     lines.append(steps.map(step_line))
   }

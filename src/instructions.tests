@@ -1,3 +1,4 @@
+import ./geometry { direction }
 import ./moves { Move }
 import ./samples { plan_of, two_rooms_text }
 import ./search { Ending }
@@ -51,6 +52,23 @@ test "the report of a failed search gives its grids and the closest approach" {
     Closest approach: 149.5,60 at 0°, which is 150.5 cm and 0° from the end.
     The moves below only take it that far.
     Tightest moment: 0.5 cm from the wall at 200,
+    """)
+}
+
+test "with no lettered corners, the middle follows the line about north, even if the search failed" {
+  outline = List.filled_by(24, i => direction(F64(i * 15).to_radians()) * 40.0)
+  drum = outline.map(corner => "{corner.x},{corner.y}").join(" ")
+  plan = plan_of("piano {drum}\nstart -0.04,12.46 30\nend 500,0 0")
+  moves: List<Move> = [push(1000, 0), :pivot(Pivot { handle: plan.piano.handles[0], turn: -300 })]
+  route = Route { moves, has_arrived: each(true, false), attempts: [attempt(50, :ran_out)] }
+  expect report(plan, route, steps_of(plan, moves), 0.5).ends_with("""
+
+    North is up in the picture, and turns are as seen from above.
+    Its middle is at 0,12.5.
+
+    1. Push it 100 cm east.
+    2. Pivot it 30° clockwise around its middle.
+
     """)
 }
 

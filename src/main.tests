@@ -248,3 +248,21 @@ test "a file that someone else makes during the run isn't replaced either" with 
     }
   })
 }
+
+test "the helpers are told where the middle is, if they have to pivot around it" with scenarios {
+  with_plan(sofa_text, () => {
+    expect run_command("plan out.svg") == CommandResult {
+      stdout: """
+        The piano goes through in 1 move, with 0 reversals.
+        Tightest moment: 146.9 cm from the wall at 0,300, in move 1.
+
+        North is up in the picture, and turns are as seen from above.
+        Mark its corners first: A at 170,235; B at 330,235; C at 330,295; D at 230,365; E at 170,365.
+        Its middle is at 250,300.
+
+        1. Pivot it 90° anticlockwise around its middle. Nearest wall: 146.9 cm.
+
+        """,
+    }
+  })
+}

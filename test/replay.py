@@ -187,6 +187,8 @@ def check(text, expected_code, margin):
     assert [int(n) for _, n, _ in steps] == list(range(1, len(steps) + 1))
     corners = {letter: min(range(len(outline)), key=lambda i: abs(outline[i] - point(at)))
                for letter, at in re.findall(r"([A-H]) at ([-\d.]+,[-\d.]*\d)", report)}
+    marked = [point(at) for at in re.findall(r"^Its middle is at (\S+)\.$", report, re.M)]
+    assert same(marked, [middle] if "around its middle" in report else [])
     stated, tightest_move = re.search(r"Tightest moment: ([\d.]+) cm.*?(?:move (\d+)|stands)", report).groups()
     assert same(drawn_piano(groups["before"]), outline)
     if steps:
