@@ -1,9 +1,7 @@
 # Notes
 
 ## Open questions
-- A piano is often parked closer to a wall than it ever comes on the way. Is that its "tightest moment"? Here it is, since it's the true minimum. Each instruction also gives its own gap, so the squeeze at the corner isn't hidden.
 - What should happen when one wide door faces two narrow ones, side by side? Here each pair gets its two sides, so a side of one runs across the other and can shut it. That never gives a false "yes", and writing the wide door as two avoids it. The alternative is to join only the outer ends, and the narrow doors to each other.
-- Is it all right to round the start and the end? Here the route is for the rounded ones, so a start that's given more finely can have a millimetre or two less room than is printed. The alternative is to refuse finer numbers.
 
 ## Rules that must always hold
 1. The piano never touches a wall, at any instant of any move, even between frames, and it keeps the margin that I asked for.
@@ -17,7 +15,7 @@
 
 ## Other rules
 - Only the overhead view counts. Height, stairs and tipping the piano on end aren't modelled.
-- The start and the end are rounded to 0.1 cm and 0.1°, and so is every move. A plan's numbers lie between -1,000,000 and 1,000,000, so that rounding stays far below the margin.
+- The start and the end are rounded to 0.1 cm and 0.1°, and so is every move. The route is for the rounded ones, so a start that's given more finely can have a millimetre or two less room than is printed. A plan's numbers lie between -1,000,000 and 1,000,000, so that rounding stays far below the margin.
 - Any of Unicode's line breaks ends a line of the plan, including a lone CR.
 - A start or an end that's within the margin of a wall is a mistake in the plan, and gets no picture.
 - An end that's turned by 180° is a different end, even for a rectangle, since the keyboard faces one way.
@@ -28,8 +26,9 @@
 - A pivot is around the piano's middle, a lettered corner, or the middle of a straight side between two of those. Up to eight outward corners of 40° or more are lettered, the sharpest first.
 - If any instruction pivots around the middle of the whole piano, `Its middle is at X,Y.` says where that is at the start. It follows the line that marks the corners, or the one about north if no corner is lettered.
 - A reversal is a push more than 120° away from the previous push, or a pivot against the previous pivot.
+- The tightest moment is the true minimum, even where the piano is parked. Each instruction also gives its own gap.
 - Gaps are rounded down to 0.1 cm, after allowing 0.000001 cm for rounding. More than 20 cm beyond the margin counts as no roomier.
-- An instruction names a doorway only if it's a push that carries the piano's middle across one of its doors. Three or more doors are one doorway if each faces the next. Control characters and direction marks in its name are shown as U+FFFD.
+- An instruction names a doorway only if it's a push that carries the piano's middle across one of its doors. Control characters and direction marks in its name are shown as U+FFFD. Three or more doors are one doorway if each faces the next.
 - A grid's size is its step near walls and near the end. In the open, the search takes longer strides.
 - The first grid that finds a route is the last one tried. A large plan tries 20 cm and 15°, or 10 cm and 10°, before the usual grids, and a route that's found there may have more moves and reversals.
 - The closest approach is the position with the shortest walk left from the piano's middle to the end, going through doorways and not walls. The walk is measured in squares of 4 cm, or more in a large plan, and a tenth of the turning that's left is added to it. The distance that's printed is a straight line. The moves that lead there are printed and animated like any others.

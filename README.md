@@ -79,7 +79,7 @@ stops and gives no route. The search itself isn't proved.
 **Proved,** with where each proof stops. Measurements are allowed 0.000002 cm for rounding.
 - The picture and the instructions are made only from a route that passed those checks, for the plan
   that was read and the margin that you gave. Reading the plan's text is only tested, and that includes
-  cutting its doors, and rounding its start and end to 0.1 cm and 0.1°.
+  cutting its doors, joining those that face each other, and rounding its start and end to 0.1 cm and 0.1°.
 - The wall check covers every move, from where the one before it ended, against every wall. It skips no
   part of a move, and refuses one only if it measures a gap below the margin. This relies on geometry
   that's only tested: where a move puts the piano, how far its fastest point goes, and measuring a gap.
@@ -98,13 +98,14 @@ stops and gives no route. The search itself isn't proved.
 - The first line says that the piano goes through just when a search reached the end. Otherwise it says
   that no route was found, and gives the last grid's size. Once the output is written, the exit code is
   0 or 1 to match.
-- The only file that's written is the SVG, and only after the system has said that it isn't the plan. It
-  goes under a free name, or else the system's last word was that what's there is no ordinary file, or has
-  a name that ends in `.svg`, with links followed. That's also checked before the search. Another program
-  could still change what's there between that last look and the save.
+- The only file that's written is the SVG, and only after the system has said that it isn't the plan.
+- An ordinary file is replaced only if its name ends in `.svg`, with links followed. That goes by what the
+  system says just before the save, so another program could still swap the file in that instant. That a
+  file is replaced when it may be is only tested.
 
-**Only tested.** That the last 0.05 cm of the margin is kept between measurements, that the words and the
-animation agree, that the picture has the plan's walls and the printed letters with north up, the closest
-approach and the rest of what a failed search says, the messages about mistakes, exit codes 2 and 3, and
-that routes are found at all. test/replay.py follows the printed instructions and the SVG with code of
-its own, at several margins. A route isn't always the shortest or the roomiest there is.
+**Only tested.** That the last 0.05 cm of the margin is kept between measurements, that the words and
+the animation agree, that the picture has the plan's walls and the printed letters with north up, how
+far out the piano may go, which doorways are named, where its middle is said to be, the closest approach
+and the rest of what a failed search says, the messages about mistakes, exit codes 2 and 3, and that
+routes are found at all. test/replay.py follows the printed instructions and the SVG with code of its
+own, at several margins. A route isn't always the shortest or the roomiest there is.
