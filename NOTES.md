@@ -1,7 +1,7 @@
 # Notes
 
 ## Open questions
-- What should happen when one wide door faces two narrow ones, side by side? Here each pair gets its two sides, so a side of one runs across the other and can shut it. That never gives a false "yes", and writing the wide door as two avoids it. The alternative is to join only the outer ends, and the narrow doors to each other.
+None.
 
 ## Rules that must always hold
 1. The piano never touches a wall, at any instant of any move, even between frames, and it keeps the margin that I asked for.
@@ -12,9 +12,18 @@
 6. A mistake in my plan is pointed out, and my plan is never overwritten.
 7. The piano never enters the wall between two doors that face each other.
 8. No existing file is replaced unless it's named as an SVG.
+9. The piano keeps my margin from the ceiling and the top of every door, even halfway through a tip.
+10. A tip is one instruction and one animated move, and touches no wall.
 
 ## Other rules
-- Only the overhead view counts. Height, stairs and tipping the piano on end aren't modelled.
+- Stairs aren't modelled, and only a box has a height.
+- A door's line gives a height only if its last two words are `high` and a number, so `the high door` is a name. A height that isn't above 0, or a second `ceiling`, is a mistake even for a piano with no height.
+- The top of a door is centred on the wall that it opens, wherever the door is drawn. The space between two doors that face each other is under their doorway too, so a box that's too tall can't stand or tip there.
+- A start or an end under a doorway that's too low gives the line of the nearest door, or the first of several, even if it's another of that doorway's doors that's low.
+- A box passes beneath a doorway if what it covers on the floor so much as touches it. Headroom is compared before it's rounded down, to 0.000001 cm.
+- On each grid, the search takes the fewest tips that it can, however long the way round is.
+- A box's middle is the middle of what it covers, on its feet or on end, and a tip leaves its angle as it was. Its room to turn outside the walls goes by the longer of those two footprints.
+- The line that marks the top corners comes after any `Its middle is at X,Y.`
 - The start and the end are rounded to 0.1 cm and 0.1°, and so is every move. The route is for the rounded ones, so a start that's given more finely can have a millimetre or two less room than is printed. A plan's numbers lie between -1,000,000 and 1,000,000, so that rounding stays far below the margin.
 - Any of Unicode's line breaks ends a line of the plan, including a lone CR.
 - A start or an end that's within the margin of a wall is a mistake in the plan, and gets no picture.
@@ -25,11 +34,11 @@
 - A plan whose walls aren't closed is accepted, and that rectangle doesn't always stop the piano going round the outside. A piano that starts and ends outside an L-shaped hall cuts across the corner, and an L-shaped sofa, whose middle isn't on it, can hook round the free end of a wall.
 - A pivot is around the piano's middle, a lettered corner, or the middle of a straight side between two of those. Up to eight outward corners of 40° or more are lettered, the sharpest first.
 - If any instruction pivots around the middle of the whole piano, `Its middle is at X,Y.` says where that is at the start. It follows the line that marks the corners, or the one about north if no corner is lettered.
-- A reversal is a push more than 120° away from the previous push, or a pivot against the previous pivot.
+- A reversal is a push more than 120° away from the previous push, or a pivot against the previous pivot, whether or not there's a tip between them.
 - The tightest moment is the true minimum, even where the piano is parked. Each instruction also gives its own gap.
 - Gaps are rounded down to 0.1 cm, after allowing 0.000001 cm for rounding. More than 20 cm beyond the margin counts as no roomier.
 - An instruction names a doorway only if it's a push that carries the piano's middle across one of its doors. Control characters and direction marks in its name are shown as U+FFFD. Three or more doors are one doorway if each faces the next.
 - A grid's size is its step near walls and near the end. In the open, the search takes longer strides.
-- The first grid that finds a route is the last one tried. A large plan tries 20 cm and 15°, or 10 cm and 10°, before the usual grids, and a route that's found there may have more moves and reversals.
-- The closest approach is the position with the shortest walk left from the piano's middle to the end, going through doorways and not walls. The walk is measured in squares of 4 cm, or more in a large plan, and a tenth of the turning that's left is added to it. The distance that's printed is a straight line. The moves that lead there are printed and animated like any others.
+- The first grid that finds a route is the last one tried, unless that route has more than two tips. Then the finer ones are tried too, and the first with the fewest is used. A large plan tries 20 cm and 15°, or 10 cm and 10°, before the usual grids, and a route that's found there may have more moves and reversals.
+- The closest approach is the position with the shortest walk left from the piano's middle to the end, going through doorways and not walls. A doorway that's too low for a box, however it can stand, is a wall. The walk is measured in squares of 4 cm, or more in a large plan, and a tenth of the turning that's left is added to it. The distance that's printed is a straight line. The moves that lead there are printed and animated like any others.
 - If the picture's name is a link, it's the name of the file that it leads to that has to end in `.svg`. That goes for /dev/stdout too, if it has been sent to a file. A device, such as /dev/null, may have any name.
