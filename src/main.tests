@@ -266,3 +266,36 @@ test "the helpers are told where the middle is, if they have to pivot around it"
     }
   })
 }
+
+// Two rooms that were measured from the inside, with a box that goes straight from one to the
+// other.
+const study_text = """
+  wall 0,0 400,0 400,200 0,200 0,0
+  wall 0,230 400,230 400,430 0,430 0,230
+  door 150,200 250,200 high 198
+  door 245,230 150,230 the study door high 204
+  ceiling 240
+  piano 150 by 60 by 120
+  start 200,100 90
+  end 200,330 90
+  """
+
+test "a door with no height is a mistake in a box's plan" with scenarios {
+  with_plan(study_text.replace(" high 198", ""), () => {
+    result = run_command("plan out.svg")
+    expect result.exit_code == 2 and result.stdout == "" and result.stderr.contains("line 3")
+  })
+}
+
+test "a piano with no height ignores the others, however low they are" with scenarios {
+  flat = study_text.replace(" by 120", "")
+  with_plan(
+    flat.replace(" high 198", "").replace(" high 204", "").replace("ceiling 240", ""),
+    () => {
+      (plain, picture) = (run_command("plan out.svg"), read_file("out.svg"))
+      write_file("plan", flat.replace("high 198", "high 0.1").replace("ceiling 240", "ceiling 0.1"))
+      expect plain.exit_code == 0 and run_command("plan out.svg") == plain
+      expect read_file("out.svg") == picture
+    },
+  )
+}

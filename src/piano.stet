@@ -18,11 +18,15 @@ pub data Handle { landmark: Landmark, at: Point }
 
 pub const middle = Handle { landmark: :middle, at: point(0.0, 0.0) }
 
+// A piano that's a plain box. Only a box has a height.
+pub type Cuboid { pub readonly height: F64 }
+
 pub type Piano {
   // The origin is the piano's middle, which is the middle of the rectangle around its outline.
   pub readonly outline: List<Point>,
   pub readonly sides: List<Segment>,
   pub readonly handles: List<Handle>,
+  pub readonly box: Cuboid? = none,
 }
 
 pub table OutlineProblem | message: Str {
@@ -49,6 +53,10 @@ pub fn Piano.new(corners: [Point]) -> Piano {
 // At an angle of 0 its length runs east, and corner A is at the north-west.
 pub fn Piano.rectangle(length: F64, depth: F64) -> Piano {
   Piano([point(0.0, depth), point(length, depth), point(length, 0.0), point(0.0, 0.0)])
+}
+
+pub fn Piano.cuboid(length: F64, depth: F64, height: F64) -> Piano {
+  Piano { ..Piano.rectangle(length, depth), box: Cuboid { height } }
 }
 
 // The distance from a point on the piano to its farthest corner.

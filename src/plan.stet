@@ -3,16 +3,20 @@ import printf
 import ./doorways { Doorway, doorways_of, sides_of }
 import ./geometry { Area, Point, Segment, distance, point }
 import ./moves { Pose, from_tenths, heading_of, to_tenths }
-import ./piano { Piano }
+import ./piano { OutlineProblem, Piano }
 import ./sweep { tolerance }
 import ./walls { Door, Wall, shortest_wall }
 
 // Ten kilometres. Up to here, rounding is far smaller than the tolerance that gaps are judged with.
 const largest_number = 1_000_000.0
 
+pub data Ceiling { height: F64, line: Int }
+
+// If the piano is a box, there's a ceiling, and every door has a height.
 pub data Plan {
   walls: List<Wall>,  // The doorways are already cut out of these, and their sides added.
   doorways: List<Doorway>,
+  ceiling: Ceiling?,
   piano: Piano,
   start: Pose,
   end: Pose,
@@ -78,6 +82,7 @@ data BadLine { message: Text }
 type Draft {
   walls: List<Wall> = [],
   doors: List<Door> = [],
+  ceiling: Ceiling? = none,
   piano: Piano? = none,
   start: Pose? = none,
   end: Pose? = none,
@@ -92,12 +97,31 @@ pub fn parse(text: Str) -> Plan {
     }
   }
 
-  Plan {
+  plan = Plan {
     walls: cut_doors(draft.walls, draft.doors) + sides_of(draft.doors),
     doorways: doorways_of(draft.doors),
+    ceiling: draft.ceiling,
     piano: draft.piano else fail missing("piano"),
     start: draft.start else fail missing("start"),
     end: draft.end else fail missing("end"),
+  }
+
+  if plan.piano.box is not none { check_heights_are_given(draft) }
+  plan
+}
+
+fn check_heights_are_given(draft: Draft) {
+  if draft.ceiling is none {
+    fail Mistake {
+      line: none,
+      message: "the piano has a height, so the plan needs a `ceiling` line",
+    }
+  }
+
+  door = draft.doors.first_where(door => door.height is none) else return
+  fail Mistake {
+    line: door.line,
+    message: "the piano has a height, so this door needs one. End its line as in `high 198`",
   }
 }
 
@@ -122,11 +146,16 @@ fn Draft.add_line(edit self, words: [Str], line: Int) {
   match keyword {
     "wall" => @walls.append(parse_walls(rest, line))
     "door" => @doors.push(parse_door(rest, line))
+    "ceiling" if @ceiling is none => @ceiling = parse_ceiling(rest, line)
     "piano" if @piano is none => @piano = parse_piano(rest)
     "start" if @start is none => @start = parse_pose(keyword, rest)
     "end" if @end is none => @end = parse_pose(keyword, rest)
-    "piano" | "start" | "end" => fail BadLine { message: "this is the second `{keyword}` line" }
-    else => fail BadLine { message: "expected wall, door, piano, start or end, not `{keyword}`" }
+    "ceiling" | "piano" | "start" | "end" => fail BadLine {
+      message: "this is the second `{keyword}` line",
+    }
+    else => fail BadLine {
+      message: "expected wall, door, ceiling, piano, start or end, not `{keyword}`",
+    }
   }
 }
 
@@ -137,6 +166,15 @@ fn parse_number(word: Str) -> F64 {
   }
 
   number
+}
+
+fn parse_height(what: Str, word: Str) -> F64 {
+  height = parse_number(word)
+  if height <= 0.0 {
+    fail BadLine { message: "the {what}'s height must be above 0" }
+  }
+
+  height
 }
 
 fn parse_point(word: Str) -> Point {
@@ -171,23 +209,40 @@ fn parse_walls(words: [Str], line: Int) -> List<Wall> {
 fn parse_door(words: [Str], line: Int) -> Door {
   [from, to, ..] = words else fail BadLine { message: "expected `door X,Y X,Y`, and then any name" }
   opening = Segment { from: parse_point(from), to: parse_point(to) }
-  Door { opening, name: printf.replace_control_chars(words[2..].join(" ")), line }
+
+  // Without a number after it, `high` is part of a name, as in "the high door".
+  last = words[words.size - 1]
+  has_height = words[words.size - 2] == "high" and last.to_float() is not none
+  height: F64? = if has_height { parse_height("door", last) } else { none }
+  name = words[2..words.size - (if has_height { 2 } else { 0 })].join(" ")
+  Door { opening, name: printf.replace_control_chars(name), line, height }
+}
+
+fn parse_ceiling(words: [Str], line: Int) -> Ceiling {
+  [height] = words else fail BadLine { message: "expected `ceiling HEIGHT`" }
+  Ceiling { height: parse_height("ceiling", height), line }
+}
+
+fn parse_size(word: Str) -> F64 {
+  size = parse_number(word)
+  if size <= 0.0 {
+    fail BadLine { message: "the piano's sizes must be above 0" }
+  }
+
+  size
 }
 
 fn parse_piano(words: [Str]) -> Piano {
-  if words is [length_word, "by", depth_word] {
-    (length, depth) = (parse_number(length_word), parse_number(depth_word))
-    if min(length, depth) <= 0.0 {
-      fail BadLine { message: "the piano's sizes must be above 0" }
+  {
+    match words {
+      [length, "by", depth] => Piano.rectangle(parse_size(length), parse_size(depth))
+      [length, "by", depth, "by", height] =>
+        Piano.cuboid(parse_size(length), parse_size(depth), parse_size(height))
+      else => Piano(words.map(parse_point))
     }
-
-    return Piano.rectangle(length, depth) catch problem {
-      fail BadLine { message: problem.message }
-    }
+  } catch OutlineProblem(problem) {
+    fail BadLine { message: problem.message }
   }
-
-  corners = words.map(parse_point)
-  Piano(corners) catch problem { fail BadLine { message: problem.message } }
 }
 
 // Poses are rounded to tenths, as moves are, so that some list of moves joins them exactly.

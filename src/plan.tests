@@ -30,18 +30,22 @@ test "a file from Windows reads the same" {
   expect parse("\u{feff}" + rest.replace("\n", "\r\n")).end == parse(rest).end
 }
 
-table Slip  | line: Str               | message: Str {
-  keyword   | "window 0,0 1,1"        | "expected wall, door, piano, start or end, not `window`"
-  one_point | "wall 0,0 0,0"          | "a wall needs at least two different points"
-  spaced    | "wall 0, 0 9,9"         | "expected a point such as 120,45 with no space in it, not `0,`"
-  letters   | "wall 0,0 9,ten"        | "`ten` isn't a number"
-  huge      | "wall 0,0 9,1e9"        | "`1e9` isn't between -1000000 and 1000000"
-  negative  | "wall 0,0 9,9 thick -1" | "a wall's thickness can't be negative"
-  half_door | "door 0,0"              | "expected `door X,Y X,Y`, and then any name"
-  lost_door | "door 0,0 80,0"         | "this door doesn't lie along any wall"
-  flat      | "piano 150 by 0"        | "the piano's sizes must be above 0"
-  bow_tie   | "piano 0,0 5,5 5,0 0,5" | "the piano's outline crosses or touches itself"
-  no_angle  | "start 1,1"             | "expected `start X,Y ANGLE`"
+table Slip   | line: Str               | message: Str {
+  keyword    | "window 0,0 1,1"        | "expected wall, door, ceiling, piano, start or end, not `window`"
+  one_point  | "wall 0,0 0,0"          | "a wall needs at least two different points"
+  spaced     | "wall 0, 0 9,9"         | "expected a point such as 120,45 with no space in it, not `0,`"
+  letters    | "wall 0,0 9,ten"        | "`ten` isn't a number"
+  huge       | "wall 0,0 9,1e9"        | "`1e9` isn't between -1000000 and 1000000"
+  negative   | "wall 0,0 9,9 thick -1" | "a wall's thickness can't be negative"
+  half_door  | "door 0,0"              | "expected `door X,Y X,Y`, and then any name"
+  lost_door  | "door 0,0 80,0"         | "this door doesn't lie along any wall"
+  flat       | "piano 150 by 0"        | "the piano's sizes must be above 0"
+  flat_box   | "piano 150 by 60 by 0"  | "the piano's sizes must be above 0"
+  no_ceiling | "ceiling"               | "expected `ceiling HEIGHT`"
+  no_room    | "ceiling 0"             | "the ceiling's height must be above 0"
+  sunk_door  | "door 0,0 80,0 high -1" | "the door's height must be above 0"
+  bow_tie    | "piano 0,0 5,5 5,0 0,5" | "the piano's outline crosses or touches itself"
+  no_angle   | "start 1,1"             | "expected `start X,Y ANGLE`"
 }
 
 test "each mistake is reported with its line" {
@@ -54,6 +58,34 @@ test "the piano, the start and the end are each given once" {
   expect mistake_in("") == "the plan has no `piano` line"
   expect mistake_in("piano 1 by 1\nstart 0,0 0") == "the plan has no `end` line"
   expect mistake_in(rest + "end 0,0 0") == "line 4: this is the second `end` line"
+}
+
+test "the ceiling is given at most once" {
+  expect mistake_in("ceiling 240\nceiling 240") == "line 2: this is the second `ceiling` line"
+}
+
+table DoorEnding | words: Str                  | door_name: Str   | height: F64? {
+  bare           | ""                          | ""               | none
+  only_height    | "high 198"                  | ""               | 198.0
+  both           | "the study door high 150.5" | "the study door" | 150.5
+  high_name      | "the high door"             | "the high door"  | none
+  high_twice     | "high high 2"               | "high"           | 2.0
+  numbered       | "room 101"                  | "room 101"       | none
+  not_last       | "high 5 club"               | "high 5 club"    | none
+}
+
+test "a door's height comes after any name, and `high` can still be part of a name" {
+  ending = each(DoorEnding.all)
+  door = parse("wall 0,0 400,0\ndoor 0,0 80,0 {ending.words}\n{rest}").doors()[0]
+  expect door.name == ending.door_name and door.height == ending.height
+}
+
+test "a box needs a ceiling, and the height of every door" {
+  box = "wall 0,0 400,0\ndoor 0,0 80,0 high 198\n" + rest.replace("by 60", "by 60 by 120")
+  expect mistake_in(box) == "the piano has a height, so the plan needs a `ceiling` line"
+  expect mistake_in(box + "ceiling 240") == "none"
+  expect mistake_in(box + "ceiling 240\ndoor 100,0 180,0 high 198cm")
+    == "line 7: the piano has a height, so this door needs one. End its line as in `high 198`"
 }
 
 test "numbers that aren't finite are refused" {

@@ -2,6 +2,7 @@
 // finds.
 import ./audit
 import ./geometry { sides }
+import ./heights { fits_under }
 import ./moves { Move, Pose, from_tenths, full_turn }
 import ./plan { Mistake, Plan }
 import ./search { Attempt, Grid, search }
@@ -71,15 +72,26 @@ fn check_standing(plan: Plan, pose: Pose, which: Str, margin: F64) {
   }
 }
 
+fn check_ceiling(plan: Plan, margin: F64) {
+  ceiling = plan.ceiling else return
+  if fits_under(ceiling.height, plan.piano.box?.height, margin) { return }
+  fail Mistake {
+    line: ceiling.line,
+    message: "the piano doesn't fit under this ceiling. It needs a gap of {margin} cm (--margin)",
+  }
+}
+
 pub fn find_route(plan: Plan, settings: Settings) -> Route {
   claim if succeeds { audit.is_clear(plan, result.moves, settings.margin) }
   claim if succeeds and result.has_arrived { audit.arrives(plan, result.moves) }
 
-  // A plan is refused just when its start or its end is too close to a wall. That also covers a
-  // route with no moves, in which the audit has nothing to check.
+  // A plan is refused just when its start or its end is too close to a wall or the ceiling. That
+  // also covers a route with no moves, in which the audit has nothing to check.
   claim fails
     == (is_cramped(plan, plan.start, settings.margin)
-      or is_cramped(plan, plan.end, settings.margin))
+      or is_cramped(plan, plan.end, settings.margin)
+      or (plan.ceiling is some(ceiling)
+        and not fits_under(ceiling.height, plan.piano.box?.height, settings.margin)))
 
   // There's always a grid to report, and the route has arrived just when one of them got through.
   claim if succeeds {
@@ -87,6 +99,7 @@ pub fn find_route(plan: Plan, settings: Settings) -> Route {
       and result.has_arrived == result.attempts.any(attempt => attempt.ending is :arrived)
   }
 
+  check_ceiling(plan, settings.margin)
   check_standing(plan, plan.start, "start", settings.margin)
   check_standing(plan, plan.end, "end", settings.margin)
 

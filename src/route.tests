@@ -63,6 +63,15 @@ test "a piano that's right against a wall is said to touch it, whichever way rou
   }
 }
 
+test "a box has to fit under the ceiling, with the margin" {
+  box = "piano 150 by 60 by 120\nstart 0,0 0\nend 0,0 0\nceiling"
+  expect find_route(plan_of("{box} 120.5"), usual).has_arrived
+  expect find_route(plan_of("{box} 120.49"), usual) fails Mistake {
+    line: 4,
+    message: "the piano doesn't fit under this ceiling. It needs a gap of 0.5 cm (--margin)",
+  }
+}
+
 test "a wardrobe that stands against the door is in the way" {
   plan = plan_of(two_rooms_text("door 200,10 200,110\nwall 220,20 220,200 thick 40  # a wardrobe"))
   expect not find_route(plan, Settings { ..usual, grid: Grid { step: 100, turn: 300 } }).has_arrived

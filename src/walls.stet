@@ -11,7 +11,7 @@ pub const shortest_wall = 1e-6
 // the plan describes it.
 pub data Wall { spine: Segment, thickness: F64, line: Int }
 
-pub data Door { opening: Segment, name: Text, line: Int }
+pub data Door { opening: Segment, name: Text, line: Int, height: F64? = none }
 
 // The wall runs on past both ends by half its thickness, so that walls meet in square corners.
 pub fn Wall.between(from: Point, to: Point, thickness: F64, line: Int) -> Wall {

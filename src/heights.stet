@@ -1,0 +1,14 @@
+// What a piano fits under. Heights are in centimetres above the floor.
+import ./sweep { keeps_margin }
+
+// Whether the margin is kept between a piano this tall and a ceiling or the top of a door. A piano
+// with no height fits under anything. The plan of one that has a height gives all the others.
+pub fn fits_under(top: F64?, height: F64?, margin: F64) -> Bool {
+  claim if height is none { result }
+  claim if top is some(above) and height is some(tall) {
+    result == keeps_margin(above - tall, margin)
+  }
+
+  tall = height else return true
+  keeps_margin((top else panic("a box's plan gives every height")) - tall, margin)
+}
