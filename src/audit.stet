@@ -4,10 +4,11 @@
 // through. If the piano stands some distance beyond the margin, then it's safe until its fastest
 // point has travelled that far. So the audit measures, moves on by that much, and measures again.
 import ./geometry { distance, sides }
+import ./heights { fits_under }
 import ./moves { Move, Pose, reached, to_tenths }
 import ./piano { Piano }
 import ./plan { Plan }
-import ./walls { Wall }
+import ./walls { Obstacle }
 
 // In one tick, no point of the piano travels more than 0.01 cm. Gaps are counted in ticks too.
 const ticks_per_cm = 100.0
@@ -36,9 +37,9 @@ fn margin_in_ticks(margin: F64) -> Margin {
 }
 
 // One move past one wall. Walls are taken singly, so that a distant one is hardly measured at all.
-data Passage { piano: read Piano, from: Pose, move: Move, wall: read Wall, ticks: Size }
+data Passage { piano: read Piano, from: Pose, move: Move, wall: Obstacle, ticks: Size }
 
-fn Passage.new(piano: Piano, from: Pose, move: Move, wall: Wall) -> Passage {
+fn Passage.new(piano: Piano, from: Pose, move: Move, wall: Obstacle) -> Passage {
   // It's the very move and wall that were given.
   claim identical(result.piano, piano) and identical(result.wall, wall)
   claim identical(result.from, from) and identical(result.move, move)
@@ -107,7 +108,7 @@ pub fn is_clear(plan: Plan, moves: [Move], margin: F64) -> Bool {
   // Every move is checked against every wall, from where the moves before it left the piano.
   claim result == every i, move in moves {
     every wall in plan.walls {
-      Passage(plan.piano, reached(plan.start, moves, i), move, wall)
+      Passage(plan.piano, reached(plan.start, moves, i), move, wall.obstacle())
         .is_clear(margin_in_ticks(margin))
     }
   }
@@ -118,9 +119,50 @@ pub fn is_clear(plan: Plan, moves: [Move], margin: F64) -> Bool {
     invariant identical(from, reached(plan.start, moves, i))
 
     for wall in plan.walls {
-      if not Passage(plan.piano, from, move, wall).is_clear(least) { return false }
+      if not Passage(plan.piano, from, move, wall.obstacle()).is_clear(least) { return false }
     }
 
+    from = from.after(move)
+  }
+
+  true
+}
+
+// Whether a move keeps the margin from the ceiling and from the top of every door.
+fn has_headroom(plan: Plan, from: Pose, move: Move, margin: F64) -> Bool {
+  spec tall = plan.piano.height()
+  claim if result { fits_under(plan.ceiling?.height, tall, margin) }
+
+  // If any door is too low, the piano keeps away from all of that door's doorway, as from a wall.
+  claim if result {
+    every doorway in plan.doorways {
+      if doorway.doors.any(door => not fits_under(door.height, tall, margin)) {
+        every lintel in doorway.lintels() {
+          Passage(plan.piano, from, move, lintel).is_clear(margin_in_ticks(margin))
+        }
+      }
+    }
+  }
+
+  height = plan.piano.height()
+  fits_under(plan.ceiling?.height, height, margin) and plan.doorways.all(doorway => {
+    doorway.doors.all(door => fits_under(door.height, height, margin))
+      or doorway.lintels()
+        .all(lintel => Passage(plan.piano, from, move, lintel).is_clear(margin_in_ticks(margin)))
+  })
+}
+
+// Whether the piano keeps the margin overhead, as it makes these moves from the plan's start.
+pub fn keeps_headroom(plan: Plan, moves: [Move], margin: F64) -> Bool {
+  claim result == every i, move in moves {
+    has_headroom(plan, reached(plan.start, moves, i), move, margin)
+  }
+
+  var from = plan.start
+  for i, move in moves {
+    invariant identical(from, reached(plan.start, moves, i))
+
+    if not has_headroom(plan, from, move, margin) { return false }
     from = from.after(move)
   }
 

@@ -52,3 +52,23 @@ test "a route arrives only at the end's place and angle" {
   expect not arrives(plan, []) and not arrives(plan, [push(9998, 0)])
   expect not arrives(plan, [push(10_000, 0), :pivot(Pivot { handle: middle, turn: 1800 })])
 }
+
+test "a push is caught if it's under a door or a ceiling that's too low, or near such a door" {
+  for (door, ceiling, east, expected) in [
+    (120.5, 120.5, 10_000, true),
+    (120.4, 240.0, 10_000, false),
+    (240.0, 120.4, 10_000, false),
+    (120.4, 240.0, 4545, true),
+    (120.4, 240.0, 4546, false),
+  ] {
+    plan = parse("""
+      wall 500,-100 500,100 thick 10
+      door 500,-50 500,50 high {door}
+      ceiling {ceiling}
+      piano 80 by 60 by 120
+      start 0,0 0
+      end 1000,0 0
+      """)
+    expect keeps_headroom(plan, [push(1000, 0), push(east - 1000, 0)], 0.5) == expected
+  }
+}

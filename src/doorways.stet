@@ -1,7 +1,7 @@
 // Makes one doorway of doors that face each other, as when rooms are each drawn from the inside.
 import graph
-import ./geometry { Segment, distance }
-import ./walls { Door, Wall, shortest_wall }
+import ./geometry { Segment, distance, sides }
+import ./walls { Door, Obstacle, Wall, shortest_wall }
 
 // Doors face each other across a wall whose depth is between these, in centimetres.
 const least_depth = 1.0
@@ -34,18 +34,29 @@ fn face_each_other(first: Segment, second: Segment) -> Bool {
     and (is_in_view(first, second) or is_in_view(second, first))
 }
 
+// The opening `other`, written so that it runs the same way as `opening`.
+fn aligned_with(opening: Segment, other: Segment) -> Segment {
+  if opening.span().dot(other.span()) > 0.0 {
+    other
+  } else {
+    Segment { from: other.to, to: other.from }
+  }
+}
+
 // Joins each end of one door to the matching end of the other, whichever way they're written.
 fn sides_between(first: Door, second: Door) -> List<Wall> {
-  (near, far) = (first.opening, second.opening)
-  (from, to) = if near.span().dot(far.span()) > 0.0 {
-    (far.from, far.to)
-  } else {
-    (far.to, far.from)
-  }
-
-  [(near.from, from), (near.to, to)]
+  (near, far) = (first.opening, aligned_with(first.opening, second.opening))
+  [(near.from, far.from), (near.to, far.to)]
     .filter(((a, b)) => distance(a, b) > shortest_wall)
     .map(((a, b)) => Wall.between(a, b, 0.0, first.line))
+}
+
+// The wall that's overhead, from a door to halfway to one that faces it.
+fn lintel_towards(door: Door, other: Door) -> Obstacle {
+  (near, far) = (door.opening, aligned_with(door.opening, other.opening))
+  corners = [near.from, near.to, near.to.mix(far.to, 0.5), near.from.mix(far.from, 0.5)]
+  faces = sides(corners).filter(face => face.span().length() > shortest_wall)
+  Obstacle { faces, line: door.line }
 }
 
 // The positions of every two doors that face each other, with the earlier one first.
@@ -82,6 +93,24 @@ pub fn doorways_of(doors: [Door]) -> List<Doorway> {
 
 pub fn Doorway.name(self) -> Text {
   @doors.first_where(door => not door.name.is_empty())?.name else "the doorway"
+}
+
+// All of its doors count as being as low as the lowest.
+pub fn Doorway.height(self) -> F64? { @doors.filter_map(door => door.height).min() }
+
+// All that's overhead in the doorway: the wall above each door, and between those that face.
+pub fn Doorway.lintels(self) -> List<Obstacle> {
+  var lintels = List<Obstacle>()
+  for i, door in @doors {
+    lintels.append(door.lintel.map(wall => wall.obstacle()))
+    for j, other in @doors {
+      if i != j and face_each_other(door.opening, other.opening) {
+        lintels.push(lintel_towards(door, other))
+      }
+    }
+  }
+
+  lintels
 }
 
 // How far along a path it first crosses one of the doors.

@@ -19,7 +19,12 @@ const crowding_cost = 6000.0
 pub type Judge { pub readonly piano: Piano, faces: List<Segment>, area: Area, margin: F64 }
 
 pub fn Judge.new(plan: Plan, margin: F64) -> Judge {
-  Judge { piano: plan.piano, faces: plan.faces(), area: plan.area(), margin }
+  Judge {
+    piano: plan.piano,
+    faces: plan.faces(plan.piano.height(), margin),
+    area: plan.area(),
+    margin,
+  }
 }
 
 // Where some moves have led, and the effort that they took.

@@ -138,7 +138,7 @@ pub fn report(plan: Plan, route: Route, steps: [Step], margin: F64) -> Text {
 
   var lines: List<Text> = [verdict(route)]
   if not route.has_arrived { lines.append(failure_lines(plan, route, margin)) }
-  if tightest_moment(plan, steps) is some(moment) { lines.push(tightest_text(moment)) }
+  if tightest_moment(plan, steps, margin) is some(moment) { lines.push(tightest_text(moment)) }
   if not steps.is_empty() {
     lines.push("")
     lines.append(corner_lines(plan))

@@ -21,7 +21,7 @@ test "the report of a route that goes through" {
   ]
 
   route = Route { moves, has_arrived: true, attempts: [attempt(50, :arrived)] }
-  expect report(plan, route, steps_of(plan, moves), 0.5) == """
+  expect report(plan, route, steps_of(plan, moves, 0.5), 0.5) == """
     The piano goes through in 4 moves, with 1 reversal.
     Tightest moment: 4.9 cm from the wall at 200,30, in move 1.
 
@@ -41,7 +41,7 @@ test "the report of a failed search gives its grids and the closest approach" {
   moves: List<Move> = [push(495, 0)]
   attempts: List<Attempt> = [attempt(50, :ran_out), attempt(25, :hit_limit)]
   route = Route { moves, has_arrived: false, attempts }
-  expect report(plan, route, steps_of(plan, moves), 0.5).starts_with("""
+  expect report(plan, route, steps_of(plan, moves, 0.5), 0.5).starts_with("""
     No route was found, on a grid as fine as 2.5 cm and 2.5°.
     There may still be a way: a finer grid, or tipping the piano up, could find one.
 
@@ -61,7 +61,7 @@ test "with no lettered corners, the middle follows the line about north, even if
   plan = plan_of("piano {drum}\nstart -0.04,12.46 30\nend 500,0 0")
   moves: List<Move> = [push(1000, 0), :pivot(Pivot { handle: plan.piano.handles[0], turn: -300 })]
   route = Route { moves, has_arrived: each(true, false), attempts: [attempt(50, :ran_out)] }
-  expect report(plan, route, steps_of(plan, moves), 0.5).ends_with("""
+  expect report(plan, route, steps_of(plan, moves, 0.5), 0.5).ends_with("""
 
     North is up in the picture, and turns are as seen from above.
     Its middle is at 0,12.5.
@@ -85,7 +85,7 @@ test "a piano that stays where it is has no instructions" {
 test "a doorway's name can't erase an instruction, or turn its numbers round" {
   name = "a{each("\u{1b}[2K", "\u{8}", "\u{0}", "\u{9b}", "\u{202e}")}b"
   plan = plan_of(two_rooms_text("door 200,10 200,110 {name}"))
-  line = step_line(steps_of(plan, [push(2000, 0)])[0])
+  line = step_line(steps_of(plan, [push(2000, 0)], 0.5)[0])
   expect line.starts_with("1. Push it 200 cm east, through a")
   expect not line.char_list().any(char => char.is_unsafe_to_print())
 }

@@ -104,19 +104,23 @@ fn run(options: Options) -> Bool {
   }
 
   // The picture and the instructions are both made from the steps of the route that was audited.
-  claim before picture(floor, route, steps) {
-    find_route(floor, _) returned route and steps_of(floor, route.moves) returned steps
+  claim before picture(floor, route, steps, margin) {
+    identical(margin, F64(options.margin.units) / 10.0)
+      and find_route(floor, _) returned route
+      and steps_of(floor, route.moves, margin) returned steps
   }
 
-  claim before instructions.report(floor, route, steps, _) { picture(floor, route, steps) called }
+  claim before instructions.report(floor, route, steps, margin) {
+    picture(floor, route, steps, margin) called
+  }
 
   // Those are what's saved and printed, and the answer is that route's.
   claim before io.save(_, bytes, _) {
-    any picture(_, _, _) returned svg { bytes == svg.bytes }
+    any picture(_, _, _, _) returned svg { bytes == svg.bytes }
   }
 
   claim before io.save_new(_, bytes, _) {
-    any picture(_, _, _) returned svg { bytes == svg.bytes }
+    any picture(_, _, _, _) returned svg { bytes == svg.bytes }
   }
 
   claim before io.write_stdout(bytes) {
@@ -143,9 +147,12 @@ fn run(options: Options) -> Bool {
   settings = settings_of(options)
   floor = plan.parse(text) catch mistake { fail Failure.bad_input("{mistake}") }
   route = find_route(floor, settings) catch mistake { fail Failure.bad_input("{mistake}") }
-  steps = steps_of(floor, route.moves)
+  steps = steps_of(floor, route.moves, settings.margin)
 
-  save_picture(options.svg.path(), picture(floor, route, steps)) catch io.Error(e) {
+  save_picture(
+    options.svg.path(),
+    picture(floor, route, steps, settings.margin),
+  ) catch io.Error(e) {
     fail Failure.lost_output("the picture wasn't saved: {e}")
   }
 

@@ -59,6 +59,8 @@ pub fn Piano.cuboid(length: F64, depth: F64, height: F64) -> Piano {
   Piano { ..Piano.rectangle(length, depth), box: Cuboid { height } }
 }
 
+pub fn Piano.height(self) -> F64? { @box?.height }
+
 // The distance from a point on the piano to its farthest corner.
 pub fn Piano.reach(self, from: Point) -> F64 {
   var farthest = 0.0

@@ -10,18 +10,21 @@ import ./steps { Step, tightest_moment }
 const line_height = 22.0
 
 // The lines below the title, each with its color.
-fn summary(plan: Plan, route: Route, steps: [Step]) -> List<(Text, Str)> {
+fn summary(plan: Plan, route: Route, steps: [Step], margin: F64) -> List<(Text, Str)> {
   var lines = List<(Text, Str)>()
   if not route.has_arrived {
     lines.push((caveat, ink))
     lines.push((closest_approach_text(plan, route), ink))
   }
 
-  if tightest_moment(plan, steps) is some(moment) { lines.push((tightest_text(moment), tight_red)) }
+  if tightest_moment(plan, steps, margin) is some(moment) {
+    lines.push((tightest_text(moment), tight_red))
+  }
+
   lines
 }
 
-pub fn picture(plan: Plan, route: Route, steps: [Step]) -> Text {
+pub fn picture(plan: Plan, route: Route, steps: [Step], margin: F64) -> Text {
   // What's animated is the plan's piano, making all of the steps.
   claim Animation.moves.calls.size == 1
   claim before Animation.moves(shown) { Animation.new(_, plan.piano, steps) returned shown }
@@ -31,7 +34,7 @@ pub fn picture(plan: Plan, route: Route, steps: [Step]) -> Text {
     "<text x='24' y='38' font-size='22' font-weight='bold'>{title}</text>\n",
   ]
   var y = 42.0
-  for (line, color) in summary(plan, route, steps) {
+  for (line, color) in summary(plan, route, steps, margin) {
     y += line_height
     header.push("<text x='24' y='{y}' font-size='15' fill='{color}'>{line}</text>\n")
   }
@@ -40,7 +43,7 @@ pub fn picture(plan: Plan, route: Route, steps: [Step]) -> Text {
   animation = Animation(view, plan.piano, steps)
   last = plan.start.after_all(route.moves)
   var below = view.floor_plan(plan), above = List<Html>()
-  if tightest_moment(plan, steps) is some(moment) {
+  if tightest_moment(plan, steps, margin) is some(moment) {
     below.append(view.tightest_outline(plan.piano, moment))
     above.append([animation.tightest_flash(moment), view.on_floor(view.tightest_mark(moment))])
   }

@@ -9,7 +9,7 @@ fn picture_of(door_name: Str) -> Text {
     :pivot(Pivot { handle: plan.piano.handles[1], turn: 225 }),
   ]
 
-  picture(plan, Route { moves, has_arrived: true, attempts: [] }, steps_of(plan, moves))
+  picture(plan, Route { moves, has_arrived: true, attempts: [] }, steps_of(plan, moves, 0.5), 0.5)
 }
 
 test "each move is one group, with its instruction and one motion by the same numbers" {

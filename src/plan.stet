@@ -2,10 +2,11 @@
 import printf
 import ./doorways { Doorway, doorways_of, sides_of }
 import ./geometry { Area, Point, Segment, distance, point }
+import ./heights { fits_under }
 import ./moves { Pose, from_tenths, heading_of, to_tenths }
 import ./piano { OutlineProblem, Piano }
 import ./sweep { tolerance }
-import ./walls { Door, Wall, shortest_wall }
+import ./walls { Door, Obstacle, Wall, shortest_wall }
 
 // Ten kilometres. Up to here, rounding is far smaller than the tolerance that gaps are judged with.
 const largest_number = 1_000_000.0
@@ -22,15 +23,30 @@ pub data Plan {
   end: Pose,
 }
 
-pub fn Plan.faces(self) -> List<Segment> {
-  // No wall is left out.
+// The doorways that are too low for a piano this tall. They count as walls.
+pub fn Plan.low_lintels(self, height: F64?, margin: F64) -> List<Obstacle> {
+  @doorways
+    .filter(doorway => not fits_under(doorway.height(), height, margin))
+    .flat_map(doorway => doorway.lintels())
+}
+
+// All that a piano this tall could bump into.
+pub fn Plan.faces(self, height: F64?, margin: F64) -> List<Segment> {
+  // No wall is left out, and nor is a doorway that's too low.
   claim every wall in @walls {
     every face in wall.faces() {
       any listed in result { identical(listed, face) }
     }
   }
 
+  claim every lintel in @low_lintels(height, margin) {
+    every face in lintel.faces {
+      any listed in result { identical(listed, face) }
+    }
+  }
+
   @walls.flat_map(wall => wall.faces())
+    + @low_lintels(height, margin).flat_map(lintel => lintel.faces)
 }
 
 pub fn Plan.doors(self) -> List<Door> { @doorways.flat_map(doorway => doorway.doors) }
@@ -99,7 +115,7 @@ pub fn parse(text: Str) -> Plan {
 
   plan = Plan {
     walls: cut_doors(draft.walls, draft.doors) + sides_of(draft.doors),
-    doorways: doorways_of(draft.doors),
+    doorways: doorways_of(draft.doors.map(door => with_lintel(door, draft.walls))),
     ceiling: draft.ceiling,
     piano: draft.piano else fail missing("piano"),
     start: draft.start else fail missing("start"),
@@ -286,4 +302,12 @@ fn cut_doors(whole: [Wall], doors: [Door]) -> List<Wall> {
   }
 
   walls
+}
+
+fn with_lintel(door: Door, walls: [Wall]) -> Door {
+  opened = wall_of(door, walls)
+  lintel = walls
+    .filter(wall => wall.is_one_with(opened, door.opening) and wall.cut(door.opening) is not none)
+    .filter_map(wall => wall.above(door.opening))
+  Door { ..door, lintel: lintel.map(wall => Wall { ..wall, line: door.line }) }
 }

@@ -1,5 +1,5 @@
 import ./audit
-import ./geometry { direction }
+import ./geometry { direction, sides }
 import ./moves { Push }
 
 const rest = "piano 150 by 60\nstart 100,50 0\nend 350,250 90\n"
@@ -18,7 +18,7 @@ test "reads walls, doors, comments and poses, in any order" {
     start 100.04,50 -90
     end 350,250 22.5
     """)
-  expect plan.walls.size == 3 and plan.faces().size == 12
+  expect plan.walls.size == 3 and plan.faces(none, 0.5).size == 12
   expect plan.doorways[0].name() == "the study door"
   expect plan.piano.outline[0] == point(-75.0, -30.0)
   expect plan.start == Pose { middle: point(100.0, 50.0), heading: 2700 }
@@ -133,6 +133,35 @@ test "a door opens the wall that it's in, however often that's drawn, and nothin
   expect walls_of_line(plan, 2).size == 2 and walls_of_line(plan, 3).size == 2
 }
 
+test "a door that's too low is as far away as the wall would be without it" (
+  thickness: Thickness,
+  is_on_face: Bool,
+  place: [Offset; 2],
+  degrees: Degrees,
+) {
+  text = """
+    wall {turned(degrees, -200, 200, 0.0)} thick {thickness}
+    wall {turned(degrees, 300, -300, 0.0)} thick {thickness / 2}  # again, for the next room
+    ceiling 240
+    piano 4 by 4 by 120
+    start {place[0]},{place[1]} 0
+    end 0,0 0
+    """
+  aside = if is_on_face { F64(thickness) / 2.0 } else { 0.0 }
+  plan = parse("{text}\ndoor {turned(degrees, -40, 40, aside)} high 120.4")
+  boundary = sides(plan.start.outline(plan.piano))
+  obstacles = plan.walls.map(wall => wall.obstacle()) + plan.low_lintels(120.0, 0.5)
+  least = obstacles.map(obstacle => obstacle.gap(boundary)).min() else panic("there are walls")
+  expect least.is_near(parse(text).walls[0].gap(boundary), 1e-6)
+  expect plan.low_lintels(120.0, 0.4).is_empty()
+}
+
+test "a low door that bridges a gap between two walls closes all of it" {
+  plan = parse("wall 0,0 150,0\nwall 250,0 400,0\ndoor 140,0 260,0 high 100\n{rest}")
+  way_through = Segment { from: point(200.0, -50.0), to: point(200.0, 50.0) }
+  expect plan.faces(120.0, 0.5).any(face => face.gap(way_through) == 0.0)
+}
+
 test "a door may be on a wall's face, unless it's on something else's too" {
   wall = "wall 0,0 300,0 thick 10\ndoor 100,5 180,5\n{rest}"
   expect parse(wall).walls.size == 2
@@ -145,7 +174,7 @@ test "a door may be on a wall's face, unless it's on something else's too" {
 test "a door opens all of a thick wall that curves through it" {
   plan = parse("wall 0,-14 100,0 130,4 150,4 180,0 280,-14 thick 30\ndoor 100,0 180,0\n{rest}")
   way_through = Segment { from: point(140.0, -50.0), to: point(140.0, 50.0) }
-  expect plan.faces().all(face => face.gap(way_through) > 35.0)
+  expect plan.faces(none, 0.5).all(face => face.gap(way_through) > 35.0)
 }
 
 test "a door with a digit too many is a mistake, and doesn't take the rest of its wall" {

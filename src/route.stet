@@ -1,7 +1,7 @@
 // From a plan to a checked route: tries finer and finer grids, then smooths and audits what it
 // finds.
 import ./audit
-import ./geometry { sides }
+import ./geometry { Segment, sides }
 import ./heights { fits_under }
 import ./moves { Move, Pose, from_tenths, full_turn }
 import ./plan { Mistake, Plan }
@@ -9,6 +9,7 @@ import ./search { Attempt, Grid, search }
 import ./smoothing { smooth }
 import ./sweep { keeps_margin, tolerance }
 import ./walking { WalkingMap }
+import ./walls { Obstacle }
 
 pub data Settings {
   margin: F64,  // The least gap to leave, in centimetres.
@@ -47,34 +48,43 @@ fn grids_for(plan: Plan, settings: Settings) -> List<Grid> {
   grids
 }
 
-// Whether the piano, standing still, is within the margin of any wall.
+// Whether the piano, standing still, is within the margin of any wall or too low a doorway.
 spec fn is_cramped(plan: Plan, pose: Pose, margin: F64) -> Bool {
-  any wall in plan.walls {
-    not keeps_margin(wall.gap(sides(pose.outline(plan.piano))), margin)
-  }
+  boundary = sides(pose.outline(plan.piano))
+  plan.walls.any(wall => not keeps_margin(wall.gap(boundary), margin))
+    or plan.low_lintels(plan.piano.height(), margin)
+      .any(lintel => not keeps_margin(lintel.gap(boundary), margin))
 }
 
 fn check_standing(plan: Plan, pose: Pose, which: Str, margin: F64) {
   claim fails == is_cramped(plan, pose, margin)
 
   boundary = sides(pose.outline(plan.piano))
-  too_close = plan.walls.filter(wall => not keeps_margin(wall.gap(boundary), margin))
-  wall = too_close.min_by(wall => wall.gap(boundary)) else return
-  problem: Text = if wall.gap(boundary) < tolerance {
+  check_gaps(plan.walls.map(wall => wall.obstacle()), "this wall", boundary, which, margin)
+  lintels = plan.low_lintels(plan.piano.height(), margin)
+  check_gaps(lintels, "this door, whose doorway is too low for it", boundary, which, margin)
+}
+
+fn check_gaps(obstacles: [Obstacle], what: Str, boundary: [Segment], which: Str, margin: F64) {
+  claim fails == obstacles.any(obstacle => not keeps_margin(obstacle.gap(boundary), margin))
+
+  too_close = obstacles.filter(obstacle => not keeps_margin(obstacle.gap(boundary), margin))
+  nearest = too_close.min_by(obstacle => obstacle.gap(boundary)) else return
+  problem: Text = if nearest.gap(boundary) < tolerance {
     "touches or overlaps"
   } else {
     "is too close to"
   }
 
   fail Mistake {
-    line: wall.line,
-    message: "at its {which}, the piano {problem} this wall. It needs a gap of {margin} cm (--margin)",
+    line: nearest.line,
+    message: "at its {which}, the piano {problem} {what}. It needs a gap of {margin} cm (--margin)",
   }
 }
 
 fn check_ceiling(plan: Plan, margin: F64) {
   ceiling = plan.ceiling else return
-  if fits_under(ceiling.height, plan.piano.box?.height, margin) { return }
+  if fits_under(ceiling.height, plan.piano.height(), margin) { return }
   fail Mistake {
     line: ceiling.line,
     message: "the piano doesn't fit under this ceiling. It needs a gap of {margin} cm (--margin)",
@@ -83,15 +93,17 @@ fn check_ceiling(plan: Plan, margin: F64) {
 
 pub fn find_route(plan: Plan, settings: Settings) -> Route {
   claim if succeeds { audit.is_clear(plan, result.moves, settings.margin) }
+  claim if succeeds { audit.keeps_headroom(plan, result.moves, settings.margin) }
   claim if succeeds and result.has_arrived { audit.arrives(plan, result.moves) }
 
-  // A plan is refused just when its start or its end is too close to a wall or the ceiling. That
-  // also covers a route with no moves, in which the audit has nothing to check.
+  // A plan is refused just when its start or its end is too close to a wall, the top of a door
+  // or the ceiling. That also covers a route with no moves, in which the audit has nothing to
+  // check.
   claim fails
     == (is_cramped(plan, plan.start, settings.margin)
       or is_cramped(plan, plan.end, settings.margin)
       or (plan.ceiling is some(ceiling)
-        and not fits_under(ceiling.height, plan.piano.box?.height, settings.margin)))
+        and not fits_under(ceiling.height, plan.piano.height(), settings.margin)))
 
   // There's always a grid to report, and the route has arrived just when one of them got through.
   claim if succeeds {
@@ -103,7 +115,7 @@ pub fn find_route(plan: Plan, settings: Settings) -> Route {
   check_standing(plan, plan.start, "start", settings.margin)
   check_standing(plan, plan.end, "end", settings.margin)
 
-  walk = WalkingMap(plan)
+  walk = WalkingMap(plan, settings.margin)
   var attempts = List<Attempt>()
   for grid in grids_for(plan, settings) {
     attempt = search(plan, walk, grid, settings.margin, settings.limit)
@@ -116,6 +128,7 @@ pub fn find_route(plan: Plan, settings: Settings) -> Route {
   has_arrived = best.ending is :arrived
   moves = smooth(plan, best.moves, settings.margin)
   if not audit.is_clear(plan, moves, settings.margin) { panic("the route breaks the margin") }
+  if not audit.keeps_headroom(plan, moves, settings.margin) { panic("the route lacks headroom") }
   if has_arrived and not audit.arrives(plan, moves) { panic("the route misses the end") }
   Route { moves, has_arrived, attempts }
 }

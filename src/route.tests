@@ -1,5 +1,5 @@
 import ./geometry { direction, point }
-import ./samples { corner_text, plan_of, two_rooms_text }
+import ./samples { boxed, corner_text, plan_of, two_rooms_text }
 import ./steps { steps_of }
 
 const usual = Settings { margin: 0.5, grid: none, limit: 1_000_000 }
@@ -15,7 +15,7 @@ test "a failed search leads to the closest approach of any grid, even if a later
   // The first grid is too coarse to get far, and the last reaches its limit too soon.
   plan = plan_of(corner_text(80))
   route = find_route(plan, Settings { ..usual, limit: 500 })
-  walk = WalkingMap(plan)
+  walk = WalkingMap(plan, 0.5)
   left =
     route.attempts.map(attempt => walk.distance_from(plan.start.after_all(attempt.moves).middle))
   least = left.min() else panic("there's always a grid")
@@ -72,6 +72,44 @@ test "a box has to fit under the ceiling, with the margin" {
   }
 }
 
+test "a box goes round by a tall door, if the near one doesn't leave the margin overhead" {
+  for (height, is_straight) in [(120.5, true), (120.4, false)] {
+    doors = "door 200,10 200,110 high {height}\ndoor 200,190 200,290 high 198"
+    route = find_route(plan_of(boxed(two_rooms_text(doors), 120.0, 125.0)), usual)
+    expect route.has_arrived and (route.moves.size == 1) == is_straight
+  }
+}
+
+test "a start or an end under a doorway that's too low is a mistake on that door's line" {
+  // The box is small enough to stand inside the thick wall, or between the two doors.
+  (x, line, problem) = each(
+    (100.0, 2, "touches or overlaps"),
+    (160.3, 2, "is too close to"),
+    (300.0, 4, "touches or overlaps"),
+    (315.0, 4, "touches or overlaps"),
+    (345.0, 6, "touches or overlaps"),
+    (370.3, 6, "is too close to"),
+  )
+  which = each("start", "end")
+  plan = plan_of("""
+    wall 100,0 100,200 thick 100
+    door 100,50 100,150 high 100
+    wall 300,0 300,200
+    door 300,50 300,150 high 198
+    wall 360,0 360,200
+    door 360,150 360,50 high 100
+    ceiling 240
+    piano 20 by 20 by 120
+    start {if which == "start" { x } else { 0.0 }},100 0
+    end {if which == "end" { x } else { 0.0 }},100 0
+    """)
+  expect find_route(plan, usual) fails Mistake {
+    line,
+    message: "at its {which}, the piano {problem} this door, whose doorway is too low for it. "
+      + "It needs a gap of 0.5 cm (--margin)",
+  }
+}
+
 test "a wardrobe that stands against the door is in the way" {
   plan = plan_of(two_rooms_text("door 200,10 200,110\nwall 220,20 220,200 thick 40  # a wardrobe"))
   expect not find_route(plan, Settings { ..usual, grid: Grid { step: 100, turn: 300 } }).has_arrived
@@ -116,7 +154,7 @@ test "among any few walls, a route keeps the margin, or else the plan is refused
     return
   }
 
-  for step in steps_of(plan, route.moves) {
+  for step in steps_of(plan, route.moves, margin) {
     if step.squeeze is some(squeeze) { expect squeeze.gap >= margin - 2e-6 }
   }
 }

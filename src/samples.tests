@@ -28,3 +28,10 @@ pub fn two_rooms_text(doors: Str) -> Text {
     end 300,60 0
     """
 }
+
+// The same plan, with its piano made a box this tall, and under this ceiling.
+pub fn boxed(text: Str, height: F64, ceiling: F64) -> Text {
+  lines = text.lines()
+    .map(line => if line.starts_with("piano") { "{line} by {height}" } else { "{line}" })
+  "{lines.join("\n")}\nceiling {ceiling}"
+}

@@ -126,7 +126,7 @@ fn Search.new(plan: Plan, walk: WalkingMap, grid: Grid, margin: F64) -> Search {
     radius: plan.piano.radius(),
     facings: headings.map(heading => direction(radians(heading))),
     headings,
-    near: Surroundings(plan, horizon),
+    near: Surroundings(plan.piano, plan.faces(plan.piano.height(), margin), horizon),
   }
 
   start = state.node_at(Cell { east: 0, north: 0, heading: 0 })

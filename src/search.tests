@@ -7,7 +7,7 @@ fn attempt(
   grid: Grid = Grid { step: 100, turn: 150 },
   limit: Int = 1_000_000,
 ) -> Attempt {
-  found = search(plan, WalkingMap(plan), grid, 0.5, limit)
+  found = search(plan, WalkingMap(plan, 0.5), grid, 0.5, limit)
   expect audit.is_clear(plan, found.moves, 0.5)
   expect audit.arrives(plan, found.moves) == (found.ending is :arrived)
   found

@@ -6,7 +6,7 @@ import ./steps { steps_of, tightest_moment }
 import ./walking { WalkingMap }
 
 fn smoothed(plan: Plan) -> List<Move> {
-  rough = search(plan, WalkingMap(plan), Grid { step: 50, turn: 50 }, 0.5, 1_000_000)
+  rough = search(plan, WalkingMap(plan, 0.5), Grid { step: 50, turn: 50 }, 0.5, 1_000_000)
   moves = smooth(plan, rough.moves, 0.5)
   expect audit.is_clear(plan, moves, 0.5) and audit.arrives(plan, moves)
   expect least_gap(plan, moves) >= 0.5 - 1e-6
@@ -14,7 +14,7 @@ fn smoothed(plan: Plan) -> List<Move> {
 }
 
 fn least_gap(plan: Plan, moves: [Move]) -> F64 {
-  tightest_moment(plan, steps_of(plan, moves))?.squeeze.gap else F64.infinity()
+  tightest_moment(plan, steps_of(plan, moves, 0.5), 0.5)?.squeeze.gap else F64.infinity()
 }
 
 test "in the open, a staircase of steps becomes one push, and one pivot if it has to turn" {

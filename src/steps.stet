@@ -12,7 +12,7 @@ pub data Step {
   doorways: List<Text>,  // The names of those that the piano's middle passes through, in order.
 }
 
-pub fn steps_of(plan: Plan, moves: [Move]) -> List<Step> {
+pub fn steps_of(plan: Plan, moves: [Move], margin: F64) -> List<Step> {
   // Each move is one step, and the steps are numbered in order from 1.
   claim result.size == moves.size
   claim every i, step in result { step.number == i + 1 and identical(step.move, moves[i]) }
@@ -31,12 +31,16 @@ pub fn steps_of(plan: Plan, moves: [Move]) -> List<Step> {
     identical(last.from.after(last.move), plan.start.after_all(moves))
   }
 
-  // Each step's gap is measured for its own move, from its own place, against all of the walls.
+  // Each step's gap is measured for its own move, from its own place, against all of the walls
+  // and the doorways that are too low.
   claim every step in result {
-    identical(step.squeeze, tightest(plan.piano, plan.faces(), step.from, step.move))
+    identical(
+      step.squeeze,
+      tightest(plan.piano, plan.faces(plan.piano.height(), margin), step.from, step.move),
+    )
   }
 
-  faces = plan.faces()
+  faces = plan.faces(plan.piano.height(), margin)
   var steps = List<Step>(), from = plan.start
   for i, move in moves {
     invariant identical(from, reached(plan.start, moves, i))
@@ -64,7 +68,7 @@ fn doorways_on(plan: Plan, from: Pose, move: Move) -> List<Text> {
 pub data TightestMoment { step: Step?, squeeze: Squeeze }
 
 // The tightest moment of the whole route. It's none if there are no walls.
-pub fn tightest_moment(plan: Plan, steps: [Step]) -> TightestMoment? {
+pub fn tightest_moment(plan: Plan, steps: [Step], margin: F64) -> TightestMoment? {
   // No step has a smaller gap, and there's a moment to mark if any step has a gap at all.
   claim every step in steps {
     if step.squeeze is some(squeeze) {
@@ -81,7 +85,8 @@ pub fn tightest_moment(plan: Plan, steps: [Step]) -> TightestMoment? {
 
   if steps.is_empty() {
     standing: Move = :push(Push { east: 0, north: 0 })
-    squeeze = try tightest(plan.piano, plan.faces(), plan.start, standing)
+    squeeze =
+      try tightest(plan.piano, plan.faces(plan.piano.height(), margin), plan.start, standing)
     return TightestMoment { step: none, squeeze }
   }
 

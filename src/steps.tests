@@ -2,7 +2,7 @@ import random
 import ./audit
 import ./geometry { distance, sides }
 import ./moves { Pivot }
-import ./samples { plan_of }
+import ./samples { boxed, plan_of, two_rooms_text }
 
 fn push(east: Int, north: Int) -> Move { :push(Push { east, north }) }
 
@@ -16,14 +16,22 @@ test gap_text {
 
 test "if several moves are equally tight, the first is marked" {
   plan = plan_of("wall 0,0 900,0\npiano 100 by 50\nstart 100,90 0\nend 300,30 0")
-  steps = steps_of(plan, [push(500, 0), push(0, -600), push(1500, 0)])
-  expect tightest_moment(plan, steps)?.step?.number == 2
+  steps = steps_of(plan, [push(500, 0), push(0, -600), push(1500, 0)], 0.5)
+  expect tightest_moment(plan, steps, 0.5)?.step?.number == 2
 }
 
 test "with no walls, there's no tightest moment" {
   plan = plan_of("piano 100 by 50\nstart 0,0 0\nend 10,0 0")
-  expect tightest_moment(plan, steps_of(plan, [push(100, 0)])) is none
-  expect tightest_moment(plan, []) is none
+  expect tightest_moment(plan, steps_of(plan, [push(100, 0)], 0.5), 0.5) is none
+  expect tightest_moment(plan, [], 0.5) is none
+}
+
+test "a door that's too low counts in the gaps" {
+  for (height, gap) in [(120.5, 65.0), (120.4, 10.0)] {
+    text = two_rooms_text("door 200,0 200,300 high {height}").replace("100,60", "140,90")
+    steps = steps_of(plan_of(boxed(text, 120.0, 240.0)), [push(0, 100)], 0.5)
+    expect steps[0].squeeze?.gap == gap
+  }
 }
 
 fn scattered_walls(edit rng: random.Rng) -> Plan {
@@ -60,8 +68,8 @@ test "among several walls, no frame of a route is tighter than the marked moment
     if not audit.is_clear(plan, moves, 0.1) { _ = moves.pop() }
   }
 
-  steps = steps_of(plan, moves)
-  moment = tightest_moment(plan, steps) else panic("there are walls")
+  steps = steps_of(plan, moves, 0.5)
+  moment = tightest_moment(plan, steps, 0.5) else panic("there are walls")
   for step in steps {
     squeeze = step.squeeze else panic("there are walls")
     expect gap_during(plan, step, squeeze.fraction).is_near(squeeze.gap, 1e-6)
@@ -108,6 +116,6 @@ test "a push names each doorway that it enters once, in order, by the plan's fir
     if named is some(i) { "door {i}" } else { "the doorway" }
   })
 
-  steps = steps_of(plan_of(text), [push(0, 10 * (positions[to] - positions[from]))])
+  steps = steps_of(plan_of(text), [push(0, 10 * (positions[to] - positions[from]))], 0.5)
   expect steps[0].doorways == names
 }

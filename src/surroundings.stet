@@ -2,7 +2,6 @@
 import ./geometry { Area, Point, Segment, point }
 import ./moves { Move, Pose }
 import ./piano { Piano }
-import ./plan { Plan }
 import ./sweep { Sweep }
 
 // The floor is divided into patches this many centimetres wide.
@@ -17,10 +16,9 @@ pub type Surroundings {
   by_patch: Map<(Int, Int), List<Segment>> = Map(),
 }
 
-// Walls that are `horizon` or more away from the piano are ignored.
-pub fn Surroundings.new(plan: Plan, horizon: F64) -> Surroundings {
-  bounds = Area.around(plan.piano.outline)
-  Surroundings { piano: plan.piano, bounds, faces: plan.faces(), horizon }
+// Faces that are `horizon` or more away from the piano are ignored.
+pub fn Surroundings.new(piano: Piano, faces: [Segment], horizon: F64) -> Surroundings {
+  Surroundings { piano, bounds: Area.around(piano.outline), faces, horizon }
 }
 
 // Finds the patch that this place is in, and makes sure that its faces are listed.

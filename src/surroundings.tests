@@ -14,10 +14,10 @@ test "the quick gap is the plain one, up to the horizon" (x: Place, y: Place, he
     """)
   pose = Pose { middle: point(F64(x), F64(y)), heading }
   var plain = 40.0
-  for face in plan.faces() {
+  for face in plan.faces(none, 0.5) {
     for side in sides(pose.outline(plan.piano)) { plain = min(plain, side.gap(face)) }
   }
 
-  var near = Surroundings(plan, 40.0)
+  var near = Surroundings(plan.piano, plan.faces(none, 0.5), 40.0)
   expect near.gap(pose.middle, direction(radians(heading))).is_near(plain, 1e-9)
 }

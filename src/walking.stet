@@ -11,7 +11,7 @@ const most_squares = 250_000.0
 
 pub type WalkingMap { origin: Point, square: F64, columns: Int, rows: Int, to_go: List<F64> }
 
-pub fn WalkingMap.new(plan: Plan) -> WalkingMap {
+pub fn WalkingMap.new(plan: Plan, margin: F64) -> WalkingMap {
   area = plan.area()
   extent = area.extent()
   square = max(finest_square, (extent.x * extent.y / most_squares).sqrt())
@@ -21,7 +21,7 @@ pub fn WalkingMap.new(plan: Plan) -> WalkingMap {
   var map = WalkingMap { origin: area.low, square, columns, rows, to_go }
 
   var is_wall = List.filled(columns * rows, false)
-  for face in plan.faces() {
+  for face in plan.faces(plan.piano.height(), margin) {
     samples = whole(2.0 * face.span().length() / square) + 1
     for i in 0..=samples { is_wall[map.index_of(face.at(F64(i) / F64(samples)))] = true }
   }

@@ -1,9 +1,10 @@
 import ./plan { parse }
 
 fn map_of(lines: Str) -> WalkingMap {
-  WalkingMap(parse("{lines}\npiano 9 by 9\nstart 0,0 0\nend 300,20 0") catch _ {
-    panic("it's valid")
-  })
+  WalkingMap(
+    parse("{lines}\npiano 9 by 9\nstart 0,0 0\nend 300,20 0") catch _ { panic("it's valid") },
+    0.5,
+  )
 }
 
 test "the walk goes round by the doorway, even past a slanting wall" {

@@ -11,7 +11,18 @@ pub const shortest_wall = 1e-6
 // the plan describes it.
 pub data Wall { spine: Segment, thickness: F64, line: Int }
 
-pub data Door { opening: Segment, name: Text, line: Int, height: F64? = none }
+// `lintel` is the wall above the door.
+pub data Door {
+  opening: Segment,
+  name: Text,
+  line: Int,
+  height: F64? = none,
+  lintel: List<Wall> = [],
+}
+
+// What the piano has to keep away from: one segment, or all that's inside several. `line` is where
+// the plan describes it.
+pub data Obstacle { faces: List<Segment>, line: Int }
 
 // The wall runs on past both ends by half its thickness, so that walls meet in square corners.
 pub fn Wall.between(from: Point, to: Point, thickness: F64, line: Int) -> Wall {
@@ -29,14 +40,18 @@ pub fn Wall.faces(self) -> List<Segment> {
   if @thickness == 0.0 { [@spine] } else { sides(@corners()) }
 }
 
-// The gap between this wall and a polygon. It's 0 if they overlap, even if one is inside the other.
-pub fn Wall.gap(self, boundary: [Segment]) -> F64 {
-  faces = @faces()
-  if encloses(boundary, @spine.from) { return 0.0 }
-  if @thickness > 0.0 and boundary.any(side => encloses(faces, side.from)) { return 0.0 }
+pub fn Wall.obstacle(self) -> Obstacle { Obstacle { faces: @faces(), line: @line } }
+
+pub fn Wall.gap(self, boundary: [Segment]) -> F64 { @obstacle().gap(boundary) }
+
+pub fn Obstacle.encloses(self, place: Point) -> Bool { @faces.size > 1 and encloses(@faces, place) }
+
+// The gap between this and a polygon. It's 0 if they overlap, even if one is inside the other.
+pub fn Obstacle.gap(self, boundary: [Segment]) -> F64 {
+  if encloses(boundary, @faces[0].from) or boundary.any(side => @encloses(side.from)) { return 0.0 }
 
   var least = F64.infinity()
-  for face in faces {
+  for face in @faces {
     for side in boundary { least = min(least, face.gap(side)) }
   }
 
@@ -87,4 +102,17 @@ pub fn Wall.cut(self, opening: Segment) -> List<Wall>? {
   }
 
   pieces
+}
+
+// This wall above an opening that's in it. It spans the whole opening, even where the wall stops
+// short. It's none if the opening is too narrow to have a direction.
+pub fn Wall.above(self, opening: Segment) -> Wall? {
+  along = @spine.span().normalize_or_zero()
+  from = @spine.from + along * along.dot(opening.from - @spine.from)
+  to = @spine.from + along * along.dot(opening.to - @spine.from)
+  if distance(from, to) > shortest_wall {
+    Wall { ..self, spine: Segment { from, to } }
+  } else {
+    none
+  }
 }
