@@ -5,7 +5,7 @@ import ./piano { Landmark, letter }
 import ./plan { Plan }
 import ./route { Route }
 import ./search { Attempt, Grid }
-import ./steps { Step, TightestMoment, gap_text, tightest_moment }
+import ./steps { LowestMoment, Step, TightestMoment, gap_text, lowest_moment, tightest_moment }
 
 fn amount(tenths: Int) -> Text { "{from_tenths(tenths.abs())}" }
 
@@ -86,6 +86,10 @@ pub fn tightest_text(moment: TightestMoment) -> Text {
     + "{place_text(moment.squeeze.on_wall)}, {when}."
 }
 
+pub fn headroom_text(moment: LowestMoment) -> Text {
+  "Least headroom: {gap_text(moment.headroom.gap)}, under {moment.headroom.under}, in move {moment.number}."
+}
+
 fn attempt_text(attempt: Attempt) -> Text {
   count = attempt.positions.with_commas()
   outcome = if attempt.ending is :hit_limit {
@@ -139,6 +143,7 @@ pub fn report(plan: Plan, route: Route, steps: [Step], margin: F64) -> Text {
   var lines: List<Text> = [verdict(route)]
   if not route.has_arrived { lines.append(failure_lines(plan, route, margin)) }
   if tightest_moment(plan, steps, margin) is some(moment) { lines.push(tightest_text(moment)) }
+  if lowest_moment(steps) is some(moment) { lines.push(headroom_text(moment)) }
   if not steps.is_empty() {
     lines.push("")
     lines.append(corner_lines(plan))

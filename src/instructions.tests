@@ -89,3 +89,12 @@ test "a doorway's name can't erase an instruction, or turn its numbers round" {
   expect line.starts_with("1. Push it 200 cm east, through a")
   expect not line.char_list().any(char => char.is_unsafe_to_print())
 }
+
+test "a box's least headroom is given if it moves, even with no walls, and a tie goes to the first move" {
+  plan = plan_of("ceiling 240.09\npiano 100 by 50 by 120\nstart 0,0 0\nend 0,0 0")
+  moves: List<Move> = [push(100, 0), push(0, 100)]
+  route = Route { moves, has_arrived: true, attempts: [] }
+  expect report(plan, route, steps_of(plan, moves, 0.5), 0.5).lines()[1]
+    == "Least headroom: 120 cm, under the ceiling, in move 1."
+  expect not report(plan, Route { ..route, moves: [] }, [], 0.5).contains("headroom")
+}

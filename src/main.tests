@@ -299,3 +299,22 @@ test "a piano with no height ignores the others, however low they are" with scen
     },
   )
 }
+
+test "a box is told its least headroom, which is under the lower of a doorway's doors"
+    with scenarios {
+  with_plan(study_text, () => {
+    expect run_command("plan out.svg") == CommandResult {
+      stdout: """
+        The piano goes through in 1 move, with 0 reversals.
+        Tightest moment: 15 cm from the wall at 245,230, in move 1.
+        Least headroom: 78 cm, under the study door, in move 1.
+
+        North is up in the picture, and turns are as seen from above.
+        Mark its corners first: A at 170,25; B at 170,175; C at 230,175; D at 230,25.
+
+        1. Push it 230 cm north, through the study door. Nearest wall: 15 cm.
+
+        """,
+    }
+  })
+}

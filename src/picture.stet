@@ -2,10 +2,10 @@
 import markup
 import ./animation { Animation }
 import ./drawing { View, ink, number, page_width, tight_red }
-import ./instructions { caveat, closest_approach_text, tightest_text, verdict }
+import ./instructions { caveat, closest_approach_text, headroom_text, tightest_text, verdict }
 import ./plan { Plan }
 import ./route { Route }
-import ./steps { Step, tightest_moment }
+import ./steps { Step, lowest_moment, tightest_moment }
 
 const line_height = 22.0
 
@@ -21,6 +21,7 @@ fn summary(plan: Plan, route: Route, steps: [Step], margin: F64) -> List<(Text, 
     lines.push((tightest_text(moment), tight_red))
   }
 
+  if lowest_moment(steps) is some(moment) { lines.push((headroom_text(moment), ink)) }
   lines
 }
 

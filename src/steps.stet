@@ -1,5 +1,6 @@
 // The numbered steps of a route. The instructions and the animation are both made from this list.
 import ./geometry { Segment }
+import ./headroom { Headroom, headroom_in }
 import ./moves { Move, Pose, Push, reached }
 import ./plan { Plan }
 import ./sweep { Squeeze, tightest, tolerance }
@@ -9,6 +10,7 @@ pub data Step {
   from: Pose,
   move: Move,
   squeeze: Squeeze?,     // This is none if there are no walls.
+  headroom: Headroom?,   // This is none unless the piano is a box.
   doorways: List<Text>,  // The names of those that the piano's middle passes through, in order.
 }
 
@@ -40,13 +42,26 @@ pub fn steps_of(plan: Plan, moves: [Move], margin: F64) -> List<Step> {
     )
   }
 
+  claim every step in result {
+    identical(step.headroom, headroom_in(plan, step.from, step.move))
+  }
+
   faces = plan.faces(plan.piano.height(), margin)
   var steps = List<Step>(), from = plan.start
   for i, move in moves {
     invariant identical(from, reached(plan.start, moves, i))
 
     squeeze = tightest(plan.piano, faces, from, move)
-    steps.push(Step { number: i + 1, from, move, squeeze, doorways: doorways_on(plan, from, move) })
+    headroom = headroom_in(plan, from, move)
+    steps.push(Step {
+      number: i + 1,
+      from,
+      move,
+      squeeze,
+      headroom,
+      doorways: doorways_on(plan, from, move),
+    })
+
     from = from.after(move)
   }
 
@@ -92,6 +107,27 @@ pub fn tightest_moment(plan: Plan, steps: [Step], margin: F64) -> TightestMoment
 
   moments = steps.filter_map(step => TightestMoment { step, squeeze: try step.squeeze })
   moments.min_by(moment => moment.squeeze.gap)
+}
+
+pub data LowestMoment { number: Int, headroom: Headroom }
+
+// The least headroom of the whole route, and the first step that has it.
+pub fn lowest_moment(steps: [Step]) -> LowestMoment? {
+  claim every step in steps {
+    if step.headroom is some(headroom) {
+      result is some(moment) and not (headroom.gap < moment.headroom.gap)
+    }
+  }
+
+  claim if result is some(moment) {
+    any step in steps {
+      moment.number == step.number and identical(step.headroom, some(moment.headroom))
+    }
+  }
+
+  moments =
+    steps.filter_map(step => LowestMoment { number: step.number, headroom: try step.headroom })
+  moments.min_by(moment => moment.headroom.gap)
 }
 
 // No two places in a plan are nearly this many centimetres apart.
