@@ -45,9 +45,10 @@ fn Passage.new(piano: Piano, from: Pose, move: Move, wall: Obstacle) -> Passage 
   claim identical(result.from, from) and identical(result.move, move)
 
   // There are enough ticks for the fastest point to travel at most 0.01 cm in each.
-  claim F64(result.ticks) >= move.travel(piano) * 100.0
+  claim F64(result.ticks) >= move.travel(piano.footprint(from.stance)) * 100.0
 
-  travel = (move.travel(piano) * ticks_per_cm).to_int() else panic("a move is finite")
+  travel = (move.travel(piano.footprint(from.stance)) * ticks_per_cm).to_int()
+    else panic("a move is finite")
   Passage { piano, from, move, wall, ticks: travel + 1 }
 }
 
@@ -130,7 +131,7 @@ pub fn is_clear(plan: Plan, moves: [Move], margin: F64) -> Bool {
 
 // Whether a move keeps the margin from the ceiling and from the top of every door.
 fn has_headroom(plan: Plan, from: Pose, move: Move, margin: F64) -> Bool {
-  spec tall = plan.piano.height()
+  spec tall = plan.piano.height(from.stance)
   claim if result { fits_under(plan.ceiling?.height, tall, margin) }
 
   // If any door is too low, the piano keeps away from all of that door's doorway, as from a wall.
@@ -144,7 +145,7 @@ fn has_headroom(plan: Plan, from: Pose, move: Move, margin: F64) -> Bool {
     }
   }
 
-  height = plan.piano.height()
+  height = plan.piano.height(from.stance)
   fits_under(plan.ceiling?.height, height, margin) and plan.doorways.all(doorway => {
     doorway.doors.all(door => fits_under(door.height, height, margin))
       or doorway.lintels()
@@ -169,12 +170,17 @@ pub fn keeps_headroom(plan: Plan, moves: [Move], margin: F64) -> Bool {
   true
 }
 
-// Whether these moves take the piano from the plan's start to within a millimetre of its end.
+// Whether these moves take the piano from the plan's start to within a millimetre of its end, and
+// leave it on its feet.
 pub fn arrives(plan: Plan, moves: [Move]) -> Bool {
   spec stop = reached(plan.start, moves, moves.size)
   claim result
-    == (stop.heading == plan.end.heading and distance(stop.middle, plan.end.middle) <= 0.1)
+    == (stop.stance is :feet
+      and stop.heading == plan.end.heading
+      and distance(stop.middle, plan.end.middle) <= 0.1)
 
   last = plan.start.after_all(moves)
-  last.heading == plan.end.heading and distance(last.middle, plan.end.middle) <= arrival_tolerance
+  last.stance is :feet
+    and last.heading == plan.end.heading
+    and distance(last.middle, plan.end.middle) <= arrival_tolerance
 }

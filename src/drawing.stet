@@ -4,7 +4,7 @@
 import markup
 import ./geometry { Area, Point, Segment, distance, point }
 import ./moves { Pose }
-import ./piano { Piano, letter }
+import ./piano { Footprint, Piano, Stance, letter }
 import ./plan { Plan }
 import ./steps { Step, TightestMoment, gap_text }
 
@@ -17,6 +17,7 @@ pub const route_blue = "#2b6cb0"
 pub const tight_red = "#d1342c"
 const end_green = "#2f855a"
 const closest_orange = "#c46a00"
+const on_end_purple = "#6b3fa0"
 pub const brass = "#e9c46a"
 const floor_cream = "#faf5ea"
 
@@ -91,9 +92,9 @@ fn View.dotted_line(self, points: [Point], color: Str) -> Html {
 }
 
 // The direction from a lettered corner into the piano, halfway between its two sides.
-fn inward_from(piano: Piano, corner: Point) -> Point {
+fn inward_from(footprint: Footprint, corner: Point) -> Point {
   var inward = point(0.0, 0.0)
-  for side in piano.sides {
+  for side in footprint.sides {
     if side.from == corner { inward += side.span().normalize_or_zero() }
     if side.to == corner { inward -= side.span().normalize_or_zero() }
   }
@@ -103,26 +104,36 @@ fn inward_from(piano: Piano, corner: Point) -> Point {
 
 // Where on the piano a corner's letter goes. It stays well short of halfway to any other lettered
 // corner, or else a slim piano in a large plan would seem to have its letters swapped.
-fn View.letter_place(self, piano: Piano, corner: Point) -> Point {
+fn View.letter_place(self, footprint: Footprint, corner: Point) -> Point {
   var inset = min(16.0 / @scale, corner.length() / 2.0)
-  for other in piano.handles {
+  for other in footprint.handles {
     if other.landmark is :corner(_) and other.at != corner {
       inset = min(inset, 0.4 * distance(corner, other.at))
     }
   }
 
-  corner + inward_from(piano, corner) * inset
+  corner + inward_from(footprint, corner) * inset
+}
+
+fn color_of(stance: Stance) -> Str {
+  if stance is :feet { ink } else { on_end_purple }
 }
 
 pub fn View.piano(self, piano: Piano, pose: Pose) -> Html {
+  footprint = piano.footprint(pose.stance)
   var marks: List<Html> = [@dot(pose.middle, 2.0, brass, "none")]
-  for handle in piano.handles {
+  for handle in footprint.handles {
     :corner(corner) = handle.landmark else continue
-    place = pose.place(@letter_place(piano, handle.at))
+    place = pose.place(@letter_place(footprint, handle.at))
     marks.push(@label(place, "{letter(corner)}", brass, "none"))
   }
 
-  "<polygon class='piano' points='{points_text(pose.outline(piano))}' fill='{ink}'/>{marks}\n"
+  if pose.stance is not :feet {
+    marks.push(@label(pose.middle + point(0.0, 11.0 / @scale), "on end", "white", on_end_purple))
+  }
+
+  fill = color_of(pose.stance)
+  "<polygon class='piano' points='{points_text(pose.outline(piano))}' fill='{fill}'/>{marks}\n"
 }
 
 pub fn View.floor_plan(self, plan: Plan) -> List<Html> {

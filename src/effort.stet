@@ -3,7 +3,7 @@
 // Effort is counted in the search's units, which are centimetres of pushing in the open.
 import ./geometry { Area, Segment }
 import ./moves { Momentum, Move, Pose }
-import ./piano { Piano }
+import ./piano { Piano, Stance }
 import ./plan { Plan }
 import ./search { comfortable_gap, reversal_cost }
 import ./sweep { Sweep, keeps_margin }
@@ -16,12 +16,17 @@ const fraction_cost = 4.0  // for a number that isn't whole
 // tight corner until about two thirds of the best possible gap is reached.
 const crowding_cost = 6000.0
 
-pub type Judge { pub readonly piano: Piano, faces: List<Segment>, area: Area, margin: F64 }
+pub type Judge {
+  pub readonly piano: Piano,
+  faces: List<List<Segment>>,  // There's a list for each stance.
+  area: Area,
+  margin: F64,
+}
 
 pub fn Judge.new(plan: Plan, margin: F64) -> Judge {
   Judge {
     piano: plan.piano,
-    faces: plan.faces(plan.piano.height(), margin),
+    faces: Stance.all.map(stance => plan.faces(plan.piano.height(stance), margin)),
     area: plan.area(),
     margin,
   }
@@ -41,11 +46,13 @@ fn awkwardness(move: Move) -> F64 {
 }
 
 // The effort of these moves if there were no walls. It's quick, so it rules most ideas out first.
-fn Judge.effort_in_the_open(self, before: Momentum, moves: [Move]) -> F64 {
-  var momentum = before, effort = 0.0
+fn Judge.effort_in_the_open(self, before: Progress, moves: [Move]) -> F64 {
+  var momentum = before.momentum, effort = 0.0
   for move in moves {
     if move.is_empty() { continue }
-    effort += instruction_cost + move.travel(@piano) + awkwardness(move)
+    effort += instruction_cost
+      + move.travel(@piano.footprint(before.pose.stance))
+      + awkwardness(move)
     if momentum.is_reversed_by(move) { effort += reversal_cost }
     momentum = momentum.after(move)
   }
@@ -59,7 +66,7 @@ fn crowding(gap: F64) -> F64 { crowding_cost / (gap + 0.5).powi(2) }
 // effort reaches `budget`.
 pub fn Judge.try_moves(self, from: Progress, moves: [Move], budget: F64) -> Progress? {
   var progress = from
-  progress.effort += @effort_in_the_open(from.momentum, moves)
+  progress.effort += @effort_in_the_open(from, moves)
   horizon = @margin + comfortable_gap
   for move in moves {
     if move.is_empty() { continue }
@@ -68,7 +75,7 @@ pub fn Judge.try_moves(self, from: Progress, moves: [Move], budget: F64) -> Prog
     if not @area.has(next.middle) { return none }
 
     sweep = Sweep(@piano, progress.pose, move)
-    for face in @faces {
+    for face in @faces[Int(progress.pose.stance)] {
       approach = sweep.approach(face, horizon) else continue
       if not keeps_margin(approach.gap, @margin) { return none }
       progress.effort += crowding(approach.gap) - crowding(horizon)

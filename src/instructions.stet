@@ -116,7 +116,7 @@ fn failure_lines(plan: Plan, route: Route, margin: F64) -> List<Text> {
 
 // Says where the lettered corners are, so that the helpers can mark them before they begin.
 fn corner_lines(plan: Plan) -> List<Text> {
-  corners = plan.piano.handles.filter_map(handle => {
+  corners = plan.piano.on_feet.handles.filter_map(handle => {
     :corner(corner) = handle.landmark else return none
     "{letter(corner)} at {place_text(plan.start.place(handle.at))}"
   })

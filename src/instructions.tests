@@ -12,7 +12,7 @@ fn attempt(step: Int, ending: Ending) -> Attempt {
 
 test "the report of a route that goes through" {
   plan = plan_of(two_rooms_text("door 200,30.04 200,100 the study door"))
-  handles = plan.piano.handles
+  handles = plan.piano.on_feet.handles
   moves: List<Move> = [
     push(2000, 0),
     push(-5, 1000),
@@ -59,7 +59,10 @@ test "with no lettered corners, the middle follows the line about north, even if
   outline = List.filled_by(24, i => direction(F64(i * 15).to_radians()) * 40.0)
   drum = outline.map(corner => "{corner.x},{corner.y}").join(" ")
   plan = plan_of("piano {drum}\nstart -0.04,12.46 30\nend 500,0 0")
-  moves: List<Move> = [push(1000, 0), :pivot(Pivot { handle: plan.piano.handles[0], turn: -300 })]
+  moves: List<Move> = [
+    push(1000, 0),
+    :pivot(Pivot { handle: plan.piano.on_feet.handles[0], turn: -300 }),
+  ]
   route = Route { moves, has_arrived: each(true, false), attempts: [attempt(50, :ran_out)] }
   expect report(plan, route, steps_of(plan, moves, 0.5), 0.5).ends_with("""
 

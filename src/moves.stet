@@ -3,7 +3,7 @@
 // A move's amounts are whole tenths of a centimetre or a degree. So the numbers that the helpers
 // read, the ones that are animated and the ones that are checked against the walls are the same.
 import ./geometry { Point, direction, point }
-import ./piano { Handle, Piano }
+import ./piano { Footprint, Handle, Piano, Stance }
 
 pub const full_turn = 3600
 
@@ -29,7 +29,7 @@ pub fn turn_between(from: Heading, to: Heading) -> Int {
   if turn > full_turn / 2 { turn - full_turn } else { turn }
 }
 
-pub data Pose { middle: Point, heading: Heading }
+pub data Pose { middle: Point, heading: Heading, stance: Stance = :feet }
 
 // Where on the floor a point of the piano is.
 pub fn Pose.place(self, on_piano: Point) -> Point {
@@ -38,7 +38,7 @@ pub fn Pose.place(self, on_piano: Point) -> Point {
 
 pub fn Pose.outline(self, piano: Piano) -> List<Point> {
   facing = direction(radians(@heading))
-  piano.outline.map(corner => @middle + corner.rotate(facing))
+  piano.footprint(@stance).outline.map(corner => @middle + corner.rotate(facing))
 }
 
 pub data Push { east: Int, north: Int }
@@ -63,10 +63,10 @@ pub fn Move.is_empty(self) -> Bool {
 }
 
 // How far the fastest point of the piano travels.
-pub fn Move.travel(self, piano: Piano) -> F64 {
+pub fn Move.travel(self, footprint: Footprint) -> F64 {
   match self {
     :push(push) => push.shift().length()
-    :pivot(pivot) => piano.reach(pivot.handle.at) * radians(pivot.turn).abs()
+    :pivot(pivot) => footprint.reach(pivot.handle.at) * radians(pivot.turn).abs()
   }
 }
 
@@ -76,7 +76,7 @@ pub fn Pose.after(self, move: Move) -> Pose {
     :pivot(pivot) => {
       held = @place(pivot.handle.at)
       heading = heading_of(@heading + pivot.turn)
-      Pose { middle: held - pivot.handle.at.rotate(direction(radians(heading))), heading }
+      Pose { ..self, middle: held - pivot.handle.at.rotate(direction(radians(heading))), heading }
     }
   }
 }
@@ -115,7 +115,7 @@ pub fn Pose.place_during(self, on_piano: Point, move: Move, fraction: F64) -> Po
 }
 
 pub fn Pose.outline_during(self, piano: Piano, move: Move, fraction: F64) -> List<Point> {
-  piano.outline.map(corner => @place_during(corner, move, fraction))
+  piano.footprint(@stance).outline.map(corner => @place_during(corner, move, fraction))
 }
 
 // The latest push and the latest turn, which decide whether the next move is a reversal.

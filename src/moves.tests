@@ -9,7 +9,7 @@ const origin = Pose { middle: point(0.0, 0.0), heading: 0 }
 
 test "a pivot keeps its corner still, and a positive turn is anticlockwise" {
   upright = Piano.rectangle(150.0, 60.0)
-  swing: Move = :pivot(Pivot { handle: upright.handles[1], turn: 900 })
+  swing: Move = :pivot(Pivot { handle: upright.on_feet.handles[1], turn: 900 })
   pose = origin.after(swing)
   expect pose.heading == 900
   expect distance(pose.outline(upright)[0], point(-75.0, 30.0)) < 1e-9
@@ -30,18 +30,18 @@ test "a move runs from its pose to the next one, and no corner outruns its trave
   upright = Piano.rectangle(150.0, 60.0)
   from = Pose { middle: point(30.0, -70.0), heading }
   move: Move = if handle is some(index) {
-    :pivot(Pivot { handle: upright.handles[index], turn: first })
+    :pivot(Pivot { handle: upright.on_feet.handles[index], turn: first })
   } else {
     push(first, second)
   }
 
   frames = 50
-  for i, corner in upright.outline {
+  for i, corner in upright.on_feet.outline {
     path = List.filled_by(frames + 1, at => from.place_during(corner, move, F64(at) / F64(frames)))
     expect distance(path[0], from.outline(upright)[i]) < 1e-9
     expect distance(path[frames], from.after(move).outline(upright)[i]) < 1e-9
     for at in 0..frames {
-      expect distance(path[at], path[at + 1]) <= move.travel(upright) / F64(frames) + 1e-9
+      expect distance(path[at], path[at + 1]) <= move.travel(upright.on_feet) / F64(frames) + 1e-9
     }
   }
 }
@@ -64,7 +64,7 @@ test "tidying joins what's in line, and drops what cancels" {
 type Few = Int where -2 <= it <= 2
 
 test "tidying doesn't change where the piano ends up" (choices: List<(Bool, Few, Few)>) {
-  handles = Piano.rectangle(150.0, 60.0).handles
+  handles = Piano.rectangle(150.0, 60.0).on_feet.handles
   moves = choices.map(((is_push, a, b)) => if is_push {
     push(a * 10, b * 10)
   } else {

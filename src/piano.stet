@@ -18,16 +18,25 @@ pub data Handle { landmark: Landmark, at: Point }
 
 pub const middle = Handle { landmark: :middle, at: point(0.0, 0.0) }
 
-// A piano that's a plain box. Only a box has a height.
-pub type Cuboid { pub readonly height: F64 }
-
-pub type Piano {
+// What the piano covers on the floor.
+pub type Footprint {
   // The origin is the piano's middle, which is the middle of the rectangle around its outline.
   pub readonly outline: List<Point>,
   pub readonly sides: List<Segment>,
   pub readonly handles: List<Handle>,
-  pub readonly box: Cuboid? = none,
 }
+
+// What the piano stands on.
+pub table Stance | text: Str {
+  feet           | "its feet"
+  end_bc         | "end BC"
+  end_da         | "end DA"
+}
+
+// A piano that's a plain box. Only a box has a height, or can stand on end.
+pub type Cuboid { length: F64, height: F64, on_bc: Footprint, on_da: Footprint }
+
+pub type Piano { pub readonly on_feet: Footprint, pub readonly box: Cuboid? = none }
 
 pub table OutlineProblem | message: Str {
   too_few_corners        | "the piano's outline needs at least three different corners"
@@ -35,7 +44,10 @@ pub table OutlineProblem | message: Str {
 }
 
 // The corners may run in either direction, and the first may be repeated at the end.
-pub fn Piano.new(corners: [Point]) -> Piano {
+pub fn Piano.new(corners: [Point]) -> Piano { Piano { on_feet: Footprint(corners, "ABCDEFGH") } }
+
+// The corners that are lettered take these letters, in order.
+fn Footprint.new(corners: [Point], letters: Str) -> Footprint {
   var distinct_corners = copy corners
   distinct_corners.dedup()
   if distinct_corners.size > 1 and distinct_corners.first() == distinct_corners.last() {
@@ -47,7 +59,7 @@ pub fn Piano.new(corners: [Point]) -> Piano {
 
   center = Area.around(distinct_corners).middle()
   outline = distinct_corners.map(corner => corner - center)
-  Piano { outline, sides: sides(outline), handles: handles_of(outline) }
+  Footprint { outline, sides: sides(outline), handles: handles_of(outline, letters) }
 }
 
 // At an angle of 0 its length runs east, and corner A is at the north-west.
@@ -55,23 +67,42 @@ pub fn Piano.rectangle(length: F64, depth: F64) -> Piano {
   Piano([point(0.0, depth), point(length, depth), point(length, 0.0), point(0.0, 0.0)])
 }
 
+// Its top corners are E above A, F above B, G above C and H above D. On end, its old top faces away
+// from where it stood.
 pub fn Piano.cuboid(length: F64, depth: F64, height: F64) -> Piano {
-  Piano { ..Piano.rectangle(length, depth), box: Cuboid { height } }
+  end = [point(0.0, depth), point(0.0, 0.0), point(height, 0.0), point(height, depth)]
+  on_bc = Footprint(end, "BCGF")
+  on_da = Footprint(end.map(corner => -corner), "DAEH")
+  Piano { ..Piano.rectangle(length, depth), box: Cuboid { length, height, on_bc, on_da } }
 }
 
-pub fn Piano.height(self) -> F64? { @box?.height }
+pub fn Piano.footprint(self, stance: Stance) -> read Footprint {
+  if stance is :feet { return @on_feet }
+  box = @box else panic("only a box stands on end")
+  if stance is :end_bc { box.on_bc } else { box.on_da }
+}
+
+pub fn Piano.height(self, stance: Stance) -> F64? {
+  box = try @box
+  if stance is :feet { box.height } else { box.length }
+}
+
+// The longest distance across the piano, however it stands.
+pub fn Piano.diameter(self) -> F64 {
+  box = @box else return @on_feet.diameter()
+  max(@on_feet.diameter(), box.on_bc.diameter())
+}
 
 // The distance from a point on the piano to its farthest corner.
-pub fn Piano.reach(self, from: Point) -> F64 {
+pub fn Footprint.reach(self, from: Point) -> F64 {
   var farthest = 0.0
   for corner in @outline { farthest = max(farthest, (corner - from).length_squared()) }
   farthest.sqrt()
 }
 
-pub fn Piano.radius(self) -> F64 { @reach(middle.at) }
+pub fn Footprint.radius(self) -> F64 { @reach(middle.at) }
 
-// The longest distance across the piano.
-pub fn Piano.diameter(self) -> F64 {
+fn Footprint.diameter(self) -> F64 {
   @outline.map(corner => @reach(corner)).max() else panic("a piano has corners")
 }
 
@@ -106,18 +137,19 @@ fn lettered_corners(outline: [Point]) -> List<Int> {
 }
 
 // The piano's middle, its lettered corners, and the middle of each straight side between two.
-fn handles_of(outline: [Point]) -> List<Handle> {
+fn handles_of(outline: [Point], letters: Str) -> List<Handle> {
   corners = lettered_corners(outline)
+  names: List<Corner> = letters.bytes.map(each => Int(each - 'A'))
   var handles: List<Handle> = [middle]
   for corner, i in corners {
-    handles.push(Handle { landmark: :corner(corner), at: outline[i] })
+    handles.push(Handle { landmark: :corner(names[corner]), at: outline[i] })
   }
 
   for corner, i in corners {
     next = (corner + 1) % corners.size
     if corners[next] == (i + 1) % outline.size {
       halfway = outline[i].mix(outline[corners[next]], 0.5)
-      handles.push(Handle { landmark: :side(corner, next), at: halfway })
+      handles.push(Handle { landmark: :side(names[corner], names[next]), at: halfway })
     }
   }
 

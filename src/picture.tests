@@ -6,7 +6,7 @@ fn picture_of(door_name: Str) -> Text {
   plan = plan_of(two_rooms_text("door 200,10 200,110 {door_name}"))
   moves: List<Move> = [
     :push(Push { east: 2000, north: 5 }),
-    :pivot(Pivot { handle: plan.piano.handles[1], turn: 225 }),
+    :pivot(Pivot { handle: plan.piano.on_feet.handles[1], turn: 225 }),
   ]
 
   picture(plan, Route { moves, has_arrived: true, attempts: [] }, steps_of(plan, moves, 0.5), 0.5)

@@ -20,7 +20,7 @@ test "reads walls, doors, comments and poses, in any order" {
     """)
   expect plan.walls.size == 3 and plan.faces(none, 0.5).size == 12
   expect plan.doorways[0].name() == "the study door"
-  expect plan.piano.outline[0] == point(-75.0, -30.0)
+  expect plan.piano.on_feet.outline[0] == point(-75.0, -30.0)
   expect plan.start == Pose { middle: point(100.0, 50.0), heading: 2700 }
   expect plan.end.heading == 225
   expect plan.area().has(point(405.0, 305.0)) and not plan.area().has(point(406.0, 0.0))

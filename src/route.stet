@@ -52,7 +52,7 @@ fn grids_for(plan: Plan, settings: Settings) -> List<Grid> {
 spec fn is_cramped(plan: Plan, pose: Pose, margin: F64) -> Bool {
   boundary = sides(pose.outline(plan.piano))
   plan.walls.any(wall => not keeps_margin(wall.gap(boundary), margin))
-    or plan.low_lintels(plan.piano.height(), margin)
+    or plan.low_lintels(plan.piano.height(pose.stance), margin)
       .any(lintel => not keeps_margin(lintel.gap(boundary), margin))
 }
 
@@ -61,7 +61,7 @@ fn check_standing(plan: Plan, pose: Pose, which: Str, margin: F64) {
 
   boundary = sides(pose.outline(plan.piano))
   check_gaps(plan.walls.map(wall => wall.obstacle()), "this wall", boundary, which, margin)
-  lintels = plan.low_lintels(plan.piano.height(), margin)
+  lintels = plan.low_lintels(plan.piano.height(pose.stance), margin)
   check_gaps(lintels, "this door, whose doorway is too low for it", boundary, which, margin)
 }
 
@@ -84,7 +84,7 @@ fn check_gaps(obstacles: [Obstacle], what: Str, boundary: [Segment], which: Str,
 
 fn check_ceiling(plan: Plan, margin: F64) {
   ceiling = plan.ceiling else return
-  if fits_under(ceiling.height, plan.piano.height(), margin) { return }
+  if fits_under(ceiling.height, plan.piano.height(:feet), margin) { return }
   fail Mistake {
     line: ceiling.line,
     message: "the piano doesn't fit under this ceiling. It needs a gap of {margin} cm (--margin)",
@@ -103,7 +103,7 @@ pub fn find_route(plan: Plan, settings: Settings) -> Route {
     == (is_cramped(plan, plan.start, settings.margin)
       or is_cramped(plan, plan.end, settings.margin)
       or (plan.ceiling is some(ceiling)
-        and not fits_under(ceiling.height, plan.piano.height(), settings.margin)))
+        and not fits_under(ceiling.height, plan.piano.height(:feet), settings.margin)))
 
   // There's always a grid to report, and the route has arrived just when one of them got through.
   claim if succeeds {

@@ -123,10 +123,10 @@ fn Search.new(plan: Plan, walk: WalkingMap, grid: Grid, margin: F64) -> Search {
     grid,
     margin,
     area: plan.area(),
-    radius: plan.piano.radius(),
+    radius: plan.piano.on_feet.radius(),
     facings: headings.map(heading => direction(radians(heading))),
     headings,
-    near: Surroundings(plan.piano, plan.faces(plan.piano.height(), margin), horizon),
+    near: Surroundings(plan.piano, :feet, plan.faces(plan.piano.height(:feet), margin), horizon),
   }
 
   start = state.node_at(Cell { east: 0, north: 0, heading: 0 })
@@ -225,7 +225,7 @@ fn Search.try_step(edit self, from_node: Int, cell: Cell) {
   if to.is_settled or not keeps_margin(to.gap, @margin) { return }
 
   move = @move_between(from.cell, cell)
-  travel = move.travel(@plan.piano)
+  travel = move.travel(@near.footprint)
   crowding = max(1.0 - (to.gap - @margin) / comfortable_gap, 0.0)
   var cost = from.cost + travel * (1.0 + crowding_cost * crowding * crowding)
   if from.momentum.is_reversed_by(move) { cost += reversal_cost }

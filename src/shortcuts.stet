@@ -3,7 +3,7 @@
 // It marks waypoints along the route, and finds the least effort to reach each from an earlier one.
 import ./effort { Judge, Progress }
 import ./moves { Move, Pivot, Pose, Push, tidy, turn_between }
-import ./piano { Handle }
+import ./piano { Handle, middle }
 
 // A move has a waypoint for each so many centimetres, up to the most pieces.
 const waypoint_spacing = 8.0
@@ -11,6 +11,8 @@ const most_pieces = 8
 
 // A shortcut skips at most this many waypoints. Later passes join what's left.
 const longest_shortcut = 48
+
+const just_the_middle = [middle]
 
 // The first `done` of a move's `pieces`.
 fn part_of(move: Move, done: Int, pieces: Int) -> Move {
@@ -27,7 +29,10 @@ fn part_of(move: Move, done: Int, pieces: Int) -> Move {
 fn waypoints(judge: Judge, start: Pose, moves: [Move], goal: Pose) -> List<Pose> {
   var poses = List<Pose>(), from = start
   for move in moves {
-    pieces = (move.travel(judge.piano) / waypoint_spacing).to_int_clamped(1, most_pieces)
+    pieces = (move.travel(judge.piano.footprint(from.stance)) / waypoint_spacing).to_int_clamped(
+      1,
+      most_pieces,
+    )
     poses.push(from)
     for done in 1..pieces { poses.push(from.after(part_of(move, done, pieces))) }
     from = from.after(move)
@@ -55,14 +60,15 @@ fn connections(from: Pose, to: Pose, handles: [Handle]) -> List<[Move; 2]> {
 // The best known way to a waypoint: from an earlier one, by these moves.
 data Arrival { progress: Progress, previous: Int, moves: [Move; 2] }
 
-// Another route from `start` to `goal`, which pivots only around these handles. Pushes are rounded,
-// so it can miss a waypoint by a fraction of a millimetre, and where that matters it may be none.
+// Another route from `start` to `goal`, which may be kept to pivots around the middle. Pushes are
+// rounded, so it can miss a waypoint by a fraction of a millimetre, and where that matters it may
+// be none.
 pub fn shortcut(
   judge: Judge,
   start: Pose,
   moves: [Move],
   goal: Pose,
-  handles: [Handle],
+  only_middle: Bool,
 ) -> List<Move>? {
   poses = waypoints(judge, start, moves, goal)
   var arrivals: List<Arrival?> = [none]
@@ -73,6 +79,12 @@ pub fn shortcut(
         Progress { pose: start }
       } else {
         arrivals[previous]?.progress else continue
+      }
+
+      handles = if only_middle {
+        just_the_middle[..]
+      } else {
+        judge.piano.footprint(from.pose.stance).handles[..]
       }
 
       for way in connections(from.pose, poses[index], handles) {

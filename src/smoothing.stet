@@ -1,7 +1,6 @@
 // Turns the search's many small steps into a few simple pushes and pivots.
 import ./effort { Judge, Progress }
 import ./moves { Move, tidy }
-import ./piano { middle }
 import ./plan { Plan }
 import ./shortcuts { shortcut }
 import ./tweaks { tweak }
@@ -19,8 +18,8 @@ pub fn smooth(plan: Plan, rough: [Move], margin: F64) -> List<Move> {
     effort_before = judge.effort(start, moves)
 
     // Pivots around the middle stay on the search's grid, so they fit where rounding wouldn't.
-    shorter = shortcut(judge, plan.start, moves, goal, plan.piano.handles)
-      else shortcut(judge, plan.start, moves, goal, [middle])
+    shorter = shortcut(judge, plan.start, moves, goal, only_middle: false)
+      else shortcut(judge, plan.start, moves, goal, only_middle: true)
     if shorter is some(found) and judge.effort(start, found) < effort_before { moves = found }
     moves = tweak(judge, plan.start, moves, goal)
 

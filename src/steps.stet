@@ -38,7 +38,12 @@ pub fn steps_of(plan: Plan, moves: [Move], margin: F64) -> List<Step> {
   claim every step in result {
     identical(
       step.squeeze,
-      tightest(plan.piano, plan.faces(plan.piano.height(), margin), step.from, step.move),
+      tightest(
+        plan.piano,
+        plan.faces(plan.piano.height(step.from.stance), margin),
+        step.from,
+        step.move,
+      ),
     )
   }
 
@@ -46,11 +51,11 @@ pub fn steps_of(plan: Plan, moves: [Move], margin: F64) -> List<Step> {
     identical(step.headroom, headroom_in(plan, step.from, step.move))
   }
 
-  faces = plan.faces(plan.piano.height(), margin)
   var steps = List<Step>(), from = plan.start
   for i, move in moves {
     invariant identical(from, reached(plan.start, moves, i))
 
+    faces = plan.faces(plan.piano.height(from.stance), margin)
     squeeze = tightest(plan.piano, faces, from, move)
     headroom = headroom_in(plan, from, move)
     steps.push(Step {
@@ -101,7 +106,7 @@ pub fn tightest_moment(plan: Plan, steps: [Step], margin: F64) -> TightestMoment
   if steps.is_empty() {
     standing: Move = :push(Push { east: 0, north: 0 })
     squeeze =
-      try tightest(plan.piano, plan.faces(plan.piano.height(), margin), plan.start, standing)
+      try tightest(plan.piano, plan.faces(plan.piano.height(:feet), margin), plan.start, standing)
     return TightestMoment { step: none, squeeze }
   }
 

@@ -54,7 +54,7 @@ fn gap_during(plan: Plan, step: Step, fraction: F64) -> F64 {
 test "among several walls, no frame of a route is tighter than the marked moment" (seed: u32) {
   var rng = random.new(seed)
   plan = scattered_walls(edit rng)
-  handles = plan.piano.handles
+  handles = plan.piano.on_feet.handles
   var moves = List<Move>()
   for _ in 0..4 {
     moves.push(

@@ -1,7 +1,7 @@
 // Quick answers about the walls near the piano, for a search that asks millions of times.
 import ./geometry { Area, Point, Segment, point }
 import ./moves { Move, Pose }
-import ./piano { Piano }
+import ./piano { Footprint, Piano, Stance }
 import ./sweep { Sweep }
 
 // The floor is divided into patches this many centimetres wide.
@@ -9,6 +9,7 @@ const patch_width = 50.0
 
 pub type Surroundings {
   piano: Piano,
+  pub readonly footprint: Footprint,
   bounds: Area,  // This is the rectangle around the piano, in its own frame.
   faces: List<Segment>,
   horizon: F64,
@@ -17,8 +18,14 @@ pub type Surroundings {
 }
 
 // Faces that are `horizon` or more away from the piano are ignored.
-pub fn Surroundings.new(piano: Piano, faces: [Segment], horizon: F64) -> Surroundings {
-  Surroundings { piano, bounds: Area.around(piano.outline), faces, horizon }
+pub fn Surroundings.new(
+  piano: Piano,
+  stance: Stance,
+  faces: [Segment],
+  horizon: F64,
+) -> Surroundings {
+  footprint = piano.footprint(stance)
+  Surroundings { piano, footprint, bounds: Area.around(footprint.outline), faces, horizon }
 }
 
 // Finds the patch that this place is in, and makes sure that its faces are listed.
@@ -28,7 +35,7 @@ fn Surroundings.visit(edit self, place: Point) -> (Int, Int) {
   row = corner.y.to_int() else panic("a plan's numbers are limited")
   if not @by_patch.has((column, row)) {
     center = (corner + point(0.5, 0.5)) * patch_width
-    range = patch_width * 0.75 + @piano.radius() + @horizon
+    range = patch_width * 0.75 + @footprint.radius() + @horizon
     @by_patch[(column, row)] = @faces.filter(face => face.distance(center) < range)
   }
 
@@ -44,7 +51,7 @@ pub fn Surroundings.gap(edit self, middle: Point, facing: Point) -> F64 {
   for face in @by_patch[patch] {
     seen = Segment { from: (face.from - middle).rotate(undo), to: (face.to - middle).rotate(undo) }
     if @least_possible_gap(seen) >= least { continue }
-    for side in @piano.sides { least = min(least, side.gap(seen)) }
+    for side in @footprint.sides { least = min(least, side.gap(seen)) }
   }
 
   least

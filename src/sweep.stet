@@ -99,15 +99,16 @@ pub type Sweep {
 }
 
 pub fn Sweep.new(piano: Piano, from: Pose, move: Move) -> Sweep {
+  footprint = piano.footprint(from.stance)
   (motion, core, reach) = match move {
     :push(push) => {
       path = Segment { from: from.middle, to: from.middle + push.shift() }
-      (Motion.slide(push.shift()), path, piano.radius())
+      (Motion.slide(push.shift()), path, footprint.radius())
     }
     :pivot(pivot) => {
       center = from.place(pivot.handle.at)
       spin = Spin { center, radians: radians(pivot.turn), turned: direction(radians(pivot.turn)) }
-      (Motion.spin(spin), Segment { from: center, to: center }, piano.reach(pivot.handle.at))
+      (Motion.spin(spin), Segment { from: center, to: center }, footprint.reach(pivot.handle.at))
     }
   }
 

@@ -38,7 +38,7 @@ test "the closed form agrees with measuring many frames" (seed: u32) {
   corners = [(0.0, 0.0), (90.0, 0.0), (90.0, 30.0), (30.0, 30.0), (30.0, 70.0), (0.0, 70.0)]
   sofa = Piano(corners.map(((x, y)) => point(x, y)))
   from = Pose { middle: point(0.0, 0.0), heading: rng.below(24) * 150 }
-  handle = sofa.handles[rng.below(sofa.handles.size)]
+  handle = sofa.on_feet.handles[rng.below(sofa.on_feet.handles.size)]
   move: Move = if rng.chance(0.4) {
     :push(Push.nearest(anywhere(edit rng)))
   } else {
@@ -55,7 +55,7 @@ test "the closed form agrees with measuring many frames" (seed: u32) {
   }
 
   squeeze = tightest(sofa, wall.faces(), from, move) else panic("there's a wall")
-  expect least - move.travel(sofa) / F64(2 * frames) - 1e-9 <= squeeze.gap <= least + 1e-9
+  expect least - move.travel(sofa.on_feet) / F64(2 * frames) - 1e-9 <= squeeze.gap <= least + 1e-9
   at_that_moment = wall.gap(sides(from.outline_during(sofa, move, squeeze.fraction)))
   expect at_that_moment.is_near(squeeze.gap, 1e-6)
 }

@@ -26,7 +26,8 @@ pub fn clips_of(piano: Piano, steps: [Step]) -> List<Clip> {
   var clips = List<Clip>()
   for step in steps {
     shown = last_move_ends(clips)
-    duration = (step.move.travel(piano) * ms_per_cm).to_int_clamped(quickest_move, slowest_move)
+    travel = step.move.travel(piano.footprint(step.from.stance))
+    duration = (travel * ms_per_cm).to_int_clamped(quickest_move, slowest_move)
     begins = shown + reading_pause
     clips.push(Clip { step, shown, begins, ends: begins + duration })
   }

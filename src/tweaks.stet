@@ -114,7 +114,8 @@ fn climb(judge: Judge, from: Progress, stretch: [Move], goal: Point) -> List<Mov
     while has_improved {
       has_improved = false
       for at in 0..stretch.size {
-        for varied in variations(best, at, nudge, judge.piano.handles) {
+        footprint = judge.piano.footprint(from.pose.after_all(best[..at]).stance)
+        for varied in variations(best, at, nudge, footprint.handles) {
           for repaired in repairs(varied, at, goal - from.pose.after_all(varied).middle) {
             progress = judge.try_moves(from, repaired, least - 0.5) else continue
             (best, least, has_improved) = (repaired, progress.effort, true)

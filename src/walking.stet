@@ -21,7 +21,7 @@ pub fn WalkingMap.new(plan: Plan, margin: F64) -> WalkingMap {
   var map = WalkingMap { origin: area.low, square, columns, rows, to_go }
 
   var is_wall = List.filled(columns * rows, false)
-  for face in plan.faces(plan.piano.height(), margin) {
+  for face in plan.faces(plan.piano.height(:feet), margin) {
     samples = whole(2.0 * face.span().length() / square) + 1
     for i in 0..=samples { is_wall[map.index_of(face.at(F64(i) / F64(samples)))] = true }
   }
