@@ -89,6 +89,7 @@ fn Animation.scene(self, clip: Clip) -> Html {
       shapes.push(@view.dot(held, 5.0, brass, ink))
       shapes.push(@playback.spin(from_tenths(pivot.turn), held.x, held.y, clip.begins, clip.ends))
     }
+    :tip(_) => {}
   }
 
   moving: Html = "<g>{shapes}</g>"

@@ -5,7 +5,7 @@
 // point has travelled that far. So the audit measures, moves on by that much, and measures again.
 import ./geometry { distance, sides }
 import ./heights { fits_under }
-import ./moves { Move, Pose, reached, to_tenths }
+import ./moves { Move, Pose, reached, tips_from, to_tenths }
 import ./piano { Piano }
 import ./plan { Plan }
 import ./walls { Obstacle }
@@ -131,7 +131,7 @@ pub fn is_clear(plan: Plan, moves: [Move], margin: F64) -> Bool {
 
 // Whether a move keeps the margin from the ceiling and from the top of every door.
 fn has_headroom(plan: Plan, from: Pose, move: Move, margin: F64) -> Bool {
-  spec tall = plan.piano.height(from.stance)
+  spec tall = move.height(plan.piano, from.stance)
   claim if result { fits_under(plan.ceiling?.height, tall, margin) }
 
   // If any door is too low, the piano keeps away from all of that door's doorway, as from a wall.
@@ -145,7 +145,7 @@ fn has_headroom(plan: Plan, from: Pose, move: Move, margin: F64) -> Bool {
     }
   }
 
-  height = plan.piano.height(from.stance)
+  height = move.height(plan.piano, from.stance)
   fits_under(plan.ceiling?.height, height, margin) and plan.doorways.all(doorway => {
     doorway.doors.all(door => fits_under(door.height, height, margin))
       or doorway.lintels()
@@ -164,6 +164,24 @@ pub fn keeps_headroom(plan: Plan, moves: [Move], margin: F64) -> Bool {
     invariant identical(from, reached(plan.start, moves, i))
 
     if not has_headroom(plan, from, move, margin) { return false }
+    from = from.after(move)
+  }
+
+  true
+}
+
+// Whether the piano tips only as it can from where it stands, and pivots only around what's then on
+// the floor.
+pub fn can_be_made(plan: Plan, moves: [Move]) -> Bool {
+  var from = plan.start
+  for move in moves {
+    is_possible = match move {
+      :push(_) => true
+      :pivot(pivot) => plan.piano.footprint(from.stance).handles.has(pivot.handle)
+      :tip(tip) => tips_from(plan.piano, from.stance).has(tip)
+    }
+
+    if not is_possible { return false }
     from = from.after(move)
   }
 

@@ -1,5 +1,5 @@
 import ./moves { Pivot, Push }
-import ./piano { middle }
+import ./piano { Stance, middle }
 import ./plan { parse }
 
 fn plan_with(wall: Str) -> Plan {
@@ -71,4 +71,43 @@ test "a push is caught if it's under a door or a ceiling that's too low, or near
       """)
     expect keeps_headroom(plan, [push(1000, 0), push(east - 1000, 0)], 0.5) == expected
   }
+}
+
+// The box starts at the origin, and a tip onto end BC covers from -40 to 100, and is 100 tall.
+fn box_plan(lines: Str) -> Plan {
+  parse("{lines}\npiano 80 by 50 by 60\nstart 0,0 0\nend 70,0 0") catch _ { panic("it's valid") }
+}
+
+fn tip(from: Stance) -> Move { :tip(tips_from(box_plan("ceiling 240").piano, from)[0]) }
+
+test "a tip is caught if it comes down on a post, or too near a wall" {
+  for (wall, expected) in [
+    ("70,0 71,0", false),
+    ("100.4,-9 100.4,9", false),
+    ("100.5,-9 100.5,9", true),
+  ] {
+    expect is_clear(box_plan("ceiling 240\nwall {wall}"), [tip(:feet)], 0.5) == expected
+  }
+}
+
+test "a tip is caught if there's room overhead before and after it, but not halfway" {
+  (top, expected) = each((100.5, true), (100.4, false))
+  overhead = each(
+    "ceiling {top}",
+    "ceiling 240\nwall 70,-99 70,99\ndoor 70,-50 70,50 high {top}",
+    "ceiling 240\nwall 0,-99 0,99 thick 400\ndoor 0,-50 0,50 high {top}",
+  )
+  expect keeps_headroom(box_plan(overhead), [tip(:feet)], 0.5) == expected
+}
+
+test "a box tips back only over the same edge, pivots only on the floor, and arrives on its feet" {
+  plan = box_plan("ceiling 240")
+  around_a: Move = :pivot(Pivot { handle: plan.piano.on_feet.handles[1], turn: 10 })
+  expect can_be_made(plan, [tip(:feet), tip(:end_bc), around_a])
+  for move in [tip(:feet), tip(:end_da), around_a] {
+    expect not can_be_made(plan, [tip(:feet), move])
+  }
+
+  expect not can_be_made(plan_with("500,0 500,9"), [tip(:feet)])
+  expect not arrives(plan, [tip(:feet)]) and arrives(plan, [tip(:feet), push(700, 0), tip(:end_bc)])
 }

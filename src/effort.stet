@@ -12,6 +12,9 @@ const instruction_cost = 150.0
 const slanting_push_cost = 25.0
 const fraction_cost = 4.0  // for a number that isn't whole
 
+// This is far more than any way round would cost.
+const tip_cost = 1e6
+
 // Passing a face costs this, over the square of the gap. That makes it worth adding moves to a
 // tight corner until about two thirds of the best possible gap is reached.
 const crowding_cost = 6000.0
@@ -42,6 +45,7 @@ fn awkwardness(move: Move) -> F64 {
       slant + fraction_cost * F64([push.east, push.north].count(tenths => tenths % 10 != 0))
     }
     :pivot(pivot) => if pivot.turn % 10 != 0 { fraction_cost } else { 0.0 }
+    :tip(_) => tip_cost
   }
 }
 

@@ -30,7 +30,7 @@ fn passes_beneath(piano: Piano, from: Pose, move: Move, doorway: Doorway) -> Boo
 // The least headroom in a move. Ties go to the ceiling, and then to the plan's order.
 pub fn headroom_in(plan: Plan, from: Pose, move: Move) -> Headroom? {
   // A box always has one. It's no more than under the ceiling, or any doorway that it's beneath.
-  spec tall = plan.piano.height(from.stance)
+  spec tall = move.height(plan.piano, from.stance)
   claim (result is none) == (tall is none)
   claim if result is some(least) and tall is some(height) {
     not (Headroom(plan.ceiling?.height, height, "").gap < least.gap)
@@ -41,7 +41,7 @@ pub fn headroom_in(plan: Plan, from: Pose, move: Move) -> Headroom? {
       }
   }
 
-  height = try plan.piano.height(from.stance)
+  height = try move.height(plan.piano, from.stance)
   var overhead: List<Headroom> = [Headroom(plan.ceiling?.height, height, "the ceiling")]
   for doorway in plan.doorways {
     if passes_beneath(plan.piano, from, move, doorway) {

@@ -1,6 +1,6 @@
 // What the helpers read: a verdict, the numbered instructions and the tightest moment.
 import ./geometry { Point, distance }
-import ./moves { Pivot, Push, count_reversals, from_tenths, turn_between }
+import ./moves { Pivot, Push, Tip, count_reversals, count_tips, from_tenths, turn_between }
 import ./piano { Landmark, letter }
 import ./plan { Plan }
 import ./route { Route }
@@ -34,11 +34,16 @@ fn pivot_text(pivot: Pivot) -> Text {
   "Pivot it {amount(pivot.turn)}° {way} around {landmark_text(pivot.handle.landmark)}"
 }
 
+fn tip_text(tip: Tip) -> Text {
+  "Tip it {if tip.to is :feet { "back onto" } else { "onto" }} {tip.to.text}"
+}
+
 // The animation shows this same sentence while it makes the move.
 pub fn instruction(step: Step) -> Text {
   action = match step.move {
     :push(push) => push_text(push)
     :pivot(pivot) => pivot_text(pivot)
+    :tip(tip) => tip_text(tip)
   }
 
   if step.doorways.is_empty() { return "{step.number}. {action}." }
@@ -62,7 +67,9 @@ pub fn verdict(route: Route) -> Text {
   if route.has_arrived {
     moves = route.moves.size.with_noun("move", "moves")
     reversals = count_reversals(route.moves).with_noun("reversal", "reversals")
-    return "The piano goes through in {moves}, with {reversals}."
+    tips = count_tips(route.moves)
+    and_tips: Text = if tips > 0 { " and {tips.with_noun("tip", "tips")}" } else { "" }
+    return "The piano goes through in {moves}, with {reversals}{and_tips}."
   }
 
   finest = route.attempts.last() else panic("there's always a grid")
@@ -132,6 +139,8 @@ fn middle_line(plan: Plan, steps: [Step]) -> Text? {
   if is_needed { "Its middle is at {place_text(plan.start.middle)}." } else { none }
 }
 
+const top_corners_line = "Mark its top corners too: E above A; F above B; G above C; H above D."
+
 fn step_line(step: Step) -> Text {
   squeeze = step.squeeze else return instruction(step)
   "{instruction(step)} Nearest wall: {gap_text(squeeze.gap)}."
@@ -148,6 +157,7 @@ pub fn report(plan: Plan, route: Route, steps: [Step], margin: F64) -> Text {
     lines.push("")
     lines.append(corner_lines(plan))
     if middle_line(plan, steps) is some(line) { lines.push(line) }
+    if count_tips(route.moves) > 0 { lines.push(top_corners_line) }
     lines.push("")
     lines.append(steps.map(step_line))
   }

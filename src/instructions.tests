@@ -1,5 +1,5 @@
 import ./geometry { direction }
-import ./moves { Move }
+import ./moves { Move, tips_from }
 import ./samples { plan_of, two_rooms_text }
 import ./search { Ending }
 import ./steps { steps_of }
@@ -100,4 +100,37 @@ test "a box's least headroom is given if it moves, even with no walls, and a tie
   expect report(plan, route, steps_of(plan, moves, 0.5), 0.5).lines()[1]
     == "Least headroom: 120 cm, under the ceiling, in move 1."
   expect not report(plan, Route { ..route, moves: [] }, [], 0.5).contains("headroom")
+}
+
+test "the report of a route with tips" {
+  plan = plan_of(
+    "wall 0,0 900,0 900,900\nceiling 240\npiano 150 by 60 by 120\nstart 300,200 0\nend 0,0 0"
+  )
+  handles = plan.piano.footprint(:end_bc).handles
+  moves: List<Move> = [
+    :tip(tips_from(plan.piano, :feet)[0]),
+    :pivot(Pivot { handle: handles[4], turn: -900 }),
+    :pivot(Pivot { handle: handles[7], turn: -900 }),
+    :pivot(Pivot { handle: handles[0], turn: -900 }),
+    :tip(tips_from(plan.piano, :end_bc)[0]),
+  ]
+
+  route = Route { moves, has_arrived: true, attempts: [] }
+  expect report(plan, route, steps_of(plan, moves, 0.5), 0.5) == """
+    The piano goes through in 5 moves, with 0 reversals and 2 tips.
+    Tightest moment: 20 cm from the wall at 495,0, in move 5.
+    Least headroom: 47.9 cm, under the ceiling, in move 1.
+
+    North is up in the picture, and turns are as seen from above.
+    Mark its corners first: A at 225,230; B at 375,230; C at 375,170; D at 225,170.
+    Its middle is at 300,200.
+    Mark its top corners too: E above A; F above B; G above C; H above D.
+
+    1. Tip it onto end BC. Nearest wall: 170 cm.
+    2. Pivot it 90° clockwise around corner F. Nearest wall: 170 cm.
+    3. Pivot it 90° clockwise around the middle of side GF. Nearest wall: 200 cm.
+    4. Pivot it 90° clockwise around its middle. Nearest wall: 162.9 cm.
+    5. Tip it back onto its feet. Nearest wall: 20 cm.
+
+    """
 }

@@ -1,8 +1,8 @@
-// Where the piano is, and the pushes and pivots that carry it somewhere else.
+// Where the piano is, and the pushes, pivots and tips that carry it somewhere else.
 //
-// A move's amounts are whole tenths of a centimetre or a degree. So the numbers that the helpers
+// Pushes and pivots are whole tenths of a centimetre or a degree. So the numbers that the helpers
 // read, the ones that are animated and the ones that are checked against the walls are the same.
-import ./geometry { Point, direction, point }
+import ./geometry { Area, Point, direction, point }
 import ./piano { Footprint, Handle, Piano, Stance }
 
 pub const full_turn = 3600
@@ -53,21 +53,50 @@ pub fn Push.shift(self) -> Point { point(from_tenths(@east), from_tenths(@north)
 // The handle stays still, and a positive turn is anticlockwise.
 pub data Pivot { handle: Handle, turn: Int }
 
-pub type Move = push(Push) | pivot(Pivot)
+// A box rolls over the bottom edge of one end. That carries its middle `shift` centimetres along
+// its length, towards end BC, and leaves its heading as it was.
+pub data Tip { from: Stance, to: Stance, shift: F64 }
+
+// The tips that a piano can make from this stance, given the room.
+pub fn tips_from(piano: Piano, from: Stance) -> List<Tip> {
+  box = piano.box else return []
+  shift = (box.length + box.height) / 2.0
+  match from {
+    :feet => [Tip { from, to: :end_bc, shift }, Tip { from, to: :end_da, shift: -shift }]
+    :end_bc => [Tip { from, to: :feet, shift: -shift }]
+    :end_da => [Tip { from, to: :feet, shift }]
+  }
+}
+
+// The rectangle that both footprints make, measured from the middle of the first.
+fn Tip.outline(self, piano: Piano) -> List<Point> {
+  landed = piano.footprint(@to).outline.map(corner => corner + point(@shift, 0.0))
+  Area { low, high } = Area.around(piano.footprint(@from).outline + landed)
+  [point(low.x, high.y), high, point(high.x, low.y), low]
+}
+
+pub type Move = push(Push) | pivot(Pivot) | tip(Tip)
 
 pub fn Move.is_empty(self) -> Bool {
   match self {
     :push(push) => push.east == 0 and push.north == 0
     :pivot(pivot) => pivot.turn == 0
+    :tip(_) => false
   }
 }
 
-// How far the fastest point of the piano travels.
+// How far the fastest point of the piano travels. For a tip, it's how far the middle does.
 pub fn Move.travel(self, footprint: Footprint) -> F64 {
   match self {
     :push(push) => push.shift().length()
     :pivot(pivot) => footprint.reach(pivot.handle.at) * radians(pivot.turn).abs()
+    :tip(tip) => tip.shift.abs()
   }
+}
+
+// How tall the piano counts as being, throughout a move that it begins in this stance.
+pub fn Move.height(self, piano: Piano, stance: Stance) -> F64? {
+  if self is :tip(_) { piano.tipping_height() } else { piano.height(stance) }
 }
 
 pub fn Pose.after(self, move: Move) -> Pose {
@@ -78,6 +107,7 @@ pub fn Pose.after(self, move: Move) -> Pose {
       heading = heading_of(@heading + pivot.turn)
       Pose { ..self, middle: held - pivot.handle.at.rotate(direction(radians(heading))), heading }
     }
+    :tip(tip) => Pose { ..self, middle: @place(point(tip.shift, 0.0)), stance: tip.to }
   }
 }
 
@@ -111,10 +141,13 @@ pub fn Pose.place_during(self, on_piano: Point, move: Move, fraction: F64) -> Po
       held = @place(pivot.handle.at)
       held + (@place(on_piano) - held).rotate(direction(radians(pivot.turn) * fraction))
     }
+    :tip(tip) => @place(on_piano + point(tip.shift * fraction, 0.0))
   }
 }
 
+// Throughout a tip, the piano counts as covering both of its footprints.
 pub fn Pose.outline_during(self, piano: Piano, move: Move, fraction: F64) -> List<Point> {
+  if move is :tip(tip) { return tip.outline(piano).map(corner => @place(corner)) }
   piano.footprint(@stance).outline.map(corner => @place_during(corner, move, fraction))
 }
 
@@ -130,6 +163,7 @@ pub fn Momentum.is_reversed_by(self, move: Move) -> Bool {
       now.dot(before) < -0.5 * now.length() * before.length()
     }
     :pivot(pivot) => pivot.turn.sign() * @turn.sign() < 0
+    :tip(_) => false
   }
 }
 
@@ -137,6 +171,7 @@ pub fn Momentum.after(self, move: Move) -> Momentum {
   match move {
     :push(push) => Momentum { ..self, push }
     :pivot(pivot) => Momentum { ..self, turn: pivot.turn }
+    :tip(_) => self
   }
 }
 
@@ -150,17 +185,21 @@ pub fn count_reversals(moves: [Move]) -> Int {
   count
 }
 
+pub fn count_tips(moves: [Move]) -> Int { moves.count(move => move is :tip(_)) }
+
 // The one move that covers the same ground as these two, if there is one.
 fn join(first: Move, second: Move) -> Move? {
   match (first, second) {
     (:push(a), :push(b)) if a.east * b.north == a.north * b.east =>
       :push(Push { east: a.east + b.east, north: a.north + b.north })
     (:pivot(a), :pivot(b)) if a.handle == b.handle => :pivot(Pivot { ..a, turn: a.turn + b.turn })
+    (:tip(a), :tip(b)) if a.from == b.to => :push(Push { east: 0, north: 0 })
     else => none
   }
 }
 
-// Drops empty moves, and joins pushes along one line and pivots around one point.
+// Drops empty moves and tips that are undone at once, and joins pushes along one line and pivots
+// around one point.
 pub fn tidy(moves: [Move]) -> List<Move> {
   claim every move in result { not move.is_empty() }
 

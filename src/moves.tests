@@ -46,6 +46,50 @@ test "a move runs from its pose to the next one, and no corner outruns its trave
   }
 }
 
+const box = Piano.cuboid(150.0, 60.0, 120.0) catch _ { panic("it's valid") }
+
+fn corner_place(pose: Pose, corner: Int) -> Point {
+  handle = box.footprint(pose.stance).handles.first_where(each => each.landmark == :corner(corner))
+  pose.place(handle?.at else panic("that corner isn't on the floor"))
+}
+
+test "a tip rolls over one edge without sliding, covers both footprints, and can be undone" (
+  heading: Heading,
+) {
+  from = Pose { middle: point(30.0, -70.0), heading }
+  for (side, hinge, tip) in [
+    (1.0, [1, 2], tips_from(box, :feet)[0]),
+    (-1.0, [3, 0], tips_from(box, :feet)[1]),
+  ] {
+    on_end = from.after(:tip(tip))
+    for corner in hinge {
+      expect distance(corner_place(on_end, corner), corner_place(from, corner)) < 1e-9
+      top = corner_place(from, corner) + direction(radians(heading)) * (side * 120.0)
+      expect distance(corner_place(on_end, corner + 4), top) < 1e-9
+    }
+
+    [back] = tips_from(box, on_end.stance) else panic("there's one way back")
+    expect on_end.after(:tip(back)).stance == :feet
+    expect distance(on_end.after(:tip(back)).middle, from.middle) < 1e-9
+    for (pose, move) in [(from, Move.tip(tip)), (on_end, Move.tip(back))] {
+      covered = pose.outline_during(box, move, 0.5)
+      for (x, y) in [(-75.0, -30.0), (-75.0, 30.0), (195.0, -30.0), (195.0, 30.0)] {
+        expect covered.any(corner => distance(corner, from.place(point(side * x, y))) < 1e-9)
+      }
+
+      expect (move.height(box, pose.stance) else 0.0).is_near(192.0937, 1e-4)
+    }
+  }
+}
+
+test "a tip is never a reversal, and one that's undone at once is tidied away" {
+  (up, down) = (Move.tip(tips_from(box, :feet)[0]), Move.tip(tips_from(box, :end_bc)[0]))
+  other_way = Move.tip(tips_from(box, :feet)[1])
+  expect count_reversals([push(-5, 0), up, push(-5, 0), down]) == 0
+  expect tidy([push(5, 0), up, down, push(5, 0)]) == [push(10, 0)]
+  expect tidy([down, other_way]) == [down, other_way]
+}
+
 test "turns take the shorter way round" {
   expect turn_between(3500, 100) == 200 and turn_between(100, 3500) == -200
 }

@@ -34,7 +34,12 @@ pub table Stance | text: Str {
 }
 
 // A piano that's a plain box. Only a box has a height, or can stand on end.
-pub type Cuboid { length: F64, height: F64, on_bc: Footprint, on_da: Footprint }
+pub type Cuboid {
+  pub readonly length: F64,
+  pub readonly height: F64,
+  on_bc: Footprint,
+  on_da: Footprint,
+}
 
 pub type Piano { pub readonly on_feet: Footprint, pub readonly box: Cuboid? = none }
 
@@ -85,6 +90,12 @@ pub fn Piano.footprint(self, stance: Stance) -> read Footprint {
 pub fn Piano.height(self, stance: Stance) -> F64? {
   box = try @box
   if stance is :feet { box.height } else { box.length }
+}
+
+// How tall a box is at the top of a tip, when it's balanced on one edge.
+pub fn Piano.tipping_height(self) -> F64? {
+  box = try @box
+  (box.length * box.length + box.height * box.height).sqrt()
 }
 
 // The longest distance across the piano, however it stands.

@@ -92,6 +92,7 @@ fn check_ceiling(plan: Plan, margin: F64) {
 }
 
 pub fn find_route(plan: Plan, settings: Settings) -> Route {
+  claim if succeeds { audit.can_be_made(plan, result.moves) }
   claim if succeeds { audit.is_clear(plan, result.moves, settings.margin) }
   claim if succeeds { audit.keeps_headroom(plan, result.moves, settings.margin) }
   claim if succeeds and result.has_arrived { audit.arrives(plan, result.moves) }
@@ -127,6 +128,7 @@ pub fn find_route(plan: Plan, settings: Settings) -> Route {
     else panic("there's always a grid")
   has_arrived = best.ending is :arrived
   moves = smooth(plan, best.moves, settings.margin)
+  if not audit.can_be_made(plan, moves) { panic("the route has a move that can't be made") }
   if not audit.is_clear(plan, moves, settings.margin) { panic("the route breaks the margin") }
   if not audit.keeps_headroom(plan, moves, settings.margin) { panic("the route lacks headroom") }
   if has_arrived and not audit.arrives(plan, moves) { panic("the route misses the end") }

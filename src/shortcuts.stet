@@ -23,16 +23,22 @@ fn part_of(move: Move, done: Int, pieces: Int) -> Move {
       whole_degrees = pivot.turn * done / pieces / 10 * 10
       :pivot(Pivot { ..pivot, turn: whole_degrees })
     }
+    :tip(_) => panic("a tip is made in one piece")
   }
 }
 
 fn waypoints(judge: Judge, start: Pose, moves: [Move], goal: Pose) -> List<Pose> {
   var poses = List<Pose>(), from = start
   for move in moves {
-    pieces = (move.travel(judge.piano.footprint(from.stance)) / waypoint_spacing).to_int_clamped(
-      1,
-      most_pieces,
-    )
+    pieces = if move is :tip(_) {
+      1
+    } else {
+      (move.travel(judge.piano.footprint(from.stance)) / waypoint_spacing).to_int_clamped(
+        1,
+        most_pieces,
+      )
+    }
+
     poses.push(from)
     for done in 1..pieces { poses.push(from.after(part_of(move, done, pieces))) }
     from = from.after(move)

@@ -40,7 +40,7 @@ pub fn steps_of(plan: Plan, moves: [Move], margin: F64) -> List<Step> {
       step.squeeze,
       tightest(
         plan.piano,
-        plan.faces(plan.piano.height(step.from.stance), margin),
+        plan.faces(step.move.height(plan.piano, step.from.stance), margin),
         step.from,
         step.move,
       ),
@@ -55,7 +55,7 @@ pub fn steps_of(plan: Plan, moves: [Move], margin: F64) -> List<Step> {
   for i, move in moves {
     invariant identical(from, reached(plan.start, moves, i))
 
-    faces = plan.faces(plan.piano.height(from.stance), margin)
+    faces = plan.faces(move.height(plan.piano, from.stance), margin)
     squeeze = tightest(plan.piano, faces, from, move)
     headroom = headroom_in(plan, from, move)
     steps.push(Step {

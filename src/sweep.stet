@@ -2,9 +2,10 @@
 //
 // Two polygons that don't overlap are nearest at a corner of one of them. So it's enough to follow
 // each of the piano's corners past the wall, and each of the wall's ends past the piano's sides.
-// Each of those paths is a line or an arc.
+// Each of those paths is a line or an arc. A tip has no paths, since it covers one rectangle
+// throughout.
 import math { tau }
-import ./geometry { Area, Point, Segment, direction, distance, sides }
+import ./geometry { Area, Point, Segment, direction, distance, encloses, point, sides }
 import ./moves { Move, Pose, radians }
 import ./piano { Piano }
 
@@ -92,6 +93,7 @@ pub type Sweep {
   sides: List<Segment>,
   motion: Motion,
   inverse: Motion,
+  is_tip: Bool,
   // The whole move stays within `reach` of `core`, and so inside `bounds`.
   core: Segment,
   reach: F64,
@@ -110,13 +112,23 @@ pub fn Sweep.new(piano: Piano, from: Pose, move: Move) -> Sweep {
       spin = Spin { center, radians: radians(pivot.turn), turned: direction(radians(pivot.turn)) }
       (Motion.spin(spin), Segment { from: center, to: center }, footprint.reach(pivot.handle.at))
     }
+    :tip(tip) => {
+      path = Segment { from: from.middle, to: from.after(move).middle }
+      (
+        Motion.slide(point(0.0, 0.0)),
+        path,
+        max(footprint.radius(), piano.footprint(tip.to).radius()),
+      )
+    }
   }
 
   bounds = Area.around([core.from, core.to]).padded(reach)
+  is_tip = move is :tip(_)
   Sweep {
-    sides: sides(from.outline(piano)),
+    sides: sides(if is_tip { from.outline_during(piano, move, 0.0) } else { from.outline(piano) }),
     motion,
     inverse: motion.inverse(),
+    is_tip,
     core,
     reach,
     bounds,
@@ -124,7 +136,7 @@ pub fn Sweep.new(piano: Piano, from: Pose, move: Move) -> Sweep {
 }
 
 // The closest approach to a face, or none if it stays at least `limit` away. The piano mustn't
-// overlap the face as the move begins.
+// overlap the face as a push or a pivot begins.
 pub inline fn Sweep.approach(self, face: Segment, limit: F64) -> Approach? {
   // In a large plan nearly every face is far away, so this test is most of the work.
   apart = (face.from.min(face.to) - @bounds.high).max(@bounds.low - face.from.max(face.to))
@@ -135,10 +147,16 @@ fn Sweep.measure(self, face: Segment, limit: F64) -> Approach? {
   if @core.gap(face) - @reach >= limit { return none }
 
   var closest = Approach { gap: limit, fraction: 0.0 }
-  for side in @sides {
-    closest.follow(side.from, @motion, face)
-    closest.follow(face.from, @inverse, side)
-    closest.follow(face.to, @inverse, side)
+  if @is_tip {
+    // A tip comes down on whatever is there, even a post that none of its sides would meet.
+    if encloses(@sides, face.from) { closest.consider(0.0, 0.0) }
+    for side in @sides { closest.consider(side.gap(face), 0.0) }
+  } else {
+    for side in @sides {
+      closest.follow(side.from, @motion, face)
+      closest.follow(face.from, @inverse, side)
+      closest.follow(face.to, @inverse, side)
+    }
   }
 
   if closest.gap < limit { closest } else { none }

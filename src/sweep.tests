@@ -1,7 +1,7 @@
 import random
 import ./geometry { point }
-import ./moves { Pivot, Push }
-import ./piano { middle }
+import ./moves { Pivot, Push, tips_from }
+import ./piano { Stance, middle }
 import ./walls { Wall }
 
 const origin = Pose { middle: point(0.0, 0.0), heading: 0 }
@@ -58,4 +58,22 @@ test "the closed form agrees with measuring many frames" (seed: u32) {
   expect least - move.travel(sofa.on_feet) / F64(2 * frames) - 1e-9 <= squeeze.gap <= least + 1e-9
   at_that_moment = wall.gap(sides(from.outline_during(sofa, move, squeeze.fraction)))
   expect at_that_moment.is_near(squeeze.gap, 1e-6)
+}
+
+test "a tip's gap is that of both footprints, even to a wall that's across them or wholly under one" (
+  seed: u32,
+) {
+  var rng = random.new(seed)
+  box = Piano.cuboid(100.0, 60.0, 130.0)
+  for stance in Stance.all {
+    from = Pose { ..origin, heading: rng.below(24) * 150, stance }
+    move: Move = :tip(rng.choice(tips_from(box, stance)) else panic("a box can tip"))
+    near = anywhere(edit rng)
+    for far in [near + point(1.0, 0.0), anywhere(edit rng)] {
+      wall = Wall.between(near, far, 0.0, 1)
+      gap = min(wall.gap(sides(from.outline(box))), wall.gap(sides(from.after(move).outline(box))))
+      expect (tightest(box, wall.faces(), from, move)?.gap else -1.0).is_near(gap, 1e-6)
+      expect Sweep(box, from, move).clears(wall.faces(), 7.3) == keeps_margin(gap, 7.3)
+    }
+  }
 }

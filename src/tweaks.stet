@@ -43,6 +43,7 @@ fn variations(moves: [Move], at: Int, nudge: Int, handles: [Handle]) -> List<Lis
   var found = match moves[at] {
     :push(push) => push_variations(push, nudge).map(other => with_move(moves, at, :push(other)))
     :pivot(pivot) => pivot_variations(moves, at, pivot, nudge, handles)
+    :tip(_) => []
   }
 
   if at + 1 < moves.size {
