@@ -1,10 +1,10 @@
 // The moving parts of the picture: the piano, the instruction that it's following, and a time bar.
 import markup
 import unicode/wrapping
-import ./drawing { View, brass, ink, number, page_width, route_blue, tight_red }
+import ./drawing { View, brass, color_of, ink, number, page_width, route_blue, tight_red }
 import ./geometry { point }
 import ./instructions { instruction }
-import ./moves { Pose, from_tenths }
+import ./moves { Pose, Tip, from_tenths }
 import ./piano { Piano }
 import ./smil { Loop }
 import ./steps { Step, TightestMoment }
@@ -13,6 +13,9 @@ import ./timeline { Clip, clips_of, closing_hold, last_move_ends, opening_hold }
 const side_margin = 24.0
 const caption_line_height = 26.0
 const caption_characters = 88.0
+
+// A tip is drawn at every 5°.
+const roll_frames = 18
 
 pub type Animation { view: View, piano: read Piano, clips: List<Clip>, playback: Loop }
 
@@ -53,10 +56,25 @@ fn Animation.caption(self, text: Str) -> Html {
   Html.join(lines)
 }
 
+// A box as it rolls over: the face that was on top narrows, and the one that comes up widens.
+fn Animation.roll(self, from: Pose, tip: Tip, begins: Int, ends: Int) -> Html {
+  claim before Loop.morph(_, _, first, last) { first == begins and last == ends }
+
+  frames =
+    List.filled_by(roll_frames + 1, i => from.faces_during(@piano, tip, F64(i) / F64(roll_frames)))
+  old_top = @playback.morph(frames.map(faces => faces.0), begins, ends)
+  new_top = @playback.morph(frames.map(faces => faces.1), begins, ends)
+  """
+    <g class='roll'><polygon fill='{color_of(tip.from)}'>{old_top}</polygon>
+    <polygon fill='{color_of(tip.to)}'>{new_top}</polygon>{@view.hinge_letters(@piano, from, tip)}</g>
+    """
+}
+
 // One group holds a move and its instruction, so the two always appear together.
 fn Animation.scene(self, clip: Clip) -> Html {
   // The piano is drawn where the step begins, and makes one motion, by the step's own amounts.
-  claim View.piano.calls.size == 1 and Loop.slide.calls.size + Loop.spin.calls.size == 1
+  claim View.piano.calls.size == 1
+    and Loop.slide.calls.size + Loop.spin.calls.size + Animation.roll.calls.size == 1
   claim before View.piano(_, _, pose) { identical(pose, clip.step.from) }
   claim before Loop.slide(_, east, north, _, _) {
     clip.step.move is :push(push)
@@ -69,11 +87,16 @@ fn Animation.scene(self, clip: Clip) -> Html {
       and identical(point(x, y), clip.step.from.place(pivot.handle.at))
   }
 
+  claim before Animation.roll(_, from, tip, _, _) {
+    identical(from, clip.step.from) and identical(clip.step.move, :tip(tip))
+  }
+
   // It's on screen for just its own slot, and makes its whole motion there.
   claim Loop.visible.calls.size == 1
   claim before Loop.visible(_, from, until) { from == clip.shown and until == clip.ends }
   claim before Loop.slide(_, _, _, begins, ends) { begins == clip.begins and ends == clip.ends }
   claim before Loop.spin(_, _, _, _, begins, ends) { begins == clip.begins and ends == clip.ends }
+  claim before Animation.roll(_, _, _, begins, ends) { begins == clip.begins and ends == clip.ends }
 
   // Its caption is that same step's instruction.
   claim Animation.caption.calls.size == 1
@@ -89,7 +112,11 @@ fn Animation.scene(self, clip: Clip) -> Html {
       shapes.push(@view.dot(held, 5.0, brass, ink))
       shapes.push(@playback.spin(from_tenths(pivot.turn), held.x, held.y, clip.begins, clip.ends))
     }
-    :tip(_) => {}
+    :tip(tip) => {
+      // The box that stands still covers the one that rolls, until the tip begins.
+      standing: Html = "<g>{shapes}{@playback.vanish(clip.begins)}</g>"
+      shapes = [@roll(step.from, tip, clip.begins, clip.ends), standing]
+    }
   }
 
   moving: Html = "<g>{shapes}</g>"

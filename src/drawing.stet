@@ -3,7 +3,7 @@
 // Shapes are written in the plan's own centimetres, inside one group that scales them to pixels.
 import markup
 import ./geometry { Area, Point, Segment, distance, point }
-import ./moves { Pose }
+import ./moves { Pose, Tip }
 import ./piano { Footprint, Piano, Stance, letter }
 import ./plan { Plan }
 import ./steps { Step, TightestMoment, gap_text }
@@ -115,7 +115,7 @@ fn View.letter_place(self, footprint: Footprint, corner: Point) -> Point {
   corner + inward_from(footprint, corner) * inset
 }
 
-fn color_of(stance: Stance) -> Str {
+pub fn color_of(stance: Stance) -> Str {
   if stance is :feet { ink } else { on_end_purple }
 }
 
@@ -134,6 +134,16 @@ pub fn View.piano(self, piano: Piano, pose: Pose) -> Html {
 
   fill = color_of(pose.stance)
   "<polygon class='piano' points='{points_text(pose.outline(piano))}' fill='{fill}'/>{marks}\n"
+}
+
+// The letters of the two corners that stay on the floor throughout a tip.
+pub fn View.hinge_letters(self, piano: Piano, pose: Pose, tip: Tip) -> List<Html> {
+  footprint = piano.footprint(pose.stance)
+  footprint.handles.filter_map(handle => {
+    :corner(corner) = handle.landmark else return none
+    if handle.at.x * tip.shift < 0.0 { return none }
+    @label(pose.place(@letter_place(footprint, handle.at)), "{letter(corner)}", brass, ink)
+  })
 }
 
 pub fn View.floor_plan(self, plan: Plan) -> List<Html> {

@@ -151,6 +151,30 @@ pub fn Pose.outline_during(self, piano: Piano, move: Move, fraction: F64) -> Lis
   piano.footprint(@stance).outline.map(corner => @place_during(corner, move, fraction))
 }
 
+// The two faces of a box that are seen from above, when a fraction of a tip has been made: the one
+// that was uppermost, and the one that will be.
+pub fn Pose.faces_during(
+  self,
+  piano: Piano,
+  tip: Tip,
+  fraction: F64,
+) -> (List<Point>, List<Point>) {
+  half = Area.around(piano.footprint(@stance).outline).high
+  way = tip.shift.sign()
+  turned = direction((90.0 * fraction).to_radians())
+
+  // These are measured along the floor from the middle, in the way that it rolls.
+  back = half.x - 2.0 * half.x * turned.x
+  front = half.x + 2.0 * (tip.shift.abs() - half.x) * turned.y
+  ridge = back + front - half.x
+  faces = [(ridge, front), (back, ridge)].map(((from, to)) => {
+    corners = [point(from, half.y), point(to, half.y), point(to, -half.y), point(from, -half.y)]
+    corners.map(corner => @place(point(way * corner.x, corner.y)))
+  })
+
+  (faces[0], faces[1])
+}
+
 // The latest push and the latest turn, which decide whether the next move is a reversal.
 pub data Momentum { push: Push = Push { east: 0, north: 0 }, turn: Int = 0 }
 

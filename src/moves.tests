@@ -1,4 +1,4 @@
-import ./geometry { distance }
+import ./geometry { distance, sides }
 import ./piano { middle }
 
 fn push(east: Int, north: Int) -> Move { :push(Push { east, north }) }
@@ -78,6 +78,28 @@ test "a tip rolls over one edge without sliding, covers both footprints, and can
       }
 
       expect (move.height(box, pose.stance) else 0.0).is_near(192.0937, 1e-4)
+    }
+  }
+}
+
+test "from above, a rolling box goes from one footprint to the other, and stays within the two" (
+  heading: Heading,
+) {
+  for stance in Stance.all {
+    from = Pose { middle: point(30.0, -70.0), heading, stance }
+    for tip in tips_from(box, stance) {
+      for (face, pose) in [
+        (from.faces_during(box, tip, 0.0).0, from),
+        (from.faces_during(box, tip, 1.0).1, from.after(:tip(tip))),
+      ] {
+        expect pose.outline(box).all(corner => face.any(drawn => distance(drawn, corner) < 1e-9))
+      }
+
+      covered = sides(from.outline_during(box, :tip(tip), 0.0))
+      for frame in 0..=10 {
+        (old_top, new_top) = from.faces_during(box, tip, F64(frame) / 10.0)
+        expect (old_top + new_top).all(corner => covered.any(side => side.distance(corner) < 1e-9))
+      }
     }
   }
 }

@@ -1,4 +1,4 @@
-import ./moves { Move, Pivot, Push }
+import ./moves { Move, Pivot, Push, tips_from }
 import ./samples { plan_of, two_rooms_text }
 import ./steps { steps_of }
 
@@ -19,6 +19,19 @@ test "each move is one group, with its instruction and one motion by the same nu
   expect push.contains("type='translate' values='0 0;0 0;200 0.5;200 0.5'")
   expect pivot.contains("2. Pivot it 22.5° anticlockwise around corner A.")
   expect pivot.contains("type='rotate' values='0 250 85.5;0 250 85.5;22.5 250 85.5;22.5 250 85.5'")
+}
+
+test "a tip is one group, in which the box rolls over its lettered edge" {
+  plan = plan_of("ceiling 240\npiano 150 by 60 by 120\nstart 0,0 0\nend 300,0 0")
+  moves: List<Move> = [:tip(tips_from(plan.piano, :feet)[1])]
+  route = Route { moves, has_arrived: true, attempts: [] }
+  svg = picture(plan, route, steps_of(plan, moves, 0.5), 0.5)
+  [_, scene] = svg.split_text("<g id='move-").list() else panic("one move")
+  expect scene.contains("1. Tip it onto end DA.") and scene.count("class='roll'") == 1
+  roll = scene.cut_text("</g>").0
+  expect roll.contains("values='75,30 -75,30 -75,-30 75,-30;")
+  expect roll.contains(";-75,30 -195,30 -195,-30 -75,-30'")
+  expect ["A", "B", "C", "D"].filter(letter => roll.contains(">{letter}<")) == ["A", "D"]
 }
 
 test "a doorway's name can't add markup" {

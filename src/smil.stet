@@ -3,6 +3,7 @@
 // `markup` doesn't let values into these elements, so they're written with `any_html`. That's safe
 // because this module is given only numbers, and package.stet lets no other module do it.
 import markup
+import ./geometry { Point }
 
 pub data Loop { length: Int } where length > 0
 
@@ -37,6 +38,26 @@ pub fn Loop.slide(self, x: F64, y: F64, begins: Int, ends: Int) -> Html {
 pub fn Loop.spin(self, degrees: F64, x: F64, y: F64, begins: Int, ends: Int) -> Html {
   center = "{x.round_to(4)} {y.round_to(4)}"
   @transform("rotate", "0 {center}", "{degrees} {center}", begins, ends)
+}
+
+// Takes a polygon through these outlines, at even times.
+pub fn Loop.morph(self, outlines: [List<Point>], begins: Int, ends: Int) -> Html {
+  require outlines.size >= 2
+
+  last = outlines.size - 1
+  values =
+    outlines.map(outline => outline.map(at => "{at.x.round_to(4)},{at.y.round_to(4)}").join(" "))
+  times = List.filled_by(outlines.size, i => begins + (ends - begins) * i / last)
+  markup.any_html(
+    "<animate attributeName='points' values='{values[0]};{values.join(";")};{values[last]}' {@timing(times)}/>"
+  )
+}
+
+// Hides the element from this time on.
+pub fn Loop.vanish(self, at: Int) -> Html {
+  markup.any_html(
+    "<animate attributeName='opacity' calcMode='discrete' values='1;0;0' {@timing([at])}/>"
+  )
 }
 
 // Fades the element in and out again, so that it's brightest at this time.
