@@ -7,6 +7,7 @@ import ./piano { Piano, Stance }
 import ./plan { Plan }
 import ./search { comfortable_gap, reversal_cost }
 import ./sweep { Sweep, keeps_margin }
+import ./walls { Obstacle }
 
 const instruction_cost = 150.0
 const slanting_push_cost = 25.0
@@ -22,6 +23,8 @@ const crowding_cost = 6000.0
 pub type Judge {
   pub readonly piano: Piano,
   faces: List<List<Segment>>,  // There's a list for each stance.
+  tip_faces: List<Segment>,
+  tip_lintels: List<Obstacle>,  // A tip might fit inside one of these, and meet none of its faces.
   area: Area,
   margin: F64,
 }
@@ -30,6 +33,8 @@ pub fn Judge.new(plan: Plan, margin: F64) -> Judge {
   Judge {
     piano: plan.piano,
     faces: Stance.all.map(stance => plan.faces(plan.piano.height(stance), margin)),
+    tip_faces: plan.faces(plan.piano.tipping_height(), margin),
+    tip_lintels: plan.low_lintels(plan.piano.tipping_height(), margin),
     area: plan.area(),
     margin,
   }
@@ -51,12 +56,11 @@ fn awkwardness(move: Move) -> F64 {
 
 // The effort of these moves if there were no walls. It's quick, so it rules most ideas out first.
 fn Judge.effort_in_the_open(self, before: Progress, moves: [Move]) -> F64 {
-  var momentum = before.momentum, effort = 0.0
+  var momentum = before.momentum, stance = before.pose.stance, effort = 0.0
   for move in moves {
     if move.is_empty() { continue }
-    effort += instruction_cost
-      + move.travel(@piano.footprint(before.pose.stance))
-      + awkwardness(move)
+    effort += instruction_cost + move.travel(@piano.footprint(stance)) + awkwardness(move)
+    if move is :tip(tip) { stance = tip.to }
     if momentum.is_reversed_by(move) { effort += reversal_cost }
     momentum = momentum.after(move)
   }
@@ -78,8 +82,12 @@ pub fn Judge.try_moves(self, from: Progress, moves: [Move], budget: F64) -> Prog
     next = progress.pose.after(move)
     if not @area.has(next.middle) { return none }
 
+    is_tip = move is :tip(_)
+    if is_tip and @tip_lintels.any(lintel => lintel.encloses(next.middle)) { return none }
+
     sweep = Sweep(@piano, progress.pose, move)
-    for face in @faces[Int(progress.pose.stance)] {
+    faces = if is_tip { @tip_faces[..] } else { @faces[Int(progress.pose.stance)][..] }
+    for face in faces {
       approach = sweep.approach(face, horizon) else continue
       if not keeps_margin(approach.gap, @margin) { return none }
       progress.effort += crowding(approach.gap) - crowding(horizon)

@@ -1,9 +1,9 @@
-// Replaces stretches of a route with a single push, or with one push and one pivot.
+// Replaces stretches of a route with a single push, or with one push and one pivot or tip.
 //
 // It marks waypoints along the route, and finds the least effort to reach each from an earlier one.
 import ./effort { Judge, Progress }
-import ./moves { Move, Pivot, Pose, Push, tidy, turn_between }
-import ./piano { Handle, middle }
+import ./moves { Move, Pivot, Pose, Push, tidy, tips_from, turn_between }
+import ./piano { Piano, middle }
 
 // A move has a waypoint for each so many centimetres, up to the most pieces.
 const waypoint_spacing = 8.0
@@ -11,8 +11,6 @@ const most_pieces = 8
 
 // A shortcut skips at most this many waypoints. Later passes join what's left.
 const longest_shortcut = 48
-
-const just_the_middle = [middle]
 
 // The first `done` of a move's `pieces`.
 fn part_of(move: Move, done: Int, pieces: Int) -> Move {
@@ -49,10 +47,13 @@ fn waypoints(judge: Judge, start: Pose, moves: [Move], goal: Pose) -> List<Pose>
 }
 
 // The simple ways from one pose to another, ignoring walls. Either move of a pair may be empty.
-fn connections(from: Pose, to: Pose, handles: [Handle]) -> List<[Move; 2]> {
+fn connections(piano: Piano, from: Pose, to: Pose, only_middle: Bool) -> List<[Move; 2]> {
+  if from.stance != to.stance { return connections_by_tip(piano, from, to) }
+
   turn = turn_between(from.heading, to.heading)
   var ways = List<[Move; 2]>()
-  for handle in handles {
+  for handle in piano.footprint(from.stance).handles {
+    if only_middle and handle != middle { continue }
     pivot: Move = :pivot(Pivot { handle, turn })
     push: Move = :push(Push.nearest(to.middle - from.after(pivot).middle))
     ways.push([pivot, push])
@@ -61,6 +62,14 @@ fn connections(from: Pose, to: Pose, handles: [Handle]) -> List<[Move; 2]> {
   }
 
   ways
+}
+
+fn connections_by_tip(piano: Piano, from: Pose, to: Pose) -> List<[Move; 2]> {
+  if from.heading != to.heading { return [] }
+  tip: Move =
+    :tip(tips_from(piano, from.stance).first_where(each => each.to == to.stance) else return [])
+  push: Move = :push(Push.nearest(to.middle - from.after(tip).middle))
+  [[tip, push], [push, tip]]
 }
 
 // The best known way to a waypoint: from an earlier one, by these moves.
@@ -87,13 +96,7 @@ pub fn shortcut(
         arrivals[previous]?.progress else continue
       }
 
-      handles = if only_middle {
-        just_the_middle[..]
-      } else {
-        judge.piano.footprint(from.pose.stance).handles[..]
-      }
-
-      for way in connections(from.pose, poses[index], handles) {
+      for way in connections(judge.piano, from.pose, poses[index], only_middle) {
         budget = best?.progress.effort else F64.infinity()
         progress = judge.try_moves(from, way, budget) else continue
         best = Arrival { progress, previous, moves: way }

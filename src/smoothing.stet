@@ -1,4 +1,4 @@
-// Turns the search's many small steps into a few simple pushes and pivots.
+// Turns the search's many small steps into a few simple pushes and pivots, between its tips.
 import ./effort { Judge, Progress }
 import ./moves { Move, tidy }
 import ./plan { Plan }

@@ -1,6 +1,7 @@
 import ./audit
-import ./moves { count_reversals }
-import ./samples { corner_text, plan_of, two_rooms_text }
+import ./moves { Pivot, Push, count_reversals, count_tips, tips_from }
+import ./piano { Stance, middle }
+import ./samples { boxed, corner_text, plan_of, two_rooms_text }
 import ./search { Grid, search }
 import ./steps { steps_of, tightest_moment }
 import ./walking { WalkingMap }
@@ -29,4 +30,39 @@ test "a corner takes a few moves, with no reversals" {
 
 test "a door with no room to spare is still passed" {
   expect smoothed(plan_of(two_rooms_text("door 200,134.5 200,185.5"))).size <= 7
+}
+
+fn push(east: Int, north: Int) -> Move { :push(Push { east: east * 10, north: north * 10 }) }
+
+fn tip(plan: Plan, from: Stance) -> Move { :tip(tips_from(plan.piano, from)[0]) }
+
+test "tips that aren't needed are dropped" {
+  plan = plan_of(boxed("piano 150 by 60\nstart 0,0 0\nend 300,0 0", 120.0, 240.0))
+  expect smooth(plan, [tip(plan, :feet), push(300, 0), tip(plan, :end_bc)], 0.5) == [push(300, 0)]
+}
+
+test "tips that are needed are kept, and the detours around them are straightened" {
+  plan = plan_of("""
+    wall 0,0 800,0 800,200 0,200 0,0
+    wall 400,0 400,200 thick 10
+    door 400,50 400,150 high 198
+    ceiling 240
+    piano 100 by 60 by 210
+    start 70,100 0
+    end 520,100 0
+    """)
+  rough: List<Move> = [
+    push(0, 20),
+    :pivot(Pivot { handle: middle, turn: -50 }),
+    tip(plan, :feet),
+    :pivot(Pivot { handle: middle, turn: 50 }),
+    push(440, 0),
+    tip(plan, :end_bc),
+    :push(Push { east: 106, north: -65 }),
+  ]
+
+  moves = smooth(plan, rough, 0.5)
+  expect moves.size == 3 and count_tips(moves) == 2
+  expect audit.can_be_made(plan, moves) and audit.arrives(plan, moves)
+  expect audit.is_clear(plan, moves, 0.5) and audit.keeps_headroom(plan, moves, 0.5)
 }

@@ -38,6 +38,14 @@ fn push_variations(push: Push, nudge: Int) -> List<Push> {
   options.map(((x, y)) => Push { east: x, north: y }).filter(option => option != push)
 }
 
+// Only a push can pass a tip, since the other moves depend on what the piano is standing on.
+fn can_swap(first: Move, second: Move) -> Bool {
+  match (first, second) {
+    (:tip(_), other) | (other, :tip(_)) => other is :push(_)
+    else => true
+  }
+}
+
 // Changes to the move at `at`. They keep the total turn, but may end in the wrong place.
 fn variations(moves: [Move], at: Int, nudge: Int, handles: [Handle]) -> List<List<Move>> {
   var found = match moves[at] {
@@ -46,7 +54,7 @@ fn variations(moves: [Move], at: Int, nudge: Int, handles: [Handle]) -> List<Lis
     :tip(_) => []
   }
 
-  if at + 1 < moves.size {
+  if at + 1 < moves.size and can_swap(moves[at], moves[at + 1]) {
     found.push(with_move(with_move(moves, at, moves[at + 1]), at + 1, moves[at]))
   }
 
