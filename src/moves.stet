@@ -68,6 +68,11 @@ pub fn tips_from(piano: Piano, from: Stance) -> List<Tip> {
   }
 }
 
+// The tip from one stance to another, if there is one.
+pub fn tip_between(piano: Piano, from: Stance, to: Stance) -> Tip? {
+  tips_from(piano, from).first_where(tip => tip.to == to)
+}
+
 // The rectangle that both footprints make, measured from the middle of the first.
 fn Tip.outline(self, piano: Piano) -> List<Point> {
   landed = piano.footprint(@to).outline.map(corner => corner + point(@shift, 0.0))

@@ -6,20 +6,29 @@
 // The whole grid is used near walls and near the end. In the open, the search strides over it on
 // every second, fourth or eighth line, and so on. Otherwise a large room would use up the limit
 // before the piano had tried the door.
-import ./geometry { Area, Point, direction, distance }
+//
+// A tip seldom lands on the grid, so a short push follows it there. That push is rounded, which
+// leaves the piano adrift of its cells by a fraction of a millimetre. Moves are checked from where
+// it really is.
+import ./geometry { Area, Point, direction, distance, point }
 import ./moves {
-  Heading, Momentum, Move, Pivot, Pose, Push, from_tenths, full_turn, heading_of, radians,
-  turn_between,
+  Heading, Momentum, Move, Pivot, Pose, Push, Tip, from_tenths, full_turn, heading_of, radians,
+  tip_between, tips_from, turn_between,
 }
-import ./piano { middle }
+import ./piano { Stance, middle }
 import ./plan { Plan }
 import ./surroundings { Surroundings }
 import ./sweep { keeps_margin }
 import ./walking { WalkingMap }
+import ./walls { Obstacle }
 
 // Costs are in centimetres of pushing in the open.
 pub const reversal_cost = 60.0
 const change_of_course_cost = 3.0
+
+// Tips are only tried when they're needed, so the first two cost no more than the ground that they
+// cover. Standing it on end again costs more than any way round.
+const tipping_again_cost = 1e10
 
 // More room than this, beyond the margin, is no better.
 pub const comfortable_gap = 20.0
@@ -40,6 +49,7 @@ pub type Ending = arrived | ran_out | hit_limit
 
 pub data Attempt {
   grid: Grid,
+  with_tips: Bool = false,  // Whether tips were tried.
   ending: Ending,
   positions: Int,  // How many the piano reached.
   // These lead to the end, or else to the closest approach.
@@ -49,14 +59,15 @@ pub data Attempt {
 
 // Tenths of a centimetre from the start, and a position in the list of headings.
 // The start is all zeros.
-data Cell { east: i32, north: i32, heading: u16 }
+data Cell { east: i32, north: i32, heading: u16, stance: Stance = :feet, has_tipped: Bool = false }
 
 // The cheapest known way to a cell.
 data Node {
   cell: Cell,
-  gap: F64,
+  gap: F64,  // This is measured with no drift.
   cost: F64 = F64.infinity(),
-  parent: Int = 0,
+  parent: u32 = 0,
+  drift: u32 = 0,  // This is a position in the list of drifts.
   momentum: Momentum = Momentum {},
   is_settled: Bool = false,
 }
@@ -71,21 +82,32 @@ type Search {
   grid: Grid,
   margin: F64,
   area: Area,
-  radius: F64,
+  radii: List<F64>,  // There's one for each stance that's tried, and the same goes for `near`.
   headings: List<Heading>,
   facings: List<Point>,
-  near: Surroundings,
+  near: List<Surroundings>,
+  near_tips: Surroundings,
+  tip_lintels: List<Obstacle>,  // A tip might fit inside one of these, and meet none of its faces.
+  drifts: List<Point> = [point(0.0, 0.0)],
   nodes: List<Node> = [],  // The first is the start.
   by_cell: Map<Cell, Int> = Map(),
   frontier: Heap<Candidate> = Heap(),
 }
 
 // The start has to keep the margin. The search gives up once it has reached `limit` positions.
-pub fn search(plan: Plan, walk: WalkingMap, grid: Grid, margin: F64, limit: Int) -> Attempt {
-  var state = Search(plan, walk, grid, margin)
+// `with_tips` is only for a box that has the ceiling to tip under.
+pub fn search(
+  plan: Plan,
+  walk: WalkingMap,
+  grid: Grid,
+  margin: F64,
+  limit: Int,
+  with_tips: Bool = false,
+) -> Attempt {
+  var state = Search(plan, walk, grid, margin, with_tips)
   var closest = 0, least_shortfall = F64.infinity(), positions = 0, ending = Ending.ran_out
   while state.frontier.pop(is_more_promising) is some(Candidate { node, .. }) {
-    if state.nodes[node].is_settled { continue }
+    if state.nodes[node].is_settled or state.is_needless(state.nodes[node].cell) { continue }
     if positions >= limit {
       ending = :hit_limit
       break
@@ -94,21 +116,28 @@ pub fn search(plan: Plan, walk: WalkingMap, grid: Grid, margin: F64, limit: Int)
     state.nodes[node].is_settled = true
     positions += 1
     cell = state.nodes[node].cell
-    if state.last_push(cell) is some(push) {
+    if state.last_push(node) is some(push) {
       moves = state.moves_to(node) + [push]
-      return Attempt { grid, ending: :arrived, positions, moves, shortfall: 0.0 }
+      return Attempt { grid, with_tips, ending: :arrived, positions, moves, shortfall: 0.0 }
     }
 
     // Getting nearer matters much more than facing the right way.
     shortfall = state.walk_to_go(cell) + 0.1 * state.turn_to_go(cell)
     if shortfall < least_shortfall { (closest, least_shortfall) = (node, shortfall) }
-    state.expand(node)
+    state.expand(node, with_tips)
   }
 
-  Attempt { grid, ending, positions, moves: state.moves_to(closest), shortfall: least_shortfall }
+  Attempt {
+    grid,
+    with_tips,
+    ending,
+    positions,
+    moves: state.moves_to(closest),
+    shortfall: least_shortfall,
+  }
 }
 
-fn Search.new(plan: Plan, walk: WalkingMap, grid: Grid, margin: F64) -> Search {
+fn Search.new(plan: Plan, walk: WalkingMap, grid: Grid, margin: F64, with_tips: Bool) -> Search {
   var headings: List<Heading> = [plan.start.heading, plan.end.heading]
   for heading in 0..full_turn by grid.turn { headings.push(heading) }
   headings.sort_by(heading => heading_of(heading - plan.start.heading))
@@ -117,16 +146,23 @@ fn Search.new(plan: Plan, walk: WalkingMap, grid: Grid, margin: F64) -> Search {
   // No move is longer than the gap that it starts with, or than the last push, of up to two steps.
   open_floor = max(open_floor_gap, plan.area().extent().length() / 100.0)
   horizon = margin + max(open_floor, 2.0 * from_tenths(grid.step) + 1.0)
+  piano = plan.piano
+  stances = Stance.all.filter(stance => with_tips or stance is :feet)
+  tip_horizon = margin + 2.0 * (tips_from(piano, :feet).first()?.shift else 0.0)
   var state = Search {
     plan,
     walk,
     grid,
     margin,
     area: plan.area(),
-    radius: plan.piano.on_feet.radius(),
+    radii: stances.map(stance => piano.footprint(stance).radius()),
     facings: headings.map(heading => direction(radians(heading))),
     headings,
-    near: Surroundings(plan.piano, :feet, plan.faces(plan.piano.height(:feet), margin), horizon),
+    near: stances.map(
+      stance => Surroundings(piano, stance, plan.faces(piano.height(stance), margin), horizon)
+    ),
+    near_tips: Surroundings(piano, :feet, plan.faces(piano.tipping_height(), margin), tip_horizon),
+    tip_lintels: plan.low_lintels(piano.tipping_height(), margin),
   }
 
   start = state.node_at(Cell { east: 0, north: 0, heading: 0 })
@@ -137,30 +173,47 @@ fn Search.new(plan: Plan, walk: WalkingMap, grid: Grid, margin: F64) -> Search {
 
 fn Search.pose(self, cell: Cell) -> Pose {
   offset = Push { east: cell.east, north: cell.north }
-  Pose { middle: @plan.start.middle + offset.shift(), heading: @headings[cell.heading] }
+  Pose {
+    middle: @plan.start.middle + offset.shift(),
+    heading: @headings[cell.heading],
+    stance: cell.stance,
+  }
+}
+
+fn Search.true_pose(self, node: Node) -> Pose {
+  pose = @pose(node.cell)
+  Pose { ..pose, middle: pose.middle + @drifts[node.drift] }
+}
+
+// Whether the piano has already been here without tipping.
+fn Search.is_needless(self, cell: Cell) -> Bool {
+  cell.has_tipped
+    and cell.stance is :feet
+    and @by_cell.get(Cell { ..cell, has_tipped: false }) is some(node)
+    and @nodes[node].is_settled
 }
 
 fn Search.walk_to_go(self, cell: Cell) -> F64 { @walk.distance_from(@pose(cell).middle) }
 
 fn Search.turn_to_go(self, cell: Cell) -> F64 {
-  @radius * radians(turn_between(@headings[cell.heading], @plan.end.heading)).abs()
+  @radii[Int(Stance.feet)] * radians(turn_between(@headings[cell.heading], @plan.end.heading)).abs()
 }
 
 fn Search.node_at(edit self, cell: Cell) -> Int {
   if @by_cell.get(cell) is some(known) { return known }
-  gap = @near.gap(@pose(cell).middle, @facings[cell.heading])
+  gap = @near[Int(cell.stance)].gap(@pose(cell).middle, @facings[cell.heading])
   @by_cell[cell] = @nodes.size
   @nodes.push(Node { cell, gap })
   @nodes.size - 1
 }
 
-// The push from this cell to the end, which needn't be on the grid.
-fn Search.last_push(edit self, cell: Cell) -> Move? {
-  pose = @pose(cell)
-  if pose.heading != @plan.end.heading { return none }
+// The push from this node to the end, which needn't be on the grid.
+fn Search.last_push(edit self, node: Int) -> Move? {
+  pose = @true_pose(@nodes[node])
+  if pose.heading != @plan.end.heading or pose.stance is not :feet { return none }
   if distance(pose.middle, @plan.end.middle) > 2.0 * from_tenths(@grid.step) { return none }
   push: Move = :push(Push.nearest(@plan.end.middle - pose.middle))
-  if @near.allows(pose, push, @margin) { push } else { none }
+  if @near[Int(pose.stance)].allows(pose, push, @margin) { push } else { none }
 }
 
 fn Search.move_between(self, from: Cell, to: Cell) -> Move {
@@ -188,13 +241,14 @@ fn multiple_above(at: Int, stride: Int) -> Int { (at.floor_div(stride) + 1) * st
 
 // A piano that's between strides first turns to join them, and then slides to join them. If it
 // could do anything else, it would fill in the lines that the strides leave out.
-fn Search.expand(edit self, node: Int) {
+fn Search.expand(edit self, node: Int, with_tips: Bool) {
   cell = @nodes[node].cell
   room = min(@nodes[node].gap - @margin, distance(@pose(cell).middle, @plan.end.middle))
   steps = steps_per_stride(room, from_tenths(@grid.step))
   stride = steps * @grid.step
   most_turns = min(steps, max(@headings.size / 8, 1))
-  turn_stride = min(steps_per_stride(room, @radius * radians(@grid.turn)), most_turns)
+  radius = @radii[Int(cell.stance)]
+  turn_stride = min(steps_per_stride(room, radius * radians(@grid.turn)), most_turns)
   is_turn_in_stride = Int(cell.heading) % turn_stride == 0
   is_place_in_stride = Int(cell.east) % stride == 0 and Int(cell.north) % stride == 0
 
@@ -217,6 +271,22 @@ fn Search.expand(edit self, node: Int) {
       @try_step(node, Cell { ..cell, heading: u16(heading) })
     }
   }
+
+  if with_tips and is_place_in_stride and is_turn_in_stride {
+    for tip in tips_from(@plan.piano, cell.stance) { @try_tip(node, tip) }
+  }
+}
+
+fn Search.travel_cost(self, travel: F64, gap: F64) -> F64 {
+  crowding = max(1.0 - (gap - @margin) / comfortable_gap, 0.0)
+  travel * (1.0 + crowding_cost * crowding * crowding)
+}
+
+// Keeps a cheaper way to a node.
+fn Search.improve(edit self, at: Int, node: Node) {
+  @nodes[at] = node
+  estimate = node.cost + haste * (@walk_to_go(node.cell) + @turn_to_go(node.cell))
+  @frontier.push(Candidate { estimate, node: at }, is_more_promising)
 }
 
 fn Search.try_step(edit self, from_node: Int, cell: Cell) {
@@ -225,28 +295,78 @@ fn Search.try_step(edit self, from_node: Int, cell: Cell) {
   if to.is_settled or not keeps_margin(to.gap, @margin) { return }
 
   move = @move_between(from.cell, cell)
-  travel = move.travel(@near.footprint)
-  crowding = max(1.0 - (to.gap - @margin) / comfortable_gap, 0.0)
-  var cost = from.cost + travel * (1.0 + crowding_cost * crowding * crowding)
+  travel = move.travel(@plan.piano.footprint(cell.stance))
+  var cost = from.cost + @travel_cost(travel, to.gap)
   if from.momentum.is_reversed_by(move) { cost += reversal_cost }
   if move != @move_between(@nodes[from.parent].cell, from.cell) { cost += change_of_course_cost }
   if cost >= to.cost { return }
 
-  // The gap can't shrink faster than the piano travels, so a roomy step needs no closer look.
-  is_roomy = (from.gap + to.gap - travel) / 2.0 >= @margin
-  if not is_roomy and not @near.allows(@pose(from.cell), move, @margin) { return }
+  drift = @drifts[from.drift]
+  if cell.has_tipped and not @area.has(@pose(cell).middle + drift) { return }
 
-  @nodes[to_node] = Node { ..to, cost, parent: from_node, momentum: from.momentum.after(move) }
-  estimate = cost + haste * (@walk_to_go(cell) + @turn_to_go(cell))
-  @frontier.push(Candidate { estimate, node: to_node }, is_more_promising)
+  // The gap can't shrink faster than the piano travels, so a roomy step needs no closer look.
+  is_roomy = (from.gap + to.gap - travel) / 2.0 - drift.length() >= @margin
+  if not is_roomy and not @near[Int(cell.stance)].allows(@true_pose(from), move, @margin) { return }
+
+  momentum = from.momentum.after(move)
+  @improve(to_node, Node { ..to, cost, parent: u32(from_node), drift: from.drift, momentum })
+}
+
+// Where a tip leaves the piano, and the push from there to a cell.
+data Landing { pose: Pose, push: Move, cell: Cell }
+
+// The push is back towards where the piano stood, since the tip has just shown there to be room.
+fn Search.landing(self, from: Node, tip: Tip) -> Landing {
+  pose = @true_pose(from).after(:tip(tip))
+  shift = Push.nearest(pose.middle - @pose(from.cell).middle)
+  cell = Cell {
+    east: i32(from.cell.east + shift.east / @grid.step * @grid.step),
+    north: i32(from.cell.north + shift.north / @grid.step * @grid.step),
+    heading: from.cell.heading,
+    stance: tip.to,
+    has_tipped: true,
+  }
+
+  Landing { pose, push: :push(Push.nearest(@pose(cell).middle - pose.middle)), cell }
+}
+
+fn Search.try_tip(edit self, from_node: Int, tip: Tip) {
+  from = @nodes[from_node]
+  Landing { pose, push, cell } = @landing(from, tip)
+  (on_grid, stop) = (@pose(cell).middle, pose.after(push).middle)
+  if not [pose.middle, stop, on_grid].all(place => @area.has(place)) or @is_needless(cell) {
+    return
+  }
+
+  to_node = @node_at(cell)
+  to = @nodes[to_node]
+  if to.is_settled or not keeps_margin(to.gap, @margin) { return }
+
+  var cost = from.cost + @travel_cost(tip.shift.abs(), min(from.gap, to.gap))
+  if from.cell.has_tipped and tip.from is :feet { cost += tipping_again_cost }
+  if cost >= to.cost { return }
+
+  is_allowed = @near_tips.allows(@true_pose(from), :tip(tip), @margin)
+    and not @tip_lintels.any(lintel => lintel.encloses(pose.middle))
+    and @near[Int(cell.stance)].allows(pose, push, @margin)
+  if not is_allowed { return }
+
+  drift = u32(@drifts.size)
+  @drifts.push(stop - on_grid)
+  @improve(to_node, Node { ..to, cost, parent: u32(from_node), drift, momentum: from.momentum })
 }
 
 fn Search.moves_to(self, last: Int) -> List<Move> {
   var moves = List<Move>(), node = last
   while node != 0 {
-    parent = @nodes[node].parent
-    moves.push(@move_between(@nodes[parent].cell, @nodes[node].cell))
-    node = parent
+    (from, to) = (@nodes[@nodes[node].parent], @nodes[node])
+    if tip_between(@plan.piano, from.cell.stance, to.cell.stance) is some(tip) {
+      moves.append([@landing(from, tip).push, :tip(tip)])
+    } else {
+      moves.push(@move_between(from.cell, to.cell))
+    }
+
+    node = to.parent
   }
 
   moves.reverse()

@@ -1,13 +1,14 @@
 import ./audit
-import ./moves { count_reversals }
-import ./samples { corner_text, plan_of, two_rooms_text }
+import ./moves { count_reversals, count_tips }
+import ./samples { boxed, corner_text, plan_of, two_rooms_text }
 
 fn attempt(
   plan: Plan,
   grid: Grid = Grid { step: 100, turn: 150 },
   limit: Int = 1_000_000,
 ) -> Attempt {
-  found = search(plan, WalkingMap(plan, 0.5), grid, 0.5, limit)
+  found = search(plan, WalkingMap(plan, 0.5), grid, 0.5, limit, plan.piano.box is not none)
+  expect audit.can_be_made(plan, found.moves) and audit.keeps_headroom(plan, found.moves, 0.5)
   expect audit.is_clear(plan, found.moves, 0.5)
   expect audit.arrives(plan, found.moves) == (found.ending is :arrived)
   found
@@ -51,4 +52,37 @@ test "stops at its limit, and says so" {
 test "strides across open floor, however fine the grid is" {
   barn = plan_of("piano 150 by 60\nstart 0,0 0\nend 50000,30000 90")
   expect attempt(barn, Grid { step: 7, turn: 9 }, 20_000).ending == :arrived
+}
+
+// A wardrobe, in a corridor with a door that it has to lie down for at each of these places.
+fn corridor_text(doors: [(Int, Int)], length: Int) -> Text {
+  var text = "wall 0,0 {length},0 {length},100 0,100 0,0\npiano 100 by 60 by 210.33\nceiling 240"
+  for (x, height) in doors {
+    text.add("\nwall {x},0 {x},100\ndoor {x},10 {x},90 high {height}")
+  }
+
+  "{text}\nstart 60,50 0\nend {length - 60},50 0"
+}
+
+test "a box stays on end between two low doors, though it has the room to stand up" {
+  found = attempt(plan_of(corridor_text([(400, 198), (900, 198)], 1300)))
+  expect found.ending == :arrived and count_tips(found.moves) == 2
+}
+
+test "a box doesn't tip where a door is too low for that, though it can pass on its feet or on end" {
+  for (height, ending) in [(233, Ending.ran_out), (234, Ending.arrived)] {
+    expect attempt(plan_of(corridor_text([(200, height), (400, 198)], 800))).ending == ending
+  }
+}
+
+test "a box doesn't tip inside a long, low tunnel" {
+  text =
+    corridor_text([(400, 198)], 800) + "\nwall 100,0 100,100 thick 500\ndoor 100,0 100,100 high 220"
+  expect attempt(plan_of(text)).ending == :ran_out
+}
+
+test "a box doesn't come down on a post" {
+  text = corridor_text([(400, 198)], 800) + "\nwall 250,50 251,50"
+  plan = plan_of(text)
+  expect plan.start.after_all(attempt(plan).moves).middle.x < 250.0
 }

@@ -2,7 +2,7 @@
 //
 // It marks waypoints along the route, and finds the least effort to reach each from an earlier one.
 import ./effort { Judge, Progress }
-import ./moves { Move, Pivot, Pose, Push, tidy, tips_from, turn_between }
+import ./moves { Move, Pivot, Pose, Push, tidy, tip_between, turn_between }
 import ./piano { Piano, middle }
 
 // A move has a waypoint for each so many centimetres, up to the most pieces.
@@ -66,8 +66,7 @@ fn connections(piano: Piano, from: Pose, to: Pose, only_middle: Bool) -> List<[M
 
 fn connections_by_tip(piano: Piano, from: Pose, to: Pose) -> List<[Move; 2]> {
   if from.heading != to.heading { return [] }
-  tip: Move =
-    :tip(tips_from(piano, from.stance).first_where(each => each.to == to.stance) else return [])
+  tip: Move = :tip(tip_between(piano, from.stance, to.stance) else return [])
   push: Move = :push(Push.nearest(to.middle - from.after(tip).middle))
   [[tip, push], [push, tip]]
 }

@@ -9,7 +9,7 @@ const patch_width = 50.0
 
 pub type Surroundings {
   piano: Piano,
-  pub readonly footprint: Footprint,
+  footprint: Footprint,
   bounds: Area,  // This is the rectangle around the piano, in its own frame.
   faces: List<Segment>,
   horizon: F64,
