@@ -318,3 +318,60 @@ test "a box is told its least headroom, which is under the lower of a doorway's 
     }
   })
 }
+
+fn hall_text(ceiling: F64) -> Text {
+  """
+    wall 0,0 500,0 500,520 410,520 410,90 0,90 0,0
+    ceiling {ceiling}
+    piano 150 by 60 by 120
+    start 100,45 0
+    end 455,300 90
+    """
+}
+
+fn expect_two_tips(result: CommandResult) {
+  expect result.exit_code == 0 and result.stdout.lines()[0].ends_with(" and 2 tips.")
+  expect result.stdout.count(". Tip it onto end ") == 1
+  expect result.stdout.count(". Tip it back onto its feet. Nearest wall: ") == 1
+}
+
+test "an upright goes round the corner on end, under a ceiling that just allows it" with scenarios {
+  with_plan(hall_text(192.6), () => {
+    result = run_command("plan out.svg")
+    expect_two_tips(result)
+    expect result.stdout.contains("\nLeast headroom: 0.5 cm, under the ceiling, in move ")
+  })
+}
+
+test "a wardrobe lies down to go under a door" with scenarios {
+  text = """
+    wall 0,0 800,0 800,200 0,200 0,0
+    wall 400,0 400,200 thick 10
+    door 400,60 400,140 the bedroom door high 198
+    ceiling 240
+    piano 100 by 60 by 210  # a wardrobe
+    start 70,100 0
+    end 520,100 0
+    """
+  with_plan(text, () => { expect_two_tips(run_command("--grid 5 plan out.svg")) })
+}
+
+test "on end, a box needs the margin under the lower of a doorway's doors" with scenarios {
+  text = """
+    wall 0,0 500,0 500,100 0,100 0,0
+    wall 100,120 450,120 450,450 100,450 100,120
+    door 280,100 365,100 high 198
+    door 280,120 365,120 the study door high 150.5
+    ceiling 240
+    piano 150 by 60 by 110
+    start 90,50 0
+    end 320,230 90
+    """
+  with_plan(text, () => {
+    result = run_command("plan out.svg")
+    expect_two_tips(result)
+    expect result.stdout.contains("\nLeast headroom: 0.5 cm, under the study door, in move ")
+    write_file("plan", text.replace("150.5", "150.4"))
+    expect run_command("plan out.svg").exit_code == 1
+  })
+}

@@ -23,6 +23,11 @@ pub data Plan {
   end: Pose,
 }
 
+// Whether the piano is a box, and the ceiling is high enough to tip it under.
+pub fn Plan.can_tip(self, margin: F64) -> Bool {
+  @piano.box is not none and fits_under(@ceiling?.height, @piano.tipping_height(), margin)
+}
+
 // The doorways that are too low for a piano this tall. They count as walls.
 pub fn Plan.low_lintels(self, height: F64?, margin: F64) -> List<Obstacle> {
   @doorways

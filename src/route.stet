@@ -3,7 +3,7 @@
 import ./audit
 import ./geometry { Segment, sides }
 import ./heights { fits_under }
-import ./moves { Move, Pose, from_tenths, full_turn }
+import ./moves { Move, Pose, count_tips, from_tenths, full_turn }
 import ./plan { Mistake, Plan }
 import ./search { Attempt, Grid, search }
 import ./smoothing { smooth }
@@ -91,6 +91,43 @@ fn check_ceiling(plan: Plan, margin: F64) {
   }
 }
 
+// Lower is better. A route beats any closest approach, and then the fewest tips win.
+fn rank(attempt: Attempt) -> (Bool, F64) {
+  if attempt.ending is :arrived {
+    (false, F64(count_tips(attempt.moves)))
+  } else {
+    (true, attempt.shortfall)
+  }
+}
+
+fn try_grids(plan: Plan, settings: Settings) -> List<Attempt> {
+  // Tips are tried only if there's the ceiling for them, and no grid has found a route without.
+  claim if result.any(attempt => attempt.with_tips) {
+    plan.can_tip(settings.margin)
+      and result.all(attempt => attempt.with_tips or attempt.ending is not :arrived)
+  }
+
+  walk = WalkingMap(plan, settings.margin)
+  grids = grids_for(plan, settings)
+  var attempts = List<Attempt>()
+  for grid in grids {
+    attempt = search(plan, walk, grid, settings.margin, settings.limit)
+    attempts.push(attempt)
+    if attempt.ending is :arrived { return attempts }
+  }
+
+  if not plan.can_tip(settings.margin) { return attempts }
+  for grid in grids {
+    attempt = search(plan, walk, grid, settings.margin, settings.limit, with_tips: true)
+    attempts.push(attempt)
+
+    // It has to be stood up and set down again, but a finer grid may save any more than that.
+    if attempt.ending is :arrived and count_tips(attempt.moves) <= 2 { break }
+  }
+
+  attempts
+}
+
 pub fn find_route(plan: Plan, settings: Settings) -> Route {
   claim if succeeds { audit.can_be_made(plan, result.moves) }
   claim if succeeds { audit.is_clear(plan, result.moves, settings.margin) }
@@ -116,16 +153,8 @@ pub fn find_route(plan: Plan, settings: Settings) -> Route {
   check_standing(plan, plan.start, "start", settings.margin)
   check_standing(plan, plan.end, "end", settings.margin)
 
-  walk = WalkingMap(plan, settings.margin)
-  var attempts = List<Attempt>()
-  for grid in grids_for(plan, settings) {
-    attempt = search(plan, walk, grid, settings.margin, settings.limit)
-    attempts.push(attempt)
-    if attempt.ending is :arrived { break }
-  }
-
-  best = attempts.min_by(attempt => (attempt.ending is not :arrived, attempt.shortfall))
-    else panic("there's always a grid")
+  attempts = try_grids(plan, settings)
+  best = attempts.min_by(rank) else panic("there's always a grid")
   has_arrived = best.ending is :arrived
   moves = smooth(plan, best.moves, settings.margin)
   if not audit.can_be_made(plan, moves) { panic("the route has a move that can't be made") }

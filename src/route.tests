@@ -110,6 +110,13 @@ test "a start or an end under a doorway that's too low is a mistake on that door
   }
 }
 
+test "a box isn't tipped if any grid finds a route without" {
+  // Only the second grid gets it through the door on its feet. On end it has the same depth.
+  plan = plan_of(boxed(two_rooms_text("door 200,36 200,88 high 198"), 30.0, 240.0))
+  route = find_route(plan, usual)
+  expect route.has_arrived and route.attempts.all(attempt => not attempt.with_tips)
+}
+
 test "a wardrobe that stands against the door is in the way" {
   plan = plan_of(two_rooms_text("door 200,10 200,110\nwall 220,20 220,200 thick 40  # a wardrobe"))
   expect not find_route(plan, Settings { ..usual, grid: Grid { step: 100, turn: 300 } }).has_arrived

@@ -10,6 +10,9 @@
 // A tip seldom lands on the grid, so a short push follows it there. That push is rounded, which
 // leaves the piano adrift of its cells by a fraction of a millimetre. Moves are checked from where
 // it really is.
+//
+// Tips are only tried when they're needed, so the first two cost no more than the ground that they
+// cover. Standing it on end again is put off until there's nothing else to try.
 import ./geometry { Area, Point, direction, distance, point }
 import ./moves {
   Heading, Momentum, Move, Pivot, Pose, Push, Tip, from_tenths, full_turn, heading_of, radians,
@@ -25,10 +28,6 @@ import ./walls { Obstacle }
 // Costs are in centimetres of pushing in the open.
 pub const reversal_cost = 60.0
 const change_of_course_cost = 3.0
-
-// Tips are only tried when they're needed, so the first two cost no more than the ground that they
-// cover. Standing it on end again costs more than any way round.
-const tipping_again_cost = 1e10
 
 // More room than this, beyond the margin, is no better.
 pub const comfortable_gap = 20.0
@@ -92,6 +91,8 @@ type Search {
   nodes: List<Node> = [],  // The first is the start.
   by_cell: Map<Cell, Int> = Map(),
   frontier: Heap<Candidate> = Heap(),
+  put_off: List<Int> = [],  // These nodes could be stood on end again.
+  tip_again_at: Int = Int.max_value(),
 }
 
 // The start has to keep the margin. The search gives up once it has reached `limit` positions.
@@ -106,7 +107,7 @@ pub fn search(
 ) -> Attempt {
   var state = Search(plan, walk, grid, margin, with_tips)
   var closest = 0, least_shortfall = F64.infinity(), positions = 0, ending = Ending.ran_out
-  while state.frontier.pop(is_more_promising) is some(Candidate { node, .. }) {
+  while state.next_node(limit - positions) is some(node) {
     if state.nodes[node].is_settled or state.is_needless(state.nodes[node].cell) { continue }
     if positions >= limit {
       ending = :hit_limit
@@ -273,8 +274,23 @@ fn Search.expand(edit self, node: Int, with_tips: Bool) {
   }
 
   if with_tips and is_place_in_stride and is_turn_in_stride {
-    for tip in tips_from(@plan.piano, cell.stance) { @try_tip(node, tip) }
+    if cell.has_tipped and cell.stance is :feet { @put_off.push(node) } else { @try_tips(node) }
   }
+}
+
+fn Search.try_tips(edit self, node: Int) {
+  for tip in tips_from(@plan.piano, @nodes[node].cell.stance) { @try_tip(node, tip) }
+}
+
+// The next node to look at. Tips that were put off wait for at most half of what's left of the
+// limit, or else a fine grid would use it all up in looking for a way to do without them.
+fn Search.next_node(edit self, positions_left: Int) -> Int? {
+  if @frontier.peek() is none or positions_left <= @tip_again_at {
+    for node in replace(edit @put_off, []) { @try_tips(node) }
+    @tip_again_at = positions_left / 2
+  }
+
+  @frontier.pop(is_more_promising)?.node
 }
 
 fn Search.travel_cost(self, travel: F64, gap: F64) -> F64 {
@@ -342,8 +358,7 @@ fn Search.try_tip(edit self, from_node: Int, tip: Tip) {
   to = @nodes[to_node]
   if to.is_settled or not keeps_margin(to.gap, @margin) { return }
 
-  var cost = from.cost + @travel_cost(tip.shift.abs(), min(from.gap, to.gap))
-  if from.cell.has_tipped and tip.from is :feet { cost += tipping_again_cost }
+  cost = from.cost + @travel_cost(tip.shift.abs(), min(from.gap, to.gap))
   if cost >= to.cost { return }
 
   is_allowed = @near_tips.allows(@true_pose(from), :tip(tip), @margin)

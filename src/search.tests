@@ -86,3 +86,22 @@ test "a box doesn't come down on a post" {
   plan = plan_of(text)
   expect plan.start.after_all(attempt(plan).moves).middle.x < 250.0
 }
+
+// It has to be on end for each corner, and on its feet for the low door between them.
+const two_corners_text = """
+  wall 0,0 300,0 300,510 600,510 600,600 210,600 210,90 0,90 0,0
+  wall 210,340 300,340
+  door 215,340 295,340 high 130
+  ceiling 240
+  piano 150 by 60 by 50
+  start 85,45 0
+  end 510,555 0
+  """
+
+test "a box is stood on end again if it has to be, even with too low a limit to rule out the rest" {
+  plan = plan_of(two_corners_text)
+  unhurried = attempt(plan)
+  for found in [unhurried, attempt(plan, limit: unhurried.positions * 3 / 4)] {
+    expect found.ending == :arrived and count_tips(found.moves) == 4
+  }
+}

@@ -3,6 +3,7 @@
 // This steers the search, and decides which dead end came closest. A straight line would choose a
 // spot that's just the other side of a wall from the end.
 import ./geometry { Point, point }
+import ./piano { Stance }
 import ./plan { Plan }
 
 // Squares are this many centimetres wide, unless the plan needs too many of them.
@@ -20,8 +21,11 @@ pub fn WalkingMap.new(plan: Plan, margin: F64) -> WalkingMap {
   to_go = List.filled(columns * rows, F64.infinity())
   var map = WalkingMap { origin: area.low, square, columns, rows, to_go }
 
+  // A doorway is a wall only if it's too low however the piano can stand.
+  stances = Stance.all.filter(stance => stance is :feet or plan.can_tip(margin))
+  least_height = stances.filter_map(stance => plan.piano.height(stance)).min()
   var is_wall = List.filled(columns * rows, false)
-  for face in plan.faces(plan.piano.height(:feet), margin) {
+  for face in plan.faces(least_height, margin) {
     samples = whole(2.0 * face.span().length() / square) + 1
     for i in 0..=samples { is_wall[map.index_of(face.at(F64(i) / F64(samples)))] = true }
   }

@@ -19,3 +19,16 @@ test "an end that's walled in still has a nearest side" {
   expect walk.distance_from(point(180.0, 20.0)) < walk.distance_from(point(100.0, 20.0))
   expect walk.distance_from(point(100.0, 20.0)).is_finite()
 }
+
+test "a doorway is a wall if it's too low however the box can stand" {
+  (door, ceiling, is_open) = each((100.5, 240, true), (100.4, 240, false), (198.0, 220, false))
+  plan = parse("""
+    wall 200,0 200,200
+    door 200,50 200,150 high {door}
+    ceiling {ceiling}
+    piano 100 by 60 by 210
+    start 0,100 0
+    end 300,100 0
+    """)
+  expect (WalkingMap(plan, 0.5).distance_from(plan.start.middle) < 400.0) == is_open
+}

@@ -37,6 +37,21 @@ end 1000,500 90
 END
 expect_exit 0 "$PROGRAM" snug.plan route.svg
 
+# The first grid has to tip it for both corners, but a finer one gets round the second on its feet.
+cat > corners.plan <<'END'
+wall 0,0 300,0 300,491 600,491 600,600 210,600 210,90 0,90 0,0
+wall 210,340 300,340
+door 215,340 295,340 high 130
+ceiling 240
+piano 150 by 60 by 50
+start 85,46 0
+end 510,545 0
+END
+expect_exit 0 "$PROGRAM" corners.plan route.svg --grid 5
+expect_text out 'and 4 tips.'
+expect_exit 0 "$PROGRAM" corners.plan route.svg
+expect_text out 'and 2 tips.'
+
 # The plan isn't overwritten under another name.
 cp "$examples/hall.plan" mine.plan
 ln -s mine.plan symbolic.svg
