@@ -1,5 +1,5 @@
 // What a piano fits under. Heights are in centimetres above the floor.
-import ./sweep { keeps_margin }
+import ./sweep { keeps_margin, tolerance }
 
 // Whether the margin is kept between a piano this tall and a ceiling or the top of a door. A piano
 // with no height fits under anything. The plan of one that has a height gives all the others.
@@ -11,4 +11,10 @@ pub fn fits_under(top: F64?, height: F64?, margin: F64) -> Bool {
 
   tall = height else return true
   keeps_margin((top else panic("a box's plan gives every height")) - tall, margin)
+}
+
+// The lowest ceiling that a piano this tall fits under, to 0.1 cm. Only half of the tolerance is
+// used, so that rounding can't make it one that `fits_under` refuses.
+pub fn ceiling_for(height: F64, margin: F64) -> F64 {
+  ((height + margin - tolerance / 2.0) * 10.0).ceil() / 10.0
 }

@@ -1,5 +1,6 @@
 // What the helpers read: a verdict, the numbered instructions and the tightest moment.
 import ./geometry { Point, distance }
+import ./heights { ceiling_for }
 import ./moves { Pivot, Push, Tip, count_reversals, count_tips, from_tenths, turn_between }
 import ./piano { Landmark, letter }
 import ./plan { Plan }
@@ -76,14 +77,24 @@ pub fn verdict(route: Route) -> Text {
   "No route was found, on a grid as fine as {grid_text(finest.grid)}."
 }
 
-pub const caveat =
-  "There may still be a way: a finer grid, or tipping the piano up, could find one."
+// What might still work, after a search has failed.
+pub fn caveats(plan: Plan, margin: F64) -> List<Text> {
+  height = plan.piano.tipping_height()
+    else return ["There may still be a way: a finer grid, or tipping the piano up, could find one."]
+  var lines: List<Text> = ["There may still be a way: a finer grid could find one."]
+  if not plan.can_tip(margin) {
+    lines.push("Tipping it needs a ceiling of {ceiling_for(height, margin)} cm.")
+  }
+
+  lines
+}
 
 pub fn closest_approach_text(plan: Plan, route: Route) -> Text {
   last = plan.start.after_all(route.moves)
   away = distance(last.middle, plan.end.middle).round_to(1)
   turn = amount(turn_between(last.heading, plan.end.heading))
-  "Closest approach: {place_text(last.middle)} at {amount(last.heading)}°, "
+  stance: Text = if plan.piano.box is none { "" } else { "on {last.stance.text}, " }
+  "Closest approach: {place_text(last.middle)} at {amount(last.heading)}°, {stance}"
     + "which is {away} cm and {turn}° from the end."
 }
 
@@ -97,7 +108,7 @@ pub fn headroom_text(moment: LowestMoment) -> Text {
   "Least headroom: {gap_text(moment.headroom.gap)}, under {moment.headroom.under}, in move {moment.number}."
 }
 
-fn attempt_text(attempt: Attempt) -> Text {
+fn attempt_text(plan: Plan, attempt: Attempt) -> Text {
   count = attempt.positions.with_commas()
   outcome = if attempt.ending is :hit_limit {
     "stopped at the limit of {count} positions (--limit)"
@@ -105,17 +116,26 @@ fn attempt_text(attempt: Attempt) -> Text {
     "ran out of places to go, after {count} positions"
   }
 
-  "  Grid of {grid_text(attempt.grid)}: {outcome}"
+  tips: Text = if attempt.with_tips {
+    ", with tips"
+  } else if plan.piano.box is none {
+    ""
+  } else {
+    ", without tips"
+  }
+
+  "  Grid of {grid_text(attempt.grid)}{tips}: {outcome}"
 }
 
 fn failure_lines(plan: Plan, route: Route, margin: F64) -> List<Text> {
   area = plan.area()
   corners = "{place_text(area.low.map(F64.round))} and {place_text(area.high.map(F64.round))}"
-  var lines: List<Text> = [caveat, ""]
+  var lines = caveats(plan, margin)
+  lines.push("")
   lines.push(
     "The search kept {margin} cm from the walls, with the piano's middle between {corners}."
   )
-  lines.append(route.attempts.map(attempt_text))
+  lines.append(route.attempts.map(attempt => attempt_text(plan, attempt)))
   lines.append(["", closest_approach_text(plan, route)])
   if not route.moves.is_empty() { lines.push("The moves below only take it that far.") }
   lines

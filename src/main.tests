@@ -375,3 +375,49 @@ test "on end, a box needs the margin under the lower of a doorway's doors" with 
     expect run_command("plan out.svg").exit_code == 1
   })
 }
+
+test "a failed search says what ceiling a tip would need, if this one ruled tips out"
+    with scenarios {
+  with_plan(hall_text(192.5), () => {
+    result = run_command("plan out.svg")
+    expect result.exit_code == 1 and not result.stdout.contains("with tips")
+    expect result.stdout.starts_with("""
+      No route was found, on a grid as fine as 1 cm and 1°.
+      There may still be a way: a finer grid could find one.
+      Tipping it needs a ceiling of 192.6 cm.
+
+      """)
+    picture = read_file("out.svg") else ""
+    expect picture.contains("a ceiling of 192.6 cm.") and not picture.contains("tipping the piano")
+  })
+}
+
+test "in a hall that's too short to tip in, each grid is tried without tips and then with them"
+    with scenarios {
+  text = """
+    wall 0,0 265,0 265,265 175,265 175,90 0,90 0,0
+    ceiling 240
+    piano 150 by 60 by 120
+    start 85,45 0
+    end 220,180 90
+    """
+  with_plan(text, () => {
+    result = run_command("plan out.svg")
+    expect result.exit_code == 1 and not result.stdout.lower_ascii().contains("tipping")
+    grids =
+      result.stdout.lines().filter_map(line => (try line.strip_prefix("  Grid of ")).cut(':').0)
+    expect grids.join("; ")
+      == "5 cm and 5°, without tips; 2 cm and 2°, without tips; 1 cm and 1°, without tips; "
+        + "5 cm and 5°, with tips; 2 cm and 2°, with tips; 1 cm and 1°, with tips"
+    expect result.stdout.contains("°, on its feet, which is ")
+  })
+}
+
+test "the closest approach is on end, if there's no room to set it down" with scenarios {
+  with_plan(hall_text(240.0).replace(",520", ",260").replace("455,300", "455,180"), () => {
+    result = run_command("plan out.svg --grid 5")
+    expect result.exit_code == 1 and result.stdout.contains("°, on end ")
+    expect result.stdout.contains("Mark its top corners too")
+      and not result.stdout.contains("Tip it back")
+  })
+}

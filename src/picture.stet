@@ -2,7 +2,7 @@
 import markup
 import ./animation { Animation }
 import ./drawing { View, ink, number, page_width, tight_red }
-import ./instructions { caveat, closest_approach_text, headroom_text, tightest_text, verdict }
+import ./instructions { caveats, closest_approach_text, headroom_text, tightest_text, verdict }
 import ./plan { Plan }
 import ./route { Route }
 import ./steps { Step, lowest_moment, tightest_moment }
@@ -13,7 +13,7 @@ const line_height = 22.0
 fn summary(plan: Plan, route: Route, steps: [Step], margin: F64) -> List<(Text, Str)> {
   var lines = List<(Text, Str)>()
   if not route.has_arrived {
-    lines.push((caveat, ink))
+    for caveat in caveats(plan, margin) { lines.push((caveat, ink)) }
     lines.push((closest_approach_text(plan, route), ink))
   }
 
