@@ -2,6 +2,7 @@
 //
 // Shapes are written in the plan's own centimetres, inside one group that scales them to pixels.
 import markup
+import ./doorways { Doorway }
 import ./geometry { Area, Point, Segment, distance, point }
 import ./moves { Pose, Tip }
 import ./piano { Footprint, Piano, Stance, letter }
@@ -11,6 +12,7 @@ import ./steps { Step, TightestMoment, gap_text }
 pub const page_width = 900.0
 const tallest_floor = 620.0
 const floor_padding = 80.0
+const label_character_width = 8.0
 
 pub const ink = "#26221f"
 pub const route_blue = "#2b6cb0"
@@ -19,6 +21,7 @@ const end_green = "#2f855a"
 const closest_orange = "#c46a00"
 const on_end_purple = "#6b3fa0"
 pub const brass = "#e9c46a"
+const door_brown = "#6b5330"
 const floor_cream = "#faf5ea"
 
 // Where the floor is on the page. `scale` is in pixels for each centimetre.
@@ -165,6 +168,35 @@ pub fn View.floor_plan(self, plan: Plan) -> List<Html> {
   }
 
   shapes
+}
+
+// Where a doorway's label hides the least wall: in the opening if that runs up the page, and
+// otherwise just above it.
+fn View.label_place(self, doorway: Doorway) -> Point {
+  ends = doorway.doors.flat_map(door => [door.opening.from, door.opening.to])
+  area =
+    Area.around(ends + doorway.lintels().flat_map(lintel => lintel.faces.map(face => face.from)))
+  span = doorway.doors[0].opening.span().abs()
+  y = if span.y > span.x {
+    max(area.high.y - 10.0 / @scale, area.middle().y)
+  } else {
+    area.high.y + 12.0 / @scale
+  }
+
+  point(area.middle().x, y)
+}
+
+// Each doorway's name and height, which matter only to a box. None runs off the page if it fits.
+pub fn View.doorway_labels(self, plan: Plan) -> List<Html> {
+  if plan.piano.box is none { return [] }
+  plan.doorways.map(doorway => {
+    height = doorway.height() else panic("a box's plan gives every height")
+    text = "{doorway.name()}, {number(height)} cm high"
+    leeway = max(page_width - label_character_width * F64(text.char_count()), 0.0) / 2.0 / @scale
+    place = @label_place(doorway)
+    x = place.x.clamp(@area.middle().x - leeway, @area.middle().x + leeway)
+    @label(point(x, place.y), text, door_brown)
+  })
 }
 
 // The path of the piano's middle, with each move's number at its halfway point.

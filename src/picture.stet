@@ -50,6 +50,7 @@ pub fn picture(plan: Plan, route: Route, steps: [Step], margin: F64) -> Text {
   }
 
   if not route.has_arrived { below.append(view.closest_approach(plan.piano, last)) }
+  below.append(view.doorway_labels(plan))
   below.append(view.trail(plan, steps))
 
   last_words = if route.has_arrived {

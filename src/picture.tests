@@ -1,5 +1,5 @@
 import ./moves { Move, Pivot, Push, tips_from }
-import ./samples { plan_of, two_rooms_text }
+import ./samples { boxed, plan_of, two_rooms_text }
 import ./steps { steps_of }
 
 fn picture_of(door_name: Str) -> Text {
@@ -37,4 +37,21 @@ test "a tip is one group, in which the box rolls over its lettered edge" {
 test "a doorway's name can't add markup" {
   expect picture_of("<script>&").contains("&lt;script&gt;&amp;")
   expect not picture_of("<script>&").contains("<script>")
+}
+
+test "for a box, each doorway shows its name and its lowest height, once" {
+  doors = """
+    wall 220,0 220,300
+    door 200,10 200,110 high 150.5
+    door 220,10 220,110 <b> high 198
+    door 200,200 200,280 high 204
+    """
+  for (text, count) in [
+    (boxed(two_rooms_text(doors), 120.0, 240.0), 1),
+    (two_rooms_text(doors), 0),
+  ] {
+    svg = picture(plan_of(text), Route { moves: [], has_arrived: true, attempts: [] }, [], 0.5)
+    expect svg.count(">&lt;b&gt;, 150.5 cm high<") == count
+    expect svg.count(">the doorway, 204 cm high<") == count and svg.count("cm high") == 2 * count
+  }
 }
