@@ -3,7 +3,7 @@
 
 It shares no code with the program. It checks that the piano keeps the margin and arrives, that the
 gaps are as stated, and that the SVG shows the same plan, the right way up, and animates those same
-moves. Points are complex numbers.
+moves. For a box, it also checks the tips and the headroom. Points are complex numbers.
 """
 import cmath
 import itertools
@@ -15,6 +15,7 @@ import subprocess
 import sys
 import tempfile
 import xml.etree.ElementTree as ElementTree
+from collections import namedtuple
 from concurrent.futures import ThreadPoolExecutor
 from pathlib import Path
 
@@ -22,6 +23,10 @@ USUAL_MARGIN = 0.5
 FRAME = 0.5  # No point moves more than this many centimetres between measurements.
 SVG = "{http://www.w3.org/2000/svg}"
 COMPASS = {"east": 1, "north": 1j, "west": -1, "south": -1j}
+ABOVE = dict(zip("ABCD", "EFGH"))
+
+# Each doorway is a name, a height, and the polygons that are overhead.
+Box = namedtuple("Box", "length height ceiling doorways")
 
 
 def point(word):
@@ -53,6 +58,15 @@ def gap(outline, walls):
     return least
 
 
+def overlap(first, second):
+    """Whether two convex polygons overlap. They don't if some side has them on opposite sides."""
+    for a, b in sides(first) + sides(second):
+        ours, theirs = ([((p - a) * (b - a).conjugate()).imag for p in each] for each in (first, second))
+        if min(ours) > max(theirs) or min(theirs) > max(ours):
+            return False
+    return True
+
+
 def sees(door, other):
     """Whether, from a door, the other is parallel, straight ahead, and a wall's depth away."""
     a, b = door
@@ -62,42 +76,55 @@ def sees(door, other):
 
 
 def read_plan(text):
-    """Returns the walls' faces, and the piano's outline at the start and at the end."""
+    """Returns the walls' faces, the piano's outline at the start and at the end, its middle, and a Box."""
     lines = [words for line in text.splitlines() if (words := line.split("#")[0].split())]
     given = lambda keyword: [words[1:] for words in lines if words[0] == keyword]
-    faces = []
+    faces, lintels = [], [[] for _ in given("door")]
     for words in given("wall"):
         half = float(words[-1]) / 2 if "thick" in words else 0
         points = [point(word) for word in words if "," in word]
         for a, b in zip(points, points[1:]):
             along = (b - a) / abs(b - a)
             spans = [(-half, abs(b - a) + half)]
-            for door in given("door"):
+            strip = lambda low, high: [a + complex(*corner) * along
+                                       for corner in [(low, -half), (high, -half), (high, half), (low, half)]]
+            for i, door in enumerate(given("door")):
                 ends = [(point(word) - a) / along for word in door[:2]]
                 if all(abs(end.imag) < 0.01 for end in ends):
                     opens, closes = sorted(end.real for end in ends)
+                    if closes > -half and opens < abs(b - a) + half:
+                        lintels[i].append(strip(opens, closes))
                     spans = [part for low, high in spans
                              for part in [(low, min(high, opens)), (max(low, closes), high)]]
             for low, high in spans:
                 if high - low > 0.001:
-                    box = [(low, -half), (high, -half), (high, half), (low, half)]
-                    faces += sides([a + complex(*corner) * along for corner in box])
+                    faces += sides(strip(low, high))
 
     doors = [[point(word) for word in door[:2]] for door in given("door")]
-    for first, second in itertools.combinations(doors, 2):
+    doorway_of = list(range(len(doors)))
+    for (i, first), (j, second) in itertools.combinations(enumerate(doors), 2):
         if sees(first, second) and sees(second, first):
             joins = [list(zip(first, ends)) for ends in (second, second[::-1])]
-            for a, b in min(joins, key=lambda join: sum(abs(a - b) for a, b in join)):
-                faces += sides([a, b, b, a])
+            (a, b), (c, d) = min(joins, key=lambda join: sum(abs(a - b) for a, b in join))
+            faces += sides([a, b, b, a]) + sides([c, d, d, c])
+            lintels[i].append([a, b, d, c])
+            doorway_of = [doorway_of[i] if each == doorway_of[j] else each for each in doorway_of]
 
     [words] = given("piano")
+    box = None
+    if words.count("by") == 2:
+        box = Box(float(words[0]), float(words[4]), float(given("ceiling")[0][0]), [])
+        for doorway in dict.fromkeys(doorway_of):
+            members = [(door, lintels[i]) for i, door in enumerate(given("door")) if doorway_of[i] == doorway]
+            name = next((" ".join(door[2:-2]) for door, _ in members if door[2:-2]), "the doorway")
+            box.doorways.append((name, min(float(door[-1]) for door, _ in members), sum((l for _, l in members), [])))
     if "by" in words:
         words = [f"0,{words[2]}", f"{words[0]},{words[2]}", f"{words[0]},0", "0,0"]
     shape = [point(word) for word in words]
     xs, ys = [p.real for p in shape], [p.imag for p in shape]
     middle = complex(min(xs) + max(xs), min(ys) + max(ys)) / 2
     placed = lambda at, angle: [point(at) + (p - middle) * turned(float(angle)) for p in shape]
-    return faces, placed(*given("start")[0]), placed(*given("end")[0]), point(given("start")[0][0])
+    return faces, placed(*given("start")[0]), placed(*given("end")[0]), point(given("start")[0][0]), box
 
 
 def same(first, second, within=0.001):
@@ -138,6 +165,7 @@ def check_floor(svg, walls, outlines):
     """Checks that the picture has just the plan's walls, and these dashed outlines, with north up."""
     maps = dict(page_maps(svg))
     polygons = list(svg.iter(SVG + "polygon"))
+    still = [each for each in polygons if each.get("points")]
     drawn = [face for each in polygons if each.get("class") == "wall" for face in sides(corners_of(each))]
     assert len(drawn) == len(walls) and all(any(same(face, wall) for face in drawn) for wall in walls)
     dashed = [corners_of(each) for each in polygons if each.get("stroke-dasharray")]
@@ -151,7 +179,7 @@ def check_floor(svg, walls, outlines):
     for shape in polygons + list(svg.iter(SVG + "polyline")) + list(svg.iter(SVG + "circle")):
         assert same([maps[shape](p) for p in (0, 100, 100j)], [origin, origin + 100 * scale, origin - 100j * scale])
     _, _, width, height = map(float, svg.get("viewBox").split())
-    for polygon in polygons:
+    for polygon in still:
         assert all(0 < p.real < width and 0 < p.imag < height for p in map(maps[polygon], corners_of(polygon)))
 
     for text in svg.iter(SVG + "text"):
@@ -162,11 +190,93 @@ def check_floor(svg, walls, outlines):
 def check_letters(group, outline, corners):
     """Checks that the piano carries the printed letters, each nearer its own corner than any other's."""
     drawn = {text.text: point(re.match(r"translate\((.*?)\)", text.get("transform"))[1])
-             for text in group.iter(SVG + "text") if text.get("class") != "caption"}
+             for text in group.iter(SVG + "text") if text.get("class") != "caption" and text.text != "on end"}
     assert list(drawn) == list(corners)
+    assert ("on end" in words_in(group)) == ("".join(corners) in ("BCGF", "DAEH"))
     for letter, at in drawn.items():
         nearest = min(corners, key=lambda other: abs(outline[corners[other]] - at))
         assert nearest == letter, f"{letter} is drawn at corner {nearest}"
+
+
+def check_motion(motion, sentence, outline, corners, middle):
+    """Checks that a push or a pivot is animated as it's worded. Returns where it takes a point, and how far."""
+    if pivot := re.search(r"Pivot it ([\d.]+)° (\w+) around .*?(middle|[A-H]+)\.$", sentence):
+        degrees = float(pivot[1]) * {"anticlockwise": 1, "clockwise": -1}[pivot[2]]
+        held = [middle] if pivot[3] == "middle" else [outline[corners[c]] for c in pivot[3]]
+        center = sum(held) / len(held)
+        moved = lambda p, t: center + (p - center) * turned(degrees * t)
+        travel = max(abs(p - center) for p in outline) * math.radians(abs(degrees))
+        kind, rest, done = "rotate", [0, center.real, center.imag], [degrees, center.real, center.imag]
+    else:
+        shift = sum(float(cm) * COMPASS[way] for cm, way in re.findall(r"([\d.]+) cm (\w+)", sentence))
+        moved = lambda p, t: p + shift * t
+        travel = abs(shift)
+        kind, rest, done = "translate", [0, 0], [shift.real, shift.imag]
+
+    assert motion.get("type") == kind
+    assert same(sum(numbers(motion, "values"), []), rest + rest + done + done)
+    return moved, travel
+
+
+def tipped(box, sentence, outline, corners):
+    """Returns the outline and the lettered corners after a tip, and the rectangle that it covers."""
+    at = {letter: outline[i] for letter, i in corners.items()}
+    if onto := re.fullmatch(r"\d+\. Tip it onto end (BC|DA)\.", sentence):
+        assert list(corners) == list("ABCD")
+        hinge, length = onto[1], box.height
+        rising = {"BC": "AD", "DA": "CB"}[hinge]
+        landing = [ABOVE[letter] for letter in hinge]
+        order = [*hinge, *landing[::-1]]
+    else:
+        assert re.fullmatch(r"\d+\. Tip it back onto its feet\.", sentence)
+        hinge, length = "BC" if "F" in corners else "DA", box.length
+        rising = [ABOVE[letter] for letter in hinge]
+        landing, order = {"BC": "AD", "DA": "CB"}[hinge], "ABCD"
+    way = at[hinge[0]] - at[rising[0]]
+    at.update({down: at[fixed] + way / abs(way) * length for down, fixed in zip(landing, hinge)})
+    covered = [at[letter] for letter in {"BC": "AFGD", "DA": "EBCH"}[hinge]]
+    return [at[letter] for letter in order], {letter: i for i, letter in enumerate(order)}, covered
+
+
+def check_roll(group, before, after, corners, covered):
+    """Checks that a tip is drawn from one footprint to the next, and returns when it begins and ends."""
+    [roll] = [g for g in group.iter(SVG + "g") if g.get("class") == "roll"]
+    [standing] = [g for g in group.iter(SVG + "g") if g.find(SVG + "polygon[@class='piano']") is not None]
+    assert same(drawn_piano(standing), before) and not list(group.iter(SVG + "animateTransform"))
+    check_letters(standing, before, corners)
+    assert words_in(roll) == [c for c in corners if any(abs(before[corners[c]] - p) < 0.001 for p in after)]
+    old_top, new_top = ([[point(word) for word in frame.split()] for frame in each.get("values").split(";")]
+                        for each in roll.iter(SVG + "animate"))
+    for face, footprint in [(old_top[0], before), (new_top[-1], after)]:
+        assert all(min(abs(p - q) for q in face) < 0.001 for p in footprint)
+    assert all(min(to_segment(p, *side) for side in sides(covered)) < 0.001 for p in sum(old_top + new_top, []))
+    [times] = {each.get("keyTimes") for each in roll.iter(SVG + "animate")}
+    _, begins, *_, ends, _ = map(float, times.split(";"))
+    assert numbers(standing.find(SVG + "animate"), "keyTimes")[1] == [begins]
+    return [begins], [ends]
+
+
+def overhead(box, height, frames, number):
+    """Yields the headroom under all that a move may be beneath, and whether a frame shows that it is."""
+    yield round(box.ceiling - height, 6), "the ceiling", number, True
+    for name, top, lintels in box.doorways:
+        is_beneath = any(overlap(frame, lintel) for frame in frames for lintel in lintels)
+        if is_beneath or any(gap(frame, sum(map(sides, lintels), [])) <= FRAME / 2 for frame in frames):
+            yield round(top - height, 6), name, number, is_beneath
+
+
+def check_headroom(report, headrooms, margin):
+    stated = re.findall(r"^Least headroom: ([\d.]+) cm, under (.*), in move (\d+)\.$", report, re.M)
+    if not headrooms:
+        assert not stated
+        return
+
+    # Between frames, a corner may have dipped beneath a doorway that they only show it near.
+    first = min((each for each in headrooms if each[3]), key=lambda each: each[0])
+    possible = [each for i, each in enumerate(headrooms) if (each[0], i) <= (first[0], headrooms.index(first))]
+    assert first[0] >= margin - 1e-5
+    [line] = stated
+    assert line in [(f"{math.floor(room * 10 + 1e-5) / 10:g}", name, number) for room, name, number, _ in possible]
 
 
 def check(text, expected_code, margin):
@@ -178,7 +288,7 @@ def check(text, expected_code, margin):
                          cwd=folder, capture_output=True, text=True)
     assert run.returncode in (0, 1) and expected_code in (None, run.returncode), run.stderr
     report = run.stdout
-    walls, outline, end, middle = read_plan(text)
+    plain_walls, outline, end, middle, box = read_plan(text)
     svg = ElementTree.parse(folder / "route.svg").getroot()
     groups = {g.get("id"): g for g in svg.iter(SVG + "g") if g.get("id")}
     dashed = [(outline, 0.001), (end, 0.001)]
@@ -195,36 +305,40 @@ def check(text, expected_code, margin):
         check_letters(groups["before"], outline, corners)
     hidden_at = numbers(groups["before"].find(SVG + "animate"), "keyTimes")[2]
 
+    tips, headrooms = 0, []
     for sentence, number, nearest in steps:
         group = groups[f"move-{number}"]
         assert " ".join(t.text for t in group if t.get("class") == "caption") == sentence
-        [motion] = group.iter(SVG + "animateTransform")
-        [moving] = [g for g in group.iter(SVG + "g") if motion in list(g)]
-        assert moving.get("transform") is None  # The motion would replace it.
-        assert same(drawn_piano(moving), outline)
-        check_letters(moving, outline, corners)
+        height = box and (box.length if tips % 2 else box.height)
+        if is_tip := "Tip it" in sentence:
+            landed, landed_corners, covered = tipped(box, sentence, outline, corners)
+            begins, ends = check_roll(group, outline, landed, corners, covered)
+            outline, height, travel, tips = covered, math.hypot(box.length, box.height), FRAME, tips + 1
+            moved = lambda p, t: p
+        else:
+            [motion] = group.iter(SVG + "animateTransform")
+            [moving] = [g for g in group.iter(SVG + "g") if motion in list(g)]
+            assert moving.get("transform") is None  # The motion would replace it.
+            assert same(drawn_piano(moving), outline)
+            check_letters(moving, outline, corners)
+            _, begins, ends, _ = numbers(motion, "keyTimes")
+            moved, travel = check_motion(motion, sentence, outline, corners, middle)
+
         _, shown, hidden, _ = numbers(group.find(SVG + "animate"), "keyTimes")
-        _, begins, ends, _ = numbers(motion, "keyTimes")
         assert hidden_at == shown < begins < ends == hidden
         hidden_at = hidden
 
-        if pivot := re.search(r"Pivot it ([\d.]+)° (\w+) around .*?(middle|[A-H]+)\.$", sentence):
-            degrees = float(pivot[1]) * {"anticlockwise": 1, "clockwise": -1}[pivot[2]]
-            held = [middle] if pivot[3] == "middle" else [outline[corners[c]] for c in pivot[3]]
-            center = sum(held) / len(held)
-            moved = lambda p, t: center + (p - center) * turned(degrees * t)
-            travel = max(abs(p - center) for p in outline) * math.radians(abs(degrees))
-            kind, rest, done = "rotate", [0, center.real, center.imag], [degrees, center.real, center.imag]
-        else:
-            shift = sum(float(cm) * COMPASS[way] for cm, way in re.findall(r"([\d.]+) cm (\w+)", sentence))
-            moved = lambda p, t: p + shift * t
-            travel = abs(shift)
-            kind, rest, done = "translate", [0, 0], [shift.real, shift.imag]
+        count = math.ceil(travel / FRAME)
+        frames = [[moved(p, i / count) for p in outline] for i in range(count + 1)]
+        walls = list(plain_walls)
+        if box:
+            headrooms += overhead(box, height, frames, number)
+            walls += [face for _, top, lintels in box.doorways if top - height < margin - 1e-6
+                      for lintel in lintels for face in sides(lintel)]
+        if is_tip:
+            assert not any(overlap(outline, list(face)) for face in walls), f"move {number} lands on a wall"
 
-        assert motion.get("type") == kind
-        assert same(sum(numbers(motion, "values"), []), rest + rest + done + done)
-        frames = math.ceil(travel / FRAME)
-        least = min(gap([moved(p, i / frames) for p in outline], walls) for i in range(frames + 1))
+        least = min(gap(frame, walls) for frame in frames)
         assert least >= margin - 1e-5, f"move {number} comes within {least}"
         assert least - FRAME / 2 - 0.1 <= float(nearest) <= least + 1e-5, f"move {number}: {least}"
         assert margin <= float(stated) <= float(nearest)
@@ -243,24 +357,33 @@ def check(text, expected_code, margin):
             assert abs(abs(on_wall - spot) - float(stated) / 2) <= 0.15
             dashed.append((then, slack))
 
-        outline, middle = [moved(p, 1) for p in outline], moved(middle, 1)
+        if is_tip:
+            outline, corners, middle = landed, landed_corners, sum(landed) / 4
+        else:
+            outline, middle = [moved(p, 1) for p in outline], moved(middle, 1)
 
+    check_headroom(report, headrooms, margin)
+    assert ("Mark its top corners too" in report) == (tips > 0)
+    assert [words for words in words_in(svg) if words.endswith(" cm high")] == [
+        f"{name}, {top:g} cm high" for name, top, _ in (box.doorways if box else [])]
     assert same(drawn_piano(groups["after"]), outline)
     if steps:
         check_letters(groups["after"], outline, corners)
     if run.returncode == 0:
-        assert same(outline, end, within=0.1)
+        assert same(outline, end, within=0.1) and tips % 2 == 0
+        assert re.findall(r" and (\d+) tips\.$", report, re.M) == ([str(tips)] if tips else [])
     else:
         assert abs(point(re.search(r"Closest approach: (\S+) at", report)[1]) - middle) <= 0.1
         assert re.search(r"grid as fine as [\d.]+ cm and [\d.]+°", report) and "impossible" not in report
         assert f"The search kept {margin:g} cm from the walls" in report
+        assert ("°, on end " in report) == (tips % 2 == 1)
         dashed.append((outline, 0.001))
 
-    check_floor(svg, walls, dashed)
-    headlines = re.findall(r"^(?:The piano goes|No route|There may|Closest approach|Tightest moment).*", report, re.M)
+    check_floor(svg, plain_walls, dashed)
+    headlines = re.findall(r"^(?:The piano goes|No route|There may|Tipping|Closest approach|Tightest moment|Least head).*", report, re.M)
     assert words_in(svg)[:len(headlines)] == headlines and f"{stated} cm" in words_in(svg)
     assert ("It's through." in words_in(groups["after"])) == (run.returncode == 0)
-    return run.returncode
+    return run.returncode, tips
 
 
 def random_plan(rng):
@@ -292,6 +415,27 @@ def rooms_from_inside(rng):
     return "\n".join(lines + ["piano 150 by 60", f"start {pose(90, 45)}", f"end {pose(240, far + 150)}"])
 
 
+def box_plan(rng):
+    """A narrow hall, a corner and a room, at any angle, with doors that are often just too low for something."""
+    tilt = rng.choice([0, rng.randrange(3600) / 10])
+    at = lambda x, y: "{0.real:.6f},{0.imag:.6f}".format(complex(x, y) * turned(tilt))
+    pose = lambda x, y, angle: "{0.real:.1f},{0.imag:.1f} {1}".format(complex(x, y) * turned(tilt), tilt + angle)
+    length, height = rng.choice([(150, 110), (150.37, 81.1), (100, 180.5), (175, 50)])
+    diagonal = math.hypot(length, height)
+    high = lambda: f"high {rng.choice([length + 2, max(length, height) + 2, diagonal - 1, diagonal + 2, 240]):.1f}"
+    hall, thick, y = rng.randrange(88, 105), rng.choice([0, 10, 30]), rng.randrange(170, 260)
+    west = 450 - hall
+    corners = [(0, 0), (450, 0), (450, 620), (west, 620), (west, hall), (0, hall), (0, 0)]
+    lines = ["wall " + " ".join(at(*corner) for corner in corners)]
+    for name, door_y in [("", y), ("the far door", y + thick + 20)][:rng.choice([1, 2])]:
+        lines += [f"wall {at(west, door_y)} {at(450, door_y)} thick {thick}",
+                  f"door {at(west + 5, door_y)} {at(445, door_y)} {name} {high()}"]
+    ceiling = rng.choice([diagonal - 1, diagonal + 2, 240, 240])
+    return "\n".join(lines + [f"ceiling {ceiling:.1f}", f"piano {length} by 60 by {height}",
+                              f"start {pose(100, hall / 2, rng.choice([0, 180]))}",
+                              f"end {pose(450 - hall / 2, 520, rng.choice([90, 270]))}"])
+
+
 def check_or_show(case):
     try:
         return check(*case)
@@ -309,6 +453,9 @@ chosen = [
     (example("hall"), 0, None),
     (example("grand"), 0, None),
     (example("stuck"), 1, None),
+    (example("tip"), 0, None),
+    # There's no room to set it down again, so the closest approach is on end.
+    (example("tip").replace(",560", ",490").replace("high 198", "high 160"), 1, None),
     # The usual routes come closer than these margins. Only the second plan has room for a wider one.
     (example("hall"), 1, 2.5),
     ("wall 0,0 700,0 700,500 0,500 0,0\nwall 350,0 350,300\npiano 150 by 60\nstart 150,100 0\nend 550,100 0", 0, 45),
@@ -321,8 +468,10 @@ seeds = range(int(sys.argv[1]) if len(sys.argv) > 1 else 10)
 plans = [draw(random.Random(seed)) for draw in (random_plan, rooms_from_inside) for seed in seeds]
 drawn = [(plan, None, None) for plan in plans]
 drawn += [(plan, None, [0.1, 1.7, 4, 9.5][i % 4]) for i, plan in enumerate(plans[::2])]
+drawn += [(box_plan(random.Random(seed)), None, [None, 0.1, 1.7][seed % 3]) for seed in range(2 * len(seeds))]
 
 with ThreadPoolExecutor(4) as pool:
-    codes = list(pool.map(check_or_show, chosen + drawn))[len(chosen):]
+    codes, tip_counts = zip(*list(pool.map(check_or_show, chosen + drawn))[len(chosen):])
 assert 0 in codes and 1 in codes, "the random plans should include both outcomes"
-print(f"{codes.count(0)} of {len(codes)} runs on random plans went through")
+assert 2 in tip_counts, "the random plans should include tips"
+print(f"{codes.count(0)} of {len(codes)} runs on random plans went through, and {sum(map(bool, tip_counts))} tipped")
