@@ -117,6 +117,23 @@ test "a box isn't tipped if any grid finds a route without" {
   expect route.has_arrived and route.attempts.all(attempt => not attempt.with_tips)
 }
 
+test "the rounding after a slanting tip doesn't add to that of the last push" {
+  plan = plan_of("""
+    wall 0,0 -430.106857,-132.318146 -247.801855,-724.909816 -151.266761,-695.211743
+    wall -151.266761,-695.211743 -303.873689,-199.155168 29.698073,-96.535094 0,0
+    wall -277.7041,-284.220746 -374.239195,-313.918819 thick 30
+    door -282.483065,-285.690948 -369.46023,-312.448618 high 177
+    wall -263.002084,-332.010397 -359.537179,-361.70847 thick 30
+    door -267.781049,-333.480599 -354.758214,-360.238268 high 240
+    ceiling 240
+    piano 175 by 60 by 50
+    start -80.7,-77.7 197.1
+    end -228.9,-614.5 467.1
+    """)
+  route = find_route(plan, Settings { ..usual, margin: 0.1, grid: Grid { step: 50, turn: 50 } })
+  expect route.has_arrived
+}
+
 test "a wardrobe that stands against the door is in the way" {
   plan = plan_of(two_rooms_text("door 200,10 200,110\nwall 220,20 220,200 thick 40  # a wardrobe"))
   expect not find_route(plan, Settings { ..usual, grid: Grid { step: 100, turn: 300 } }).has_arrived

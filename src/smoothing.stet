@@ -1,6 +1,7 @@
 // Turns the search's many small steps into a few simple pushes and pivots, between its tips.
+import ./audit
 import ./effort { Judge, Progress }
-import ./moves { Move, tidy }
+import ./moves { Move, Pose, count_tips, tidy }
 import ./plan { Plan }
 import ./shortcuts { shortcut }
 import ./tweaks { tweak }
@@ -8,11 +9,21 @@ import ./tweaks { tweak }
 // Smoothing stops once a round saves less effort than this.
 const worthwhile_saving = 5.0
 
-// The result keeps the margin, and ends within a rounded push of where `rough` does.
+// Where `rough` leads. After a tip, it's off the end by a rounded push of its own, and aiming there
+// could miss by two.
+fn goal_of(plan: Plan, rough: [Move]) -> Pose {
+  if count_tips(rough) > 0 and audit.arrives(plan, rough) {
+    plan.end
+  } else {
+    plan.start.after_all(rough)
+  }
+}
+
+// The result keeps the margin, and ends within a rounded push of the goal.
 pub fn smooth(plan: Plan, rough: [Move], margin: F64) -> List<Move> {
   judge = Judge(plan, margin)
   start = Progress { pose: plan.start }
-  goal = plan.start.after_all(rough)
+  goal = goal_of(plan, rough)
   var moves = tidy(rough)
   loop {
     effort_before = judge.effort(start, moves)

@@ -455,7 +455,8 @@ chosen = [
     (example("stuck"), 1, None),
     (example("tip"), 0, None),
     # There's no room to set it down again, so the closest approach is on end.
-    (example("tip").replace(",560", ",490").replace("high 198", "high 160"), 1, None),
+    ("wall 0,0 500,0 500,260 410,260 410,90 0,90 0,0\nceiling 240\npiano 150 by 60 by 120\n"
+     "start 100,45 0\nend 455,180 90", 1, None),
     # The usual routes come closer than these margins. Only the second plan has room for a wider one.
     (example("hall"), 1, 2.5),
     ("wall 0,0 700,0 700,500 0,500 0,0\nwall 350,0 350,300\npiano 150 by 60\nstart 150,100 0\nend 550,100 0", 0, 45),
