@@ -56,9 +56,23 @@ pub data Attempt {
   shortfall: F64,  // This is only for comparing attempts. Lower is closer.
 }
 
+// A box that's back on its feet is kept apart from one that has never left them.
+table Stage | stance: Stance {
+  untipped  | :feet
+  on_bc     | :end_bc
+  on_da     | :end_da
+  set_down  | :feet
+}
+
+table stage_after(tipped_onto: Stance) -> Stage {
+  :feet   => :set_down
+  :end_bc => :on_bc
+  :end_da => :on_da
+}
+
 // Tenths of a centimetre from the start, and a position in the list of headings.
 // The start is all zeros.
-data Cell { east: i32, north: i32, heading: u16, stance: Stance = :feet, has_tipped: Bool = false }
+data Cell { east: i32, north: i32, heading: u16, stage: Stage = :untipped }
 
 // The cheapest known way to a cell.
 data Node {
@@ -177,7 +191,7 @@ fn Search.pose(self, cell: Cell) -> Pose {
   Pose {
     middle: @plan.start.middle + offset.shift(),
     heading: @headings[cell.heading],
-    stance: cell.stance,
+    stance: cell.stage.stance,
   }
 }
 
@@ -188,9 +202,8 @@ fn Search.true_pose(self, node: Node) -> Pose {
 
 // Whether the piano has already been here without tipping.
 fn Search.is_needless(self, cell: Cell) -> Bool {
-  cell.has_tipped
-    and cell.stance is :feet
-    and @by_cell.get(Cell { ..cell, has_tipped: false }) is some(node)
+  cell.stage is :set_down
+    and @by_cell.get(Cell { ..cell, stage: :untipped }) is some(node)
     and @nodes[node].is_settled
 }
 
@@ -202,7 +215,7 @@ fn Search.turn_to_go(self, cell: Cell) -> F64 {
 
 fn Search.node_at(edit self, cell: Cell) -> Int {
   if @by_cell.get(cell) is some(known) { return known }
-  gap = @near[Int(cell.stance)].gap(@pose(cell).middle, @facings[cell.heading])
+  gap = @near[Int(cell.stage.stance)].gap(@pose(cell).middle, @facings[cell.heading])
   @by_cell[cell] = @nodes.size
   @nodes.push(Node { cell, gap })
   @nodes.size - 1
@@ -248,7 +261,7 @@ fn Search.expand(edit self, node: Int, with_tips: Bool) {
   steps = steps_per_stride(room, from_tenths(@grid.step))
   stride = steps * @grid.step
   most_turns = min(steps, max(@headings.size / 8, 1))
-  radius = @radii[Int(cell.stance)]
+  radius = @radii[Int(cell.stage.stance)]
   turn_stride = min(steps_per_stride(room, radius * radians(@grid.turn)), most_turns)
   is_turn_in_stride = Int(cell.heading) % turn_stride == 0
   is_place_in_stride = Int(cell.east) % stride == 0 and Int(cell.north) % stride == 0
@@ -274,12 +287,12 @@ fn Search.expand(edit self, node: Int, with_tips: Bool) {
   }
 
   if with_tips and is_place_in_stride and is_turn_in_stride {
-    if cell.has_tipped and cell.stance is :feet { @put_off.push(node) } else { @try_tips(node) }
+    if cell.stage is :set_down { @put_off.push(node) } else { @try_tips(node) }
   }
 }
 
 fn Search.try_tips(edit self, node: Int) {
-  for tip in tips_from(@plan.piano, @nodes[node].cell.stance) { @try_tip(node, tip) }
+  for tip in tips_from(@plan.piano, @nodes[node].cell.stage.stance) { @try_tip(node, tip) }
 }
 
 // The next node to look at. Tips that were put off wait for at most half of what's left of the
@@ -299,7 +312,7 @@ fn Search.travel_cost(self, travel: F64, gap: F64) -> F64 {
 }
 
 // Keeps a cheaper way to a node.
-fn Search.improve(edit self, at: Int, node: Node) {
+inline fn Search.improve(edit self, at: Int, node: Node) {
   @nodes[at] = node
   estimate = node.cost + haste * (@walk_to_go(node.cell) + @turn_to_go(node.cell))
   @frontier.push(Candidate { estimate, node: at }, is_more_promising)
@@ -311,18 +324,20 @@ fn Search.try_step(edit self, from_node: Int, cell: Cell) {
   if to.is_settled or not keeps_margin(to.gap, @margin) { return }
 
   move = @move_between(from.cell, cell)
-  travel = move.travel(@plan.piano.footprint(cell.stance))
+  travel = move.travel(@plan.piano.footprint(cell.stage.stance))
   var cost = from.cost + @travel_cost(travel, to.gap)
   if from.momentum.is_reversed_by(move) { cost += reversal_cost }
   if move != @move_between(@nodes[from.parent].cell, from.cell) { cost += change_of_course_cost }
   if cost >= to.cost { return }
 
   drift = @drifts[from.drift]
-  if cell.has_tipped and not @area.has(@pose(cell).middle + drift) { return }
+  if cell.stage is not :untipped and not @area.has(@pose(cell).middle + drift) { return }
 
   // The gap can't shrink faster than the piano travels, so a roomy step needs no closer look.
   is_roomy = (from.gap + to.gap - travel) / 2.0 - drift.length() >= @margin
-  if not is_roomy and not @near[Int(cell.stance)].allows(@true_pose(from), move, @margin) { return }
+  if not is_roomy and not @near[Int(cell.stage.stance)].allows(@true_pose(from), move, @margin) {
+    return
+  }
 
   momentum = from.momentum.after(move)
   @improve(to_node, Node { ..to, cost, parent: u32(from_node), drift: from.drift, momentum })
@@ -339,8 +354,7 @@ fn Search.landing(self, from: Node, tip: Tip) -> Landing {
     east: i32(from.cell.east + shift.east / @grid.step * @grid.step),
     north: i32(from.cell.north + shift.north / @grid.step * @grid.step),
     heading: from.cell.heading,
-    stance: tip.to,
-    has_tipped: true,
+    stage: stage_after(tip.to),
   }
 
   Landing { pose, push: :push(Push.nearest(@pose(cell).middle - pose.middle)), cell }
@@ -363,7 +377,7 @@ fn Search.try_tip(edit self, from_node: Int, tip: Tip) {
 
   is_allowed = @near_tips.allows(@true_pose(from), :tip(tip), @margin)
     and not @tip_lintels.any(lintel => lintel.encloses(pose.middle))
-    and @near[Int(cell.stance)].allows(pose, push, @margin)
+    and @near[Int(cell.stage.stance)].allows(pose, push, @margin)
   if not is_allowed { return }
 
   drift = u32(@drifts.size)
@@ -375,7 +389,7 @@ fn Search.moves_to(self, last: Int) -> List<Move> {
   var moves = List<Move>(), node = last
   while node != 0 {
     (from, to) = (@nodes[@nodes[node].parent], @nodes[node])
-    if tip_between(@plan.piano, from.cell.stance, to.cell.stance) is some(tip) {
+    if tip_between(@plan.piano, from.cell.stage.stance, to.cell.stage.stance) is some(tip) {
       moves.append([@landing(from, tip).push, :tip(tip)])
     } else {
       moves.push(@move_between(from.cell, to.cell))
