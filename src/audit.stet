@@ -6,7 +6,7 @@
 import ./geometry { distance, sides }
 import ./heights { fits_under }
 import ./moves { Move, Pose, reached, tips_from, to_tenths }
-import ./piano { Piano }
+import ./piano { Piano, Stance }
 import ./plan { Plan }
 import ./walls { Obstacle }
 
@@ -47,9 +47,13 @@ fn Passage.new(piano: Piano, from: Pose, move: Move, wall: Obstacle) -> Passage 
   // There are enough ticks for the fastest point to travel at most 0.01 cm in each.
   claim F64(result.ticks) >= move.travel(piano.footprint(from.stance)) * 100.0
 
-  travel = (move.travel(piano.footprint(from.stance)) * ticks_per_cm).to_int()
-    else panic("a move is finite")
-  Passage { piano, from, move, wall, ticks: travel + 1 }
+  Passage { piano, from, move, wall, ticks: ticks_for(move.travel(piano.footprint(from.stance))) }
+}
+
+fn ticks_for(travel: F64) -> Size {
+  claim F64(result) >= travel * 100.0
+
+  ((travel * ticks_per_cm).to_int() else panic("a move is finite")) + 1
 }
 
 // The gap between the piano and the wall at this tick, rounded down.
@@ -170,18 +174,31 @@ pub fn keeps_headroom(plan: Plan, moves: [Move], margin: F64) -> Bool {
   true
 }
 
-// Whether the piano tips only as it can from where it stands, and pivots only around what's then on
-// the floor.
-pub fn can_be_made(plan: Plan, moves: [Move]) -> Bool {
-  var from = plan.start
-  for move in moves {
-    is_possible = match move {
-      :push(_) => true
-      :pivot(pivot) => plan.piano.footprint(from.stance).handles.has(pivot.handle)
-      :tip(tip) => tips_from(plan.piano, from.stance).has(tip)
-    }
+// Whether the piano can tip that way from this stance, or has that handle on the floor.
+fn is_possible(piano: Piano, stance: Stance, move: Move) -> Bool {
+  // A box on end tips only back onto its feet, and a piano with no height never tips.
+  claim if result and move is :tip(tip) {
+    piano.box is not none and tip.from == stance and (tip.to is :feet) != (stance is :feet)
+  }
 
-    if not is_possible { return false }
+  match move {
+    :push(_) => true
+    :pivot(pivot) => piano.footprint(stance).handles.has(pivot.handle)
+    :tip(tip) => tips_from(piano, stance).has(tip)
+  }
+}
+
+// Whether each move suits what the moves before it have left the piano standing on.
+pub fn can_be_made(plan: Plan, moves: [Move]) -> Bool {
+  claim result == every i, move in moves {
+    is_possible(plan.piano, reached(plan.start, moves, i).stance, move)
+  }
+
+  var from = plan.start
+  for i, move in moves {
+    invariant identical(from, reached(plan.start, moves, i))
+
+    if not is_possible(plan.piano, from.stance, move) { return false }
     from = from.after(move)
   }
 

@@ -1,5 +1,5 @@
 import ./moves { Pivot, Push }
-import ./piano { Stance, middle }
+import ./piano { middle }
 import ./plan { parse }
 
 fn plan_with(wall: Str) -> Plan {

@@ -96,7 +96,13 @@ pub fn Doorway.name(self) -> Text {
 }
 
 // All of its doors count as being as low as the lowest.
-pub fn Doorway.height(self) -> F64? { @doors.filter_map(door => door.height).min() }
+pub fn Doorway.height(self) -> F64? {
+  claim every door in @doors {
+    if door.height is some(own) { result is some(lowest) and not (own < lowest) }
+  }
+
+  @doors.filter_map(door => door.height).min()
+}
 
 // All that's overhead in the doorway: the wall above each door, and between those that face.
 pub fn Doorway.lintels(self) -> List<Obstacle> {

@@ -33,21 +33,17 @@ pub fn headroom_in(plan: Plan, from: Pose, move: Move) -> Headroom? {
   spec tall = move.height(plan.piano, from.stance)
   claim (result is none) == (tall is none)
   claim if result is some(least) and tall is some(height) {
-    not (Headroom(plan.ceiling?.height, height, "").gap < least.gap)
+    not (Headroom(plan.ceiling?.height, height, "the ceiling").gap < least.gap)
       and every doorway in plan.doorways {
         if passes_beneath(plan.piano, from, move, doorway) {
-          not (Headroom(doorway.height(), height, "").gap < least.gap)
+          not (Headroom(doorway.height(), height, doorway.name()).gap < least.gap)
         }
       }
   }
 
   height = try move.height(plan.piano, from.stance)
-  var overhead: List<Headroom> = [Headroom(plan.ceiling?.height, height, "the ceiling")]
-  for doorway in plan.doorways {
-    if passes_beneath(plan.piano, from, move, doorway) {
-      overhead.push(Headroom(doorway.height(), height, doorway.name()))
-    }
-  }
-
+  beneath = plan.doorways.filter(doorway => passes_beneath(plan.piano, from, move, doorway))
+  overhead = [Headroom(plan.ceiling?.height, height, "the ceiling")]
+    + beneath.map(doorway => Headroom(doorway.height(), height, doorway.name()))
   overhead.min_by(headroom => headroom.gap)
 }

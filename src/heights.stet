@@ -2,15 +2,15 @@
 import ./sweep { keeps_margin, tolerance }
 
 // Whether the margin is kept between a piano this tall and a ceiling or the top of a door. A piano
-// with no height fits under anything. The plan of one that has a height gives all the others.
+// with no height fits under anything. A box fits only under a height that's given.
 pub fn fits_under(top: F64?, height: F64?, margin: F64) -> Bool {
   claim if height is none { result }
-  claim if top is some(above) and height is some(tall) {
-    result == keeps_margin(above - tall, margin)
+  claim if height is some(tall) {
+    result == (top is some(above) and keeps_margin(above - tall, margin))
   }
 
   tall = height else return true
-  keeps_margin((top else panic("a box's plan gives every height")) - tall, margin)
+  top is some(above) and keeps_margin(above - tall, margin)
 }
 
 // The lowest ceiling that a piano this tall fits under, to 0.1 cm. Only half of the tolerance is

@@ -119,6 +119,8 @@ pub fn search(
   limit: Int,
   with_tips: Bool = false,
 ) -> Attempt {
+  claim result.with_tips == with_tips
+
   var state = Search(plan, walk, grid, margin, with_tips)
   var closest = 0, least_shortfall = F64.infinity(), positions = 0, ending = Ending.ran_out
   while state.next_node(limit - positions) is some(node) {
