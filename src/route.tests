@@ -183,6 +183,34 @@ test "among any few walls, a route keeps the margin, or else the plan is refused
   }
 }
 
+type BoxTenths = Int where 200 <= it <= 399
+type Slant = Int where 0 <= it < 3600
+
+// These sizes and angles leave the box adrift of the grid after each tip. The audit that ends
+// `find_route` panics if that, or anything else, has cost it the margin.
+test "a box that's too tall for the door lies down for it and arrives, from any angle" (
+  length: BoxTenths,
+  excess: BoxTenths,
+  slants: [Slant; 2],
+  margin_tenths: MarginTenths,
+) {
+  plan = plan_of("""
+    wall 0,0 400,0 400,160 0,160 0,0
+    wall 200,0 200,160 thick 10
+    door 200,50 200,110 high 45
+    ceiling 100
+    piano {from_tenths(length)} by 20 by {from_tenths(260 + excess)}
+    start 100,80 {from_tenths(slants[0])}
+    end 300,80 {from_tenths(slants[1])}
+    """)
+  margin = from_tenths(margin_tenths)
+  route = find_route(plan, Settings { ..usual, margin, grid: Grid { step: 100, turn: 300 } })
+  expect route.has_arrived and count_tips(route.moves) == 2
+  for step in steps_of(plan, route.moves, margin) {
+    expect min(step.squeeze?.gap else 0.0, step.headroom?.gap else 0.0) >= margin - 2e-6
+  }
+}
+
 type Quarter = Int where 0 <= it <= 3
 type Length = Int where 90 <= it <= 200
 type Clearance = Int where 1 <= it <= 40
