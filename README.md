@@ -1,8 +1,8 @@
 # Getting the Piano Through
 
 Will the piano get round the hall corner? Give `piano` a floor plan, and it searches for a roomy
-route with few reversals. It prints numbered pushes and pivots for the helpers, and saves an overhead
-animation of them, with the tightest moment marked. Open the SVG in a browser to watch it.
+route with few reversals. It prints numbered pushes, pivots and tips for the helpers, and saves an
+overhead animation of them, with the tightest moment marked. Open the SVG in a browser to watch it.
 
 Build it with `stet build -o piano`, and then:
 
@@ -35,8 +35,10 @@ anticlockwise. Lines may come in any order, and `#` begins a comment. This is ex
 | Line | Meaning |
 |-|-|
 | `wall X,Y X,Y … [thick T]` | Straight walls from point to point. If you measured the inside of a room, leave out `thick`. A thick wall is centred on its line, and runs on past each point by half its thickness. Draw other furniture, and open door leaves, as walls too. |
-| `door X,Y X,Y [NAME]` | An opening between these two points, cut out of the wall that they lie on. Put them on its centre line. Furniture that stands against the door stays whole. |
+| `door X,Y X,Y [NAME] [high H]` | An opening between these two points, cut out of the wall that they lie on. Put them on its centre line. Furniture that stands against the door stays whole. |
+| `ceiling H` | The ceiling's height, which is the same everywhere. Walls reach it. |
 | `piano LENGTH by DEPTH` | A rectangle, whose length runs east at an angle of 0. |
+| `piano LENGTH by DEPTH by HEIGHT` | A box, which can be stood on end. It needs a `ceiling`, and every door's height. Any other piano ignores those. |
 | `piano X,Y X,Y X,Y …` | Any outline that doesn't cross itself, as it lies at an angle of 0. |
 | `start X,Y ANGLE`, `end X,Y ANGLE` | Where the piano's middle is, and how far it's turned. Its middle is that of the rectangle around its outline. |
 
@@ -45,6 +47,7 @@ other: they're parallel to within 5°, they overlap when seen straight on, and t
 than 1 cm and at most 60 cm from the other's line. Their matching ends are then joined by walls of no
 thickness, which count as any wall does. A mistake about one of those gives the first door's line. A push
 that crosses either door or both names the doorway once, by the first name that the plan gives it.
+Write a wide door that faces two narrow ones as two doors, or the sides of each pair may shut the other.
 
 Otherwise the piano only avoids what you draw, so:
 - **Close the sides of a doorway that's more than 60 cm deep,** or whose doors don't face each other.
@@ -55,12 +58,55 @@ Otherwise the piano only avoids what you draw, so:
   rectangle around the walls and doors. If its start or its end is beyond a side of that, it may go out
   on that side alone, past the start or the end by the longest distance across the piano.
 
+## Standing it on end
+Only a box tips, and only onto an end: never onto its back or its front. This is examples/tip.plan, whose
+corner is too tight for the piano on its feet:
+
+    wall 0,0 500,0 500,560 410,560 410,90 0,90 0,0
+    wall 410,280 500,280
+    door 415,280 495,280 the study door high 198
+    ceiling 240
+    piano 150 by 60 by 120
+    start 100,45 0
+    end 455,400 90
+
+It gives:
+
+    The piano goes through in 8 moves, with 0 reversals and 2 tips.
+    Tightest moment: 2.1 cm from the wall at 412.8,0, in move 5.
+    Least headroom: 5.9 cm, under the study door, in move 8.
+
+    North is up in the picture, and turns are as seen from above.
+    Mark its corners first: A at 25,75; B at 175,75; C at 175,15; D at 25,15.
+    Mark its top corners too: E above A; F above B; G above C; H above D.
+
+    1. Push it 263.6 cm east and 2.5 cm south, in one straight line. Nearest wall: 12.5 cm.
+    2. Tip it onto end DA. Nearest wall: 12.5 cm.
+    3. Push it 186 cm east. Nearest wall: 12.5 cm.
+    4. Pivot it 14° anticlockwise around corner E. Nearest wall: 3.5 cm.
+    …
+    8. Tip it back onto its feet. Nearest wall: 9.9 cm.
+
+- **A tip** rolls the box 90°, without sliding, over the bottom edge of end BC or DA. It then covers HEIGHT
+  by DEPTH just beyond that edge, and is LENGTH tall. It can be pushed there, and pivoted around its middle
+  or the corners and sides that are on the floor. It tips back only over the same edge, and it starts and
+  arrives on its feet. A tip is never a reversal.
+- **Throughout a tip,** it counts as covering both footprints, and as √(LENGTH² + HEIGHT²) tall.
+- **The margin is kept overhead too.** In any move, a door that's too low counts as wall, as thick as the
+  wall that it opens. All the doors of a doorway have its lowest height. The least headroom is under the
+  ceiling or any doorway that part of the box passes beneath. Ties go to the earliest move, then the
+  ceiling, then the plan's order.
+- **Tips are tried only if no grid finds a route without,** and few are preferred. A failed search says
+  which grids were tried with them, or what ceiling they'd need.
+
+In the picture, a box that's on end is purple and says so, and each doorway shows its name and height.
+
 ## Options
 | Option | Meaning |
 |-|-|
-| `--margin CM` | The least gap to leave, even at the start and the end. It's 0.5 by default. |
+| `--margin CM` | The least gap to leave, beside it and overhead, even at the start and the end. It's 0.5 by default. |
 | `--grid CM`, `--turn DEGREES` | Search only this grid. If you give one, the other is 5. By default it tries 5 cm and 5°, then 2 and 2, and then 1 and 1. |
-| `--limit N` | Give up on a grid after this many positions. It's 3,000,000 by default, which takes some 10 seconds and 400 MB. |
+| `--limit N` | Give up on a grid after this many positions. It's 3,000,000 by default, which takes some 10 seconds and 400 MB, or up to twice that with tips. |
 
 A new picture may have any name. An ordinary file that's already there is replaced only if its name ends
 in `.svg`, in capitals or not, and never if it's the plan. Otherwise that's a mistake, and nothing is
@@ -68,13 +114,16 @@ written.
 
 It exits with 0 if it found a route, 1 if it didn't, 2 for a mistake in the plan or the command line,
 and 3 if it couldn't write its output. A few rooms take about a second, and a maze of 144 about 25.
+A box that has to tip takes longer, since every grid has to fail without tips first.
 
 ## How sure is it?
 **Checked on every run.** Before anything is written, a second method checks the route. It measures the
 gap to each wall, and needs the whole margin every time. It measures so often that the piano can't
-touch a wall in between, or get more than 0.05 cm into the margin. It also checks that a route that's
-said to go through ends within 1 mm of the end, at its exact angle. If either check fails, the program
-stops and gives no route. The search itself isn't proved.
+touch a wall in between, or get more than 0.05 cm into the margin. For a box, it checks every move under
+the ceiling, and measures a doorway that's too low for that move as it does a wall. It also checks that
+each tip and pivot suits what the piano is standing on, and that a route that's said to go through ends on
+its feet, within 1 mm of the end, at its exact angle. If any check fails, the program stops and gives no
+route. The search itself isn't proved.
 
 **Proved,** with where each proof stops. Measurements are allowed 0.000002 cm for rounding.
 - The picture and the instructions are made only from a route that passed those checks, for the plan
@@ -83,18 +132,25 @@ stops and gives no route. The search itself isn't proved.
 - The wall check covers every move, from where the one before it ended, against every wall. It skips no
   part of a move, and refuses one only if it measures a gap below the margin. This relies on geometry
   that's only tested: where a move puts the piano, how far its fastest point goes, and measuring a gap.
+- The headroom check covers every move too. It passes one only if the box keeps the margin under the
+  ceiling, and is clear of the whole of each doorway that has a door that's too low. How tall the box is
+  in a move, what a tip covers, and where a doorway's top lies are only tested.
 - A plan that has been read is refused just when its start or its end is measured within the margin of
-  a wall.
+  a wall, the ceiling or a doorway that's too low. Picking out those doorways is only tested.
+- The search is given tips to try only if the ceiling allows them, and no grid that was tried without them
+  got through. That every grid is tried first, and that the tips are few, are only tested.
 - Each move becomes one numbered step, in order. The steps join up, from the plan's start to the place
   that was checked against its end.
 - Each step gets one slot in the animation, with no gaps or overlaps. There the piano is drawn where the
   step begins, is given one motion within the slot by the step's own amounts, and has that step's
-  instruction as its caption. The instruction's words, the printed list of them and the SVG's text,
-  including that those parts all end up in it, are only tested.
-- Each step's gap is measured against all of the walls, and the tightest moment is that of a step with
-  the least. A gap is written rounded down to 0.1 cm, so it's never more than the measured one, up to
-  1,000 km. The measuring, where the gaps and the mark are shown, and the tightest moment of a piano
-  that never moves are only tested.
+  instruction as its caption. The shapes of a tip's roll, the instruction's words, the printed list of
+  them and the SVG's text, including that those parts all end up in it, are only tested.
+- Each step's gap is measured against all of the walls and the doorways that were picked out as too low
+  for it, and the tightest moment is that of a step with the least. A gap is written rounded down to 0.1
+  cm, so it's never more than the measured one, up to 1,000 km. The measuring, where the gaps and the
+  mark are shown, and the tightest moment of a piano that never moves are only tested.
+- The least headroom is no more than any step has under the ceiling, or under a doorway that it's found to
+  pass beneath. Finding those, the name that's given, and ties are only tested.
 - The first line says that the piano goes through just when a search reached the end. Otherwise it says
   that no route was found, and gives the last grid's size. Once the output is written, the exit code is
   0 or 1 to match.
@@ -108,4 +164,5 @@ the animation agree, that the picture has the plan's walls and the printed lette
 far out the piano may go, which doorways are named, where its middle is said to be, the closest approach
 and the rest of what a failed search says, the messages about mistakes, exit codes 2 and 3, and that
 routes are found at all. test/replay.py follows the printed instructions and the SVG with code of its
-own, at several margins. A route isn't always the shortest or the roomiest there is.
+own, at several margins, and with tips and low doors. A route isn't always the shortest or the roomiest
+there is.
