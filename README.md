@@ -146,11 +146,11 @@ route. The search itself isn't proved.
   instruction as its caption. The shapes of a tip's roll, the instruction's words, the printed list of
   them and the SVG's text, including that those parts all end up in it, are only tested.
 - Each step's gap is measured against all of the walls and the doorways that were picked out as too low
-  for it, and the tightest moment is that of a step with the least. A gap is written rounded down to 0.1
-  cm, so it's never more than the measured one, up to 1,000 km. The measuring, where the gaps and the
+  for it, and the tightest moment is that of a step with the least. A gap is written rounded down to
+  0.1 cm, so it's never more than the measured one, up to 1,000 km. The measuring, where the gaps and the
   mark are shown, and the tightest moment of a piano that never moves are only tested.
 - The least headroom is no more than any step has under the ceiling, or under a doorway that it's found to
-  pass beneath. Finding those, the name that's given, and ties are only tested.
+  pass beneath. Finding those, ties, and the line that reports it are only tested.
 - The first line says that the piano goes through just when a search reached the end. Otherwise it says
   that no route was found, and gives the last grid's size. Once the output is written, the exit code is
   0 or 1 to match.

@@ -1,7 +1,7 @@
 // From a plan to a checked route: tries finer and finer grids, then smooths and audits what it
 // finds.
 import ./audit
-import ./geometry { Segment, sides }
+import ./geometry { sides }
 import ./heights { fits_under }
 import ./moves { Move, Pose, count_tips, from_tenths, full_turn }
 import ./plan { Mistake, Plan }
@@ -9,7 +9,6 @@ import ./search { Attempt, Grid, search }
 import ./smoothing { smooth }
 import ./sweep { keeps_margin, tolerance }
 import ./walking { WalkingMap }
-import ./walls { Obstacle }
 
 pub data Settings {
   margin: F64,  // The least gap to leave, in centimetres.
@@ -60,24 +59,15 @@ fn check_standing(plan: Plan, pose: Pose, which: Str, margin: F64) {
   claim fails == is_cramped(plan, pose, margin)
 
   boundary = sides(pose.outline(plan.piano))
-  check_gaps(plan.walls.map(wall => wall.obstacle()), "this wall", boundary, which, margin)
   lintels = plan.low_lintels(plan.piano.height(pose.stance), margin)
-  check_gaps(lintels, "this door, whose doorway is too low for it", boundary, which, margin)
-}
-
-fn check_gaps(obstacles: [Obstacle], what: Str, boundary: [Segment], which: Str, margin: F64) {
-  claim fails == obstacles.any(obstacle => not keeps_margin(obstacle.gap(boundary), margin))
-
-  too_close = obstacles.filter(obstacle => not keeps_margin(obstacle.gap(boundary), margin))
-  nearest = too_close.min_by(obstacle => obstacle.gap(boundary)) else return
-  problem: Text = if nearest.gap(boundary) < tolerance {
-    "touches or overlaps"
-  } else {
-    "is too close to"
-  }
-
+  gaps = plan.walls.map(wall => (wall.gap(boundary), wall.line, "this wall")) + lintels.map(
+    lintel => (lintel.gap(boundary), lintel.line, "this door, whose doorway is too low for it")
+  )
+  too_close = gaps.filter(each => not keeps_margin(each.0, margin))
+  (gap, line, what) = too_close.min_by(each => each.0) else return
+  problem: Text = if gap < tolerance { "touches or overlaps" } else { "is too close to" }
   fail Mistake {
-    line: nearest.line,
+    line,
     message: "at its {which}, the piano {problem} {what}. It needs a gap of {margin} cm (--margin)",
   }
 }

@@ -110,6 +110,11 @@ test "a start or an end under a doorway that's too low is a mistake on that door
   }
 }
 
+test "a start that's under a low door and only near a wall is that door's mistake" {
+  text = two_rooms_text("door 200,34.8 200,110 high 100").replace("start 100,", "start 200,")
+  expect find_route(plan_of(boxed(text, 120.0, 240.0)), usual) fails Mistake { line: 3, .. }
+}
+
 test "a box isn't tipped if any grid finds a route without" {
   // Only the second grid gets it through the door on its feet. On end it has the same depth.
   plan = plan_of(boxed(two_rooms_text("door 200,36 200,88 high 198"), 30.0, 240.0))
