@@ -24,7 +24,7 @@ None.
 - On each grid, the search takes the fewest tips that it can, however long the way round is. But once half of what was left of `--limit` has gone on that, it allows two more.
 - A box's middle is the middle of what it covers, on its feet or on end, and a tip leaves its angle as it was. Its room to turn outside the walls goes by the longer of those two footprints.
 - The line that marks the top corners comes after any `Its middle is at X,Y.`
-- The start and the end are rounded to 0.1 cm and 0.1°, and so is every move. The route is for the rounded ones, so a start that's given more finely can have a millimetre or two less room than is printed. A plan's numbers lie between -1,000,000 and 1,000,000, so that rounding stays far below the margin.
+- The start and the end are rounded to 0.1 cm and 0.1°, and so is every push and pivot. The route is for the rounded ones, so a start that's given more finely can have a millimetre or two less room than is printed. A plan's numbers lie between -1,000,000 and 1,000,000, so that rounding stays far below the margin.
 - Any of Unicode's line breaks ends a line of the plan, including a lone CR.
 - A start or an end that's within the margin of a wall is a mistake in the plan, and gets no picture.
 - An end that's turned by 180° is a different end, even for a rectangle, since the keyboard faces one way.

@@ -166,10 +166,9 @@ fn step_line(step: Step) -> Text {
   "{instruction(step)} Nearest wall: {gap_text(squeeze.gap)}."
 }
 
-pub fn report(plan: Plan, route: Route, steps: [Step], margin: F64) -> Text {
-  claim result.starts_with(verdict(route))
-
-  var lines: List<Text> = [verdict(route)]
+// The lines that follow the verdict, each with its line break.
+fn details(plan: Plan, route: Route, steps: [Step], margin: F64) -> Text {
+  var lines = List<Text>()
   if not route.has_arrived { lines.append(failure_lines(plan, route, margin)) }
   if tightest_moment(plan, steps, margin) is some(moment) { lines.push(tightest_text(moment)) }
   if lowest_moment(steps) is some(moment) { lines.push(headroom_text(moment)) }
@@ -182,5 +181,11 @@ pub fn report(plan: Plan, route: Route, steps: [Step], margin: F64) -> Text {
     lines.append(steps.map(step_line))
   }
 
-  lines.join("\n") + "\n"
+  lines.map(line => line + "\n").join("")
+}
+
+pub fn report(plan: Plan, route: Route, steps: [Step], margin: F64) -> Text {
+  claim result.starts_with(verdict(route))
+
+  verdict(route) + "\n" + details(plan, route, steps, margin)
 }
