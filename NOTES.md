@@ -1,7 +1,7 @@
 # Notes
 
 ## Open questions
-None.
+- **Should `--doors` give the mover's figure even when the route doesn't leave that much?** Half of a door's width less the piano's breadth is only there if the piano goes through square, centred and narrow side first. A 150 by 60 piano that's pushed sideways through a 160 cm door would be promised 50 cm on each side, and has 5. That breaks rule 4, so for now such a line gives the smaller, measured gap. Routes often go through at a slant, so this is common. If the mover's figure is wanted too, it needs words that don't promise it, such as "if it went through square".
 
 ## Rules that must always hold
 1. The piano never touches a wall, at any instant of any move, even between frames, and it keeps the margin that I asked for.
@@ -14,6 +14,8 @@ None.
 8. No existing file is replaced unless it's named as an SVG.
 9. The piano keeps my margin from the ceiling and the top of every door, even halfway through a tip.
 10. A tip is one instruction and one animated move, and touches no wall.
+11. With `--doors`, a doorway gets exactly one line for each instruction that names it, with that instruction's number.
+12. `--doors` never changes the route, the other lines, the picture or the exit code.
 
 ## Other rules
 - Stairs aren't modelled, and only a box has a height.
@@ -38,6 +40,8 @@ None.
 - The tightest moment is the true minimum, even where the piano is parked. Each instruction also gives its own gap.
 - Gaps are rounded down to 0.1 cm, after allowing 0.000001 cm for rounding. More than 20 cm beyond the margin counts as no roomier.
 - An instruction names a doorway only if it's a push that carries the piano's middle across one of its doors. Control characters and direction marks in its name are shown as U+FFFD. Three or more doors are one doorway if each faces the next.
+- The room that `--doors` gives is never more than that move leaves between the piano and the wall that the doorway is in. That counts the doorway's sides, and any part of another wall, or of furniture, that's within 1 cm of being in line with that wall. Other moves don't count, even if part of the piano is in the doorway then.
+- For `--doors`, a door is wider than the piano's breadth if it's wider by more than 0.000001 cm, before either is rounded down. So a line may give 0 cm to spare.
 - A grid's size is its step near walls and near the end. In the open, the search takes longer strides.
 - The first grid that finds a route is the last one tried, unless that route has more than two tips. Then the finer ones are tried too, and the first with the fewest is used. A large plan tries 20 cm and 15°, or 10 cm and 10°, before the usual grids, and a route that's found there may have more moves and reversals.
 - The closest approach is the position with the shortest walk left from the piano's middle to the end, going through doorways and not walls. A doorway that's too low for a box, however it can stand, is a wall. The walk is measured in squares of 4 cm, or more in a large plan, and a tenth of the turning that's left is added to it. The distance that's printed is a straight line. The moves that lead there are printed and animated like any others.
