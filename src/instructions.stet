@@ -48,7 +48,8 @@ pub fn instruction(step: Step) -> Text {
   }
 
   if step.doorways.is_empty() { return "{step.number}. {action}." }
-  "{step.number}. {action}, through {step.doorways.join(" and ")}."
+  names = step.doorways.map(doorway => doorway.name())
+  "{step.number}. {action}, through {names.join(" and ")}."
 }
 
 fn place_text(place: Point) -> Text {

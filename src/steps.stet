@@ -1,4 +1,5 @@
 // The numbered steps of a route. The instructions and the animation are both made from this list.
+import ./doorways { Doorway }
 import ./geometry { Segment }
 import ./headroom { Headroom, headroom_in }
 import ./moves { Move, Pose, Push, reached }
@@ -9,9 +10,9 @@ pub data Step {
   number: Int,
   from: Pose,
   move: Move,
-  squeeze: Squeeze?,     // This is none if there are no walls.
-  headroom: Headroom?,   // This is none unless the piano is a box.
-  doorways: List<Text>,  // The names of those that the piano's middle passes through, in order.
+  squeeze: Squeeze?,        // This is none if there are no walls.
+  headroom: Headroom?,      // This is none unless the piano is a box.
+  doorways: List<Doorway>,  // Those that the piano's middle passes through, in order.
 }
 
 pub fn steps_of(plan: Plan, moves: [Move], margin: F64) -> List<Step> {
@@ -73,15 +74,15 @@ pub fn steps_of(plan: Plan, moves: [Move], margin: F64) -> List<Step> {
   steps
 }
 
-fn doorways_on(plan: Plan, from: Pose, move: Move) -> List<Text> {
+fn doorways_on(plan: Plan, from: Pose, move: Move) -> List<Doorway> {
   :push(push) = move else return []
   path = Segment { from: from.middle, to: from.middle + push.shift() }
-  var passed = List<(F64, Text)>()
+  var passed = List<(F64, Doorway)>()
   for doorway in plan.doorways {
-    if doorway.crossing(path) is some(fraction) { passed.push((fraction, doorway.name())) }
+    if doorway.crossing(path) is some(fraction) { passed.push((fraction, doorway)) }
   }
 
-  passed.sorted_by(((fraction, _)) => fraction).map(((_, name)) => name)
+  passed.sorted_by(((fraction, _)) => fraction).map(((_, doorway)) => doorway)
 }
 
 // `step` is none if the piano never moves.

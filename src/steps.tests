@@ -117,5 +117,5 @@ test "a push names each doorway that it enters once, in order, by the plan's fir
   })
 
   steps = steps_of(plan_of(text), [push(0, 10 * (positions[to] - positions[from]))], 0.5)
-  expect steps[0].doorways == names
+  expect steps[0].doorways.map(doorway => doorway.name()) == names
 }
