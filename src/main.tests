@@ -357,6 +357,7 @@ test "a wardrobe lies down to go under a door" with scenarios {
 }
 
 test "on end, a box needs the margin under the lower of a doorway's doors" with scenarios {
+  set_time_limit(120s)
   text = """
     wall 0,0 500,0 500,100 0,100 0,0
     wall 100,120 450,120 450,450 100,450 100,120
