@@ -95,6 +95,11 @@ pub fn Doorway.name(self) -> Text {
   @doors.first_where(door => not door.name.is_empty())?.name else "the doorway"
 }
 
+// It's as wide as its narrowest door.
+pub fn Doorway.width(self) -> F64 {
+  @doors.map(door => door.opening.span().length()).min() else panic("a doorway has a door")
+}
+
 // All of its doors count as being as low as the lowest.
 pub fn Doorway.height(self) -> F64? {
   claim every door in @doors {

@@ -113,6 +113,12 @@ pub fn Footprint.reach(self, from: Point) -> F64 {
 
 pub fn Footprint.radius(self) -> F64 { @reach(middle.at) }
 
+// The shorter side of the rectangle around the outline, at an angle of 0.
+pub fn Footprint.breadth(self) -> F64 {
+  extent = Area.around(@outline).extent()
+  min(extent.x, extent.y)
+}
+
 fn Footprint.diameter(self) -> F64 {
   @outline.map(corner => @reach(corner)).max() else panic("a piano has corners")
 }
