@@ -1,7 +1,7 @@
 // Makes one doorway of doors that face each other, as when rooms are each drawn from the inside.
 import graph
-import ./geometry { Segment, distance, sides }
-import ./walls { Door, Obstacle, Wall, shortest_wall }
+import ./geometry { Segment, Strip, distance, sides }
+import ./walls { Door, Obstacle, Wall, doorway_tolerance, shortest_wall }
 
 // Doors face each other across a wall whose depth is between these, in centimetres.
 const least_depth = 1.0
@@ -122,6 +122,17 @@ pub fn Doorway.lintels(self) -> List<Obstacle> {
   }
 
   lintels
+}
+
+// The floor that's in line with the wall that it's in, from one face of that wall to the other.
+// It's a little wider, to take in what stands against the wall.
+pub fn Doorway.strip(self) -> Strip {
+  points = @doors.flat_map(door => {
+    door.lintel.flat_map(wall => wall.corners()) + [door.opening.from, door.opening.to]
+  })
+
+  across = @doors[0].opening.span().normalize_or_zero().perpendicular()
+  Strip.around(points, across, doorway_tolerance)
 }
 
 // How far along a path it first crosses one of the doors.

@@ -104,3 +104,23 @@ pub fn Area.padded(self, padding: F64) -> Area {
 pub fn Area.has(self, target: Point) -> Bool {
   @low.x <= target.x <= @high.x and @low.y <= target.y <= @high.y
 }
+
+// An endless strip of floor. Its edges are these distances from the origin along `across`, which is
+// a unit vector.
+pub data Strip { across: Point, low: F64, high: F64 }
+
+pub fn Strip.around(points: [Point], across: Point, padding: F64) -> Strip {
+  levels = points.map(each => each.dot(across))
+  (some(low), some(high)) = (levels.min(), levels.max()) else panic("a strip needs a point")
+  Strip { across, low: low - padding, high: high + padding }
+}
+
+// The part of a segment that's in the strip, if any is.
+pub fn Strip.clip(self, segment: Segment) -> Segment? {
+  (first, last) = (segment.from.dot(@across), segment.to.dot(@across))
+  if max(first, last) < @low or min(first, last) > @high { return none }
+  if first == last { return segment }
+
+  ends = [first, last].map(level => segment.at((level.clamp(@low, @high) - first) / (last - first)))
+  Segment { from: ends[0], to: ends[1] }
+}

@@ -58,3 +58,12 @@ test "an L encloses its arms, and not its notch" {
   expect signed_area(shape) == 12.0
   expect Area.around(shape).middle() == point(2.0, 2.0)
 }
+
+test "a strip keeps just the part of a segment that's in it" {
+  strip = Strip.around([point(7.0, 3.0), point(-9.0, 1.0)], point(0.0, 1.0), 1.0)
+  expect strip.clip(segment(0.0, -2.0, 8.0, 6.0)) == segment(2.0, 0.0, 6.0, 4.0)
+  expect strip.clip(segment(8.0, 6.0, 4.0, 2.0)) == segment(6.0, 4.0, 4.0, 2.0)
+  expect strip.clip(segment(-900.0, 4.0, 900.0, 4.0)) == segment(-900.0, 4.0, 900.0, 4.0)
+  expect strip.clip(segment(0.0, 4.1, 5.0, 9.0)) is none
+  expect strip.clip(segment(0.0, -0.1, 5.0, -0.1)) is none
+}

@@ -2,7 +2,7 @@
 import ./doorways { Doorway }
 import ./plan { Plan }
 import ./steps { Step }
-import ./sweep { tolerance }
+import ./sweep { Squeeze, tightest, tolerance }
 
 pub data Passage {
   number: Int,  // The instruction's.
@@ -11,12 +11,27 @@ pub data Passage {
   spare: F64?,  // On each side. This is none if the doorway is no wider than the piano's breadth.
 }
 
-fn Passage.new(plan: Plan, step: Step, doorway: Doorway) -> Passage {
-  left_over = doorway.width() - plan.piano.footprint(step.from.stance).breadth()
-  spare: F64? = if left_over > tolerance { left_over / 2.0 } else { none }
-  Passage { number: step.number, name: doorway.name(), width: doorway.width(), spare }
+// How near a move takes the piano to the wall that a doorway is in, or to anything in line with it.
+fn squeeze_in(plan: Plan, step: Step, doorway: Doorway, margin: F64) -> Squeeze? {
+  strip = doorway.strip()
+  faces = plan.faces(step.move.height(plan.piano, step.from.stance), margin)
+  tightest(plan.piano, faces.filter_map(face => strip.clip(face)), step.from, step.move)
 }
 
-pub fn passages(plan: Plan, steps: [Step]) -> List<Passage> {
-  steps.flat_map(step => step.doorways.map(doorway => Passage(plan, step, doorway)))
+// A mover halves what the piano's breadth leaves of the door. That much is only there if it goes
+// through square, centred and narrow side first, so the move's own gap counts if it's less.
+fn room_to_spare(plan: Plan, step: Step, doorway: Doorway, margin: F64) -> F64? {
+  left_over = doorway.width() - plan.piano.footprint(step.from.stance).breadth()
+  if left_over <= tolerance { return none }
+  squeeze = squeeze_in(plan, step, doorway, margin) else return left_over / 2.0
+  min(left_over / 2.0, squeeze.gap)
+}
+
+pub fn passages(plan: Plan, steps: [Step], margin: F64) -> List<Passage> {
+  steps.flat_map(step => step.doorways.map(doorway => Passage {
+    number: step.number,
+    name: doorway.name(),
+    width: doorway.width(),
+    spare: room_to_spare(plan, step, doorway, margin),
+  }))
 }

@@ -1,3 +1,4 @@
+import ./geometry { direction, point }
 import ./moves { Move, Push, tips_from }
 import ./samples { plan_of }
 import ./steps { steps_of }
@@ -6,7 +7,7 @@ fn push(east: Int, north: Int) -> Move { :push(Push { east, north }) }
 
 fn passages_of(text: Str, moves: [Move]) -> List<Passage> {
   plan = plan_of(text)
-  passages(plan, steps_of(plan, moves, 0.5))
+  passages(plan, steps_of(plan, moves, 0.5), 0.5)
 }
 
 // A wall along y = 0, with a door this wide around x = 0. The piano starts well south of it.
@@ -46,7 +47,7 @@ test "on end, a box's breadth is the lesser of its height and its depth" {
   tip: Move = :tip(tips_from(plan.piano, :feet)[each(0, 1)])
   in_line = Push.nearest(-plan.start.after(tip).middle).east
   steps = steps_of(plan, [tip, push(in_line, 0), push(0, 8000)], 0.5)
-  [passage] = passages(plan, steps) else panic("expected one doorway")
+  [passage] = passages(plan, steps, 0.5) else panic("expected one doorway")
   expect passage.number == 3 and passage.spare?.round_to(6) == spare
 }
 
@@ -71,4 +72,77 @@ test "a doorway comes once for each push that names it, with the width of its na
       "4 the doorway 120",
       "4 the hall door 90",
     ]
+}
+
+test "no more room is promised than is left by going through sideways, off centre or at a slant" {
+  expect spare_going_north(one_door(160.0, "150 by 60", "0,-400 0")) == 5.0
+  expect spare_going_north(one_door(80.0, "150 by 60", "{each(-7, 7)},-400 90")) == 3.0
+
+  // Its diagonal of 100 cm lies nearly across the door.
+  expect (spare_going_north(one_door(110.0, "80 by 60", "0,-400 36.9")) else 0.0).is_near(
+    5.0,
+    0.001,
+  )
+}
+
+// What else is drawn around a door from -40 to 40, and the room that's left to a piano 60 cm broad.
+table Neighbour      | lines: Str                               | spare: F64 {
+  far_wall           | "wall -500,477 500,477"                  | 10.0
+  wall_beyond        | "wall 32,1.1 32,300"                     | 10.0
+  cabinet_against_it | "wall 32,0.9 32,300"                     | 2.0
+  thick_side_wall    | "wall -40,0 -40,300 thick 12"            | 4.0
+  staggered_door     | "wall -500,30 500,30\ndoor -33,30 47,30" | 3.0
+}
+
+test "what narrows the doorway counts, and what the piano meets elsewhere in the move doesn't" {
+  neighbour = each(Neighbour.all)
+  expect spare_going_north("{one_door(80.0, "150 by 60")}\n{neighbour.lines}") == neighbour.spare
+}
+
+test "beside a second leaf, the room is to that leaf's jamb, unless the leaf is too low to use" {
+  text = one_door(80.0, "150 by 60 by 120", "5,-400 90") + "\nceiling 240"
+  expect spare_going_north("{text}\ndoor 40,0 42,0 high 200") == 7.0
+  expect spare_going_north("{text}\ndoor 40,0 42,0 high 100") == 5.0
+}
+
+test "a slanting push is nearest to a corner of a thick wall, and not to the door's end" {
+  text = one_door(100.0, "20 by 20", "-300,-400 0").replace("500,0\n", "500,0 thick 40\n")
+
+  // The middle's path is 14 cm from a corner of the piano, and 28 cm from one of the wall.
+  [passage] = passages_of(text, [push(6000, 8000)]) else panic("expected one doorway")
+  expect passage.spare?.round_to(6) == 14.0
+}
+
+type Degrees = Int where 0 <= it < 360
+type Offset = Int where -19 <= it <= 19
+
+test "in a wall at any angle, the room is what the nearer jamb leaves" (
+  degrees: Degrees,
+  offset: Offset,
+  is_thick: Bool,
+) {
+  turn = direction(F64(degrees).to_radians())
+  [west, east, left, right, start] = [
+    (-500, 0),
+    (500, 0),
+    (-50 + offset, 0),
+    (50 + offset, 0),
+    (0, -400),
+  ]
+      .map(((x, y)) => point(F64(x), F64(y)).rotate(turn))
+      .map(place => "{place.x},{place.y}")
+    else panic("there are five")
+  text = """
+    wall {west} {east} thick {if is_thick { 30 } else { 0 }}
+    door {left} {right}
+    piano 60 by 150
+    start {start} {degrees}
+    end 0,0 0
+    """
+  through: Move = :push(Push.nearest(point(0.0, 800.0).rotate(turn)))
+  [passage] = passages_of(text, [through]) else panic("expected one doorway")
+
+  // The start and the push are each rounded to 0.1 cm.
+  expect passage.width.is_near(100.0, 1e-9)
+  expect passage.spare is some(spare) and spare.is_near(F64(20 - offset.abs()), 0.15)
 }

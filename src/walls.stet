@@ -2,7 +2,7 @@
 import ./geometry { Point, Segment, distance, encloses, sides }
 
 // A doorway counts as lying along a wall if it's no farther than this from it, in centimetres.
-const doorway_tolerance = 1.0
+pub const doorway_tolerance = 1.0
 
 // A piece that's no longer than this is only rounding, and has no direction to be thick across.
 pub const shortest_wall = 1e-6
