@@ -2,6 +2,7 @@
 import ./geometry { Point, distance }
 import ./heights { ceiling_for }
 import ./moves { Pivot, Push, Tip, count_reversals, count_tips, from_tenths, turn_between }
+import ./passages { Passage, passages }
 import ./piano { Landmark, letter }
 import ./plan { Plan }
 import ./route { Route }
@@ -109,6 +110,12 @@ pub fn headroom_text(moment: LowestMoment) -> Text {
   "Least headroom: {gap_text(moment.headroom.gap)}, under {moment.headroom.under}, in move {moment.number}."
 }
 
+fn passage_text(passage: Passage) -> Text {
+  opening = "Through {passage.name}, in move {passage.number}: {gap_text(passage.width)} wide"
+  spare = passage.spare else return "{opening}."
+  "{opening}, with {gap_text(spare)} to spare on each side."
+}
+
 fn attempt_text(plan: Plan, attempt: Attempt) -> Text {
   count = attempt.positions.with_commas()
   outcome = if attempt.ending is :hit_limit {
@@ -168,11 +175,15 @@ fn step_line(step: Step) -> Text {
 }
 
 // The lines that follow the verdict, each with its line break.
-fn details(plan: Plan, route: Route, steps: [Step], margin: F64) -> Text {
+fn details(plan: Plan, route: Route, steps: [Step], margin: F64, with_doors: Bool) -> Text {
   var lines = List<Text>()
   if not route.has_arrived { lines.append(failure_lines(plan, route, margin)) }
   if tightest_moment(plan, steps, margin) is some(moment) { lines.push(tightest_text(moment)) }
   if lowest_moment(steps) is some(moment) { lines.push(headroom_text(moment)) }
+  if with_doors {
+    lines.append(passages(plan, steps, margin).map(passage_text))
+  }
+
   if not steps.is_empty() {
     lines.push("")
     lines.append(corner_lines(plan))
@@ -185,8 +196,14 @@ fn details(plan: Plan, route: Route, steps: [Step], margin: F64) -> Text {
   lines.map(line => line + "\n").join("")
 }
 
-pub fn report(plan: Plan, route: Route, steps: [Step], margin: F64) -> Text {
+pub fn report(
+  plan: Plan,
+  route: Route,
+  steps: [Step],
+  margin: F64,
+  with_doors: Bool = false,
+) -> Text {
   claim result.starts_with(verdict(route))
 
-  verdict(route) + "\n" + details(plan, route, steps, margin)
+  verdict(route) + "\n" + details(plan, route, steps, margin, with_doors)
 }

@@ -30,6 +30,7 @@ data Options {
   grid: Length?,             // search only a grid with this step, in place of 5, 2 and then 1 cm
   turn: Turn?,               // search only a grid with this turn, in place of 5, 2 and then 1°
   limit: Limit = 3_000_000,  // give up on a grid after this many positions
+  doors: Bool,               // say how wide each doorway is, and how much room the route leaves
 }
 
 Options is cli.Cli {
@@ -110,8 +111,8 @@ fn run(options: Options) -> Bool {
       and steps_of(floor, route.moves, margin) returned steps
   }
 
-  claim before instructions.report(floor, route, steps, margin) {
-    picture(floor, route, steps, margin) called
+  claim before instructions.report(floor, route, steps, margin, with_doors) {
+    with_doors == options.doors and picture(floor, route, steps, margin) called
   }
 
   // Those are what's saved and printed, and the answer is that route's.
@@ -124,7 +125,7 @@ fn run(options: Options) -> Bool {
   }
 
   claim before io.write_stdout(bytes) {
-    any instructions.report(_, _, _, _) returned text { bytes == text.bytes }
+    any instructions.report(_, _, _, _, _) returned text { bytes == text.bytes }
   }
 
   claim if succeeds {
@@ -156,7 +157,8 @@ fn run(options: Options) -> Bool {
     fail Failure.lost_output("the picture wasn't saved: {e}")
   }
 
-  io.write_stdout(instructions.report(floor, route, steps, settings.margin)) catch e {
+  report = instructions.report(floor, route, steps, settings.margin, options.doors)
+  io.write_stdout(report) catch e {
     fail Failure.lost_output("the instructions are incomplete: {e}")
   }
 
