@@ -3,7 +3,8 @@
 
 It shares no code with the program. It checks that the piano keeps the margin and arrives, that the
 gaps are as stated, and that the SVG shows the same plan, the right way up, and animates those same
-moves. For a box, it also checks the tips and the headroom. Points are complex numbers.
+moves. For a box, it also checks the tips and the headroom. Each plan is run again with --doors, which
+has to add its lines and change nothing else. Points are complex numbers.
 """
 import cmath
 import itertools
@@ -27,6 +28,9 @@ ABOVE = dict(zip("ABCD", "EFGH"))
 
 # Each doorway is a name, a height, and the polygons that are overhead.
 Box = namedtuple("Box", "length height ceiling doorways")
+
+# For --doors. `jambs` are the faces of wall that bound the opening.
+Opening = namedtuple("Opening", "name doors jambs")
 
 
 def point(word):
@@ -76,7 +80,7 @@ def sees(door, other):
 
 
 def read_plan(text):
-    """Returns the walls' faces, the piano's outline at the start and at the end, its middle, and a Box."""
+    """Returns the walls' faces, the piano's outline at the start and at the end, its middle, a Box and Openings."""
     lines = [words for line in text.splitlines() if (words := line.split("#")[0].split())]
     given = lambda keyword: [words[1:] for words in lines if words[0] == keyword]
     faces, lintels = [], [[] for _ in given("door")]
@@ -107,24 +111,29 @@ def read_plan(text):
             joins = [list(zip(first, ends)) for ends in (second, second[::-1])]
             (a, b), (c, d) = min(joins, key=lambda join: sum(abs(a - b) for a, b in join))
             faces += sides([a, b, b, a]) + sides([c, d, d, c])
-            lintels[i].append([a, b, d, c])
+            lintels[i].append([a, c, d, b])
             doorway_of = [doorway_of[i] if each == doorway_of[j] else each for each in doorway_of]
 
     [words] = given("piano")
-    box = None
+    box, openings = None, []
     if words.count("by") == 2:
         box = Box(float(words[0]), float(words[4]), float(given("ceiling")[0][0]), [])
-        for doorway in dict.fromkeys(doorway_of):
-            members = [(door, lintels[i]) for i, door in enumerate(given("door")) if doorway_of[i] == doorway]
-            name = next((" ".join(door[2:-2]) for door, _ in members if door[2:-2]), "the doorway")
-            box.doorways.append((name, min(float(door[-1]) for door, _ in members), sum((l for _, l in members), [])))
+    for doorway in dict.fromkeys(doorway_of):
+        members = [i for i, each in enumerate(doorway_of) if each == doorway]
+        written = [given("door")[i] for i in members]
+        name = next(filter(None, (re.sub(r" ?high [\d.]+$", "", " ".join(door[2:])) for door in written)), "the doorway")
+        above = sum((lintels[i] for i in members), [])
+        jambs = [side for lintel in above for side in sides(lintel)[1::2]]
+        openings.append(Opening(name, [doors[i] for i in members], jambs))
+        if box:
+            box.doorways.append((name, min(float(door[-1]) for door in written), above))
     if "by" in words:
         words = [f"0,{words[2]}", f"{words[0]},{words[2]}", f"{words[0]},0", "0,0"]
     shape = [point(word) for word in words]
     xs, ys = [p.real for p in shape], [p.imag for p in shape]
     middle = complex(min(xs) + max(xs), min(ys) + max(ys)) / 2
     placed = lambda at, angle: [point(at) + (p - middle) * turned(float(angle)) for p in shape]
-    return faces, placed(*given("start")[0]), placed(*given("end")[0]), point(given("start")[0][0]), box
+    return faces, placed(*given("start")[0]), placed(*given("end")[0]), point(given("start")[0][0]), box, openings
 
 
 def same(first, second, within=0.001):
@@ -279,6 +288,59 @@ def check_headroom(report, headrooms, margin):
     assert line in [(f"{math.floor(room * 10 + 1e-5) / 10:g}", name, number) for room, name, number, _ in possible]
 
 
+def crossing(path, door):
+    """How far along a path it crosses a door, or None."""
+    p, q = ((end - door[0]) / (door[1] - door[0]) for end in path)
+    if min(p.imag, q.imag) < -1e-9 and max(p.imag, q.imag) > 1e-9:
+        fraction = p.imag / (p.imag - q.imag)
+        return fraction if 0 < (p + (q - p) * fraction).real < 1 else None
+
+
+def passed_by(path, openings):
+    crossed = [(at, opening) for opening in openings for door in opening.doors if (at := crossing(path, door))]
+    return list({id(opening): opening for _, opening in sorted(crossed, key=lambda each: each[0])}.values())
+
+
+def breadth_of(outline, text):
+    angle = float(re.search(r"^start \S+ (\S+)", text, re.M)[1])
+    shape = [p * turned(-angle) for p in outline]
+    return min(max(along) - min(along) for along in ([p.real for p in shape], [p.imag for p in shape]))
+
+
+def check_door_line(line, number, opening, breadth, frames, walls):
+    """Checks that a line gives the mover's figure, or less only if something by the door is that near."""
+    width = min(abs(b - a) for a, b in opening.doors)
+    start = f"Through {opening.name}, in move {number}: {math.floor(width * 10 + 1e-5) / 10:g} cm wide"
+    if width <= breadth + 1e-6:
+        assert line == start + ".", line
+        return
+
+    spare = float(re.fullmatch(re.escape(start) + r", with ([\d.]+) cm to spare on each side\.", line)[1])
+    movers = (width - breadth) / 2
+    assert spare <= min(movers, *(gap(frame, opening.jambs) for frame in frames)) + 1e-5, line
+
+    # Points of wall, at most FRAME apart, that are in line with the jambs or within 1 cm of it.
+    a, b = opening.doors[0]
+    level = lambda p: ((p - a) / (b - a)).imag * abs(b - a)
+    levels = [level(p) for jamb in opening.jambs for p in jamb]
+    points = [p + (q - p) * i / count for p, q in walls for count in [int(abs(q - p) / FRAME) + 1] for i in range(count + 1)]
+    in_line = [p for p in points if min(levels) - 1 <= level(p) <= max(levels) + 1]
+    swept = [side for frame in (frames[0], frames[-1]) for side in sides(frame)] + list(zip(frames[0], frames[-1]))
+    nearest = min(to_segment(p, *side) for p in in_line for side in swept)
+    assert spare >= min(movers, nearest - FRAME) - 0.1, f"{line} There's {nearest}"
+
+
+def run_with_doors(folder, options, plain):
+    """Returns the lines that --doors adds, once it has checked that it changes nothing else."""
+    run = subprocess.run([os.environ["PROGRAM"], "--doors", "plan", "doors.svg", *options],
+                         cwd=folder, capture_output=True, text=True)
+    added = re.findall(r"^Through .*", run.stdout, re.M)
+    before, after = re.fullmatch(r"(?s)(.*Tightest moment[^\n]*\n(?:Least head[^\n]*\n)?)(.*)", plain.stdout).groups()
+    assert (run.returncode, run.stdout) == (plain.returncode, before + "".join(line + "\n" for line in added) + after)
+    assert (folder / "doors.svg").read_bytes() == (folder / "route.svg").read_bytes()
+    return added
+
+
 def check(text, expected_code, margin):
     folder = Path(tempfile.mkdtemp(dir="."))
     (folder / "plan").write_text(text)
@@ -288,7 +350,8 @@ def check(text, expected_code, margin):
                          cwd=folder, capture_output=True, text=True)
     assert run.returncode in (0, 1) and expected_code in (None, run.returncode), run.stderr
     report = run.stdout
-    plain_walls, outline, end, middle, box = read_plan(text)
+    plain_walls, outline, end, middle, box, openings = read_plan(text)
+    door_lines, breadth = run_with_doors(folder, options, run), breadth_of(outline, text)
     svg = ElementTree.parse(folder / "route.svg").getroot()
     groups = {g.get("id"): g for g in svg.iter(SVG + "g") if g.get("id")}
     dashed = [(outline, 0.001), (end, 0.001)]
@@ -343,6 +406,13 @@ def check(text, expected_code, margin):
         assert least - FRAME / 2 - 0.1 <= float(nearest) <= least + 1e-5, f"move {number}: {least}"
         assert margin <= float(stated) <= float(nearest)
 
+        passed = passed_by((middle, moved(middle, 1)), openings) if "Push it" in sentence else []
+        assert sentence.partition(", through ")[2][:-1] == " and ".join(opening.name for opening in passed)
+        for opening in passed:
+            # On end, the footprint is HEIGHT by DEPTH.
+            across = min(abs(b - a) for a, b in sides(outline)) if tips % 2 else breadth
+            check_door_line(door_lines.pop(0), number, opening, across, frames, walls)
+
         if number == tightest_move:
             [flash] = numbers(groups["flash"].find(SVG + "animate"), "keyTimes")[2]
             then = [moved(p, (flash - begins[0]) / (ends[0] - begins[0])) for p in outline]
@@ -362,6 +432,7 @@ def check(text, expected_code, margin):
         else:
             outline, middle = [moved(p, 1) for p in outline], moved(middle, 1)
 
+    assert not door_lines
     check_headroom(report, headrooms, margin)
     assert ("Mark its top corners too" in report) == (tips > 0)
     assert [words for words in words_in(svg) if words.endswith(" cm high")] == [
