@@ -104,6 +104,11 @@ fn run(options: Options) -> Bool {
       }
   }
 
+  // --doors has no say in the search.
+  claim before find_route(_, settings) {
+    identical(settings, settings_of(Options { ..options, doors: false }))
+  }
+
   // The picture and the instructions are both made from the steps of the route that was audited.
   claim before picture(floor, route, steps, margin) {
     identical(margin, F64(options.margin.units) / 10.0)

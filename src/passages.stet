@@ -21,6 +21,16 @@ fn squeeze_in(plan: Plan, step: Step, doorway: Doorway, margin: F64) -> Squeeze?
 // A mover halves what the piano's breadth leaves of the door. That much is only there if it goes
 // through square, centred and narrow side first, so the move's own gap counts if it's less.
 fn room_to_spare(plan: Plan, step: Step, doorway: Doorway, margin: F64) -> F64? {
+  spec beyond_breadth = doorway.width() - plan.piano.footprint(step.from.stance).breadth()
+  spec measured = squeeze_in(plan, step, doorway, margin)?.gap
+  claim (result is none) == (beyond_breadth <= tolerance)
+
+  // It never promises more room than was measured, and only that makes it differ from the mover's.
+  claim if result is some(spare) and measured is some(gap) { not (gap < spare) }
+  claim if result is some(spare) and not identical(spare, beyond_breadth / 2.0) {
+    identical(measured, some(spare)) and not (beyond_breadth / 2.0 < spare)
+  }
+
   left_over = doorway.width() - plan.piano.footprint(step.from.stance).breadth()
   if left_over <= tolerance { return none }
   squeeze = squeeze_in(plan, step, doorway, margin) else return left_over / 2.0
@@ -28,6 +38,10 @@ fn room_to_spare(plan: Plan, step: Step, doorway: Doorway, margin: F64) -> F64? 
 }
 
 pub fn passages(plan: Plan, steps: [Step], margin: F64) -> List<Passage> {
+  // There's one for each doorway that each step names, in order, and with that step's number.
+  claim result.map(passage => (passage.number, passage.name))
+    == steps.flat_map(step => step.doorways.map(doorway => (step.number, doorway.name())))
+
   steps.flat_map(step => step.doorways.map(doorway => Passage {
     number: step.number,
     name: doorway.name(),
