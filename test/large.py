@@ -29,9 +29,11 @@ while trail:
         lines.append(f"door {east},{north + offset} {east},{north + offset + 80}")
 
 Path("plan").write_text("\n".join(lines))
-run = subprocess.run([os.environ["PROGRAM"], "plan", "route.svg"], capture_output=True, text=True)
+run = subprocess.run([os.environ["PROGRAM"], "--doors", "plan", "route.svg"], capture_output=True, text=True)
 assert run.returncode == 0, run.stdout + run.stderr
 moves = run.stdout.count("Nearest wall")
-doors = run.stdout.count("the doorway")
+instructions = run.stdout.rpartition("\n\n")[2]
+doors = instructions.count("the doorway")
+assert run.stdout.count("\nThrough the doorway, in move ") == doors
 assert Path("route.svg").read_text().count("<g id='move-") == moves
 assert moves <= 4 * doors, f"{moves} moves is too many for {doors} doors"
