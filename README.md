@@ -101,12 +101,37 @@ It gives:
 
 In the picture, a box that's on end is purple and says so, and each doorway shows its name and height.
 
+## Room at each door
+To see which door to pad, or to take off its hinges, add `--doors`. Each doorway that an instruction names
+then gets a line, after the tightest moment and any least headroom, even if the search failed:
+
+    $ ./piano --doors examples/hall.plan route.svg
+    The piano goes through in 9 moves, with 0 reversals.
+    Tightest moment: 1.9 cm from the wall at 455,286.6, in move 6.
+    Through the study door, in move 7: 95 cm wide, with 2.2 cm to spare on each side.
+    …
+
+- **The width** is the distance between the door's two points. A doorway of several doors has the width
+  of its narrowest.
+- **The room** is worked out as a mover does: the width less the piano's breadth, halved. Its breadth is the
+  shorter side of the rectangle around its outline, at an angle of 0. For a box on end, it's the lesser of
+  HEIGHT and DEPTH. If the door is no wider than that, the line stops at the width.
+- **If the move leaves less than that, you're given what it leaves,** on the tighter side. Above, a mover
+  would expect 17.5 cm, but the piano goes through at a slant. The same goes for a piano that's off
+  centre or sideways, and for a doorway that something narrows.
+- **It's only about that move, and that doorway.** For the moves before and after, and for an open door
+  leaf or furniture that stands clear of the doorway, go by each instruction's `Nearest wall`. Only a push
+  names a doorway, so one that the piano is tipped or pivoted through gets no line.
+
+Both figures are rounded down to 0.1 cm, and the margin isn't taken off.
+
 ## Options
 | Option | Meaning |
 |-|-|
 | `--margin CM` | The least gap to leave, beside it and overhead, even at the start and the end. It's 0.5 by default. |
 | `--grid CM`, `--turn DEGREES` | Search only this grid. If you give one, the other is 5. By default it tries 5 cm and 5°, then 2 and 2, and then 1 and 1. |
 | `--limit N` | Give up on a grid after this many positions. It's 3,000,000 by default, which takes some 10 seconds and 400 MB, or up to twice that with tips. |
+| `--doors` | Say how wide each doorway on the route is, and how much room it leaves. The route, the other lines, the picture and the exit code stay the same. |
 
 A new picture may have any name. An ordinary file that's already there is replaced only if its name ends
 in `.svg`, in capitals or not, and never if it's the plan. Otherwise that's a mistake, and nothing is
@@ -151,6 +176,12 @@ route. The search itself isn't proved.
   mark are shown, and the tightest moment of a piano that never moves are only tested.
 - The least headroom is no more than any step has under the ceiling, or under a doorway that it's found to
   pass beneath. Finding those, ties, and the line that reports it are only tested.
+- The list that `--doors` prints from has one entry for each doorway that each step names, in order, with
+  that step's number. The room is the mover's figure, or the gap that was measured at the doorway if that's
+  less. Working out the width and the breadth, measuring that gap, putting the figures in the list and
+  printing it are only tested.
+- `--doors` doesn't change what the search or the picture is given, or how the exit code is chosen. That
+  it leaves the other lines alone is only tested.
 - The first line says that the piano goes through just when a search reached the end. Otherwise it says
   that no route was found, and gives the last grid's size. Once the output is written, the exit code is
   0 or 1 to match.
@@ -164,5 +195,5 @@ the animation agree, that the picture has the plan's walls and the printed lette
 far out the piano may go, which doorways are named, where its middle is said to be, the closest approach
 and the rest of what a failed search says, the messages about mistakes, exit codes 2 and 3, and that
 routes are found at all. test/replay.py follows the printed instructions and the SVG with code of its
-own, at several margins, and with tips and low doors. A route isn't always the shortest or the roomiest
-there is.
+own, at several margins, and with tips and low doors. It runs each plan with `--doors` and without, and
+measures the doorways itself. A route isn't always the shortest or the roomiest there is.
