@@ -150,50 +150,64 @@ each tip and pivot suits what the piano is standing on, and that a route that's 
 its feet, within 1 mm of the end, at its exact angle. If any check fails, the program stops and gives no
 route. The search itself isn't proved.
 
-**Proved,** with where each proof stops. Measurements are allowed 0.000002 cm for rounding.
-- The picture and the instructions are made only from a route that passed those checks, for the plan
-  that was read and the margin that you gave. Reading the plan's text is only tested, and that includes
-  cutting its doors, joining those that face each other, and rounding its start and end to 0.1 cm and 0.1°.
-- The wall check covers every move, from where the one before it ended, against every wall. It skips no
-  part of a move, and refuses one only if it measures a gap below the margin. This relies on geometry
-  that's only tested: where a move puts the piano, how far its fastest point goes, and measuring a gap.
-- The headroom check covers every move too. It passes one only if the box keeps the margin under the
-  ceiling, and is clear of the whole of each doorway that has a door that's too low. How tall the box is
-  in a move, what a tip covers, and where a doorway's top lies are only tested.
-- A plan that has been read is refused just when its start or its end is measured within the margin of
-  a wall, the ceiling or a doorway that's too low. Picking out those doorways is only tested.
-- The search is given tips to try only if the ceiling allows them, and no grid that was tried without them
-  got through. That every grid is tried first, and that the tips are few, are only tested.
-- Each move becomes one numbered step, in order. The steps join up, from the plan's start to the place
-  that was checked against its end.
-- Each step gets one slot in the animation, with no gaps or overlaps. There the piano is drawn where the
-  step begins, is given one motion within the slot by the step's own amounts, and has that step's
-  instruction as its caption. The shapes of a tip's roll, the instruction's words, the printed list of
-  them and the SVG's text, including that those parts all end up in it, are only tested.
-- Each step's gap is measured against all of the walls and the doorways that were picked out as too low
-  for it, and the tightest moment is that of a step with the least. A gap is written rounded down to
-  0.1 cm, so it's never more than the measured one, up to 1,000 km. The measuring, where the gaps and the
-  mark are shown, and the tightest moment of a piano that never moves are only tested.
-- The least headroom is no more than any step has under the ceiling, or under a doorway that it's found to
-  pass beneath. Finding those, ties, and the line that reports it are only tested.
-- The list that `--doors` prints from has one entry for each doorway that each step names, in order, with
-  that step's number. The room is the mover's figure, or the gap that was measured at the doorway if that's
-  less. Working out the width and the breadth, measuring that gap, putting the figures in the list and
-  printing it are only tested.
+**What the proofs rely on.** These are only tested, so a slip in one could get past both the checks above
+and the proofs below:
+- **Reading** the command line and the plan. That includes which walls a door cuts, which doors face each
+  other, and rounding the start and the end to 0.1 cm and 0.1°.
+- **Geometry:** the shape of a wall and of a doorway's top, where a move puts the piano and how far its
+  fastest point goes, what a tip covers, and how tall a box is in each move.
+- **Measuring** a gap or a headroom, and finding which doorways a move goes through, passes beneath or is
+  too tall for.
+
+**Proved,** allowing 0.000002 cm for rounding:
+
+*The route*
+- The picture and the instructions are made only from a route that passed the checks above, for your plan
+  and your margin.
+- The wall check covers all of every move, against every wall. It refuses a move only if it measures a gap
+  below the margin.
+- The headroom check covers every move too. A box has to keep the margin under the ceiling, and stay out
+  of any doorway that has a door that's too low.
+- Once a plan has been read, it's refused if its start or its end is within the margin of a wall, the
+  ceiling or a doorway that's too low, and for no other reason.
+- Tips are tried only if the ceiling allows them, and no grid that was tried without them got through.
+  That every grid is tried first, and that the tips are few, are only tested.
+
+*What you're told*
+- The first line says that the piano goes through if a search reached the end. Otherwise it says that no
+  route was found, and gives the last grid's size. Once the output is written, the exit code is 0 or 1 to
+  match.
+- Each move becomes one numbered step, in order. The first begins at your start, and each of the others
+  where the one before it ended.
+- The animation plays the steps one after another. Each is one motion, from where the step begins and by
+  its own amounts, with its instruction as the caption. How a tip's roll looks is only tested.
+- Each step's gap is measured against every wall, and every doorway that's too low for it. The tightest
+  moment is in a step with the least gap. Gaps are rounded down to 0.1 cm, never up.
+- The least headroom is no more than was measured in any step, under the ceiling or under a doorway. Which
+  move it names in a tie is only tested.
+- `--doors` makes one entry for each doorway that each step names, in order, with that step's number. The
+  room is the mover's figure, or the gap that was measured at the doorway if that's less. Working out the
+  width and the breadth, and giving each entry its own figures, are only tested.
 - `--doors` doesn't change what the search or the picture is given, or how the exit code is chosen. That
   it leaves the other lines alone is only tested.
-- The first line says that the piano goes through just when a search reached the end. Otherwise it says
-  that no route was found, and gives the last grid's size. Once the output is written, the exit code is
-  0 or 1 to match.
-- The only file that's written is the SVG, and only after the system has said that it isn't the plan.
-- An ordinary file is replaced only if its name ends in `.svg`, with links followed. That goes by what the
-  system says just before the save, so another program could still swap the file in that instant. That a
-  file is replaced when it may be is only tested.
 
-**Only tested.** That the last 0.05 cm of the margin is kept between measurements, that the words and
-the animation agree, that the picture has the plan's walls and the printed letters with north up, how
-far out the piano may go, which doorways are named, where its middle is said to be, the closest approach
-and the rest of what a failed search says, the messages about mistakes, exit codes 2 and 3, and that
-routes are found at all. test/replay.py follows the printed instructions and the SVG with code of its
-own, at several margins, and with tips and low doors. It runs each plan with `--doors` and without, and
-measures the doorways itself. A route isn't always the shortest or the roomiest there is.
+Apart from the first line, those proofs stop at the steps and the figures. That the printed words and the
+SVG's text show all of them, and show them correctly, is only tested.
+
+*Your files*
+- The only file that's written is the SVG, and only after the system has said that it isn't the plan.
+- An ordinary file is replaced only if its name ends in `.svg`, with links followed. The name is checked
+  just before the save, so another program could still swap the file in that instant.
+
+**Also only tested.**
+- That routes are found at all, and that the program gives an answer and doesn't crash. A route isn't
+  always the shortest or the roomiest there is.
+- That the last 0.05 cm of the margin is kept between measurements, and how far out the piano may go.
+- That the words and the animation agree, and that the picture has your walls, the printed letters and
+  the tightest moment in the right places, with north up.
+- Where the piano's middle is said to be, and the tightest moment of a piano that never moves.
+- The closest approach, and the rest of what a failed search says.
+- The messages about mistakes, exit codes 2 and 3, and that an old SVG does get replaced.
+
+test/replay.py follows the printed instructions and the SVG with code of its own, at several margins, and
+with tips and low doors. It runs each plan with `--doors` and without, and measures the doorways itself.
