@@ -88,3 +88,69 @@ README.md or NOTES.md allows each of these, but each could hurt a user.
   3 moves" round the outside of a corner that it can't get round.
 - **A door that's written twice counts twice,** as when two rooms share a wall and each is given its door.
   The push goes "through the study door and the study door", and `--doors` prints the same line twice.
+
+## 2027-01-07, at d043fd3
+**Tried,** where the review above didn't look. Its bugs are still open, since no code has changed.
+- 1,000 random plans, most with boxes, with odd values of `--grid`, `--turn`, `--margin` and `--limit`,
+  followed by test/replay.py's checks. All passed, though only 181 went through.
+- 24 plans with a box that's parked in a corner at exactly the margin, and again with 0.1 cm more. Bug 4
+  came from those.
+- Six frames of four animations in Chromium, with a tip, pivots and failed searches. All looked right.
+- By hand: slanted halls with 1 cm on each side, curved halls, round furniture, a house in a yard, door
+  leaves, offset and doubled pairs of doors, no walls, no moves, and markup in a door's name.
+
+### Bug 4. A box that has to be tipped often can't be parked at exactly the margin
+    wall 0,0 500,0 500,620 200,620 200,280 408,280 408,92 0,92 0,0
+    ceiling 240
+    piano 155 by 60 by 117
+    start 100,45 0
+    end 469.5,450 270
+
+- **Right answer:** it goes through, with 2 tips, and exit 0. The end is in an empty room of 300 by 340,
+  0.5 cm from its east wall. That's what a user writes to put the piano against a wall, since the program
+  refuses anything nearer with "It needs a gap of 0.5 cm". With `end 469.4,450 270`, it goes through in 9
+  moves, after 0.2 seconds. `--grid 3` finds a route to the very same end, so there is one.
+- **What it did:** "No route was found, on a grid as fine as 1 cm and 1°", and exit 1, after 14 seconds and
+  650 MB. It gives "Closest approach: 468,449 at 270°, on end BC, which is 1.8 cm and 0° from the end".
+  README.md lets a search fail, but here the piano has got past all that's in its way, and a coarser grid
+  succeeds where the program advises a finer one.
+- Of my 24 plans, 19 went through with 0.1 cm to spare, and 14 of those needed tips. Four of the 14 failed
+  like this at exactly the margin. None that needed no tips did.
+
+### Another plan for bug 2
+The bolted leaf of a double door vanishes too, if it's drawn where it stands:
+
+    wall 0,0 400,0 400,500 0,500 0,0
+    wall 0,250 400,250
+    door 120,250 280,250 the double doors
+    wall 120,250 200,250 thick 4  # the bolted leaf
+    piano 150 by 100
+    start 200,100 90
+    end 200,400 90
+
+That leaves 78 cm for a piano that's 100 deep. The program says "Push it 300 cm north, through the double
+doors", and `--doors` promises 30 cm on each side.
+
+### For the owner to decide
+- **A snug door in a house with a yard uses up `--limit`, and the advice points the wrong way.** With the
+  plan below, no route is found. The closest approach is halfway through the door, with nothing ahead of it.
+  The second line says that "a finer grid" could find one, but `--grid 0.5 --turn 0.5` fails too. What
+  works is `--grid 2 --turn 10`, or `--limit 10000000`. Only the list of grids mentions the limit, and the
+  picture doesn't.
+
+      wall -300,-300 1300,-300 1300,1100 -300,1100 -300,-300
+      wall 0,0 1000,0 1000,800 0,800 0,0 thick 30
+      door 450,800 513,800 the back door
+      piano 150 by 60
+      start 480.3,-150 0
+      end 500,200 0
+- **Round furniture makes a failed search take minutes, in silence.** README.md gives some 10 seconds for
+  a grid. Take the piano of examples/grand.plan and the plan below, which fails in 13 seconds. Add six
+  tables, each a `wall` of 36 sides and radius 45, at x = 250, 550 and 850 and y = 250 and 550. It then
+  gives much the same answer in 46 seconds, or in 124 if the tables are `thick 2`.
+
+      wall 0,0 1400,0 1400,800 0,800 0,0 thick 10
+      wall 1100,0 1100,800 thick 10
+      door 1100,350 1100,420
+      start 100,110 0
+      end 1250,400 0
