@@ -588,3 +588,43 @@ test "a failed search gives the doors of the moves that it prints, and still exi
     expect read_file("with.svg") == read_file("without.svg")
   })
 }
+
+fn expect_no_route(text: Str) {
+  with_plan(text, () => { expect run_command("--grid 5 plan out.svg").exit_code == 1 })
+}
+
+test "the bolted leaf of a double door is in the way" with scenarios {
+  expect_no_route("""
+    wall 0,0 400,0 400,500 0,500 0,0
+    wall 0,250 400,250
+    door 120,250 280,250 the double doors
+    wall 120,250 200,250 thick 4  # the bolted leaf
+    piano 150 by 100
+    start 200,100 90
+    end 200,400 90
+    """)
+}
+
+test "a crate that stands at a slant in the only door is in the way" with scenarios {
+  expect_no_route("""
+    wall 0,0 400,0 400,500 0,500 0,0
+    wall 0,250 400,250 thick 10
+    door 160,250 240,250 the study door
+    wall 190,245 210,255 thick 40  # a crate
+    piano 150 by 60
+    start 200,100 90
+    end 200,400 90
+    """)
+}
+
+test "the piano isn't swung into a wardrobe whose outline is drawn against a door" with scenarios {
+  expect_no_route("""
+    wall 0,0 500,0 500,400 0,400 0,0
+    wall 0,140 500,140
+    door 205,140 325,140
+    wall 190,140 295,140 295,200 190,200 190,140  # a wardrobe, across most of the door
+    piano 150 by 60
+    start 100,70 0
+    end 400,70 180
+    """)
+}
