@@ -133,6 +133,78 @@ test "a door opens the wall that it's in, however often that's drawn, and nothin
   expect walls_of_line(plan, 2).size == 2 and walls_of_line(plan, 3).size == 2
 }
 
+// Ways to draw a wall along y = 0, for a door from x = 100 to 180. `ends` is how many of the door's
+// ends one of its lines reaches.
+table Drawing     | lines: List<Text>                       | ends: Int {
+  once            | ["0,0 300,0"]                           | 2
+  for_each_room   | ["0,0 300,0 300,90", "300,0 0,0 0,-90"] | 2
+  from_mid_door   | ["140,0 300,0 300,90 0,90 0,0 140,0"]   | 2
+  in_pieces       | ["0,0 140,0", "140,0 300,0"]            | 1
+  around_a_gap    | ["0,0 105,0", "175,0 300,0"]            | 1
+  out_from_a_side | ["0,0 105,0", "180,-90 180,90"]         | 1
+}
+
+fn wall_line(degrees: Int, points: [Point], thickness: Int) -> Text {
+  placed = points.map(each => each.rotate(direction(F64(degrees).to_radians())))
+  "wall {placed.map(each => "{each.x},{each.y}").join(" ")} thick {thickness}\n"
+}
+
+// The door leaves this `wall` line as it was drawn, and does to the rest what it would without it.
+fn expect_left_whole(furniture: Str, drawing: Drawing, thickness: Int, degrees: Int) {
+  walls = drawing.lines
+    .map(line => line.words().map(word => parse_point(word) catch _ { panic("it's a point") }))
+    .map(points => wall_line(degrees, points, thickness))
+    .join("")
+  door = "door {turned(degrees, 100, 180, 0.0)}\n{rest}"
+  for (before, after) in [(furniture, ""), ("", furniture)] {
+    plan = parse("{before}\n{walls}{after}{door}")
+    bare = parse("{before.replace("wall", "#")}\n{walls}{after.replace("wall", "#")}{door}")
+    alone = parse("{before}\n{walls.replace("wall", "#")}{after}{rest}")
+    expect plan.walls == (bare.walls + alone.walls).sorted_by(wall => wall.line)
+    expect plan.doorways == bare.doorways
+
+    way_through = parse("wall {turned(degrees, 101, 160, 0.0)}\n{rest}").walls[0].spine
+    expect bare.walls.all(wall => wall.gap([way_through]) > 0.99)
+  }
+}
+
+type Spot = Int where 60 <= it <= 220
+
+test "what's in line with a door stays whole, if it reaches fewer of its ends than its wall does" (
+  drawing: Drawing,
+  thicknesses: [Thickness; 2],
+  spots: [Spot; 2],
+  outline_depth: Depth?,
+  degrees: Degrees,
+) {
+  (west, east) = (F64(min(spots[0], spots[1])), F64(max(spots[0], spots[1]) + 1))
+  var points: List<Point> = [point(west, 0.0), point(east, 0.0)]
+  if outline_depth is some(depth) {
+    points.append([point(east, F64(depth)), point(west, F64(depth)), point(west, 0.0)])
+  }
+
+  reach = F64(thicknesses[1]) / 2.0 + 1.0
+  if [100.0, 180.0].count(end => west - reach <= end <= east + reach) < drawing.ends {
+    expect_left_whole(wall_line(degrees, points, thicknesses[1]), drawing, thicknesses[0], degrees)
+  }
+}
+
+type Slant = Int where 2 <= it <= 178
+
+test "what crosses a door's wall at a slant stays whole, however far it reaches" (
+  drawing: Drawing,
+  thickness: Thickness,
+  slant: Slant,
+  arms: [Depth; 2],
+  depth: Depth,
+  degrees: Degrees,
+) {
+  points = [arms[0], -arms[1]].map(
+    arm => point(140.0, 0.0) + direction(F64(slant).to_radians()) * F64(arm)
+  )
+  expect_left_whole(wall_line(degrees, points, depth), drawing, thickness, degrees)
+}
+
 test "a door that's too low is as far away as the wall would be without it" (
   thickness: Thickness,
   is_on_face: Bool,
