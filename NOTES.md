@@ -16,6 +16,7 @@
 10. A tip is one instruction and one animated move, and touches no wall.
 11. With `--doors`, a doorway gets exactly one line for each instruction that names it, with that instruction's number.
 12. `--doors` never changes the route, the other lines, the picture or the exit code.
+13. Whatever a door doesn't open stays whole, in the route and in the picture.
 
 ## Other rules
 - Stairs aren't modelled, and only a box has a height.
@@ -30,7 +31,9 @@
 - Any of Unicode's line breaks ends a line of the plan, including a lone CR.
 - A start or an end that's within the margin of a wall is a mistake in the plan, and gets no picture.
 - An end that's turned by 180° is a different end, even for a rectangle, since the keyboard faces one way.
-- A door has to lie along a wall, within 1 cm of it, with each end within 1 cm of some wall. It opens the wall whose centre line is nearest, even if that's drawn more than once, and nothing that stands beside it. If it lies along two walls and is on the centre line of neither, that's a mistake. Walls that stand back to back need a door each.
+- A door has to lie along a wall, within 1 cm of it, with each end within 1 cm of some wall. It can only open the wall whose centre line is nearest, and others that are centred within 1 cm of that. If it lies along two walls and is on the centre line of neither, that's a mistake. Walls that stand back to back need a door each.
+- Only the parts of a `wall` line that lie along a door count as reaching its ends. The door's wall runs the way of whatever reaches an end and is nearest to parallel with the door. A line is at a slant if it strays over 2 cm more than that across the door's width, which is about 1.5° for 80 cm.
+- If no line that lies along a door reaches an end of it, the door opens nothing. That isn't a mistake, and its top is then its own line, with no thickness.
 - Two doors that aren't quite parallel overlap if they do when seen straight on from either. Doors that only meet end to end don't. Every two doors that face each other get sides, even across a real passage, or where the plan draws its own.
 - Each move has to leave the piano's middle in the rectangle that README.md describes. A start or an end that's exactly on a side isn't beyond it. With no walls, it's the rectangle around the start and the end. A failed search gives it to the nearest centimetre.
 - A plan whose walls aren't closed is accepted, and that rectangle doesn't always stop the piano going round the outside. A piano that starts and ends outside an L-shaped hall cuts across the corner, and an L-shaped sofa, whose middle isn't on it, can hook round the free end of a wall.

@@ -35,12 +35,22 @@ anticlockwise. Lines may come in any order, and `#` begins a comment. This is ex
 | Line | Meaning |
 |-|-|
 | `wall X,Y X,Y … [thick T]` | Straight walls from point to point. If you measured the inside of a room, leave out `thick`. A thick wall is centred on its line, and runs on past each point by half its thickness. Draw other furniture, and open door leaves, as walls too. |
-| `door X,Y X,Y [NAME] [high H]` | An opening between these two points, cut out of the wall that they lie on. Put them on its centre line. Furniture that stands against the door stays whole. |
+| `door X,Y X,Y [NAME] [high H]` | An opening between these two points, cut out of the wall that they lie on. Put them on its centre line. Furniture at the door stays whole, within the limit below. |
 | `ceiling H` | The ceiling's height, which is the same everywhere. Walls reach it. |
 | `piano LENGTH by DEPTH` | A rectangle, whose length runs east at an angle of 0. |
 | `piano LENGTH by DEPTH by HEIGHT` | A box, which can be stood on end. It needs a `ceiling`, and every door's height. Any other piano ignores those. |
 | `piano X,Y X,Y X,Y …` | Any outline that doesn't cross itself, as it lies at an angle of 0. |
 | `start X,Y ANGLE`, `end X,Y ANGLE` | Where the piano's middle is, and how far it's turned. Its middle is that of the rectangle around its outline. |
+
+A plan doesn't say what's furniture, so a door goes by the `wall` lines that lie along it, on its wall's
+centre line. It opens those that reach both of its ends, within 1 cm, such as a wall that's drawn once for
+each room. If none does, as when a wall is drawn in pieces, it opens those that reach one end. All else
+stays whole, and so does anything that crosses the door's wall at a slant.
+
+**Some furniture is still taken for wall,** and is cut open. That's furniture whose line, or a side of
+whose outline, lies along that centre line and reaches both ends of the door, such as a wardrobe that covers
+all of it. If the wall is in pieces, reaching one end is enough, as a bolted leaf does. Draw such furniture
+2 cm or more off the centre line. A wardrobe can instead be one `thick` wall along its own middle.
 
 If you drew the insides of two rooms, give each a `door`. Two doors are one doorway if they face each
 other: they're parallel to within 5°, they overlap when seen straight on, and the middle of each is more

@@ -1,15 +1,12 @@
 // Makes one doorway of doors that face each other, as when rooms are each drawn from the inside.
 import graph
 import ./geometry { Segment, Strip, distance, sides }
-import ./walls { Door, Obstacle, Wall, doorway_tolerance, shortest_wall }
+import ./walls { Door, Obstacle, Wall, doorway_tolerance, rounding, shortest_wall }
 
 // Doors face each other across a wall whose depth is between these, in centimetres.
 const least_depth = 1.0
 const greatest_depth = 60.0
 const greatest_skew_degrees = 5.0
-
-// Rounding mustn't decide a depth, a skew or an overlap that's exactly at its limit.
-const rounding = 1e-6
 
 fn are_parallel(first: Segment, second: Segment) -> Bool {
   (a, b) = (first.span(), second.span())

@@ -6,7 +6,7 @@ import ./heights { fits_under }
 import ./moves { Pose, from_tenths, heading_of, to_tenths }
 import ./piano { OutlineProblem, Piano }
 import ./sweep { tolerance }
-import ./walls { Door, Obstacle, Wall, shortest_wall }
+import ./walls { Door, Obstacle, Wall, shortest_wall, slant_tolerance }
 
 // Ten kilometres. Up to here, rounding is far smaller than the tolerance that gaps are judged with.
 const largest_number = 1_000_000.0
@@ -282,7 +282,7 @@ fn wall_of(door: Door, walls: [Wall]) -> Wall {
   alongside = walls.filter(wall => wall.cut(opening) is not none)
   nearest = alongside.min_by(wall => wall.offset_from(opening).length())
     else fail Mistake { line: door.line, message: "this door doesn't lie along any wall" }
-  if not [opening.from, opening.to].all(end => walls.any(wall => wall.holds(end))) {
+  if ends_reached(walls, opening) < 2 {
     fail Mistake { line: door.line, message: "one end of this door isn't on any wall" }
   }
 
@@ -296,23 +296,57 @@ fn wall_of(door: Door, walls: [Wall]) -> Wall {
   }
 }
 
-fn cut_doors(whole: [Wall], doors: [Door]) -> List<Wall> {
-  var walls = copy whole
-  for door in doors {
-    opened = wall_of(door, whole)
-    walls = walls.flat_map(wall => {
-      if not wall.is_one_with(opened, door.opening) { return [wall] }
-      wall.cut(door.opening) else [wall]
-    })
+// The walls that a door opens. A plan doesn't say what's furniture, so of the `wall` lines that are
+// one with the door's wall, it takes those that reach the most of its ends. There may be none.
+fn opened_by(door: Door, walls: [Wall]) -> List<Wall> {
+  opening = door.opening
+  nearest = wall_of(door, walls)
+  alongside = walls.filter(wall => wall.cut(opening) is not none)
+  least_slant = alongside
+      .filter(wall => ends_reached([wall], opening) > 0)
+      .map(wall => wall.slant_to(opening))
+      .min()
+    else return []
+
+  // A wall may curve through its door, so it's enough for part of a line to run the right way.
+  lines = alongside
+    .filter(wall => wall.is_one_with(nearest, opening))
+    .group_by(wall => wall.line)
+    .values()
+    .filter(line => line.any(wall => wall.slant_to(opening) <= least_slant + slant_tolerance))
+  for ends in [2, 1] {
+    reaching = lines.filter(line => ends_reached(line, opening) == ends)
+    if not reaching.is_empty() { return reaching.flat_map(line => line) }
   }
 
-  walls
+  []
 }
 
+fn ends_reached(walls: [Wall], opening: Segment) -> Int {
+  [opening.from, opening.to].count(end => walls.any(wall => wall.holds(end)))
+}
+
+fn cut_doors(whole: [Wall], doors: [Door]) -> List<Wall> {
+  cuts = doors.map(door => (door.opening, opened_by(door, whole)))
+  whole.flat_map(wall => {
+    var pieces: List<Wall> = [wall]
+    for (opening, opened) in cuts {
+      if opened.has(wall) {
+        pieces = pieces.flat_map(piece => piece.cut(opening) else [piece])
+      }
+    }
+
+    pieces
+  })
+}
+
+// A door that opens nothing still has a top, along its own line.
 fn with_lintel(door: Door, walls: [Wall]) -> Door {
-  opened = wall_of(door, walls)
-  lintel = walls
-    .filter(wall => wall.is_one_with(opened, door.opening) and wall.cut(door.opening) is not none)
-    .filter_map(wall => wall.above(door.opening))
+  var opened = opened_by(door, walls)
+  if opened.is_empty() {
+    opened.push(Wall { spine: door.opening, thickness: 0.0, line: door.line })
+  }
+
+  lintel = opened.filter_map(wall => wall.above(door.opening))
   Door { ..door, lintel: lintel.map(wall => Wall { ..wall, line: door.line }) }
 }

@@ -164,7 +164,7 @@ fn expect_left_whole(furniture: Str, drawing: Drawing, thickness: Int, degrees: 
     expect plan.doorways == bare.doorways
 
     way_through = parse("wall {turned(degrees, 101, 160, 0.0)}\n{rest}").walls[0].spine
-    expect bare.walls.all(wall => wall.gap([way_through]) > 0.99)
+    expect bare.faces(none, 0.5).all(face => face.gap(way_through) > 0.99)
   }
 }
 
@@ -203,6 +203,34 @@ test "what crosses a door's wall at a slant stays whole, however far it reaches"
     arm => point(140.0, 0.0) + direction(F64(slant).to_radians()) * F64(arm)
   )
   expect_left_whole(wall_line(degrees, points, depth), drawing, thickness, degrees)
+}
+
+// The lines that a door from 100,0 to 180,0 opens.
+table Opening        | walls: Str                                      | lines: List<Int> {
+  within_1_cm        | "0,0 300,0; 101,0 179,0"                        | [1, 2]
+  over_1_cm          | "0,0 300,0; 101,0 178.9,0"                      | [1]
+  measured_twice     | "0,2.5 300,-2.5 thick 10; 300,0 0,0 thick 10"   | [1, 2]
+  in_three_pieces    | "0,0 120,0; 120,0 160,0; 160,0 300,0"           | [1, 3]
+  leaf_among_pieces  | "0,0 140,0; 140,0 300,0; 100,0 130,0 thick 4"   | [1, 2, 3]
+  askew_to_the_door  | "0,-14 280,14 thick 10; 100,-4 140,0 thick 12"  | [1]
+  bent_and_in_pieces | "0,-10 140,4 thick 30; 140,4 280,-10 thick 30"  | [1, 2]
+  only_a_post        | "100,-90 100,90; 180,-90 180,90; 138,0 142,0 thick 9" | []
+  crate_by_its_face  | "0,-5 300,-5 thick 10; 110,-15 170,15 thick 60" | []
+}
+
+test "a door opens the lines that reach both of its ends, or else those that reach one" {
+  opening = each(Opening.all)
+  text = "wall {opening.walls.replace("; ", "\nwall ")}\n{rest}"
+  (shut, open) = (parse(text), parse("{text}door 100,0 180,0"))
+  expect [1, 2, 3].filter(line => walls_of_line(open, line) != walls_of_line(shut, line))
+    == opening.lines
+}
+
+test "a low door that opens nothing is still too low" {
+  text = "wall {Opening.only_a_post.walls.replace("; ", "\nwall ")}\n{rest}"
+  plan = parse("{text}door 100,0 180,0 high 100")
+  way_through = Segment { from: point(115.0, -50.0), to: point(115.0, 50.0) }
+  expect plan.faces(120.0, 0.5).any(face => face.gap(way_through) == 0.0)
 }
 
 test "a door that's too low is as far away as the wall would be without it" (

@@ -4,6 +4,12 @@ import ./geometry { Point, Segment, distance, encloses, sides }
 // A doorway counts as lying along a wall if it's no farther than this from it, in centimetres.
 pub const doorway_tolerance = 1.0
 
+// Rounding mustn't decide a distance or an angle that's exactly at its limit.
+pub const rounding = 1e-6
+
+// Walls run the same way at a door if their slants differ by no more than it allows at each end.
+pub const slant_tolerance = 2.0 * doorway_tolerance + rounding
+
 // A piece that's no longer than this is only rounding, and has no direction to be thick across.
 pub const shortest_wall = 1e-6
 
@@ -60,13 +66,18 @@ pub fn Obstacle.gap(self, boundary: [Segment]) -> F64 {
 
 // Whether a doorway's end is in this wall, or near enough.
 pub fn Wall.holds(self, end: Point) -> Bool {
-  @gap([Segment { from: end, to: end }]) <= doorway_tolerance
+  @gap([Segment { from: end, to: end }]) <= doorway_tolerance + rounding
 }
 
 // The way from the middle of an opening to the line that this wall is centred on.
 pub fn Wall.offset_from(self, opening: Segment) -> Point {
   across = @spine.span().normalize_or_zero().perpendicular()
   across * across.dot(@spine.from - opening.at(0.5))
+}
+
+// How far this wall runs aside from an opening, in centimetres, over the opening's width.
+pub fn Wall.slant_to(self, opening: Segment) -> F64 {
+  @spine.span().normalize_or_zero().cross(opening.span()).abs()
 }
 
 pub fn Wall.is_centred_on(self, opening: Segment) -> Bool {

@@ -79,32 +79,45 @@ def sees(door, other):
             and 1 < abs((c + d).imag / 2) <= 60)
 
 
+def span_in(door, a, b, half):
+    """How far from a the door begins and ends, if it lies along the wall from a to b."""
+    ends = [(end - a) / (b - a) * abs(b - a) for end in door]
+    opens, closes = sorted(end.real for end in ends)
+    if all(abs(end.imag) < 0.01 for end in ends) and closes > -half and opens < abs(b - a) + half:
+        return opens, closes
+
+
+def ends_reached(door, points, half):
+    """How many of a door's ends a `wall` line reaches, where it lies along the door."""
+    along = [(a, b) for a, b in zip(points, points[1:]) if span_in(door, a, b, half)]
+    return sum(any(to_segment(end, a, b) <= half + 1 for a, b in along) for end in door)
+
+
 def read_plan(text):
     """Returns the walls' faces, the piano's outline at the start and at the end, its middle, a Box and Openings."""
     lines = [words for line in text.splitlines() if (words := line.split("#")[0].split())]
     given = lambda keyword: [words[1:] for words in lines if words[0] == keyword]
-    faces, lintels = [], [[] for _ in given("door")]
-    for words in given("wall"):
-        half = float(words[-1]) / 2 if "thick" in words else 0
-        points = [point(word) for word in words if "," in word]
+    doors = [[point(word) for word in door[:2]] for door in given("door")]
+    walls = [([point(word) for word in words if "," in word], float(words[-1]) / 2 if "thick" in words else 0)
+             for words in given("wall")]
+    faces, lintels = [], [[] for _ in doors]
+    for points, half in walls:
         for a, b in zip(points, points[1:]):
             along = (b - a) / abs(b - a)
             spans = [(-half, abs(b - a) + half)]
             strip = lambda low, high: [a + complex(*corner) * along
                                        for corner in [(low, -half), (high, -half), (high, half), (low, half)]]
-            for i, door in enumerate(given("door")):
-                ends = [(point(word) - a) / along for word in door[:2]]
-                if all(abs(end.imag) < 0.01 for end in ends):
-                    opens, closes = sorted(end.real for end in ends)
-                    if closes > -half and opens < abs(b - a) + half:
-                        lintels[i].append(strip(opens, closes))
+            for i, door in enumerate(doors):
+                if (span := span_in(door, a, b, half)) and (
+                        0 < ends_reached(door, points, half) == max(ends_reached(door, *wall) for wall in walls)):
+                    opens, closes = span
+                    lintels[i].append(strip(opens, closes))
                     spans = [part for low, high in spans
                              for part in [(low, min(high, opens)), (max(low, closes), high)]]
             for low, high in spans:
                 if high - low > 0.001:
                     faces += sides(strip(low, high))
 
-    doors = [[point(word) for word in door[:2]] for door in given("door")]
     doorway_of = list(range(len(doors)))
     for (i, first), (j, second) in itertools.combinations(enumerate(doors), 2):
         if sees(first, second) and sees(second, first):
@@ -486,6 +499,21 @@ def rooms_from_inside(rng):
     return "\n".join(lines + ["piano 150 by 60", f"start {pose(90, 45)}", f"end {pose(240, far + 150)}"])
 
 
+def furnished_door(rng):
+    """Two rooms, at any angle, with a leaf, a post, a wardrobe or a crate in the wide door between them."""
+    tilt = rng.choice([0, rng.randrange(3600) / 10])
+    at = lambda x, y: "{0.real:.4f},{0.imag:.4f}".format(complex(x, y) * turned(tilt))
+    pose = lambda x, y: "{0.real:.1f},{0.imag:.1f} {1}".format(complex(x, y) * turned(tilt), tilt + 90)
+    x, arm = rng.randrange(130, 230), 20 * turned(rng.randrange(10, 40))
+    furniture = rng.choice([f"{at(100, 250)} {at(x, 250)} thick 4", f"{at(x, 250)} {at(x + 4, 250)} thick 20",
+                            f"{at(80, 250)} {at(x, 250)} {at(x, 300)} {at(80, 300)} {at(80, 250)}",
+                            f"{at(180 - arm.real, 250 - arm.imag)} {at(180 + arm.real, 250 + arm.imag)} thick 30"])
+    lines = [f"wall {at(0, 250)} {at(400, 250)} {at(400, y)} {at(0, y)} {at(0, 250)}" for y in (0, 520)]
+    lines += [f"wall {furniture}", f"door {at(100, 250)} {at(260, 250)}"]
+    rng.shuffle(lines)
+    return "\n".join(lines + ["piano 150 by 50", f"start {pose(180, 100)}", f"end {pose(180, 420)}"])
+
+
 def box_plan(rng):
     """A narrow hall, a corner and a room, at any angle, with doors that are often just too low for something."""
     tilt = rng.choice([0, rng.randrange(3600) / 10])
@@ -540,6 +568,7 @@ seeds = range(int(sys.argv[1]) if len(sys.argv) > 1 else 10)
 plans = [draw(random.Random(seed)) for draw in (random_plan, rooms_from_inside) for seed in seeds]
 drawn = [(plan, None, None) for plan in plans]
 drawn += [(plan, None, [0.1, 1.7, 4, 9.5][i % 4]) for i, plan in enumerate(plans[::2])]
+drawn += [(furnished_door(random.Random(seed)), None, None) for seed in seeds]
 drawn += [(box_plan(random.Random(seed)), None, [None, 0.1, 1.7][seed % 3]) for seed in range(2 * len(seeds))]
 
 with ThreadPoolExecutor(4) as pool:
