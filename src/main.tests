@@ -628,3 +628,14 @@ test "the piano isn't swung into a wardrobe whose outline is drawn against a doo
     end 400,70 180
     """)
 }
+
+test "a box that has had to tip is parked at exactly the margin" with scenarios {
+  text = """
+    wall 0,0 500,0 500,620 200,620 200,280 408,280 408,92 0,92 0,0
+    ceiling 240
+    piano 155 by 60 by 117
+    start 100,45 0
+    end 469.5,450 270
+    """
+  with_plan(text, () => { expect_two_tips(run_command("--grid 5 plan out.svg")) })
+}
