@@ -216,6 +216,43 @@ test "a box that's too tall for the door lies down for it and arrives, from any 
   }
 }
 
+// Which way a box is parked from the middle of its room: against a wall, in a corner, or neither.
+type Side = Int where -1 <= it <= 1
+
+// The room is 120 by 160. Sizes in hundredths leave the box adrift even if it tips along an axis.
+test "in an open room, a box that has to tip can start and end as near the walls as it's allowed" (
+  length: BoxTenths,
+  excess: BoxTenths,
+  slants: [Slant; 2],
+  is_square: Bool,
+  sides: [[Side; 2]; 2],
+  margin_tenths: MarginTenths,
+) {
+  set_time_limit(120s)
+  margin = from_tenths(margin_tenths)
+  poses = List.filled_by(2, i => {
+    heading = if is_square { slants[i] / 900 * 900 } else { slants[i] }
+    facing = direction(from_tenths(heading).to_radians()).abs()
+    half = (facing * from_tenths(length) + point(facing.y, facing.x) * 20.0) / 2.0
+    leeway = (point(60.0, 80.0) - half).map(room => ((room - margin) * 10.0 + 1e-7).floor() / 10.0)
+    middle =
+      point(60.0 + 130.0 * F64(i), 80.0) + leeway.times(point(F64(sides[i][0]), F64(sides[i][1])))
+    "{middle.x},{middle.y} {from_tenths(heading)}"
+  })
+
+  plan = plan_of("""
+    wall 0,0 250,0 250,160 0,160 0,0
+    wall 125,0 125,160 thick 10
+    door 125,50 125,110 high 45
+    ceiling 100
+    piano {from_tenths(length)} by 20 by {F64(4600 + 3 * excess) / 100.0}
+    start {poses[0]}
+    end {poses[1]}
+    """)
+  route = find_route(plan, Settings { ..usual, margin, grid: Grid { step: 100, turn: 300 } })
+  expect route.has_arrived and count_tips(route.moves) == 2
+}
+
 type Quarter = Int where 0 <= it <= 3
 type Length = Int where 90 <= it <= 200
 type Clearance = Int where 1 <= it <= 40
