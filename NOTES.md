@@ -26,6 +26,7 @@
 - A box passes beneath a doorway if what it covers on the floor so much as touches it. Headroom is compared before it's rounded down, to 0.000001 cm.
 - On each grid, the search takes the fewest tips that it can, however long the way round is. But once half of what was left of `--limit` has gone on that, it allows two more.
 - A box's middle is the middle of what it covers, on its feet or on end, and a tip leaves its angle as it was. Its room to turn outside the walls goes by the longer of those two footprints.
+- Tips can leave a box a fraction of a millimetre from where pushes could park it at exactly the margin. Now and then, the route makes that up with a pivot of 1° or less, and another one back.
 - The line that marks the top corners comes after any `Its middle is at X,Y.`
 - The start and the end are rounded to 0.1 cm and 0.1°, and so is every push and pivot. The route is for the rounded ones, so a start that's given more finely can have a millimetre or two less room than is printed. A plan's numbers lie between -1,000,000 and 1,000,000, so that rounding stays far below the margin.
 - Any of Unicode's line breaks ends a line of the plan, including a lone CR.

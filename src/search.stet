@@ -9,7 +9,8 @@
 //
 // A tip seldom lands on the grid, so a short push follows it there. That push is rounded, which
 // leaves the piano adrift of its cells by a fraction of a millimetre. Moves are checked from where
-// it really is.
+// it really is. No push can undo the drift, so if it would leave the piano within the margin at its
+// end, a slight pivot trades it for another.
 //
 // Tips are only tried when they're needed, so the first two cost no more than the ground that they
 // cover. Standing it on end again is put off until there's nothing else to try.
@@ -40,6 +41,9 @@ const haste = 1.5
 
 // Strides stop growing at this gap, unless the plan is so large that it needs longer ones.
 const open_floor_gap = 80.0
+
+// The most that the piano is pivoted to change its drift, in tenths of a degree.
+const largest_nudge = 10
 
 // In tenths of a centimetre and of a degree.
 pub data Grid { step: Int, turn: Int } where step >= 1, 1 <= turn <= full_turn / 4
@@ -133,8 +137,8 @@ pub fn search(
     state.nodes[node].is_settled = true
     positions += 1
     cell = state.nodes[node].cell
-    if state.last_push(node) is some(push) {
-      moves = state.moves_to(node) + [push]
+    if state.last_moves(node) is some(last) {
+      moves = state.moves_to(node) + last
       return Attempt { grid, with_tips, ending: :arrived, positions, moves, shortfall: 0.0 }
     }
 
@@ -223,13 +227,42 @@ fn Search.node_at(edit self, cell: Cell) -> Int {
   @nodes.size - 1
 }
 
-// The push from this node to the end, which needn't be on the grid.
-fn Search.last_push(edit self, node: Int) -> Move? {
+// The moves from this node to the end, which needn't be on the grid.
+fn Search.last_moves(edit self, node: Int) -> List<Move>? {
   pose = @true_pose(@nodes[node])
   if pose.heading != @plan.end.heading or pose.stance is not :feet { return none }
   if distance(pose.middle, @plan.end.middle) > 2.0 * from_tenths(@grid.step) { return none }
-  push: Move = :push(Push.nearest(@plan.end.middle - pose.middle))
-  if @near[Int(pose.stance)].allows(pose, push, @margin) { push } else { none }
+  if @finish(pose, []) is some(moves) { return moves }
+
+  is_blocked_by_drift = @finish(@pose(@nodes[node].cell), []) is not none
+  if not is_blocked_by_drift { return none }
+
+  // Pivoting around a handle, and back around the middle, shifts it by no whole number of tenths.
+  for size in reverse 1..=largest_nudge {
+    for handle in @plan.piano.on_feet.handles {
+      for turn in [size, -size] {
+        out: Move = :pivot(Pivot { handle, turn })
+        back: Move = :pivot(Pivot { handle: middle, turn: -turn })
+        if @finish(pose, [out, back]) is some(moves) { return moves }
+      }
+    }
+  }
+
+  none
+}
+
+// These pivots and then a push to the end, if all of them are allowed.
+fn Search.finish(edit self, from: Pose, pivots: [Move]) -> List<Move>? {
+  push: Move = :push(Push.nearest(@plan.end.middle - from.after_all(pivots).middle))
+  moves = pivots + [push]
+  var pose = from
+  for move in moves {
+    if not @near[Int(pose.stance)].allows(pose, move, @margin) { return none }
+    pose = pose.after(move)
+    if not @area.has(pose.middle) { return none }
+  }
+
+  moves
 }
 
 fn Search.move_between(self, from: Cell, to: Cell) -> Move {

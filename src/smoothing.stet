@@ -1,29 +1,49 @@
 // Turns the search's many small steps into a few simple pushes and pivots, between its tips.
 import ./audit
 import ./effort { Judge, Progress }
-import ./moves { Move, Pose, count_tips, tidy }
+import ./geometry { point }
+import ./moves { Move, Pose, Push, count_tips, tidy }
 import ./plan { Plan }
 import ./shortcuts { shortcut }
+import ./sweep { Sweep }
 import ./tweaks { tweak }
 
 // Smoothing stops once a round saves less effort than this.
 const worthwhile_saving = 5.0
 
-// Where `rough` leads. After a tip, it's off the end by a rounded push of its own, and aiming there
-// could miss by two.
-fn goal_of(plan: Plan, rough: [Move]) -> Pose {
-  if count_tips(rough) > 0 and audit.arrives(plan, rough) {
-    plan.end
-  } else {
-    plan.start.after_all(rough)
+// A push is rounded by up to 0.05 cm each way. This is a little less, so that it can't cause a tie.
+const rounding_allowance = 0.049
+
+// The plan's end, moved so that a rounded push to it errs away from any wall that's at the margin.
+fn eased_end(plan: Plan, margin: F64) -> Pose {
+  faces = plan.faces(plan.piano.height(:feet), margin)
+  standing: Move = :push(Push { east: 0, north: 0 })
+  var eased = plan.end
+  for way in [point(1.0, 0.0), point(-1.0, 0.0), point(0.0, 1.0), point(0.0, -1.0)] {
+    shift = way * rounding_allowance
+    missed = Pose { ..plan.end, middle: plan.end.middle + shift }
+    if not Sweep(plan.piano, missed, standing).clears(faces, margin) { eased.middle -= shift }
   }
+
+  eased
 }
 
-// The result keeps the margin, and ends within a rounded push of the goal.
+// The result keeps the margin. It arrives if `rough` does, and otherwise ends within a rounded push
+// of where that does.
 pub fn smooth(plan: Plan, rough: [Move], margin: F64) -> List<Move> {
+  if count_tips(rough) == 0 or not audit.arrives(plan, rough) {
+    return smooth_towards(plan.start.after_all(rough), plan, rough, margin)
+  }
+
+  // After a tip, `rough` is off the end by a rounded push of its own, and aiming there could miss
+  // by two. The eased end is simpler to reach, but a push to it may be rounded too far away.
+  moves = smooth_towards(eased_end(plan, margin), plan, rough, margin)
+  if audit.arrives(plan, moves) { moves } else { smooth_towards(plan.end, plan, rough, margin) }
+}
+
+fn smooth_towards(goal: Pose, plan: Plan, rough: [Move], margin: F64) -> List<Move> {
   judge = Judge(plan, margin)
   start = Progress { pose: plan.start }
-  goal = goal_of(plan, rough)
   var moves = tidy(rough)
   loop {
     effort_before = judge.effort(start, moves)

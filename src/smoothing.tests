@@ -66,3 +66,22 @@ test "tips that are needed are kept, and the detours around them are straightene
   expect audit.can_be_made(plan, moves) and audit.arrives(plan, moves)
   expect audit.is_clear(plan, moves, 0.5) and audit.keeps_headroom(plan, moves, 0.5)
 }
+
+test "the slight pivots that park a box at the margin are dropped, if a push can do without them" {
+  // The tips leave it 0.03 cm east of where whole pushes would, and the end is by the east wall.
+  plan = plan_of("""
+    wall 0,0 800,0 800,600 0,600 0,0
+    wall 400,0 400,600 thick 10
+    door 400,50 400,150 high 198
+    ceiling 240
+    piano 100 by 60 by 210.06
+    start 70,100 0
+    end 769.5,100 90
+    """)
+  grid = Grid { step: 100, turn: 900 }
+  rough = search(plan, WalkingMap(plan, 0.5), grid, 0.5, 1_000_000, with_tips: true).moves
+  moves = smooth(plan, rough, 0.5)
+  expect audit.is_clear(plan, moves, 0.5) and audit.arrives(plan, moves)
+  pivots = [rough, moves].map(route => route.count(move => move is :pivot(_)))
+  expect pivots == [3, 1]
+}
