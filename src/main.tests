@@ -639,3 +639,27 @@ test "a box that has had to tip is parked at exactly the margin" with scenarios 
     """
   with_plan(text, () => { expect_two_tips(run_command("--grid 5 plan out.svg")) })
 }
+
+test "a door that's given for each of two rooms that share a wall is named once" with scenarios {
+  text = """
+    wall 0,0 400,0 400,250 0,250 0,0
+    wall 0,250 400,250 400,500 0,500 0,250
+    door 160,250 240,250 the study door
+    door 240,250 160,250 the study door
+    piano 150 by 60
+    start 200,100 90
+    end 200,423 90
+    """
+  report = """
+    The piano goes through in 1 move, with 0 reversals.
+    Tightest moment: 2 cm from the wall at 170,500, in move 1.
+    Through the study door, in move 1: 80 cm wide, with 10 cm to spare on each side.
+
+    North is up in the picture, and turns are as seen from above.
+    Mark its corners first: A at 170,25; B at 170,175; C at 230,175; D at 230,25.
+
+    1. Push it 323 cm north, through the study door. Nearest wall: 2 cm.
+
+    """
+  expect_doors(text, report)
+}
