@@ -379,6 +379,49 @@ test "between rooms that are drawn from the inside, a piano can pass the doors b
   }
 }
 
+type Post = Int where 0 <= it <= 6
+type Aside = Int where -5 <= it <= 5
+
+// A door between two of a row of posts, which are 40 cm apart. It may be a few millimetres aside.
+data Leaf { posts: [Post; 2], aside: Aside, is_named: Bool, height: Depth }
+
+test "doors that overlap in a wall are one doorway with no sides, and those that only meet aren't" (
+  drawn: [Leaf; 3],
+  thickness: Thickness,
+  degrees: Degrees,
+) {
+  leaves = drawn.filter(leaf => leaf.posts[0] != leaf.posts[1])
+  var text = "wall {turned(degrees, -50, 300, 0.0)} thick {thickness}\n{rest}"
+  for i, leaf in leaves {
+    ends = turned(degrees, 40 * leaf.posts[0], 40 * leaf.posts[1], F64(leaf.aside) / 10.0)
+    name: Text = if leaf.is_named { "door {i}" } else { "" }
+    text.add("door {ends} {name} high {leaf.height}\n")
+  }
+
+  // Each leaf gets the number of the first one in its doorway.
+  var first_of = List.filled_by(leaves.size, i => i)
+  for bay in 0..6 {
+    joined = List
+      .filled_by(leaves.size, i => i)
+      .filter(i => (leaves[i].posts[0] <= bay) != (leaves[i].posts[1] <= bay))
+      .map(i => first_of[i])
+    first = joined.min() else continue
+    first_of = first_of.map(each => if joined.has(each) { first } else { each })
+  }
+
+  groups = List.filled_by(leaves.size, i => i).group_by(i => first_of[i]).values()
+  plan = parse(text)
+  expect plan.doorways.size == groups.size and plan.walls.all(wall => wall.line == 1)
+  for at, group in groups {
+    doorway = plan.doorways[at]
+    named = group.first_where(i => leaves[i].is_named)
+    expect doorway.name() == if named is some(i) { "door {i}" } else { "the doorway" }
+    expect doorway.height() == group.map(i => F64(leaves[i].height)).min()
+    expect doorway.width().round_to(6)
+      == group.map(i => 40.0 * F64((leaves[i].posts[0] - leaves[i].posts[1]).abs())).min()
+  }
+}
+
 // The piano is 100 cm from corner to corner. The area's sides are west, south, east and north.
 fn area_of(walls: Str, start: Str, end: Str) -> List<F64> {
   area = parse("{walls}\npiano 80 by 60\nstart {start} 0\nend {end} 0").area()
