@@ -35,7 +35,8 @@
 - A door has to lie along a wall, within 1 cm of it, with each end within 1 cm of some wall. It can only open the wall whose centre line is nearest, and others that are centred within 1 cm of that. If it lies along two walls and is on the centre line of neither, that's a mistake. Walls that stand back to back need a door each.
 - Only the parts of a `wall` line that lie along a door count as reaching its ends. The door's wall runs the way of whatever reaches an end and is nearest to parallel with the door. A line is at a slant if it strays over 2 cm more than that across the door's width, which is about 1.5° for 80 cm.
 - If no line that lies along a door reaches an end of it, the door opens nothing. That isn't a mistake, and its top is then its own line, with no thickness.
-- Two doors that aren't quite parallel overlap if they do when seen straight on from either. Doors that only meet end to end don't. Every two doors that face each other get sides, even across a real passage, or where the plan draws its own.
+- Two doors that aren't quite parallel overlap if they do when seen straight on from either. Doors that only meet end to end don't. Every two doors that face each other get sides, even across a real passage, where the plan draws its own, or inside one thick wall.
+- Two doors are in the same wall if they, or the centre lines of the walls that they open, are parallel to within 5° and within 1 cm of being in line.
 - Each move has to leave the piano's middle in the rectangle that README.md describes. A start or an end that's exactly on a side isn't beyond it. With no walls, it's the rectangle around the start and the end. A failed search gives it to the nearest centimetre.
 - A plan whose walls aren't closed is accepted, and that rectangle doesn't always stop the piano going round the outside. A piano that starts and ends outside an L-shaped hall cuts across the corner, and an L-shaped sofa, whose middle isn't on it, can hook round the free end of a wall.
 - A pivot is around the piano's middle, a lettered corner, or the middle of a straight side between two of those. Up to eight outward corners of 40° or more are lettered, the sharpest first.
@@ -43,7 +44,7 @@
 - A reversal is a push more than 120° away from the previous push, or a pivot against the previous pivot, whether or not there's a tip between them.
 - The tightest moment is the true minimum, even where the piano is parked. Each instruction also gives its own gap.
 - Gaps are rounded down to 0.1 cm, after allowing 0.000001 cm for rounding. More than 20 cm beyond the margin counts as no roomier.
-- An instruction names a doorway only if it's a push that carries the piano's middle across one of its doors. Control characters and direction marks in its name are shown as U+FFFD. Three or more doors are one doorway if each faces the next.
+- An instruction names a doorway only if it's a push that carries the piano's middle across one of its doors. Control characters and direction marks in its name are shown as U+FFFD. Three or more doors are one doorway if each faces or overlaps the next.
 - The room that `--doors` gives is never more than that move leaves between the piano and the wall that the doorway is in. That counts the doorway's sides, and any part of another wall, or of furniture, that's within 1 cm of being in line with that wall. Other moves don't count, even if part of the piano is in the doorway then.
 - For `--doors`, a door is wider than the piano's breadth if it's wider by more than 0.000001 cm, before either is rounded down. So a line may give 0 cm to spare.
 - A grid's size is its step near walls and near the end. In the open, the search takes longer strides.

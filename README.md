@@ -59,6 +59,10 @@ thickness, which count as any wall does. A mistake about one of those gives the 
 that crosses either door or both names the doorway once, by the first name that the plan gives it.
 Write a wide door that faces two narrow ones as two doors, or the sides of each pair may shut the other.
 
+Doors that overlap in the same wall are one doorway too, as when two rooms share a wall and each is given
+its door. They get no sides. A doorway has its doors' first name, narrowest width and lowest height. Doors
+that only meet end to end stay two doorways, so **write double doors as one `door`.**
+
 Otherwise the piano only avoids what you draw, so:
 - **Close the sides of a doorway that's more than 60 cm deep,** or whose doors don't face each other.
   Join the doors with a short `wall` on either side of the opening. Otherwise a corner of the piano may
@@ -162,8 +166,8 @@ route. The search itself isn't proved.
 
 **What the proofs rely on.** These are only tested, so a slip in one could get past both the checks above
 and the proofs below:
-- **Reading** the command line and the plan. That includes which walls a door cuts, which doors face each
-  other, and rounding the start and the end to 0.1 cm and 0.1°.
+- **Reading** the command line and the plan. That includes which walls a door cuts, which doors are one
+  doorway, and rounding the start and the end to 0.1 cm and 0.1°.
 - **Geometry:** the shape of a wall and of a doorway's top, where a move puts the piano and how far its
   fastest point goes, what a tip covers, and how tall a box is in each move.
 - **Measuring** a gap or a headroom, and finding which doorways a move goes through, passes beneath or is

@@ -1,4 +1,5 @@
-// Makes one doorway of doors that face each other, as when rooms are each drawn from the inside.
+// Makes one doorway of doors that face each other, as when rooms are each drawn from the inside, or
+// that overlap in one wall, as when each of the rooms that share it is given its door.
 import graph
 import ./geometry { Segment, Strip, distance, sides }
 import ./walls { Door, Obstacle, Wall, doorway_tolerance, rounding, shortest_wall }
@@ -13,10 +14,18 @@ fn are_parallel(first: Segment, second: Segment) -> Bool {
   a.cross(b).abs().atan2(a.dot(b).abs()).to_degrees() <= greatest_skew_degrees + rounding
 }
 
-// Whether the middle of `other` is a wall's depth from the line through `opening`.
+// How far the middle of `other` is from the line through `opening`.
+fn depth_to(opening: Segment, other: Segment) -> F64 {
+  opening.span().normalize_or_zero().cross(other.at(0.5) - opening.from).abs()
+}
+
 fn is_across_a_wall(opening: Segment, other: Segment) -> Bool {
-  depth = opening.span().normalize_or_zero().cross(other.at(0.5) - opening.from).abs()
-  least_depth + rounding < depth <= greatest_depth + rounding
+  least_depth + rounding < depth_to(opening, other) <= greatest_depth + rounding
+}
+
+fn are_in_line(first: Segment, second: Segment) -> Bool {
+  are_parallel(first, second)
+    and min(depth_to(first, second), depth_to(second, first)) <= least_depth + rounding
 }
 
 // Whether any of `other` is seen by looking straight through `opening`.
@@ -24,11 +33,23 @@ fn is_in_view(opening: Segment, other: Segment) -> Bool {
   distance(opening.nearest(other.from), opening.nearest(other.to)) > rounding
 }
 
+fn overlap(first: Segment, second: Segment) -> Bool {
+  is_in_view(first, second) or is_in_view(second, first)
+}
+
 fn face_each_other(first: Segment, second: Segment) -> Bool {
   is_across_a_wall(first, second)
     and is_across_a_wall(second, first)
     and are_parallel(first, second)
-    and (is_in_view(first, second) or is_in_view(second, first))
+    and overlap(first, second)
+}
+
+// A door's own line, and the centre line of each wall that it opens.
+fn lines_of(door: Door) -> List<Segment> { [door.opening] + door.lintel.map(wall => wall.spine) }
+
+fn overlap_in_one_wall(first: Door, second: Door) -> Bool {
+  overlap(first.opening, second.opening)
+    and lines_of(first).any(line => lines_of(second).any(other => are_in_line(line, other)))
 }
 
 // The opening `other`, written so that it runs the same way as `opening`.
@@ -56,16 +77,20 @@ fn lintel_towards(door: Door, other: Door) -> Obstacle {
   Obstacle { faces, line: door.line }
 }
 
-// The positions of every two doors that face each other, with the earlier one first.
-fn facing_pairs(doors: [Door]) -> List<(Size, Size)> {
+// The positions of every two doors that are a pair, with the earlier one first.
+fn pairs_of(doors: [Door], are_a_pair: fn(Door, Door) -> Bool) -> List<(Size, Size)> {
   var pairs = List<(Size, Size)>()
   for i, first in doors {
     for j in i + 1..doors.size {
-      if face_each_other(first.opening, doors[j].opening) { pairs.push((i, j)) }
+      if are_a_pair(first, doors[j]) { pairs.push((i, j)) }
     }
   }
 
   pairs
+}
+
+fn facing_pairs(doors: [Door]) -> List<(Size, Size)> {
+  pairs_of(doors, (first, second) => face_each_other(first.opening, second.opening))
 }
 
 // The walls that keep the piano out of the solid wall on either side of doors that face each other.
@@ -73,12 +98,15 @@ pub fn sides_of(doors: [Door]) -> List<Wall> {
   facing_pairs(doors).flat_map(((i, j)) => sides_between(doors[i], doors[j]))
 }
 
-// A door, with any that face it, any that face those, and so on. They're in the plan's order.
+// A door, with any that face or overlap it, any that face or overlap those, and so on. They're in
+// the plan's order.
 pub data Doorway { doors: List<Door> }
 
 pub fn doorways_of(doors: [Door]) -> List<Doorway> {
   var joined = graph.UnionFind()
-  for (i, j) in facing_pairs(doors) { _ = joined.union(i, j) }
+  for (i, j) in facing_pairs(doors) + pairs_of(doors, overlap_in_one_wall) {
+    _ = joined.union(i, j)
+  }
 
   var by_root = Map<Size, Doorway>()
   for i, door in doors {

@@ -422,6 +422,21 @@ test "doors that overlap in a wall are one doorway with no sides, and those that
   }
 }
 
+// Doors that don't face each other, as they're too far apart, askew, or in different walls.
+table Pair      | lines: Str | doorways: Int {
+  on_both_faces | "wall 0,0 300,0 thick 80; door 100,40 180,40; door 100,-40 180,-40" | 1
+  one_askew     | "wall 0,0 300,0 thick 30; door 100,0 180,0; door 100,-9 180,9" | 1
+  across_a_room | "wall 0,0 300,0 300,61 0,61; door 100,0 180,0; door 100,61 180,61" | 2
+  at_a_junction | "wall 0,0 300,0; wall 140,0 140,300; door 100,0 180,0; door 140,0 140,80" | 2
+}
+
+test "doors are in the same wall if they open it, wherever in its thickness they're drawn" {
+  pair = each(Pair.all)
+  plan = parse("{rest}{pair.lines.replace("; ", "\n")}")
+  expect plan.doorways.size == pair.doorways
+  expect plan.doors().all(door => walls_of_line(plan, door.line).is_empty())
+}
+
 // The piano is 100 cm from corner to corner. The area's sides are west, south, east and north.
 fn area_of(walls: Str, start: Str, end: Str) -> List<F64> {
   area = parse("{walls}\npiano 80 by 60\nstart {start} 0\nend {end} 0").area()

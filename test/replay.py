@@ -71,12 +71,12 @@ def overlap(first, second):
     return True
 
 
-def sees(door, other):
-    """Whether, from a door, the other is parallel, straight ahead, and a wall's depth away."""
+def depth_to(door, other):
+    """How far it is from a door to another that's parallel and straight ahead. It's infinite if that isn't."""
     a, b = door
     c, d = sorted(((end - a) / (b - a) * abs(b - a) for end in other), key=lambda end: end.real)
-    return (abs(math.degrees(cmath.phase(d - c))) <= 5 and c.real < abs(b - a) and d.real > 0
-            and 1 < abs((c + d).imag / 2) <= 60)
+    is_ahead = abs(math.degrees(cmath.phase(d - c))) <= 5 and c.real < abs(b - a) and d.real > 0
+    return abs((c + d).imag / 2) if is_ahead else math.inf
 
 
 def span_in(door, a, b, half):
@@ -120,11 +120,13 @@ def read_plan(text):
 
     doorway_of = list(range(len(doors)))
     for (i, first), (j, second) in itertools.combinations(enumerate(doors), 2):
-        if sees(first, second) and sees(second, first):
+        least, most = sorted([depth_to(first, second), depth_to(second, first)])
+        if 1 < least and most <= 60:
             joins = [list(zip(first, ends)) for ends in (second, second[::-1])]
             (a, b), (c, d) = min(joins, key=lambda join: sum(abs(a - b) for a, b in join))
             faces += sides([a, b, b, a]) + sides([c, d, d, c])
             lintels[i].append([a, c, d, b])
+        if least <= 1 or most <= 60:
             doorway_of = [doorway_of[i] if each == doorway_of[j] else each for each in doorway_of]
 
     [words] = given("piano")
@@ -510,6 +512,7 @@ def furnished_door(rng):
                             f"{at(180 - arm.real, 250 - arm.imag)} {at(180 + arm.real, 250 + arm.imag)} thick 30"])
     lines = [f"wall {at(0, 250)} {at(400, 250)} {at(400, y)} {at(0, y)} {at(0, 250)}" for y in (0, 520)]
     lines += [f"wall {furniture}", f"door {at(100, 250)} {at(260, 250)}"]
+    lines += [f"door {at(260, 250)} {at(100, 250)} the same door"] * rng.randrange(2)
     rng.shuffle(lines)
     return "\n".join(lines + ["piano 150 by 50", f"start {pose(180, 100)}", f"end {pose(180, 420)}"])
 
