@@ -663,3 +663,72 @@ test "a door that's given for each of two rooms that share a wall is named once"
     """
   expect_doors(text, report)
 }
+
+test "a pivot that carries the piano through a doorway names it" with scenarios {
+  text = """
+    wall 0,0 700,0 700,700 0,700 0,0
+    wall 0,300 700,300
+    door 100,300 500,300 the arch
+    piano 150 by 60
+    start 300,270 0
+    end 255,375 90
+    """
+  report = """
+    The piano goes through in 1 move, with 0 reversals.
+    Tightest moment: 113.4 cm from the wall at 500,300, in move 1.
+    Through the arch, in move 1: 400 cm wide, with 113.4 cm to spare on each side.
+
+    North is up in the picture, and turns are as seen from above.
+    Mark its corners first: A at 225,300; B at 375,300; C at 375,240; D at 225,240.
+
+    1. Pivot it 90° anticlockwise around corner A, through the arch. Nearest wall: 113.4 cm.
+
+    """
+  expect_doors(text, report)
+}
+
+test "a push names two doors where they meet, and one that it stops on" with scenarios {
+  text = """
+    wall 0,0 400,0 400,700 0,700 0,0
+    wall 0,250 400,250
+    door 150,250 200,250 the left leaf
+    door 200,250 250,250 the right leaf
+    wall 0,500 162,500 thick 10
+    wall 240,500 400,500 thick 10
+    door 162,500 240,500 the study door
+    piano 150 by 60
+    start 200,120 90
+    end 200,500 90
+    """
+  report = """
+    The piano goes through in 1 move, with 0 reversals.
+    Tightest moment: 8 cm from the wall at 162,495, in move 1.
+    Through the left leaf, in move 1: 50 cm wide.
+    Through the right leaf, in move 1: 50 cm wide.
+    Through the study door, in move 1: 78 cm wide, with 8 cm to spare on each side.
+
+    North is up in the picture, and turns are as seen from above.
+    Mark its corners first: A at 170,45; B at 170,195; C at 230,195; D at 230,45.
+
+    1. Push it 380 cm north, through the left leaf and the right leaf and the study door. Nearest wall: 8 cm.
+
+    """
+  expect_doors(text, report)
+}
+
+test "README.md's box is tipped through the study door, and is told so" with scenarios {
+  text = """
+    wall 0,0 500,0 500,560 410,560 410,90 0,90 0,0
+    wall 410,280 500,280
+    door 415,280 495,280 the study door high 198
+    ceiling 240
+    piano 150 by 60 by 120
+    start 100,45 0
+    end 455,400 90
+    """
+  with_plan(text, () => {
+    report = run_command("--doors plan out.svg").stdout
+    expect report.contains("\n8. Tip it back onto its feet, through the study door. Nearest wall: ")
+    expect report.contains("\nThrough the study door, in move 8: 80 cm wide, with 9.9 cm to spare ")
+  })
+}
