@@ -1,8 +1,9 @@
 import random
 import ./audit
-import ./geometry { distance, sides }
-import ./moves { Pivot }
+import ./geometry { direction, distance, point, sides }
+import ./moves { Pivot, tips_from }
 import ./samples { boxed, plan_of, two_rooms_text }
+import ./walls { Door }
 
 fn push(east: Int, north: Int) -> Move { :push(Push { east, north }) }
 
@@ -118,4 +119,49 @@ test "a push names each doorway that it enters once, in order, by the plan's fir
 
   steps = steps_of(plan_of(text), [push(0, 10 * (positions[to] - positions[from]))], 0.5)
   expect steps[0].doorways.map(doorway => doorway.name()) == names
+}
+
+type Eighth = Int where 0 <= it <= 8
+type Halves = Int where -1 <= it <= 3
+type Angle = Int where 20 <= it <= 160
+type Amount = Int where 400 <= it <= 3500
+type Tenths = Int where 0 <= it < 3600
+type Kind = push | pivot | tip
+
+// A door that's 0.2 cm wide, at this angle to the middle's path and this far along it. The path is
+// `halves` of the door's width from its first end, so at -1 and 3 it passes by.
+data Wicket { eighth: Eighth, halves: Halves, angle: Angle }
+
+fn wicket_door(from: Pose, move: Move, wicket: Wicket, name: Str) -> Door {
+  [place, ahead] = [0.0, 0.001].map(
+    more => from.place_during(point(0.0, 0.0), move, F64(wicket.eighth) / 8.0 + more)
+  ) else panic("there are two")
+  half = (ahead - place).normalize_or_zero().rotate(direction(F64(wicket.angle).to_radians())) * 0.1
+  first = place - half * F64(wicket.halves)
+  Door { opening: Segment { from: first, to: first + half * 2.0 }, name, line: 1, height: 200.0 }
+}
+
+test "any move names just the doors that it takes the middle onto or across, in the order met" (
+  kind: Kind,
+  amount: Amount,
+  is_backwards: Bool,
+  choice: u8,
+  heading: Tenths,
+  wickets: [Wicket; 3],
+) {
+  bare =
+    plan_of(boxed("piano 150 by 60\nstart 7.3,-20 {F64(heading) / 10.0}\nend 0,0 0", 81.1, 240.0))
+  signed = if is_backwards { -amount } else { amount }
+  move: Move = match kind {
+    :push => push(signed, heading - 1800)
+    :pivot => :pivot(Pivot { handle: bare.piano.on_feet.handles[1 + choice % 8], turn: signed })
+    :tip => :tip(tips_from(bare.piano, :feet)[choice % 2])
+  }
+
+  doorways =
+    List.filled_by(3, i => Doorway { doors: [wicket_door(bare.start, move, wickets[i], "{i}")] })
+  met = [0, 1, 2].filter(i => wickets[i].eighth > 0 and 0 <= wickets[i].halves <= 2)
+  steps = steps_of(Plan { ..bare, doorways }, [move], 0.5)
+  expect steps[0].doorways.map(doorway => doorway.name())
+    == met.sorted_by(i => wickets[i].eighth).map(i => "{i}")
 }
