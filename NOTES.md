@@ -17,6 +17,7 @@
 11. With `--doors`, a doorway gets exactly one line for each instruction that names it, with that instruction's number.
 12. `--doors` never changes the route, the other lines, the picture or the exit code.
 13. Whatever a door doesn't open stays whole, in the route and in the picture.
+14. Every move that takes the piano's middle across a door names that doorway once.
 
 ## Other rules
 - Stairs aren't modelled, and only a box has a height.
@@ -44,7 +45,7 @@
 - A reversal is a push more than 120° away from the previous push, or a pivot against the previous pivot, whether or not there's a tip between them.
 - The tightest moment is the true minimum, even where the piano is parked. Each instruction also gives its own gap.
 - Gaps are rounded down to 0.1 cm, after allowing 0.000001 cm for rounding. More than 20 cm beyond the margin counts as no roomier.
-- An instruction names a doorway only if it's a push that carries the piano's middle across one of its doors. Control characters and direction marks in its name are shown as U+FFFD. Three or more doors are one doorway if each faces or overlaps the next.
+- The piano's middle is on a door if it's within 0.000001 cm of it. A move that begins on a door names it only if it leaves and comes back, so sliding along it doesn't. Control characters and direction marks in a doorway's name are shown as U+FFFD. Three or more doors are one doorway if each faces or overlaps the next.
 - The room that `--doors` gives is never more than that move leaves between the piano and the wall that the doorway is in. That counts the doorway's sides, and any part of another wall, or of furniture, that's within 1 cm of being in line with that wall. Other moves don't count, even if part of the piano is in the doorway then.
 - For `--doors`, a door is wider than the piano's breadth if it's wider by more than 0.000001 cm, before either is rounded down. So a line may give 0 cm to spare.
 - A grid's size is its step near walls and near the end. In the open, the search takes longer strides.

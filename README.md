@@ -55,8 +55,7 @@ all of it. If the wall is in pieces, reaching one end is enough, as a bolted lea
 If you drew the insides of two rooms, give each a `door`. Two doors are one doorway if they face each
 other: they're parallel to within 5°, they overlap when seen straight on, and the middle of each is more
 than 1 cm and at most 60 cm from the other's line. Their matching ends are then joined by walls of no
-thickness, which count as any wall does. A mistake about one of those gives the first door's line. A push
-that crosses either door or both names the doorway once, by the first name that the plan gives it.
+thickness, which count as any wall does. A mistake about one of those gives the first door's line.
 Write a wide door that faces two narrow ones as two doors, or the sides of each pair may shut the other.
 
 Doors that overlap in the same wall are one doorway too, as when two rooms share a wall and each is given
@@ -99,7 +98,7 @@ It gives:
     3. Push it 186 cm east. Nearest wall: 12.5 cm.
     4. Pivot it 14° anticlockwise around corner E. Nearest wall: 3.5 cm.
     …
-    8. Tip it back onto its feet. Nearest wall: 9.9 cm.
+    8. Tip it back onto its feet, through the study door. Nearest wall: 9.9 cm.
 
 - **A tip** rolls the box 90°, without sliding, over the bottom edge of end BC or DA. It then covers HEIGHT
   by DEPTH just beyond that edge, and is LENGTH tall. It can be pushed there, and pivoted around its middle
@@ -116,6 +115,10 @@ It gives:
 In the picture, a box that's on end is purple and says so, and each doorway shows its name and height.
 
 ## Room at each door
+A push, a pivot or a tip names a doorway if it takes the piano's middle onto or across one of its doors,
+the door's two ends included. A move that only leaves the door's line doesn't. In a tip, the middle counts
+as going in a straight line. A move names each doorway once, in the order met, with ties in the plan's order.
+
 To see which door to pad, or to take off its hinges, add `--doors`. Each doorway that an instruction names
 then gets a line, after the tightest moment and any least headroom, even if the search failed:
 
@@ -129,13 +132,12 @@ then gets a line, after the tightest moment and any least headroom, even if the 
   of its narrowest.
 - **The room** is worked out as a mover does: the width less the piano's breadth, halved. Its breadth is the
   shorter side of the rectangle around its outline, at an angle of 0. For a box on end, it's the lesser of
-  HEIGHT and DEPTH. If the door is no wider than that, the line stops at the width.
+  HEIGHT and DEPTH, and in a tip it's DEPTH. If the door is no wider than that, the line stops at the width.
 - **If the move leaves less than that, you're given what it leaves,** on the tighter side. Above, a mover
   would expect 17.5 cm, but the piano goes through at a slant. The same goes for a piano that's off
   centre or sideways, and for a doorway that something narrows.
 - **It's only about that move, and that doorway.** For the moves before and after, and for an open door
-  leaf or furniture that stands clear of the doorway, go by each instruction's `Nearest wall`. Only a push
-  names a doorway, so one that the piano is tipped or pivoted through gets no line.
+  leaf or furniture that stands clear of the doorway, go by each instruction's `Nearest wall`.
 
 Both figures are rounded down to 0.1 cm, and the margin isn't taken off.
 

@@ -159,8 +159,3 @@ pub fn Doorway.strip(self) -> Strip {
   across = @doors[0].opening.span().normalize_or_zero().perpendicular()
   Strip.around(points, across, doorway_tolerance)
 }
-
-// How far along a path it first crosses one of the doors.
-pub fn Doorway.crossing(self, path: Segment) -> F64? {
-  @doors.filter_map(door => path.crossing(door.opening)).min()
-}

@@ -104,6 +104,13 @@ pub fn Move.height(self, piano: Piano, stance: Stance) -> F64? {
   if self is :tip(_) { piano.tipping_height() } else { piano.height(stance) }
 }
 
+// How broad a mover takes the piano to be, in a move that it begins in this stance. A box tips
+// along its length, so then it's the depth.
+pub fn Move.breadth(self, piano: Piano, stance: Stance) -> F64 {
+  footprint = piano.footprint(stance)
+  if self is :tip(_) { Area.around(footprint.outline).extent().y } else { footprint.breadth() }
+}
+
 pub fn Pose.after(self, move: Move) -> Pose {
   match move {
     :push(push) => Pose { ..self, middle: @middle + push.shift() }

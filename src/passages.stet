@@ -21,7 +21,7 @@ fn squeeze_in(plan: Plan, step: Step, doorway: Doorway, margin: F64) -> Squeeze?
 // A mover halves what the piano's breadth leaves of the door. That much is only there if it goes
 // through square, centred and narrow side first, so the move's own gap counts if it's less.
 fn room_to_spare(plan: Plan, step: Step, doorway: Doorway, margin: F64) -> F64? {
-  spec beyond_breadth = doorway.width() - plan.piano.footprint(step.from.stance).breadth()
+  spec beyond_breadth = doorway.width() - step.move.breadth(plan.piano, step.from.stance)
   spec measured = squeeze_in(plan, step, doorway, margin)?.gap
   claim (result is none) == (beyond_breadth <= tolerance)
 
@@ -31,7 +31,7 @@ fn room_to_spare(plan: Plan, step: Step, doorway: Doorway, margin: F64) -> F64? 
     identical(measured, some(spare)) and not (beyond_breadth / 2.0 < spare)
   }
 
-  left_over = doorway.width() - plan.piano.footprint(step.from.stance).breadth()
+  left_over = doorway.width() - step.move.breadth(plan.piano, step.from.stance)
   if left_over <= tolerance { return none }
   squeeze = squeeze_in(plan, step, doorway, margin) else return left_over / 2.0
   min(left_over / 2.0, squeeze.gap)

@@ -51,6 +51,15 @@ test "on end, a box's breadth is the lesser of its height and its depth" {
   expect passage.number == 3 and passage.spare?.round_to(6) == spare
 }
 
+test "in a tip, a box's breadth is its depth, even if its length or its height is less" {
+  for (width, spare) in [(80.0, some(10.0)), (60.0, none)] {
+    plan = plan_of(one_door(width, "50 by 60 by 40", "0,-20 90") + "\nceiling 240")
+    (up, down) = (tips_from(plan.piano, :feet)[0], tips_from(plan.piano, :end_bc)[0])
+    found = passages(plan, steps_of(plan, [:tip(up), :tip(down)], 0.5), 0.5)
+    expect found.map(passage => passage.spare?.round_to(6)) == [spare, spare]
+  }
+}
+
 test "a doorway comes once for each push that names it, with the width of its narrowest door" {
   text = """
     wall -500,0 500,0

@@ -1,6 +1,6 @@
 // The numbered steps of a route. The instructions and the animation are both made from this list.
+import ./crossings { Trail }
 import ./doorways { Doorway }
-import ./geometry { Segment }
 import ./headroom { Headroom, headroom_in }
 import ./moves { Move, Pose, Push, reached }
 import ./plan { Plan }
@@ -12,7 +12,7 @@ pub data Step {
   move: Move,
   squeeze: Squeeze?,        // This is none if there are no walls.
   headroom: Headroom?,      // This is none unless the piano is a box.
-  doorways: List<Doorway>,  // Those that the piano's middle passes through, in order.
+  doorways: List<Doorway>,  // Those that the piano's middle goes onto or across, in order.
 }
 
 pub fn steps_of(plan: Plan, moves: [Move], margin: F64) -> List<Step> {
@@ -52,6 +52,11 @@ pub fn steps_of(plan: Plan, moves: [Move], margin: F64) -> List<Step> {
     identical(step.headroom, headroom_in(plan, step.from, step.move))
   }
 
+  // Whatever kind of move it is, it names the doorways that its own path meets.
+  claim every step in result {
+    identical(step.doorways, Trail { from: step.from, move: step.move }.doorways_met(plan.doorways))
+  }
+
   var steps = List<Step>(), from = plan.start
   for i, move in moves {
     invariant identical(from, reached(plan.start, moves, i))
@@ -65,24 +70,13 @@ pub fn steps_of(plan: Plan, moves: [Move], margin: F64) -> List<Step> {
       move,
       squeeze,
       headroom,
-      doorways: doorways_on(plan, from, move),
+      doorways: Trail { from, move }.doorways_met(plan.doorways),
     })
 
     from = from.after(move)
   }
 
   steps
-}
-
-fn doorways_on(plan: Plan, from: Pose, move: Move) -> List<Doorway> {
-  :push(push) = move else return []
-  path = Segment { from: from.middle, to: from.middle + push.shift() }
-  var passed = List<(F64, Doorway)>()
-  for doorway in plan.doorways {
-    if doorway.crossing(path) is some(fraction) { passed.push((fraction, doorway)) }
-  }
-
-  passed.sorted_by(((fraction, _)) => fraction).map(((_, doorway)) => doorway)
 }
 
 // `step` is none if the piano never moves.

@@ -1,7 +1,8 @@
 import random
 import ./audit
-import ./geometry { direction, distance, point, sides }
+import ./geometry { Segment, direction, distance, point, sides }
 import ./moves { Pivot, tips_from }
+import ./piano { Handle, middle }
 import ./samples { boxed, plan_of, two_rooms_text }
 import ./walls { Door }
 
@@ -164,4 +165,42 @@ test "any move names just the doors that it takes the middle onto or across, in 
   steps = steps_of(Plan { ..bare, doorways }, [move], 0.5)
   expect steps[0].doorways.map(doorway => doorway.name())
     == met.sorted_by(i => wickets[i].eighth).map(i => "{i}")
+}
+
+const corner_a = Handle { landmark: :corner(0), at: point(-75.0, 30.0) }
+
+fn pivot(handle: Handle, turn: Int) -> Move { :pivot(Pivot { handle, turn }) }
+
+// The middle starts at 0,0. A door lies along y = 0, between two x's.
+table Way            | west: Int | east: Int | move: Move             | is_named: Bool {
+  leaving            | -200      | 50        | push(0, 100)           | false
+  leaving_its_end    | 0         | 50        | push(-100, 0)          | false
+  sliding_along      | -200      | 50        | push(900, 0)           | false
+  sliding_onto       | 20        | 50        | push(900, 0)           | true
+  stopping_short     | 20        | 50        | push(199, 0)           | false
+  turning_in_place   | -200      | 50        | pivot(middle, 900)     | false
+  swinging_off       | -200      | 50        | pivot(corner_a, -1300) | false
+  swinging_back_over | -200      | 50        | pivot(corner_a, -1400) | true
+  swinging_back_by   | -149      | 50        | pivot(corner_a, -1400) | false
+  going_full_circle  | -50       | 50        | pivot(corner_a, 3600)  | true
+}
+
+fn names_in(doors: Str, move: Move) -> List<Text> {
+  plan = plan_of("piano 150 by 60\nstart 0,0 0\nend 0,0 0\n{doors}")
+  steps_of(plan, [move], 0.5)[0].doorways.map(doorway => doorway.name())
+}
+
+test "a move that begins on a door's line names the door only if it comes onto it" {
+  way = each(Way.all)
+  names = names_in("wall -300,0 300,0\ndoor {way.west},0 {way.east},0", way.move)
+  expect names.size == if way.is_named { 1 } else { 0 }
+}
+
+test "a pivot that only touches a door names it, and one that crosses it twice names it once" {
+  // Around the middle of side AB, the piano's middle goes as far east as x = 30.
+  side = Handle { landmark: :side(0, 1), at: point(0.0, 30.0) }
+  for (x, count) in [(30.1, 0), (30.0, 1), (10.0, 1)] {
+    doors = "wall {x},-300 {x},300\ndoor {x},-100 {x},100"
+    expect names_in(doors, pivot(side, 1800)).size == count
+  }
 }

@@ -27,7 +27,7 @@ COMPASS = {"east": 1, "north": 1j, "west": -1, "south": -1j}
 ABOVE = dict(zip("ABCD", "EFGH"))
 
 # Each doorway is a name, a height, and the polygons that are overhead.
-Box = namedtuple("Box", "length height ceiling doorways")
+Box = namedtuple("Box", "length depth height ceiling doorways")
 
 # For --doors. `jambs` are the faces of wall that bound the opening.
 Opening = namedtuple("Opening", "name doors jambs")
@@ -132,7 +132,7 @@ def read_plan(text):
     [words] = given("piano")
     box, openings = None, []
     if words.count("by") == 2:
-        box = Box(float(words[0]), float(words[4]), float(given("ceiling")[0][0]), [])
+        box = Box(float(words[0]), float(words[2]), float(words[4]), float(given("ceiling")[0][0]), [])
     for doorway in dict.fromkeys(doorway_of):
         members = [i for i, each in enumerate(doorway_of) if each == doorway]
         written = [given("door")[i] for i in members]
@@ -303,17 +303,19 @@ def check_headroom(report, headrooms, margin):
     assert line in [(f"{math.floor(room * 10 + 1e-5) / 10:g}", name, number) for room, name, number, _ in possible]
 
 
-def crossing(path, door):
-    """How far along a path it crosses a door, or None."""
-    p, q = ((end - door[0]) / (door[1] - door[0]) for end in path)
-    if min(p.imag, q.imag) < -1e-9 and max(p.imag, q.imag) > 1e-9:
-        fraction = p.imag / (p.imag - q.imag)
-        return fraction if 0 < (p + (q - p) * fraction).real < 1 else None
+def meetings(path, door):
+    """Yields how many of a path's straight pieces have been walked, each time that it comes onto a door."""
+    a, b = door
+    for i, (here, there) in enumerate(zip(path, path[1:])):
+        p, q = (here - a) / (b - a), (there - a) / (b - a)
+        fraction = p.imag / (p.imag - q.imag) if p.imag * q.imag < 0 else 1
+        if to_segment(here, a, b) > 1e-6 >= to_segment(here + (there - here) * fraction, a, b):
+            yield round(i + fraction, 6)
 
 
 def passed_by(path, openings):
-    crossed = [(at, opening) for opening in openings for door in opening.doors if (at := crossing(path, door))]
-    return list({id(opening): opening for _, opening in sorted(crossed, key=lambda each: each[0])}.values())
+    met = [(at, opening) for opening in openings for door in opening.doors for at in meetings(path, door)]
+    return list({id(opening): opening for _, opening in sorted(met, key=lambda each: each[0])}.values())
 
 
 def breadth_of(outline, text):
@@ -334,14 +336,15 @@ def check_door_line(line, number, opening, breadth, frames, walls):
     movers = (width - breadth) / 2
     assert spare <= min(movers, *(gap(frame, opening.jambs) for frame in frames)) + 1e-5, line
 
-    # Points of wall, at most FRAME apart, that are in line with the jambs or within 1 cm of it.
+    # The parts of the walls that are in line with the jambs, or within 1 cm of it.
     a, b = opening.doors[0]
     level = lambda p: ((p - a) / (b - a)).imag * abs(b - a)
     levels = [level(p) for jamb in opening.jambs for p in jamb]
-    points = [p + (q - p) * i / count for p, q in walls for count in [int(abs(q - p) / FRAME) + 1] for i in range(count + 1)]
-    in_line = [p for p in points if min(levels) - 1 <= level(p) <= max(levels) + 1]
-    swept = [side for frame in (frames[0], frames[-1]) for side in sides(frame)] + list(zip(frames[0], frames[-1]))
-    nearest = min(to_segment(p, *side) for p in in_line for side in swept)
+    low, high = min(levels) - 1, max(levels) + 1
+    beyond = lambda p: level(p) - min(max(level(p), low), high)
+    clipped = lambda p, q: p + (q - p) * beyond(p) / (level(p) - level(q)) if beyond(p) else p
+    in_line = [(clipped(p, q), clipped(q, p)) for p, q in walls if beyond(p) * beyond(q) <= 0]
+    nearest = min(gap(frame, in_line) for frame in frames)
     assert spare >= min(movers, nearest - FRAME) - 0.1, f"{line} There's {nearest}"
 
 
@@ -387,9 +390,10 @@ def check(text, expected_code, margin):
     for sentence, number, nearest in steps:
         group = groups[f"move-{number}"]
         assert " ".join(t.text for t in group if t.get("class") == "caption") == sentence
+        action, _, named = sentence[:-1].partition(", through ")
         height = box and (box.length if tips % 2 else box.height)
         if is_tip := "Tip it" in sentence:
-            landed, landed_corners, covered = tipped(box, sentence, outline, corners)
+            landed, landed_corners, covered = tipped(box, action + ".", outline, corners)
             begins, ends = check_roll(group, outline, landed, corners, covered)
             outline, height, travel, tips = covered, math.hypot(box.length, box.height), FRAME, tips + 1
             moved = lambda p, t: p
@@ -400,7 +404,7 @@ def check(text, expected_code, margin):
             assert same(drawn_piano(moving), outline)
             check_letters(moving, outline, corners)
             _, begins, ends, _ = numbers(motion, "keyTimes")
-            moved, travel = check_motion(motion, sentence, outline, corners, middle)
+            moved, travel = check_motion(motion, action + ".", outline, corners, middle)
 
         _, shown, hidden, _ = numbers(group.find(SVG + "animate"), "keyTimes")
         assert hidden_at == shown < begins < ends == hidden
@@ -421,11 +425,12 @@ def check(text, expected_code, margin):
         assert least - FRAME / 2 - 0.1 <= float(nearest) <= least + 1e-5, f"move {number}: {least}"
         assert margin <= float(stated) <= float(nearest)
 
-        passed = passed_by((middle, moved(middle, 1)), openings) if "Push it" in sentence else []
-        assert sentence.partition(", through ")[2][:-1] == " and ".join(opening.name for opening in passed)
+        path = [middle, sum(landed) / 4] if is_tip else [moved(middle, i / count) for i in range(count + 1)]
+        passed = passed_by(path, openings)
+        assert named == " and ".join(opening.name for opening in passed), sentence
         for opening in passed:
             # On end, the footprint is HEIGHT by DEPTH.
-            across = min(abs(b - a) for a, b in sides(outline)) if tips % 2 else breadth
+            across = box.depth if is_tip else min(box.height, box.depth) if tips % 2 else breadth
             check_door_line(door_lines.pop(0), number, opening, across, frames, walls)
 
         if number == tightest_move:
