@@ -732,3 +732,27 @@ test "README.md's box is tipped through the study door, and is told so" with sce
     expect report.contains("\nThrough the study door, in move 8: 80 cm wide, with 9.9 cm to spare ")
   })
 }
+
+test "a low door may take up the whole of a thick outer wall" with scenarios {
+  text = """
+    wall 0,0 400,0 400,90 0,90
+    wall 0,5 0,85 thick 10
+    door 0,0 0,90 the front door high 198
+    ceiling 220
+    piano 100 by 60 by 210
+    start 120,45 0
+    end 348,45 0
+    """
+  report = """
+    The piano goes through in 1 move, with 0 reversals.
+    Tightest moment: 2 cm from the wall at 400,75, in move 1.
+    Least headroom: 10 cm, under the ceiling, in move 1.
+
+    North is up in the picture, and turns are as seen from above.
+    Mark its corners first: A at 70,75; B at 170,75; C at 170,15; D at 70,15.
+
+    1. Push it 228 cm east. Nearest wall: 2 cm.
+
+    """
+  expect_doors(text, report)
+}
