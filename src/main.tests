@@ -1,6 +1,7 @@
 // These tests run the real main on a simulated machine.
 import sim
 import server/scenarios { CommandResult, read_file, run_command, write_file }
+import ./geometry { Point, direction, point }
 import ./samples { corner_text, two_rooms_text }
 
 fn with_plan(text: Str, scene: fn()) {
@@ -755,4 +756,53 @@ test "a low door may take up the whole of a thick outer wall" with scenarios {
 
     """
   expect_doors(text, report)
+}
+
+type Breadth = Int where 0 <= it <= 40
+type Inset = Int where 0 <= it <= 2
+type Spot = Int where 0 <= it <= 4
+type Height = Int where 1 <= it <= 80
+
+// One side of a room that's 100 cm square. Its door stops so many tens of centimetres short of each
+// corner, so it often takes the whole wall.
+data RoomSide { thickness: Breadth, door: [Inset; 2]?, height: Height, is_on_face: Bool }
+
+fn room_text(sides: [RoomSide], degrees: Int) -> Text {
+  var text = ""
+  for quarter, side in sides {
+    facing = direction(F64(90 * quarter + degrees).to_radians())
+    half = F64(side.thickness) / 2.0
+    text.add("wall {points_text([point(half - 50.0, 50.0), point(50.0 - half, 50.0)], facing)} ")
+    text.add("thick {side.thickness}\n")
+    [left, right] = side.door else continue
+    y = if side.is_on_face { 50.0 + half } else { 50.0 }
+    ends = [point(F64(10 * left - 50), y), point(F64(50 - 10 * right), y)]
+    text.add("door {points_text(ends, facing)} high {side.height}\n")
+  }
+
+  text
+}
+
+fn points_text(points: [Point], facing: Point) -> Text {
+  points.map(each => each.rotate(facing)).map(each => "{each.x},{each.y}").join(" ")
+}
+
+test "whatever its doors leave of a room, a plan gets a report and a picture, or is refused" (
+  sides: [RoomSide; 4],
+  degrees: u8?,
+  heights: [Height; 2],
+  end: [Spot; 3],
+) {
+  text = room_text(sides, degrees else 0) + """
+    ceiling {heights[0] + heights[1]}
+    piano 20 by 10 by {heights[0]}
+    start 0,0 0
+    end {25 * end[0]},{25 * end[1]} {90 * end[2]}
+    """
+  floor = plan.parse(text) catch _ { return }
+  settings = Settings { margin: 0.5, grid: Grid { step: 200, turn: 900 }, limit: 200 }
+  route = find_route(floor, settings) catch _ { return }
+  steps = steps_of(floor, route.moves, 0.5)
+  report = instructions.report(floor, route, steps, 0.5, with_doors: true)
+  expect picture(floor, route, steps, 0.5).contains(report.lines()[0])
 }

@@ -32,3 +32,18 @@ test "a doorway is a wall if it's too low however the box can stand" {
     """)
   expect (WalkingMap(plan, 0.5).distance_from(plan.start.middle) < 400.0) == is_open
 }
+
+test "the top of a door that sticks out of one side of the plan isn't a wall at the other" {
+  plan = parse("""
+    wall 0,0 400,0
+    wall 0,200 400,200
+    wall 0,70 0,130 thick 40
+    door 0,50 0,150 high 100
+    ceiling 220
+    piano 100 by 60 by 210
+    start 100,100 0
+    end 200,100 0
+    """)
+  walk = WalkingMap(plan, 0.5)
+  expect walk.distance_from(point(F64(each(370..=400)), 100.0)) < 205.0
+}
