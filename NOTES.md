@@ -18,6 +18,7 @@
 12. `--doors` never changes the route, the other lines, the picture or the exit code.
 13. Whatever a door doesn't open stays whole, in the route and in the picture.
 14. Every move that takes the piano's middle across a door names that doorway once.
+15. A valid plan never crashes the program.
 
 ## Other rules
 - Stairs aren't modelled, and only a box has a height.

@@ -27,7 +27,10 @@ pub fn WalkingMap.new(plan: Plan, margin: F64) -> WalkingMap {
   var is_wall = List.filled(columns * rows, false)
   for face in plan.faces(least_height, margin) {
     samples = whole(2.0 * face.span().length() / square) + 1
-    for i in 0..=samples { is_wall[map.index_of(face.at(F64(i) / F64(samples)))] = true }
+    for i in 0..=samples {
+      // The top of a door can stick out of the plan's area, where nobody walks.
+      if map.square_at(face.at(F64(i) / F64(samples))) is some(index) { is_wall[index] = true }
+    }
   }
 
   map.spread_from(map.index_of(plan.end.middle), is_wall)
@@ -41,9 +44,15 @@ fn whole(number: F64) -> Int {
   number.floor().to_int() else panic("a plan's numbers are limited")
 }
 
-fn WalkingMap.index_of(self, place: Point) -> Int {
+// This is none for a place that's off the map.
+fn WalkingMap.square_at(self, place: Point) -> Int? {
   offset = (place - @origin) / @square
-  whole(offset.y) * @columns + whole(offset.x)
+  (row, column) = (whole(offset.y), whole(offset.x))
+  if 0 <= row < @rows and 0 <= column < @columns { row * @columns + column } else { none }
+}
+
+fn WalkingMap.index_of(self, place: Point) -> Int {
+  @square_at(place) else panic("the piano's middle stays in the plan's area")
 }
 
 // Dijkstra's algorithm. Going through a wall costs more than any way round, but is allowed, so that
