@@ -1,8 +1,5 @@
 # Notes
 
-## Open questions
-- **Should `--doors` give the mover's figure even when the route doesn't leave that much?** Half of a door's width less the piano's breadth is only there if the piano goes through square, centred and narrow side first. A 150 by 60 piano that's pushed sideways through a 160 cm door would be promised 50 cm on each side, and has 5. That breaks rule 4, so for now such a line gives the smaller, measured gap. Routes often go through at a slant, so this is common. If the mover's figure is wanted too, it needs words that don't promise it, such as "if it went through square".
-
 ## Rules that must always hold
 1. The piano never touches a wall, at any instant of any move, even between frames, and it keeps the margin that I asked for.
 2. Each numbered instruction is exactly one animated move, with the same number, direction and amount. The picture shows my walls with north up, and each letter at the corner that the instructions mean.
