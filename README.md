@@ -201,6 +201,8 @@ and the proofs below:
   moment is in a step with the least gap. Gaps are rounded down to 0.1 cm, never up.
 - The least headroom is no more than was measured in any step, under the ceiling or under a doorway. Which
   move it names in a tie is only tested.
+- Whether it's a push, a pivot or a tip, a step names each doorway that the piano's middle was found to
+  meet, once, and no others. Finding them, and their order, are only tested.
 - `--doors` makes one entry for each doorway that each step names, in order, with that step's number. The
   room is the mover's figure, or the gap that was measured at the doorway if that's less. Working out the
   width and the breadth, and giving each entry its own figures, are only tested.
@@ -216,8 +218,8 @@ SVG's text show all of them, and show them correctly, is only tested.
   just before the save, so another program could still swap the file in that instant.
 
 **Also only tested.**
-- That routes are found at all, and that the program gives an answer and doesn't crash. A route isn't
-  always the shortest or the roomiest there is.
+- That routes are found at all, even to an end that's at exactly the margin, and that the program gives an
+  answer and doesn't crash. A route isn't always the shortest or the roomiest there is.
 - That the last 0.05 cm of the margin is kept between measurements, and how far out the piano may go.
 - That the words and the animation agree, and that the picture has your walls, the printed letters and
   the tightest moment in the right places, with north up.
@@ -226,4 +228,5 @@ SVG's text show all of them, and show them correctly, is only tested.
 - The messages about mistakes, exit codes 2 and 3, and that an old SVG does get replaced.
 
 test/replay.py follows the printed instructions and the SVG with code of its own, at several margins, and
-with tips and low doors. It runs each plan with `--doors` and without, and measures the doorways itself.
+with tips, low doors and furniture in a door. It runs each plan with `--doors` and without, and measures
+the doorways itself.
