@@ -1,12 +1,9 @@
-import ./moves { Pivot, Push }
 import ./piano { middle }
-import ./plan { parse }
+import ./samples { pivot, plan_of, push }
 
 fn plan_with(wall: Str) -> Plan {
-  parse("wall {wall}\npiano 80 by 60\nstart 0,0 0\nend 1000,0 0") catch _ { panic("it's valid") }
+  plan_of("wall {wall}\npiano 80 by 60\nstart 0,0 0\nend 1000,0 0")
 }
-
-fn push(east: Int, north: Int) -> Move { :push(Push { east, north }) }
 
 test "a push through a thin wall or over a small post is caught" {
   expect not is_clear(plan_with("500,-100 500,100"), [push(10_000, 0)], 0.1)
@@ -16,7 +13,7 @@ test "a push through a thin wall or over a small post is caught" {
 }
 
 test "a corner that grazes a wall in the middle of a pivot is caught" {
-  quarter_turn: Move = :pivot(Pivot { handle: middle, turn: 900 })
+  quarter_turn = pivot(middle, 900)
   expect not is_clear(plan_with("-100,49.99 100,49.99"), [quarter_turn], 0.1)
   expect is_clear(plan_with("-100,50.1 100,50.1"), [quarter_turn], 0.1)
 }
@@ -36,7 +33,7 @@ test "a push may keep exactly the margin, alongside a wall or at its end, but no
 }
 
 test "a corner that swings into the margin is caught, though both ends of the pivot keep it" {
-  quarter_turn: Move = :pivot(Pivot { handle: middle, turn: 900 })
+  quarter_turn = pivot(middle, 900)
   expect is_clear(plan_with("-100,55 100,55"), [quarter_turn], 5.0)
   expect not is_clear(plan_with("-100,54.999 100,54.999"), [quarter_turn], 5.0)
 }
@@ -50,7 +47,7 @@ test "a route arrives only at the end's place and angle" {
   plan = plan_with("500,100 500,300")
   expect arrives(plan, [push(10_000, 0)])
   expect not arrives(plan, []) and not arrives(plan, [push(9998, 0)])
-  expect not arrives(plan, [push(10_000, 0), :pivot(Pivot { handle: middle, turn: 1800 })])
+  expect not arrives(plan, [push(10_000, 0), pivot(middle, 1800)])
 }
 
 test "a push is caught if it's under a door or a ceiling that's too low, or near such a door" {
@@ -61,7 +58,7 @@ test "a push is caught if it's under a door or a ceiling that's too low, or near
     (120.4, 240.0, 4545, true),
     (120.4, 240.0, 4546, false),
   ] {
-    plan = parse("""
+    plan = plan_of("""
       wall 500,-100 500,100 thick 10
       door 500,-50 500,50 high {door}
       ceiling {ceiling}
@@ -75,7 +72,7 @@ test "a push is caught if it's under a door or a ceiling that's too low, or near
 
 // The box starts at the origin, and a tip onto end BC covers from -40 to 100, and is 100 tall.
 fn box_plan(lines: Str) -> Plan {
-  parse("{lines}\npiano 80 by 50 by 60\nstart 0,0 0\nend 70,0 0") catch _ { panic("it's valid") }
+  plan_of("{lines}\npiano 80 by 50 by 60\nstart 0,0 0\nend 70,0 0")
 }
 
 fn tip(from: Stance) -> Move { :tip(tips_from(box_plan("ceiling 240").piano, from)[0]) }
@@ -102,7 +99,7 @@ test "a tip is caught if there's room overhead before and after it, but not half
 
 test "a box tips back only over the same edge, pivots only on the floor, and arrives on its feet" {
   plan = box_plan("ceiling 240")
-  around_a: Move = :pivot(Pivot { handle: plan.piano.on_feet.handles[1], turn: 10 })
+  around_a = pivot(plan.piano.on_feet.handles[1], 10)
   expect can_be_made(plan, [tip(:feet), tip(:end_bc), around_a])
   for move in [tip(:feet), tip(:end_da), around_a] {
     expect not can_be_made(plan, [tip(:feet), move])

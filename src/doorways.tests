@@ -1,8 +1,5 @@
 import ./geometry { direction, point }
-
-fn segment(x1: F64, y1: F64, x2: F64, y2: F64) -> Segment {
-  Segment { from: point(x1, y1), to: point(x2, y2) }
-}
+import ./samples { segment }
 
 // A door that's 100 cm wide, with its middle here, and turned by so many degrees.
 fn door_at(x: F64, y: F64, degrees: F64) -> Segment {

@@ -1,8 +1,5 @@
 import random
-
-fn segment(x1: F64, y1: F64, x2: F64, y2: F64) -> Segment {
-  Segment { from: point(x1, y1), to: point(x2, y2) }
-}
+import ./samples { segment }
 
 test "the gap between segments that cross, touch, run alongside or share a line" {
   floor = segment(0.0, 0.0, 10.0, 0.0)

@@ -1,8 +1,5 @@
-import ./moves { Pivot, Push }
 import ./piano { middle }
-import ./samples { boxed, plan_of, two_rooms_text }
-
-fn push(east: Int, north: Int) -> Move { :push(Push { east, north }) }
+import ./samples { boxed, pivot, plan_of, push, two_rooms_text }
 
 // The box is 120 tall, and its east end starts 50 cm short of the doors.
 fn headroom_with(doors: Str, move: Move) -> Headroom? {
@@ -21,7 +18,7 @@ test "a doorway counts once any part of the box is beneath it, and not before" {
 
 test "a corner that swings beneath a doorway counts, and so does a box that's wholly beneath it" {
   text = "wall 0,0 0,400 thick 200\ndoor 0,50 0,350 high 198\npiano 80 by 60\nend 0,0 0"
-  quarter_turn: Move = :pivot(Pivot { handle: middle, turn: 900 })
+  quarter_turn = pivot(middle, 900)
   for (x, gap) in [(0.0, 78.0), (149.9, 78.0), (150.1, 120.0)] {
     plan = plan_of(boxed("{text}\nstart {x},200 0", 120.0, 240.0))
     expect headroom_in(plan, plan.start, quarter_turn)?.gap == gap

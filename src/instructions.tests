@@ -1,10 +1,8 @@
 import ./geometry { direction }
 import ./moves { Move, tips_from }
-import ./samples { plan_of, two_rooms_text }
+import ./samples { pivot, plan_of, push, two_rooms_text }
 import ./search { Ending }
 import ./steps { steps_of }
-
-fn push(east: Int, north: Int) -> Move { :push(Push { east, north }) }
 
 fn attempt(step: Int, ending: Ending) -> Attempt {
   Attempt { grid: Grid { step, turn: step }, ending, positions: 1234, moves: [], shortfall: 0.0 }
@@ -16,8 +14,8 @@ test "the report of a route that goes through" {
   moves: List<Move> = [
     push(2000, 0),
     push(-5, 1000),
-    :pivot(Pivot { handle: handles[2], turn: -225 }),
-    :pivot(Pivot { handle: handles[5], turn: 900 }),
+    pivot(handles[2], -225),
+    pivot(handles[5], 900),
   ]
 
   route = Route { moves, has_arrived: true, attempts: [attempt(50, :arrived)] }
@@ -59,10 +57,7 @@ test "with no lettered corners, the middle follows the line about north, even if
   outline = List.filled_by(24, i => direction(F64(i * 15).to_radians()) * 40.0)
   drum = outline.map(corner => "{corner.x},{corner.y}").join(" ")
   plan = plan_of("piano {drum}\nstart -0.04,12.46 30\nend 500,0 0")
-  moves: List<Move> = [
-    push(1000, 0),
-    :pivot(Pivot { handle: plan.piano.on_feet.handles[0], turn: -300 }),
-  ]
+  moves: List<Move> = [push(1000, 0), pivot(plan.piano.on_feet.handles[0], -300)]
   route = Route { moves, has_arrived: each(true, false), attempts: [attempt(50, :ran_out)] }
   expect report(plan, route, steps_of(plan, moves, 0.5), 0.5).ends_with("""
 
@@ -109,9 +104,9 @@ test "the report of a route with tips" {
   handles = plan.piano.footprint(:end_bc).handles
   moves: List<Move> = [
     :tip(tips_from(plan.piano, :feet)[0]),
-    :pivot(Pivot { handle: handles[4], turn: -900 }),
-    :pivot(Pivot { handle: handles[7], turn: -900 }),
-    :pivot(Pivot { handle: handles[0], turn: -900 }),
+    pivot(handles[4], -900),
+    pivot(handles[7], -900),
+    pivot(handles[0], -900),
     :tip(tips_from(plan.piano, :end_bc)[0]),
   ]
 

@@ -1,15 +1,12 @@
 import ./geometry { distance, sides }
 import ./piano { middle }
-
-fn push(east: Int, north: Int) -> Move { :push(Push { east, north }) }
-
-fn spin(turn: Int) -> Move { :pivot(Pivot { handle: middle, turn }) }
+import ./samples { pivot, push }
 
 const origin = Pose { middle: point(0.0, 0.0), heading: 0 }
 
 test "a pivot keeps its corner still, and a positive turn is anticlockwise" {
   upright = Piano.rectangle(150.0, 60.0)
-  swing: Move = :pivot(Pivot { handle: upright.on_feet.handles[1], turn: 900 })
+  swing = pivot(upright.on_feet.handles[1], 900)
   pose = origin.after(swing)
   expect pose.heading == 900
   expect distance(pose.outline(upright)[0], point(-75.0, 30.0)) < 1e-9
@@ -30,7 +27,7 @@ test "a move runs from its pose to the next one, and no corner outruns its trave
   upright = Piano.rectangle(150.0, 60.0)
   from = Pose { middle: point(30.0, -70.0), heading }
   move: Move = if handle is some(index) {
-    :pivot(Pivot { handle: upright.on_feet.handles[index], turn: first })
+    pivot(upright.on_feet.handles[index], first)
   } else {
     push(first, second)
   }
@@ -117,14 +114,26 @@ test "turns take the shorter way round" {
 }
 
 test "backing up and turning back are reversals, and a right-angled change of course isn't" {
-  expect count_reversals([push(5, 0), spin(50), push(0, 5), spin(50), push(-5, 0)]) == 0
+  expect count_reversals([
+    push(5, 0),
+    pivot(middle, 50),
+    push(0, 5),
+    pivot(middle, 50),
+    push(-5, 0),
+  ]) == 0
   expect count_reversals([push(2177, -78), push(-66, 2172)]) == 0
-  expect count_reversals([push(5, 0), spin(50), push(-5, 1), spin(-50)]) == 2
+  expect count_reversals([push(5, 0), pivot(middle, 50), push(-5, 1), pivot(middle, -50)]) == 2
 }
 
 test "tidying joins what's in line, and drops what cancels" {
-  expect tidy([push(5, 0), spin(50), spin(-50), push(10, 0), push(0, 0), push(0, 5)])
-    == [push(15, 0), push(0, 5)]
+  expect tidy([
+    push(5, 0),
+    pivot(middle, 50),
+    pivot(middle, -50),
+    push(10, 0),
+    push(0, 0),
+    push(0, 5),
+  ]) == [push(15, 0), push(0, 5)]
 }
 
 type Few = Int where -2 <= it <= 2
@@ -134,7 +143,7 @@ test "tidying doesn't change where the piano ends up" (choices: List<(Bool, Few,
   moves = choices.map(((is_push, a, b)) => if is_push {
     push(a * 10, b * 10)
   } else {
-    Move.pivot(Pivot { handle: handles[a.abs()], turn: b * 450 })
+    pivot(handles[a.abs()], b * 450)
   })
 
   expect origin.after_all(tidy(moves)).heading == origin.after_all(moves).heading

@@ -1,9 +1,7 @@
 import ./geometry { direction, point }
 import ./moves { Move, Push, tips_from }
-import ./samples { plan_of }
+import ./samples { plan_of, push }
 import ./steps { steps_of }
-
-fn push(east: Int, north: Int) -> Move { :push(Push { east, north }) }
 
 fn passages_of(text: Str, moves: [Move]) -> List<Passage> {
   plan = plan_of(text)

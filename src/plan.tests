@@ -1,6 +1,7 @@
 import ./audit
 import ./geometry { direction, sides }
 import ./moves { Push }
+import ./samples { segment }
 
 const rest = "piano 150 by 60\nstart 100,50 0\nend 350,250 90\n"
 
@@ -229,7 +230,7 @@ test "a door opens the lines that reach both of its ends, or else those that rea
 test "a low door that opens nothing is still too low" {
   text = "wall {Opening.only_a_post.walls.replace("; ", "\nwall ")}\n{rest}"
   plan = parse("{text}door 100,0 180,0 high 100")
-  way_through = Segment { from: point(115.0, -50.0), to: point(115.0, 50.0) }
+  way_through = segment(115.0, -50.0, 115.0, 50.0)
   expect plan.faces(120.0, 0.5).any(face => face.gap(way_through) == 0.0)
 }
 
@@ -258,7 +259,7 @@ test "a door that's too low is as far away as the wall would be without it" (
 
 test "a low door that bridges a gap between two walls closes all of it" {
   plan = parse("wall 0,0 150,0\nwall 250,0 400,0\ndoor 140,0 260,0 high 100\n{rest}")
-  way_through = Segment { from: point(200.0, -50.0), to: point(200.0, 50.0) }
+  way_through = segment(200.0, -50.0, 200.0, 50.0)
   expect plan.faces(120.0, 0.5).any(face => face.gap(way_through) == 0.0)
 }
 
@@ -273,7 +274,7 @@ test "a door may be on a wall's face, unless it's on something else's too" {
 
 test "a door opens all of a thick wall that curves through it" {
   plan = parse("wall 0,-14 100,0 130,4 150,4 180,0 280,-14 thick 30\ndoor 100,0 180,0\n{rest}")
-  way_through = Segment { from: point(140.0, -50.0), to: point(140.0, 50.0) }
+  way_through = segment(140.0, -50.0, 140.0, 50.0)
   expect plan.faces(none, 0.5).all(face => face.gap(way_through) > 35.0)
 }
 

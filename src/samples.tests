@@ -1,5 +1,17 @@
-// Plans that the tests of several modules share.
+// Moves, shapes and plans that the tests of several modules share.
+import ./geometry { Segment, point }
+import ./moves { Move, Pivot, Push }
+import ./piano { Handle }
 import ./plan { Plan, parse }
+
+// As in the program, a push is in tenths of a centimetre, and a pivot in tenths of a degree.
+pub fn push(east: Int, north: Int) -> Move { :push(Push { east, north }) }
+
+pub fn pivot(handle: Handle, turn: Int) -> Move { :pivot(Pivot { handle, turn }) }
+
+pub fn segment(x1: F64, y1: F64, x2: F64, y2: F64) -> Segment {
+  Segment { from: point(x1, y1), to: point(x2, y2) }
+}
 
 pub fn plan_of(text: Str) -> Plan {
   parse(text) catch mistake { panic("{mistake.text()}") }

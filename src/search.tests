@@ -1,6 +1,6 @@
 import ./audit
 import ./moves { count_reversals, count_tips }
-import ./samples { boxed, corner_text, plan_of, two_rooms_text }
+import ./samples { corner_text, plan_of, two_rooms_text }
 
 fn attempt(
   plan: Plan,

@@ -1,7 +1,7 @@
 import ./audit
-import ./moves { Pivot, Push, count_reversals, count_tips, tips_from }
+import ./moves { count_reversals, count_tips, tips_from }
 import ./piano { Stance, middle }
-import ./samples { boxed, corner_text, plan_of, two_rooms_text }
+import ./samples { boxed, corner_text, pivot, plan_of, push, two_rooms_text }
 import ./search { Grid, search }
 import ./steps { steps_of, tightest_moment }
 import ./walking { WalkingMap }
@@ -32,13 +32,11 @@ test "a door with no room to spare is still passed" {
   expect smoothed(plan_of(two_rooms_text("door 200,134.5 200,185.5"))).size <= 7
 }
 
-fn push(east: Int, north: Int) -> Move { :push(Push { east: east * 10, north: north * 10 }) }
-
 fn tip(plan: Plan, from: Stance) -> Move { :tip(tips_from(plan.piano, from)[0]) }
 
 test "tips that aren't needed are dropped" {
   plan = plan_of(boxed("piano 150 by 60\nstart 0,0 0\nend 300,0 0", 120.0, 240.0))
-  expect smooth(plan, [tip(plan, :feet), push(300, 0), tip(plan, :end_bc)], 0.5) == [push(300, 0)]
+  expect smooth(plan, [tip(plan, :feet), push(3000, 0), tip(plan, :end_bc)], 0.5) == [push(3000, 0)]
 }
 
 test "tips that are needed are kept, and the detours around them are straightened" {
@@ -52,13 +50,13 @@ test "tips that are needed are kept, and the detours around them are straightene
     end 520,100 0
     """)
   rough: List<Move> = [
-    push(0, 20),
-    :pivot(Pivot { handle: middle, turn: -50 }),
+    push(0, 200),
+    pivot(middle, -50),
     tip(plan, :feet),
-    :pivot(Pivot { handle: middle, turn: 50 }),
-    push(440, 0),
+    pivot(middle, 50),
+    push(4400, 0),
     tip(plan, :end_bc),
-    :push(Push { east: 106, north: -65 }),
+    push(106, -65),
   ]
 
   moves = smooth(plan, rough, 0.5)

@@ -1,12 +1,10 @@
 import random
 import ./audit
 import ./geometry { Segment, direction, distance, point, sides }
-import ./moves { Pivot, tips_from }
+import ./moves { tips_from }
 import ./piano { Handle, middle }
-import ./samples { boxed, plan_of, two_rooms_text }
+import ./samples { boxed, pivot, plan_of, push, two_rooms_text }
 import ./walls { Door }
-
-fn push(east: Int, north: Int) -> Move { :push(Push { east, north }) }
 
 test gap_text {
   0.0        => "0 cm"
@@ -63,7 +61,7 @@ test "among several walls, no frame of a route is tighter than the marked moment
       if rng.chance(0.5) {
         push(rng.between(-600, 600), rng.between(-600, 600))
       } else {
-        :pivot(Pivot { handle: handles[rng.below(handles.size)], turn: rng.between(-1800, 1800) })
+        pivot(handles[rng.below(handles.size)], rng.between(-1800, 1800))
       }
     )
 
@@ -155,7 +153,7 @@ test "any move names just the doors that it takes the middle onto or across, in 
   signed = if is_backwards { -amount } else { amount }
   move: Move = match kind {
     :push => push(signed, heading - 1800)
-    :pivot => :pivot(Pivot { handle: bare.piano.on_feet.handles[1 + choice % 8], turn: signed })
+    :pivot => pivot(bare.piano.on_feet.handles[1 + choice % 8], signed)
     :tip => :tip(tips_from(bare.piano, :feet)[choice % 2])
   }
 
@@ -168,8 +166,6 @@ test "any move names just the doors that it takes the middle onto or across, in 
 }
 
 const corner_a = Handle { landmark: :corner(0), at: point(-75.0, 30.0) }
-
-fn pivot(handle: Handle, turn: Int) -> Move { :pivot(Pivot { handle, turn }) }
 
 // The middle starts at 0,0. A door lies along y = 0, between two x's.
 table Way            | west: Int | east: Int | move: Move             | is_named: Bool {

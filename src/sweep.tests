@@ -1,27 +1,24 @@
 import random
 import ./geometry { point }
-import ./moves { Pivot, Push, tips_from }
+import ./moves { Push, tips_from }
 import ./piano { Stance, middle }
 import ./walls { Wall }
+import ./samples { pivot, push, segment }
 
 const origin = Pose { middle: point(0.0, 0.0), heading: 0 }
 
-fn face(x1: F64, y1: F64, x2: F64, y2: F64) -> Segment {
-  Segment { from: point(x1, y1), to: point(x2, y2) }
-}
-
 test "a push can't jump over a wall, though both of its ends are clear" {
-  leap: Move = :push(Push { east: 10_000, north: 0 })
+  leap = push(10_000, 0)
   sweep = Sweep(Piano.rectangle(80.0, 60.0), origin, leap)
-  expect not sweep.clears([face(500.0, -100.0, 500.0, 100.0)], 0.5)
-  expect not sweep.clears([face(500.0, -1.0, 500.0, 1.0)], 0.5)
-  expect sweep.clears([face(500.0, 30.5, 500.0, 100.0)], 0.5)
-  expect not sweep.clears([face(500.0, 30.4, 500.0, 100.0)], 0.5)
+  expect not sweep.clears([segment(500.0, -100.0, 500.0, 100.0)], 0.5)
+  expect not sweep.clears([segment(500.0, -1.0, 500.0, 1.0)], 0.5)
+  expect sweep.clears([segment(500.0, 30.5, 500.0, 100.0)], 0.5)
+  expect not sweep.clears([segment(500.0, 30.4, 500.0, 100.0)], 0.5)
 }
 
 test "a pivot is tightest part of the way round, as a corner swings past" {
-  quarter_turn: Move = :pivot(Pivot { handle: middle, turn: 900 })
-  wall = face(-100.0, 53.0, 100.0, 53.0)
+  quarter_turn = pivot(middle, 900)
+  wall = segment(-100.0, 53.0, 100.0, 53.0)
   squeeze = tightest(Piano.rectangle(80.0, 60.0), [wall], origin, quarter_turn) else panic("a wall")
   expect squeeze.gap.is_near(3.0, 1e-9)
   expect (squeeze.fraction * 90.0).is_near(53.1301, 1e-4)
@@ -42,7 +39,7 @@ test "the closed form agrees with measuring many frames" (seed: u32) {
   move: Move = if rng.chance(0.4) {
     :push(Push.nearest(anywhere(edit rng)))
   } else {
-    :pivot(Pivot { handle, turn: rng.between(-40, 40) * 100 })
+    pivot(handle, rng.between(-40, 40) * 100)
   }
 
   wall = Wall.between(anywhere(edit rng), anywhere(edit rng), 0.0, 1)

@@ -1,10 +1,7 @@
-import ./plan { parse }
+import ./samples { plan_of }
 
 fn map_of(lines: Str) -> WalkingMap {
-  WalkingMap(
-    parse("{lines}\npiano 9 by 9\nstart 0,0 0\nend 300,20 0") catch _ { panic("it's valid") },
-    0.5,
-  )
+  WalkingMap(plan_of("{lines}\npiano 9 by 9\nstart 0,0 0\nend 300,20 0"), 0.5)
 }
 
 test "the walk goes round by the doorway, even past a slanting wall" {
@@ -22,7 +19,7 @@ test "an end that's walled in still has a nearest side" {
 
 test "a doorway is a wall if it's too low however the box can stand" {
   (door, ceiling, is_open) = each((100.5, 240, true), (100.4, 240, false), (198.0, 220, false))
-  plan = parse("""
+  plan = plan_of("""
     wall 200,0 200,200
     door 200,50 200,150 high {door}
     ceiling {ceiling}
@@ -34,7 +31,7 @@ test "a doorway is a wall if it's too low however the box can stand" {
 }
 
 test "the top of a door that sticks out of one side of the plan isn't a wall at the other" {
-  plan = parse("""
+  plan = plan_of("""
     wall 0,0 400,0
     wall 0,200 400,200
     wall 0,70 0,130 thick 40

@@ -1,11 +1,8 @@
 import ./geometry { point }
+import ./samples { segment }
 
 fn wall(thickness: F64) -> Wall {
   Wall.between(point(0.0, 0.0), point(300.0, 0.0), thickness, 1)
-}
-
-fn segment(x1: F64, y1: F64, x2: F64, y2: F64) -> Segment {
-  Segment { from: point(x1, y1), to: point(x2, y2) }
 }
 
 fn square(x: F64, y: F64, side: F64) -> List<Segment> {
