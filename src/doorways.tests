@@ -1,5 +1,5 @@
 import ./geometry { direction, point }
-import ./samples { segment }
+import ./samples { Degrees, segment }
 
 // A door that's 100 cm wide, with its middle here, and turned by so many degrees.
 fn door_at(x: F64, y: F64, degrees: F64) -> Segment {
@@ -24,7 +24,6 @@ table Other          | x: F64 | y: F64 | degrees: F64 | is_facing: Bool {
   seen_from_only_one | 102.0  | 50.0   | -4.0         | true
 }
 
-type Degrees = Int where 0 <= it < 360
 type Place = Int where -900_000 <= it <= 900_000
 
 test "whether doors face each other doesn't depend on where they are, or how they're written" (

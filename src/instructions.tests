@@ -1,6 +1,6 @@
-import ./geometry { direction }
+import ./geometry { point }
 import ./moves { Move, tips_from }
-import ./samples { pivot, plan_of, push, two_rooms_text }
+import ./samples { pivot, plan_of, push, turned, two_rooms_text }
 import ./search { Ending }
 import ./steps { steps_of }
 
@@ -54,8 +54,7 @@ test "the report of a failed search gives its grids and the closest approach" {
 }
 
 test "with no lettered corners, the middle follows the line about north, even if the search failed" {
-  outline = List.filled_by(24, i => direction(F64(i * 15).to_radians()) * 40.0)
-  drum = outline.map(corner => "{corner.x},{corner.y}").join(" ")
+  drum = List.filled_by(24, i => turned(15 * i, [point(40.0, 0.0)])).join(" ")
   plan = plan_of("piano {drum}\nstart -0.04,12.46 30\nend 500,0 0")
   moves: List<Move> = [push(1000, 0), pivot(plan.piano.on_feet.handles[0], -300)]
   route = Route { moves, has_arrived: each(true, false), attempts: [attempt(50, :ran_out)] }

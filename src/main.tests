@@ -1,8 +1,8 @@
 // These tests run the real main on a simulated machine.
 import sim
 import server/scenarios { CommandResult, read_file, run_command, write_file }
-import ./geometry { Point, direction, point }
-import ./samples { corner_text, two_rooms_text }
+import ./geometry { point }
+import ./samples { corner_text, row, turned, two_rooms_text }
 
 fn with_plan(text: Str, scene: fn()) {
   scenarios.run(main, autostart: false, () => {
@@ -770,21 +770,16 @@ data RoomSide { thickness: Breadth, door: [Inset; 2]?, height: Height, is_on_fac
 fn room_text(sides: [RoomSide], degrees: Int) -> Text {
   var text = ""
   for quarter, side in sides {
-    facing = direction(F64(90 * quarter + degrees).to_radians())
+    angle = 90 * quarter + degrees
     half = F64(side.thickness) / 2.0
-    text.add("wall {points_text([point(half - 50.0, 50.0), point(50.0 - half, 50.0)], facing)} ")
+    text.add("wall {turned(angle, [point(half - 50.0, 50.0), point(50.0 - half, 50.0)])} ")
     text.add("thick {side.thickness}\n")
     [left, right] = side.door else continue
     y = if side.is_on_face { 50.0 + half } else { 50.0 }
-    ends = [point(F64(10 * left - 50), y), point(F64(50 - 10 * right), y)]
-    text.add("door {points_text(ends, facing)} high {side.height}\n")
+    text.add("door {turned(angle, row(10 * left - 50, 50 - 10 * right, y))} high {side.height}\n")
   }
 
   text
-}
-
-fn points_text(points: [Point], facing: Point) -> Text {
-  points.map(each => each.rotate(facing)).map(each => "{each.x},{each.y}").join(" ")
 }
 
 test "whatever its doors leave of a room, a plan gets a report and a picture, or is refused" (

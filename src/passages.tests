@@ -1,6 +1,6 @@
 import ./geometry { direction, point }
 import ./moves { Move, Push, tips_from }
-import ./samples { plan_of, push }
+import ./samples { Degrees, plan_of, push, row, turned }
 import ./steps { steps_of }
 
 fn passages_of(text: Str, moves: [Move]) -> List<Passage> {
@@ -120,7 +120,6 @@ test "a slanting push is nearest to a corner of a thick wall, and not to the doo
   expect passage.spare?.round_to(6) == 14.0
 }
 
-type Degrees = Int where 0 <= it < 360
 type Offset = Int where -19 <= it <= 19
 
 test "in a wall at any angle, the room is what the nearer jamb leaves" (
@@ -128,25 +127,15 @@ test "in a wall at any angle, the room is what the nearer jamb leaves" (
   offset: Offset,
   is_thick: Bool,
 ) {
-  turn = direction(F64(degrees).to_radians())
-  [west, east, left, right, start] = [
-    (-500, 0),
-    (500, 0),
-    (-50 + offset, 0),
-    (50 + offset, 0),
-    (0, -400),
-  ]
-      .map(((x, y)) => point(F64(x), F64(y)).rotate(turn))
-      .map(place => "{place.x},{place.y}")
-    else panic("there are five")
   text = """
-    wall {west} {east} thick {if is_thick { 30 } else { 0 }}
-    door {left} {right}
+    wall {turned(degrees, row(-500, 500, 0.0))} thick {if is_thick { 30 } else { 0 }}
+    door {turned(degrees, row(offset - 50, offset + 50, 0.0))}
     piano 60 by 150
-    start {start} {degrees}
+    start {turned(degrees, [point(0.0, -400.0)])} {degrees}
     end 0,0 0
     """
-  through: Move = :push(Push.nearest(point(0.0, 800.0).rotate(turn)))
+  ahead = point(0.0, 800.0).rotate(direction(F64(degrees).to_radians()))
+  through: Move = :push(Push.nearest(ahead))
   [passage] = passages_of(text, [through]) else panic("expected one doorway")
 
   // The start and the push are each rounded to 0.1 cm.

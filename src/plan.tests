@@ -1,7 +1,7 @@
 import ./audit
 import ./geometry { direction, sides }
 import ./moves { Push }
-import ./samples { segment }
+import ./samples { Degrees, row, segment, turned }
 
 const rest = "piano 150 by 60\nstart 100,50 0\nend 350,250 90\n"
 
@@ -103,13 +103,6 @@ test "a damaged plan is read or refused, and never panics" (position: u8, new_by
 type Thickness = Int where 0 <= it <= 30
 type Depth = Int where 4 <= it <= 90
 type Offset = Int where -60 <= it <= 60
-type Degrees = Int where 0 <= it < 360
-
-// Two points of a plan that has been turned about its origin.
-fn turned(degrees: Int, x1: Int, x2: Int, y: F64) -> Text {
-  points = [x1, x2].map(x => point(F64(x), y).rotate(direction(F64(degrees).to_radians())))
-  points.map(each => "{each.x},{each.y}").join(" ")
-}
 
 fn walls_of_line(plan: Plan, line: Int) -> List<Wall> {
   plan.walls.filter(wall => wall.line == line)
@@ -124,12 +117,12 @@ test "a door opens the wall that it's in, however often that's drawn, and nothin
 ) {
   flush = F64(thickness + depth) / (if is_north { 2.0 } else { -2.0 })
   walls = """
-    wall {turned(degrees, 100 + offset, 180 + offset, flush)} thick {depth}  # furniture
-    wall {turned(degrees, 0, 300, 0.0)} thick {thickness}
-    wall {turned(degrees, 400, 50, 0.0)} thick {thickness}  # again, for the next room
+    wall {turned(degrees, row(100 + offset, 180 + offset, flush))} thick {depth}  # furniture
+    wall {turned(degrees, row(0, 300, 0.0))} thick {thickness}
+    wall {turned(degrees, row(400, 50, 0.0))} thick {thickness}  # again, for the next room
     {rest}
     """
-  plan = parse("{walls}door {turned(degrees, 100, 180, 0.0)}")
+  plan = parse("{walls}door {turned(degrees, row(100, 180, 0.0))}")
   expect walls_of_line(plan, 1) == walls_of_line(parse(walls), 1)
   expect walls_of_line(plan, 2).size == 2 and walls_of_line(plan, 3).size == 2
 }
@@ -145,18 +138,13 @@ table Drawing     | lines: List<Text>                       | ends: Int {
   out_from_a_side | ["0,0 105,0", "180,-90 180,90"]         | 1
 }
 
-fn wall_line(degrees: Int, points: [Point], thickness: Int) -> Text {
-  placed = points.map(each => each.rotate(direction(F64(degrees).to_radians())))
-  "wall {placed.map(each => "{each.x},{each.y}").join(" ")} thick {thickness}\n"
-}
-
 // The door leaves this `wall` line as it was drawn, and does to the rest what it would without it.
 fn expect_left_whole(furniture: Str, drawing: Drawing, thickness: Int, degrees: Int) {
   walls = drawing.lines
     .map(line => line.words().map(word => parse_point(word) catch _ { panic("it's a point") }))
-    .map(points => wall_line(degrees, points, thickness))
+    .map(points => "wall {turned(degrees, points)} thick {thickness}\n")
     .join("")
-  door = "door {turned(degrees, 100, 180, 0.0)}\n{rest}"
+  door = "door {turned(degrees, row(100, 180, 0.0))}\n{rest}"
   for (before, after) in [(furniture, ""), ("", furniture)] {
     plan = parse("{before}\n{walls}{after}{door}")
     bare = parse("{before.replace("wall", "#")}\n{walls}{after.replace("wall", "#")}{door}")
@@ -164,7 +152,7 @@ fn expect_left_whole(furniture: Str, drawing: Drawing, thickness: Int, degrees: 
     expect plan.walls == (bare.walls + alone.walls).sorted_by(wall => wall.line)
     expect plan.doorways == bare.doorways
 
-    way_through = parse("wall {turned(degrees, 101, 160, 0.0)}\n{rest}").walls[0].spine
+    way_through = parse("wall {turned(degrees, row(101, 160, 0.0))}\n{rest}").walls[0].spine
     expect bare.faces(none, 0.5).all(face => face.gap(way_through) > 0.99)
   }
 }
@@ -186,7 +174,8 @@ test "what's in line with a door stays whole, if it reaches fewer of its ends th
 
   reach = F64(thicknesses[1]) / 2.0 + 1.0
   if [100.0, 180.0].count(end => west - reach <= end <= east + reach) < drawing.ends {
-    expect_left_whole(wall_line(degrees, points, thicknesses[1]), drawing, thicknesses[0], degrees)
+    furniture = "wall {turned(degrees, points)} thick {thicknesses[1]}\n"
+    expect_left_whole(furniture, drawing, thicknesses[0], degrees)
   }
 }
 
@@ -203,7 +192,8 @@ test "what crosses a door's wall at a slant stays whole, however far it reaches"
   points = [arms[0], -arms[1]].map(
     arm => point(140.0, 0.0) + direction(F64(slant).to_radians()) * F64(arm)
   )
-  expect_left_whole(wall_line(degrees, points, depth), drawing, thickness, degrees)
+  furniture = "wall {turned(degrees, points)} thick {depth}\n"
+  expect_left_whole(furniture, drawing, thickness, degrees)
 }
 
 // The lines that a door from 100,0 to 180,0 opens.
@@ -241,15 +231,15 @@ test "a door that's too low is as far away as the wall would be without it" (
   degrees: Degrees,
 ) {
   text = """
-    wall {turned(degrees, -200, 200, 0.0)} thick {thickness}
-    wall {turned(degrees, 300, -300, 0.0)} thick {thickness / 2}  # again, for the next room
+    wall {turned(degrees, row(-200, 200, 0.0))} thick {thickness}
+    wall {turned(degrees, row(300, -300, 0.0))} thick {thickness / 2}  # again, for the next room
     ceiling 240
     piano 4 by 4 by 120
     start {place[0]},{place[1]} 0
     end 0,0 0
     """
   aside = if is_on_face { F64(thickness) / 2.0 } else { 0.0 }
-  plan = parse("{text}\ndoor {turned(degrees, -40, 40, aside)} high 120.4")
+  plan = parse("{text}\ndoor {turned(degrees, row(-40, 40, aside))} high 120.4")
   boundary = sides(plan.start.outline(plan.piano))
   obstacles = plan.walls.map(wall => wall.obstacle()) + plan.low_lintels(120.0, 0.5)
   least = obstacles.map(obstacle => obstacle.gap(boundary)).min() else panic("there are walls")
@@ -299,9 +289,9 @@ test "a door is accepted if both of its ends are on walls, and refused if one is
   overhang: Thickness,
   degrees: Degrees,
 ) {
-  var text = "door {turned(degrees, from, to, 0.0)}\n{rest}"
+  var text = "door {turned(degrees, row(from, to, 0.0))}\n{rest}"
   for (begins, ends) in parts {
-    text.add("wall {turned(degrees, begins, ends, 0.0)} thick {2 * overhang}\n")
+    text.add("wall {turned(degrees, row(begins, ends, 0.0))} thick {2 * overhang}\n")
   }
 
   worst = max(beyond_parts(from, overhang), beyond_parts(to, overhang))
@@ -361,16 +351,15 @@ test "between rooms that are drawn from the inside, a piano can pass the doors b
   degrees: Degrees,
 ) {
   on_floor = direction(F64(degrees).to_radians())
-  start = point(140.0, F64(depth) / 2.0).rotate(on_floor)
   (west, east) = (100 + staggers[0], 180 + staggers[1])
   (from, to) = if is_reversed { (east, west) } else { (west, east) }
   plan = parse("""
-    wall {turned(degrees, 0, 300, 0.0)}
-    wall {turned(degrees, 0, 300, F64(depth))}
-    door {turned(degrees, 100, 180, 0.0)}
-    door {turned(degrees, from, to, F64(depth))}
+    wall {turned(degrees, row(0, 300, 0.0))}
+    wall {turned(degrees, row(0, 300, F64(depth)))}
+    door {turned(degrees, row(100, 180, 0.0))}
+    door {turned(degrees, row(from, to, F64(depth)))}
     piano 0.5 by 0.5
-    start {start.x},{start.y} 0
+    start {turned(degrees, [point(140.0, F64(depth) / 2.0)])} 0
     end 0,0 0
     """)
   for (x, y) in [(0.0, 100.0), (0.0, -100.0), (100.0, 0.0), (-100.0, 0.0)] {
@@ -392,9 +381,9 @@ test "doors that overlap in a wall are one doorway with no sides, and those that
   degrees: Degrees,
 ) {
   leaves = drawn.filter(leaf => leaf.posts[0] != leaf.posts[1])
-  var text = "wall {turned(degrees, -50, 300, 0.0)} thick {thickness}\n{rest}"
+  var text = "wall {turned(degrees, row(-50, 300, 0.0))} thick {thickness}\n{rest}"
   for i, leaf in leaves {
-    ends = turned(degrees, 40 * leaf.posts[0], 40 * leaf.posts[1], F64(leaf.aside) / 10.0)
+    ends = turned(degrees, row(40 * leaf.posts[0], 40 * leaf.posts[1], F64(leaf.aside) / 10.0))
     name: Text = if leaf.is_named { "door {i}" } else { "" }
     text.add("door {ends} {name} high {leaf.height}\n")
   }

@@ -1,5 +1,5 @@
 import ./geometry { direction, point }
-import ./samples { boxed, corner_text, plan_of, two_rooms_text }
+import ./samples { boxed, corner_text, plan_of, row, turned, two_rooms_text }
 import ./steps { steps_of }
 
 const usual = Settings { margin: 0.5, grid: none, limit: 1_000_000 }
@@ -264,14 +264,12 @@ test "on any side of a house, a piano has the room outside to turn and go in, or
   clearance: Clearance,
   is_leaving: Bool,
 ) {
-  facing = direction(F64(quarter * 90).to_radians())
-  (outside, inside) =
-    (point(-100.0, F64(-225 - clearance)).rotate(facing), "0,0 {quarter * 90 + 90}")
-  doorposts = [point(-40.0, -200.0), point(40.0, -200.0)].map(post => post.rotate(facing))
-  parked = "{outside.x},{outside.y} {quarter * 90}"
+  degrees = quarter * 90
+  parked = "{turned(degrees, [point(-100.0, F64(-225 - clearance))])} {degrees}"
+  inside = "0,0 {degrees + 90}"
   plan = plan_of("""
     wall -200,-200 200,-200 200,200 -200,200 -200,-200
-    door {doorposts.map(post => "{post.x},{post.y}").join(" ")}
+    door {turned(degrees, row(-40, 40, -200.0))}
     piano {length} by 50
     start {if is_leaving { inside } else { parked }}
     end {if is_leaving { parked } else { inside }}

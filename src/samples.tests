@@ -1,5 +1,5 @@
 // Moves, shapes and plans that the tests of several modules share.
-import ./geometry { Segment, point }
+import ./geometry { Point, Segment, direction, point }
 import ./moves { Move, Pivot, Push }
 import ./piano { Handle }
 import ./plan { Plan, parse }
@@ -12,6 +12,17 @@ pub fn pivot(handle: Handle, turn: Int) -> Move { :pivot(Pivot { handle, turn })
 pub fn segment(x1: F64, y1: F64, x2: F64, y2: F64) -> Segment {
   Segment { from: point(x1, y1), to: point(x2, y2) }
 }
+
+pub type Degrees = Int where 0 <= it < 360
+
+// How these points are written in a plan that has been turned about its origin.
+pub fn turned(degrees: Int, points: [Point]) -> Text {
+  facing = direction(F64(degrees).to_radians())
+  points.map(each => each.rotate(facing)).map(each => "{each.x},{each.y}").join(" ")
+}
+
+// The two ends of a wall or a door that runs along this y.
+pub fn row(from: Int, to: Int, y: F64) -> List<Point> { [point(F64(from), y), point(F64(to), y)] }
 
 pub fn plan_of(text: Str) -> Plan {
   parse(text) catch mistake { panic("{mistake.text()}") }
