@@ -2,7 +2,7 @@
 import sim
 import server/scenarios { CommandResult, read_file, run_command, write_file }
 import ./geometry { point }
-import ./samples { corner_text, row, turned, two_rooms_text }
+import ./samples { boxed, corner_text, facing_rooms_text, row, study_text, turned, two_rooms_text }
 
 fn with_plan(text: Str, scene: fn()) {
   scenarios.run(main, autostart: false, () => {
@@ -107,15 +107,7 @@ test "a start in the wall between two doors is a mistake, on the first door's li
 }
 
 test "a plan may draw a doorway's sides itself" with scenarios {
-  text = """
-    wall 0,0 400,0 400,200 0,200 0,0
-    wall 0,230 400,230 400,430 0,430 0,230
-    door 150,200 250,200
-    door 150,230 250,230
-    piano 150 by 60
-    start 200,100 90
-    end 200,330 90
-    """
+  text = facing_rooms_text("door 150,200 250,200\ndoor 150,230 250,230")
   with_plan(text, () => {
     joined = run_command("plan out.svg")
     write_file("plan", "{text}\nwall 150,200 150,230\nwall 250,200 250,230")
@@ -124,15 +116,7 @@ test "a plan may draw a doorway's sides itself" with scenarios {
 }
 
 test "a push through two doors that face each other names their doorway once" with scenarios {
-  text = """
-    wall 0,0 400,0 400,200 0,200 0,0
-    wall 0,230 400,230 400,430 0,430 0,230
-    door 150,200 250,200
-    door 245,230 150,230 the study door
-    piano 150 by 60
-    start 200,100 90
-    end 200,330 90
-    """
+  text = facing_rooms_text("door 150,200 250,200\ndoor 245,230 150,230 the study door")
   with_plan(text, () => {
     expect run_command("plan out.svg") == CommandResult {
       stdout: """
@@ -268,28 +252,18 @@ test "the helpers are told where the middle is, if they have to pivot around it"
   })
 }
 
-// Two rooms that were measured from the inside, with a box that goes straight from one to the
-// other.
-const study_text = """
-  wall 0,0 400,0 400,200 0,200 0,0
-  wall 0,230 400,230 400,430 0,430 0,230
-  door 150,200 250,200 high 198
-  door 245,230 150,230 the study door high 204
-  ceiling 240
-  piano 150 by 60 by 120
-  start 200,100 90
-  end 200,330 90
-  """
+const high_doors = "door 150,200 250,200 high 198\ndoor 245,230 150,230 the study door high 204"
+const box_text = boxed(facing_rooms_text(high_doors), 120.0, 240.0)
 
 test "a door with no height is a mistake in a box's plan" with scenarios {
-  with_plan(study_text.replace(" high 198", ""), () => {
+  with_plan(box_text.replace(" high 198", ""), () => {
     result = run_command("plan out.svg")
     expect result.exit_code == 2 and result.stdout == "" and result.stderr.contains("line 3")
   })
 }
 
 test "a piano with no height ignores the others, however low they are" with scenarios {
-  flat = study_text.replace(" by 120", "")
+  flat = box_text.replace(" by 120", "")
   with_plan(
     flat.replace(" high 198", "").replace(" high 204", "").replace("ceiling 240", ""),
     () => {
@@ -303,7 +277,7 @@ test "a piano with no height ignores the others, however low they are" with scen
 
 test "a box is told its least headroom, which is under the lower of a doorway's doors"
     with scenarios {
-  with_plan(study_text, () => {
+  with_plan(box_text, () => {
     expect run_command("plan out.svg") == CommandResult {
       stdout: """
         The piano goes through in 1 move, with 0 reversals.
@@ -437,19 +411,8 @@ fn without_doors(report: Str) -> Text {
   report.lines().filter(line => not line.starts_with("Through ")).map(line => "{line}\n").join("")
 }
 
-fn study_door_text(piano: Str, start: Str, end: Str) -> Text {
-  """
-    wall 0,0 400,0 400,500 0,500 0,0
-    wall 0,250 400,250
-    door 160,250 240,250 the study door
-    piano {piano}
-    start {start}
-    end {end}
-    """
-}
-
 test "--doors gives a door's room, even if the piano is parked more tightly" with scenarios {
-  text = study_door_text("150 by 60", "200,100 90", "200,423 90")
+  text = study_text(end: "200,423 90")
   report = """
     The piano goes through in 1 move, with 0 reversals.
     Tightest moment: 2 cm from the wall at 170,500, in move 1.
@@ -491,16 +454,8 @@ test "--doors gives the doorways in the order that they're named, rounded down" 
 }
 
 test "--doors gives a doorway's narrowest door, after the least headroom" with scenarios {
-  text = """
-    wall 0,0 400,0 400,200 0,200 0,0
-    wall 0,230 400,230 400,430 0,430 0,230
-    door 150,200 250,200 the hall door high 198
-    door 245,230 155,230 high 204
-    ceiling 240
-    piano 150 by 60 by 120
-    start 200,100 90
-    end 200,330 90
-    """
+  doors = "door 150,200 250,200 the hall door high 198\ndoor 245,230 155,230 high 204"
+  text = boxed(facing_rooms_text(doors), 120.0, 240.0)
   report = """
     The piano goes through in 1 move, with 0 reversals.
     Tightest moment: 15 cm from the wall at 155,230, in move 1.
@@ -517,7 +472,7 @@ test "--doors gives a doorway's narrowest door, after the least headroom" with s
 }
 
 test "--doors goes by the piano's shorter side, even if that's its length" with scenarios {
-  text = study_door_text("55 by 140", "200,100 0", "200,400 0")
+  text = study_text(piano: "55 by 140", start: "200,100 0", end: "200,400 0")
   report = """
     The piano goes through in 1 move, with 0 reversals.
     Tightest moment: 12.5 cm from the wall at 160,250, in move 1.
@@ -534,7 +489,7 @@ test "--doors goes by the piano's shorter side, even if that's its length" with 
 
 test "--doors stops at the width of a door that's no wider than the piano's breadth"
     with scenarios {
-  text = study_door_text("0,40 120,160 160,120 40,0", "200,120 45", "200,380 45")
+  text = study_text(piano: "0,40 120,160 160,120 40,0", start: "200,120 45", end: "200,380 45")
   report = """
     The piano goes through in 1 move, with 0 reversals.
     Tightest moment: 11.7 cm from the wall at 160,250, in move 1.
@@ -550,7 +505,7 @@ test "--doors stops at the width of a door that's no wider than the piano's brea
 }
 
 test "--doors adds nothing if no doorway is named" with scenarios {
-  text = study_door_text("150 by 60", "100,100 0", "300,100 0")
+  text = study_text(start: "100,100 0", end: "300,100 0")
   report = """
     The piano goes through in 1 move, with 0 reversals.
     Tightest moment: 25 cm from the wall at 400,130, in move 1.
@@ -566,7 +521,7 @@ test "--doors adds nothing if no doorway is named" with scenarios {
 
 test "--doors doesn't promise a mover's 10 cm to a piano that passes 5 cm from a jamb"
     with scenarios {
-  with_plan(study_door_text("150 by 60", "195,100 90", "195,423 90"), () => {
+  with_plan(study_text(start: "195,100 90", end: "195,423 90"), () => {
     expect run_command("--doors plan out.svg").stdout.contains(
       "\nThrough the study door, in move 1: 80 cm wide, with 5 cm to spare on each side.\n"
     )
@@ -575,7 +530,7 @@ test "--doors doesn't promise a mover's 10 cm to a piano that passes 5 cm from a
 
 test "a failed search gives the doors of the moves that it prints, and still exits with 1"
     with scenarios {
-  text = study_door_text("100 by 60", "200,100 90", "200,570 90")
+  text = study_text(piano: "100 by 60", end: "200,570 90")
     + "\nwall 0,500 0,640 400,640 400,500\ndoor 175,500 225,500 the hatch"
   with_plan(text, () => {
     result = run_command("--doors --grid 10 --turn 90 plan with.svg")
@@ -595,27 +550,21 @@ fn expect_no_route(text: Str) {
 }
 
 test "the bolted leaf of a double door is in the way" with scenarios {
-  expect_no_route("""
-    wall 0,0 400,0 400,500 0,500 0,0
+  partition = """
     wall 0,250 400,250
     door 120,250 280,250 the double doors
     wall 120,250 200,250 thick 4  # the bolted leaf
-    piano 150 by 100
-    start 200,100 90
-    end 200,400 90
-    """)
+    """
+  expect_no_route(study_text(partition, piano: "150 by 100"))
 }
 
 test "a crate that stands at a slant in the only door is in the way" with scenarios {
-  expect_no_route("""
-    wall 0,0 400,0 400,500 0,500 0,0
+  partition = """
     wall 0,250 400,250 thick 10
     door 160,250 240,250 the study door
     wall 190,245 210,255 thick 40  # a crate
-    piano 150 by 60
-    start 200,100 90
-    end 200,400 90
-    """)
+    """
+  expect_no_route(study_text(partition))
 }
 
 test "the piano isn't swung into a wardrobe whose outline is drawn against a door" with scenarios {
@@ -717,17 +666,10 @@ test "a push names two doors where they meet, and one that it stops on" with sce
   expect_doors(text, report)
 }
 
+const tip_example: Str = embed "../examples/tip.plan"
+
 test "README.md's box is tipped through the study door, and is told so" with scenarios {
-  text = """
-    wall 0,0 500,0 500,560 410,560 410,90 0,90 0,0
-    wall 410,280 500,280
-    door 415,280 495,280 the study door high 198
-    ceiling 240
-    piano 150 by 60 by 120
-    start 100,45 0
-    end 455,400 90
-    """
-  with_plan(text, () => {
+  with_plan(tip_example, () => {
     report = run_command("--doors plan out.svg").stdout
     expect report.contains("\n8. Tip it back onto its feet, through the study door. Nearest wall: ")
     expect report.contains("\nThrough the study door, in move 8: 80 cm wide, with 9.9 cm to spare ")

@@ -52,6 +52,37 @@ pub fn two_rooms_text(doors: Str) -> Text {
     """
 }
 
+// Two rooms that were each measured from the inside, with these lines for the doors in the walls at
+// y = 200 and y = 230. The piano goes straight from one to the other.
+pub fn facing_rooms_text(doors: Str) -> Text {
+  """
+    wall 0,0 400,0 400,200 0,200 0,0
+    wall 0,230 400,230 400,430 0,430 0,230
+    {doors}
+    piano 150 by 60
+    start 200,100 90
+    end 200,330 90
+    """
+}
+
+pub const study_door = "wall 0,250 400,250\ndoor 160,250 240,250 the study door"
+
+// A floor of 400 by 500, which `partition` divides into a hall and a study. It begins on line 2.
+pub fn study_text(
+  partition: Str = study_door,
+  piano: Str = "150 by 60",
+  start: Str = "200,100 90",
+  end: Str = "200,400 90",
+) -> Text {
+  """
+    wall 0,0 400,0 400,500 0,500 0,0
+    {partition}
+    piano {piano}
+    start {start}
+    end {end}
+    """
+}
+
 // The same plan, with its piano made a box this tall, and under this ceiling.
 pub fn boxed(text: Str, height: F64, ceiling: F64) -> Text {
   lines = text.lines()
