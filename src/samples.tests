@@ -83,6 +83,14 @@ pub fn study_text(
     """
 }
 
+// An L-shaped sofa that only has to turn where it stands.
+pub const sofa_text = """
+  wall 0,0 600,0 600,600 0,600 0,0
+  piano 0,0 160,0 160,60 60,60 60,130 0,130
+  start 250,300 0
+  end 250,300 90
+  """
+
 // The same plan, with its piano made a box this tall, and under this ceiling.
 pub fn boxed(text: Str, height: F64, ceiling: F64) -> Text {
   lines = text.lines()
