@@ -3,7 +3,7 @@
 import sim
 import server/scenarios { CommandResult, read_file, run_command, write_file }
 import ./geometry { point }
-import ./samples { corner_text, row, sofa_text, turned, two_rooms_text }
+import ./samples { corner_text, row, sofa_text, study_text, turned, two_rooms_text }
 
 pub fn with_plan(text: Str, scene: fn()) {
   scenarios.run(main, autostart: false, () => {
@@ -12,12 +12,29 @@ pub fn with_plan(text: Str, scene: fn()) {
   })
 }
 
+// It prints just this, and saves a picture.
+pub fn expect_report(text: Str, stdout: Str) {
+  with_plan(text, () => {
+    expect run_command("plan out.svg") == CommandResult { stdout }
+    expect read_file("out.svg") is not none
+  })
+}
+
+// It only points out this mistake, and saves no picture.
+pub fn expect_mistake(text: Str, message: Str) {
+  with_plan(text, () => {
+    expect run_command("plan out.svg")
+      == CommandResult { exit_code: 2, stderr: "piano: {message}\n" }
+    expect read_file("out.svg") is none
+  })
+}
+
 // With --doors it prints this. Without, it prints the rest of it, and saves the same picture.
 pub fn expect_doors(text: Str, stdout: Str) {
   with_plan(text, () => {
     expect run_command("--doors plan with.svg") == CommandResult { stdout }
     expect run_command("plan without.svg") == CommandResult { stdout: without_doors(stdout) }
-    expect read_file("with.svg") == read_file("without.svg")
+    expect read_file("with.svg") is some(svg) and read_file("without.svg") == svg
   })
 }
 
@@ -71,6 +88,15 @@ test "the plan is never overwritten, and a picture that can't be saved exits wit
       == CommandResult { exit_code: 2, stderr: "piano: the picture would overwrite the plan\n" }
     expect read_file("plan") == text
     expect run_command("plan absent/out.svg").exit_code == 3
+  })
+}
+
+test "a picture that can't be saved is reported, and no instructions are printed" with scenarios {
+  with_plan(study_text("", start: "100,100 0", end: "300,100 0"), () => {
+    result = run_command("plan absent/out.svg")
+    expect result.exit_code == 3 and result.stdout == ""
+    expect result.stderr.contains("the picture wasn't saved")
+      and read_file("absent/out.svg") is none
   })
 }
 

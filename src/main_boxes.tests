@@ -1,7 +1,7 @@
 // Whole runs with a box: its headroom, and then its tips.
 import server/scenarios { CommandResult, read_file, run_command, write_file }
-import ./main { expect_doors, with_plan }
-import ./samples { boxed, facing_rooms_text }
+import ./main { expect_doors, expect_mistake, expect_report, with_plan }
+import ./samples { boxed, facing_rooms_text, study_text }
 
 const high_doors = "door 150,200 250,200 high 198\ndoor 245,230 150,230 the study door high 204"
 const box_text = boxed(facing_rooms_text(high_doors), 120.0, 240.0)
@@ -28,21 +28,42 @@ test "a piano with no height ignores the others, however low they are" with scen
 
 test "a box is told its least headroom, which is under the lower of a doorway's doors"
     with scenarios {
-  with_plan(box_text, () => {
-    expect run_command("plan out.svg") == CommandResult {
-      stdout: """
-        The piano goes through in 1 move, with 0 reversals.
-        Tightest moment: 15 cm from the wall at 245,230, in move 1.
-        Least headroom: 78 cm, under the study door, in move 1.
+  report = """
+    The piano goes through in 1 move, with 0 reversals.
+    Tightest moment: 15 cm from the wall at 245,230, in move 1.
+    Least headroom: 78 cm, under the study door, in move 1.
 
-        North is up in the picture, and turns are as seen from above.
-        Mark its corners first: A at 170,25; B at 170,175; C at 230,175; D at 230,25.
+    North is up in the picture, and turns are as seen from above.
+    Mark its corners first: A at 170,25; B at 170,175; C at 230,175; D at 230,25.
 
-        1. Push it 230 cm north, through the study door. Nearest wall: 15 cm.
+    1. Push it 230 cm north, through the study door. Nearest wall: 15 cm.
 
-        """,
-    }
-  })
+    """
+  expect_report(box_text, report)
+}
+
+test "with no walls, a box is told its headroom, rounded down, but no gaps" with scenarios {
+  text = "ceiling 240.09\npiano 150 by 60 by 120\nstart 0,0 0\nend -30.5,200 0"
+  report = """
+    The piano goes through in 1 move, with 0 reversals.
+    Least headroom: 120 cm, under the ceiling, in move 1.
+
+    North is up in the picture, and turns are as seen from above.
+    Mark its corners first: A at -75,30; B at 75,30; C at 75,-30; D at -75,-30.
+
+    1. Push it 200 cm north and 30.5 cm west, in one straight line.
+
+    """
+  expect_report(text, report)
+}
+
+test "an end under a doorway that's too low is a mistake on that door's line" with scenarios {
+  partition = "wall 0,250 400,250 thick 10\ndoor 160,250 240,250 the hatch high 120.4"
+  expect_mistake(
+    boxed(study_text(partition, end: "200,250 90"), 120.0, 240.0),
+    "line 3: at its end, the piano touches or overlaps this door, whose doorway is too low for it. "
+      + "It needs a gap of 0.5 cm (--margin)",
+  )
 }
 
 test "a low door may take up the whole of a thick outer wall" with scenarios {

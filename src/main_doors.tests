@@ -1,7 +1,7 @@
 // Whole runs that show what a door opens, which doors are one doorway, and which moves name it.
 import server/scenarios { CommandResult, run_command, write_file }
-import ./main { expect_doors, with_plan }
-import ./samples { facing_rooms_text, study_text }
+import ./main { expect_doors, expect_mistake, expect_report, with_plan }
+import ./samples { boxed, facing_rooms_text, study_text }
 
 fn expect_no_route(text: Str) {
   with_plan(text, () => { expect run_command("--grid 5 plan out.svg").exit_code == 1 })
@@ -35,6 +35,20 @@ test "the piano isn't swung into a wardrobe whose outline is drawn against a doo
     start 100,70 0
     end 400,70 180
     """)
+}
+
+test "a door between a wall and a radiator is a mistake, since it could be in either"
+    with scenarios {
+  partition = """
+    wall 0,250 400,250 thick 10
+    wall 170,259 230,259 thick 8  # a radiator
+    door 160,255 240,255
+    """
+  expect_mistake(
+    study_text(partition),
+    "line 4: this door could be in the wall of line 3 or of line 2. "
+      + "Put it on the centre line of the wall that it opens",
+  )
 }
 
 test "the piano isn't sent through the wall between rooms that were measured from the inside"
@@ -87,20 +101,17 @@ test "a plan may draw a doorway's sides itself" with scenarios {
 
 test "a push through two doors that face each other names their doorway once" with scenarios {
   text = facing_rooms_text("door 150,200 250,200\ndoor 245,230 150,230 the study door")
-  with_plan(text, () => {
-    expect run_command("plan out.svg") == CommandResult {
-      stdout: """
-        The piano goes through in 1 move, with 0 reversals.
-        Tightest moment: 15 cm from the wall at 245,230, in move 1.
+  report = """
+    The piano goes through in 1 move, with 0 reversals.
+    Tightest moment: 15 cm from the wall at 245,230, in move 1.
 
-        North is up in the picture, and turns are as seen from above.
-        Mark its corners first: A at 170,25; B at 170,175; C at 230,175; D at 230,25.
+    North is up in the picture, and turns are as seen from above.
+    Mark its corners first: A at 170,25; B at 170,175; C at 230,175; D at 230,25.
 
-        1. Push it 230 cm north, through the study door. Nearest wall: 15 cm.
+    1. Push it 230 cm north, through the study door. Nearest wall: 15 cm.
 
-        """,
-    }
-  })
+    """
+  expect_report(text, report)
 }
 
 test "a door that's given for each of two rooms that share a wall is named once" with scenarios {
@@ -125,6 +136,43 @@ test "a door that's given for each of two rooms that share a wall is named once"
 
     """
   expect_doors(text, report)
+}
+
+test "doors that overlap in a wall that's drawn in pieces have one name, width and height"
+    with scenarios {
+  partition = """
+    wall 0,250 200,250 thick 10
+    wall 200,250 400,250 thick 10
+    door 150,250 245,250 high 190
+    door 240,250 160,250 the high door high 204
+    """
+  report = """
+    The piano goes through in 1 move, with 0 reversals.
+    Tightest moment: 2 cm from the wall at 170,500, in move 1.
+    Least headroom: 70 cm, under the high door, in move 1.
+    Through the high door, in move 1: 80 cm wide, with 10 cm to spare on each side.
+
+    North is up in the picture, and turns are as seen from above.
+    Mark its corners first: A at 170,25; B at 170,175; C at 230,175; D at 230,25.
+
+    1. Push it 323 cm north, through the high door. Nearest wall: 2 cm.
+
+    """
+  expect_doors(boxed(study_text(partition, end: "200,423 90"), 120.0, 240.0), report)
+}
+
+test "a push that only leaves a door's line doesn't name it" with scenarios {
+  report = """
+    The piano goes through in 1 move, with 0 reversals.
+    Tightest moment: 2 cm from the wall at 170,500, in move 1.
+
+    North is up in the picture, and turns are as seen from above.
+    Mark its corners first: A at 170,175; B at 170,325; C at 230,325; D at 230,175.
+
+    1. Push it 173 cm north. Nearest wall: 2 cm.
+
+    """
+  expect_doors(study_text(start: "200,250 90", end: "200,423 90"), report)
 }
 
 test "a pivot that carries the piano through a doorway names it" with scenarios {
