@@ -17,9 +17,9 @@ const ticks_per_cm = 100.0
 // the audit could never move on along a wall that's exactly the margin away.
 const slack = 5
 
-// The search may fall short of the margin by sweep.stet's tolerance, and this method rounds
+// The search may fall short of the margin by geometry.stet's tolerance, and this method rounds
 // differently, so it allows twice as much.
-const rounding = 2e-6
+const allowance = 2e-6
 
 // A push is rounded to 0.1 cm each way, so the last one can miss the end by 0.071 cm.
 const arrival_tolerance = 0.1
@@ -37,9 +37,9 @@ fn margin_in_ticks(margin: F64) -> Margin {
 }
 
 // One move past one wall. Walls are taken singly, so that a distant one is hardly measured at all.
-data Passage { piano: read Piano, from: Pose, move: Move, wall: Obstacle, ticks: Size }
+data Encounter { piano: read Piano, from: Pose, move: Move, wall: Obstacle, ticks: Size }
 
-fn Passage.new(piano: Piano, from: Pose, move: Move, wall: Obstacle) -> Passage {
+fn Encounter.new(piano: Piano, from: Pose, move: Move, wall: Obstacle) -> Encounter {
   // It's the very move and wall that were given.
   claim identical(result.piano, piano) and identical(result.wall, wall)
   claim identical(result.from, from) and identical(result.move, move)
@@ -47,7 +47,7 @@ fn Passage.new(piano: Piano, from: Pose, move: Move, wall: Obstacle) -> Passage 
   // There are enough ticks for the fastest point to travel at most 0.01 cm in each.
   claim F64(result.ticks) >= move.travel(piano.footprint(from.stance)) * 100.0
 
-  Passage { piano, from, move, wall, ticks: ticks_for(move.travel(piano.footprint(from.stance))) }
+  Encounter { piano, from, move, wall, ticks: ticks_for(move.travel(piano.footprint(from.stance))) }
 }
 
 fn ticks_for(travel: F64) -> Size {
@@ -57,7 +57,7 @@ fn ticks_for(travel: F64) -> Size {
 }
 
 // The gap between the piano and the wall at this tick, rounded down.
-fn Passage.gap_at(self, tick: Int) -> u32 {
+fn Encounter.gap_at(self, tick: Int) -> u32 {
   // It's what was measured, with no more than 0.000002 cm allowed for rounding.
   spec measured = @wall.gap(sides(@from.outline_during(@piano, @move, F64(tick) / F64(@ticks))))
   claim if 0.0 <= measured <= 1e7 {
@@ -66,15 +66,15 @@ fn Passage.gap_at(self, tick: Int) -> u32 {
 
   fraction = F64(tick) / F64(@ticks)
   gap = @wall.gap(sides(@from.outline_during(@piano, @move, fraction)))
-  u32(((gap + rounding) * ticks_per_cm).to_int_clamped(0, u32.max_value()))
+  u32(((gap + allowance) * ticks_per_cm).to_int_clamped(0, u32.max_value()))
 }
 
 // The least that the gap can be until the end of `tick`, given what it was at an earlier one.
-spec fn Passage.worst_gap(self, measured: Int, tick: Int) -> Int {
+spec fn Encounter.worst_gap(self, measured: Int, tick: Int) -> Int {
   @gap_at(measured) - (tick + 1 - measured)
 }
 
-fn Passage.is_clear(self, margin: Margin) -> Bool {
+fn Encounter.is_clear(self, margin: Margin) -> Bool {
   // No part of the move is skipped. For each tick, there's a measurement that kept the whole
   // margin, and that was too recent for the piano to have used up more than 0.05 cm of it since.
   claim if result {
@@ -113,7 +113,7 @@ pub fn is_clear(plan: Plan, moves: [Move], margin: F64) -> Bool {
   // Every move is checked against every wall, from where the moves before it left the piano.
   claim result == every i, move in moves {
     every wall in plan.walls {
-      Passage(plan.piano, reached(plan.start, moves, i), move, wall.obstacle())
+      Encounter(plan.piano, reached(plan.start, moves, i), move, wall.obstacle())
         .is_clear(margin_in_ticks(margin))
     }
   }
@@ -124,7 +124,7 @@ pub fn is_clear(plan: Plan, moves: [Move], margin: F64) -> Bool {
     invariant identical(from, reached(plan.start, moves, i))
 
     for wall in plan.walls {
-      if not Passage(plan.piano, from, move, wall.obstacle()).is_clear(least) { return false }
+      if not Encounter(plan.piano, from, move, wall.obstacle()).is_clear(least) { return false }
     }
 
     from = from.after(move)
@@ -143,7 +143,7 @@ fn has_headroom(plan: Plan, from: Pose, move: Move, margin: F64) -> Bool {
     every doorway in plan.doorways {
       if doorway.doors.any(door => not fits_under(door.height, tall, margin)) {
         every lintel in doorway.lintels() {
-          Passage(plan.piano, from, move, lintel).is_clear(margin_in_ticks(margin))
+          Encounter(plan.piano, from, move, lintel).is_clear(margin_in_ticks(margin))
         }
       }
     }
@@ -153,7 +153,7 @@ fn has_headroom(plan: Plan, from: Pose, move: Move, margin: F64) -> Bool {
   fits_under(plan.ceiling?.height, height, margin) and plan.doorways.all(doorway => {
     doorway.doors.all(door => fits_under(door.height, height, margin))
       or doorway.lintels()
-        .all(lintel => Passage(plan.piano, from, move, lintel).is_clear(margin_in_ticks(margin)))
+        .all(lintel => Encounter(plan.piano, from, move, lintel).is_clear(margin_in_ticks(margin)))
   })
 }
 

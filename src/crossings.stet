@@ -1,10 +1,9 @@
 // Where a move takes the piano's middle onto a door.
 import math { tau }
 import ./doorways { Doorway }
-import ./geometry { Point, Segment, distance }
+import ./geometry { Point, Segment, distance, tolerance }
 import ./moves { Move, Pivot, Pose, radians }
 import ./piano { middle }
-import ./sweep { tolerance }
 
 // The path of the piano's middle. It's an arc in a pivot, and straight in a push or a tip.
 pub data Trail { from: Pose, move: Move }

@@ -1,8 +1,8 @@
 // Makes one doorway of doors that face each other, as when rooms are each drawn from the inside, or
 // that overlap in one wall, as when each of the rooms that share it is given its door.
 import graph
-import ./geometry { Segment, Strip, distance, sides }
-import ./walls { Door, Obstacle, Wall, doorway_tolerance, rounding, shortest_wall }
+import ./geometry { Segment, Strip, distance, sides, tolerance }
+import ./walls { Door, Obstacle, Wall, doorway_tolerance, shortest_wall }
 
 // Doors face each other across a wall whose depth is between these, in centimetres.
 const least_depth = 1.0
@@ -11,7 +11,7 @@ const greatest_skew_degrees = 5.0
 
 fn are_parallel(first: Segment, second: Segment) -> Bool {
   (a, b) = (first.span(), second.span())
-  a.cross(b).abs().atan2(a.dot(b).abs()).to_degrees() <= greatest_skew_degrees + rounding
+  a.cross(b).abs().atan2(a.dot(b).abs()).to_degrees() <= greatest_skew_degrees + tolerance
 }
 
 // How far the middle of `other` is from the line through `opening`.
@@ -20,17 +20,17 @@ fn depth_to(opening: Segment, other: Segment) -> F64 {
 }
 
 fn is_across_a_wall(opening: Segment, other: Segment) -> Bool {
-  least_depth + rounding < depth_to(opening, other) <= greatest_depth + rounding
+  least_depth + tolerance < depth_to(opening, other) <= greatest_depth + tolerance
 }
 
 fn are_in_line(first: Segment, second: Segment) -> Bool {
   are_parallel(first, second)
-    and min(depth_to(first, second), depth_to(second, first)) <= least_depth + rounding
+    and min(depth_to(first, second), depth_to(second, first)) <= least_depth + tolerance
 }
 
 // Whether any of `other` is seen by looking straight through `opening`.
 fn is_in_view(opening: Segment, other: Segment) -> Bool {
-  distance(opening.nearest(other.from), opening.nearest(other.to)) > rounding
+  distance(opening.nearest(other.from), opening.nearest(other.to)) > tolerance
 }
 
 fn overlap(first: Segment, second: Segment) -> Bool {

@@ -4,10 +4,11 @@
 import markup
 import ./doorways { Doorway }
 import ./geometry { Area, Point, Segment, distance, point }
+import ./lengths { length_text }
 import ./moves { Pose, Tip }
 import ./piano { Footprint, Piano, Stance, letter }
 import ./plan { Plan }
-import ./steps { Step, TightestMoment, gap_text }
+import ./steps { Step, TightestMoment }
 
 pub const page_width = 900.0
 const tallest_floor = 620.0
@@ -243,7 +244,7 @@ pub fn View.tightest_mark(self, moment: TightestMoment) -> List<Html> {
     "<g id='tightest'>{ring}</g>",
     @red_line(gap, 3.0),
     @red_line(Segment { from: tag - half_tag, to: tag + half_tag }, 22.0),
-    @label(tag, gap_text(moment.squeeze.gap), "white", "none"),
+    @label(tag, length_text(moment.squeeze.gap), "white", "none"),
   ]
 }
 

@@ -1,6 +1,10 @@
 // Points, segments and polygons on the floor, in centimetres. x runs east and y runs north.
 import vectors { Vec2 }
 
+// Rounding mustn't decide a distance or an angle that's exactly at its limit, so two that differ by
+// less than this count as equal. audit.stet has an allowance of its own.
+pub const tolerance = 1e-6
+
 pub type Point = Vec2<F64>
 
 pub fn point(x: F64, y: F64) -> Point { Vec2 { x, y } }
@@ -19,8 +23,8 @@ pub fn Segment.at(self, fraction: F64) -> Point { @from + @span() * fraction }
 // How far along the segment its nearest point to `target` is, from 0 to 1.
 pub fn Segment.nearest_fraction(self, target: Point) -> F64 {
   along = (target - @from).dot(@span())
-  whole = @span().length_squared()
-  if along <= 0.0 { 0.0 } else if along >= whole { 1.0 } else { along / whole }
+  at_end = @span().length_squared()
+  if along <= 0.0 { 0.0 } else if along >= at_end { 1.0 } else { along / at_end }
 }
 
 pub fn Segment.nearest(self, target: Point) -> Point { @at(@nearest_fraction(target)) }

@@ -1,10 +1,10 @@
 // How much room a box has overhead as it moves.
 import ./doorways { Doorway }
-import ./geometry { sides }
+import ./geometry { sides, tolerance }
 import ./moves { Move, Pose }
 import ./piano { Piano }
 import ./plan { Plan }
-import ./sweep { Sweep, tolerance }
+import ./sweep { Sweep }
 
 // `under` is the ceiling, or a doorway's name.
 pub data Headroom { gap: F64, under: Text }

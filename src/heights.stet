@@ -1,5 +1,6 @@
 // What a piano fits under. Heights are in centimetres above the floor.
-import ./sweep { keeps_margin, tolerance }
+import ./geometry { tolerance }
+import ./sweep { keeps_margin }
 
 // Whether the margin is kept between a piano this tall and a ceiling or the top of a door. A piano
 // with no height fits under anything. A box fits only under a height that's given.

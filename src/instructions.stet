@@ -1,13 +1,14 @@
 // What the helpers read: a verdict, the numbered instructions and the tightest moment.
 import ./geometry { Point, distance }
 import ./heights { ceiling_for }
+import ./lengths { length_text }
 import ./moves { Pivot, Push, Tip, count_reversals, count_tips, from_tenths, turn_between }
 import ./passages { Passage, passages }
 import ./piano { Landmark, letter }
 import ./plan { Plan }
 import ./route { Route }
 import ./search { Attempt, Grid }
-import ./steps { LowestMoment, Step, TightestMoment, gap_text, lowest_moment, tightest_moment }
+import ./steps { LowestMoment, Step, TightestMoment, lowest_moment, tightest_moment }
 
 fn amount(tenths: Int) -> Text { "{from_tenths(tenths.abs())}" }
 
@@ -102,18 +103,18 @@ pub fn closest_approach_text(plan: Plan, route: Route) -> Text {
 
 pub fn tightest_text(moment: TightestMoment) -> Text {
   when = if moment.step is some(step) { "in move {step.number}" } else { "where it stands" }
-  "Tightest moment: {gap_text(moment.squeeze.gap)} from the wall at "
+  "Tightest moment: {length_text(moment.squeeze.gap)} from the wall at "
     + "{place_text(moment.squeeze.on_wall)}, {when}."
 }
 
 pub fn headroom_text(moment: LowestMoment) -> Text {
-  "Least headroom: {gap_text(moment.headroom.gap)}, under {moment.headroom.under}, in move {moment.number}."
+  "Least headroom: {length_text(moment.headroom.gap)}, under {moment.headroom.under}, in move {moment.number}."
 }
 
 fn passage_text(passage: Passage) -> Text {
-  opening = "Through {passage.name}, in move {passage.number}: {gap_text(passage.width)} wide"
+  opening = "Through {passage.name}, in move {passage.number}: {length_text(passage.width)} wide"
   spare = passage.spare else return "{opening}."
-  "{opening}, with {gap_text(spare)} to spare on each side."
+  "{opening}, with {length_text(spare)} to spare on each side."
 }
 
 fn attempt_text(plan: Plan, attempt: Attempt) -> Text {
@@ -171,7 +172,7 @@ const top_corners_line = "Mark its top corners too: E above A; F above B; G abov
 
 fn step_line(step: Step) -> Text {
   squeeze = step.squeeze else return instruction(step)
-  "{instruction(step)} Nearest wall: {gap_text(squeeze.gap)}."
+  "{instruction(step)} Nearest wall: {length_text(squeeze.gap)}."
 }
 
 // The lines that follow the verdict, each with its line break.

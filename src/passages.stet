@@ -1,8 +1,9 @@
 // How much room each doorway leaves, each time that an instruction names it.
 import ./doorways { Doorway }
+import ./geometry { tolerance }
 import ./plan { Plan }
 import ./steps { Step }
-import ./sweep { Squeeze, tightest, tolerance }
+import ./sweep { Squeeze, tightest }
 
 pub data Passage {
   number: Int,  // The instruction's.

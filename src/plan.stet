@@ -1,11 +1,10 @@
 // A floor plan, and how it's read from text. README.md describes the format.
 import printf
 import ./doorways { Doorway, doorways_of, sides_of }
-import ./geometry { Area, Point, Segment, distance, point }
+import ./geometry { Area, Point, Segment, distance, point, tolerance }
 import ./heights { fits_under }
 import ./moves { Pose, from_tenths, heading_of, to_tenths }
 import ./piano { OutlineProblem, Piano }
-import ./sweep { tolerance }
 import ./walls { Door, Obstacle, Wall, shortest_wall, slant_tolerance }
 
 // Ten kilometres. Up to here, rounding is far smaller than the tolerance that gaps are judged with.
@@ -111,7 +110,7 @@ type Draft {
 
 pub fn parse(text: Str) -> Plan {
   var draft = Draft {}
-  for index, line in lines_of(text) {
+  for index, line in split_lines(text) {
     (content, _) = line.cut('#')
     draft.add_line(content.words().list(), index + 1) catch bad {
       fail Mistake { line: index + 1, message: bad.message }
@@ -148,7 +147,7 @@ fn check_heights_are_given(draft: Draft) {
 
 // Whatever an editor may show as a new line ends one. Otherwise a comment or a door's name would
 // swallow the wall after it.
-fn lines_of(text: Str) -> List<Text> {
+fn split_lines(text: Str) -> List<Text> {
   var plain = text.replace("\r\n", "\n")
   for line_break in ["\r", "\u{b}", "\u{c}", "\u{85}", "\u{2028}", "\u{2029}"] {
     plain = plain.replace(line_break, "\n")
@@ -326,9 +325,9 @@ fn ends_reached(walls: [Wall], opening: Segment) -> Int {
   [opening.from, opening.to].count(end => walls.any(wall => wall.holds(end)))
 }
 
-fn cut_doors(whole: [Wall], doors: [Door]) -> List<Wall> {
-  cuts = doors.map(door => (door.opening, opened_by(door, whole)))
-  whole.flat_map(wall => {
+fn cut_doors(walls: [Wall], doors: [Door]) -> List<Wall> {
+  cuts = doors.map(door => (door.opening, opened_by(door, walls)))
+  walls.flat_map(wall => {
     var pieces: List<Wall> = [wall]
     for (opening, opened) in cuts {
       if opened.has(wall) {

@@ -1,13 +1,13 @@
 // From a plan to a checked route: tries finer and finer grids, then smooths and audits what it
 // finds.
 import ./audit
-import ./geometry { sides }
+import ./geometry { sides, tolerance }
 import ./heights { fits_under }
 import ./moves { Move, Pose, count_tips, from_tenths, full_turn }
 import ./plan { Mistake, Plan }
 import ./search { Attempt, Grid, search }
 import ./smoothing { smooth }
-import ./sweep { keeps_margin, tolerance }
+import ./sweep { keeps_margin }
 import ./walking { WalkingMap }
 
 pub data Settings {

@@ -4,7 +4,7 @@ import ./doorways { Doorway }
 import ./headroom { Headroom, headroom_in }
 import ./moves { Move, Pose, Push, reached }
 import ./plan { Plan }
-import ./sweep { Squeeze, tightest, tolerance }
+import ./sweep { Squeeze, tightest }
 
 pub data Step {
   number: Int,
@@ -128,30 +128,4 @@ pub fn lowest_moment(steps: [Step]) -> LowestMoment? {
   moments =
     steps.filter_map(step => LowestMoment { number: step.number, headroom: try step.headroom })
   moments.min_by(moment => moment.headroom.gap)
-}
-
-// No two places in a plan are nearly this many centimetres apart.
-spec fn is_possible(gap: F64) -> Bool { 0.0 <= gap <= 1e8 }
-
-// A gap is rounded down, so that it never promises more room than there is. The tolerance keeps a
-// gap of 25 that was worked out as 24.9999999 from losing a whole tenth.
-fn tenths_below(gap: F64) -> Int {
-  claim if is_possible(gap) {
-    result >= 0 and gap - 0.1 < F64(result) / 10.0 <= gap + 0.000002
-  }
-
-  ((gap + tolerance) * 10.0).floor().to_int() else panic("a gap is finite")
-}
-
-// How a person reads a length that's this many tenths of a centimetre.
-spec fn spelled(tenths: Int) -> [u8] {
-  fraction: [u8] = if tenths % 10 == 0 { [] } else { ".".bytes + signed_decimal(tenths % 10) }
-  signed_decimal(tenths / 10) + fraction + " cm".bytes
-}
-
-pub fn gap_text(gap: F64) -> Text {
-  claim result.bytes == spelled(tenths_below(gap))
-
-  tenths = tenths_below(gap)
-  if tenths % 10 == 0 { "{tenths / 10} cm" } else { "{tenths / 10}.{tenths % 10} cm" }
 }

@@ -3,14 +3,6 @@ import ./audit
 import ./geometry { distance, sides }
 import ./samples { boxed, pivot, plan_of, push, two_rooms_text }
 
-test gap_text {
-  0.0        => "0 cm"
-  0.49999    => "0.4 cm"
-  1.99       => "1.9 cm"
-  24.9999999 => "25 cm"
-  100.05     => "100 cm"
-}
-
 test "if several moves are equally tight, the first is marked" {
   plan = plan_of("wall 0,0 900,0\npiano 100 by 50\nstart 100,90 0\nend 300,30 0")
   steps = steps_of(plan, [push(500, 0), push(0, -600), push(1500, 0)], 0.5)

@@ -5,12 +5,9 @@
 // Each of those paths is a line or an arc. A tip has no paths, since it covers one rectangle
 // throughout.
 import math { tau }
-import ./geometry { Area, Point, Segment, direction, distance, encloses, point, sides }
+import ./geometry { Area, Point, Segment, direction, distance, encloses, point, sides, tolerance }
 import ./moves { Move, Pose, radians }
 import ./piano { Piano }
-
-// Gaps that differ by less than this many centimetres differ only by rounding.
-pub const tolerance = 1e-6
 
 pub fn keeps_margin(gap: F64, margin: F64) -> Bool {
   // The whole margin is enough, and only rounding is forgiven.

@@ -20,7 +20,7 @@ fn with_move(moves: [Move], at: Int, move: Move) -> List<Move> {
   changed
 }
 
-fn whole(tenths: Int) -> Int { (tenths + 5).floor_div(10) * 10 }
+fn nearest_ten(tenths: Int) -> Int { (tenths + 5).floor_div(10) * 10 }
 
 fn push_variations(push: Push, nudge: Int) -> List<Push> {
   (east, north) = (push.east, push.north)
@@ -28,7 +28,7 @@ fn push_variations(push: Push, nudge: Int) -> List<Push> {
     (0, 0),
     (east, 0),
     (0, north),
-    (whole(east), whole(north)),
+    (nearest_ten(east), nearest_ten(north)),
     (east + nudge, north),
     (east - nudge, north),
     (east, north + nudge),
@@ -79,7 +79,7 @@ fn pivot_variations(
   for other_at, move in moves {
     :pivot(other) = move else continue
     if other_at == at { continue }
-    for amount in [max(whole(nudge), 10), pivot.turn] {
+    for amount in [max(nearest_ten(nudge), 10), pivot.turn] {
       given = with_move(moves, at, :pivot(Pivot { ..pivot, turn: pivot.turn - amount }))
       found.push(with_move(given, other_at, :pivot(Pivot { ..other, turn: other.turn + amount })))
     }
@@ -146,9 +146,8 @@ pub fn tweak(judge: Judge, start: Pose, route: [Move], goal: Pose) -> List<Move>
     from = judge.try_moves(beginning, moves[..first], F64.infinity()) else return moves
 
     // Aim to cancel the whole route's rounding, so that it doesn't build up from tweak to tweak.
-    rounding = goal.middle - start.after_all(moves).middle
-    stretch =
-      climb(judge, from, moves[first..last], start.after_all(moves[..last]).middle + rounding)
+    miss = goal.middle - start.after_all(moves).middle
+    stretch = climb(judge, from, moves[first..last], start.after_all(moves[..last]).middle + miss)
 
     // The later moves shift by a fraction of a millimetre, so they're judged again too.
     is_at_the_end = last == moves.size

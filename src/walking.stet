@@ -16,8 +16,8 @@ pub fn WalkingMap.new(plan: Plan, margin: F64) -> WalkingMap {
   area = plan.area()
   extent = area.extent()
   square = max(finest_square, (extent.x * extent.y / most_squares).sqrt())
-  columns = whole(extent.x / square) + 1
-  rows = whole(extent.y / square) + 1
+  columns = rounded_down(extent.x / square) + 1
+  rows = rounded_down(extent.y / square) + 1
   to_go = List.filled(columns * rows, F64.infinity())
   var map = WalkingMap { origin: area.low, square, columns, rows, to_go }
 
@@ -26,7 +26,7 @@ pub fn WalkingMap.new(plan: Plan, margin: F64) -> WalkingMap {
   least_height = stances.filter_map(stance => plan.piano.height(stance)).min()
   var is_wall = List.filled(columns * rows, false)
   for face in plan.faces(least_height, margin) {
-    samples = whole(2.0 * face.span().length() / square) + 1
+    samples = rounded_down(2.0 * face.span().length() / square) + 1
     for i in 0..=samples {
       // The top of a door can stick out of the plan's area, where nobody walks.
       if map.square_at(face.at(F64(i) / F64(samples))) is some(index) { is_wall[index] = true }
@@ -40,14 +40,14 @@ pub fn WalkingMap.new(plan: Plan, margin: F64) -> WalkingMap {
 // The place has to be in the plan's area.
 pub fn WalkingMap.distance_from(self, place: Point) -> F64 { @to_go[@index_of(place)] }
 
-fn whole(number: F64) -> Int {
+fn rounded_down(number: F64) -> Int {
   number.floor().to_int() else panic("a plan's numbers are limited")
 }
 
 // This is none for a place that's off the map.
 fn WalkingMap.square_at(self, place: Point) -> Int? {
   offset = (place - @origin) / @square
-  (row, column) = (whole(offset.y), whole(offset.x))
+  (row, column) = (rounded_down(offset.y), rounded_down(offset.x))
   if 0 <= row < @rows and 0 <= column < @columns { row * @columns + column } else { none }
 }
 

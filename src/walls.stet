@@ -1,14 +1,11 @@
 // Straight pieces of wall, and the doorways that are cut out of them.
-import ./geometry { Point, Segment, distance, encloses, sides }
+import ./geometry { Point, Segment, distance, encloses, sides, tolerance }
 
 // A doorway counts as lying along a wall if it's no farther than this from it, in centimetres.
 pub const doorway_tolerance = 1.0
 
-// Rounding mustn't decide a distance or an angle that's exactly at its limit.
-pub const rounding = 1e-6
-
 // Walls run the same way at a door if their slants differ by no more than it allows at each end.
-pub const slant_tolerance = 2.0 * doorway_tolerance + rounding
+pub const slant_tolerance = 2.0 * doorway_tolerance + tolerance
 
 // A piece that's no longer than this is only rounding, and has no direction to be thick across.
 pub const shortest_wall = 1e-6
@@ -66,7 +63,7 @@ pub fn Obstacle.gap(self, boundary: [Segment]) -> F64 {
 
 // Whether a doorway's end is in this wall, or near enough.
 pub fn Wall.holds(self, end: Point) -> Bool {
-  @gap([Segment { from: end, to: end }]) <= doorway_tolerance + rounding
+  @gap([Segment { from: end, to: end }]) <= doorway_tolerance + tolerance
 }
 
 // The way from the middle of an opening to the line that this wall is centred on.
