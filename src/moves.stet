@@ -229,9 +229,12 @@ fn join(first: Move, second: Move) -> Move? {
     (:push(a), :push(b)) if a.east * b.north == a.north * b.east =>
       :push(Push { east: a.east + b.east, north: a.north + b.north })
     (:pivot(a), :pivot(b)) if a.handle == b.handle => :pivot(Pivot { ..a, turn: a.turn + b.turn })
-    (:tip(a), :tip(b)) if a.from == b.to => :push(Push { east: 0, north: 0 })
     else => none
   }
+}
+
+fn is_tipped_back(first: Move, second: Move) -> Bool {
+  first is :tip(there) and second is :tip(back) and there.from == back.to
 }
 
 // Drops empty moves and tips that are undone at once, and joins pushes along one line and pivots
@@ -241,6 +244,11 @@ pub fn tidy(moves: [Move]) -> List<Move> {
 
   var tidied = List<Move>()
   for move in moves {
+    if tidied.last() is some(last) and is_tipped_back(last, move) {
+      _ = tidied.pop()
+      continue
+    }
+
     var next = move
     if tidied.last() is some(last) and join(last, move) is some(both) {
       next = both

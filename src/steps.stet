@@ -2,9 +2,9 @@
 import ./crossings { Trail }
 import ./doorways { Doorway }
 import ./headroom { Headroom, headroom_in }
-import ./moves { Move, Pose, Push, reached }
+import ./moves { Move, Pose, reached }
 import ./plan { Plan }
-import ./sweep { Squeeze, tightest }
+import ./sweep { Squeeze, tightest, tightest_standing }
 
 pub data Step {
   number: Int,
@@ -99,9 +99,8 @@ pub fn tightest_moment(plan: Plan, steps: [Step], margin: F64) -> TightestMoment
   }
 
   if steps.is_empty() {
-    standing: Move = :push(Push { east: 0, north: 0 })
-    squeeze =
-      try tightest(plan.piano, plan.faces(plan.piano.height(:feet), margin), plan.start, standing)
+    faces = plan.faces(plan.piano.height(:feet), margin)
+    squeeze = try tightest_standing(plan.piano, faces, plan.start)
     return TightestMoment { step: none, squeeze }
   }
 

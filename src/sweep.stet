@@ -2,10 +2,10 @@
 //
 // Two polygons that don't overlap are nearest at a corner of one of them. So it's enough to follow
 // each of the piano's corners past the wall, and each of the wall's ends past the piano's sides.
-// Each of those paths is a line or an arc. A tip has no paths, since it covers one rectangle
-// throughout.
+// Each of those paths is a line or an arc. A piano that stands still has no paths, and nor has a
+// tip, since it covers one rectangle throughout.
 import math { tau }
-import ./geometry { Area, Point, Segment, direction, distance, encloses, point, sides, tolerance }
+import ./geometry { Area, Point, Segment, direction, distance, encloses, sides, tolerance }
 import ./moves { Move, Pose, radians }
 import ./piano { Piano }
 
@@ -85,51 +85,51 @@ fn Approach.follow_arc(edit self, from: Point, spin: Spin, obstacle: Segment) {
   }
 }
 
-// One move from one pose, ready to be measured against many walls.
+data Movement { of_piano: Motion, of_floor: Motion }
+
+fn Movement.new(motion: Motion) -> Movement {
+  Movement { of_piano: motion, of_floor: motion.inverse() }
+}
+
+// One move from one pose, or a piano that stands still, ready to be measured against many walls.
 pub type Sweep {
   sides: List<Segment>,
-  motion: Motion,
-  inverse: Motion,
-  is_tip: Bool,
+  movement: Movement?,  // This is none if `sides` are around all that's ever covered.
   // The whole move stays within `reach` of `core`, and so inside `bounds`.
   core: Segment,
   reach: F64,
   bounds: Area,
 }
 
+fn Sweep.of(outline: [Point], movement: Movement?, core: Segment, reach: F64) -> Sweep {
+  bounds = Area.around([core.from, core.to]).padded(reach)
+  Sweep { sides: sides(outline), movement, core, reach, bounds }
+}
+
 pub fn Sweep.new(piano: Piano, from: Pose, move: Move) -> Sweep {
   footprint = piano.footprint(from.stance)
-  (motion, core, reach) = match move {
+  match move {
     :push(push) => {
       path = Segment { from: from.middle, to: from.middle + push.shift() }
-      (Motion.slide(push.shift()), path, footprint.radius())
+      Sweep.of(from.outline(piano), Movement(:slide(push.shift())), path, footprint.radius())
     }
     :pivot(pivot) => {
       center = from.place(pivot.handle.at)
       spin = Spin { center, radians: radians(pivot.turn), turned: direction(radians(pivot.turn)) }
-      (Motion.spin(spin), Segment { from: center, to: center }, footprint.reach(pivot.handle.at))
+      core = Segment { from: center, to: center }
+      Sweep.of(from.outline(piano), Movement(:spin(spin)), core, footprint.reach(pivot.handle.at))
     }
     :tip(tip) => {
       path = Segment { from: from.middle, to: from.after(move).middle }
-      (
-        Motion.slide(point(0.0, 0.0)),
-        path,
-        max(footprint.radius(), piano.footprint(tip.to).radius()),
-      )
+      reach = max(footprint.radius(), piano.footprint(tip.to).radius())
+      Sweep.of(from.outline_during(piano, move, 0.0), none, path, reach)
     }
   }
+}
 
-  bounds = Area.around([core.from, core.to]).padded(reach)
-  is_tip = move is :tip(_)
-  Sweep {
-    sides: sides(if is_tip { from.outline_during(piano, move, 0.0) } else { from.outline(piano) }),
-    motion,
-    inverse: motion.inverse(),
-    is_tip,
-    core,
-    reach,
-    bounds,
-  }
+pub fn Sweep.standing(piano: Piano, pose: Pose) -> Sweep {
+  core = Segment { from: pose.middle, to: pose.middle }
+  Sweep.of(pose.outline(piano), none, core, piano.footprint(pose.stance).radius())
 }
 
 // The closest approach to a face, or none if it stays at least `limit` away. The piano mustn't
@@ -144,16 +144,16 @@ fn Sweep.measure(self, face: Segment, limit: F64) -> Approach? {
   if @core.gap(face) - @reach >= limit { return none }
 
   var closest = Approach { gap: limit, fraction: 0.0 }
-  if @is_tip {
+  if @movement is some(movement) {
+    for side in @sides {
+      closest.follow(side.from, movement.of_piano, face)
+      closest.follow(face.from, movement.of_floor, side)
+      closest.follow(face.to, movement.of_floor, side)
+    }
+  } else {
     // A tip comes down on whatever is there, even a post that none of its sides would meet.
     if encloses(@sides, face.from) { closest.consider(0.0, 0.0) }
     for side in @sides { closest.consider(side.gap(face), 0.0) }
-  } else {
-    for side in @sides {
-      closest.follow(side.from, @motion, face)
-      closest.follow(face.from, @inverse, side)
-      closest.follow(face.to, @inverse, side)
-    }
   }
 
   if closest.gap < limit { closest } else { none }
@@ -163,26 +163,39 @@ pub fn Sweep.clears(self, faces: [Segment], margin: F64) -> Bool {
   faces.all(face => @approach(face, margin - tolerance) is none)
 }
 
+// The face that the piano comes nearest to, or the first of several, and its approach to that.
+fn Sweep.nearest(self, faces: [Segment]) -> (Segment, Approach)? {
+  var closest = Approach { gap: F64.infinity(), fraction: 0.0 }, closest_face: Segment? = none
+  for face in faces {
+    if @approach(face, closest.gap) is some(closer) { (closest, closest_face) = (closer, face) }
+  }
+
+  (try closest_face, closest)
+}
+
 // The tightest moment of a move, with the two points that are nearest to each other then.
 pub data Squeeze { gap: F64, fraction: F64, on_piano: Point, on_wall: Point }
 
-// This is none only if there are no walls.
-pub fn tightest(piano: Piano, faces: [Segment], from: Pose, move: Move) -> Squeeze? {
-  sweep = Sweep(piano, from, move)
-  var closest = Approach { gap: F64.infinity(), fraction: 0.0 }, closest_face: Segment? = none
-  for face in faces {
-    if sweep.approach(face, closest.gap) is some(closer) {
-      (closest, closest_face) = (closer, face)
-    }
-  }
-
-  face = try closest_face
+// `outline` is the piano's at the moment of its closest approach to the face.
+fn Squeeze.new(outline: [Point], face: Segment, closest: Approach) -> Squeeze {
   var pairs = List<(Point, Point)>()
-  for side in sides(from.outline_during(piano, move, closest.fraction)) {
+  for side in sides(outline) {
     pairs.push((side.from, face.nearest(side.from)))
     for end in [face.from, face.to] { pairs.push((side.nearest(end), end)) }
   }
 
   (on_piano, on_wall) = pairs.min_by(((a, b)) => distance(a, b)) else panic("a piano has sides")
   Squeeze { gap: closest.gap, fraction: closest.fraction, on_piano, on_wall }
+}
+
+// This is none only if there are no walls.
+pub fn tightest(piano: Piano, faces: [Segment], from: Pose, move: Move) -> Squeeze? {
+  (face, closest) = try Sweep(piano, from, move).nearest(faces)
+  Squeeze(from.outline_during(piano, move, closest.fraction), face, closest)
+}
+
+// The same, for a piano that stands still.
+pub fn tightest_standing(piano: Piano, faces: [Segment], pose: Pose) -> Squeeze? {
+  (face, closest) = try Sweep.standing(piano, pose).nearest(faces)
+  Squeeze(pose.outline(piano), face, closest)
 }

@@ -57,6 +57,16 @@ test "the closed form agrees with measuring many frames" (seed: u32) {
   expect at_that_moment.is_near(squeeze.gap, 1e-6)
 }
 
+test "a piano that stands still is measured as it is in a push of nothing" (seed: u32) {
+  var rng = random.new(seed)
+  upright = Piano.rectangle(80.0, 60.0)
+  pose = Pose { middle: anywhere(edit rng), heading: rng.below(24) * 150 }
+  walls = List.filled_by(4, _ => Wall.between(anywhere(edit rng), anywhere(edit rng), 0.0, 1))
+  faces =
+    walls.filter(wall => wall.gap(sides(pose.outline(upright))) > 0.01).map(wall => wall.spine)
+  expect tightest_standing(upright, faces, pose) == tightest(upright, faces, pose, push(0, 0))
+}
+
 test "a tip's gap is that of both footprints, even to a wall that's across them or wholly under one" (
   seed: u32,
 ) {
