@@ -1,10 +1,10 @@
+import ./doors { Door, DrawnDoor }
 import ./geometry { direction, point }
 import ./moves { tips_from }
 import ./piano { Handle }
 import ./plan { Plan }
 import ./samples { boxed, pivot, plan_of, push }
 import ./steps { steps_of }
-import ./walls { Door }
 
 type Spacing = Int where 2 <= it <= 90
 type Position = Int where 0 <= it <= 4
@@ -63,7 +63,8 @@ fn wicket_door(from: Pose, move: Move, wicket: Wicket, name: Str) -> Door {
   ) else panic("there are two")
   half = (ahead - place).normalize_or_zero().rotate(direction(F64(wicket.angle).to_radians())) * 0.1
   first = place - half * F64(wicket.halves)
-  Door { opening: Segment { from: first, to: first + half * 2.0 }, name, line: 1, height: 200.0 }
+  opening = Segment { from: first, to: first + half * 2.0 }
+  Door(DrawnDoor { opening, name, line: 1, height: 200.0 }, [])
 }
 
 test "any move names just the doors that it takes the middle onto or across, in the order met" (

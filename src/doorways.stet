@@ -1,8 +1,9 @@
 // Makes one doorway of doors that face each other, as when rooms are each drawn from the inside, or
 // that overlap in one wall, as when each of the rooms that share it is given its door.
 import graph
+import ./doors { Door, door_leeway }
 import ./geometry { Segment, Strip, distance, sides, tolerance }
-import ./walls { Door, Obstacle, Wall, doorway_tolerance, shortest_wall }
+import ./walls { Obstacle, Wall, shortest_wall }
 
 // Doors face each other across a wall whose depth is between these, in centimetres.
 const least_depth = 1.0
@@ -44,12 +45,10 @@ fn face_each_other(first: Segment, second: Segment) -> Bool {
     and overlap(first, second)
 }
 
-// A door's own line, and the centre line of each wall that it opens.
-fn lines_of(door: Door) -> List<Segment> { [door.opening] + door.lintel.map(wall => wall.spine) }
-
 fn overlap_in_one_wall(first: Door, second: Door) -> Bool {
-  overlap(first.opening, second.opening)
-    and lines_of(first).any(line => lines_of(second).any(other => are_in_line(line, other)))
+  if not overlap(first.opening, second.opening) { return false }
+  (ours, theirs) = ([first.opening] + first.centre_lines, [second.opening] + second.centre_lines)
+  ours.any(line => theirs.any(other => are_in_line(line, other)))
 }
 
 // The opening `other`, written so that it runs the same way as `opening`.
@@ -138,7 +137,7 @@ pub fn Doorway.height(self) -> F64? {
 pub fn Doorway.lintels(self) -> List<Obstacle> {
   var lintels = List<Obstacle>()
   for i, door in @doors {
-    lintels.append(door.lintel.map(wall => wall.obstacle()))
+    lintels.extend(door.lintels)
     for j, other in @doors {
       if i != j and face_each_other(door.opening, other.opening) {
         lintels.push(lintel_towards(door, other))
@@ -152,10 +151,8 @@ pub fn Doorway.lintels(self) -> List<Obstacle> {
 // The floor that's in line with the wall that it's in, from one face of that wall to the other.
 // It's a little wider, to take in what stands against the wall.
 pub fn Doorway.strip(self) -> Strip {
-  points = @doors.flat_map(door => {
-    door.lintel.flat_map(wall => wall.corners()) + [door.opening.from, door.opening.to]
-  })
-
+  lines = @doors.flat_map(door => door.lintels.flat_map(lintel => lintel.faces) + [door.opening])
+  points = lines.flat_map(line => [line.from, line.to])
   across = @doors[0].opening.span().normalize_or_zero().perpendicular()
-  Strip.around(points, across, doorway_tolerance)
+  Strip.around(points, across, door_leeway)
 }

@@ -1,3 +1,4 @@
+import ./doors { DrawnDoor }
 import ./geometry { direction, point }
 import ./samples { Degrees, segment }
 
@@ -45,7 +46,10 @@ test "whether doors face each other doesn't depend on where they are, or how the
 }
 
 fn doors_of(openings: [Segment]) -> List<Door> {
-  List.filled_by(openings.size, i => Door { opening: openings[i], name: "", line: i + 1 })
+  List.filled_by(
+    openings.size,
+    i => Door(DrawnDoor { opening: openings[i], name: "", line: i + 1 }, []),
+  )
 }
 
 test "sides join the matching ends, have no thickness, and carry the first door's line" {

@@ -1,11 +1,13 @@
 // A floor plan, and how it's read from text. README.md describes the format.
 import printf
+import ./doors { Door, DrawnDoor, fit_doors }
 import ./doorways { Doorway, doorways_of, sides_of }
 import ./geometry { Area, Point, Segment, distance, point, tolerance }
 import ./heights { fits_under }
+import ./mistakes { Mistake }
 import ./moves { Pose, from_tenths, heading_of, to_tenths }
 import ./piano { OutlineProblem, Piano }
-import ./walls { Door, Obstacle, Wall, shortest_wall, slant_tolerance }
+import ./walls { Obstacle, Wall, shortest_wall }
 
 // Ten kilometres. Up to here, rounding is far smaller than the tolerance that gaps are judged with.
 const largest_number = 1_000_000.0
@@ -14,7 +16,7 @@ pub data Ceiling { height: F64, line: Int }
 
 // If the piano is a box, there's a ceiling, and every door has a height.
 pub data Plan {
-  walls: List<Wall>,  // The doorways are already cut out of these, and their sides added.
+  walls: List<Wall>,  // The doors are cut out of these, and the doorways' sides added.
   doorways: List<Doorway>,
   ceiling: Ceiling?,
   piano: Piano,
@@ -87,21 +89,13 @@ pub fn Plan.area(self) -> Area {
   area
 }
 
-pub data Mistake { line: Int?, message: Text }
-
-pub Mistake is Shown {
-  fn text(self) -> Text {
-    if @line is some(line) { "line {line}: {@message}" } else { @message }
-  }
-}
-
 // A mistake in whichever line is being read.
 data BadLine { message: Text }
 
 // What the lines so far have said.
 type Draft {
   walls: List<Wall> = [],
-  doors: List<Door> = [],
+  doors: List<DrawnDoor> = [],
   ceiling: Ceiling? = none,
   piano: Piano? = none,
   start: Pose? = none,
@@ -117,9 +111,10 @@ pub fn parse(text: Str) -> Plan {
     }
   }
 
+  (walls, doors) = fit_doors(draft.walls, draft.doors)
   plan = Plan {
-    walls: cut_doors(draft.walls, draft.doors) + sides_of(draft.doors),
-    doorways: doorways_of(draft.doors.map(door => with_lintel(door, draft.walls))),
+    walls: walls + sides_of(doors),
+    doorways: doorways_of(doors),
     ceiling: draft.ceiling,
     piano: draft.piano else fail missing("piano"),
     start: draft.start else fail missing("start"),
@@ -226,7 +221,7 @@ fn parse_walls(words: [Str], line: Int) -> List<Wall> {
   List.filled_by(points.size - 1, i => Wall.between(points[i], points[i + 1], thickness, line))
 }
 
-fn parse_door(words: [Str], line: Int) -> Door {
+fn parse_door(words: [Str], line: Int) -> DrawnDoor {
   [from, to, ..] = words else fail BadLine { message: "expected `door X,Y X,Y`, and then any name" }
   opening = Segment { from: parse_point(from), to: parse_point(to) }
 
@@ -235,7 +230,7 @@ fn parse_door(words: [Str], line: Int) -> Door {
   has_height = words[words.size - 2] == "high" and last.to_float() is not none
   height: F64? = if has_height { parse_height("door", last) } else { none }
   name = words[2..words.size - (if has_height { 2 } else { 0 })].join(" ")
-  Door { opening, name: printf.replace_control_chars(name), line, height }
+  DrawnDoor { opening, name: printf.replace_control_chars(name), line, height }
 }
 
 fn parse_ceiling(words: [Str], line: Int) -> Ceiling {
@@ -272,80 +267,4 @@ fn parse_pose(keyword: Str, words: [Str]) -> Pose {
     middle: parse_point(place).map(number => from_tenths(to_tenths(number))),
     heading: heading_of(to_tenths(parse_number(angle))),
   }
-}
-
-// The wall that a door is in. Others may lie along the door too, as furniture that stands against
-// it does, and cutting those would open a way that isn't there.
-fn wall_of(door: Door, walls: [Wall]) -> Wall {
-  opening = door.opening
-  alongside = walls.filter(wall => wall.cut(opening) is not none)
-  nearest = alongside.min_by(wall => wall.offset_from(opening).length())
-    else fail Mistake { line: door.line, message: "this door doesn't lie along any wall" }
-  if ends_reached(walls, opening) < 2 {
-    fail Mistake { line: door.line, message: "one end of this door isn't on any wall" }
-  }
-
-  if nearest.is_centred_on(opening) { return nearest }
-
-  rival = alongside.first_where(wall => not wall.is_one_with(nearest, opening)) else return nearest
-  fail Mistake {
-    line: door.line,
-    message: "this door could be in the wall of line {nearest.line} or of line {rival.line}. "
-      + "Put it on the centre line of the wall that it opens",
-  }
-}
-
-// The walls that a door opens. A plan doesn't say what's furniture, so of the `wall` lines that are
-// one with the door's wall, it takes those that reach the most of its ends. There may be none.
-fn opened_by(door: Door, walls: [Wall]) -> List<Wall> {
-  opening = door.opening
-  nearest = wall_of(door, walls)
-  alongside = walls.filter(wall => wall.cut(opening) is not none)
-  least_slant = alongside
-      .filter(wall => ends_reached([wall], opening) > 0)
-      .map(wall => wall.slant_to(opening))
-      .min()
-    else return []
-
-  // A wall may curve through its door, so it's enough for part of a line to run the right way.
-  lines = alongside
-    .filter(wall => wall.is_one_with(nearest, opening))
-    .group_by(wall => wall.line)
-    .values()
-    .filter(line => line.any(wall => wall.slant_to(opening) <= least_slant + slant_tolerance))
-  for ends in [2, 1] {
-    reaching = lines.filter(line => ends_reached(line, opening) == ends)
-    if not reaching.is_empty() { return reaching.flat_map(line => line) }
-  }
-
-  []
-}
-
-fn ends_reached(walls: [Wall], opening: Segment) -> Int {
-  [opening.from, opening.to].count(end => walls.any(wall => wall.holds(end)))
-}
-
-fn cut_doors(walls: [Wall], doors: [Door]) -> List<Wall> {
-  cuts = doors.map(door => (door.opening, opened_by(door, walls)))
-  walls.flat_map(wall => {
-    var pieces: List<Wall> = [wall]
-    for (opening, opened) in cuts {
-      if opened.has(wall) {
-        pieces = pieces.flat_map(piece => piece.cut(opening) else [piece])
-      }
-    }
-
-    pieces
-  })
-}
-
-// A door that opens nothing still has a top, along its own line.
-fn with_lintel(door: Door, walls: [Wall]) -> Door {
-  var opened = opened_by(door, walls)
-  if opened.is_empty() {
-    opened.push(Wall { spine: door.opening, thickness: 0.0, line: door.line })
-  }
-
-  lintel = opened.filter_map(wall => wall.above(door.opening))
-  Door { ..door, lintel: lintel.map(wall => Wall { ..wall, line: door.line }) }
 }

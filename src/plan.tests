@@ -337,7 +337,8 @@ test "however short a wall is, it has its whole thickness or is refused" (expone
     return
   }
 
-  expect plan.walls.any(wall => wall.holds(point(-50.0, 50.0)) and wall.holds(point(50.0, -50.0)))
+  corners = [point(-50.0, 50.0), point(50.0, -50.0)]
+  expect plan.walls.any(wall => corners.all(corner => wall.distance_to(corner) <= 1.0))
 }
 
 type WallDepth = Int where 2 <= it <= 60

@@ -3,8 +3,9 @@
 import ./audit
 import ./geometry { sides, tolerance }
 import ./heights { fits_under }
+import ./mistakes { Mistake }
 import ./moves { Move, Pose, count_tips, from_tenths, full_turn }
-import ./plan { Mistake, Plan }
+import ./plan { Plan }
 import ./search { Attempt, Grid, search }
 import ./smoothing { smooth }
 import ./sweep { keeps_margin }

@@ -1,11 +1,5 @@
-// Straight pieces of wall, and the doorways that are cut out of them.
-import ./geometry { Point, Segment, distance, encloses, sides, tolerance }
-
-// A doorway counts as lying along a wall if it's no farther than this from it, in centimetres.
-pub const doorway_tolerance = 1.0
-
-// Walls run the same way at a door if their slants differ by no more than it allows at each end.
-pub const slant_tolerance = 2.0 * doorway_tolerance + tolerance
+// Straight pieces of wall, and how far the piano is from them.
+import ./geometry { Point, Segment, distance, encloses, sides }
 
 // A piece that's no longer than this is only rounding, and has no direction to be thick across.
 pub const shortest_wall = 1e-6
@@ -13,15 +7,6 @@ pub const shortest_wall = 1e-6
 // A rectangle that's centred on `spine`, or just that line if it has no thickness. `line` is where
 // the plan describes it.
 pub data Wall { spine: Segment, thickness: F64, line: Int }
-
-// `lintel` is the wall above the door.
-pub data Door {
-  opening: Segment,
-  name: Text,
-  line: Int,
-  height: F64? = none,
-  lintel: List<Wall> = [],
-}
 
 // What the piano has to keep away from: one segment, or all that's inside several. `line` is where
 // the plan describes it.
@@ -33,8 +18,21 @@ pub fn Wall.between(from: Point, to: Point, thickness: F64, line: Int) -> Wall {
   Wall { spine: Segment { from: from - overhang, to: to + overhang }, thickness, line }
 }
 
+pub fn Wall.length(self) -> F64 { distance(@spine.from, @spine.to) }
+
+// The unit vector along its spine.
+pub fn Wall.direction(self) -> Point { @spine.span().normalize_or_zero() }
+
+// How far a place is from the start of its spine, going only by the way that the wall runs.
+pub fn Wall.how_far_along(self, place: Point) -> F64 { @direction().dot(place - @spine.from) }
+
+// Its centre line between two such distances, which may be beyond its ends.
+pub fn Wall.stretch(self, from: F64, to: F64) -> Segment {
+  Segment { from: @spine.from + @direction() * from, to: @spine.from + @direction() * to }
+}
+
 pub fn Wall.corners(self) -> List<Point> {
-  aside = @spine.span().normalize_or_zero().perpendicular() * (@thickness / 2.0)
+  aside = @direction().perpendicular() * (@thickness / 2.0)
   [@spine.from - aside, @spine.to - aside, @spine.to + aside, @spine.from + aside]
 }
 
@@ -46,6 +44,8 @@ pub fn Wall.faces(self) -> List<Segment> {
 pub fn Wall.obstacle(self) -> Obstacle { Obstacle { faces: @faces(), line: @line } }
 
 pub fn Wall.gap(self, boundary: [Segment]) -> F64 { @obstacle().gap(boundary) }
+
+pub fn Wall.distance_to(self, place: Point) -> F64 { @gap([Segment { from: place, to: place }]) }
 
 pub fn Obstacle.encloses(self, place: Point) -> Bool { @faces.size > 1 and encloses(@faces, place) }
 
@@ -59,68 +59,4 @@ pub fn Obstacle.gap(self, boundary: [Segment]) -> F64 {
   }
 
   least
-}
-
-// Whether a doorway's end is in this wall, or near enough.
-pub fn Wall.holds(self, end: Point) -> Bool {
-  @gap([Segment { from: end, to: end }]) <= doorway_tolerance + tolerance
-}
-
-// The way from the middle of an opening to the line that this wall is centred on.
-pub fn Wall.offset_from(self, opening: Segment) -> Point {
-  across = @spine.span().normalize_or_zero().perpendicular()
-  across * across.dot(@spine.from - opening.at(0.5))
-}
-
-// How far this wall runs aside from an opening, in centimetres, over the opening's width.
-pub fn Wall.slant_to(self, opening: Segment) -> F64 {
-  @spine.span().normalize_or_zero().cross(opening.span()).abs()
-}
-
-pub fn Wall.is_centred_on(self, opening: Segment) -> Bool {
-  @offset_from(opening).length() <= doorway_tolerance
-}
-
-// Whether these are one wall at an opening. It may bend there, or be drawn once for each room.
-pub fn Wall.is_one_with(self, other: Wall, opening: Segment) -> Bool {
-  @line == other.line
-    or distance(@offset_from(opening), other.offset_from(opening)) <= doorway_tolerance
-}
-
-// What's left of this wall around an opening, or none if the opening isn't in this wall.
-pub fn Wall.cut(self, opening: Segment) -> List<Wall>? {
-  along = @spine.span().normalize_or_zero()
-  ends = [opening.from - @spine.from, opening.to - @spine.from]
-  if ends.any(end => along.cross(end).abs() > @thickness / 2.0 + doorway_tolerance) { return none }
-
-  // An opening that runs across a thick wall fits inside it too, but isn't a way through it.
-  if along.dot(opening.span()).abs() <= along.cross(opening.span()).abs() { return none }
-
-  length = distance(@spine.from, @spine.to)
-  opens = min(along.dot(ends[0]), along.dot(ends[1]))
-  closes = max(along.dot(ends[0]), along.dot(ends[1]))
-  if closes <= 0.0 or opens >= length { return none }
-
-  var pieces = List<Wall>()
-  for (from, to) in [(0.0, opens), (closes, length)] {
-    if to - from > shortest_wall {
-      spine = Segment { from: @spine.from + along * from, to: @spine.from + along * to }
-      pieces.push(Wall { ..self, spine })
-    }
-  }
-
-  pieces
-}
-
-// This wall above an opening that's in it. It spans the whole opening, even where the wall stops
-// short. It's none if the opening is too narrow to have a direction.
-pub fn Wall.above(self, opening: Segment) -> Wall? {
-  along = @spine.span().normalize_or_zero()
-  from = @spine.from + along * along.dot(opening.from - @spine.from)
-  to = @spine.from + along * along.dot(opening.to - @spine.from)
-  if distance(from, to) > shortest_wall {
-    Wall { ..self, spine: Segment { from, to } }
-  } else {
-    none
-  }
 }
