@@ -1,6 +1,9 @@
-import ./doors { DrawnDoor }
+import ./audit
+import ./doors { Depth, DrawnDoor, Thickness, walls_of_line }
 import ./geometry { direction, point }
-import ./samples { Degrees, segment }
+import ./moves { Push }
+import ./plan { parse, rest }
+import ./samples { Degrees, row, segment, turned }
 
 // A door that's 100 cm wide, with its middle here, and turned by so many degrees.
 fn door_at(x: F64, y: F64, degrees: F64) -> Segment {
@@ -64,4 +67,91 @@ test "sides join the matching ends, have no thickness, and carry the first door'
 test "doors that meet at one end only have a side at the other" {
   doors = doors_of([segment(0.0, 0.0, 100.0, 0.0), segment(0.0, 0.0, 100.0, 6.0)])
   expect sides_of(doors).map(wall => wall.spine) == [segment(100.0, 0.0, 100.0, 6.0)]
+}
+
+type WallDepth = Int where 2 <= it <= 60
+type Stagger = Int where -30 <= it <= 30
+
+// Each door is 80 cm wide, give or take, and the second may be written from either end.
+test "between rooms that are drawn from the inside, a piano can pass the doors but not leave them" (
+  depth: WallDepth,
+  staggers: [Stagger; 2],
+  is_reversed: Bool,
+  degrees: Degrees,
+) {
+  on_floor = direction(F64(degrees).to_radians())
+  (west, east) = (100 + staggers[0], 180 + staggers[1])
+  (from, to) = if is_reversed { (east, west) } else { (west, east) }
+  plan = parse("""
+    wall {turned(degrees, row(0, 300, 0.0))}
+    wall {turned(degrees, row(0, 300, F64(depth)))}
+    door {turned(degrees, row(100, 180, 0.0))}
+    door {turned(degrees, row(from, to, F64(depth)))}
+    piano 0.5 by 0.5
+    start {turned(degrees, [point(140.0, F64(depth) / 2.0)])} 0
+    end 0,0 0
+    """)
+  for (x, y) in [(0.0, 100.0), (0.0, -100.0), (100.0, 0.0), (-100.0, 0.0)] {
+    is_along_the_wall = y == 0.0
+    push = Push.nearest(point(x, y).rotate(on_floor))
+    expect audit.is_clear(plan, [:push(push)], 0.1) != is_along_the_wall
+  }
+}
+
+type Post = Int where 0 <= it <= 6
+type Aside = Int where -5 <= it <= 5
+
+// A door between two of a row of posts, which are 40 cm apart. It may be a few millimetres aside.
+data Leaf { posts: [Post; 2], aside: Aside, is_named: Bool, height: Depth }
+
+test "doors that overlap in a wall are one doorway with no sides, and those that only meet aren't" (
+  drawn: [Leaf; 3],
+  thickness: Thickness,
+  degrees: Degrees,
+) {
+  leaves = drawn.filter(leaf => leaf.posts[0] != leaf.posts[1])
+  var text = "wall {turned(degrees, row(-50, 300, 0.0))} thick {thickness}\n{rest}"
+  for i, leaf in leaves {
+    ends = turned(degrees, row(40 * leaf.posts[0], 40 * leaf.posts[1], F64(leaf.aside) / 10.0))
+    name: Text = if leaf.is_named { "door {i}" } else { "" }
+    text.add("door {ends} {name} high {leaf.height}\n")
+  }
+
+  // Each leaf gets the number of the first one in its doorway.
+  var first_of = List.filled_by(leaves.size, i => i)
+  for bay in 0..6 {
+    joined = List
+      .filled_by(leaves.size, i => i)
+      .filter(i => (leaves[i].posts[0] <= bay) != (leaves[i].posts[1] <= bay))
+      .map(i => first_of[i])
+    first = joined.min() else continue
+    first_of = first_of.map(each => if joined.has(each) { first } else { each })
+  }
+
+  groups = List.filled_by(leaves.size, i => i).group_by(i => first_of[i]).values()
+  plan = parse(text)
+  expect plan.doorways.size == groups.size and plan.walls.all(wall => wall.line == 1)
+  for at, group in groups {
+    doorway = plan.doorways[at]
+    named = group.first_where(i => leaves[i].is_named)
+    expect doorway.name() == if named is some(i) { "door {i}" } else { "the doorway" }
+    expect doorway.height() == group.map(i => F64(leaves[i].height)).min()
+    expect doorway.width().round_to(6)
+      == group.map(i => 40.0 * F64((leaves[i].posts[0] - leaves[i].posts[1]).abs())).min()
+  }
+}
+
+// Doors that don't face each other, as they're too far apart, askew, or in different walls.
+table Pair      | lines: Str | doorways: Int {
+  on_both_faces | "wall 0,0 300,0 thick 80; door 100,40 180,40; door 100,-40 180,-40" | 1
+  one_askew     | "wall 0,0 300,0 thick 30; door 100,0 180,0; door 100,-9 180,9" | 1
+  across_a_room | "wall 0,0 300,0 300,61 0,61; door 100,0 180,0; door 100,61 180,61" | 2
+  at_a_junction | "wall 0,0 300,0; wall 140,0 140,300; door 100,0 180,0; door 140,0 140,80" | 2
+}
+
+test "doors are in the same wall if they open it, wherever in its thickness they're drawn" {
+  pair = each(Pair.all)
+  plan = parse("{rest}{pair.lines.replace("; ", "\n")}")
+  expect plan.doorways.size == pair.doorways
+  expect plan.doors().all(door => walls_of_line(plan, door.line).is_empty())
 }
