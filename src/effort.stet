@@ -1,13 +1,13 @@
 // How much trouble a move is for the helpers. Smoothing looks for the route that's the least.
 //
 // Effort is counted in the search's units, which are centimetres of pushing in the open.
-import ./geometry { Area, Segment }
+import ./geometry { Area }
 import ./moves { Momentum, Move, Pose }
-import ./piano { Piano, Stance }
+import ./obstructions { Obstructions, Posture }
+import ./piano { Piano }
 import ./plan { Plan }
 import ./search { comfortable_gap, reversal_cost }
 import ./sweep { Sweep, keeps_margin }
-import ./walls { Obstacle }
 
 const instruction_cost = 150.0
 const slanting_push_cost = 25.0
@@ -20,24 +20,10 @@ const tip_cost = 1e6
 // tight corner until about two thirds of the best possible gap is reached.
 const crowding_cost = 6000.0
 
-pub type Judge {
-  pub readonly piano: Piano,
-  faces: List<List<Segment>>,  // There's a list for each stance.
-  tip_faces: List<Segment>,
-  tip_lintels: List<Obstacle>,  // A tip might fit inside one of these, and meet none of its faces.
-  area: Area,
-  margin: F64,
-}
+pub type Judge { pub readonly piano: Piano, obstructions: Obstructions, area: Area, margin: F64 }
 
 pub fn Judge.new(plan: Plan, margin: F64) -> Judge {
-  Judge {
-    piano: plan.piano,
-    faces: Stance.all.map(stance => plan.faces(plan.piano.height(stance), margin)),
-    tip_faces: plan.faces(plan.piano.tipping_height(), margin),
-    tip_lintels: plan.low_lintels(plan.piano.tipping_height(), margin),
-    area: plan.area(),
-    margin,
-  }
+  Judge { piano: plan.piano, obstructions: Obstructions(plan, margin), area: plan.area(), margin }
 }
 
 // Where some moves have led, and the effort that they took.
@@ -81,13 +67,10 @@ pub fn Judge.try_moves(self, from: Progress, moves: [Move], budget: F64) -> Prog
     if progress.effort >= budget { return none }
     next = progress.pose.after(move)
     if not @area.has(next.middle) { return none }
-
-    is_tip = move is :tip(_)
-    if is_tip and @tip_lintels.any(lintel => lintel.encloses(next.middle)) { return none }
+    if @obstructions.lands_under_lintel(progress.pose, move) { return none }
 
     sweep = Sweep(@piano, progress.pose, move)
-    faces = if is_tip { @tip_faces[..] } else { @faces[Int(progress.pose.stance)][..] }
-    for face in faces {
+    for face in @obstructions.faces(Posture.during(move, progress.pose.stance)) {
       approach = sweep.approach(face, horizon) else continue
       if not keeps_margin(approach.gap, @margin) { return none }
       progress.effort += crowding(approach.gap) - crowding(horizon)

@@ -108,7 +108,7 @@ pub fn Move.height(self, piano: Piano, stance: Stance) -> F64? {
 // along its length, so then it's the depth.
 pub fn Move.breadth(self, piano: Piano, stance: Stance) -> F64 {
   footprint = piano.footprint(stance)
-  if self is :tip(_) { Area.around(footprint.outline).extent().y } else { footprint.breadth() }
+  if self is :tip(_) { footprint.bounds.extent().y } else { footprint.breadth() }
 }
 
 pub fn Pose.after(self, move: Move) -> Pose {
@@ -171,7 +171,7 @@ pub fn Pose.faces_during(
   tip: Tip,
   fraction: F64,
 ) -> (List<Point>, List<Point>) {
-  half = Area.around(piano.footprint(@stance).outline).high
+  half = piano.footprint(@stance).bounds.high
   way = tip.shift.sign()
   turned = direction((90.0 * fraction).to_radians())
 

@@ -24,6 +24,7 @@ pub type Footprint {
   pub readonly outline: List<Point>,
   pub readonly sides: List<Segment>,
   pub readonly handles: List<Handle>,
+  pub readonly bounds: Area,  // The rectangle around the outline.
 }
 
 // What the piano stands on.
@@ -64,7 +65,12 @@ fn Footprint.new(corners: [Point], letters: Str) -> Footprint {
 
   center = Area.around(distinct_corners).middle()
   outline = distinct_corners.map(corner => corner - center)
-  Footprint { outline, sides: sides(outline), handles: handles_of(outline, letters) }
+  Footprint {
+    outline,
+    sides: sides(outline),
+    handles: handles_of(outline, letters),
+    bounds: Area.around(outline),
+  }
 }
 
 // At an angle of 0 its length runs east, and corner A is at the north-west.
@@ -115,7 +121,7 @@ pub fn Footprint.radius(self) -> F64 { @reach(middle.at) }
 
 // The shorter side of the rectangle around the outline, at an angle of 0.
 pub fn Footprint.breadth(self) -> F64 {
-  extent = Area.around(@outline).extent()
+  extent = @bounds.extent()
   min(extent.x, extent.y)
 }
 

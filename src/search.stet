@@ -24,7 +24,6 @@ import ./plan { Plan }
 import ./surroundings { Surroundings }
 import ./sweep { keeps_margin }
 import ./walking { WalkingMap }
-import ./walls { Obstacle }
 
 // Costs are in centimetres of pushing in the open.
 pub const reversal_cost = 60.0
@@ -99,12 +98,10 @@ type Search {
   grid: Grid,
   margin: F64,
   area: Area,
-  radii: List<F64>,  // There's one for each stance that's tried, and the same goes for `near`.
+  radii: List<F64>,  // There's one for each stance that's tried.
   headings: List<Heading>,
   facings: List<Point>,
-  near: List<Surroundings>,
-  near_tips: Surroundings,
-  tip_lintels: List<Obstacle>,  // A tip might fit inside one of these, and meet none of its faces.
+  near: Surroundings,
   drifts: List<Point> = [point(0.0, 0.0)],
   nodes: List<Node> = [],  // The first is the start.
   by_cell: Map<Cell, Int> = Map(),
@@ -169,7 +166,6 @@ fn Search.new(plan: Plan, walk: WalkingMap, grid: Grid, margin: F64, with_tips: 
   horizon = margin + max(open_floor, 2.0 * from_tenths(grid.step) + 1.0)
   piano = plan.piano
   stances = Stance.all.filter(stance => with_tips or stance is :feet)
-  tip_horizon = margin + 2.0 * (tips_from(piano, :feet).first()?.shift else 0.0)
   var state = Search {
     plan,
     walk,
@@ -179,11 +175,7 @@ fn Search.new(plan: Plan, walk: WalkingMap, grid: Grid, margin: F64, with_tips: 
     radii: stances.map(stance => piano.footprint(stance).radius()),
     facings: headings.map(heading => direction(radians(heading))),
     headings,
-    near: stances.map(
-      stance => Surroundings(piano, stance, plan.faces(piano.height(stance), margin), horizon)
-    ),
-    near_tips: Surroundings(piano, :feet, plan.faces(piano.tipping_height(), margin), tip_horizon),
-    tip_lintels: plan.low_lintels(piano.tipping_height(), margin),
+    near: Surroundings(plan, margin, horizon),
   }
 
   start = state.node_at(Cell { east: 0, north: 0, heading: 0 })
@@ -221,7 +213,7 @@ fn Search.turn_to_go(self, cell: Cell) -> F64 {
 
 fn Search.node_at(edit self, cell: Cell) -> Int {
   if @by_cell.get(cell) is some(known) { return known }
-  gap = @near[Int(cell.stage.stance)].gap(@pose(cell).middle, @facings[cell.heading])
+  gap = @near.gap(cell.stage.stance, @pose(cell).middle, @facings[cell.heading])
   @by_cell[cell] = @nodes.size
   @nodes.push(Node { cell, gap })
   @nodes.size - 1
@@ -257,7 +249,7 @@ fn Search.finish(edit self, from: Pose, pivots: [Move]) -> List<Move>? {
   moves = pivots + [push]
   var pose = from
   for move in moves {
-    if not @near[Int(pose.stance)].allows(pose, move, @margin) { return none }
+    if not @near.allows(pose, move) { return none }
     pose = pose.after(move)
     if not @area.has(pose.middle) { return none }
   }
@@ -370,9 +362,7 @@ fn Search.try_step(edit self, from_node: Int, cell: Cell) {
 
   // The gap can't shrink faster than the piano travels, so a roomy step needs no closer look.
   is_roomy = (from.gap + to.gap - travel) / 2.0 - drift.length() >= @margin
-  if not is_roomy and not @near[Int(cell.stage.stance)].allows(@true_pose(from), move, @margin) {
-    return
-  }
+  if not is_roomy and not @near.allows(@true_pose(from), move) { return }
 
   momentum = from.momentum.after(move)
   @improve(to_node, Node { ..to, cost, parent: u32(from_node), drift: from.drift, momentum })
@@ -410,10 +400,7 @@ fn Search.try_tip(edit self, from_node: Int, tip: Tip) {
   cost = from.cost + @travel_cost(tip.shift.abs(), min(from.gap, to.gap))
   if cost >= to.cost { return }
 
-  is_allowed = @near_tips.allows(@true_pose(from), :tip(tip), @margin)
-    and not @tip_lintels.any(lintel => lintel.encloses(pose.middle))
-    and @near[Int(cell.stage.stance)].allows(pose, push, @margin)
-  if not is_allowed { return }
+  if not (@near.allows(@true_pose(from), :tip(tip)) and @near.allows(pose, push)) { return }
 
   drift = u32(@drifts.size)
   @drifts.push(stop - on_grid)

@@ -3,6 +3,7 @@ import ./audit
 import ./effort { Judge, Progress }
 import ./geometry { point }
 import ./moves { Move, Pose, count_tips, tidy }
+import ./obstructions { Obstructions }
 import ./plan { Plan }
 import ./shortcuts { shortcut }
 import ./sweep { Sweep }
@@ -16,12 +17,14 @@ const rounding_allowance = 0.049
 
 // The plan's end, moved so that a rounded push to it errs away from any wall that's at the margin.
 fn eased_end(plan: Plan, margin: F64) -> Pose {
-  faces = plan.faces(plan.piano.height(:feet), margin)
+  obstructions = Obstructions(plan, margin)
   var eased = plan.end
   for way in [point(1.0, 0.0), point(-1.0, 0.0), point(0.0, 1.0), point(0.0, -1.0)] {
     shift = way * rounding_allowance
     missed = Pose { ..plan.end, middle: plan.end.middle + shift }
-    if not Sweep.standing(plan.piano, missed).clears(faces, margin) { eased.middle -= shift }
+    if not Sweep.standing(plan.piano, missed).clears(obstructions.faces(:on_feet), margin) {
+      eased.middle -= shift
+    }
   }
 
   eased

@@ -3,6 +3,7 @@ import ./crossings { Trail }
 import ./doorways { Doorway }
 import ./headroom { Headroom, headroom_in }
 import ./moves { Move, Pose, reached }
+import ./obstructions { Obstructions, Posture }
 import ./plan { Plan }
 import ./sweep { Squeeze, tightest, tightest_standing }
 
@@ -57,11 +58,12 @@ pub fn steps_of(plan: Plan, moves: [Move], margin: F64) -> List<Step> {
     identical(step.doorways, Trail { from: step.from, move: step.move }.doorways_met(plan.doorways))
   }
 
+  obstructions = Obstructions(plan, margin)
   var steps = List<Step>(), from = plan.start
   for i, move in moves {
     invariant identical(from, reached(plan.start, moves, i))
 
-    faces = plan.faces(move.height(plan.piano, from.stance), margin)
+    faces = obstructions.faces(Posture.during(move, from.stance))
     squeeze = tightest(plan.piano, faces, from, move)
     headroom = headroom_in(plan, from, move)
     steps.push(Step {
@@ -99,8 +101,8 @@ pub fn tightest_moment(plan: Plan, steps: [Step], margin: F64) -> TightestMoment
   }
 
   if steps.is_empty() {
-    faces = plan.faces(plan.piano.height(:feet), margin)
-    squeeze = try tightest_standing(plan.piano, faces, plan.start)
+    obstructions = Obstructions(plan, margin)
+    squeeze = try tightest_standing(plan.piano, obstructions.faces(:on_feet), plan.start)
     return TightestMoment { step: none, squeeze }
   }
 

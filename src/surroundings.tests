@@ -18,6 +18,6 @@ test "the quick gap is the plain one, up to the horizon" (x: Place, y: Place, he
     for side in sides(pose.outline(plan.piano)) { plain = min(plain, side.gap(face)) }
   }
 
-  var near = Surroundings(plan.piano, :feet, plan.faces(none, 0.5), 40.0)
-  expect near.gap(pose.middle, direction(radians(heading))).is_near(plain, 1e-9)
+  var near = Surroundings(plan, 0.5, 40.0)
+  expect near.gap(:feet, pose.middle, direction(radians(heading))).is_near(plain, 1e-9)
 }
