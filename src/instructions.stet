@@ -1,5 +1,6 @@
 // What the helpers read: a verdict, the numbered instructions and the tightest moment.
 import ./geometry { Point, distance }
+import ./grid { Grid }
 import ./heights { ceiling_for }
 import ./lengths { length_text }
 import ./moves { Pivot, Push, Tip, count_reversals, count_tips, from_tenths, turn_between }
@@ -7,7 +8,7 @@ import ./passages { Passage, passages }
 import ./piano { Landmark, letter }
 import ./plan { Plan }
 import ./route { Route }
-import ./search { Attempt, Grid }
+import ./search { Attempt }
 import ./steps { LowestMoment, Step, TightestMoment, lowest_moment, tightest_moment }
 
 fn amount(tenths: Int) -> Text { "{from_tenths(tenths.abs())}" }

@@ -5,11 +5,11 @@
 import cli
 import io
 import system
+import ./grid { Grid }
 import ./instructions
 import ./picture { picture }
 import ./plan
 import ./route { Settings, find_route }
-import ./search { Grid }
 import ./steps { steps_of }
 
 // Apart from --help and errors, only `run` writes anything, and its claims say what it may write.

@@ -25,6 +25,7 @@ pub type Footprint {
   pub readonly sides: List<Segment>,
   pub readonly handles: List<Handle>,
   pub readonly bounds: Area,  // The rectangle around the outline.
+  pub readonly radius: F64,   // From its middle to its farthest corner.
 }
 
 // What the piano stands on.
@@ -70,6 +71,7 @@ fn Footprint.new(corners: [Point], letters: Str) -> Footprint {
     sides: sides(outline),
     handles: handles_of(outline, letters),
     bounds: Area.around(outline),
+    radius: farthest_from(middle.at, outline),
   }
 }
 
@@ -110,14 +112,14 @@ pub fn Piano.diameter(self) -> F64 {
   max(@on_feet.diameter(), box.on_bc.diameter())
 }
 
-// The distance from a point on the piano to its farthest corner.
-pub fn Footprint.reach(self, from: Point) -> F64 {
+fn farthest_from(place: Point, corners: [Point]) -> F64 {
   var farthest = 0.0
-  for corner in @outline { farthest = max(farthest, (corner - from).length_squared()) }
+  for corner in corners { farthest = max(farthest, (corner - place).length_squared()) }
   farthest.sqrt()
 }
 
-pub fn Footprint.radius(self) -> F64 { @reach(middle.at) }
+// The distance from a point on the piano to its farthest corner.
+pub fn Footprint.reach(self, from: Point) -> F64 { farthest_from(from, @outline) }
 
 // The shorter side of the rectangle around the outline, at an angle of 0.
 pub fn Footprint.breadth(self) -> F64 {

@@ -9,7 +9,7 @@ test "a rectangle has a middle, four corners and four sides to pivot around" {
   expect upright.on_feet.handles.size == 9
   expect upright.on_feet.handles[1] == Handle { landmark: :corner(0), at: point(-75.0, 30.0) }
   expect upright.on_feet.handles[8] == Handle { landmark: :side(3, 0), at: point(-75.0, 0.0) }
-  expect Piano.rectangle(80.0, 60.0).on_feet.radius() == 50.0
+  expect Piano.rectangle(80.0, 60.0).on_feet.radius == 50.0
 }
 
 fn corners_of(footprint: Footprint) -> List<Text> {

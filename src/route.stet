@@ -2,11 +2,12 @@
 // finds.
 import ./audit
 import ./geometry { sides, tolerance }
+import ./grid { Grid }
 import ./heights { fits_under }
 import ./mistakes { Mistake }
 import ./moves { Move, Pose, count_tips, from_tenths, full_turn }
 import ./plan { Plan }
-import ./search { Attempt, Grid, search }
+import ./search { Attempt, search }
 import ./smoothing { smooth }
 import ./sweep { keeps_margin }
 import ./walking { WalkingMap }

@@ -1,11 +1,6 @@
 // An A* search over a grid of positions and angles, which prefers roomy routes with few reversals.
 //
-// The grid's positions are counted from the start, and its angles include the start's and the
-// end's. Each step is a real move, which is only taken if it keeps the margin all the way.
-//
-// The whole grid is used near walls and near the end. In the open, the search strides over it on
-// every second, fourth or eighth line, and so on. Otherwise a large room would use up the limit
-// before the piano had tried the door.
+// Each step is a real move, which is only taken if it keeps the margin all the way.
 //
 // A tip seldom lands on the grid, so a short push follows it there. That push is rounded, which
 // leaves the piano adrift of its cells by a fraction of a millimetre. Moves are checked from where
@@ -14,10 +9,11 @@
 //
 // Tips are only tried when they're needed, so the first two cost no more than the ground that they
 // cover. Standing it on end again is put off until there's nothing else to try.
-import ./geometry { Area, Point, direction, distance, point }
+import ./geometry { Area, Point, distance, point }
+import ./grid { Cell, Grid, Lattice, Stage, Stride, multiples_around }
 import ./moves {
-  Heading, Momentum, Move, Pivot, Pose, Push, Tip, from_tenths, full_turn, heading_of, radians,
-  tip_between, tips_from, turn_between,
+  Momentum, Move, Pivot, Pose, Push, Tip, from_tenths, radians, tip_between, tips_from,
+  turn_between,
 }
 import ./piano { Stance, middle }
 import ./plan { Plan }
@@ -44,9 +40,6 @@ const open_floor_gap = 80.0
 // The most that the piano is pivoted to change its drift, in tenths of a degree.
 const largest_nudge = 10
 
-// In tenths of a centimetre and of a degree.
-pub data Grid { step: Int, turn: Int } where step >= 1, 1 <= turn <= full_turn / 4
-
 pub type Ending = arrived | ran_out | hit_limit
 
 pub data Attempt {
@@ -59,23 +52,11 @@ pub data Attempt {
   shortfall: F64,  // This is only for comparing attempts. Lower is closer.
 }
 
-// A box that's back on its feet is kept apart from one that has never left them.
-table Stage | stance: Stance {
-  untipped  | :feet
-  on_bc     | :end_bc
-  on_da     | :end_da
-  set_down  | :feet
-}
-
 table stage_after(tipped_onto: Stance) -> Stage {
   :feet   => :set_down
   :end_bc => :on_bc
   :end_da => :on_da
 }
-
-// Tenths of a centimetre from the start, and a position in the list of headings.
-// The start is all zeros.
-data Cell { east: i32, north: i32, heading: u16, stage: Stage = :untipped }
 
 // The cheapest known way to a cell.
 data Node {
@@ -95,13 +76,11 @@ fn is_more_promising(a: Candidate, b: Candidate) -> Bool { a.estimate < b.estima
 type Search {
   plan: read Plan,
   walk: read WalkingMap,
-  grid: Grid,
+  lattice: Lattice,
   margin: F64,
   area: Area,
-  radii: List<F64>,  // There's one for each stance that's tried.
-  headings: List<Heading>,
-  facings: List<Point>,
   near: Surroundings,
+  with_tips: Bool,
   drifts: List<Point> = [point(0.0, 0.0)],
   nodes: List<Node> = [],  // The first is the start.
   by_cell: Map<Cell, Int> = Map(),
@@ -142,7 +121,7 @@ pub fn search(
     // Getting nearer matters much more than facing the right way.
     shortfall = state.walk_to_go(cell) + 0.1 * state.turn_to_go(cell)
     if shortfall < least_shortfall { (closest, least_shortfall) = (node, shortfall) }
-    state.expand(node, with_tips)
+    state.expand(node)
   }
 
   Attempt {
@@ -156,26 +135,17 @@ pub fn search(
 }
 
 fn Search.new(plan: Plan, walk: WalkingMap, grid: Grid, margin: F64, with_tips: Bool) -> Search {
-  var headings: List<Heading> = [plan.start.heading, plan.end.heading]
-  for heading in 0..full_turn by grid.turn { headings.push(heading) }
-  headings.sort_by(heading => heading_of(heading - plan.start.heading))
-  headings.dedup()
-
   // No move is longer than the gap that it starts with, or than the last push, of up to two steps.
   open_floor = max(open_floor_gap, plan.area().extent().length() / 100.0)
   horizon = margin + max(open_floor, 2.0 * from_tenths(grid.step) + 1.0)
-  piano = plan.piano
-  stances = Stance.all.filter(stance => with_tips or stance is :feet)
   var state = Search {
     plan,
     walk,
-    grid,
+    lattice: Lattice(grid, plan.start, plan.end),
     margin,
     area: plan.area(),
-    radii: stances.map(stance => piano.footprint(stance).radius()),
-    facings: headings.map(heading => direction(radians(heading))),
-    headings,
     near: Surroundings(plan, margin, horizon),
+    with_tips,
   }
 
   start = state.node_at(Cell { east: 0, north: 0, heading: 0 })
@@ -184,17 +154,8 @@ fn Search.new(plan: Plan, walk: WalkingMap, grid: Grid, margin: F64, with_tips: 
   state
 }
 
-fn Search.pose(self, cell: Cell) -> Pose {
-  offset = Push { east: cell.east, north: cell.north }
-  Pose {
-    middle: @plan.start.middle + offset.shift(),
-    heading: @headings[cell.heading],
-    stance: cell.stage.stance,
-  }
-}
-
 fn Search.true_pose(self, node: Node) -> Pose {
-  pose = @pose(node.cell)
+  pose = @lattice.pose(node.cell)
   Pose { ..pose, middle: pose.middle + @drifts[node.drift] }
 }
 
@@ -205,15 +166,16 @@ fn Search.is_needless(self, cell: Cell) -> Bool {
     and @nodes[node].is_settled
 }
 
-fn Search.walk_to_go(self, cell: Cell) -> F64 { @walk.distance_from(@pose(cell).middle) }
+fn Search.walk_to_go(self, cell: Cell) -> F64 { @walk.distance_from(@lattice.pose(cell).middle) }
 
 fn Search.turn_to_go(self, cell: Cell) -> F64 {
-  @radii[Int(Stance.feet)] * radians(turn_between(@headings[cell.heading], @plan.end.heading)).abs()
+  turn = turn_between(@lattice.pose(cell).heading, @plan.end.heading)
+  @plan.piano.on_feet.radius * radians(turn).abs()
 }
 
 fn Search.node_at(edit self, cell: Cell) -> Int {
   if @by_cell.get(cell) is some(known) { return known }
-  gap = @near.gap(cell.stage.stance, @pose(cell).middle, @facings[cell.heading])
+  gap = @near.gap(cell.stage.stance, @lattice.pose(cell).middle, @lattice.facing(cell))
   @by_cell[cell] = @nodes.size
   @nodes.push(Node { cell, gap })
   @nodes.size - 1
@@ -223,10 +185,10 @@ fn Search.node_at(edit self, cell: Cell) -> Int {
 fn Search.last_moves(edit self, node: Int) -> List<Move>? {
   pose = @true_pose(@nodes[node])
   if pose.heading != @plan.end.heading or pose.stance is not :feet { return none }
-  if distance(pose.middle, @plan.end.middle) > 2.0 * from_tenths(@grid.step) { return none }
+  if distance(pose.middle, @plan.end.middle) > 2.0 * from_tenths(@lattice.grid.step) { return none }
   if @finish(pose, []) is some(moves) { return moves }
 
-  is_blocked_by_drift = @finish(@pose(@nodes[node].cell), []) is not none
+  is_blocked_by_drift = @finish(@lattice.pose(@nodes[node].cell), []) is not none
   if not is_blocked_by_drift { return none }
 
   // Pivoting around a handle, and back around the middle, shifts it by no whole number of tenths.
@@ -257,64 +219,33 @@ fn Search.finish(edit self, from: Pose, pivots: [Move]) -> List<Move>? {
   moves
 }
 
-fn Search.move_between(self, from: Cell, to: Cell) -> Move {
-  if from.heading == to.heading {
-    return :push(Push { east: to.east - from.east, north: to.north - from.north })
-  }
-
-  :pivot(Pivot {
-    handle: middle,
-    turn: turn_between(@headings[from.heading], @headings[to.heading]),
-  })
-}
-
-// The most steps of this length that fit in half the room. It's a power of two, and at least 1.
-fn steps_per_stride(room: F64, step: F64) -> Int {
-  var steps = 1
-  while F64(steps * 2) * step <= room / 2.0 { steps *= 2 }
-  steps
-}
-
-// The nearest multiples of `stride` on either side of `at`.
-fn multiple_below(at: Int, stride: Int) -> Int { (at - 1).floor_div(stride) * stride }
-
-fn multiple_above(at: Int, stride: Int) -> Int { (at.floor_div(stride) + 1) * stride }
-
 // A piano that's between strides first turns to join them, and then slides to join them. If it
 // could do anything else, it would fill in the lines that the strides leave out.
-fn Search.expand(edit self, node: Int, with_tips: Bool) {
+fn Search.expand(edit self, node: Int) {
   cell = @nodes[node].cell
-  room = min(@nodes[node].gap - @margin, distance(@pose(cell).middle, @plan.end.middle))
-  steps = steps_per_stride(room, from_tenths(@grid.step))
-  stride = steps * @grid.step
-  most_turns = min(steps, max(@headings.size / 8, 1))
-  radius = @radii[Int(cell.stage.stance)]
-  turn_stride = min(steps_per_stride(room, radius * radians(@grid.turn)), most_turns)
-  is_turn_in_stride = Int(cell.heading) % turn_stride == 0
-  is_place_in_stride = Int(cell.east) % stride == 0 and Int(cell.north) % stride == 0
+  room = min(@nodes[node].gap - @margin, distance(@lattice.pose(cell).middle, @plan.end.middle))
+  stride = @lattice.stride(room, @plan.piano.footprint(cell.stage.stance).radius)
+  (is_on_place, is_on_heading) = (stride.lands_on_place(cell), stride.lands_on_heading(cell))
 
-  if is_turn_in_stride {
-    for east in multiple_below(cell.east, stride)..=multiple_above(cell.east, stride) by stride {
-      for north in multiple_below(cell.north, stride)..=multiple_above(
-        cell.north, stride,
-      ) by stride {
-        next = Cell { ..cell, east: i32(east), north: i32(north) }
-        if next != cell and @area.has(@pose(next).middle) { @try_step(node, next) }
-      }
-    }
+  if is_on_heading { @try_slides(node, stride) }
+  if is_on_place or not is_on_heading {
+    for next in @lattice.turns_from(cell, stride) { @try_step(node, next) }
   }
 
-  if is_place_in_stride or not is_turn_in_stride {
-    below =
-      multiple_below(if cell.heading == 0 { @headings.size } else { cell.heading }, turn_stride)
-    above = multiple_above(cell.heading, turn_stride)
-    for heading in [below, if above < @headings.size { above } else { 0 }] {
-      @try_step(node, Cell { ..cell, heading: u16(heading) })
-    }
-  }
-
-  if with_tips and is_place_in_stride and is_turn_in_stride {
+  if @with_tips and is_on_place and is_on_heading {
     if cell.stage is :set_down { @put_off.push(node) } else { @try_tips(node) }
+  }
+}
+
+fn Search.try_slides(edit self, node: Int, stride: Stride) {
+  cell = @nodes[node].cell
+  (least_east, most_east) = multiples_around(cell.east, stride.slide)
+  (least_north, most_north) = multiples_around(cell.north, stride.slide)
+  for east in least_east..=most_east by stride.slide {
+    for north in least_north..=most_north by stride.slide {
+      next = Cell { ..cell, east: i32(east), north: i32(north) }
+      if next != cell and @area.has(@lattice.pose(next).middle) { @try_step(node, next) }
+    }
   }
 }
 
@@ -350,15 +281,18 @@ fn Search.try_step(edit self, from_node: Int, cell: Cell) {
   (from, to) = (@nodes[from_node], @nodes[to_node])
   if to.is_settled or not keeps_margin(to.gap, @margin) { return }
 
-  move = @move_between(from.cell, cell)
+  move = @lattice.move_between(from.cell, cell)
   travel = move.travel(@plan.piano.footprint(cell.stage.stance))
   var cost = from.cost + @travel_cost(travel, to.gap)
   if from.momentum.is_reversed_by(move) { cost += reversal_cost }
-  if move != @move_between(@nodes[from.parent].cell, from.cell) { cost += change_of_course_cost }
+  if move != @lattice.move_between(@nodes[from.parent].cell, from.cell) {
+    cost += change_of_course_cost
+  }
+
   if cost >= to.cost { return }
 
   drift = @drifts[from.drift]
-  if cell.stage is not :untipped and not @area.has(@pose(cell).middle + drift) { return }
+  if cell.stage is not :untipped and not @area.has(@lattice.pose(cell).middle + drift) { return }
 
   // The gap can't shrink faster than the piano travels, so a roomy step needs no closer look.
   is_roomy = (from.gap + to.gap - travel) / 2.0 - drift.length() >= @margin
@@ -374,21 +308,21 @@ data Landing { pose: Pose, push: Move, cell: Cell }
 // The push is back towards where the piano stood, since the tip has just shown there to be room.
 fn Search.landing(self, from: Node, tip: Tip) -> Landing {
   pose = @true_pose(from).after(:tip(tip))
-  shift = Push.nearest(pose.middle - @pose(from.cell).middle)
+  shift = Push.nearest(pose.middle - @lattice.pose(from.cell).middle)
   cell = Cell {
-    east: i32(from.cell.east + shift.east / @grid.step * @grid.step),
-    north: i32(from.cell.north + shift.north / @grid.step * @grid.step),
+    east: i32(from.cell.east + shift.east / @lattice.grid.step * @lattice.grid.step),
+    north: i32(from.cell.north + shift.north / @lattice.grid.step * @lattice.grid.step),
     heading: from.cell.heading,
     stage: stage_after(tip.to),
   }
 
-  Landing { pose, push: :push(Push.nearest(@pose(cell).middle - pose.middle)), cell }
+  Landing { pose, push: :push(Push.nearest(@lattice.pose(cell).middle - pose.middle)), cell }
 }
 
 fn Search.try_tip(edit self, from_node: Int, tip: Tip) {
   from = @nodes[from_node]
   Landing { pose, push, cell } = @landing(from, tip)
-  (on_grid, stop) = (@pose(cell).middle, pose.after(push).middle)
+  (on_grid, stop) = (@lattice.pose(cell).middle, pose.after(push).middle)
   if not [pose.middle, stop, on_grid].all(place => @area.has(place)) or @is_needless(cell) {
     return
   }
@@ -414,7 +348,7 @@ fn Search.moves_to(self, last: Int) -> List<Move> {
     if tip_between(@plan.piano, from.cell.stage.stance, to.cell.stage.stance) is some(tip) {
       moves.append([@landing(from, tip).push, :tip(tip)])
     } else {
-      moves.push(@move_between(from.cell, to.cell))
+      moves.push(@lattice.move_between(from.cell, to.cell))
     }
 
     node = to.parent

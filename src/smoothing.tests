@@ -1,8 +1,9 @@
 import ./audit
+import ./grid { Grid }
 import ./moves { count_reversals, count_tips, tips_from }
 import ./piano { Stance, middle }
 import ./samples { boxed, corner_text, pivot, plan_of, push, two_rooms_text }
-import ./search { Grid, search }
+import ./search { search }
 import ./steps { steps_of, tightest_moment }
 import ./walking { WalkingMap }
 

@@ -29,11 +29,11 @@ pub fn Surroundings.new(plan: Plan, margin: F64, horizon: F64) -> Surroundings {
 // How far from the piano's middle a face can matter.
 fn Surroundings.range(self, posture: Posture) -> F64 {
   match posture {
-    :on_feet => @piano.on_feet.radius() + @horizon
-    :on_end => @piano.footprint(:end_bc).radius() + @horizon
+    :on_feet => @piano.on_feet.radius + @horizon
+    :on_end => @piano.footprint(:end_bc).radius + @horizon
     :tipping => {
       box = @piano.box else panic("only a box tips")
-      @piano.on_feet.radius() + box.length + box.height + @margin
+      @piano.on_feet.radius + box.length + box.height + @margin
     }
   }
 }

@@ -111,7 +111,7 @@ pub fn Sweep.new(piano: Piano, from: Pose, move: Move) -> Sweep {
   match move {
     :push(push) => {
       path = Segment { from: from.middle, to: from.middle + push.shift() }
-      Sweep.of(from.outline(piano), Movement(:slide(push.shift())), path, footprint.radius())
+      Sweep.of(from.outline(piano), Movement(:slide(push.shift())), path, footprint.radius)
     }
     :pivot(pivot) => {
       center = from.place(pivot.handle.at)
@@ -121,7 +121,7 @@ pub fn Sweep.new(piano: Piano, from: Pose, move: Move) -> Sweep {
     }
     :tip(tip) => {
       path = Segment { from: from.middle, to: from.after(move).middle }
-      reach = max(footprint.radius(), piano.footprint(tip.to).radius())
+      reach = max(footprint.radius, piano.footprint(tip.to).radius)
       Sweep.of(from.outline_during(piano, move, 0.0), none, path, reach)
     }
   }
@@ -129,7 +129,7 @@ pub fn Sweep.new(piano: Piano, from: Pose, move: Move) -> Sweep {
 
 pub fn Sweep.standing(piano: Piano, pose: Pose) -> Sweep {
   core = Segment { from: pose.middle, to: pose.middle }
-  Sweep.of(pose.outline(piano), none, core, piano.footprint(pose.stance).radius())
+  Sweep.of(pose.outline(piano), none, core, piano.footprint(pose.stance).radius)
 }
 
 // The closest approach to a face, or none if it stays at least `limit` away. The piano mustn't
