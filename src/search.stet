@@ -2,23 +2,22 @@
 //
 // Each step is a real move, which is only taken if it keeps the margin all the way.
 //
-// A tip seldom lands on the grid, so a short push follows it there. That push is rounded, which
-// leaves the piano adrift of its cells by a fraction of a millimetre. Moves are checked from where
-// it really is. No push can undo the drift, so if it would leave the piano within the margin at its
-// end, a slight pivot trades it for another.
-//
-// Tips are only tried when they're needed, so the first two cost no more than the ground that they
-// cover. Standing it on end again is put off until there's nothing else to try.
+// This file is the plain search, of pushes and pivots. Its part tipping.stet adds tips for a box,
+// and drift.stet deals with the fraction of a millimetre that they leave it off the grid. In a
+// search without tips, what's called there does nothing, and a node's `true_pose` is its cell's.
+part drift, tipping
+
 import ./geometry { Area, Point, distance, point }
 import ./grid { Cell, Grid, Lattice, Stage, Stride, multiples_around }
 import ./moves {
   Momentum, Move, Pivot, Pose, Push, Tip, from_tenths, radians, tip_between, tips_from,
   turn_between,
 }
-import ./piano { Stance, middle }
+import ./obstructions { Obstructions }
+import ./piano { Piano, Stance, middle }
 import ./plan { Plan }
 import ./surroundings { Surroundings }
-import ./sweep { keeps_margin }
+import ./sweep { Sweep, keeps_margin }
 import ./walking { WalkingMap }
 
 // Costs are in centimetres of pushing in the open.
@@ -37,9 +36,6 @@ const haste = 1.5
 // Strides stop growing at this gap, unless the plan is so large that it needs longer ones.
 const open_floor_gap = 80.0
 
-// The most that the piano is pivoted to change its drift, in tenths of a degree.
-const largest_nudge = 10
-
 pub type Ending = arrived | ran_out | hit_limit
 
 pub data Attempt {
@@ -52,19 +48,13 @@ pub data Attempt {
   shortfall: F64,  // This is only for comparing attempts. Lower is closer.
 }
 
-table stage_after(tipped_onto: Stance) -> Stage {
-  :feet   => :set_down
-  :end_bc => :on_bc
-  :end_da => :on_da
-}
-
 // The cheapest known way to a cell.
 data Node {
   cell: Cell,
-  gap: F64,  // This is measured with no drift.
+  gap: F64,  // This is measured at the cell.
   cost: F64 = F64.infinity(),
   parent: u32 = 0,
-  drift: u32 = 0,  // This is a position in the list of drifts.
+  drift: DriftId = no_drift,
   momentum: Momentum = Momentum {},
   is_settled: Bool = false,
 }
@@ -80,13 +70,11 @@ type Search {
   margin: F64,
   area: Area,
   near: Surroundings,
-  with_tips: Bool,
-  drifts: List<Point> = [point(0.0, 0.0)],
   nodes: List<Node> = [],  // The first is the start.
   by_cell: Map<Cell, Int> = Map(),
   frontier: Heap<Candidate> = Heap(),
-  put_off: List<Int> = [],  // These nodes could be stood on end again.
-  tip_again_at: Int = Int.max_value(),
+  tipping: Tipping?,  // This is none unless tips are tried.
+  drifts: List<Point> = [point(0.0, 0.0)],
 }
 
 // The start has to keep the margin. The search gives up once it has reached `limit` positions.
@@ -104,7 +92,6 @@ pub fn search(
   var state = Search(plan, walk, grid, margin, with_tips)
   var closest = 0, least_shortfall = F64.infinity(), positions = 0, ending = Ending.ran_out
   while state.next_node(limit - positions) is some(node) {
-    if state.nodes[node].is_settled or state.is_needless(state.nodes[node].cell) { continue }
     if positions >= limit {
       ending = :hit_limit
       break
@@ -145,7 +132,7 @@ fn Search.new(plan: Plan, walk: WalkingMap, grid: Grid, margin: F64, with_tips: 
     margin,
     area: plan.area(),
     near: Surroundings(plan, margin, horizon),
-    with_tips,
+    tipping: if with_tips { Tipping {} } else { none },
   }
 
   start = state.node_at(Cell { east: 0, north: 0, heading: 0 })
@@ -154,16 +141,13 @@ fn Search.new(plan: Plan, walk: WalkingMap, grid: Grid, margin: F64, with_tips: 
   state
 }
 
-fn Search.true_pose(self, node: Node) -> Pose {
-  pose = @lattice.pose(node.cell)
-  Pose { ..pose, middle: pose.middle + @drifts[node.drift] }
-}
-
-// Whether the piano has already been here without tipping.
-fn Search.is_needless(self, cell: Cell) -> Bool {
-  cell.stage is :set_down
-    and @by_cell.get(Cell { ..cell, stage: :untipped }) is some(node)
-    and @nodes[node].is_settled
+// The most promising node that's still worth a look.
+fn Search.next_node(edit self, positions_left: Int) -> Int? {
+  loop {
+    @resume_tips_if_due(positions_left)
+    node = (try @frontier.pop(is_more_promising)).node
+    if not @nodes[node].is_settled and not @is_needless(@nodes[node].cell) { return node }
+  }
 }
 
 fn Search.walk_to_go(self, cell: Cell) -> F64 { @walk.distance_from(@lattice.pose(cell).middle) }
@@ -186,37 +170,17 @@ fn Search.last_moves(edit self, node: Int) -> List<Move>? {
   pose = @true_pose(@nodes[node])
   if pose.heading != @plan.end.heading or pose.stance is not :feet { return none }
   if distance(pose.middle, @plan.end.middle) > 2.0 * from_tenths(@lattice.grid.step) { return none }
-  if @finish(pose, []) is some(moves) { return moves }
-
-  is_blocked_by_drift = @finish(@lattice.pose(@nodes[node].cell), []) is not none
-  if not is_blocked_by_drift { return none }
-
-  // Pivoting around a handle, and back around the middle, shifts it by no whole number of tenths.
-  for size in reverse 1..=largest_nudge {
-    for handle in @plan.piano.on_feet.handles {
-      for turn in [size, -size] {
-        out: Move = :pivot(Pivot { handle, turn })
-        back: Move = :pivot(Pivot { handle: middle, turn: -turn })
-        if @finish(pose, [out, back]) is some(moves) { return moves }
-      }
-    }
-  }
-
-  none
+  if @last_push(pose) is some(push) { [push] } else { @nudged_finish(@nodes[node]) }
 }
 
-// These pivots and then a push to the end, if all of them are allowed.
-fn Search.finish(edit self, from: Pose, pivots: [Move]) -> List<Move>? {
-  push: Move = :push(Push.nearest(@plan.end.middle - from.after_all(pivots).middle))
-  moves = pivots + [push]
-  var pose = from
-  for move in moves {
-    if not @near.allows(pose, move) { return none }
-    pose = pose.after(move)
-    if not @area.has(pose.middle) { return none }
-  }
+// The push from here to the end, if it's allowed.
+fn Search.last_push(edit self, from: Pose) -> Move? {
+  push: Move = :push(Push.nearest(@plan.end.middle - from.middle))
+  if @allows(from, push) { push } else { none }
+}
 
-  moves
+fn Search.allows(edit self, from: Pose, move: Move) -> Bool {
+  @near.allows(from, move) and @area.has(from.after(move).middle)
 }
 
 // A piano that's between strides first turns to join them, and then slides to join them. If it
@@ -232,9 +196,7 @@ fn Search.expand(edit self, node: Int) {
     for next in @lattice.turns_from(cell, stride) { @try_step(node, next) }
   }
 
-  if @with_tips and is_on_place and is_on_heading {
-    if cell.stage is :set_down { @put_off.push(node) } else { @try_tips(node) }
-  }
+  if is_on_place and is_on_heading { @offer_tips(node) }
 }
 
 fn Search.try_slides(edit self, node: Int, stride: Stride) {
@@ -247,21 +209,6 @@ fn Search.try_slides(edit self, node: Int, stride: Stride) {
       if next != cell and @area.has(@lattice.pose(next).middle) { @try_step(node, next) }
     }
   }
-}
-
-fn Search.try_tips(edit self, node: Int) {
-  for tip in tips_from(@plan.piano, @nodes[node].cell.stage.stance) { @try_tip(node, tip) }
-}
-
-// The next node to look at. Tips that were put off wait for at most half of what's left of the
-// limit, or else a fine grid would use it all up in looking for a way to do without them.
-fn Search.next_node(edit self, positions_left: Int) -> Int? {
-  if @frontier.peek() is none or positions_left <= @tip_again_at {
-    for node in replace(edit @put_off, []) { @try_tips(node) }
-    @tip_again_at = positions_left / 2
-  }
-
-  @frontier.pop(is_more_promising)?.node
 }
 
 fn Search.travel_cost(self, travel: F64, gap: F64) -> F64 {
@@ -289,64 +236,22 @@ fn Search.try_step(edit self, from_node: Int, cell: Cell) {
     cost += change_of_course_cost
   }
 
-  if cost >= to.cost { return }
-
-  drift = @drifts[from.drift]
-  if cell.stage is not :untipped and not @area.has(@lattice.pose(cell).middle + drift) { return }
+  if cost >= to.cost or @drifts_out_of_area(from, cell) { return }
 
   // The gap can't shrink faster than the piano travels, so a roomy step needs no closer look.
-  is_roomy = (from.gap + to.gap - travel) / 2.0 - drift.length() >= @margin
+  is_roomy = (from.gap + to.gap - travel) / 2.0 - @gap_lost_to_drift(from) >= @margin
   if not is_roomy and not @near.allows(@true_pose(from), move) { return }
 
   momentum = from.momentum.after(move)
   @improve(to_node, Node { ..to, cost, parent: u32(from_node), drift: from.drift, momentum })
 }
 
-// Where a tip leaves the piano, and the push from there to a cell.
-data Landing { pose: Pose, push: Move, cell: Cell }
-
-// The push is back towards where the piano stood, since the tip has just shown there to be room.
-fn Search.landing(self, from: Node, tip: Tip) -> Landing {
-  pose = @true_pose(from).after(:tip(tip))
-  shift = Push.nearest(pose.middle - @lattice.pose(from.cell).middle)
-  cell = Cell {
-    east: i32(from.cell.east + shift.east / @lattice.grid.step * @lattice.grid.step),
-    north: i32(from.cell.north + shift.north / @lattice.grid.step * @lattice.grid.step),
-    heading: from.cell.heading,
-    stage: stage_after(tip.to),
-  }
-
-  Landing { pose, push: :push(Push.nearest(@lattice.pose(cell).middle - pose.middle)), cell }
-}
-
-fn Search.try_tip(edit self, from_node: Int, tip: Tip) {
-  from = @nodes[from_node]
-  Landing { pose, push, cell } = @landing(from, tip)
-  (on_grid, stop) = (@lattice.pose(cell).middle, pose.after(push).middle)
-  if not [pose.middle, stop, on_grid].all(place => @area.has(place)) or @is_needless(cell) {
-    return
-  }
-
-  to_node = @node_at(cell)
-  to = @nodes[to_node]
-  if to.is_settled or not keeps_margin(to.gap, @margin) { return }
-
-  cost = from.cost + @travel_cost(tip.shift.abs(), min(from.gap, to.gap))
-  if cost >= to.cost { return }
-
-  if not (@near.allows(@true_pose(from), :tip(tip)) and @near.allows(pose, push)) { return }
-
-  drift = u32(@drifts.size)
-  @drifts.push(stop - on_grid)
-  @improve(to_node, Node { ..to, cost, parent: u32(from_node), drift, momentum: from.momentum })
-}
-
 fn Search.moves_to(self, last: Int) -> List<Move> {
   var moves = List<Move>(), node = last
   while node != 0 {
     (from, to) = (@nodes[@nodes[node].parent], @nodes[node])
-    if tip_between(@plan.piano, from.cell.stage.stance, to.cell.stage.stance) is some(tip) {
-      moves.append([@landing(from, tip).push, :tip(tip)])
+    if @tip_and_push(from, to) is some((tip, push)) {
+      moves.append([push, tip])
     } else {
       moves.push(@lattice.move_between(from.cell, to.cell))
     }
