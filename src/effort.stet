@@ -69,8 +69,9 @@ pub fn Judge.try_moves(self, from: Progress, moves: [Move], budget: F64) -> Prog
     if not @area.has(next.middle) { return none }
     if @obstructions.lands_under_lintel(progress.pose, move) { return none }
 
+    faces = @obstructions.faces(Posture.during(move, progress.pose.stance))
     sweep = Sweep(@piano, progress.pose, move)
-    for face in @obstructions.faces(Posture.during(move, progress.pose.stance)) {
+    for face in faces {
       approach = sweep.approach(face, horizon) else continue
       if not keeps_margin(approach.gap, @margin) { return none }
       progress.effort += crowding(approach.gap) - crowding(horizon)

@@ -49,7 +49,7 @@ pub fn Obstructions.new(plan: Plan, margin: F64) -> Obstructions {
   }
 }
 
-pub fn Obstructions.faces(self, posture: Posture) -> read List<Segment> {
+pub fn Obstructions.faces(self, posture: Posture) -> [Segment] {
   match posture {
     :on_feet => @on_feet
     :on_end => @on_end

@@ -101,7 +101,7 @@ pub type Sweep {
   bounds: Area,
 }
 
-fn Sweep.of(outline: [Point], movement: Movement?, core: Segment, reach: F64) -> Sweep {
+inline fn Sweep.of(outline: [Point], movement: Movement?, core: Segment, reach: F64) -> Sweep {
   bounds = Area.around([core.from, core.to]).padded(reach)
   Sweep { sides: sides(outline), movement, core, reach, bounds }
 }
