@@ -26,11 +26,13 @@ SVG = "{http://www.w3.org/2000/svg}"
 COMPASS = {"east": 1, "north": 1j, "west": -1, "south": -1j}
 ABOVE = dict(zip("ABCD", "EFGH"))
 
-# Each doorway is a name, a height, and the polygons that are overhead.
-Box = namedtuple("Box", "length depth height ceiling doorways")
+Box = namedtuple("Box", "length depth height ceiling")
 
-# For --doors. `jambs` are the faces of wall that bound the opening.
-Opening = namedtuple("Opening", "name doors jambs")
+# `height` is none unless the piano is a box. `lintels` are the polygons that are overhead.
+Doorway = namedtuple("Doorway", "name doors height lintels")
+
+# `walls` are their faces. `start` and `end` are the piano's outlines, and `middle` is where that starts.
+Plan = namedtuple("Plan", "walls doorways box breadth start end middle")
 
 
 def point(word):
@@ -93,13 +95,8 @@ def ends_reached(door, points, half):
     return sum(any(to_segment(end, a, b) <= half + 1 for a, b in along) for end in door)
 
 
-def read_plan(text):
-    """Returns the walls' faces, the piano's outline at the start and at the end, its middle, a Box and Openings."""
-    lines = [words for line in text.splitlines() if (words := line.split("#")[0].split())]
-    given = lambda keyword: [words[1:] for words in lines if words[0] == keyword]
-    doors = [[point(word) for word in door[:2]] for door in given("door")]
-    walls = [([point(word) for word in words if "," in word], float(words[-1]) / 2 if "thick" in words else 0)
-             for words in given("wall")]
+def cut_doors(walls, doors):
+    """Returns the faces of what the doors leave of the walls, and the polygons that are above each door."""
     faces, lintels = [], [[] for _ in doors]
     for points, half in walls:
         for a, b in zip(points, points[1:]):
@@ -117,38 +114,63 @@ def read_plan(text):
             for low, high in spans:
                 if high - low > 0.001:
                     faces += sides(strip(low, high))
+    return faces, lintels
 
-    doorway_of = list(range(len(doors)))
+
+def join_doors(doors):
+    """Returns the doors' positions in each doorway, and the polygon between each two that face, by the first's."""
+    doorway_of, between = list(range(len(doors))), []
     for (i, first), (j, second) in itertools.combinations(enumerate(doors), 2):
         least, most = sorted([depth_to(first, second), depth_to(second, first)])
         if 1 < least and most <= 60:
             joins = [list(zip(first, ends)) for ends in (second, second[::-1])]
             (a, b), (c, d) = min(joins, key=lambda join: sum(abs(a - b) for a, b in join))
-            faces += sides([a, b, b, a]) + sides([c, d, d, c])
-            lintels[i].append([a, c, d, b])
+            between.append((i, [a, c, d, b]))
         if least <= 1 or most <= 60:
             doorway_of = [doorway_of[i] if each == doorway_of[j] else each for each in doorway_of]
+    groups = [[i for i, each in enumerate(doorway_of) if each == doorway] for doorway in dict.fromkeys(doorway_of)]
+    return groups, between
 
-    [words] = given("piano")
-    box, openings = None, []
-    if words.count("by") == 2:
-        box = Box(float(words[0]), float(words[2]), float(words[4]), float(given("ceiling")[0][0]), [])
-    for doorway in dict.fromkeys(doorway_of):
-        members = [i for i, each in enumerate(doorway_of) if each == doorway]
-        written = [given("door")[i] for i in members]
-        name = next(filter(None, (re.sub(r" ?high [\d.]+$", "", " ".join(door[2:])) for door in written)), "the doorway")
-        above = sum((lintels[i] for i in members), [])
-        jambs = [side for lintel in above for side in sides(lintel)[1::2]]
-        openings.append(Opening(name, [doors[i] for i in members], jambs))
-        if box:
-            box.doorways.append((name, min(float(door[-1]) for door in written), above))
+
+def read_walls(wall_lines, door_lines, has_heights):
+    """Returns the faces of the walls, including the doorways' sides, and the doorways."""
+    doors = [[point(word) for word in words[:2]] for words in door_lines]
+    walls = [([point(word) for word in words if "," in word], float(words[-1]) / 2 if "thick" in words else 0)
+             for words in wall_lines]
+    faces, lintels = cut_doors(walls, doors)
+    groups, between = join_doors(doors)
+    for i, (a, c, d, b) in between:
+        faces += sides([a, b, b, a]) + sides([c, d, d, c])
+        lintels[i].append([a, c, d, b])
+
+    doorways = []
+    for group in groups:
+        names = [re.sub(r" ?high [\d.]+$", "", " ".join(door_lines[i][2:])) for i in group]
+        height = min(float(door_lines[i][-1]) for i in group) if has_heights else None
+        doorways.append(Doorway(next(filter(None, names), "the doorway"), [doors[i] for i in group], height,
+                                sum((lintels[i] for i in group), [])))
+    return faces, doorways
+
+
+def read_shape(words):
+    """Returns the piano's outline around its middle, at an angle of 0, and its breadth."""
     if "by" in words:
         words = [f"0,{words[2]}", f"{words[0]},{words[2]}", f"{words[0]},0", "0,0"]
     shape = [point(word) for word in words]
     xs, ys = [p.real for p in shape], [p.imag for p in shape]
     middle = complex(min(xs) + max(xs), min(ys) + max(ys)) / 2
-    placed = lambda at, angle: [point(at) + (p - middle) * turned(float(angle)) for p in shape]
-    return faces, placed(*given("start")[0]), placed(*given("end")[0]), point(given("start")[0][0]), box, openings
+    return [p - middle for p in shape], min(max(xs) - min(xs), max(ys) - min(ys))
+
+
+def read_plan(text):
+    lines = [words for line in text.splitlines() if (words := line.split("#")[0].split())]
+    given = lambda keyword: [words[1:] for words in lines if words[0] == keyword]
+    [piano], [start], [end] = given("piano"), given("start"), given("end")
+    box = Box(*map(float, piano[::2]), float(given("ceiling")[0][0])) if piano.count("by") == 2 else None
+    walls, doorways = read_walls(given("wall"), given("door"), has_heights=box is not None)
+    shape, breadth = read_shape(piano)
+    placed = lambda at, angle: [point(at) + p * turned(float(angle)) for p in shape]
+    return Plan(walls, doorways, box, breadth, placed(*start), placed(*end), point(start[0]))
 
 
 def same(first, second, within=0.001):
@@ -280,10 +302,10 @@ def check_roll(group, before, after, corners, covered):
     return [begins], [ends]
 
 
-def overhead(box, height, frames, number):
+def overhead(plan, height, frames, number):
     """Yields the headroom under all that a move may be beneath, and whether a frame shows that it is."""
-    yield round(box.ceiling - height, 6), "the ceiling", number, True
-    for name, top, lintels in box.doorways:
+    yield round(plan.box.ceiling - height, 6), "the ceiling", number, True
+    for name, _, top, lintels in plan.doorways:
         is_beneath = any(overlap(frame, lintel) for frame in frames for lintel in lintels)
         if is_beneath or any(gap(frame, sum(map(sides, lintels), [])) <= FRAME / 2 for frame in frames):
             yield round(top - height, 6), name, number, is_beneath
@@ -313,33 +335,28 @@ def meetings(path, door):
             yield round(i + fraction, 6)
 
 
-def passed_by(path, openings):
-    met = [(at, opening) for opening in openings for door in opening.doors for at in meetings(path, door)]
-    return list({id(opening): opening for _, opening in sorted(met, key=lambda each: each[0])}.values())
+def passed_by(path, doorways):
+    met = [(at, doorway) for doorway in doorways for door in doorway.doors for at in meetings(path, door)]
+    return list({id(doorway): doorway for _, doorway in sorted(met, key=lambda each: each[0])}.values())
 
 
-def breadth_of(outline, text):
-    angle = float(re.search(r"^start \S+ (\S+)", text, re.M)[1])
-    shape = [p * turned(-angle) for p in outline]
-    return min(max(along) - min(along) for along in ([p.real for p in shape], [p.imag for p in shape]))
-
-
-def check_door_line(line, number, opening, breadth, frames, walls):
+def check_door_line(line, number, doorway, breadth, frames, walls):
     """Checks that a line gives the mover's figure, or less only if something by the door is that near."""
-    width = min(abs(b - a) for a, b in opening.doors)
-    start = f"Through {opening.name}, in move {number}: {math.floor(width * 10 + 1e-5) / 10:g} cm wide"
+    width = min(abs(b - a) for a, b in doorway.doors)
+    start = f"Through {doorway.name}, in move {number}: {math.floor(width * 10 + 1e-5) / 10:g} cm wide"
     if width <= breadth + 1e-6:
         assert line == start + ".", line
         return
 
     spare = float(re.fullmatch(re.escape(start) + r", with ([\d.]+) cm to spare on each side\.", line)[1])
     movers = (width - breadth) / 2
-    assert spare <= min(movers, *(gap(frame, opening.jambs) for frame in frames)) + 1e-5, line
+    jambs = [side for lintel in doorway.lintels for side in sides(lintel)[1::2]]  # These bound the opening.
+    assert spare <= min(movers, *(gap(frame, jambs) for frame in frames)) + 1e-5, line
 
     # The parts of the walls that are in line with the jambs, or within 1 cm of it.
-    a, b = opening.doors[0]
+    a, b = doorway.doors[0]
     level = lambda p: ((p - a) / (b - a)).imag * abs(b - a)
-    levels = [level(p) for jamb in opening.jambs for p in jamb]
+    levels = [level(p) for jamb in jambs for p in jamb]
     low, high = min(levels) - 1, max(levels) + 1
     beyond = lambda p: level(p) - min(max(level(p), low), high)
     clipped = lambda p, q: p + (q - p) * beyond(p) / (level(p) - level(q)) if beyond(p) else p
@@ -368,11 +385,12 @@ def check(text, expected_code, margin):
                          cwd=folder, capture_output=True, text=True)
     assert run.returncode in (0, 1) and expected_code in (None, run.returncode), run.stderr
     report = run.stdout
-    plain_walls, outline, end, middle, box, openings = read_plan(text)
-    door_lines, breadth = run_with_doors(folder, options, run), breadth_of(outline, text)
+    plan = read_plan(text)
+    outline, middle, box = plan.start, plan.middle, plan.box
+    door_lines = run_with_doors(folder, options, run)
     svg = ElementTree.parse(folder / "route.svg").getroot()
     groups = {g.get("id"): g for g in svg.iter(SVG + "g") if g.get("id")}
-    dashed = [(outline, 0.001), (end, 0.001)]
+    dashed = [(outline, 0.001), (plan.end, 0.001)]
     steps = re.findall(r"^((\d+)\. .*) Nearest wall: ([\d.]+) cm\.$", report, re.M)
     assert [f"move-{n}" for _, n, _ in steps] == [name for name in groups if "move" in name]
     assert [int(n) for _, n, _ in steps] == list(range(1, len(steps) + 1))
@@ -412,10 +430,10 @@ def check(text, expected_code, margin):
 
         count = math.ceil(travel / FRAME)
         frames = [[moved(p, i / count) for p in outline] for i in range(count + 1)]
-        walls = list(plain_walls)
+        walls = list(plan.walls)
         if box:
-            headrooms += overhead(box, height, frames, number)
-            walls += [face for _, top, lintels in box.doorways if top - height < margin - 1e-6
+            headrooms += overhead(plan, height, frames, number)
+            walls += [face for _, _, top, lintels in plan.doorways if top - height < margin - 1e-6
                       for lintel in lintels for face in sides(lintel)]
         if is_tip:
             assert not any(overlap(outline, list(face)) for face in walls), f"move {number} lands on a wall"
@@ -426,12 +444,12 @@ def check(text, expected_code, margin):
         assert margin <= float(stated) <= float(nearest)
 
         path = [middle, sum(landed) / 4] if is_tip else [moved(middle, i / count) for i in range(count + 1)]
-        passed = passed_by(path, openings)
-        assert named == " and ".join(opening.name for opening in passed), sentence
-        for opening in passed:
+        passed = passed_by(path, plan.doorways)
+        assert named == " and ".join(doorway.name for doorway in passed), sentence
+        for doorway in passed:
             # On end, the footprint is HEIGHT by DEPTH.
-            across = box.depth if is_tip else min(box.height, box.depth) if tips % 2 else breadth
-            check_door_line(door_lines.pop(0), number, opening, across, frames, walls)
+            across = box.depth if is_tip else min(box.height, box.depth) if tips % 2 else plan.breadth
+            check_door_line(door_lines.pop(0), number, doorway, across, frames, walls)
 
         if number == tightest_move:
             [flash] = numbers(groups["flash"].find(SVG + "animate"), "keyTimes")[2]
@@ -456,12 +474,12 @@ def check(text, expected_code, margin):
     check_headroom(report, headrooms, margin)
     assert ("Mark its top corners too" in report) == (tips > 0)
     assert [words for words in words_in(svg) if words.endswith(" cm high")] == [
-        f"{name}, {top:g} cm high" for name, top, _ in (box.doorways if box else [])]
+        f"{name}, {top:g} cm high" for name, _, top, _ in plan.doorways if box]
     assert same(drawn_piano(groups["after"]), outline)
     if steps:
         check_letters(groups["after"], outline, corners)
     if run.returncode == 0:
-        assert same(outline, end, within=0.1) and tips % 2 == 0
+        assert same(outline, plan.end, within=0.1) and tips % 2 == 0
         assert re.findall(r" and (\d+) tips\.$", report, re.M) == ([str(tips)] if tips else [])
     else:
         assert abs(point(re.search(r"Closest approach: (\S+) at", report)[1]) - middle) <= 0.1
@@ -470,77 +488,89 @@ def check(text, expected_code, margin):
         assert ("°, on end " in report) == (tips % 2 == 1)
         dashed.append((outline, 0.001))
 
-    check_floor(svg, plain_walls, dashed)
+    check_floor(svg, plan.walls, dashed)
     headlines = re.findall(r"^(?:The piano goes|No route|There may|Tipping|Closest approach|Tightest moment|Least head).*", report, re.M)
     assert words_in(svg)[:len(headlines)] == headlines and f"{stated} cm" in words_in(svg)
     assert ("It's through." in words_in(groups["after"])) == (run.returncode == 0)
     return run.returncode, tips
 
 
+class Tilted:
+    """Writes the points and the poses of a plan that has been turned about its origin."""
+
+    def __init__(self, degrees, places=4):
+        self.degrees, self.places = degrees, places
+
+    def at(self, x, y, places=None):
+        p, places = complex(x, y) * turned(self.degrees), places or self.places
+        return f"{p.real:.{places}f},{p.imag:.{places}f}"
+
+    def line(self, *points):
+        return " ".join(self.at(x, y) for x, y in points)
+
+    def pose(self, x, y, angle=0):
+        return f"{self.at(x, y, places=1)} {self.degrees + angle}"
+
+
 def random_plan(rng):
     """Two rooms and a hall between them, at any angle, with doors that may be too narrow."""
-    tilt = rng.choice([0, 0, rng.randrange(3600) / 10])
-    at = lambda x, y: "{0.real:.4f},{0.imag:.4f}".format(complex(x, y) * turned(tilt))
-    pose = lambda x: "{0.real:.1f},{0.imag:.1f} {1}".format(complex(x, 200) * turned(tilt), rng.randrange(360))
+    floor = Tilted(rng.choice([0, 0, rng.randrange(3600) / 10]))
     hall, thick = rng.randrange(85, 150), rng.choice([0, 10])
-    lines = [f"wall {at(0, 0)} {at(520 + hall, 0)} {at(520 + hall, 400)} {at(0, 400)} {at(0, 0)} thick {thick}"]
+    lines = [f"wall {floor.line((0, 0), (520 + hall, 0), (520 + hall, 400), (0, 400), (0, 0))} thick {thick}"]
     for x in (260, 260 + hall):
         y = rng.randrange(20, 260)
-        lines += [f"wall {at(x, 0)} {at(x, 400)} thick {thick}", f"door {at(x, y)} {at(x, y + rng.uniform(55, 120))}"]
+        lines += [f"wall {floor.line((x, 0), (x, 400))} thick {thick}",
+                  f"door {floor.line((x, y), (x, y + rng.uniform(55, 120)))}"]
     shape = rng.choice(["150 by 60", "180 by 45", "0,0 130,0 130,45 45,45 45,100 0,100", "0,0 140,10 30,70"])
-    return "\n".join(lines + [f"piano {shape}", f"start {pose(130)}", f"end {pose(390 + hall)}"])
+    start, end = (f"{floor.at(x, 200, places=1)} {rng.randrange(360)}" for x in (130, 390 + hall))
+    return "\n".join(lines + [f"piano {shape}", f"start {start}", f"end {end}"])
 
 
 def rooms_from_inside(rng):
     """A narrow hall and a room, at any angle, with only a door each to show the wall between them."""
-    tilt = rng.choice([0, rng.randrange(3600) / 10])
-    at = lambda x, y: "{0.real:.4f},{0.imag:.4f}".format(complex(x, y) * turned(tilt))
-    pose = lambda x, y: "{0.real:.1f},{0.imag:.1f} {1}".format(complex(x, y) * turned(tilt), tilt)
+    floor = Tilted(rng.choice([0, rng.randrange(3600) / 10]))
     hall, width = rng.randrange(100, 150), rng.randrange(80, 110)
     far = hall + rng.randrange(5, 60)
     lines = []
     for low, high, y in [(0, hall, hall), (far, far + 250, far)]:
-        ends = [at(x + rng.randrange(-4, 5), y) for x in (200, 200 + width)]
+        ends = [floor.at(x + rng.randrange(-4, 5), y) for x in (200, 200 + width)]
         rng.shuffle(ends)
-        lines += [f"wall {at(0, low)} {at(450, low)} {at(450, high)} {at(0, high)} {at(0, low)}", "door " + " ".join(ends)]
-    return "\n".join(lines + ["piano 150 by 60", f"start {pose(90, 45)}", f"end {pose(240, far + 150)}"])
+        lines += [f"wall {floor.line((0, low), (450, low), (450, high), (0, high), (0, low))}",
+                  "door " + " ".join(ends)]
+    return "\n".join(lines + ["piano 150 by 60", f"start {floor.pose(90, 45)}", f"end {floor.pose(240, far + 150)}"])
 
 
 def furnished_door(rng):
     """Two rooms, at any angle, with a leaf, a post, a wardrobe or a crate in the wide door between them."""
-    tilt = rng.choice([0, rng.randrange(3600) / 10])
-    at = lambda x, y: "{0.real:.4f},{0.imag:.4f}".format(complex(x, y) * turned(tilt))
-    pose = lambda x, y: "{0.real:.1f},{0.imag:.1f} {1}".format(complex(x, y) * turned(tilt), tilt + 90)
+    floor = Tilted(rng.choice([0, rng.randrange(3600) / 10]))
     x, arm = rng.randrange(130, 230), 20 * turned(rng.randrange(10, 40))
-    furniture = rng.choice([f"{at(100, 250)} {at(x, 250)} thick 4", f"{at(x, 250)} {at(x + 4, 250)} thick 20",
-                            f"{at(80, 250)} {at(x, 250)} {at(x, 300)} {at(80, 300)} {at(80, 250)}",
-                            f"{at(180 - arm.real, 250 - arm.imag)} {at(180 + arm.real, 250 + arm.imag)} thick 30"])
-    lines = [f"wall {at(0, 250)} {at(400, 250)} {at(400, y)} {at(0, y)} {at(0, 250)}" for y in (0, 520)]
-    lines += [f"wall {furniture}", f"door {at(100, 250)} {at(260, 250)}"]
-    lines += [f"door {at(260, 250)} {at(100, 250)} the same door"] * rng.randrange(2)
+    furniture = rng.choice([f"{floor.line((100, 250), (x, 250))} thick 4", f"{floor.line((x, 250), (x + 4, 250))} thick 20",
+                            floor.line((80, 250), (x, 250), (x, 300), (80, 300), (80, 250)),
+                            f"{floor.line((180 - arm.real, 250 - arm.imag), (180 + arm.real, 250 + arm.imag))} thick 30"])
+    lines = [f"wall {floor.line((0, 250), (400, 250), (400, y), (0, y), (0, 250))}" for y in (0, 520)]
+    lines += [f"wall {furniture}", f"door {floor.line((100, 250), (260, 250))}"]
+    lines += [f"door {floor.line((260, 250), (100, 250))} the same door"] * rng.randrange(2)
     rng.shuffle(lines)
-    return "\n".join(lines + ["piano 150 by 50", f"start {pose(180, 100)}", f"end {pose(180, 420)}"])
+    return "\n".join(lines + ["piano 150 by 50", f"start {floor.pose(180, 100, 90)}", f"end {floor.pose(180, 420, 90)}"])
 
 
 def box_plan(rng):
     """A narrow hall, a corner and a room, at any angle, with doors that are often just too low for something."""
-    tilt = rng.choice([0, rng.randrange(3600) / 10])
-    at = lambda x, y: "{0.real:.6f},{0.imag:.6f}".format(complex(x, y) * turned(tilt))
-    pose = lambda x, y, angle: "{0.real:.1f},{0.imag:.1f} {1}".format(complex(x, y) * turned(tilt), tilt + angle)
+    floor = Tilted(rng.choice([0, rng.randrange(3600) / 10]), places=6)
     length, height = rng.choice([(150, 110), (150.37, 81.1), (100, 180.5), (175, 50)])
     diagonal = math.hypot(length, height)
     high = lambda: f"high {rng.choice([length + 2, max(length, height) + 2, diagonal - 1, diagonal + 2, 240]):.1f}"
     hall, thick, y = rng.randrange(88, 105), rng.choice([0, 10, 30]), rng.randrange(170, 260)
     west = 450 - hall
     corners = [(0, 0), (450, 0), (450, 620), (west, 620), (west, hall), (0, hall), (0, 0)]
-    lines = ["wall " + " ".join(at(*corner) for corner in corners)]
+    lines = [f"wall {floor.line(*corners)}"]
     for name, door_y in [("", y), ("the far door", y + thick + 20)][:rng.choice([1, 2])]:
-        lines += [f"wall {at(west, door_y)} {at(450, door_y)} thick {thick}",
-                  f"door {at(west + 5, door_y)} {at(445, door_y)} {name} {high()}"]
+        lines += [f"wall {floor.line((west, door_y), (450, door_y))} thick {thick}",
+                  f"door {floor.line((west + 5, door_y), (445, door_y))} {name} {high()}"]
     ceiling = rng.choice([diagonal - 1, diagonal + 2, 240, 240])
     return "\n".join(lines + [f"ceiling {ceiling:.1f}", f"piano {length} by 60 by {height}",
-                              f"start {pose(100, hall / 2, rng.choice([0, 180]))}",
-                              f"end {pose(450 - hall / 2, 520, rng.choice([90, 270]))}"])
+                              f"start {floor.pose(100, hall / 2, rng.choice([0, 180]))}",
+                              f"end {floor.pose(450 - hall / 2, 520, rng.choice([90, 270]))}"])
 
 
 def check_or_show(case):
