@@ -34,6 +34,19 @@ Doorway = namedtuple("Doorway", "name doors height lintels")
 # `walls` are their faces. `start` and `end` are the piano's outlines, and `middle` is where that starts.
 Plan = namedtuple("Plan", "walls doorways box breadth start end middle")
 
+# What the program gave for a plan. `groups` are the SVG's, by id, and `door_lines` are those that --doors adds.
+Run = namedtuple("Run", "margin has_arrived report door_lines svg groups")
+
+# One printed instruction. `action` is its sentence without the doorways that are `named` in it.
+Step = namedtuple("Step", "number sentence action named nearest")
+
+# The piano between moves. `corners` gives each letter's position in the outline.
+Piano = namedtuple("Piano", "outline corners middle is_on_end")
+
+# A step as a helper makes it. `outline_at` takes the fraction that has been made, and `frames` are close
+# together. `path` is the middle's. `begins` and `ends` are times in the animation.
+Move = namedtuple("Move", "step is_tip outline_at frames path travel height breadth begins ends after")
+
 
 def point(word):
     return complex(*map(float, word.split(",")))
@@ -194,6 +207,10 @@ def numbers(element, name):
     return [[float(word) for word in part.split()] for part in element.get(name).split(";")]
 
 
+def key_times(animation):
+    return [time for [time] in numbers(animation, "keyTimes")]
+
+
 def page_maps(element, outer=lambda p: p):
     """Yields each element, with the function that takes its points to the page, where y runs down."""
     to_page = outer
@@ -298,21 +315,112 @@ def check_roll(group, before, after, corners, covered):
     assert all(min(to_segment(p, *side) for side in sides(covered)) < 0.001 for p in sum(old_top + new_top, []))
     [times] = {each.get("keyTimes") for each in roll.iter(SVG + "animate")}
     _, begins, *_, ends, _ = map(float, times.split(";"))
-    assert numbers(standing.find(SVG + "animate"), "keyTimes")[1] == [begins]
-    return [begins], [ends]
+    assert key_times(standing.find(SVG + "animate"))[1] == begins
+    return begins, ends
 
 
-def overhead(plan, height, frames, number):
+def follow_tip(plan, piano, step, group):
+    box = plan.box
+    landed, corners, covered = tipped(box, step.action, piano.outline, piano.corners)
+    begins, ends = check_roll(group, piano.outline, landed, piano.corners, covered)
+    after = Piano(landed, corners, sum(landed) / 4, not piano.is_on_end)
+    return Move(step, is_tip=True, outline_at=lambda t: covered, frames=[covered], path=[piano.middle, after.middle],
+                travel=FRAME, height=math.hypot(box.length, box.height), breadth=box.depth,
+                begins=begins, ends=ends, after=after)
+
+
+def follow_push_or_pivot(plan, piano, step, group):
+    [motion] = group.iter(SVG + "animateTransform")
+    [moving] = [g for g in group.iter(SVG + "g") if motion in list(g)]
+    assert moving.get("transform") is None  # The motion would replace it.
+    assert same(drawn_piano(moving), piano.outline)
+    check_letters(moving, piano.outline, piano.corners)
+    _, begins, ends, _ = key_times(motion)
+    moved, travel = check_motion(motion, step.action, piano.outline, piano.corners, piano.middle)
+
+    if piano.is_on_end:
+        height, breadth = plan.box.length, min(plan.box.height, plan.box.depth)
+    else:
+        height, breadth = plan.box and plan.box.height, plan.breadth
+    outline_at = lambda t: [moved(p, t) for p in piano.outline]
+    count = math.ceil(travel / FRAME)
+    fractions = [i / count for i in range(count + 1)]
+    return Move(step, is_tip=False, outline_at=outline_at, frames=[outline_at(t) for t in fractions],
+                path=[moved(piano.middle, t) for t in fractions], travel=travel, height=height, breadth=breadth,
+                begins=begins, ends=ends, after=piano._replace(outline=outline_at(1), middle=moved(piano.middle, 1)))
+
+
+def follow(plan, run, piano, steps):
+    """Makes each step, and checks that it's animated as it's worded."""
+    moves = []
+    for step in steps:
+        group = run.groups[f"move-{step.number}"]
+        assert " ".join(t.text for t in group if t.get("class") == "caption") == step.sentence
+        moves.append((follow_tip if "Tip it" in step.sentence else follow_push_or_pivot)(plan, piano, step, group))
+        piano = moves[-1].after
+    return moves
+
+
+def check_timing(run, moves):
+    """Checks that the moves are shown one after another, and that each is made while it's shown."""
+    hidden_at = key_times(run.groups["before"].find(SVG + "animate"))[2]
+    for move in moves:
+        _, shown, hidden, _ = key_times(run.groups[f"move-{move.step.number}"].find(SVG + "animate"))
+        assert hidden_at == shown < move.begins < move.ends == hidden
+        hidden_at = hidden
+
+
+def walls_in(move, plan, margin):
+    """The walls' faces, and those of the doorways that are too low for this move."""
+    low = [doorway for doorway in plan.doorways if plan.box and doorway.height - move.height < margin - 1e-6]
+    return plan.walls + [face for doorway in low for lintel in doorway.lintels for face in sides(lintel)]
+
+
+def check_gap(move, walls, margin):
+    number = move.step.number
+    if move.is_tip:
+        assert not any(overlap(move.frames[0], list(face)) for face in walls), f"move {number} lands on a wall"
+    least = min(gap(frame, walls) for frame in move.frames)
+    assert least >= margin - 1e-5, f"move {number} comes within {least}"
+    assert least - FRAME / 2 - 0.1 <= float(move.step.nearest) <= least + 1e-5, f"move {number}: {least}"
+
+
+def check_tightest(plan, run, moves):
+    """Checks the tightest moment and its marks. Returns any outline that's dashed for it, and how exact that is."""
+    stated, number = re.search(r"Tightest moment: ([\d.]+) cm.*?(?:move (\d+)|stands)", run.report).groups()
+    assert f"{stated} cm" in words_in(run.svg)
+    assert all(run.margin <= float(stated) <= float(move.step.nearest) for move in moves)
+    if number is None:
+        return []
+
+    move = moves[int(number) - 1]
+    walls = walls_in(move, plan, run.margin)
+    flash = key_times(run.groups["flash"].find(SVG + "animate"))[2]
+    then = move.outline_at((flash - move.begins) / (move.ends - move.begins))
+    slack = 0.1 + move.travel / 900  # The flash is timed to a millisecond.
+    assert move.step.nearest == stated and abs(gap(then, walls) - float(stated)) <= slack
+    ring = run.groups["tightest"][0]
+    spot = complex(float(ring.get("cx")), float(ring.get("cy")))
+    for boundary in (walls, sides(then)):
+        assert abs(min(to_segment(spot, *side) for side in boundary) - float(stated) / 2) <= slack
+    on_wall = point(re.search(r"from the wall at (\S+),", run.report)[1])
+    assert min(to_segment(on_wall, *face) for face in walls) <= 0.1
+    assert abs(abs(on_wall - spot) - float(stated) / 2) <= 0.15
+    return [(then, slack)]
+
+
+def overhead(plan, move):
     """Yields the headroom under all that a move may be beneath, and whether a frame shows that it is."""
-    yield round(plan.box.ceiling - height, 6), "the ceiling", number, True
+    yield round(plan.box.ceiling - move.height, 6), "the ceiling", move.step.number, True
     for name, _, top, lintels in plan.doorways:
-        is_beneath = any(overlap(frame, lintel) for frame in frames for lintel in lintels)
-        if is_beneath or any(gap(frame, sum(map(sides, lintels), [])) <= FRAME / 2 for frame in frames):
-            yield round(top - height, 6), name, number, is_beneath
+        is_beneath = any(overlap(frame, lintel) for frame in move.frames for lintel in lintels)
+        if is_beneath or any(gap(frame, sum(map(sides, lintels), [])) <= FRAME / 2 for frame in move.frames):
+            yield round(top - move.height, 6), name, move.step.number, is_beneath
 
 
-def check_headroom(report, headrooms, margin):
-    stated = re.findall(r"^Least headroom: ([\d.]+) cm, under (.*), in move (\d+)\.$", report, re.M)
+def check_headroom(plan, run, moves):
+    headrooms = [each for move in moves if plan.box for each in overhead(plan, move)]
+    stated = re.findall(r"^Least headroom: ([\d.]+) cm, under (.*), in move (\d+)\.$", run.report, re.M)
     if not headrooms:
         assert not stated
         return
@@ -320,7 +428,7 @@ def check_headroom(report, headrooms, margin):
     # Between frames, a corner may have dipped beneath a doorway that they only show it near.
     first = min((each for each in headrooms if each[3]), key=lambda each: each[0])
     possible = [each for i, each in enumerate(headrooms) if (each[0], i) <= (first[0], headrooms.index(first))]
-    assert first[0] >= margin - 1e-5
+    assert first[0] >= run.margin - 1e-5
     [line] = stated
     assert line in [(f"{math.floor(room * 10 + 1e-5) / 10:g}", name, number) for room, name, number, _ in possible]
 
@@ -340,18 +448,18 @@ def passed_by(path, doorways):
     return list({id(doorway): doorway for _, doorway in sorted(met, key=lambda each: each[0])}.values())
 
 
-def check_door_line(line, number, doorway, breadth, frames, walls):
+def check_door_line(line, move, doorway, walls):
     """Checks that a line gives the mover's figure, or less only if something by the door is that near."""
     width = min(abs(b - a) for a, b in doorway.doors)
-    start = f"Through {doorway.name}, in move {number}: {math.floor(width * 10 + 1e-5) / 10:g} cm wide"
-    if width <= breadth + 1e-6:
+    start = f"Through {doorway.name}, in move {move.step.number}: {math.floor(width * 10 + 1e-5) / 10:g} cm wide"
+    if width <= move.breadth + 1e-6:
         assert line == start + ".", line
         return
 
     spare = float(re.fullmatch(re.escape(start) + r", with ([\d.]+) cm to spare on each side\.", line)[1])
-    movers = (width - breadth) / 2
+    movers = (width - move.breadth) / 2
     jambs = [side for lintel in doorway.lintels for side in sides(lintel)[1::2]]  # These bound the opening.
-    assert spare <= min(movers, *(gap(frame, jambs) for frame in frames)) + 1e-5, line
+    assert spare <= min(movers, *(gap(frame, jambs) for frame in move.frames)) + 1e-5, line
 
     # The parts of the walls that are in line with the jambs, or within 1 cm of it.
     a, b = doorway.doors[0]
@@ -361,8 +469,21 @@ def check_door_line(line, number, doorway, breadth, frames, walls):
     beyond = lambda p: level(p) - min(max(level(p), low), high)
     clipped = lambda p, q: p + (q - p) * beyond(p) / (level(p) - level(q)) if beyond(p) else p
     in_line = [(clipped(p, q), clipped(q, p)) for p, q in walls if beyond(p) * beyond(q) <= 0]
-    nearest = min(gap(frame, in_line) for frame in frames)
+    nearest = min(gap(frame, in_line) for frame in move.frames)
     assert spare >= min(movers, nearest - FRAME) - 0.1, f"{line} There's {nearest}"
+
+
+def check_doorways(plan, run, moves):
+    """Checks that each move names the doorways that it meets, and that --doors gives a line for each."""
+    passages = []
+    for move in moves:
+        passed = passed_by(move.path, plan.doorways)
+        assert move.step.named == " and ".join(doorway.name for doorway in passed), move.step.sentence
+        passages += [(move, doorway) for doorway in passed]
+
+    assert len(run.door_lines) == len(passages)
+    for line, (move, doorway) in zip(run.door_lines, passages):
+        check_door_line(line, move, doorway, walls_in(move, plan, run.margin))
 
 
 def run_with_doors(folder, options, plain):
@@ -376,123 +497,91 @@ def run_with_doors(folder, options, plain):
     return added
 
 
-def check(text, expected_code, margin):
+def run_program(text, expected_code, margin):
     folder = Path(tempfile.mkdtemp(dir="."))
     (folder / "plan").write_text(text)
     options = ["--limit", "200000"] + (["--margin", str(margin)] if margin else [])
-    margin = margin or USUAL_MARGIN
-    run = subprocess.run([os.environ["PROGRAM"], "plan", "route.svg", *options],
-                         cwd=folder, capture_output=True, text=True)
-    assert run.returncode in (0, 1) and expected_code in (None, run.returncode), run.stderr
-    report = run.stdout
-    plan = read_plan(text)
-    outline, middle, box = plan.start, plan.middle, plan.box
-    door_lines = run_with_doors(folder, options, run)
+    plain = subprocess.run([os.environ["PROGRAM"], "plan", "route.svg", *options],
+                           cwd=folder, capture_output=True, text=True)
+    assert plain.returncode in (0, 1) and expected_code in (None, plain.returncode), plain.stderr
+    door_lines = run_with_doors(folder, options, plain)
     svg = ElementTree.parse(folder / "route.svg").getroot()
     groups = {g.get("id"): g for g in svg.iter(SVG + "g") if g.get("id")}
-    dashed = [(outline, 0.001), (plan.end, 0.001)]
-    steps = re.findall(r"^((\d+)\. .*) Nearest wall: ([\d.]+) cm\.$", report, re.M)
-    assert [f"move-{n}" for _, n, _ in steps] == [name for name in groups if "move" in name]
-    assert [int(n) for _, n, _ in steps] == list(range(1, len(steps) + 1))
-    corners = {letter: min(range(len(outline)), key=lambda i: abs(outline[i] - point(at)))
+    return Run(margin or USUAL_MARGIN, plain.returncode == 0, plain.stdout, door_lines, svg, groups)
+
+
+def printed_steps(run):
+    """Returns the instructions, once it has checked that they count from 1, as the animated moves do."""
+    steps = []
+    for sentence, number, nearest in re.findall(r"^((\d+)\. .*) Nearest wall: ([\d.]+) cm\.$", run.report, re.M):
+        action, _, named = sentence[:-1].partition(", through ")
+        steps.append(Step(number, sentence, action + ".", named, nearest))
+    assert [f"move-{step.number}" for step in steps] == [name for name in run.groups if "move" in name]
+    assert [int(step.number) for step in steps] == list(range(1, len(steps) + 1))
+    return steps
+
+
+def marked_piano(plan, report):
+    """The piano at the start, with its corners marked as the report says."""
+    corners = {letter: min(range(len(plan.start)), key=lambda i: abs(plan.start[i] - point(at)))
                for letter, at in re.findall(r"([A-H]) at ([-\d.]+,[-\d.]*\d)", report)}
     marked = [point(at) for at in re.findall(r"^Its middle is at (\S+)\.$", report, re.M)]
-    assert same(marked, [middle] if "around its middle" in report else [])
-    stated, tightest_move = re.search(r"Tightest moment: ([\d.]+) cm.*?(?:move (\d+)|stands)", report).groups()
-    assert same(drawn_piano(groups["before"]), outline)
-    if steps:
-        check_letters(groups["before"], outline, corners)
-    hidden_at = numbers(groups["before"].find(SVG + "animate"), "keyTimes")[2]
+    assert same(marked, [plan.middle] if "around its middle" in report else [])
+    return Piano(plan.start, corners, plan.middle, is_on_end=False)
 
-    tips, headrooms = 0, []
-    for sentence, number, nearest in steps:
-        group = groups[f"move-{number}"]
-        assert " ".join(t.text for t in group if t.get("class") == "caption") == sentence
-        action, _, named = sentence[:-1].partition(", through ")
-        height = box and (box.length if tips % 2 else box.height)
-        if is_tip := "Tip it" in sentence:
-            landed, landed_corners, covered = tipped(box, action + ".", outline, corners)
-            begins, ends = check_roll(group, outline, landed, corners, covered)
-            outline, height, travel, tips = covered, math.hypot(box.length, box.height), FRAME, tips + 1
-            moved = lambda p, t: p
-        else:
-            [motion] = group.iter(SVG + "animateTransform")
-            [moving] = [g for g in group.iter(SVG + "g") if motion in list(g)]
-            assert moving.get("transform") is None  # The motion would replace it.
-            assert same(drawn_piano(moving), outline)
-            check_letters(moving, outline, corners)
-            _, begins, ends, _ = numbers(motion, "keyTimes")
-            moved, travel = check_motion(motion, action + ".", outline, corners, middle)
 
-        _, shown, hidden, _ = numbers(group.find(SVG + "animate"), "keyTimes")
-        assert hidden_at == shown < begins < ends == hidden
-        hidden_at = hidden
+def check_still(group, piano, has_steps):
+    """Checks the piano that's shown before or after the moves. Its letters are only printed if it has some."""
+    assert same(drawn_piano(group), piano.outline)
+    if has_steps:
+        check_letters(group, piano.outline, piano.corners)
 
-        count = math.ceil(travel / FRAME)
-        frames = [[moved(p, i / count) for p in outline] for i in range(count + 1)]
-        walls = list(plan.walls)
-        if box:
-            headrooms += overhead(plan, height, frames, number)
-            walls += [face for _, _, top, lintels in plan.doorways if top - height < margin - 1e-6
-                      for lintel in lintels for face in sides(lintel)]
-        if is_tip:
-            assert not any(overlap(outline, list(face)) for face in walls), f"move {number} lands on a wall"
 
-        least = min(gap(frame, walls) for frame in frames)
-        assert least >= margin - 1e-5, f"move {number} comes within {least}"
-        assert least - FRAME / 2 - 0.1 <= float(nearest) <= least + 1e-5, f"move {number}: {least}"
-        assert margin <= float(stated) <= float(nearest)
-
-        path = [middle, sum(landed) / 4] if is_tip else [moved(middle, i / count) for i in range(count + 1)]
-        passed = passed_by(path, plan.doorways)
-        assert named == " and ".join(doorway.name for doorway in passed), sentence
-        for doorway in passed:
-            # On end, the footprint is HEIGHT by DEPTH.
-            across = box.depth if is_tip else min(box.height, box.depth) if tips % 2 else plan.breadth
-            check_door_line(door_lines.pop(0), number, doorway, across, frames, walls)
-
-        if number == tightest_move:
-            [flash] = numbers(groups["flash"].find(SVG + "animate"), "keyTimes")[2]
-            then = [moved(p, (flash - begins[0]) / (ends[0] - begins[0])) for p in outline]
-            slack = 0.1 + travel / 900  # The flash is timed to a millisecond.
-            assert nearest == stated and abs(gap(then, walls) - float(stated)) <= slack
-            ring = groups["tightest"][0]
-            spot = complex(float(ring.get("cx")), float(ring.get("cy")))
-            for boundary in (walls, sides(then)):
-                assert abs(min(to_segment(spot, *side) for side in boundary) - float(stated) / 2) <= slack
-            on_wall = point(re.search(r"from the wall at (\S+),", report)[1])
-            assert min(to_segment(on_wall, *face) for face in walls) <= 0.1
-            assert abs(abs(on_wall - spot) - float(stated) / 2) <= 0.15
-            dashed.append((then, slack))
-
-        if is_tip:
-            outline, corners, middle = landed, landed_corners, sum(landed) / 4
-        else:
-            outline, middle = [moved(p, 1) for p in outline], moved(middle, 1)
-
-    assert not door_lines
-    check_headroom(report, headrooms, margin)
+def check_ending(plan, run, last, tips):
+    """Checks that the piano has arrived, or else is at the closest approach, and that the report says which."""
+    report = run.report
     assert ("Mark its top corners too" in report) == (tips > 0)
-    assert [words for words in words_in(svg) if words.endswith(" cm high")] == [
-        f"{name}, {top:g} cm high" for name, _, top, _ in plan.doorways if box]
-    assert same(drawn_piano(groups["after"]), outline)
-    if steps:
-        check_letters(groups["after"], outline, corners)
-    if run.returncode == 0:
-        assert same(outline, plan.end, within=0.1) and tips % 2 == 0
+    if run.has_arrived:
+        assert same(last.outline, plan.end, within=0.1) and not last.is_on_end
         assert re.findall(r" and (\d+) tips\.$", report, re.M) == ([str(tips)] if tips else [])
     else:
-        assert abs(point(re.search(r"Closest approach: (\S+) at", report)[1]) - middle) <= 0.1
+        assert abs(point(re.search(r"Closest approach: (\S+) at", report)[1]) - last.middle) <= 0.1
         assert re.search(r"grid as fine as [\d.]+ cm and [\d.]+°", report) and "impossible" not in report
-        assert f"The search kept {margin:g} cm from the walls" in report
-        assert ("°, on end " in report) == (tips % 2 == 1)
-        dashed.append((outline, 0.001))
+        assert f"The search kept {run.margin:g} cm from the walls" in report
+        assert ("°, on end " in report) == last.is_on_end
 
-    check_floor(svg, plan.walls, dashed)
-    headlines = re.findall(r"^(?:The piano goes|No route|There may|Tipping|Closest approach|Tightest moment|Least head).*", report, re.M)
-    assert words_in(svg)[:len(headlines)] == headlines and f"{stated} cm" in words_in(svg)
-    assert ("It's through." in words_in(groups["after"])) == (run.returncode == 0)
-    return run.returncode, tips
+
+def check_lettering(plan, run):
+    """Checks the picture's headlines, its doorways' labels and its last words."""
+    headlines = re.findall(r"^(?:The piano goes|No route|There may|Tipping|Closest approach|Tightest moment|Least head).*",
+                           run.report, re.M)
+    assert words_in(run.svg)[:len(headlines)] == headlines
+    assert [words for words in words_in(run.svg) if words.endswith(" cm high")] == [
+        f"{doorway.name}, {doorway.height:g} cm high" for doorway in plan.doorways if plan.box]
+    assert ("It's through." in words_in(run.groups["after"])) == run.has_arrived
+
+
+def check(text, expected_code, margin):
+    """Returns whether the piano went through, and how often it was tipped."""
+    run, plan = run_program(text, expected_code, margin), read_plan(text)
+    first = marked_piano(plan, run.report)
+    moves = follow(plan, run, first, printed_steps(run))
+    last = moves[-1].after if moves else first
+    tips = sum(move.is_tip for move in moves)
+
+    for move in moves:
+        check_gap(move, walls_in(move, plan, run.margin), run.margin)
+    check_headroom(plan, run, moves)
+    check_doorways(plan, run, moves)
+    check_ending(plan, run, last, tips)
+
+    check_timing(run, moves)
+    check_still(run.groups["before"], first, bool(moves))
+    check_still(run.groups["after"], last, bool(moves))
+    check_lettering(plan, run)
+    dashed = [plan.start, plan.end] + ([] if run.has_arrived else [last.outline])
+    check_floor(run.svg, plan.walls, [(outline, 0.001) for outline in dashed] + check_tightest(plan, run, moves))
+    return run.has_arrived, tips
 
 
 class Tilted:
@@ -610,7 +699,7 @@ drawn += [(furnished_door(random.Random(seed)), None, None) for seed in seeds]
 drawn += [(box_plan(random.Random(seed)), None, [None, 0.1, 1.7][seed % 3]) for seed in range(2 * len(seeds))]
 
 with ThreadPoolExecutor(4) as pool:
-    codes, tip_counts = zip(*list(pool.map(check_or_show, chosen + drawn))[len(chosen):])
-assert 0 in codes and 1 in codes, "the random plans should include both outcomes"
+    arrivals, tip_counts = zip(*list(pool.map(check_or_show, chosen + drawn))[len(chosen):])
+assert any(arrivals) and not all(arrivals), "the random plans should include both outcomes"
 assert 2 in tip_counts, "the random plans should include tips"
-print(f"{codes.count(0)} of {len(codes)} runs on random plans went through, and {sum(map(bool, tip_counts))} tipped")
+print(f"{sum(arrivals)} of {len(arrivals)} runs on random plans went through, and {sum(map(bool, tip_counts))} tipped")
