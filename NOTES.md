@@ -18,7 +18,7 @@
 - A door's line gives a height only if its last two words are `high` and a number, so `the high door` is a name. Control characters and direction marks in a name are shown as U+FFFD.
 - A height that isn't above 0, or a second `ceiling`, is a mistake even for a piano with no height.
 - The route is for the rounded start and end, so a start that's given more finely can have a millimetre or two less room than is printed.
-- A start or an end that's within the margin of a wall gets no picture. One that's under a doorway that's too low gives the line of the nearest door, or the first of several, even if it's another of that doorway's doors that's low.
+- A start or an end that's within the margin of a wall is a mistake, and gets no picture. One that's under a doorway that's too low gives the line of the nearest door, or the first of several, even if it's another of that doorway's doors that's low.
 - An end that's turned by 180° is a different end, even for a rectangle, since the keyboard faces one way.
 
 ### Doors and doorways
@@ -30,7 +30,6 @@
 - Two doors are in the same wall if they, or the centre lines of the walls that they open, are parallel to within 5° and within 1 cm of being in line. Three or more doors are one doorway if each faces or overlaps the next.
 
 ### Moves
-- Stairs aren't modelled.
 - Every push and pivot is rounded to 0.1 cm or 0.1°.
 - A pivot is around the piano's middle, a lettered corner, or the middle of a straight side between two of those. Up to eight outward corners of 40° or more are lettered, the sharpest first.
 - A box's middle is the middle of what it covers, on its feet or on end, and a tip leaves its angle as it was.
@@ -39,7 +38,7 @@
 
 ### The search
 - It's at the end of each move that the piano's middle has to be in the rectangle that README.md describes. A start or an end that's exactly on a side isn't beyond it, and a box's room to turn outside goes by the longer of its two footprints. With no walls, it's the rectangle around the start and the end. A failed search gives it to the nearest centimetre.
-- A plan whose walls aren't closed is accepted. A piano that starts and ends outside an L-shaped hall then cuts across the corner, and an L-shaped sofa, whose middle isn't on it, can hook round the free end of a wall.
+- That rectangle doesn't always stop the piano going round walls that aren't closed. A piano that starts and ends outside an L-shaped hall cuts across the corner, and an L-shaped sofa, whose middle isn't on it, can hook round the free end of a wall.
 - A grid's size is its step near walls and near the end. In the open, the search takes longer strides. More than 20 cm beyond the margin counts as no roomier.
 - A large plan tries 20 cm and 15°, or 10 cm and 10°, before the usual grids, and a route that's found there may have more moves and reversals.
 - On each grid, the search takes the fewest tips that it can, however long the way round is. But once half of what was left of `--limit` has gone on that, it allows two more.
